@@ -1,0 +1,73 @@
+// A beam on two supports, and the loads on it. Everything is a whole number of centimeters or
+// newtons, so the statics can be worked out without rounding.
+
+pub const min_length = 100
+pub const max_length = 2000
+pub const min_span = 10
+pub const max_force = 100_000
+pub const max_intensity = 500
+pub const max_loads = 6
+pub const max_corners = 10
+
+// Centimeters from the beam's left end.
+pub type Position = Int where 0 <= it <= max_length
+
+// Newtons, counted downward.
+pub type Force = Int where -max_force <= it <= max_force
+
+// Newtons on each centimeter, which are also tenths of a kN/m. A spread load only presses down.
+pub type Intensity = Int where 0 <= it <= max_intensity
+
+pub table Support | letter: Str {
+  a               | "A"
+  b               | "B"
+}
+
+pub data PointLoad { at: Position, force: Force }
+
+// A corner of the spread load's outline. Two at the same position make a step.
+pub data Corner { at: Position, intensity: Intensity }
+
+// The part of the spread load between two neighboring corners, where it varies in a straight line.
+pub data Ramp { left: Corner, right: Corner }
+
+pub data Beam {
+  length: Position,
+  a: Position,
+  b: Position,
+  loads: List<PointLoad> = [],
+  corners: List<Corner> = [],
+} where can_stand(length, a, b, loads, corners)
+
+// The supports are apart, everything is on the beam, and the outline never doubles back.
+pub fn can_stand(
+  length: Position,
+  a: Position,
+  b: Position,
+  loads: [PointLoad],
+  corners: [Corner],
+) -> Bool {
+  min_length <= length
+    and a + min_span <= b <= length
+    and loads.size <= max_loads
+    and loads.all(load => load.at <= length)
+    and corners.size <= max_corners
+    and corners.size != 1
+    and corners.all(corner => corner.at <= length)
+    and corners.is_sorted_by(corner => corner.at)
+}
+
+pub fn Beam.span(self) -> Int { @b - @a }
+
+pub fn Beam.position_of(self, support: Support) -> Position {
+  if support == :a { @a } else { @b }
+}
+
+pub fn Beam.ramps(self) -> List<Ramp> {
+  claim result.size == max(@corners.size - 1, 0)
+  claim every i, ramp in result { ramp.left == @corners[i] and ramp.right == @corners[i + 1] }
+
+  List.filled_by(max(@corners.size - 1, 0), i => Ramp { left: @corners[i], right: @corners[i + 1] })
+}
+
+pub fn Ramp.width(self) -> Int { @right.at - @left.at }

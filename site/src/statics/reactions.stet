@@ -1,0 +1,108 @@
+// The forces with which the supports hold the beam.
+import ./beam { Beam, PointLoad, Position, Ramp, Support }
+import ./fraction { Fraction }
+
+// The upward force at each support, in newtons times `denominator`.
+pub data Reactions { a: Int, b: Int, denominator: Int } where denominator > 0
+
+// Each reaction is found by taking moments about the other support.
+pub fn Reactions.of(beam: Beam) -> Reactions {
+  claim result.denominator == 6 * beam.span()
+
+  // The reactions balance the loads in force.
+  claim 2 * (result.a + result.b) == result.denominator * twice_the_weight(beam)
+
+  // They balance them in moment too, about any point on the beam or off it.
+  claim every pivot: Int {
+    6 * (result.a * (beam.a - pivot) + result.b * (beam.b - pivot))
+      == result.denominator * six_times_the_moment(beam, pivot)
+  } by {
+    moving_the_pivot(beam, pivot)
+  }
+
+  proof moving_the_pivot(beam, beam.a)
+  proof moving_the_pivot(beam, beam.b)
+  Reactions {
+    a: -load_moment(beam, beam.b),
+    b: load_moment(beam, beam.a),
+    denominator: 6 * beam.span(),
+  }
+}
+
+// The upward force at a support, in newtons.
+pub fn Reactions.at(self, support: Support) -> Fraction {
+  Fraction { numerator: if support == :a { @a } else { @b }, denominator: @denominator }
+}
+
+pub fn Reactions.pulls_down(self, support: Support) -> Bool { @at(support).numerator < 0 }
+
+// A support is flagged exactly when the loads would tip the beam off it, over the other one.
+pub proof fn flags_a_beam_that_would_tip(beam: Beam) {
+  claim Reactions.of(beam).pulls_down(:a) == (six_times_the_moment(beam, beam.b) > 0)
+  claim Reactions.of(beam).pulls_down(:b) == (six_times_the_moment(beam, beam.a) < 0)
+}
+
+// The loads' clockwise moment, in sixths of a newton centimeter.
+fn load_moment(beam: Beam, pivot: Position) -> Int {
+  claim result == six_times_the_moment(beam, pivot)
+
+  beam.loads.sum(load => 6 * load.force * (load.at - pivot))
+    + beam.ramps().sum(ramp => ramp_moment(ramp, pivot))
+}
+
+// A ramp is two triangles, each of which acts a third of the way along from its tall side.
+pub fn ramp_moment(ramp: Ramp, pivot: Position) -> Int {
+  claim result == simpson_moment(ramp, pivot)
+
+  (near, far) = (ramp.left.at - pivot, ramp.right.at - pivot)
+  ramp.width() * (ramp.left.intensity * (2 * near + far) + ramp.right.intensity * (near + 2 * far))
+}
+
+// The claims measure the loads in their own way, and don't share the code's triangles.
+spec fn twice_the_weight(beam: Beam) -> Int {
+  beam.loads.sum(load => 2 * load.force) + beam.ramps().sum(ramp => twice_the_area(ramp))
+}
+
+spec fn twice_the_area(ramp: Ramp) -> Int {
+  (ramp.right.at - ramp.left.at) * (ramp.left.intensity + ramp.right.intensity)
+}
+
+spec fn six_times_the_moment(beam: Beam, pivot: Int) -> Int {
+  beam.loads.sum(load => 6 * load.force * (load.at - pivot))
+    + beam.ramps().sum(ramp => simpson_moment(ramp, pivot))
+}
+
+// Simpson's rule is exact here, since intensity times lever arm is a quadratic.
+spec fn simpson_moment(ramp: Ramp, pivot: Int) -> Int {
+  (left, right) = (ramp.left, ramp.right)
+  (right.at - left.at) * (
+    left.intensity * (left.at - pivot)
+      + (left.intensity + right.intensity) * (left.at + right.at - 2 * pivot)
+      + right.intensity * (right.at - pivot)
+  )
+}
+
+// Moving the pivot changes the moment by the weight times the distance moved.
+proof fn moving_the_pivot(beam: Beam, pivot: Int) {
+  claim six_times_the_moment(beam, pivot)
+    == six_times_the_moment(beam, 0) - 3 * pivot * twice_the_weight(beam)
+
+  moving_under_loads(beam.loads, pivot)
+  moving_under_ramps(beam.ramps(), pivot)
+}
+
+proof fn moving_under_loads(loads: [PointLoad], pivot: Int) {
+  claim loads.sum(load => 6 * load.force * (load.at - pivot))
+    == loads.sum(load => 6 * load.force * (load.at - 0))
+      - 3 * pivot * loads.sum(load => 2 * load.force)
+
+  if loads.size > 0 { moving_under_loads(loads[..loads.size - 1], pivot) }
+}
+
+proof fn moving_under_ramps(ramps: [Ramp], pivot: Int) {
+  claim ramps.sum(ramp => simpson_moment(ramp, pivot))
+    == ramps.sum(ramp => simpson_moment(ramp, 0))
+      - 3 * pivot * ramps.sum(ramp => twice_the_area(ramp))
+
+  if ramps.size > 0 { moving_under_ramps(ramps[..ramps.size - 1], pivot) }
+}

@@ -1,0 +1,43 @@
+// Beams for the tests, written by hand or generated.
+import ./beam {
+  Beam, Corner, PointLoad, Position, max_corners, max_length, max_loads, min_length, min_span,
+}
+
+pub fn load(at: Int, kilonewtons: Int) -> PointLoad { PointLoad { at, force: kilonewtons * 1000 } }
+
+pub fn corner(at: Int, per_meter: Int) -> Corner { Corner { at, intensity: per_meter * 10 } }
+
+pub fn is_close(found: F64, expected: F64, within: F64 = 1e-6) -> Bool {
+  (found - expected).abs() <= within
+}
+
+pub type Small = Int where 0 <= it <= 6
+
+// Round numbers make things coincide, cancel and tie. Wild ones reach the limits.
+pub type AnyBeam =
+  | round(a: Small, b: Small, loads: List<(Small, Small)>, corners: List<(Small, Small)>)
+  | wild(a: Position, b: Position, loads: List<PointLoad>, corners: List<Corner>)
+
+pub fn AnyBeam.beam(self) -> Beam {
+  match self {
+    :round(a, b, loads, corners) => arrange(
+      600,
+      (a * 100, b * 100),
+      loads.map(((at, size)) => load(at * 100, size - 3)),
+      corners.map(((at, size)) => corner(at * 100, size)),
+    )
+    :wild(a, b, loads, corners) => arrange(max_length, (a, b), loads, corners)
+  }
+}
+
+fn arrange(length: Int, supports: (Int, Int), loads: [PointLoad], corners: [Corner]) -> Beam {
+  a = min(min(supports.0, supports.1), length - min_span)
+  outline = corners.first_items(if corners.size == 1 { 0 } else { max_corners })
+  Beam {
+    length,
+    a,
+    b: max(max(supports.0, supports.1), a + min_span),
+    loads: loads.first_items(max_loads),
+    corners: outline.sorted_by(each => each.at),
+  }
+}
