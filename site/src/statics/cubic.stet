@@ -1,0 +1,46 @@
+// Loads sit on whole centimeters, but a peak can fall anywhere, so formulas are read more finely.
+pub const microns_per_cm = 10_000
+
+// Micrometers from the beam's left end.
+pub type Microns = Int where 0 <= it <= 20_000_000
+
+// A polynomial in x, which is in centimeters.
+pub data Cubic { constant: Int = 0, linear: Int = 0, square: Int = 0, cube: Int = 0 }
+
+pub fn Cubic.plus(self, other: Cubic) -> Cubic {
+  Cubic {
+    constant: @constant + other.constant,
+    linear: @linear + other.linear,
+    square: @square + other.square,
+    cube: @cube + other.cube,
+  }
+}
+
+pub fn Cubic.times(self, factor: Int) -> Cubic {
+  Cubic {
+    constant: @constant * factor,
+    linear: @linear * factor,
+    square: @square * factor,
+    cube: @cube * factor,
+  }
+}
+
+pub fn Cubic.slope(self) -> Cubic {
+  Cubic { constant: @linear, linear: 2 * @square, square: 3 * @cube }
+}
+
+// The value in trillionths, of which there's a whole number at every micrometer.
+pub fn Cubic.at(self, x: Microns) -> i128 {
+  claim result == @value(x)
+
+  k = i128(microns_per_cm)
+  ((i128(@cube) * x + k * @square) * x + k * k * @linear) * x + k * k * k * @constant
+}
+
+pub spec fn Cubic.value(self, x: Int) -> Int {
+  k = microns_per_cm
+  @constant * k * k * k + @linear * k * k * x + @square * k * x * x + @cube * x * x * x
+}
+
+// This has the sign of the second derivative.
+pub spec fn Cubic.curvature(self, x: Int) -> Int { @square * microns_per_cm + 3 * @cube * x }

@@ -1,0 +1,37 @@
+// A slow, plain beam to compare with. It works in floats, integrates the outline numerically, and
+// looks at what's to the right of a cut, where the real code looks to the left.
+import ./beam { Beam }
+
+// The loads right of x, as positions and downward forces. Two Gauss points stand for each ramp.
+fn loads_beyond(beam: Beam, x: F64) -> List<(F64, F64)> {
+  var found =
+    beam.loads.filter(load => F64(load.at) > x).map(load => (F64(load.at), F64(load.force)))
+  for i in 1..beam.corners.size {
+    (left, right) = (beam.corners[i - 1], beam.corners[i])
+    (from, to) = (max(F64(left.at), x), F64(right.at))
+    if from >= to { continue }
+    for side in [-1.0, 1.0] {
+      at = (from + to) / 2.0 + side * (to - from) / F64(12).sqrt()
+      share = (at - F64(left.at)) / F64(right.at - left.at)
+      intensity = F64(left.intensity) * (1.0 - share) + F64(right.intensity) * share
+      found.push((at, intensity * (to - from) / 2.0))
+    }
+  }
+
+  found
+}
+
+fn forces_beyond(beam: Beam, x: F64) -> List<(F64, F64)> {
+  (a, b) = (F64(beam.a), F64(beam.b))
+  loads = loads_beyond(beam, -1.0)
+  at_b = loads.sum(((at, force)) => force * (at - a)) / (b - a)
+  at_a = loads.sum(((_, force)) => force) - at_b
+  loads_beyond(beam, x) + [(a, -at_a), (b, -at_b)].filter(((at, _)) => at > x)
+}
+
+// These take centimeters, and give newtons and newton centimeters.
+pub fn shear(beam: Beam, x: F64) -> F64 { forces_beyond(beam, x).sum(((_, force)) => force) }
+
+pub fn moment(beam: Beam, x: F64) -> F64 {
+  forces_beyond(beam, x).sum(((at, force)) => force * (x - at))
+}

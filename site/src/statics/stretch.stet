@@ -1,0 +1,158 @@
+// Cuts a beam into stretches, on each of which one formula gives the bending moment.
+import ./beam { Beam, Position, Ramp, Support }
+import ./cubic { Cubic, Microns, microns_per_cm }
+import ./fraction { Fraction }
+import ./reactions { Reactions, ramp_moment }
+
+// The sagging moment, in newton centimeters, is `moment` divided by `denominator`.
+pub type Stretch {
+  pub readonly from: Position,
+  pub readonly to: Position,
+  pub readonly moment: Cubic,
+  pub readonly denominator: Int,
+}
+  claim @from < @to and @denominator > 0
+  // The spread load only presses down, so the moment never curves upward.
+  claim @moment.curvature(@from * microns_per_cm) <= 0
+  claim @moment.curvature(@to * microns_per_cm) <= 0
+
+pub fn Stretch.start(self) -> Microns { @from * microns_per_cm }
+pub fn Stretch.end(self) -> Microns { @to * microns_per_cm }
+
+// The shear force is the sum of the upward forces left of a cut, which is the moment's slope.
+pub fn Stretch.shear(self) -> Cubic { @moment.slope() }
+
+// These are in trillionths of a newton, and of a newton centimeter.
+pub fn Stretch.shear_at(self, x: Microns) -> Fraction {
+  Fraction { numerator: @shear().at(x), denominator: @denominator }
+}
+
+pub fn Stretch.moment_at(self, x: Microns) -> Fraction {
+  Fraction { numerator: @moment.at(x), denominator: @denominator }
+}
+
+// The stretches begin at the left end, and each of the others begins where the last one ended.
+pub spec fn are_joined(stretches: [Stretch]) -> Bool {
+  stretches.size > 0
+    and stretches[0].from == 0
+    and every i in 1..stretches.size { stretches[i].from == stretches[i - 1].to }
+}
+
+pub fn stretches_of(beam: Beam) -> List<Stretch> {
+  // They cover the beam without gaps or overlaps.
+  claim are_joined(result) and result[result.size - 1].to == beam.length
+
+  // No support, point load or corner is inside one, where a single formula couldn't be right.
+  claim every stretch in result { is_unbroken(beam, stretch.from, stretch.to) }
+
+  var found = List<Stretch>()
+  var from: Position = 0
+  while from < beam.length {
+    invariant from <= beam.length
+    invariant if found.size == 0 {
+      from == 0
+    } else {
+      are_joined(found) and found[found.size - 1].to == from
+    }
+
+    to = next_break(beam, from)
+    found.push(Stretch.between(beam, from, to))
+    from = to
+  }
+
+  found
+}
+
+spec fn is_unbroken(beam: Beam, from: Int, to: Int) -> Bool {
+  not (from < beam.a < to)
+    and not (from < beam.b < to)
+    and every load in beam.loads { not (from < load.at < to) }
+    and every corner in beam.corners { not (from < corner.at < to) }
+}
+
+fn next_break(beam: Beam, from: Position) -> Position {
+  proved require from < beam.length
+  claim from < result <= beam.length and is_unbroken(beam, from, result)
+
+  var to = if from < beam.a { beam.a } else if from < beam.b { beam.b } else { beam.length }
+  for load in beam.loads {
+    if from < load.at < to { to = load.at }
+  }
+
+  for corner in beam.corners {
+    if from < corner.at < to { to = corner.at }
+  }
+
+  to
+}
+
+// This is the method of sections: the moment at a cut is that of everything to its left.
+fn Stretch.between(beam: Beam, from: Position, to: Position) -> Stretch {
+  proved require from < to
+  claim result.from == from and result.to == to
+
+  passed = moment_of_passed(beam, from)
+  denominator = 6 * beam.span()
+  overhead = beam.ramps().first_where(ramp => ramp.left.at <= from and to <= ramp.right.at)
+    else return Stretch { from, to, moment: passed, denominator }
+
+  under = moment_under(overhead)
+  moment = passed.times(overhead.width()).plus(under.times(beam.span()))
+  prove height_times_width(overhead, from) >= 0 and height_times_width(overhead, to) >= 0
+  proof mul_nonnegative(-under.curvature(from * microns_per_cm), beam.span())
+  proof mul_nonnegative(-under.curvature(to * microns_per_cm), beam.span())
+  Stretch { from, to, moment, denominator: denominator * overhead.width() }
+}
+
+// The moment at x of all that lies wholly at or before `from`, times six spans.
+fn moment_of_passed(beam: Beam, from: Position) -> Cubic {
+  claim result.square == 0 and result.cube == 0
+
+  reactions = Reactions.of(beam)
+  var moment = Cubic {}
+  if beam.a <= from { moment = moment.plus(lever(reactions.a, beam.a)) }
+  if beam.b <= from { moment = moment.plus(lever(reactions.b, beam.b)) }
+  for load in beam.loads {
+    if load.at <= from {
+      moment = moment.plus(lever(-6 * beam.span() * load.force, load.at))
+    }
+  }
+
+  for ramp in beam.ramps() {
+    if ramp.right.at <= from { moment = moment.plus(moment_beyond(ramp).times(beam.span())) }
+  }
+
+  moment
+}
+
+// The moment at x of an upward force to its left.
+fn lever(force: Int, at: Position) -> Cubic { Cubic { constant: -force * at, linear: force } }
+
+// Six times the moment at x of a whole ramp to its left.
+fn moment_beyond(ramp: Ramp) -> Cubic {
+  weight = 3 * ramp.width() * (ramp.left.intensity + ramp.right.intensity)
+  Cubic { constant: ramp_moment(ramp, 0), linear: -weight }
+}
+
+// At a distance u into a ramp that starts at w and rises by r over its width h, the moment is
+// -(w u²/2 + r u³/6h). This is that times 6h, multiplied out with u = x - start.
+fn moment_under(ramp: Ramp) -> Cubic {
+  // It curves by just the height of the outline, all the way along.
+  claim every x: Position {
+    result.curvature(x * microns_per_cm) == -3 * microns_per_cm * height_times_width(ramp, x)
+  }
+
+  start: Int = ramp.left.at
+  square = -3 * ramp.width() * ramp.left.intensity
+  cube = ramp.left.intensity - ramp.right.intensity
+  Cubic {
+    constant: (square - cube * start) * start * start,
+    linear: (3 * cube * start - 2 * square) * start,
+    square: square - 3 * cube * start,
+    cube,
+  }
+}
+
+spec fn height_times_width(ramp: Ramp, x: Int) -> Int {
+  ramp.left.intensity * (ramp.right.at - x) + ramp.right.intensity * (x - ramp.left.at)
+}

@@ -1,0 +1,43 @@
+import ./model
+import ./samples { AnyBeam, corner, is_close, load }
+
+test "things that share a position make one break" {
+  beam = Beam {
+    length: 800,
+    a: 0,
+    b: 600,
+    loads: [load(600, 5), load(200, 5), load(200, 3)],
+    corners: [corner(200, 1), corner(500, 1)],
+  }
+
+  ends = stretches_of(beam).map(stretch => (stretch.from, stretch.to))
+  expect ends == [(0, 200), (200, 500), (500, 600), (600, 800)]
+}
+
+test "an even load gives the textbook's parabola" {
+  beam = Beam { length: 400, a: 0, b: 400, corners: [corner(0, 3), corner(400, 3)] }
+  [only] = stretches_of(beam) else panic("there should be one stretch")
+  expect only.moment == Cubic { linear: 6000, square: -15 }.times(only.denominator)
+}
+
+test "the formulas agree with a plain model that cuts from the other side" (sample: AnyBeam) {
+  beam = sample.beam()
+  for stretch in stretches_of(beam) {
+    for fifth in 1..5 {
+      x = stretch.start() + (stretch.end() - stretch.start()) * fifth / 5
+      cm = F64(x) / 1e4
+      expect is_close(stretch.shear_at(x).to_float() / 1e12, model.shear(beam, cm), within: 1e-5)
+      expect is_close(stretch.moment_at(x).to_float() / 1e12, model.moment(beam, cm), within: 1e-3)
+    }
+  }
+}
+
+test "the moment never jumps, and is exactly zero at both ends" (sample: AnyBeam) {
+  var reached = Fraction { numerator: 0 }
+  for stretch in stretches_of(sample.beam()) {
+    expect stretch.moment_at(stretch.start()).equals(reached)
+    reached = stretch.moment_at(stretch.end())
+  }
+
+  expect reached.numerator == 0
+}
