@@ -9,3 +9,8 @@ pub fn Fraction.abs(self) -> Fraction { Fraction { ..self, numerator: @numerator
 pub fn Fraction.equals(self, other: Fraction) -> Bool {
   @numerator * other.denominator == other.numerator * @denominator
 }
+
+// Compares sizes, whatever the signs.
+pub fn Fraction.is_larger_than(self, other: Fraction) -> Bool {
+  @numerator.abs() * other.denominator > other.numerator.abs() * @denominator
+}

@@ -1,0 +1,69 @@
+import ./beam { Beam }
+import ./model
+import ./samples { AnyBeam, corner, is_close, load }
+import ./stretch { stretches_of }
+
+// Each peak's ends in micrometers, and its moment in kN·m.
+fn peaks(beam: Beam) -> List<(Int, Int, Text)> {
+  peaks_of(stretches_of(beam))
+    .map(peak => (Int(peak.from), Int(peak.to), (peak.moment.to_float() / 1e17).to_fixed(6)))
+}
+
+test "a triangular load peaks at L/√3, with wL²/9√3" {
+  beam = Beam { length: 600, a: 0, b: 600, corners: [corner(0, 0), corner(600, 12)] }
+  expect peaks(beam) == [(3_464_102, 3_464_102, "27.712813")]
+}
+
+test "arching counts when it's greater than the sagging" {
+  beam = Beam { length: 700, a: 0, b: 400, loads: [load(200, 20), load(700, 10)] }
+  expect peaks(beam) == [(4_000_000, 4_000_000, "-30.000000")]
+}
+
+test "every place that ties is a peak, whichever way it bends" {
+  beam = Beam { length: 600, a: 100, b: 500, loads: [load(0, 10), load(300, 20), load(600, 10)] }
+  expect peaks(beam) == [
+    (1_000_000, 1_000_000, "-10.000000"),
+    (3_000_000, 3_000_000, "10.000000"),
+    (5_000_000, 5_000_000, "-10.000000"),
+  ]
+}
+
+test "a level top is one peak, even across stretches" {
+  beam = Beam { length: 600, a: 0, b: 600, loads: [load(200, 5), load(300, 0), load(400, 5)] }
+  expect peaks(beam) == [(2_000_000, 4_000_000, "10.000000")]
+}
+
+test "a beam that's only loaded over its supports has no peak" {
+  expect peaks(Beam { length: 600, a: 100, b: 600, loads: [load(100, 5)] }).is_empty()
+}
+
+test "the heaviest and longest beam doesn't overflow" {
+  beam = Beam {
+    length: 2000,
+    a: 0,
+    b: 2000,
+    loads: List.filled(6, load(1000, 100)),
+    corners: [corner(0, 50), corner(2000, 50)],
+  }
+
+  expect peaks(beam) == [(10_000_000, 10_000_000, "5500.000000")]
+  tipping = Beam { ..beam, b: 1300, loads: List.filled(6, load(2000, 100)) }
+  expect peaks(tipping) == [(13_000_000, 13_000_000, "-5425.000000")]
+}
+
+test "the plain model reaches each peak, and never passes it" (sample: AnyBeam) {
+  beam = sample.beam()
+  stretches = stretches_of(beam)
+  for peak in peaks_of(stretches) {
+    for at in [peak.from, (peak.from + peak.to) / 2, peak.to] {
+      expect is_close(
+        peak.moment.to_float() / 1e12,
+        model.moment(beam, F64(at) / 1e4),
+        within: 1e-3,
+      )
+    }
+  }
+
+  limit = greatest(stretches).moment.abs().to_float() / 1e12
+  for cm in 0..beam.length by 25 { expect model.moment(beam, F64(cm)).abs() <= limit + 1e-3 }
+}
