@@ -1,0 +1,56 @@
+// Writes exact quantities in meters and kilonewtons. This is the only place where they're rounded
+// for reading.
+import ../statics/fraction { Fraction }
+
+const usual_places = 2
+
+// Writes a count of tenths, hundredths and so on, without zeros at the end.
+pub fn decimal(count: Int, places: Int) -> Text {
+  unit = Int(10).pow(places)
+  whole = "{if count < 0 { "−" } else { "" }}{count.abs() / unit}"
+  if count % unit == 0 { return whole }
+  if count % 10 == 0 { return decimal(count / 10, places - 1) }
+  "{whole}.{(count.abs() % unit).zero_pad(places)}"
+}
+
+// Writes `value` divided by ten to the power of `zeros`, to a number of decimal places.
+pub fn rounded(value: Fraction, zeros: Int, places: Int) -> Text {
+  numerator = value.numerator * Int(10).pow(max(places - zeros, 0))
+  denominator = i128(value.denominator) * Int(10).pow(max(zeros - places, 0))
+  count = numerator.div_round(denominator, :half_up) else panic("a denominator is positive")
+  decimal(Int(count), places)
+}
+
+// A small quantity gets more places, so that "0" always means exactly zero.
+fn quantity(value: Fraction, zeros: Int) -> Text {
+  var places = usual_places
+  while value.numerator != 0 and rounded(value, zeros, places) == "0" { places += 1 }
+  rounded(value, zeros, places)
+}
+
+pub fn meters(cm: Int) -> Text { decimal(cm, 2) }
+
+// A place that was worked out is given to the millimeter.
+pub fn place(microns: Int) -> Text { rounded(Fraction { numerator: microns }, 6, 3) }
+
+// A turn's two ends are a micrometer or two apart even when it's a single point.
+pub fn places(from: Int, to: Int) -> Text {
+  if to - from <= 2 { "{place((from + to) / 2)} m" } else { "{place(from)} to {place(to)} m" }
+}
+
+pub fn force(newtons: Int) -> Text { decimal(newtons, 3) }
+pub fn intensity(newtons_per_cm: Int) -> Text { decimal(newtons_per_cm, 1) }
+pub fn reaction(newtons: Fraction) -> Text { quantity(newtons, 3) }
+
+// These take the trillionths that a stretch's formulas give.
+pub fn shear(value: Fraction) -> Text { quantity(value, 12 + 3) }
+pub fn moment(value: Fraction) -> Text { quantity(value, 12 + 5) }
+
+expect meters(250) == "2.5" and meters(1000) == "10" and meters(5) == "0.05"
+expect force(-500) == "−0.5"
+expect reaction(Fraction { numerator: 20_000, denominator: 3 }) == "6.67"
+expect reaction(Fraction { numerator: -1005 }) == "−1.01"
+expect reaction(Fraction { numerator: -1, denominator: 3 }) == "−0.0003"
+expect moment(Fraction { numerator: 0 }) == "0"
+expect places(1_999_999, 4_000_001) == "2 to 4 m"
+expect places(1_062_499, 1_062_501) == "1.063 m"
