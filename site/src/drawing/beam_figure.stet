@@ -1,0 +1,114 @@
+// The picture of the beam, with its loads and its reactions.
+import ../bench
+import ../statics/beam { Beam, PointLoad, Support }
+import ../words/numbers
+import ./frame { Frame, Point }
+import ./labels { Label, Labels }
+import ./scene { Scene, arrow, beam_bottom, beam_top, height, ruler_y }
+
+pub view BeamFigure(scene: Scene) {
+  frame = scene.frame
+
+  <svg
+    class="figure beam-figure"
+    viewBox="0 0 {frame.width} {height}"
+    role="group"
+    aria-label="The beam"
+  >
+    <Ruler frame={frame}/>
+    <SpreadLoad scene={scene}/>
+    <rect
+      class="beam"
+      x={frame.left()}
+      y={beam_top}
+      width={frame.right() - frame.left()}
+      height={beam_bottom - beam_top}
+      rx="2"
+    />
+    for support in Support.all {
+      <Reaction scene={scene} support={support}/>
+      <Trestle x={frame.x(bench.beam.position_of(support))} support={support}/>
+    }
+    for i, load in bench.beam.loads key i { <LoadArrow scene={scene} load={load}/> }
+    <Labels wanted={load_labels(scene, bench.beam)} width={frame.width}/>
+  </svg>
+}
+
+fn load_labels(scene: Scene, beam: Beam) -> List<Label> {
+  above = Point { x: 0.0, y: -18.0 }
+  forces = beam.loads.map(load => Label {
+    text: "{numbers.force(load.force.abs())} kN",
+    center: scene.arrow_tail(load) + if load.force < 0 { -above } else { above },
+    is_strong: true,
+  })
+
+  intensities = beam.corners.map(corner => Label {
+    text: "{numbers.intensity(corner.intensity)} kN/m",
+    center: scene.corner(corner) + above,
+  })
+
+  forces + intensities
+}
+
+view Ruler(frame: Frame) {
+  <g class="ruler" aria-hidden="true">
+    <path d="M{frame.left()},{ruler_y} H{frame.right()}"/>
+    for cm in frame.ticks() {
+      <path d="M{frame.x(cm)},{ruler_y} v5"/>
+      <text x={frame.x(cm)} y={ruler_y + 15.0}>"{numbers.meters(cm)} m"</text>
+    }
+  </g>
+}
+
+view SpreadLoad(scene: Scene) {
+  <polygon class="spread" points={scene.outline(bench.beam.corners)}/>
+  for i, tail in scene.rain(bench.beam) key i {
+    <polygon class="rain" points={arrow(tail, beam_top, 1.4)}/>
+  }
+}
+
+view LoadArrow(scene: Scene, load: PointLoad) {
+  <polygon
+    class="load"
+    class.idle={load.force == 0}
+    points={arrow(scene.arrow_tail(load), scene.arrow_tip(load).y, 3.6)}
+  />
+}
+
+// A is drawn as a pin and B as a roller, as they are in a textbook.
+view Trestle(x: F64, support: Support) {
+  <g
+    class="trestle"
+    class.pulls={bench.analysis.reactions.pulls_down(support)}
+    transform="translate({x} {beam_bottom})"
+  >
+    if support == :a {
+      <path class="body" d="M0,1 L18,33 H-18 Z"/>
+    } else {
+      <path class="body" d="M0,1 L17,26 H-17 Z"/>
+      for wheel in [-10, 0, 10] { <circle class="body" cx={wheel} cy="29.5" r="3"/> }
+    }
+    <path d="M-23,33 H23 M-16,33 l-5,5 M-7,33 l-5,5 M2,33 l-5,5 M11,33 l-5,5 M20,33 l-5,5"/>
+    <text y={if support == :a { 23 } else { 18 }}>
+      {support.letter}
+    </text>
+  </g>
+}
+
+view Reaction(scene: Scene, support: Support) {
+  force = bench.analysis.reactions.at(support)
+  pulls = bench.analysis.reactions.pulls_down(support)
+  x = scene.frame.x(bench.beam.position_of(support))
+  label_x = scene.reaction_label_x(bench.beam, support)
+  (top, bottom) = (beam_bottom + 43.0, beam_bottom + 79.0)
+
+  <g class="reaction" class.pulls={pulls}>
+    if pulls {
+      <polygon points={arrow(Point { x, y: top }, bottom, 3.2)}/>
+      <text x={label_x} y={bottom + 27.0}>"pulls down"</text>
+    } else if force.numerator > 0 {
+      <polygon points={arrow(Point { x, y: bottom }, top, 3.2)}/>
+    }
+    <text x={label_x} y={bottom + 12.0}>"{numbers.reaction(force.abs())} kN"</text>
+  </g>
+}

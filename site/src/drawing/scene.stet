@@ -1,0 +1,81 @@
+// Where things go in the picture of the beam.
+import ../statics/beam { Beam, Corner, PointLoad, Support }
+import ./frame { Frame, Point }
+import ./scales { Scales }
+
+pub const height = 292.0
+pub const beam_top = 132.0
+pub const beam_bottom = 146.0
+pub const ruler_y = 268.0
+
+// Even a tiny force needs room for its arrowhead.
+const shortest_arrow = 22.0
+const arrow_growth = 82.0
+const outline_height = 84.0
+
+pub data Scene { frame: Frame, scales: Scales }
+
+// A load pushes on the beam, so an upward one is drawn below it.
+pub fn Scene.arrow_tip(self, load: PointLoad) -> Point {
+  Point { x: @frame.x(load.at), y: if load.force < 0 { beam_bottom } else { beam_top } }
+}
+
+pub fn Scene.arrow_tail(self, load: PointLoad) -> Point {
+  tip = @arrow_tip(load)
+  length = shortest_arrow + F64(load.force.abs()) / @scales.force * arrow_growth
+  Point { ..tip, y: if load.force < 0 { tip.y + length } else { tip.y - length } }
+}
+
+pub fn Scene.corner(self, corner: Corner) -> Point {
+  Point {
+    x: @frame.x(corner.at),
+    y: beam_top - F64(corner.intensity) / @scales.intensity * outline_height,
+  }
+}
+
+pub fn Scene.outline(self, corners: [Corner]) -> Text {
+  [first, .., last] = corners else return ""
+  around = [Corner { ..first, intensity: 0 }] + corners + [Corner { ..last, intensity: 0 }]
+  around.map(corner => @corner(corner).pair()).join(" ")
+}
+
+// The tails of the small arrows that fill the spread load.
+pub fn Scene.rain(self, beam: Beam) -> List<Point> {
+  var tails = List<Point>()
+  for ramp in beam.ramps() {
+    (left, right) = (@corner(ramp.left), @corner(ramp.right))
+    count = ((right.x - left.x) / 22.0).round().to_int_clamped(0, 200)
+    for i in 0..count {
+      share = (F64(i) + 0.5) / F64(count)
+      tails.push(left + (right - left) * share)
+    }
+  }
+
+  tails.filter(tail => tail.y < beam_top - 10.0)
+}
+
+// A reaction's words are under its support, unless they'd run into the other's or off the edge.
+pub fn Scene.reaction_label_x(self, beam: Beam, support: Support) -> F64 {
+  half = 40.0
+  between = @frame.x((beam.a + beam.b) / 2).clamp(2.0 * half, @frame.width - 2.0 * half)
+  match support {
+    :a => @frame.x(beam.a).clamp(half, between - half)
+    :b => @frame.x(beam.b).clamp(between + half, @frame.width - half)
+  }
+}
+
+// The outline of an upright arrow.
+pub fn arrow(tail: Point, tip_y: F64, thickness: F64) -> Text {
+  neck_y = tip_y + thickness * if tail.y < tip_y { -4.0 } else { 4.0 }
+  (shaft, head) = (thickness / 2.0, thickness * 2.0)
+  around = [
+    (-shaft, tail.y),
+    (-shaft, neck_y),
+    (-head, neck_y),
+    (0.0, tip_y),
+    (head, neck_y),
+    (shaft, neck_y),
+    (shaft, tail.y),
+  ]
+  around.map(((dx, y)) => Point { x: tail.x + dx, y }.pair()).join(" ")
+}

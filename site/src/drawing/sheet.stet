@@ -1,0 +1,23 @@
+// The stack of figures.
+import page
+import ../bench
+import ./beam_figure { BeamFigure }
+import ./frame { Frame }
+import ./scene { Scene }
+
+const narrowest = 240.0
+
+pub view Sheet() {
+  var width = 896.0
+  live frame = Frame { width: @width, length: bench.beam.length }
+
+  task follow_width {
+    await page.watch_rect("#figures", found => if found is some(box) {
+      @width = max(box.width.round(), narrowest)
+    })
+  }
+
+  <div id="figures">
+    <BeamFigure scene={Scene { frame: @frame, scales: bench.scales }}/>
+  </div>
+}

@@ -1,0 +1,12 @@
+.results { display: grid; gap: 0.875rem; font-variant-numeric: tabular-nums }
+.results > div + div { padding-top: 0.875rem; border-top: 1px solid var(--rule) }
+h2 { margin-bottom: 0.25rem }
+
+.headline { font-size: 2.1rem; font-weight: 700; line-height: 1.15; letter-spacing: -0.02em }
+.headline small, dd small { font-size: 0.875rem; font-weight: 400; letter-spacing: 0; color: var(--muted-foreground) }
+
+dl { display: grid; grid-template-columns: 1fr 1fr; gap: 0.5rem }
+dl div { display: flex; align-items: baseline; gap: 0.4rem; font-size: 1.15rem; font-weight: 700 }
+dt { font: inherit; color: var(--reaction) }
+.pulls dt, .pulls dd { color: var(--pull) }
+.alert { margin-top: 0.5rem }

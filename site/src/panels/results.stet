@@ -1,0 +1,78 @@
+// The answers that a student would underline.
+import icons { Icon }
+import ../bench
+import ../statics/beam { Support }
+import ../statics/zone { Bend }
+import ../words/numbers
+
+pub view Results() {
+  <section class="panel results" aria-label="Results">
+    <GreatestMoment/>
+    <Reactions/>
+    <Turns/>
+  </section>
+}
+
+view GreatestMoment() {
+  <div id="greatest">
+    <h2>"Greatest moment"</h2>
+    if bench.analysis.peaks.first() is some(first) {
+      <p class="headline">{numbers.moment(first.moment.abs())}<small>" kN·m"</small></p>
+    } else {
+      <p class="muted">"Nothing bends this beam yet."</p>
+    }
+    for peak in bench.analysis.peaks key peak.from {
+      <p><BendWord bend={Bend.under(peak.moment)}/>" at {numbers.places(peak.from, peak.to)}"</p>
+    }
+  </div>
+}
+
+view Reactions() {
+  reactions = bench.analysis.reactions
+
+  <div id="reactions">
+    <h2>"Reactions"</h2>
+    <dl>
+      for support in Support.all {
+        force = reactions.at(support)
+        <div class.pulls={reactions.pulls_down(support)}>
+          <dt>{support.letter}</dt>
+          <dd>
+            {numbers.reaction(force.abs())}
+            <small>
+              " kN"
+              if reactions.pulls_down(support) { " down" } else if force.numerator > 0 { " up" }
+            </small>
+          </dd>
+        </div>
+      }
+    </dl>
+    <div role="status">
+      for support in Support.all {
+        if reactions.pulls_down(support) {
+          <p class="alert danger">
+            <Icon name={icons.triangle_alert}/>
+            "Support {support.letter} has to pull down. Unless it's anchored, the beam tips off it."
+          </p>
+        }
+      }
+    </div>
+  </div>
+}
+
+view Turns() {
+  <div id="turns">
+    <h2>"Where the bend turns"<small>" (contraflexure)"</small></h2>
+    if bench.analysis.turns.is_empty() { <p class="muted">"Nowhere on this beam."</p> }
+    for turn in bench.analysis.turns key turn.from {
+      <p>
+        <BendWord bend={if turn.becomes == :sagging { :arching } else { :sagging }}/>
+        " to "
+        <BendWord bend={turn.becomes}/>
+        " at {numbers.places(turn.from, turn.to)}"
+      </p>
+    }
+  </div>
+}
+
+view BendWord(bend: Bend) { <b class="bend-{bend.name}">{bend.name}</b> }
