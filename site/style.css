@@ -18,14 +18,15 @@
   --font-math: "STIX Two Text", Cambria, "Times New Roman", "Liberation Serif", serif;
 }
 
-body { background: var(--desk) }
+html, body { background: var(--desk) }
+p, dl, h2 { margin: 0 }
 
 .page { max-width: 90rem; margin: auto; padding: 0.75rem 1.25rem 2rem }
 .page > header { display: flex; flex-wrap: wrap; align-items: center; justify-content: space-between; gap: 0.5rem 1rem; margin-bottom: 0.75rem }
 h1 { font-size: 1.35rem; letter-spacing: -0.02em }
 h2 { font-size: 0.875rem; font-weight: 650 }
 h2 small { font-size: inherit; font-weight: 400; color: var(--muted-foreground) }
-hgroup p { margin: 0 }
+hgroup { display: flex; flex-wrap: wrap; align-items: baseline; gap: 0 0.75rem }
 
 main { display: grid; grid-template-columns: minmax(0, 1fr) 20.375rem; gap: 1rem; align-items: start }
 aside { display: grid; gap: 1rem; align-items: start }
@@ -40,6 +41,13 @@ aside { display: grid; gap: 1rem; align-items: start }
 .figure { display: block; width: 100%; color: var(--ink); user-select: none; -webkit-user-select: none }
 .figure text { font-size: 12px; font-variant-numeric: tabular-nums; fill: currentColor; dominant-baseline: central; pointer-events: none }
 .figure { text-anchor: middle }
+
+figure { margin: 0; border-top: 1px solid var(--rule) }
+figcaption { display: flex; flex-wrap: wrap; align-items: center; justify-content: space-between; column-gap: 1rem; margin: 0; padding: 0.4rem 1rem 0 }
+figcaption h2 { color: var(--ink) }
+figcaption > :is(small, label) { font-size: 0.8125rem; font-weight: 400; color: var(--muted-foreground) }
+
+.turn { fill: var(--paper); stroke: var(--ink); stroke-width: 2 }
 
 /* A rim of paper keeps a number readable where it crosses a line. */
 .figure .label { paint-order: stroke; stroke: var(--paper); stroke-width: 3.5px; stroke-linejoin: round }

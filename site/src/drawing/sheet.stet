@@ -2,6 +2,7 @@
 import page
 import ../bench
 import ./beam_figure { BeamFigure }
+import ./diagrams { MomentDiagram, ShearDiagram }
 import ./frame { Frame }
 import ./scene { Scene }
 
@@ -19,5 +20,7 @@ pub view Sheet() {
 
   <div id="figures">
     <BeamFigure scene={Scene { frame: @frame, scales: bench.scales }}/>
+    <ShearDiagram frame={@frame}/>
+    <MomentDiagram frame={@frame}/>
   </div>
 }

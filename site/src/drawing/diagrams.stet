@@ -1,0 +1,99 @@
+// The shear force and bending moment diagrams.
+import ../bench
+import ./frame { Frame }
+import ./labels { Labels }
+import ./plot { Plot, Quantity, height }
+import ./plot_labels
+
+pub view ShearDiagram(frame: Frame) {
+  plot = Plot { quantity: :shear, frame, axis: bench.scales.shear }
+
+  <figure id="shear">
+    <figcaption>
+      <Title quantity={:shear}/><small>"All the upward force left of a cut"</small>
+    </figcaption>
+    <Diagram plot={plot}>
+      <path class="area shear" d={plot.whole_path(bench.analysis.stretches)}/>
+      for crest in bench.analysis.crests key crest.at {
+        x = frame.fine_x(crest.at)
+        <line class="tie" x1={x} x2={x} y1={plot.zero_y()} y2={height}/>
+        <circle class="zero shear" cx={x} cy={plot.zero_y()} r="3.5"/>
+      }
+      <Labels wanted={plot_labels.for_shear(plot, bench.analysis)} width={frame.width}/>
+    </Diagram>
+  </figure>
+}
+
+pub view MomentDiagram(frame: Frame) {
+  var is_flipped = false
+
+  plot = Plot { quantity: :moment, frame, axis: bench.scales.moment, is_flipped: @is_flipped }
+
+  <figure id="moment">
+    <figcaption>
+      <Title quantity={:moment}/>
+      <label><input type="checkbox" checked={edit @is_flipped}/>"Draw sagging downward"</label>
+    </figcaption>
+    <Diagram plot={plot}>
+      for i, zone in bench.analysis.zones key i {
+        if zone.bend == :straight { continue }
+        <path
+          class="area bend-{zone.bend.name}"
+          d={plot.path(bench.analysis.stretches, zone.from, zone.to)}
+        />
+      }
+      <MomentMarks plot={plot}/>
+      <Labels wanted={plot_labels.for_moment(plot, bench.analysis)} width={frame.width}/>
+    </Diagram>
+  </figure>
+}
+
+view MomentMarks(plot: Plot) {
+  for crest in bench.analysis.crests key crest.at {
+    top = plot.point(crest.at, crest.moment)
+    <line class="tie" x1={top.x} x2={top.x} y1="0" y2={top.y}/>
+  }
+  for turn in bench.analysis.turns key turn.from {
+    (from, to) = (plot.on_axis(turn.from), plot.on_axis(turn.to))
+    <rect
+      class="turn"
+      x={from.x - 5.0}
+      y={from.y - 5.0}
+      width={to.x - from.x + 10.0}
+      height="10"
+      rx="5"
+    />
+  }
+  for peak in bench.analysis.peaks key peak.from {
+    (from, to) = (plot.point(peak.from, peak.moment), plot.point(peak.to, peak.moment))
+    <rect
+      class="peak"
+      x={from.x - 6.0}
+      y={from.y - 6.0}
+      width={to.x - from.x + 12.0}
+      height="12"
+      rx="6"
+    />
+  }
+}
+
+view Title(quantity: Quantity) {
+  <h2>"{quantity.title} "<small><i>{quantity.symbol}</i>", {quantity.unit}"</small></h2>
+}
+
+view Diagram(plot: Plot, children: view()) {
+  frame = plot.frame
+
+  <svg
+    class="figure"
+    viewBox="0 0 {frame.width} {height}"
+    role="img"
+    aria-label="{plot.quantity.title} diagram"
+  >
+    for i, cm in [0] + bench.analysis.stretches.map(stretch => Int(stretch.to)) key i {
+      <line class="guide" x1={frame.x(cm)} x2={frame.x(cm)} y1="4" y2={height}/>
+    }
+    <line class="axis" x1={frame.left()} x2={frame.right()} y1={plot.zero_y()} y2={plot.zero_y()}/>
+    children()
+  </svg>
+}
