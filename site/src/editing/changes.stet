@@ -1,0 +1,59 @@
+// Adding to a beam, taking from it, and changing its length.
+import ../statics/beam {
+  Beam, Corner, PointLoad, max_corners, max_length, max_loads, min_length, min_span,
+}
+import ../statics/stretch { stretches_of }
+import ./parts { Part, position_step }
+
+// The new load goes where there's most room, so that it doesn't hide another.
+pub fn with_load(beam: Beam) -> Beam {
+  if beam.loads.size == max_loads { return beam }
+  stretches = stretches_of(beam)
+  widest = stretches.max_by(stretch => stretch.to - stretch.from) else panic("a beam has a stretch")
+  at = round_down((widest.from + widest.to) / 2)
+  Beam { ..beam, loads: beam.loads + [PointLoad { at, force: 10_000 }] }
+}
+
+// Starts a spread load, or else gives the one that's there another corner.
+pub fn with_more_outline(beam: Beam) -> Beam {
+  if beam.ramps().find_max_by(ramp => ramp.width()) is some(widest) { return split(beam, widest) }
+  inset = round_down(beam.length / 4)
+  Beam { ..beam, corners: [inset, beam.length - inset].map(at => Corner { at, intensity: 50 }) }
+}
+
+// Puts a corner in the middle of a ramp.
+pub fn split(beam: Beam, ramp: Size) -> Beam {
+  if beam.corners.size == max_corners { return beam }
+  (left, right) = (beam.corners[ramp], beam.corners[ramp + 1])
+  middle = Corner {
+    at: (left.at + right.at) / 2,
+    intensity: (left.intensity + right.intensity) / 2,
+  }
+
+  var corners = beam.corners
+  corners.insert(ramp + 1, middle)
+  Beam { ..beam, corners }
+}
+
+// A support can't be removed. One corner is no outline, so the last two go together.
+pub fn without(beam: Beam, part: Part) -> Beam {
+  var loads = beam.loads, corners = beam.corners
+  if part is :load(i) { loads.remove(i) }
+  if part is :corner(i) { corners.remove(i) }
+  if part == :spread or corners.size == 1 { corners.clear() }
+  Beam { ..beam, loads, corners }
+}
+
+// Whatever would be left off the end of a shorter beam moves to its new end.
+pub fn with_length(beam: Beam, wanted: Int) -> Beam {
+  length = wanted.clamp(min_length, max_length)
+  Beam {
+    length,
+    a: min(beam.a, length - min_span),
+    b: min(beam.b, length),
+    loads: beam.loads.map(load => PointLoad { ..load, at: min(load.at, length) }),
+    corners: beam.corners.map(corner => Corner { ..corner, at: min(corner.at, length) }),
+  }
+}
+
+fn round_down(cm: Int) -> Int { cm - cm % position_step }

@@ -1,0 +1,87 @@
+// The parts of a beam that can be picked up, and what moving or resizing each one does. A part
+// that's asked to go too far stops at its limit.
+import ../statics/beam { Beam, Corner, Support, max_force, max_intensity, min_span }
+
+pub type Part = support(Support) | load(Size) | corner(Size) | spread
+
+pub fn Part.title(self) -> Text {
+  match self {
+    :support(support) => "Support {support.letter}"
+    :load(i) => "Load {i + 1}"
+    :corner(i) => "Corner {i + 1}"
+    :spread => "Spread load"
+  }
+}
+
+pub fn Part.is_on(self, beam: Beam) -> Bool {
+  match self {
+    :support(_) => true
+    :load(i) => i < beam.loads.size
+    :corner(i) => i < beam.corners.size
+    :spread => beam.corners.size > 0
+  }
+}
+
+pub fn Part.position(self, beam: Beam) -> Int {
+  require @is_on(beam)
+
+  match self {
+    :support(support) => beam.position_of(support)
+    :load(i) => beam.loads[i].at
+    :corner(i) => beam.corners[i].at
+    :spread => beam.corners[0].at
+  }
+}
+
+// A point load's force, or a corner's intensity.
+pub fn Part.amount(self, beam: Beam) -> Int? {
+  match self {
+    :load(i) => beam.loads[i].force
+    :corner(i) => beam.corners[i].intensity
+    else => none
+  }
+}
+
+// The least and the greatest position that the part can take.
+pub fn Part.room(self, beam: Beam) -> (Int, Int) {
+  require @is_on(beam)
+
+  corners = beam.corners
+  match self {
+    :support(:a) => (0, beam.b - min_span)
+    :support(:b) => (beam.a + min_span, beam.length)
+    :load(_) => (0, beam.length)
+    :corner(i) => (corners.get(i - 1)?.at else 0, corners.get(i + 1)?.at else beam.length)
+    :spread => (0, beam.length - (corners[corners.size - 1].at - corners[0].at))
+  }
+}
+
+pub fn moved(beam: Beam, part: Part, wanted: Int) -> Beam {
+  (least, most) = part.room(beam)
+  at = wanted.clamp(least, most)
+  var a = beam.a, b = beam.b, loads = beam.loads, corners = beam.corners
+  match part {
+    :support(:a) => a = at
+    :support(:b) => b = at
+    :load(i) => loads[i].at = at
+    :corner(i) => corners[i].at = at
+    :spread =>
+      corners = corners.map(corner => Corner { ..corner, at: corner.at + at - beam.corners[0].at })
+  }
+
+  Beam { ..beam, a, b, loads, corners }
+}
+
+pub fn resized(beam: Beam, part: Part, wanted: Int) -> Beam {
+  var loads = beam.loads, corners = beam.corners
+  if part is :load(i) { loads[i].force = wanted.clamp(-max_force, max_force) }
+  if part is :corner(i) { corners[i].intensity = wanted.clamp(0, max_intensity) }
+  Beam { ..beam, loads, corners }
+}
+
+// A drag or an arrow key goes in steps of 0.1 m, 0.5 kN and 0.5 kN/m.
+pub const position_step = 10
+
+pub fn Part.amount_step(self) -> Int {
+  if self is :load(_) { 500 } else { 5 }
+}
