@@ -1,8 +1,55 @@
-// The beam that's on the page, and what follows from it.
+// The beam that's on the page, and the only ways to change it.
+import ./drawing/frame { Point }
 import ./drawing/scales { Scales }
+import ./drawing/scene { Scene }
+import ./editing/drag { Drag }
 import ./editing/examples
+import ./editing/parts { Part }
 import ./statics/analysis { Analysis }
+import ./statics/beam { Beam }
+
+// `before` differs from the drag's own start if the press made the part that it holds.
+data Hold { drag: Drag, pointer: Int, before: Beam }
 
 pub var beam = examples.opening
+var hold: Hold? = none
+
 pub live analysis = Analysis.of(@beam)
-pub live scales = Scales.fitting(@analysis)
+pub live held_part = @hold?.drag.part
+
+// The scales keep still during a drag, so that the diagrams are seen to grow and shrink.
+pub live scales = match @hold {
+  some(held) => held.drag.scene.scales.stretched_for(@analysis)
+  none => Scales.fitting(@analysis)
+}
+
+// Only one part is held at a time, so a second finger does nothing.
+pub fn pick_up(part: Part, start: Beam, scene: Scene, event: PointerEvent) {
+  if @hold is not none or event.button != 0 { return }
+  drag = Drag { part, start, scene, pressed_at: Point { x: event.client_x, y: event.client_y } }
+  @hold = Hold { drag, pointer: event.id, before: @beam }
+  @beam = start
+}
+
+pub fn follow(event: PointerEvent) {
+  if edit @hold is some(held) and held.pointer == event.id {
+    @beam = held.drag.follow(Point { x: event.client_x, y: event.client_y })
+  }
+}
+
+pub fn is_held_by(event: PointerEvent) -> Bool { @hold?.pointer == event.id }
+
+pub fn let_go() { @hold = none }
+
+pub fn put_back() {
+  if @hold is some(held) { @beam = held.before }
+  let_go()
+}
+
+// A button that's released in another window may never be reported.
+task let_go_on_leaving {
+  loop {
+    await Window.wait_for(["blur"])
+    let_go()
+  }
+}

@@ -9,8 +9,26 @@
 .load { fill: var(--ink) }
 .load.idle { opacity: 0.2 }
 
-.trestle path, .trestle circle { fill: none; stroke: currentColor; stroke-width: 1.6; stroke-linejoin: round }
+.trestle path, .trestle .body { fill: none; stroke: currentColor; stroke-width: 1.6; stroke-linejoin: round }
 .trestle .body { fill: color-mix(in srgb, currentColor 14%, var(--paper)) }
 
 .trestle, .reaction { color: var(--reaction); fill: currentColor; font-weight: 700 }
 .pulls { color: var(--pull) }
+
+.beam-figure { touch-action: none }
+.beam-figure :global(.handle) { cursor: grab; outline: none }
+.dragging, .dragging :global(.handle) { cursor: grabbing }
+
+/* These are wider than what they stand for, so that a finger can find them. */
+.shaft { stroke: transparent; stroke-width: 20 }
+.reach { fill: currentColor; fill-opacity: 0; transition: fill-opacity 120ms }
+:global(.handle:hover) .reach, :global(.held) .reach { fill-opacity: 0.14 }
+:global(.handle:hover) .spread, :global(.held) .spread { fill-opacity: 0.45 }
+
+.knob { fill: var(--paper); stroke: currentColor; stroke-width: 2.75 }
+.corner, .bud { color: var(--spread) }
+
+.bud { cursor: copy }
+.bud :not(.reach) { fill: var(--paper); stroke: currentColor; stroke-width: 1.1 }
+.bud:hover .reach { fill-opacity: 0.14 }
+.dragging .bud { opacity: 0 }

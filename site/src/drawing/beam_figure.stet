@@ -1,8 +1,10 @@
 // The picture of the beam, with its loads and its reactions.
 import ../bench
-import ../statics/beam { Beam, PointLoad, Support }
+import ../editing/changes
+import ../statics/beam { Beam, PointLoad, Support, max_corners }
 import ../words/numbers
 import ./frame { Frame, Point }
+import ./handle { Handle }
 import ./labels { Label, Labels }
 import ./scene { Scene, arrow, beam_bottom, beam_top, height, ruler_y }
 
@@ -14,9 +16,18 @@ pub view BeamFigure(scene: Scene) {
     viewBox="0 0 {frame.width} {height}"
     role="group"
     aria-label="The beam"
+    class.dragging={bench.held_part is not none}
+    // Having both of these makes the figure follow the pointer beyond its edges.
+    on.pointerdown={}
+    on.pointermove={bench.follow(event)}
+    on.pointerup={if bench.is_held_by(event) { bench.let_go() }}
+    on.pointercancel={if bench.is_held_by(event) { bench.put_back() }}
   >
     <Ruler frame={frame}/>
-    <SpreadLoad scene={scene}/>
+    if not bench.beam.corners.is_empty() {
+      <Handle part={:spread} scene={scene}><SpreadLoad scene={scene}/></Handle>
+    }
+    if bench.beam.corners.size < max_corners { <Buds scene={scene}/> }
     <rect
       class="beam"
       x={frame.left()}
@@ -27,9 +38,18 @@ pub view BeamFigure(scene: Scene) {
     />
     for support in Support.all {
       <Reaction scene={scene} support={support}/>
-      <Trestle x={frame.x(bench.beam.position_of(support))} support={support}/>
+      <Handle part={:support(support)} scene={scene}>
+        <Trestle x={frame.x(bench.beam.position_of(support))} support={support}/>
+      </Handle>
     }
-    for i, load in bench.beam.loads key i { <LoadArrow scene={scene} load={load}/> }
+    for i, load in bench.beam.loads key i {
+      <Handle part={:load(i)} scene={scene}><LoadArrow scene={scene} load={load}/></Handle>
+    }
+    for i, corner in bench.beam.corners key i {
+      <Handle part={:corner(i)} scene={scene}>
+        <g class="corner"><Knob center={scene.corner(corner)}/></g>
+      </Handle>
+    }
     <Labels wanted={load_labels(scene, bench.beam)} width={frame.width}/>
   </svg>
 }
@@ -67,12 +87,35 @@ view SpreadLoad(scene: Scene) {
   }
 }
 
+// Each long enough edge of the outline has a plus, which can be pulled out into a new corner.
+view Buds(scene: Scene) {
+  for i, ramp in bench.beam.ramps() key i {
+    (left, right) = (scene.corner(ramp.left), scene.corner(ramp.right))
+    middle = (left + right) / 2.0
+    if right.x - left.x < 56.0 { continue }
+    <g
+      class="bud"
+      transform="translate({middle.x} {middle.y})"
+      on.pointerdown={bench.pick_up(:corner(i + 1), changes.split(bench.beam, i), scene, event)}
+    >
+      <circle class="reach" r="13"/>
+      <circle r="6"/>
+      <path d="M-3,0 H3 M0,-3 V3"/>
+    </g>
+  }
+}
+
+view Knob(center: Point) {
+  <circle class="reach" cx={center.x} cy={center.y} r="15"/>
+  <circle class="knob" cx={center.x} cy={center.y} r="6.5"/>
+}
+
 view LoadArrow(scene: Scene, load: PointLoad) {
-  <polygon
-    class="load"
-    class.idle={load.force == 0}
-    points={arrow(scene.arrow_tail(load), scene.arrow_tip(load).y, 3.6)}
-  />
+  (tail, tip) = (scene.arrow_tail(load), scene.arrow_tip(load))
+
+  <line class="shaft" x1={tail.x} y1={tail.y} x2={tip.x} y2={tip.y}/>
+  <polygon class="load" class.idle={load.force == 0} points={arrow(tail, tip.y, 3.6)}/>
+  <Knob center={tail}/>
 }
 
 // A is drawn as a pin and B as a roller, as they are in a textbook.
@@ -82,6 +125,7 @@ view Trestle(x: F64, support: Support) {
     class.pulls={bench.analysis.reactions.pulls_down(support)}
     transform="translate({x} {beam_bottom})"
   >
+    <circle class="reach" cy="20" r="26"/>
     if support == :a {
       <path class="body" d="M0,1 L18,33 H-18 Z"/>
     } else {

@@ -24,6 +24,8 @@ pub fn Frame.fine_x(self, microns: Int) -> F64 {
   @left() + F64(microns) / F64(microns_per_cm) * @pixels_per_cm()
 }
 
+pub fn Frame.cm(self, x: F64) -> F64 { (x - @left()) / @pixels_per_cm() }
+
 // Round positions for the ruler, as close together as their numbers fit.
 pub fn Frame.ticks(self) -> List<Int> {
   gap = [10, 20, 50, 100, 200].first_where(cm => F64(cm) * @pixels_per_cm() >= 52.0) else 500

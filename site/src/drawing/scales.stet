@@ -7,13 +7,24 @@ pub data Scales { force: F64, intensity: F64, shear: Axis, moment: Axis }
 
 // Each scale leaves some room to spare, so that there's always somewhere to drag to.
 pub fn Scales.fitting(analysis: Analysis) -> Scales {
-  force = analysis.beam.loads.map(load => load.force.abs()).max() else 0
-  intensity = analysis.beam.corners.map(corner => corner.intensity).max() else 0
+  least =
+    Scales { force: 0.0, intensity: 0.0, shear: Axis {}, moment: Axis {} }.stretched_for(analysis)
   Scales {
-    force: F64([30_000, 60_000].first_where(room => force < room) else max_force),
-    intensity: F64([125, 250].first_where(room => intensity < room) else max_intensity),
-    shear: roomy(Axis.around(:shear, analysis.stretches)),
-    moment: roomy(Axis.around(:moment, analysis.stretches)),
+    force: [30_000.0, 60_000.0].first_where(room => least.force < room) else F64(max_force),
+    intensity: [150.0, 300.0].first_where(room => least.intensity < room) else F64(max_intensity),
+    shear: roomy(least.shear),
+    moment: roomy(least.moment),
+  }
+}
+
+// Changes the scales no more than it takes to keep everything in the figures.
+pub fn Scales.stretched_for(self, analysis: Analysis) -> Scales {
+  beam = analysis.beam
+  Scales {
+    force: max(@force, F64(beam.loads.map(load => load.force.abs()).max() else 0)),
+    intensity: max(@intensity, F64(beam.corners.map(corner => corner.intensity).max() else 0)),
+    shear: @shear.including(Axis.around(:shear, analysis.stretches)),
+    moment: @moment.including(Axis.around(:moment, analysis.stretches)),
   }
 }
 

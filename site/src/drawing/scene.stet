@@ -1,4 +1,5 @@
 // Where things go in the picture of the beam.
+import ../editing/parts { Part }
 import ../statics/beam { Beam, Corner, PointLoad, Support }
 import ./frame { Frame, Point }
 import ./scales { Scales }
@@ -11,7 +12,7 @@ pub const ruler_y = 268.0
 // Even a tiny force needs room for its arrowhead.
 const shortest_arrow = 22.0
 const arrow_growth = 82.0
-const outline_height = 84.0
+const outline_height = 96.0
 
 pub data Scene { frame: Frame, scales: Scales }
 
@@ -31,6 +32,26 @@ pub fn Scene.corner(self, corner: Corner) -> Point {
     x: @frame.x(corner.at),
     y: beam_top - F64(corner.intensity) / @scales.intensity * outline_height,
   }
+}
+
+// The point that follows the pointer when a part is dragged.
+pub fn Scene.handle(self, beam: Beam, part: Part) -> Point {
+  match part {
+    :load(i) => @arrow_tail(beam.loads[i])
+    :corner(i) => @corner(beam.corners[i])
+    else => Point { x: @frame.x(part.position(beam)), y: beam_top }
+  }
+}
+
+// The force or intensity that puts a part's handle at this height, as far as the picture has room.
+pub fn Scene.amount_at(self, part: Part, y: F64) -> F64 {
+  if part is :corner(_) {
+    return ((beam_top - y) / outline_height).clamp(0.0, 1.0) * @scales.intensity
+  }
+
+  down = ((beam_top - y - shortest_arrow) / arrow_growth).clamp(0.0, 1.0)
+  up = ((y - beam_bottom - shortest_arrow) / arrow_growth).clamp(0.0, 1.0)
+  (down - up) * @scales.force
 }
 
 pub fn Scene.outline(self, corners: [Corner]) -> Text {

@@ -1,0 +1,71 @@
+import test_tabs { css, open_tab }
+import ./gestures {
+  drag, figure, first_load_y, load_labels, opening_reactions, point, pull, reactions, support_y,
+  x_at,
+}
+
+with test_tabs
+
+// The opening loads weigh 81.75 kN, and their moment about A is 321.458 kN·m.
+test "the answers follow a support while it's dragged, and stop when it's let go" {
+  tab = open_tab("/")
+  pull(tab, (8.0, support_y), (9.52, support_y))
+  expect reactions(tab) == ["41.57 kN up", "40.18 kN up"]
+  tab.pointer_up()
+  point(tab, 5.0, support_y)
+  expect reactions(tab) == ["41.57 kN up", "40.18 kN up"]
+}
+
+test "a support that has to pull down is flagged in the picture and in words" {
+  tab = open_tab("/")
+  expect tab.count(css(".pulls, #reactions .alert")) == 0
+  drag(tab, (8.0, support_y), (4.0, support_y))
+  expect reactions(tab) == ["46.83 kN down", "128.58 kN up"]
+  expect tab.texts(css(".reaction.pulls text")) == ["pulls down", "46.83 kN"]
+  expect tab.has_text(css("#reactions .alert"), "Support A has to pull down.")
+}
+
+test "a load that's slid sideways by a shaky hand keeps its size" {
+  tab = open_tab("/")
+  drag(tab, (3.0, first_load_y), (4.3, first_load_y + 7.0))
+  expect reactions(tab) == ["29.29 kN up", "52.46 kN up"]
+}
+
+test "a load that's dragged through the beam pushes up" {
+  tab = open_tab("/")
+  drag(tab, (3.0, first_load_y), (3.0, 209.0))
+  expect reactions(tab) == ["9.22 kN up", "42.53 kN up"]
+}
+
+test "a drag goes on outside the figure, and stops at the limits" {
+  tab = open_tab("/")
+  drag(tab, (3.0, first_load_y), (11.0, -30.0))
+  expect load_labels(tab)[0] == "30 kN"
+  expect reactions(tab) == ["11.53 kN up", "85.22 kN up"]
+}
+
+test "a corner moves both ways, and a plus pulls out a new one" {
+  tab = open_tab("/")
+  drag(tab, (0.0, 106.0), (1.0, 140.0))
+  expect reactions(tab) == ["22.14 kN up", "49.61 kN up"]
+  drag(tab, (7.5, 62.0), (7.5, 100.0))
+  expect load_labels(tab)[2..] == ["0 kN/m", "4 kN/m", "11 kN/m", "5 kN/m", "11 kN/m"]
+}
+
+test "the whole spread load slides" {
+  tab = open_tab("/")
+  drag(tab, (7.0, 110.0), (8.3, 60.0))
+  expect reactions(tab) == ["20.94 kN up", "60.81 kN up"]
+}
+
+test "a second finger does nothing, and an interrupted touch puts the part back" {
+  tab = open_tab("/")
+  tab.finger_down(css(figure), x_at(tab, 8.0), support_y)
+  tab.finger_down(css(figure), x_at(tab, 1.5), support_y, finger: 2)
+  tab.finger_move(css(figure), x_at(tab, 0.5), support_y, finger: 2)
+  tab.finger_up(finger: 2)
+  tab.finger_move(css(figure), x_at(tab, 9.5), support_y)
+  expect reactions(tab) == ["41.57 kN up", "40.18 kN up"]
+  tab.cancel_touch()
+  expect reactions(tab) == opening_reactions
+}
