@@ -28,6 +28,8 @@ h2 { font-size: 0.875rem; font-weight: 650 }
 h2 small { font-size: inherit; font-weight: 400; color: var(--muted-foreground) }
 hgroup { display: flex; flex-wrap: wrap; align-items: baseline; gap: 0 0.75rem }
 
+.toolbar { --gap: 0.25rem }
+
 main { display: grid; grid-template-columns: minmax(0, 1fr) 20.375rem; gap: 1rem; align-items: start }
 aside { display: grid; gap: 1rem; align-items: start }
 

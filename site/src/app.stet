@@ -1,17 +1,44 @@
+import widgets/shortcuts { Command }
+import widgets/tooltips { Tooltips }
+import ./bench
 import ./drawing/sheet { Sheet }
 import ./panels/results { Results }
+import ./panels/toolbar { Toolbar }
+
+type Shortcut = undo | redo | cancel
+
+const commands: List<Command<Shortcut>> = [
+  Command { id: :undo, label: "Undo", keys: "mod+z" },
+  Command { id: :redo, label: "Redo", keys: "mod+shift+z" },
+  Command { id: :cancel, label: "Cancel a drag", keys: "escape" },
+]
+
+fn run(shortcut: Shortcut) {
+  match shortcut {
+    :undo => bench.step_back()
+    :redo => bench.step_forward()
+    :cancel => bench.put_back()
+  }
+}
 
 view Page() {
-  <div class="page">
+  var listener = shortcuts.Listener()
+
+  <div
+    class="page"
+    on.keydown={if @listener.press(event, commands) is some(shortcut) { run(shortcut) }}
+  >
     <header>
       <hgroup>
         <h1>"Beam Force Diagrams"</h1>
         <p>"Drag a support, an arrow or a corner, and watch the beam answer."</p>
       </hgroup>
+      <Toolbar/>
     </header>
     <main>
       <section class="panel sheet" aria-label="Figures"><Sheet/></section>
       <aside><Results/></aside>
     </main>
+    <Tooltips/>
   </div>
 }

@@ -1,4 +1,5 @@
 // The beam that's on the page, and the only ways to change it.
+import extra/undo { History }
 import ./drawing/frame { Point }
 import ./drawing/scales { Scales }
 import ./drawing/scene { Scene }
@@ -13,14 +14,34 @@ data Hold { drag: Drag, pointer: Int, before: Beam }
 
 pub var beam = examples.opening
 var hold: Hold? = none
+var history = History<Beam>.new()
 
 pub live analysis = Analysis.of(@beam)
 pub live held_part = @hold?.drag.part
+pub live can_undo = @history.can_undo()
+pub live can_redo = @history.can_redo()
 
 // The scales keep still during a drag, so that the diagrams are seen to grow and shrink.
 pub live scales = match @hold {
   some(held) => held.drag.scene.scales.stretched_for(@analysis)
   none => Scales.fitting(@analysis)
+}
+
+// These three end any drag first. Otherwise its next move would wipe out what they did.
+pub fn change(changed: Beam) {
+  let_go()
+  if changed != @beam { @history.record(@beam) }
+  @beam = changed
+}
+
+pub fn step_back() {
+  let_go()
+  @history.undo(edit @beam)
+}
+
+pub fn step_forward() {
+  let_go()
+  @history.redo(edit @beam)
 }
 
 // Only one part is held at a time, so a second finger does nothing.
@@ -39,7 +60,11 @@ pub fn follow(event: PointerEvent) {
 
 pub fn is_held_by(event: PointerEvent) -> Bool { @hold?.pointer == event.id }
 
-pub fn let_go() { @hold = none }
+// A whole drag is one step to undo.
+pub fn let_go() {
+  if @hold is some(held) and held.before != @beam { @history.record(held.before) }
+  @hold = none
+}
 
 pub fn put_back() {
   if @hold is some(held) { @beam = held.before }

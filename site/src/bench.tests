@@ -69,3 +69,42 @@ test "a second finger does nothing, and an interrupted touch puts the part back"
   tab.cancel_touch()
   expect reactions(tab) == opening_reactions
 }
+
+test "a whole drag is one step to undo, and a click is none" {
+  tab = open_tab("/")
+  tab.click("Support A")
+  expect tab.is_disabled("Undo")
+  pull(tab, (8.0, support_y), (6.0, support_y))
+  point(tab, 9.5, support_y)
+  tab.pointer_up()
+  tab.click("Undo")
+  expect reactions(tab) == opening_reactions and tab.is_disabled("Undo")
+  tab.press("ctrl+shift+z")
+  expect reactions(tab) == ["41.57 kN up", "40.18 kN up"] and tab.is_disabled("Redo")
+}
+
+test "Escape cancels a drag, along with the corner that it made" {
+  tab = open_tab("/")
+  pull(tab, (7.5, 62.0), (7.5, 100.0))
+  expect tab.count("Corner 5") == 1
+  tab.press("escape")
+  point(tab, 7.0, 90.0)
+  tab.pointer_up()
+  expect tab.count("Corner 5") == 0 and reactions(tab) == opening_reactions
+  expect tab.is_disabled("Undo")
+}
+
+test "deleting or undoing in the middle of a drag ends the drag" {
+  tab = open_tab("/")
+  pull(tab, (3.0, first_load_y), (5.0, first_load_y))
+  tab.press("ctrl+z")
+  point(tab, 6.0, first_load_y)
+  tab.pointer_up()
+  expect reactions(tab) == opening_reactions
+
+  pull(tab, (3.0, first_load_y), (5.0, first_load_y))
+  tab.press("delete")
+  point(tab, 6.0, first_load_y)
+  tab.pointer_up()
+  expect reactions(tab) == ["20.76 kN up", "45.99 kN up"]
+}

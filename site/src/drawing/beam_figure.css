@@ -25,6 +25,9 @@
 :global(.handle:hover) .reach, :global(.held) .reach { fill-opacity: 0.14 }
 :global(.handle:hover) .spread, :global(.held) .spread { fill-opacity: 0.45 }
 
+:global(.handle:focus) .reach { fill-opacity: 0.14 }
+:global(.handle:focus-visible) :is(.reach, .spread) { stroke: var(--ring); stroke-width: 2.5 }
+
 .knob { fill: var(--paper); stroke: currentColor; stroke-width: 2.75 }
 .corner, .bud { color: var(--spread) }
 

@@ -1,16 +1,56 @@
-// Makes a piece of the picture into something that can be picked up.
+// Makes a piece of the picture into something that can be picked up, or moved with the keys.
 import ../bench
-import ../editing/parts { Part }
+import ../editing/changes
+import ../editing/parts { Part, moved, position_step, resized }
+import ../statics/beam { Beam }
+import ../words/numbers
 import ./scene { Scene }
 
 pub view Handle(part: Part, scene: Scene, children: view()) {
+  if not part.is_on(bench.beam) { return }
+
+  (least, most) = part.room(bench.beam)
+
   <g
     class="handle"
     class.held={bench.held_part == part}
-    role="img"
+    tabindex="0"
+    role="slider"
     aria-label={part.title()}
+    aria-valuemin={least}
+    aria-valuemax={most}
+    aria-valuenow={part.position(bench.beam)}
+    aria-valuetext={description(part, bench.beam)}
     on.pointerdown={bench.pick_up(part, bench.beam, scene, event)}
+    on.keydown={
+      changed = after_key(bench.beam, part, event) else return
+      event.prevent_default()
+      bench.change(changed)
+    }
   >
     children()
   </g>
+}
+
+fn after_key(beam: Beam, part: Part, press: KeyEvent) -> Beam? {
+  if press.ctrl or press.meta or press.alt or not part.is_on(beam) { return none }
+  steps = if press.shift { 10 } else { 1 }
+  (along, more) = (steps * position_step, steps * part.amount_step())
+  match press.key {
+    "ArrowLeft" => moved(beam, part, part.position(beam) - along)
+    "ArrowRight" => moved(beam, part, part.position(beam) + along)
+    "ArrowUp" => resized(beam, part, (try part.amount(beam)) + more)
+    "ArrowDown" => resized(beam, part, (try part.amount(beam)) - more)
+    "Home" => moved(beam, part, 0)
+    "End" => moved(beam, part, beam.length)
+    "Delete" | "Backspace" if not press.repeat => changes.without(beam, part)
+    else => none
+  }
+}
+
+fn description(part: Part, beam: Beam) -> Text {
+  place = "{numbers.meters(part.position(beam))} m"
+  amount = part.amount(beam) else return place
+  if part is :corner(_) { return "{numbers.intensity(amount)} kN/m at {place}" }
+  "{numbers.force(amount.abs())} kN {if amount < 0 { "up" } else { "down" }} at {place}"
 }
