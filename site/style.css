@@ -30,8 +30,9 @@ hgroup { display: flex; flex-wrap: wrap; align-items: baseline; gap: 0 0.75rem }
 
 .toolbar { --gap: 0.25rem }
 
-main { display: grid; grid-template-columns: minmax(0, 1fr) 20.375rem; gap: 1rem; align-items: start }
-aside { display: grid; gap: 1rem; align-items: start }
+main { display: grid; grid-template-columns: minmax(0, 1fr) 20.375rem; grid-template-rows: auto 1fr; gap: 1rem; align-items: start }
+aside, .working { display: grid; grid-template-columns: minmax(0, 1fr); gap: 1rem; align-items: start }
+aside { grid-row: span 2 }
 
 .panel { padding: 1rem; border: 1px solid var(--rule); border-radius: 12px; background: var(--paper) }
 .sheet { padding: 0 }

@@ -1,0 +1,1 @@
+.formula { font-family: var(--font-math); font-size: 1.1rem }
