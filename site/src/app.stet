@@ -2,6 +2,7 @@ import widgets/shortcuts { Command }
 import widgets/tooltips { Tooltips }
 import ./bench
 import ./drawing/sheet { Sheet }
+import ./panels/balance { Balance }
 import ./panels/formulas { Formulas }
 import ./panels/results { Results }
 import ./panels/toolbar { Toolbar }
@@ -39,7 +40,7 @@ view Page() {
     <main>
       <section class="panel sheet" aria-label="Figures"><Sheet/></section>
       <aside><Results/></aside>
-      <div class="working"><Formulas/></div>
+      <div class="working"><Formulas/><Balance/></div>
     </main>
     <Tooltips/>
   </div>

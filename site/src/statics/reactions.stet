@@ -50,6 +50,11 @@ fn load_moment(beam: Beam, pivot: Position) -> Int {
     + beam.ramps().sum(ramp => ramp_moment(ramp, pivot))
 }
 
+// A ramp's weight, in sixths of a newton.
+pub fn ramp_weight(ramp: Ramp) -> Int {
+  3 * ramp.width() * (ramp.left.intensity + ramp.right.intensity)
+}
+
 // A ramp is two triangles, each of which acts a third of the way along from its tall side.
 pub fn ramp_moment(ramp: Ramp, pivot: Position) -> Int {
   claim result == simpson_moment(ramp, pivot)

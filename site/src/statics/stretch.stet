@@ -2,7 +2,7 @@
 import ./beam { Beam, Position, Ramp, Support }
 import ./cubic { Cubic, Microns, microns_per_cm }
 import ./fraction { Fraction }
-import ./reactions { Reactions, ramp_moment }
+import ./reactions { Reactions, ramp_moment, ramp_weight }
 
 // The sagging moment, in newton centimeters, is `moment` divided by `denominator`.
 pub type Stretch {
@@ -130,8 +130,7 @@ fn lever(force: Int, at: Position) -> Cubic { Cubic { constant: -force * at, lin
 
 // Six times the moment at x of a whole ramp to its left.
 fn moment_beyond(ramp: Ramp) -> Cubic {
-  weight = 3 * ramp.width() * (ramp.left.intensity + ramp.right.intensity)
-  Cubic { constant: ramp_moment(ramp, 0), linear: -weight }
+  Cubic { constant: ramp_moment(ramp, 0), linear: -ramp_weight(ramp) }
 }
 
 // At a distance u into a ramp that starts at w and rises by r over its width h, the moment is

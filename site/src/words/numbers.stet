@@ -41,6 +41,7 @@ pub fn places(from: Int, to: Int) -> Text {
 pub fn force(newtons: Int) -> Text { decimal(newtons, 3) }
 pub fn intensity(newtons_per_cm: Int) -> Text { decimal(newtons_per_cm, 1) }
 pub fn reaction(newtons: Fraction) -> Text { quantity(newtons, 3) }
+pub fn turning(newton_cm: Fraction) -> Text { quantity(newton_cm, 5) }
 
 // These take the trillionths that a stretch's formulas give.
 pub fn shear(value: Fraction) -> Text { quantity(value, 12 + 3) }

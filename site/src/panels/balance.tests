@@ -1,0 +1,29 @@
+import test_tabs { css, open_tab }
+
+with test_tabs
+
+test "every force is listed with its moment, and the totals are zero" {
+  tab = open_tab("/")
+  expect tab.texts(css("#balance tbody tr")) == [
+    "Load 1 −15 3 −22.5",
+    "Load 2 −10 10 −85",
+    "Spread, 0 to 4 m −16 2 −8",
+    "Spread, 4 to 6.5 m −18.75 5.444 −73.96",
+    "Spread, 6.5 to 8.5 m −22 7.5 −132",
+    "Support A 32.29 1.5 0",
+    "Support B 49.46 8 321.46",
+    "Total 0 0",
+  ]
+}
+
+test "a piece of the outline that weighs nothing has no line" {
+  tab = open_tab("/")
+  tab.press_in("Corner 2", "end")
+  expect tab.texts(css("#balance tbody tr"))[2..] == [
+    "Spread, 0 to 6.5 m −26 3.25 −45.5",
+    "Spread, 6.5 to 8.5 m −22 7.5 −132",
+    "Support A 29.15 1.5 0",
+    "Support B 43.85 8 285",
+    "Total 0 0",
+  ]
+}
