@@ -1,8 +1,10 @@
 import widgets/shortcuts { Command }
+import widgets/toasts { ToastList }
 import widgets/tooltips { Tooltips }
 import ./bench
 import ./drawing/sheet { Sheet }
 import ./panels/balance { Balance }
+import ./panels/editor { Editor }
 import ./panels/formulas { Formulas }
 import ./panels/results { Results }
 import ./panels/toolbar { Toolbar }
@@ -39,9 +41,10 @@ view Page() {
     </header>
     <main>
       <section class="panel sheet" aria-label="Figures"><Sheet/></section>
-      <aside><Results/></aside>
+      <aside><Results/><Editor/></aside>
       <div class="working"><Formulas/><Balance/></div>
     </main>
     <Tooltips/>
+    <ToastList/>
   </div>
 }

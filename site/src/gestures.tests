@@ -33,3 +33,8 @@ pub fn reactions(tab: BrowserTab) -> List<Text> { tab.texts(css("#reactions dd")
 pub fn load_labels(tab: BrowserTab) -> List<Text> { tab.texts(css(".beam-figure .label")) }
 
 pub const opening_reactions: List<Text> = ["32.29 kN up", "49.46 kN up"]
+
+pub fn enter(tab: BrowserTab, field: Str, text: Str) {
+  tab.type(field, text)
+  tab.press("enter")
+}

@@ -1,0 +1,63 @@
+// The numbers that can be typed in, and what typing one does.
+import ../statics/beam { Beam }
+import ../words/numbers
+import ./changes { with_length }
+import ./parts { Part, moved, resized }
+
+pub type Entry = length | position(Part) | amount(Part)
+
+pub fn Entry.label(self) -> Text {
+  match self {
+    :length => "Beam length"
+    :position(part) => "{part.title()} position"
+    :amount(part) => "{part.title()} {if part is :load(_) { "force" } else { "intensity" }}"
+  }
+}
+
+pub fn Entry.unit(self) -> Text {
+  :amount(part) = self else return "m"
+  if part is :load(_) { "kN" } else { "kN/m" }
+}
+
+// How many decimal places of that unit the beam keeps.
+fn Entry.places(self) -> Int {
+  :amount(part) = self else return 2
+  if part is :load(_) { 3 } else { 1 }
+}
+
+pub fn Entry.written(self, beam: Beam) -> Text {
+  count = match self {
+    :length => Int(beam.length)
+    :position(part) => part.position(beam)
+    :amount(part) => part.amount(beam) else panic("only loads and corners have an amount")
+  }
+
+  numbers.decimal(count, @places())
+}
+
+// There's a remark whenever the beam didn't get just the number that was typed.
+pub data Outcome { beam: Beam, remark: Text? = none }
+
+pub fn Entry.enter(self, beam: Beam, typed: Str) -> Outcome {
+  number = read_number(typed)
+    else return Outcome { beam, remark: "{@label()} needs a number, such as 2.5." }
+  count = (number * F64(Int(10).pow(@places()))).round().to_int_clamped(-1_000_000, 1_000_000)
+  changed = match self {
+    :length => with_length(beam, count)
+    :position(part) => moved(beam, part, count)
+    :amount(part) => resized(beam, part, count)
+  }
+
+  kept = @written(changed)
+  if read_number(kept) == number { return Outcome { beam: changed } }
+  Outcome {
+    beam: changed,
+    remark: "{@label()} is {kept} {@unit()}, which is as near as it can go.",
+  }
+}
+
+// The page writes a true minus sign, and many people type a decimal comma.
+fn read_number(typed: Str) -> F64? {
+  number = try typed.trim().replace("−", "-").replace(",", ".").to_float()
+  if number.is_finite() { number } else { none }
+}

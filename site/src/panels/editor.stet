@@ -1,0 +1,84 @@
+// Fields for copying a problem from a book, and buttons to add and remove loads.
+import icons { Icon }
+import widgets/toasts
+import ../bench
+import ../editing/changes
+import ../editing/entry { Entry }
+import ../editing/parts { Part }
+import ../statics/beam { Support, max_corners, max_loads }
+
+pub view Editor() {
+  beam = bench.beam
+
+  <section class="panel editor" aria-label="Exact values">
+    <div class="frame">
+      <label>"Length"<Field entry={:length}/></label>
+      for support in Support.all {
+        <label>"Support {support.letter}"<Field entry={:position(:support(support))}/></label>
+      }
+    </div>
+    <div class="group" tabindex="-1">
+      <header>
+        <h2>"Point loads"<small>" (minus is up)"</small></h2>
+        <Add
+          aria-label="Add a point load"
+          disabled={beam.loads.size == max_loads}
+          on.click={bench.change(changes.with_load(bench.beam))}
+        />
+      </header>
+      for i in 0..beam.loads.size { <PartRow part={:load(i)}/> }
+      if beam.loads.is_empty() { <p class="muted">"There are none."</p> }
+    </div>
+    <div class="group" tabindex="-1">
+      <header>
+        <h2>"Spread load"</h2>
+        <Add
+          aria-label={if beam.corners.is_empty() { "Add a spread load" } else { "Add a corner" }}
+          disabled={beam.corners.size == max_corners}
+          on.click={bench.change(changes.with_more_outline(bench.beam))}
+        />
+      </header>
+      for i in 0..beam.corners.size { <PartRow part={:corner(i)}/> }
+      if beam.corners.is_empty() { <p class="muted">"There isn't one."</p> }
+    </div>
+  </section>
+}
+
+view Add(...button) {<button class="small" ...><Icon name={icons.plus}/>"Add"</button>}
+
+view PartRow(part: Part) {
+  <div class="part">
+    <span class="muted">{part.title()}</span>
+    <Field entry={:amount(part)}/>
+    <Field entry={:position(part)}/>
+    <button
+      class="ghost icon small"
+      aria-label="Remove {part.title()}"
+      on.click={bench.change(changes.without(bench.beam, part))}
+    >
+      <Icon name={icons.x}/>
+    </button>
+  </div>
+}
+
+view Field(entry: Entry) {
+  fn enter(typed: Str) {
+    outcome = entry.enter(bench.beam, typed)
+    bench.change(outcome.beam)
+    if outcome.remark is some(remark) { toasts.show(remark, kind: :warning) }
+  }
+
+  // A phone's keypad for decimals has no minus sign.
+  keypad = if entry is :amount(:load(_)) { "text" } else { "decimal" }
+
+  <span class="input">
+    <input
+      aria-label={entry.label()}
+      inputmode={keypad}
+      autocomplete="off"
+      value={entry.written(bench.beam)}
+      on.change={enter(value)}
+    />
+    <small>{entry.unit()}</small>
+  </span>
+}
