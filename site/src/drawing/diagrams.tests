@@ -31,3 +31,12 @@ test "sagging is drawn above the axis until the diagram is flipped" {
   tab.click("Draw sagging downward")
   expect tab.bounding_box(css(".peak")).y > tab.bounding_boxes(css("#moment .turn"))[0].y
 }
+
+test "the bent beam rests on its supports, and sags between its turns" {
+  tab = open_tab("/")
+  expect places(tab, "#shape .prop") == [150.0, 800.0]
+  expect places(tab, "#shape .turn") == [167.0, 729.0]
+  expect tab.texts(css("#shape text")) == ["arching", "sagging", "arching"]
+  sag = tab.bounding_box(css("#shape .bend-sagging polyline"))
+  expect sag.y + sag.height > tab.bounding_boxes(css("#shape .prop"))[0].y + 15.0
+}

@@ -36,6 +36,11 @@ pub fn Axis.including(self, other: Axis) -> Axis {
   Axis { low: min(@low, other.low), high: max(@high, other.high) }
 }
 
+// This is 0 at the top of the axis, and 1 at the bottom.
+pub fn Axis.depth_of(self, value: F64) -> F64 {
+  if @high > @low { (@high - value) / (@high - @low) } else { 0.5 }
+}
+
 pub fn Axis.around(quantity: Quantity, stretches: [Stretch]) -> Axis {
   var axis = Axis {}
   for stretch in stretches {
@@ -51,7 +56,7 @@ pub fn Axis.around(quantity: Quantity, stretches: [Stretch]) -> Axis {
 pub data Plot { quantity: Quantity, frame: Frame, axis: Axis, is_flipped: Bool = false }
 
 fn Plot.y(self, value: F64) -> F64 {
-  share = if @axis.high > @axis.low { (@axis.high - value) / (@axis.high - @axis.low) } else { 0.5 }
+  share = @axis.depth_of(value)
   margin + (height - 2.0 * margin) * if @is_flipped { 1.0 - share } else { share }
 }
 

@@ -3,28 +3,37 @@ import ../statics/analysis { Analysis }
 import ../statics/beam { max_force, max_intensity }
 import ./plot { Axis }
 
-pub data Scales { force: F64, intensity: F64, shear: Axis, moment: Axis }
+pub data Scales { force: F64, intensity: F64, shear: Axis, moment: Axis, rise: Axis }
 
 // Each scale leaves some room to spare, so that there's always somewhere to drag to.
 pub fn Scales.fitting(analysis: Analysis) -> Scales {
-  least =
-    Scales { force: 0.0, intensity: 0.0, shear: Axis {}, moment: Axis {} }.stretched_for(analysis)
+  least = Scales {
+    force: 0.0,
+    intensity: 0.0,
+    shear: Axis {},
+    moment: Axis {},
+    rise: Axis {},
+  }.stretched_for(analysis)
+
   Scales {
     force: [30_000.0, 60_000.0].first_where(room => least.force < room) else F64(max_force),
     intensity: [150.0, 300.0].first_where(room => least.intensity < room) else F64(max_intensity),
     shear: roomy(least.shear),
     moment: roomy(least.moment),
+    rise: roomy(least.rise),
   }
 }
 
 // Changes the scales no more than it takes to keep everything in the figures.
 pub fn Scales.stretched_for(self, analysis: Analysis) -> Scales {
   beam = analysis.beam
+  rises = analysis.deflection.nodes.map(node => node.rise)
   Scales {
     force: max(@force, F64(beam.loads.map(load => load.force.abs()).max() else 0)),
     intensity: max(@intensity, F64(beam.corners.map(corner => corner.intensity).max() else 0)),
     shear: @shear.including(Axis.around(:shear, analysis.stretches)),
     moment: @moment.including(Axis.around(:moment, analysis.stretches)),
+    rise: @rise.including(Axis { low: rises.min() else 0.0, high: rises.max() else 0.0 }),
   }
 }
 

@@ -2,6 +2,7 @@
 import page
 import ../bench
 import ./beam_figure { BeamFigure }
+import ./bent_shape { BentShape }
 import ./diagrams { MomentDiagram, ShearDiagram }
 import ./frame { Frame }
 import ./scene { Scene }
@@ -22,5 +23,6 @@ pub view Sheet() {
     <BeamFigure scene={Scene { frame: @frame, scales: bench.scales }}/>
     <ShearDiagram frame={@frame}/>
     <MomentDiagram frame={@frame}/>
+    <BentShape frame={@frame}/>
   </div>
 }

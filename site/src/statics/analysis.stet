@@ -1,6 +1,7 @@
 // All that the page says about a beam.
 import ./beam { Beam }
 import ./crest { crest_of }
+import ./deflection { Deflection }
 import ./peak { Peak, Reading, peaks_of }
 import ./reactions { Reactions }
 import ./stretch { Stretch, stretches_of }
@@ -16,6 +17,7 @@ pub type Analysis {
   pub readonly zones: List<Zone>,
   // The places inside a stretch where the shear passes through zero.
   pub readonly crests: List<Reading>,
+  pub readonly deflection: Deflection,
 }
 
 pub fn Analysis.of(beam: Beam) -> Analysis {
@@ -28,6 +30,7 @@ pub fn Analysis.of(beam: Beam) -> Analysis {
     turns: turns_of(stretches),
     zones: zones_of(stretches),
     crests: stretches.filter_map(inner_crest),
+    deflection: Deflection.of(beam, stretches),
   }
 }
 

@@ -1,0 +1,6 @@
+svg { overflow: visible }
+polyline { fill: none; stroke: currentColor; stroke-width: 7; stroke-linejoin: round }
+text { font-weight: 650 }
+.level { stroke: var(--steel); stroke-dasharray: 3 5; opacity: 0.6 }
+.prop { fill: var(--reaction) }
+.pulls { fill: var(--pull) }

@@ -1,0 +1,58 @@
+// The beam as it bends, colored as the moment diagram is.
+import ../bench
+import ../statics/beam { Support }
+import ../statics/deflection { Node }
+import ../statics/zone { Zone }
+import ./frame { Frame, Point }
+
+const height = 84.0
+const top = 14.0
+const bottom = 62.0
+
+fn point(frame: Frame, node: Node) -> Point {
+  Point {
+    x: frame.fine_x(node.at),
+    y: top + (bottom - top) * bench.scales.rise.depth_of(node.rise),
+  }
+}
+
+fn point_between(frame: Frame, from: Int, to: Int) -> Point {
+  at = (from + to) / 2
+  point(frame, Node { at, rise: bench.analysis.deflection.rise_at(at) })
+}
+
+pub view BentShape(frame: Frame) {
+  level = point(frame, Node { at: 0, rise: 0.0 }).y
+
+  <figure id="shape">
+    <figcaption><h2>"Bent shape"</h2><small>"Much exaggerated"</small></figcaption>
+    <svg class="figure" viewBox="0 0 {frame.width} {height}" role="img" aria-label="The bent beam">
+      <line class="level" x1={frame.left()} x2={frame.right()} y1={level} y2={level}/>
+      for support in Support.all {
+        <path
+          class="prop"
+          class.pulls={bench.analysis.reactions.pulls_down(support)}
+          d="M{frame.x(bench.beam.position_of(support))},{level + 3.0} l8,13 h-16 z"
+        />
+      }
+      for i, zone in bench.analysis.zones key i { <Length frame={frame} zone={zone}/> }
+      for turn in bench.analysis.turns key turn.from {
+        center = point_between(frame, turn.from, turn.to)
+        <circle class="turn" cx={center.x} cy={center.y} r="5"/>
+      }
+    </svg>
+  </figure>
+}
+
+// A length that has room is named.
+view Length(frame: Frame, zone: Zone) {
+  nodes = bench.analysis.deflection.between(zone.from, zone.to)
+  middle = point_between(frame, zone.from, zone.to)
+
+  <g class="bend-{zone.bend.name}">
+    <polyline points={nodes.map(node => point(frame, node).pair()).join(" ")}/>
+    if frame.fine_x(zone.to) - frame.fine_x(zone.from) > 90.0 and zone.bend != :straight {
+      <text class="label" x={middle.x} y={middle.y - 15.0}>{zone.bend.name}</text>
+    }
+  </g>
+}

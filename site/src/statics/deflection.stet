@@ -1,0 +1,56 @@
+// The shape into which a beam of even stiffness bends. It's only for a picture, so it uses floats.
+import ./beam { Beam }
+import ./cubic { Microns, microns_per_cm }
+import ./stretch { Stretch }
+
+const pieces_per_beam = 100
+
+// `rise` is the upward deflection times the stiffness EI, in kN·m³.
+pub data Node { at: Microns, rise: F64 }
+
+pub data Deflection { nodes: List<Node> }
+
+// Bends the beam as if its left end were clamped, and then tilts it to rest on its supports.
+pub fn Deflection.of(beam: Beam, stretches: [Stretch]) -> Deflection {
+  clamped = from_clamped_end(beam, stretches)
+  (a, b) = (beam.a * microns_per_cm, beam.b * microns_per_cm)
+  lift = clamped.rise_at(a)
+  tilt = (clamped.rise_at(b) - lift) / F64(b - a)
+  Deflection {
+    nodes: clamped.nodes.map(node => Node {
+      ..node,
+      rise: node.rise - lift - tilt * F64(node.at - a),
+    }),
+  }
+}
+
+// Integrates the moment twice, by Simpson's rule.
+fn from_clamped_end(beam: Beam, stretches: [Stretch]) -> Deflection {
+  var nodes: List<Node> = [Node { at: 0, rise: 0.0 }]
+  var slope = 0.0, rise = 0.0
+  for stretch in stretches {
+    pieces = ((stretch.to - stretch.from) * pieces_per_beam).ceil_div(beam.length)
+    for piece in 1..=pieces {
+      from = nodes[nodes.size - 1].at
+      to = stretch.start() + (stretch.end() - stretch.start()) * piece / pieces
+      meters = F64(to - from) / 1e6
+      moments = [from, (from + to) / 2, to].map(x => stretch.moment_at(x).to_float() / 1e17)
+      rise += meters * (slope + meters * (moments[0] + 2.0 * moments[1]) / 6.0)
+      slope += meters * (moments[0] + 4.0 * moments[1] + moments[2]) / 6.0
+      nodes.push(Node { at: to, rise })
+    }
+  }
+
+  Deflection { nodes }
+}
+
+pub fn Deflection.rise_at(self, x: Microns) -> F64 {
+  next = max(@nodes.partition_point(node => node.at < x), 1)
+  (left, right) = (@nodes[next - 1], @nodes[next])
+  left.rise + (right.rise - left.rise) * F64(x - left.at) / F64(right.at - left.at)
+}
+
+pub fn Deflection.between(self, from: Microns, to: Microns) -> List<Node> {
+  inside = @nodes.filter(node => from < node.at < to)
+  [Node { at: from, rise: @rise_at(from) }] + inside + [Node { at: to, rise: @rise_at(to) }]
+}
