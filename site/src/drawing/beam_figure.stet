@@ -1,8 +1,10 @@
 // The picture of the beam, with its loads and its reactions.
 import ../bench
 import ../editing/changes
+import ../probe
 import ../statics/beam { Beam, PointLoad, Support, max_corners }
 import ../words/numbers
+import ./cut_marks { CutOnBeam }
 import ./frame { Frame, Point }
 import ./handle { Handle }
 import ./labels { Label, Labels }
@@ -18,7 +20,7 @@ pub view BeamFigure(scene: Scene) {
     aria-label="The beam"
     class.dragging={bench.held_part is not none}
     // Having both of these makes the figure follow the pointer beyond its edges.
-    on.pointerdown={}
+    on.pointerdown={probe.clear()}
     on.pointermove={bench.follow(event)}
     on.pointerup={if bench.is_held_by(event) { bench.let_go() }}
     on.pointercancel={if bench.is_held_by(event) { bench.put_back() }}
@@ -51,6 +53,7 @@ pub view BeamFigure(scene: Scene) {
       </Handle>
     }
     <Labels wanted={load_labels(scene, bench.beam)} width={frame.width}/>
+    <CutOnBeam frame={frame}/>
   </svg>
 }
 

@@ -1,5 +1,8 @@
 // The shear force and bending moment diagrams.
 import ../bench
+import ../probe
+import ../words/numbers
+import ./cut_marks { CutOnPlot, reading }
 import ./frame { Frame }
 import ./labels { Labels }
 import ./plot { Plot, Quantity, height }
@@ -10,7 +13,7 @@ pub view ShearDiagram(frame: Frame) {
 
   <figure id="shear">
     <figcaption>
-      <Title quantity={:shear}/><small>"All the upward force left of a cut"</small>
+      <Title quantity={:shear}/><small>"Point at a diagram to cut the beam there"</small>
     </figcaption>
     <Diagram plot={plot}>
       <path class="area shear" d={plot.whole_path(bench.analysis.stretches)}/>
@@ -79,6 +82,11 @@ view MomentMarks(plot: Plot) {
 
 view Title(quantity: Quantity) {
   <h2>"{quantity.title} "<small><i>{quantity.symbol}</i>", {quantity.unit}"</small></h2>
+  <div class="readout" role="status">
+    if probe.cut is some(cut) {
+      <p class="reading"><b>{reading(cut, quantity)}</b>" at {numbers.place(cut.at)} m"</p>
+    }
+  </div>
 }
 
 view Diagram(plot: Plot, children: view()) {
@@ -89,11 +97,21 @@ view Diagram(plot: Plot, children: view()) {
     viewBox="0 0 {frame.width} {height}"
     role="img"
     aria-label="{plot.quantity.title} diagram"
+    tabindex="0"
+    on.pointerdown={probe.point_at(frame, event.x)}
+    on.pointermove={probe.point_at(frame, event.x)}
+    on.pointercancel={probe.clear()}
+    on.keydown.left.prevent={probe.step(-1)}
+    on.keydown.right.prevent={probe.step(1)}
+    // A press doesn't take the focus, or tapping one diagram after the other would clear the cut.
+    on.mousedown.prevent={}
+    on.blur={probe.clear()}
   >
     for i, cm in [0] + bench.analysis.stretches.map(stretch => Int(stretch.to)) key i {
       <line class="guide" x1={frame.x(cm)} x2={frame.x(cm)} y1="4" y2={height}/>
     }
     <line class="axis" x1={frame.left()} x2={frame.right()} y1={plot.zero_y()} y2={plot.zero_y()}/>
     children()
+    <CutOnPlot plot={plot} height={height}/>
   </svg>
 }

@@ -1,6 +1,7 @@
 // The stack of figures.
 import page
 import ../bench
+import ../probe
 import ./beam_figure { BeamFigure }
 import ./bent_shape { BentShape }
 import ./diagrams { MomentDiagram, ShearDiagram }
@@ -21,8 +22,10 @@ pub view Sheet() {
 
   <div id="figures">
     <BeamFigure scene={Scene { frame: @frame, scales: bench.scales }}/>
-    <ShearDiagram frame={@frame}/>
-    <MomentDiagram frame={@frame}/>
+    <div on.pointerleave={if not event.touch { probe.clear() }}>
+      <ShearDiagram frame={@frame}/>
+      <MomentDiagram frame={@frame}/>
+    </div>
     <BentShape frame={@frame}/>
   </div>
 }

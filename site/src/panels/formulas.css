@@ -1,1 +1,2 @@
 .formula { font-family: var(--font-math); font-size: 1.1rem }
+section :global(tr:has(.at-cut)) { --row-background: color-mix(in srgb, var(--sagging) 12%, var(--paper)) }

@@ -2,15 +2,18 @@
 import fields
 import extra/data_table
 import ../bench
+import ../probe
 import ../statics/stretch { Stretch }
 import ../words/formula { Notation }
 import ../words/numbers
 
-data Row { stretch: Text, shear: Text, moment: Text }
+data Row { from: Int, to: Int, stretch: Text, shear: Text, moment: Text }
 Row is fields.Fields
 
 fn row_for(stretch: Stretch, notation: Notation) -> Row {
   Row {
+    from: stretch.from,
+    to: stretch.to,
     stretch: "{numbers.meters(stretch.from)} to {numbers.meters(stretch.to)} m",
     shear: formula.shear(stretch, notation),
     moment: formula.moment(stretch, notation),
@@ -43,7 +46,9 @@ pub view Formulas() {
         match field {
           "shear" => <Formula text={row.shear}/>
           "moment" => <Formula text={row.moment}/>
-          else => "{row.stretch}"
+          else => <span class.at-cut={probe.position is some(cm) and row.from <= cm <= row.to}>
+            {row.stretch}
+          </span>
         }
       }
     </data_table.Table>
