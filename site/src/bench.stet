@@ -8,6 +8,9 @@ import ./editing/examples
 import ./editing/parts { Part }
 import ./statics/analysis { Analysis }
 import ./statics/beam { Beam }
+import ./statics/stretch { stretches_of }
+
+const settling_ms = 260.0
 
 // `before` differs from the drag's own start if the press made the part that it holds.
 data Hold { drag: Drag, pointer: Int, before: Beam }
@@ -16,15 +19,35 @@ pub var beam = examples.opening
 var hold: Hold? = none
 var history = History<Beam>.new()
 
+// The scales that the last drag ended with, and the share of them that's still in use.
+var fading: (Scales, F64)? = none
+
 pub live analysis = Analysis.of(@beam)
 pub live held_part = @hold?.drag.part
+pub live stretches_before_drag = @hold.map(held => stretches_of(held.before))
 pub live can_undo = @history.can_undo()
 pub live can_redo = @history.can_redo()
 
 // The scales keep still during a drag, so that the diagrams are seen to grow and shrink.
-pub live scales = match @hold {
-  some(held) => held.drag.scene.scales.stretched_for(@analysis)
-  none => Scales.fitting(@analysis)
+pub live scales = (@hold?.drag.scene.scales else resting_scales()).stretched_for(@analysis)
+
+fn resting_scales() -> Scales {
+  fitted = Scales.fitting(@analysis)
+  (earlier, share) = @fading else return fitted
+  fitted + (earlier - fitted) * share
+}
+
+action settle_from(earlier: Scales) {
+  restart if running
+
+  if Window.matches_media("(prefers-reduced-motion: reduce)") { return }
+  @fading = (earlier, 1.0)
+  began = await Window.next_frame()
+  while @fading is not none {
+    now = await Window.next_frame()
+    left = 1.0 - (now - began) / settling_ms
+    @fading = if left > 0.0 { (earlier, left * left) } else { none }
+  }
 }
 
 // These three end any drag first. Otherwise its next move would wipe out what they did.
@@ -62,7 +85,12 @@ pub fn is_held_by(event: PointerEvent) -> Bool { @hold?.pointer == event.id }
 
 // A whole drag is one step to undo.
 pub fn let_go() {
-  if @hold is some(held) and held.before != @beam { @history.record(held.before) }
+  held = @hold else return
+  if held.before != @beam {
+    @history.record(held.before)
+    settle_from(@scales)
+  }
+
   @hold = none
 }
 

@@ -1,4 +1,4 @@
-import test_tabs { css, open_tab }
+import test_tabs { css, open_tab, wait }
 import ./gestures {
   drag, figure, first_load_y, load_labels, opening_reactions, point, pull, reactions, support_y,
   x_at,
@@ -107,4 +107,17 @@ test "deleting or undoing in the middle of a drag ends the drag" {
   point(tab, 6.0, first_load_y)
   tab.pointer_up()
   expect reactions(tab) == ["20.76 kN up", "45.99 kN up"]
+}
+
+test "a drag shows where the part is and what the diagrams were, and the scale waits for its end" {
+  tab = open_tab("/")
+  full = tab.bounding_box(css("#moment .bend-sagging")).height
+  pull(tab, (1.5, support_y), (3.0, support_y))
+  expect tab.texts(css(".held-position")) == ["3 m"] and tab.count(css(".earlier")) == 2
+  shrunk = tab.bounding_box(css("#moment .bend-sagging")).height
+  expect shrunk < full / 3.0
+  tab.pointer_up()
+  wait(400ms)
+  expect tab.count(css(".held-position, .earlier")) == 0
+  expect tab.bounding_box(css("#moment .bend-sagging")).height > shrunk * 1.5
 }

@@ -3,6 +3,8 @@
 .ruler { color: var(--muted-foreground) }
 .ruler path { stroke: currentColor; opacity: 0.5 }
 
+.held-position { fill: var(--ink); color: var(--paper); font-weight: 700 }
+
 .spread { fill: light-dark(#f7dd8b, #e3bb4f); fill-opacity: 0.3; stroke: var(--spread); stroke-width: 1.5; stroke-linejoin: round }
 .rain { fill: var(--spread); opacity: 0.55 }
 

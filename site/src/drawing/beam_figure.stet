@@ -53,6 +53,7 @@ pub view BeamFigure(scene: Scene) {
       </Handle>
     }
     <Labels wanted={load_labels(scene, bench.beam)} width={frame.width}/>
+    <HeldPosition frame={frame}/>
     <CutOnBeam frame={frame}/>
   </svg>
 }
@@ -80,6 +81,17 @@ view Ruler(frame: Frame) {
       <path d="M{frame.x(cm)},{ruler_y} v5"/>
       <text x={frame.x(cm)} y={ruler_y + 15.0}>"{numbers.meters(cm)} m"</text>
     }
+  </g>
+}
+
+view HeldPosition(frame: Frame) {
+  part = bench.held_part else return
+  cm = part.position(bench.beam)
+
+  <g class="held-position" transform="translate({frame.x(cm)} {ruler_y})">
+    <path d="M0,-3 l6,8 h-12 z"/>
+    <rect x="-26" y="4" width="52" height="19" rx="6"/>
+    <text y="14">"{numbers.meters(cm)} m"</text>
   </g>
 }
 

@@ -1,6 +1,7 @@
 .guide { stroke: var(--rule) }
 .axis { stroke: var(--steel); stroke-width: 1.25 }
 
+.earlier { fill: none; stroke: var(--steel); stroke-dasharray: 4 4; opacity: 0.7 }
 .area { fill: currentColor; fill-opacity: 0.16; stroke: currentColor; stroke-width: 2.25; stroke-linejoin: round }
 .shear { color: var(--shear) }
 .zero { fill: currentColor }

@@ -111,6 +111,9 @@ view Diagram(plot: Plot, children: view()) {
       <line class="guide" x1={frame.x(cm)} x2={frame.x(cm)} y1="4" y2={height}/>
     }
     <line class="axis" x1={frame.left()} x2={frame.right()} y1={plot.zero_y()} y2={plot.zero_y()}/>
+    if bench.stretches_before_drag is some(stretches) {
+      <path class="earlier" d={plot.whole_path(stretches)}/>
+    }
     children()
     <CutOnPlot plot={plot} height={height}/>
   </svg>

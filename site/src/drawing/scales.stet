@@ -4,6 +4,7 @@ import ../statics/beam { max_force, max_intensity }
 import ./plot { Axis }
 
 pub data Scales { force: F64, intensity: F64, shear: Axis, moment: Axis, rise: Axis }
+pub Scales is vector
 
 // Each scale leaves some room to spare, so that there's always somewhere to drag to.
 pub fn Scales.fitting(analysis: Analysis) -> Scales {
