@@ -1,5 +1,6 @@
 // The beam that's on the page, and the only ways to change it.
 import extra/undo { History }
+import ./address
 import ./drawing/frame { Point }
 import ./drawing/scales { Scales }
 import ./drawing/scene { Scene }
@@ -15,7 +16,7 @@ const settling_ms = 260.0
 // `before` differs from the drag's own start if the press made the part that it holds.
 data Hold { drag: Drag, pointer: Int, before: Beam }
 
-pub var beam = examples.opening
+pub var beam = address.linked_beam() else examples.opening
 var hold: Hold? = none
 var history = History<Beam>.new()
 

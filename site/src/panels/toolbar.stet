@@ -1,5 +1,6 @@
 // The buttons at the top of the page.
 import icons { Icon }
+import ../address
 import ../bench
 
 pub view Toolbar() {
@@ -21,6 +22,14 @@ pub view Toolbar() {
       on.click={bench.step_forward()}
     >
       <Icon name={icons.redo_2}/>
+    </button>
+    <button
+      class="ghost icon"
+      aria-label="Copy a link"
+      data-tip="Copy a link"
+      on.click={address.copy_link()}
+    >
+      <Icon name={icons.link}/>
     </button>
   </div>
 }
