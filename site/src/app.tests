@@ -1,4 +1,4 @@
-import test_tabs { css, open_tab }
+import test_tabs { BrowserTab, css, open_tab }
 
 with test_tabs
 
@@ -10,4 +10,20 @@ test "the opening beam shows the answers that were worked out by hand" {
   expect tab.texts(css("#greatest p")) == ["33.93 kN·m", "sagging at 4.294 m"]
   expect tab.texts(css("#turns p"))
     == ["arching to sagging at 1.673 m", "sagging to arching at 7.288 m"]
+}
+
+fn open_example(tab: BrowserTab, title: Str) -> List<Text> {
+  tab.click("Examples")
+  tab.click(title)
+  tab.texts(css("#greatest p"))
+}
+
+test "the examples give the textbook's peaks, and opening one can be undone" {
+  tab = open_tab("/")
+  expect open_example(tab, "One point load") == ["24 kN·m", "sagging at 2 m"]
+  expect open_example(tab, "An even load") == ["36 kN·m", "sagging at 3 m"]
+  expect open_example(tab, "Four-point bending") == ["30 kN·m", "sagging at 2 to 4 m"]
+  expect open_example(tab, "A diving board") == ["40 kN·m", "arching at 2 m"]
+  tab.click("Undo")
+  expect tab.texts(css("#moment .strong")) == ["greatest 30"]
 }

@@ -1,4 +1,5 @@
-import ../statics/samples { AnyBeam, Small, corner, load }
+import ../statics/samples { AnyBeam, Small }
+import ./examples { corner, load }
 import ./parts { moved, resized }
 
 const sample = Beam {

@@ -1,15 +1,44 @@
-// Beams to start from.
+// Beams to start from. Positions are in centimeters.
 import ../statics/beam { Beam, Corner, PointLoad }
+
+pub fn load(at: Int, kilonewtons: Int) -> PointLoad { PointLoad { at, force: kilonewtons * 1000 } }
+
+pub fn corner(at: Int, per_meter: Int) -> Corner { Corner { at, intensity: per_meter * 10 } }
 
 pub const opening = Beam {
   length: 1000,
   a: 150,
   b: 800,
-  loads: [PointLoad { at: 300, force: 15_000 }, PointLoad { at: 1000, force: 10_000 }],
-  corners: [
-    Corner { at: 0, intensity: 40 },
-    Corner { at: 400, intensity: 40 },
-    Corner { at: 650, intensity: 110 },
-    Corner { at: 850, intensity: 110 },
-  ],
+  loads: [load(300, 15), load(1000, 10)],
+  corners: [corner(0, 4), corner(400, 4), corner(650, 11), corner(850, 11)],
+}
+
+pub const bare = Beam { length: 600, a: 0, b: 600 }
+
+pub table Example | title: Str {
+  mixed           | "A bit of everything"
+  point           | "One point load"
+  even            | "An even load"
+  triangle        | "A triangular load"
+  four_point      | "Four-point bending"
+  diving_board    | "A diving board"
+  snowdrift       | "Snow against a wall"
+  empty           | "A bare beam"
+}
+
+pub fn Example.beam(self) -> Beam {
+  match self {
+    :mixed => opening
+    :point => Beam { ..bare, loads: [load(200, 18)] }
+    :even => Beam { ..bare, corners: [corner(0, 8), corner(600, 8)] }
+    :triangle => Beam { ..bare, corners: [corner(0, 0), corner(600, 12)] }
+    :four_point => Beam { ..bare, loads: [load(200, 15), load(400, 15)] }
+    :diving_board => Beam { ..bare, b: 200, loads: [load(600, 10)] }
+    :snowdrift => Beam {
+      ..bare,
+      b: 480,
+      corners: [corner(0, 3), corner(300, 3), corner(480, 7), corner(600, 14)],
+    }
+    :empty => bare
+  }
 }

@@ -1,10 +1,18 @@
 // The buttons at the top of the page.
 import icons { Icon }
+import widgets/menus { Menu, MenuItem }
 import ../address
 import ../bench
+import ../editing/examples { Example }
 
 pub view Toolbar() {
   <div class="row toolbar">
+    <Menu>
+      view label() { "Examples" <Icon name={icons.chevron_down}/> }
+      for example in Example.all {
+        <MenuItem on.click={bench.change(example.beam())}>{example.title}</MenuItem>
+      }
+    </Menu>
     <button
       class="ghost icon"
       aria-label="Undo"

@@ -1,4 +1,5 @@
-import ./samples { corner, is_close, load }
+import ../editing/examples { corner, load }
+import ./samples { is_close }
 import ./stretch { stretches_of }
 
 fn rise(beam: Beam, meters: Int) -> F64 {

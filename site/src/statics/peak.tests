@@ -1,6 +1,7 @@
+import ../editing/examples { corner, load }
 import ./beam { Beam }
 import ./model
-import ./samples { AnyBeam, corner, is_close, load }
+import ./samples { AnyBeam, is_close }
 import ./stretch { stretches_of }
 
 // Each peak's ends in micrometers, and its moment in kN·m.

@@ -1,4 +1,4 @@
-import ./samples { corner, load }
+import ../editing/examples { corner, load }
 
 fn kilonewtons(beam: Beam) -> (F64, F64) {
   found = Reactions.of(beam)

@@ -1,11 +1,8 @@
 // Beams for the tests, written by hand or generated.
+import ../editing/examples { corner, load }
 import ./beam {
   Beam, Corner, PointLoad, Position, max_corners, max_length, max_loads, min_length, min_span,
 }
-
-pub fn load(at: Int, kilonewtons: Int) -> PointLoad { PointLoad { at, force: kilonewtons * 1000 } }
-
-pub fn corner(at: Int, per_meter: Int) -> Corner { Corner { at, intensity: per_meter * 10 } }
 
 pub fn is_close(found: F64, expected: F64, within: F64 = 1e-6) -> Bool {
   (found - expected).abs() <= within

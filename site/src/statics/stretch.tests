@@ -1,5 +1,6 @@
+import ../editing/examples { corner, load }
 import ./model
-import ./samples { AnyBeam, corner, is_close, load }
+import ./samples { AnyBeam, is_close }
 
 test "things that share a position make one break" {
   beam = Beam {

@@ -1,6 +1,7 @@
+import ../editing/examples { corner, load }
 import ./beam { Beam }
 import ./model
-import ./samples { AnyBeam, corner, load }
+import ./samples { AnyBeam }
 import ./stretch { stretches_of }
 
 fn turns(beam: Beam) -> List<Turn> { turns_of(stretches_of(beam)) }

@@ -1,6 +1,7 @@
+import ../editing/examples { corner, load }
 import ../statics/beam { Beam }
 import ../statics/model
-import ../statics/samples { AnyBeam, corner, is_close, load }
+import ../statics/samples { AnyBeam, is_close }
 import ../statics/stretch { stretches_of }
 
 test "a triangular load reads as it does in a textbook" {
