@@ -6,6 +6,7 @@ import ./drawing/sheet { Sheet }
 import ./panels/balance { Balance }
 import ./panels/editor { Editor }
 import ./panels/formulas { Formulas }
+import ./panels/puzzle_card { PuzzleCard }
 import ./panels/results { Results }
 import ./panels/toolbar { Toolbar }
 
@@ -39,6 +40,7 @@ view Page() {
       </hgroup>
       <Toolbar/>
     </header>
+    <PuzzleCard/>
     <main>
       <section class="panel sheet" aria-label="Figures"><Sheet/></section>
       <aside><Results/><Editor/></aside>
