@@ -3,6 +3,7 @@
 import ../statics/fraction { Fraction }
 
 const usual_places = 2
+const most_places = 6
 
 // Writes a count of tenths, hundredths and so on, without zeros at the end.
 pub fn decimal(count: Int, places: Int) -> Text {
@@ -23,9 +24,12 @@ pub fn rounded(value: Fraction, zeros: Int, places: Int) -> Text {
 
 // A small quantity gets more places, so that "0" always means exactly zero.
 fn quantity(value: Fraction, zeros: Int) -> Text {
-  var places = usual_places
-  while value.numerator != 0 and rounded(value, zeros, places) == "0" { places += 1 }
-  rounded(value, zeros, places)
+  for places in usual_places..=most_places {
+    written = rounded(value, zeros, places)
+    if written != "0" or value.numerator == 0 { return written }
+  }
+
+  "≈0"
 }
 
 pub fn meters(cm: Int) -> Text { decimal(cm, 2) }
@@ -53,5 +57,6 @@ expect reaction(Fraction { numerator: 20_000, denominator: 3 }) == "6.67"
 expect reaction(Fraction { numerator: -1005 }) == "−1.01"
 expect reaction(Fraction { numerator: -1, denominator: 3 }) == "−0.0003"
 expect moment(Fraction { numerator: 0 }) == "0"
+expect moment(Fraction { numerator: -1, denominator: 24_000_000 }) == "≈0"
 expect places(1_999_999, 4_000_001) == "2 to 4 m"
 expect places(1_062_499, 1_062_501) == "1.063 m"
