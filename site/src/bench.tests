@@ -27,7 +27,7 @@ test "a support that has to pull down is flagged in the picture and in words" {
 
 test "a load that's slid sideways by a shaky hand keeps its size" {
   tab = open_tab("/")
-  drag(tab, (3.0, first_load_y), (4.3, first_load_y + 7.0))
+  drag(tab, (3.0, first_load_y), (4.3, first_load_y + 20.0))
   expect reactions(tab) == ["29.29 kN up", "52.46 kN up"]
 }
 

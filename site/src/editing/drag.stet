@@ -5,10 +5,6 @@ import ../drawing/scene { Scene }
 import ../statics/beam { Beam }
 import ./parts { Part, moved, position_step, resized }
 
-// How many pixels the pointer has to go before the part follows. Without this slack, a hand that
-// slides a load sideways would change its size too.
-const slack = Point { x: 3.0, y: 9.0 }
-
 pub data Drag {
   part: Part,
   start: Beam,
@@ -20,6 +16,7 @@ pub data Drag {
 
 pub fn Drag.follow(edit self, pointer: Point) -> Beam {
   travel = pointer - @pressed_at
+  slack = slack_for(@part, travel)
   if travel.x.abs() > slack.x { @is_moving = true }
   if travel.y.abs() > slack.y { @is_resizing = true }
 
@@ -28,6 +25,13 @@ pub fn Drag.follow(edit self, pointer: Point) -> Beam {
   amount = snapped(@scene.amount_at(@part, target.y), @part.amount_step())
   beam = if @is_moving { moved(@start, @part, at) } else { @start }
   if @is_resizing { resized(beam, @part, amount) } else { beam }
+}
+
+// How many pixels the pointer has to go before the part follows. A hand that slides a load sideways
+// drifts more the further it goes, and that shouldn't change the load's size.
+fn slack_for(part: Part, travel: Point) -> Point {
+  drift = if part is :load(_) { min(travel.x.abs() * 0.2, 30.0) } else { 0.0 }
+  Point { x: 3.0, y: 9.0 + drift }
 }
 
 fn snapped(value: F64, step: Int) -> Int {
