@@ -36,6 +36,7 @@ aside { grid-row: span 2 }
 
 .panel { padding: 1rem; border: 1px solid var(--rule); border-radius: 12px; background: var(--paper) }
 .sheet { padding: 0 }
+.working .panel { --gap: 0.5rem; --row-background: var(--paper); --background: var(--paper) }
 
 .bend-sagging { color: var(--sagging) }
 .bend-arching { color: var(--arching) }
@@ -59,5 +60,6 @@ figcaption > :is(small, label) { font-size: 0.8125rem; font-weight: 400; color: 
 @media (width < 60rem) {
   main { grid-template-columns: minmax(0, 1fr) }
   aside { grid-template-columns: repeat(auto-fit, minmax(min(18rem, 100%), 1fr)) }
+  .editor { grid-row: span 2 }
   .page { padding-inline: 0.5rem }
 }

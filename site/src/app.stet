@@ -1,3 +1,4 @@
+import site
 import widgets/shortcuts { Command }
 import widgets/toasts { ToastList }
 import widgets/tooltips { Tooltips }
@@ -6,9 +7,12 @@ import ./drawing/sheet { Sheet }
 import ./panels/balance { Balance }
 import ./panels/editor { Editor }
 import ./panels/formulas { Formulas }
+import ./panels/guide { Guide }
 import ./panels/puzzle_card { PuzzleCard }
 import ./panels/results { Results }
 import ./panels/toolbar { Toolbar }
+
+const config = site.Config { base: "./" }
 
 type Shortcut = undo | redo | cancel
 
@@ -43,7 +47,7 @@ view Page() {
     <PuzzleCard/>
     <main>
       <section class="panel sheet" aria-label="Figures"><Sheet/></section>
-      <aside><Results/><Editor/></aside>
+      <aside><Results/><Editor/><Guide/></aside>
       <div class="working"><Formulas/><Balance/></div>
     </main>
     <Tooltips/>

@@ -27,3 +27,15 @@ test "the examples give the textbook's peaks, and opening one can be undone" {
   tab.click("Undo")
   expect tab.texts(css("#moment .strong")) == ["greatest 30"]
 }
+
+test "the page and its tables fit a phone" {
+  tab = open_tab("/")
+  tab.resize(360, 740)
+  expect not tab.overflows_horizontally(css("html"))
+  expect not tab.overflows_horizontally(css("div:has(> table)"))
+}
+
+test "random use doesn't break the page" {
+  set_time_limit(2m)
+  open_tab("/").run_random_steps(60)
+}

@@ -18,11 +18,12 @@ test "the answers follow a support while it's dragged, and stop when it's let go
 
 test "a support that has to pull down is flagged in the picture and in words" {
   tab = open_tab("/")
-  expect tab.count(css(".pulls, #reactions .alert")) == 0
+  expect tab.count(css(".pulls, #reactions .danger")) == 0
   drag(tab, (8.0, support_y), (4.0, support_y))
   expect reactions(tab) == ["46.83 kN down", "128.58 kN up"]
   expect tab.texts(css(".reaction.pulls text")) == ["pulls down", "46.83 kN"]
-  expect tab.has_text(css("#reactions .alert"), "Support A has to pull down.")
+  expect tab.texts(css("#reactions .alert"))
+    == ["Support A has to pull down. Unless it's anchored, the beam tips off it."]
 }
 
 test "a load that's slid sideways by a shaky hand keeps its size" {

@@ -29,7 +29,6 @@ pub view BeamFigure(scene: Scene) {
     if not bench.beam.corners.is_empty() {
       <Handle part={:spread} scene={scene}><SpreadLoad scene={scene}/></Handle>
     }
-    if bench.beam.corners.size < max_corners { <Buds scene={scene}/> }
     <rect
       class="beam"
       x={frame.left()}
@@ -38,6 +37,7 @@ pub view BeamFigure(scene: Scene) {
       height={beam_bottom - beam_top}
       rx="2"
     />
+    if bench.beam.corners.size < max_corners { <Buds scene={scene}/> }
     for support in Support.all {
       <Reaction scene={scene} support={support}/>
       <Handle part={:support(support)} scene={scene}>

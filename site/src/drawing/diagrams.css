@@ -17,3 +17,7 @@ svg { cursor: crosshair; touch-action: pan-y pinch-zoom; outline-offset: -2px }
 /* The reading lies over the caption, so that nothing moves when it appears. */
 .readout { position: absolute; top: 0.3rem; left: 50%; translate: -50%; pointer-events: none }
 .reading { padding: 0.1rem 0.75rem; border-radius: 1rem; background: var(--ink); color: var(--paper); font-size: 0.875rem; font-variant-numeric: tabular-nums; white-space: nowrap }
+
+@media (width < 44rem) {
+  .readout { inset-inline: 0.5rem; translate: none; text-align: center }
+}

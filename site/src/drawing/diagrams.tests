@@ -20,7 +20,7 @@ test "the marks stand under the right places on the beam" {
 test "the diagrams give their values at each break" {
   tab = open_tab("/")
   expect tab.texts(css("#shear .label"))
-    == ["10", "−6", "26.29", "20.29", "5.29", "1.29", "−17.46", "−33.96", "15.5", "4.294 m"]
+    == ["4.294 m", "10", "−6", "26.29", "20.29", "5.29", "1.29", "−17.46", "−33.96", "15.5"]
   expect tab.texts(css("#moment .label"))
     == ["greatest 33.93", "1.673 m", "7.288 m", "−4.5", "30.44", "17.18", "−21.38", "−15"]
 }

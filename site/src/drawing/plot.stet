@@ -98,7 +98,7 @@ fn Plot.curve(self, stretch: Stretch, from: Microns, to: Microns) -> Text {
 }
 
 // How far the tangent at x moves on the screen for each centimeter of beam.
-fn Plot.heading(self, stretch: Stretch, x: Microns) -> Point {
+pub fn Plot.heading(self, stretch: Stretch, x: Microns) -> Point {
   slope = F64(@quantity.formula(stretch).slope().at(x)) / F64(stretch.denominator)
   Point { x: @frame.x(1) - @frame.x(0), y: @y(slope) - @zero_y() }
 }

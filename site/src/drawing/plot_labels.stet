@@ -11,7 +11,7 @@ import ./plot { Plot }
 
 pub fn for_shear(plot: Plot, analysis: Analysis) -> List<Label> {
   zeros = analysis.crests.map(crest => crossing(plot, crest.at, crest.at, is_rising: false))
-  end_values(plot, analysis.stretches) + zeros
+  zeros + end_values(plot, analysis.stretches)
 }
 
 pub fn for_moment(plot: Plot, analysis: Analysis) -> List<Label> {
@@ -46,12 +46,21 @@ fn end_values(plot: Plot, stretches: [Stretch]) -> List<Label> {
 
     is_joined = starts.get(i + 1) is some(next) and next.equals(ends[i])
     if is_joined and plot.is_level(stretches[i + 1]) { continue }
-    labels.push(
-      value_label(plot, stretch.end(), ends[i], shift: if is_joined { 0.0 } else { -21.0 })
-    )
+    shift = if is_joined { off_the_slope(plot, stretch, stretches[i + 1]) } else { -21.0 }
+    labels.push(value_label(plot, stretch.end(), ends[i], shift))
   }
 
   labels.filter_map(label => label)
+}
+
+// How far to move the number at a join sideways, so that a steep curve doesn't run through it.
+fn off_the_slope(plot: Plot, before: Stretch, after: Stretch) -> F64 {
+  x = before.end()
+  heading = plot.heading(before, x) + plot.heading(after, x)
+  steepness = heading.y / heading.x
+  if steepness.abs() < 0.2 { return 0.0 }
+  is_above = plot.point(x, plot.quantity.at(before, x)).y < plot.zero_y()
+  (steepness * if is_above { 40.0 } else { -40.0 }).clamp(-18.0, 18.0)
 }
 
 fn value_label(plot: Plot, x: Microns, value: Fraction, shift: F64 = 0.0) -> Label? {

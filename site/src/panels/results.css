@@ -1,5 +1,6 @@
-.results { display: grid; gap: 0.875rem; font-variant-numeric: tabular-nums }
-.results > div + div { padding-top: 0.875rem; border-top: 1px solid var(--rule) }
+/* The least height fits most results, so that the fields below seldom move. */
+.results { display: grid; gap: 0.75rem; min-height: 23rem; font-variant-numeric: tabular-nums }
+.results > div + div { padding-top: 0.75rem; border-top: 1px solid var(--rule) }
 h2 { margin-bottom: 0.25rem }
 
 .headline { font-size: 2.1rem; font-weight: 700; line-height: 1.15; letter-spacing: -0.02em }

@@ -48,6 +48,12 @@ view Reactions() {
       }
     </dl>
     <div role="status">
+      if not Support.all.any(support => reactions.pulls_down(support)) {
+        <p class="alert success">
+          <Icon name={icons.check}/>
+          "Neither support has to pull down, so the beam can just rest on them."
+        </p>
+      }
       for support in Support.all {
         if reactions.pulls_down(support) {
           <p class="alert danger">
