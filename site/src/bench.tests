@@ -122,3 +122,10 @@ test "a drag shows where the part is and what the diagrams were, and the scale w
   expect tab.count(css(".held-position, .earlier")) == 0
   expect tab.bounding_box(css("#moment .bend-sagging")).height > shrunk * 1.5
 }
+
+test "a support or a corner that's hidden under its neighbor can be pulled out again" {
+  tab = open_tab("/?beam=1000.990.1000xx1000.40.1000.40")
+  drag(tab, (10.0, support_y), (2.1, support_y))
+  drag(tab, (10.0, 106.0), (6.0, 106.0))
+  expect reactions(tab) == ["4 kN up", "12 kN up"]
+}

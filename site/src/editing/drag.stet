@@ -17,6 +17,7 @@ pub data Drag {
 pub fn Drag.follow(edit self, pointer: Point) -> Beam {
   travel = pointer - @pressed_at
   slack = slack_for(@part, travel)
+  if travel.x < -slack.x and not @is_moving and not @is_resizing { @reach_underneath() }
   if travel.x.abs() > slack.x { @is_moving = true }
   if travel.y.abs() > slack.y { @is_resizing = true }
 
@@ -25,6 +26,23 @@ pub fn Drag.follow(edit self, pointer: Point) -> Beam {
   amount = snapped(@scene.amount_at(@part, target.y), @part.amount_step())
   beam = if @is_moving { moved(@start, @part, at) } else { @start }
   if @is_resizing { resized(beam, @part, amount) } else { beam }
+}
+
+// A part that's pushed up against its left neighbor covers it. It can't go left itself, so a pull
+// that way is meant for the one underneath.
+fn Drag.reach_underneath(edit self) {
+  neighbor: Part = match @part {
+    :support(:b) => :support(:a)
+    :corner(i) if i > 0 => :corner(i - 1)
+    else => return
+  }
+
+  gap = @scene.handle(@start, @part) - @scene.handle(@start, neighbor)
+  is_blocked = @part.position(@start) == @part.room(@start).0
+  if is_blocked and gap.x < 16.0 and gap.y.abs() < 8.0 {
+    @part = neighbor
+    @reach_underneath()
+  }
 }
 
 // How many pixels the pointer has to go before the part follows. A hand that slides a load sideways
