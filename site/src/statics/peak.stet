@@ -18,13 +18,22 @@ spec fn stays_within(stretch: Stretch, limit: Fraction) -> Bool {
   }
 }
 
+// The reading is what the stretch's formula gives at one of its ends, or at its crest.
 spec fn is_read_from(stretch: Stretch, reading: Reading) -> Bool {
   stretch.start() <= reading.at <= stretch.end()
+    and (reading.at == stretch.start()
+      or reading.at == crest_of(stretch)
+      or reading.at == stretch.end())
     and reading.moment.numerator == stretch.moment.value(reading.at)
     and reading.moment.denominator == stretch.denominator
 }
 
-pub fn greatest(stretches: [Stretch]) -> Reading {
+spec fn is_a_peak(stretches: [Stretch], at: Microns, moment: Fraction) -> Bool {
+  (any stretch in stretches { is_read_from(stretch, Reading { at, moment }) })
+    and every stretch in stretches { stays_within(stretch, moment) }
+}
+
+fn greatest(stretches: [Stretch]) -> Reading {
   require stretches.size > 0
 
   // The beam really has this moment there, and has no greater one anywhere.
@@ -65,15 +74,43 @@ fn greatest_in(stretch: Stretch) -> Reading {
 
 // Lists the places that share the greatest moment, from the left. An unbent beam has none.
 pub fn peaks_of(stretches: [Stretch]) -> List<Peak> {
-  limit = greatest(stretches).moment
+  // Each peak begins at a place that really has its moment, and nowhere has a greater one.
+  claim every peak in result { is_a_peak(stretches, peak.from, peak.moment) }
+  claim if result.size == 0 {
+    every stretch in stretches { stays_within(stretch, Fraction { numerator: 0 }) }
+  }
+
+  top = greatest(stretches)
+  limit = top.moment
   var peaks = List<Peak>()
-  if limit.numerator == 0 { return peaks }
-  for stretch in stretches {
-    is_level = stretch.shear() == Cubic {}
-    for at in [stretch.start(), crest_of(stretch), stretch.end()] {
+  if limit.numerator == 0 {
+    prove every stretch in stretches { stays_within(stretch, Fraction { numerator: 0 }) } by {
+      raise_limit(stretch, limit, Fraction { numerator: 0 })
+    }
+
+    return peaks
+  }
+
+  for i, stretch in stretches {
+    invariant every peak in peaks { is_a_peak(stretches, peak.from, peak.moment) }
+    invariant peaks.size > 0 or every j in 0..i { not is_read_from(stretches[j], top) }
+
+    places = [stretch.start(), crest_of(stretch), stretch.end()]
+    for k, at in places {
+      invariant every peak in peaks { is_a_peak(stretches, peak.from, peak.moment) }
+      invariant peaks.size > 0 or every j in 0..i { not is_read_from(stretches[j], top) }
+      invariant peaks.size > 0
+        or not is_read_from(stretch, top)
+        or every j in 0..k { places[j] != top.at }
+
       moment = stretch.moment_at(at)
       if limit.is_larger_than(moment) { continue }
-      if edit peaks.last() is some(last) and (last.to == at or is_level) {
+      prove every other in stretches { stays_within(other, moment) } by {
+        raise_limit(other, limit, moment)
+      }
+
+      prove is_read_from(stretch, Reading { at, moment })
+      if edit peaks.last() is some(last) and (last.to == at or stretch.shear() == Cubic {}) {
         last.to = at
       } else {
         peaks.push(Peak { from: at, to: at, moment })
