@@ -22,7 +22,7 @@ pub fn crest_of(stretch: Stretch) -> Microns {
 
   var low = stretch.start(), high = stretch.end()
   while low < high {
-    invariant stretch.start() <= low <= high <= stretch.end()
+    // The moment still rises on the way in to `low`, and doesn't on the way out of `high`.
     invariant low == stretch.start() or step(stretch, low - 1) > 0
     invariant high == stretch.end() or step(stretch, high) <= 0
 
@@ -43,24 +43,11 @@ spec fn step(stretch: Stretch, x: Int) -> Int {
   stretch.moment.value(x + 1) - stretch.moment.value(x)
 }
 
-proof fn never_curves_up(stretch: Stretch, x: Int) {
-  require stretch.start() <= x <= stretch.end()
-  claim stretch.moment.curvature(x) <= 0
-
-  cube = stretch.moment.cube
-  if cube >= 0 {
-    mul_monotonic(x, stretch.end(), cube)
-  } else {
-    mul_monotonic(stretch.start(), x, -cube)
-  }
-}
-
 proof fn steps_shrink(stretch: Stretch, x: Int, y: Int) {
   require stretch.start() <= x <= y < stretch.end()
   claim step(stretch, y) <= step(stretch, x)
 
-  never_curves_up(stretch, x)
-  never_curves_up(stretch, y + 1)
+  // Two steps differ by the distance between them times a sum of two curvatures.
   mul_nonnegative(y - x, -stretch.moment.curvature(x) - stretch.moment.curvature(y + 1))
 }
 

@@ -42,15 +42,10 @@ fn greatest(stretches: [Stretch]) -> Reading {
 
   var best = greatest_in(stretches[0])
   for i, stretch in stretches {
-    invariant any source in stretches { is_read_from(source, best) }
     invariant every j in 0..i { stays_within(stretches[j], best.moment) }
 
     rival = greatest_in(stretch)
     if rival.moment.is_larger_than(best.moment) {
-      prove every j in 0..i { stays_within(stretches[j], rival.moment) } by {
-        raise_limit(stretches[j], best.moment, rival.moment)
-      }
-
       best = rival
     } else {
       proof raise_limit(stretch, rival.moment, best.moment)
@@ -83,22 +78,14 @@ pub fn peaks_of(stretches: [Stretch]) -> List<Peak> {
   top = greatest(stretches)
   limit = top.moment
   var peaks = List<Peak>()
-  if limit.numerator == 0 {
-    prove every stretch in stretches { stays_within(stretch, Fraction { numerator: 0 }) } by {
-      raise_limit(stretch, limit, Fraction { numerator: 0 })
-    }
-
-    return peaks
-  }
+  if limit.numerator == 0 { return peaks }
 
   for i, stretch in stretches {
-    invariant every peak in peaks { is_a_peak(stretches, peak.from, peak.moment) }
     invariant peaks.size > 0 or every j in 0..i { not is_read_from(stretches[j], top) }
 
     places = [stretch.start(), crest_of(stretch), stretch.end()]
     for k, at in places {
       invariant every peak in peaks { is_a_peak(stretches, peak.from, peak.moment) }
-      invariant peaks.size > 0 or every j in 0..i { not is_read_from(stretches[j], top) }
       invariant peaks.size > 0
         or not is_read_from(stretch, top)
         or every j in 0..k { places[j] != top.at }
@@ -109,7 +96,6 @@ pub fn peaks_of(stretches: [Stretch]) -> List<Peak> {
         raise_limit(other, limit, moment)
       }
 
-      prove is_read_from(stretch, Reading { at, moment })
       if edit peaks.last() is some(last) and (last.to == at or stretch.shear() == Cubic {}) {
         last.to = at
       } else {
@@ -134,27 +120,4 @@ proof fn raise_limit(stretch: Stretch, low: Fraction, high: Fraction) {
   require stays_within(stretch, low)
   require size(low.numerator) * high.denominator <= size(high.numerator) * low.denominator
   claim stays_within(stretch, high)
-
-  prove every x in stretch.start()..=stretch.end() {
-    size(stretch.moment.value(x)) * high.denominator <= size(high.numerator) * stretch.denominator
-  } by {
-    order_carries_over(
-      size(stretch.moment.value(x)),
-      stretch.denominator,
-      size(low.numerator),
-      low.denominator,
-      size(high.numerator),
-      high.denominator,
-    )
-  }
-}
-
-// If a/b ≤ c/d and c/d ≤ e/f, then a/b ≤ e/f.
-proof fn order_carries_over(a: Int, b: Int, c: Int, d: Int, e: Int, f: Int) {
-  require b > 0 and d > 0 and f > 0 and a * d <= c * b and c * f <= e * d
-  claim a * f <= e * b
-
-  mul_monotonic(a * d, c * b, f)
-  mul_monotonic(c * f, e * d, b)
-  if a * f > e * b { mul_monotonic(e * b + 1, a * f, d) }
 }

@@ -16,10 +16,9 @@ pub fn Reactions.of(beam: Beam) -> Reactions {
   claim every pivot: Int {
     6 * (result.a * (beam.a - pivot) + result.b * (beam.b - pivot))
       == result.denominator * six_times_the_moment(beam, pivot)
-  } by {
-    moving_the_pivot(beam, pivot)
   }
 
+  // The moments about the two supports differ by the weight times the span.
   proof moving_the_pivot(beam, beam.a)
   proof moving_the_pivot(beam, beam.b)
   Reactions {

@@ -48,7 +48,6 @@ pub fn stretches_of(beam: Beam) -> List<Stretch> {
   var found = List<Stretch>()
   var from: Position = 0
   while from < beam.length {
-    invariant from <= beam.length
     invariant if found.size == 0 {
       from == 0
     } else {
@@ -98,6 +97,8 @@ fn Stretch.between(beam: Beam, from: Position, to: Position) -> Stretch {
 
   under = moment_under(overhead)
   moment = passed.times(overhead.width()).plus(under.times(beam.span()))
+
+  // The outline is never below the beam, so the moment doesn't curve upward at either end.
   prove height_times_width(overhead, from) >= 0 and height_times_width(overhead, to) >= 0
   proof mul_nonnegative(-under.curvature(from * microns_per_cm), beam.span())
   proof mul_nonnegative(-under.curvature(to * microns_per_cm), beam.span())

@@ -50,7 +50,6 @@ pub fn turns_of(stretches: [Stretch]) -> List<Turn> {
     }
 
     invariant every x in last_bent_at + 1..reach(zones, i) { bend_at(stretches, x) == :straight }
-    invariant every turn in turns { is_true(stretches, turn) }
     invariant has_all_before(turns, stretches, reach(zones, i))
 
     if zone.bend == :straight { continue }

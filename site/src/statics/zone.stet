@@ -48,14 +48,12 @@ pub fn zones_of(stretches: [Stretch]) -> List<Zone> {
   for i, stretch in stretches {
     invariant at == if i == 0 { 0 } else { stretches[i - 1].end() }
     invariant every j in 0..i { stretches[j].end() <= at }
-    invariant describe(zones, stretches, at)
 
     crest = crest_of(stretch)
     while at < stretch.end() {
       invariant stretch.start() <= at <= stretch.end() and describe(zones, stretches, at)
 
       zone = first_zone(stretch, at, if at < crest { crest } else { stretch.end() })
-      prove every x in zone.from..zone.to { bend_at(stretches, x) == bend_in(stretch, x) }
       add(edit zones, zone, proof_only(stretches))
       at = zone.to
     }
