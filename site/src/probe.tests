@@ -51,3 +51,12 @@ test "a finger leaves its cut in place, until it touches the beam" {
   tab.tap("Support A")
   expect tab.count(css(".reading")) == 0
 }
+
+test "sagging turns the cut face counterclockwise, and arching turns it clockwise" {
+  tab = open_tab("/")
+  beam = tab.bounding_box(css(".beam"))
+  _ = cut_at(tab, 4.0)
+  expect tab.bounding_box(css(".curl + path")).y < beam.y
+  _ = cut_at(tab, 9.0)
+  expect tab.bounding_box(css(".curl + path")).y > beam.y
+}

@@ -40,3 +40,31 @@ test "the bent beam rests on its supports, and sags between its turns" {
   sag = tab.bounding_box(css("#shape .bend-sagging polyline"))
   expect sag.y + sag.height > tab.bounding_boxes(css("#shape .prop"))[0].y + 15.0
 }
+
+// The heights of the points in an attribute of a shape, measured up from the first of them.
+fn heights(tab: BrowserTab, selector: Str, attribute: Str) -> List<F64> {
+  points = tab.attribute(css(selector), attribute) else panic("the shape has no points")
+  depths = points.words().list().filter_map(pair => pair.cut(',').1?.to_float())
+  depths.map(depth => depths[0] - depth)
+}
+
+// This is a diving board, whose shear is −20 kN between its supports and 10 kN beyond them.
+const board = "/?beam=600.0.200x600.10000x"
+
+test "the shear is drawn from end to end, to a scale that fills its figure" {
+  tab = open_tab(board)
+  drawn = heights(tab, "#shear .area", "d")
+  (first, last) = (drawn[1], drawn[drawn.size - 2])
+  expect 28.0 < last <= 36.0 and (first + 2.0 * last).abs() < 0.05
+  tab.visit("/")
+  expect places(tab, "#shear .area") == [500.0]
+}
+
+test "each arrow points the way that its force acts" {
+  tab = open_tab(board)
+  tip = 3
+  expect heights(tab, ".load", "points")[tip] < 0.0
+  expect heights(tab, ".reaction.pulls polygon", "points")[tip] < 0.0
+  expect heights(tab, ".reaction:not(.pulls) polygon", "points")[tip] > 0.0
+  expect places(tab, ".reaction polygon") == [0.0, 333.0] and places(tab, ".load") == [1000.0]
+}
