@@ -58,6 +58,11 @@ test "the shear is drawn from end to end, to a scale that fills its figure" {
   expect 28.0 < last <= 36.0 and (first + 2.0 * last).abs() < 0.05
   tab.visit("/")
   expect places(tab, "#shear .area") == [500.0]
+
+  // Every fourth point ends a stretch, and the opening beam's last stretch has a shear of 10 kN.
+  ends = heights(tab, "#shear .area", "d").chunks(4).list().map(points => points[0])
+  kilonewtons = ends.map(end => (10.0 * end / ends[ends.size - 1]).to_fixed(0))
+  expect kilonewtons == ["0", "-6", "20", "1", "-17", "-34", "10", "10"]
 }
 
 test "each arrow points the way that its force acts" {
