@@ -42,5 +42,11 @@ pub spec fn Cubic.value(self, x: Int) -> Int {
   @constant * k * k * k + @linear * k * k * x + @square * k * x * x + @cube * x * x * x
 }
 
+// The derivative for each centimeter, which is in trillionths too.
+pub spec fn Cubic.gradient(self, x: Int) -> Int {
+  k = microns_per_cm
+  @linear * k * k * k + 2 * @square * k * k * x + 3 * @cube * k * x * x
+}
+
 // This has the sign of the second derivative.
 pub spec fn Cubic.curvature(self, x: Int) -> Int { @square * microns_per_cm + 3 * @cube * x }

@@ -1,12 +1,16 @@
 // The forces with which the supports hold the beam.
-import ./beam { Beam, PointLoad, Position, Ramp, Support }
+import ./beam { Beam, PointLoad, Position, Ramp, Support, max_intensity, max_length }
 import ./fraction { Fraction }
+
+// No one load or ramp has a greater moment about a place on the beam, in sixths of a N·cm.
+pub const most_moment = 6 * max_intensity * max_length * max_length
 
 // The upward force at each support, in newtons times `denominator`.
 pub data Reactions { a: Int, b: Int, denominator: Int } where denominator > 0
 
 // Each reaction is found by taking moments about the other support.
 pub fn Reactions.of(beam: Beam) -> Reactions {
+  claim never panics
   claim result.denominator == 6 * beam.span()
 
   // The reactions balance the loads in force.
@@ -44,6 +48,26 @@ pub proof fn flags_a_beam_that_would_tip(beam: Beam) {
 // The loads' clockwise moment, in sixths of a newton centimeter.
 fn load_moment(beam: Beam, pivot: Position) -> Int {
   claim result == six_times_the_moment(beam, pivot)
+  claim never panics
+  claim -16 * most_moment <= result <= 16 * most_moment
+
+  // Neither sum overflows on its way.
+  prove every count in 0..=beam.loads.size {
+    beam.loads[..count].sum(load => 6 * load.force * (load.at - pivot)).abs() <= count * most_moment
+  } by {
+    sum_bounds(
+      beam.loads[..count],
+      load => 6 * load.force * (load.at - pivot),
+      -most_moment,
+      most_moment,
+    )
+  }
+
+  prove every count in 0..=beam.ramps().size {
+    beam.ramps()[..count].sum(ramp => ramp_moment(ramp, pivot)).abs() <= count * most_moment
+  } by {
+    sum_bounds(beam.ramps()[..count], ramp => ramp_moment(ramp, pivot), -most_moment, most_moment)
+  }
 
   beam.loads.sum(load => 6 * load.force * (load.at - pivot))
     + beam.ramps().sum(ramp => ramp_moment(ramp, pivot))
@@ -57,6 +81,7 @@ pub fn ramp_weight(ramp: Ramp) -> Int {
 // A ramp is two triangles, each of which acts a third of the way along from its tall side.
 pub fn ramp_moment(ramp: Ramp, pivot: Position) -> Int {
   claim result == simpson_moment(ramp, pivot)
+  claim -most_moment <= result <= most_moment
 
   (near, far) = (ramp.left.at - pivot, ramp.right.at - pivot)
   ramp.width() * (ramp.left.intensity * (2 * near + far) + ramp.right.intensity * (near + 2 * far))

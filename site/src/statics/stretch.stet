@@ -1,8 +1,12 @@
 // Cuts a beam into stretches, on each of which one formula gives the bending moment.
-import ./beam { Beam, Position, Ramp, Support }
+import ./beam { Beam, PointLoad, Position, Ramp, Support }
 import ./cubic { Cubic, Microns, microns_per_cm }
 import ./fraction { Fraction }
 import ./reactions { Reactions, ramp_moment, ramp_weight }
+import ./ratio { Ratio, adding, scaling }
+import ./section { Effect, effect_at, of_a_newton, of_ramp, of_ramps }
+
+part lemmas/stretch
 
 // The sagging moment, in newton centimeters, is `moment` divided by `denominator`.
 pub type Stretch {
@@ -20,14 +24,22 @@ pub fn Stretch.start(self) -> Microns { @from * microns_per_cm }
 pub fn Stretch.end(self) -> Microns { @to * microns_per_cm }
 
 // The shear force is the sum of the upward forces left of a cut, which is the moment's slope.
-pub fn Stretch.shear(self) -> Cubic { @moment.slope() }
+pub fn Stretch.shear(self) -> Cubic {
+  claim every x: Microns { result.value(x) == @moment.gradient(x) }
+
+  @moment.slope()
+}
 
 // These are in trillionths of a newton, and of a newton centimeter.
 pub fn Stretch.shear_at(self, x: Microns) -> Fraction {
+  claim result.numerator == @moment.gradient(x) and result.denominator == @denominator
+
   Fraction { numerator: @shear().at(x), denominator: @denominator }
 }
 
 pub fn Stretch.moment_at(self, x: Microns) -> Fraction {
+  claim result.numerator == @moment.value(x) and result.denominator == @denominator
+
   Fraction { numerator: @moment.at(x), denominator: @denominator }
 }
 
@@ -38,12 +50,29 @@ pub spec fn are_joined(stretches: [Stretch]) -> Bool {
     and every i in 1..stretches.size { stretches[i].from == stretches[i - 1].to }
 }
 
+// At every micrometer of the stretch, its formulas give what the loads and the reactions do.
+pub spec fn Stretch.is_true_to(self, beam: Beam) -> Bool {
+  opaque
+  every x in @start()..=@end() { @is_true_at(beam, x) }
+}
+
+// At either end, the shear is the one on the stretch's own side.
+pub spec fn Stretch.is_true_at(self, beam: Beam, x: Int) -> Bool {
+  shear = @moment.gradient(x)
+  effect_at(beam, :moment, x).is_worth(@moment.value(x), @denominator)
+    and (x == @start() or effect_at(beam, :shear_before, x).is_worth(shear, @denominator))
+    and (x == @end() or effect_at(beam, :shear_after, x).is_worth(shear, @denominator))
+}
+
 pub fn stretches_of(beam: Beam) -> List<Stretch> {
   // They cover the beam without gaps or overlaps.
   claim are_joined(result) and result[result.size - 1].to == beam.length
 
   // No support, point load or corner is inside one, where a single formula couldn't be right.
   claim every stretch in result { is_unbroken(beam, stretch.from, stretch.to) }
+
+  // Their formulas are those of this beam's loads and reactions.
+  claim every stretch in result { stretch.is_true_to(beam) }
 
   var found = List<Stretch>()
   var from: Position = 0
@@ -87,13 +116,16 @@ fn next_break(beam: Beam, from: Position) -> Position {
 
 // This is the method of sections: the moment at a cut is that of everything to its left.
 fn Stretch.between(beam: Beam, from: Position, to: Position) -> Stretch {
-  proved require from < to
-  claim result.from == from and result.to == to
+  proved require from < to and is_unbroken(beam, from, to)
+  claim result.from == from and result.to == to and result.is_true_to(beam)
 
   passed = moment_of_passed(beam, from)
   denominator = 6 * beam.span()
-  overhead = beam.ramps().first_where(ramp => ramp.left.at <= from and to <= ramp.right.at)
-    else return Stretch { from, to, moment: passed, denominator }
+  overhead = beam.ramps().first_where(ramp => ramp.left.at <= from and to <= ramp.right.at) else {
+    bare = Stretch { from, to, moment: passed, denominator }
+    proof true_in_the_open(beam, bare)
+    return bare
+  }
 
   under = moment_under(overhead)
   moment = passed.times(overhead.width()).plus(under.times(beam.span()))
@@ -102,24 +134,32 @@ fn Stretch.between(beam: Beam, from: Position, to: Position) -> Stretch {
   prove height_times_width(overhead, from) >= 0 and height_times_width(overhead, to) >= 0
   proof mul_nonnegative(-under.curvature(from * microns_per_cm), beam.span())
   proof mul_nonnegative(-under.curvature(to * microns_per_cm), beam.span())
-  Stretch { from, to, moment, denominator: denominator * overhead.width() }
+  covered = Stretch { from, to, moment, denominator: denominator * overhead.width() }
+  proof true_under_a_ramp(beam, covered, passed, overhead, under)
+  covered
 }
 
 // The moment at x of all that lies wholly at or before `from`, times six spans.
 fn moment_of_passed(beam: Beam, from: Position) -> Cubic {
   claim result.square == 0 and result.cube == 0
+  claim is_of_passed(result, beam, from, beam.loads, beam.ramps())
 
   reactions = Reactions.of(beam)
   var moment = Cubic {}
   if beam.a <= from { moment = moment.plus(lever(reactions.a, beam.a)) }
   if beam.b <= from { moment = moment.plus(lever(reactions.b, beam.b)) }
-  for load in beam.loads {
+  for i, load in beam.loads {
+    invariant is_of_passed(moment, beam, from, beam.loads[..i], [])
+
     if load.at <= from {
       moment = moment.plus(lever(-6 * beam.span() * load.force, load.at))
     }
   }
 
-  for ramp in beam.ramps() {
+  ramps = beam.ramps()
+  for i, ramp in ramps {
+    invariant is_of_passed(moment, beam, from, beam.loads, ramps[..i])
+
     if ramp.right.at <= from { moment = moment.plus(moment_beyond(ramp).times(beam.span())) }
   }
 
@@ -137,6 +177,8 @@ fn moment_beyond(ramp: Ramp) -> Cubic {
 // At a distance u into a ramp that starts at w and rises by r over its width h, the moment is
 // -(w u²/2 + r u³/6h). This is that times 6h, multiplied out with u = x - start.
 fn moment_under(ramp: Ramp) -> Cubic {
+  claim is_under(result, ramp)
+
   // It curves by just the height of the outline, all the way along.
   claim every x: Position {
     result.curvature(x * microns_per_cm) == -3 * microns_per_cm * height_times_width(ramp, x)

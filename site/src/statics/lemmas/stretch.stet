@@ -1,0 +1,333 @@
+// Shows that a stretch's polynomial is the sum of the forces' effects. No force is inside the
+// stretch, so each is passed or still to come, except for at most one ramp overhead.
+part of stretch
+
+spec fn read_off(effect: Effect, formula: Cubic, x: Int) -> Int {
+  opaque
+  if effect == :moment { formula.value(x) } else { formula.gradient(x) }
+}
+
+// The effect of forces that are all passed, from their total and their moment about the left end.
+spec fn of_resultant(effect: Effect, force: Int, moment: Int, x: Int) -> Int {
+  k = microns_per_cm
+  if effect == :moment { k * k * (force * x - k * moment) } else { k * k * k * force }
+}
+
+spec fn if_passed(at: Int, from: Int, amount: Int) -> Int {
+  if at <= from { amount } else { 0 }
+}
+
+spec fn loads_force(loads: [PointLoad], from: Int) -> Int {
+  loads.sum(load => if_passed(load.at, from, load.force))
+}
+
+spec fn loads_moment(loads: [PointLoad], from: Int) -> Int {
+  loads.sum(load => if_passed(load.at, from, load.force * load.at))
+}
+
+// These two are in sixths.
+spec fn ramps_force(ramps: [Ramp], from: Int) -> Int {
+  ramps.sum(ramp => if_passed(ramp.right.at, from, ramp_weight(ramp)))
+}
+
+spec fn ramps_moment(ramps: [Ramp], from: Int) -> Int {
+  ramps.sum(ramp => if_passed(ramp.right.at, from, ramp_moment(ramp, 0)))
+}
+
+// The line is six spans times the moment of the supports, loads and ramps that are passed at
+// `from`.
+spec fn is_of_passed(
+  line: Cubic,
+  beam: Beam,
+  from: Int,
+  loads: [PointLoad],
+  ramps: [Ramp],
+) -> Bool {
+  a = if_passed(beam.a, from, Reactions.of(beam).a)
+  b = if_passed(beam.b, from, Reactions.of(beam).b)
+  line.square == 0
+    and line.cube == 0
+    and line.linear
+      == a + b - beam.span() * (6 * loads_force(loads, from) + ramps_force(ramps, from))
+    and line.constant
+      == beam.span() * (6 * loads_moment(loads, from) + ramps_moment(ramps, from))
+        - a * beam.a
+        - b * beam.b
+}
+
+// This only repeats what `moment_under` builds. `ramp_overhead` shows that it's right.
+spec fn is_under(formula: Cubic, ramp: Ramp) -> Bool {
+  start = ramp.left.at
+  square = -3 * ramp.width() * ramp.left.intensity
+  formula.cube == ramp.left.intensity - ramp.right.intensity
+    and formula.square == square - 3 * formula.cube * start
+    and formula.linear == (3 * formula.cube * start - 2 * square) * start
+    and formula.constant == (square - formula.cube * start) * start * start
+}
+
+// The section is in the stretch. If it's at an end, the effect isn't the neighbor's shear.
+spec fn Stretch.holds(self, effect: Effect, x: Int) -> Bool {
+  @start() <= x <= @end()
+    and (effect != :shear_before or x > @start())
+    and (effect != :shear_after or x < @end())
+}
+
+proof fn one_force(stretch: Stretch, effect: Effect, x: Int, force: Int, at: Int) {
+  require stretch.holds(effect, x), not (stretch.from < at < stretch.to)
+
+  spec passed = if_passed(at, stretch.from, force)
+  claim force * of_a_newton(effect, at, x) == of_resultant(effect, passed, passed * at, x)
+}
+
+proof fn all_loads(stretch: Stretch, effect: Effect, x: Int, loads: [PointLoad]) {
+  require stretch.holds(effect, x)
+  require every load in loads { not (stretch.from < load.at < stretch.to) }
+  claim loads.sum(load => load.force * of_a_newton(effect, load.at, x))
+    == of_resultant(effect, loads_force(loads, stretch.from), loads_moment(loads, stretch.from), x)
+
+  if loads.last() is some(last) {
+    all_loads(stretch, effect, x, loads[..loads.size - 1])
+    one_force(stretch, effect, x, last.force, last.at)
+  }
+}
+
+proof fn ramp_to_come(effect: Effect, x: Int, ramp: Ramp, denominator: Int) {
+  require x <= ramp.left.at * microns_per_cm
+  claim of_ramp(effect, ramp, x).is_worth(0, denominator)
+}
+
+proof fn passed_ramp(effect: Effect, x: Int, ramp: Ramp) {
+  require ramp.left.at <= ramp.right.at, ramp.right.at * microns_per_cm <= x
+  claim of_ramp(effect, ramp, x)
+    .is_worth(of_resultant(effect, ramp_weight(ramp), ramp_moment(ramp, 0), x), 6)
+}
+
+proof fn ramp_overhead(effect: Effect, x: Int, ramp: Ramp, under: Cubic) {
+  require is_under(under, ramp)
+  require ramp.left.at * microns_per_cm <= x <= ramp.right.at * microns_per_cm
+  claim of_ramp(effect, ramp, x).is_worth(-read_off(effect, under, x), 6 * ramp.width())
+
+  // The algebra is far shorter in the distance into the ramp.
+  k = microns_per_cm
+  u = x - ramp.left.at * k
+  square = -3 * ramp.width() * ramp.left.intensity
+  prove under.value(x) == (square * k + under.cube * u) * u * u
+  prove under.gradient(x) == (2 * square * k + 3 * under.cube * u) * u * k
+  unfold of_ramp(effect, ramp, x)
+  unfold read_off(effect, under, x)
+  cases effect
+}
+
+spec fn of_passed_ramps(effect: Effect, ramps: [Ramp], from: Int, x: Int) -> Int {
+  of_resultant(effect, ramps_force(ramps, from), ramps_moment(ramps, from), x)
+}
+
+spec fn Stretch.is_clear_of(self, ramp: Ramp) -> Bool {
+  ramp.left.at <= ramp.right.at and (ramp.right.at <= @from or @to <= ramp.left.at)
+}
+
+// The ramp at the index `overhead`, if there is one, has an effect of `share` over six times
+// `width`.
+proof fn all_ramps(
+  stretch: Stretch,
+  effect: Effect,
+  x: Int,
+  ramps: [Ramp],
+  overhead: Int,
+  share: Int,
+  width: Int,
+) {
+  require stretch.holds(effect, x), overhead >= 0
+  require every i, ramp in ramps { i == overhead or stretch.is_clear_of(ramp) }
+  require overhead >= ramps.size or of_ramp(effect, ramps[overhead], x).is_worth(share, 6 * width)
+  require overhead >= ramps.size or stretch.from < ramps[overhead].right.at
+  claim of_ramps(effect, ramps, x).is_worth(
+    of_passed_ramps(effect, ramps, stretch.from, x) * width
+      + if overhead < ramps.size { share } else { 0 },
+    6 * width,
+  )
+
+  if ramps.last() is some(last) {
+    earlier = ramps[..ramps.size - 1]
+    all_ramps(stretch, effect, x, earlier, overhead, share, width)
+    so_far = of_passed_ramps(effect, earlier, stretch.from, x) * width
+      + if overhead < earlier.size { share } else { 0 }
+    whole = of_resultant(effect, ramp_weight(last), ramp_moment(last, 0), x)
+    prove of_passed_ramps(effect, ramps, stretch.from, x)
+      == of_passed_ramps(effect, earlier, stretch.from, x)
+        + if_passed(last.right.at, stretch.from, whole)
+    if earlier.size == overhead {
+      adding(of_ramps(effect, earlier, x), of_ramp(effect, last, x), so_far, share, 6 * width)
+    } else {
+      if last.right.at <= stretch.from {
+        passed_ramp(effect, x, last)
+        scaling(of_ramp(effect, last, x), whole, 6, width)
+        adding(
+          of_ramps(effect, earlier, x),
+          of_ramp(effect, last, x),
+          so_far,
+          whole * width,
+          6 * width,
+        )
+      } else {
+        ramp_to_come(effect, x, last, 6 * width)
+        adding(of_ramps(effect, earlier, x), of_ramp(effect, last, x), so_far, 0, 6 * width)
+      }
+    }
+  }
+}
+
+proof fn all_forces(
+  beam: Beam,
+  stretch: Stretch,
+  effect: Effect,
+  x: Int,
+  passed: Cubic,
+  share: Int,
+  width: Int,
+) {
+  require stretch.holds(effect, x), is_unbroken(beam, stretch.from, stretch.to)
+  require is_of_passed(passed, beam, stretch.from, beam.loads, beam.ramps())
+
+  spec spread = of_passed_ramps(effect, beam.ramps(), stretch.from, x) * width + share
+
+  require of_ramps(effect, beam.ramps(), x).is_worth(spread, 6 * width)
+
+  claim effect_at(beam, effect, x)
+    .is_worth(read_off(effect, passed, x) * width - share * beam.span(), 6 * beam.span() * width)
+
+  reactions = Reactions.of(beam)
+  one_force(stretch, effect, x, reactions.a, beam.a)
+  one_force(stretch, effect, x, reactions.b, beam.b)
+  all_loads(stretch, effect, x, beam.loads)
+  supports =
+    reactions.a * of_a_newton(effect, beam.a, x) + reactions.b * of_a_newton(effect, beam.b, x)
+  loads = beam.loads.sum(load => load.force * of_a_newton(effect, load.at, x))
+  prove read_off(effect, passed, x)
+    == supports - beam.span() * (6 * loads + of_passed_ramps(effect, beam.ramps(), stretch.from, x))
+  over_one_denominator(
+    supports,
+    loads,
+    of_ramps(effect, beam.ramps(), x),
+    spread,
+    beam.span(),
+    width,
+  )
+  unfold effect_at(beam, effect, x)
+}
+
+proof fn over_one_denominator(
+  supports: Int,
+  loads: Int,
+  ramps: Ratio,
+  spread: Int,
+  span: Int,
+  width: Int,
+) {
+  require span > 0, ramps.is_worth(spread, 6 * width)
+  claim Ratio { numerator: supports, denominator: 6 * span }.minus(
+    Ratio { numerator: loads }.plus(ramps)
+  ).is_worth(supports * width - span * (6 * loads * width + spread), 6 * span * width)
+}
+
+proof fn open_section(beam: Beam, stretch: Stretch, effect: Effect, x: Int) {
+  require is_unbroken(beam, stretch.from, stretch.to)
+  require every ramp in beam.ramps() { stretch.is_clear_of(ramp) }
+  require is_of_passed(stretch.moment, beam, stretch.from, beam.loads, beam.ramps())
+  require stretch.denominator == 6 * beam.span()
+  claim stretch.gives(beam, effect, x)
+
+  if stretch.holds(effect, x) {
+    all_ramps(stretch, effect, x, beam.ramps(), beam.ramps().size, 0, 1)
+    all_forces(beam, stretch, effect, x, stretch.moment, 0, 1)
+  }
+}
+
+spec fn Stretch.gives(self, beam: Beam, effect: Effect, x: Int) -> Bool {
+  not @holds(effect, x)
+    or effect_at(beam, effect, x).is_worth(read_off(effect, @moment, x), @denominator)
+}
+
+proof fn three_effects(beam: Beam, stretch: Stretch) {
+  require every effect: Effect {
+    every x: Microns { stretch.gives(beam, effect, x) }
+  }
+
+  claim stretch.is_true_to(beam)
+
+  prove every x in stretch.start()..=stretch.end() { stretch.is_true_at(beam, x) } by {
+    prove stretch.gives(beam, :moment, x)
+    prove stretch.gives(beam, :shear_before, x) and stretch.gives(beam, :shear_after, x)
+  }
+}
+
+proof fn true_in_the_open(beam: Beam, stretch: Stretch) {
+  require is_unbroken(beam, stretch.from, stretch.to)
+  require every ramp in beam.ramps() {
+    not (ramp.left.at <= stretch.from and stretch.to <= ramp.right.at)
+  }
+
+  require is_of_passed(stretch.moment, beam, stretch.from, beam.loads, beam.ramps())
+  require stretch.denominator == 6 * beam.span()
+  claim stretch.is_true_to(beam)
+
+  prove every effect: Effect {
+    every x: Microns { stretch.gives(beam, effect, x) }
+  } by {
+    open_section(beam, stretch, effect, x)
+  }
+
+  three_effects(beam, stretch)
+}
+
+spec fn is_mix(mix: Cubic, first: Cubic, m: Int, second: Cubic, n: Int) -> Bool {
+  mix.constant == first.constant * m + second.constant * n
+    and mix.linear == first.linear * m + second.linear * n
+    and mix.square == first.square * m + second.square * n
+    and mix.cube == first.cube * m + second.cube * n
+}
+
+proof fn reading_a_mix(
+  effect: Effect,
+  x: Int,
+  mix: Cubic,
+  first: Cubic,
+  m: Int,
+  second: Cubic,
+  n: Int,
+) {
+  require is_mix(mix, first, m, second, n)
+  claim read_off(effect, mix, x) == read_off(effect, first, x) * m + read_off(effect, second, x) * n
+}
+
+proof fn only_one_overhead(beam: Beam, stretch: Stretch, overhead: Int) {
+  require 0 <= overhead < beam.ramps().size
+  require beam.ramps()[overhead].left.at <= stretch.from,
+    stretch.to <= beam.ramps()[overhead].right.at
+  claim every i, ramp in beam.ramps() { i == overhead or stretch.is_clear_of(ramp) }
+}
+
+proof fn true_under_a_ramp(beam: Beam, stretch: Stretch, passed: Cubic, ramp: Ramp, under: Cubic) {
+  require is_unbroken(beam, stretch.from, stretch.to)
+  require beam.ramps().has(ramp), ramp.left.at <= stretch.from, stretch.to <= ramp.right.at
+  require is_of_passed(passed, beam, stretch.from, beam.loads, beam.ramps()), is_under(under, ramp)
+  require is_mix(stretch.moment, passed, ramp.width(), under, beam.span())
+  require stretch.denominator == 6 * beam.span() * ramp.width()
+  claim stretch.is_true_to(beam)
+
+  overhead = beam.ramps().find(ramp) else 0
+  only_one_overhead(beam, stretch, overhead)
+  prove every effect: Effect {
+    every x: Microns { stretch.gives(beam, effect, x) }
+  } by {
+    if stretch.holds(effect, x) {
+      share = -read_off(effect, under, x)
+      ramp_overhead(effect, x, ramp, under)
+      all_ramps(stretch, effect, x, beam.ramps(), overhead, share, ramp.width())
+      all_forces(beam, stretch, effect, x, passed, share, ramp.width())
+      reading_a_mix(effect, x, stretch.moment, passed, ramp.width(), under, beam.span())
+    }
+  }
+
+  three_effects(beam, stretch)
+}

@@ -1,0 +1,66 @@
+// What the shear and the moment are at a section, in terms of the forces to its left. The claims
+// hold the formulas to this, so it knows nothing of stretches or polynomials.
+import ./beam { Beam, Ramp }
+import ./cubic { microns_per_cm }
+import ./ratio { Ratio }
+import ./reactions { Reactions }
+
+const trillion = 1_000_000_000_000
+
+// The shear jumps under a point load or a support, so each side of a section has its own.
+pub spec type Effect = shear_before | shear_after | moment
+
+// The effect, x micrometers along, in trillionths of a newton or of a newton centimeter.
+pub spec fn effect_at(beam: Beam, effect: Effect, x: Int) -> Ratio {
+  opaque
+  reactions = Reactions.of(beam)
+  supports = Ratio {
+    numerator: reactions.a * of_a_newton(effect, beam.a, x)
+      + reactions.b * of_a_newton(effect, beam.b, x),
+    denominator: reactions.denominator,
+  }
+
+  loads = beam.loads.sum(load => load.force * of_a_newton(effect, load.at, x))
+  supports.minus(Ratio { numerator: loads }.plus(of_ramps(effect, beam.ramps(), x)))
+}
+
+// A force only counts if it's left of the section.
+pub spec fn of_a_newton(effect: Effect, cm: Int, x: Int) -> Int {
+  arm = x - cm * microns_per_cm
+  match effect {
+    :shear_before => if arm > 0 { trillion } else { 0 }
+    :shear_after => if arm >= 0 { trillion } else { 0 }
+    :moment => max(arm, 0) * (trillion / microns_per_cm)
+  }
+}
+
+pub spec fn of_ramps(effect: Effect, ramps: [Ramp], x: Int) -> Ratio {
+  last = ramps.last() else return Ratio { numerator: 0 }
+  of_ramps(effect, ramps[..ramps.size - 1], x).plus(of_ramp(effect, last, x))
+}
+
+// The part of a ramp that's left of the section is a trapezoid. Its shear is its area, and its
+// moment is found by Simpson's rule, which is exact here.
+pub spec fn of_ramp(effect: Effect, ramp: Ramp, x: Int) -> Ratio {
+  opaque
+  width = (ramp.right.at - ramp.left.at) * microns_per_cm
+  arm = x - ramp.left.at * microns_per_cm
+  base = min(arm, width)
+  if base <= 0 { return Ratio { numerator: 0 } }
+
+  // These are the trapezoid's two heights, times the ramp's width.
+  left = ramp.left.intensity * width
+  right = ramp.left.intensity * (width - base) + ramp.right.intensity * base
+  if effect != :moment {
+    return Ratio {
+      numerator: base * (left + right) * (trillion / microns_per_cm),
+      denominator: 2 * width,
+    }
+  }
+
+  samples = left * arm + (left + right) * (2 * arm - base) + right * (arm - base)
+  Ratio {
+    numerator: base * samples * (trillion / microns_per_cm / microns_per_cm),
+    denominator: 6 * width,
+  }
+}
