@@ -92,7 +92,7 @@ spec fn twice_the_weight(beam: Beam) -> Int {
   beam.loads.sum(load => 2 * load.force) + beam.ramps().sum(ramp => twice_the_area(ramp))
 }
 
-spec fn twice_the_area(ramp: Ramp) -> Int {
+pub spec fn twice_the_area(ramp: Ramp) -> Int {
   (ramp.right.at - ramp.left.at) * (ramp.left.intensity + ramp.right.intensity)
 }
 
@@ -102,7 +102,7 @@ spec fn six_times_the_moment(beam: Beam, pivot: Int) -> Int {
 }
 
 // Simpson's rule is exact here, since intensity times lever arm is a quadratic.
-spec fn simpson_moment(ramp: Ramp, pivot: Int) -> Int {
+pub spec fn simpson_moment(ramp: Ramp, pivot: Int) -> Int {
   (left, right) = (ramp.left, ramp.right)
   (right.at - left.at) * (
     left.intensity * (left.at - pivot)

@@ -1,9 +1,11 @@
 // What the shear and the moment are at a section, in terms of the forces to its left. The claims
 // hold the formulas to this, so it knows nothing of stretches or polynomials.
-import ./beam { Beam, Ramp }
+import ./beam { Beam, PointLoad, Ramp }
 import ./cubic { microns_per_cm }
-import ./ratio { Ratio }
-import ./reactions { Reactions }
+import ./ratio { Ratio, adding }
+import ./reactions { Reactions, simpson_moment, twice_the_area }
+
+part lemmas/section
 
 const trillion = 1_000_000_000_000
 
@@ -22,6 +24,21 @@ pub spec fn effect_at(beam: Beam, effect: Effect, x: Int) -> Ratio {
 
   loads = beam.loads.sum(load => load.force * of_a_newton(effect, load.at, x))
   supports.minus(Ratio { numerator: loads }.plus(of_ramps(effect, beam.ramps(), x)))
+}
+
+// Nothing holds a beam's ends, so no shear or moment is left over beyond either. A wrong sign or
+// unit in this file would show here.
+pub proof fn ends_are_free(beam: Beam) {
+  spec end = beam.length * microns_per_cm
+  claim effect_at(beam, :shear_before, 0).is_worth(0, 1)
+  claim effect_at(beam, :moment, 0).is_worth(0, 1)
+  claim effect_at(beam, :shear_after, end).is_worth(0, 1)
+  claim effect_at(beam, :moment, end).is_worth(0, 1)
+
+  left_end_is_free(beam, :shear_before)
+  left_end_is_free(beam, :moment)
+  right_end_is_free(beam, :shear_after)
+  right_end_is_free(beam, :moment)
 }
 
 // A force only counts if it's left of the section.

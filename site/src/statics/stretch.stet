@@ -4,7 +4,7 @@ import ./cubic { Cubic, Microns, microns_per_cm }
 import ./fraction { Fraction }
 import ./reactions { Reactions, ramp_moment, ramp_weight }
 import ./ratio { Ratio, adding, scaling }
-import ./section { Effect, effect_at, of_a_newton, of_ramp, of_ramps }
+import ./section { Effect, effect_at, of_a_newton, of_ramp, of_ramps, over_one_denominator }
 
 part lemmas/stretch
 

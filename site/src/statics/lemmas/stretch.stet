@@ -216,20 +216,6 @@ proof fn all_forces(
   unfold effect_at(beam, effect, x)
 }
 
-proof fn over_one_denominator(
-  supports: Int,
-  loads: Int,
-  ramps: Ratio,
-  spread: Int,
-  span: Int,
-  width: Int,
-) {
-  require span > 0, ramps.is_worth(spread, 6 * width)
-  claim Ratio { numerator: supports, denominator: 6 * span }.minus(
-    Ratio { numerator: loads }.plus(ramps)
-  ).is_worth(supports * width - span * (6 * loads * width + spread), 6 * span * width)
-}
-
 proof fn open_section(beam: Beam, stretch: Stretch, effect: Effect, x: Int) {
   require is_unbroken(beam, stretch.from, stretch.to)
   require every ramp in beam.ramps() { stretch.is_clear_of(ramp) }
