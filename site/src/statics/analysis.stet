@@ -1,12 +1,13 @@
 // All that the page says about a beam.
 import ./beam { Beam }
-import ./crest { crest_of }
+import ./crest { crest_of, falls, rises }
+import ./cubic { microns_per_cm }
 import ./deflection { Deflection }
-import ./peak { Peak, Reading, peaks_of }
-import ./reactions { Reactions }
-import ./stretch { Stretch, stretches_of }
-import ./turn { Turn, turns_of }
-import ./zone { Zone, zones_of }
+import ./peak { Peak, Reading, are_peaks_of, peaks_of }
+import ./reactions { Reactions, flags_a_beam_that_would_tip }
+import ./stretch { Stretch, are_stretches_of, stretches_of }
+import ./turn { Turn, are_turns_of, turns_of }
+import ./zone { Zone, describe, zones_of }
 
 pub type Analysis {
   pub readonly beam: Beam,
@@ -19,8 +20,28 @@ pub type Analysis {
   pub readonly crests: List<Reading>,
   pub readonly deflection: Deflection,
 }
+  // The page only reads its answers from here, so these are the rules that it keeps.
+  claim @reactions.balance_forces(@beam) and @reactions.balance_moments(@beam)
+  claim @reactions.flag_tipping(@beam)
+  // The formulas are held to these same reactions.
+  claim @reactions == Reactions.of(@beam)
+  claim are_stretches_of(@stretches, @beam)
+  claim are_peaks_of(@peaks, @stretches)
+  claim are_turns_of(@turns, @stretches)
+  claim describe(@zones, @stretches, @beam.length * microns_per_cm)
+  claim every crest in @crests {
+    any stretch in @stretches { is_inner_crest(stretch, crest) }
+  }
+  claim every stretch in @stretches {
+    if bulges(stretch) {
+      any crest in @crests { is_inner_crest(stretch, crest) }
+    }
+  }
 
 pub fn Analysis.of(beam: Beam) -> Analysis {
+  claim result.beam == beam
+
+  proof flags_a_beam_that_would_tip(beam)
   stretches = stretches_of(beam)
   Analysis {
     beam,
@@ -34,7 +55,25 @@ pub fn Analysis.of(beam: Beam) -> Analysis {
   }
 }
 
+spec fn is_inner_crest(stretch: Stretch, crest: Reading) -> Bool {
+  stretch.start() < crest.at < stretch.end()
+    and rises(stretch, stretch.start(), crest.at)
+    and falls(stretch, crest.at, stretch.end())
+    and crest.moment.numerator == stretch.moment.value(crest.at)
+    and crest.moment.denominator == stretch.denominator
+}
+
+// Somewhere inside the stretch, the moment is higher than at both of its ends.
+spec fn bulges(stretch: Stretch) -> Bool {
+  formula = stretch.moment
+  any x in stretch.start()..stretch.end() {
+    formula.value(x) > max(formula.value(stretch.start()), formula.value(stretch.end()))
+  }
+}
+
 fn inner_crest(stretch: Stretch) -> Reading? {
+  claim if result is some(crest) { is_inner_crest(stretch, crest) } else { not bulges(stretch) }
+
   at = crest_of(stretch)
   if at == stretch.start() or at == stretch.end() { return none }
   Reading { at, moment: stretch.moment_at(at) }

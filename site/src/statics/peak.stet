@@ -33,6 +33,13 @@ spec fn is_a_peak(stretches: [Stretch], at: Microns, moment: Fraction) -> Bool {
     and every stretch in stretches { stays_within(stretch, moment) }
 }
 
+// Each peak begins at a place that really has its moment, and nowhere has a greater one.
+pub spec fn are_peaks_of(peaks: [Peak], stretches: [Stretch]) -> Bool {
+  (every peak in peaks { is_a_peak(stretches, peak.from, peak.moment) })
+    and (peaks.size > 0
+      or every stretch in stretches { stays_within(stretch, Fraction { numerator: 0 }) })
+}
+
 fn greatest(stretches: [Stretch]) -> Reading {
   require stretches.size > 0
 
@@ -69,11 +76,7 @@ fn greatest_in(stretch: Stretch) -> Reading {
 
 // Lists the places that share the greatest moment, from the left. An unbent beam has none.
 pub fn peaks_of(stretches: [Stretch]) -> List<Peak> {
-  // Each peak begins at a place that really has its moment, and nowhere has a greater one.
-  claim every peak in result { is_a_peak(stretches, peak.from, peak.moment) }
-  claim if result.size == 0 {
-    every stretch in stretches { stays_within(stretch, Fraction { numerator: 0 }) }
-  }
+  claim are_peaks_of(result, stretches)
 
   top = greatest(stretches)
   limit = top.moment

@@ -8,19 +8,30 @@ pub const most_moment = 6 * max_intensity * max_length * max_length
 // The upward force at each support, in newtons times `denominator`.
 pub data Reactions { a: Int, b: Int, denominator: Int } where denominator > 0
 
+pub spec fn Reactions.balance_forces(self, beam: Beam) -> Bool {
+  2 * (@a + @b) == @denominator * twice_the_weight(beam)
+}
+
+// That's about any point on the beam or off it.
+pub spec fn Reactions.balance_moments(self, beam: Beam) -> Bool {
+  every pivot: Int {
+    6 * (@a * (beam.a - pivot) + @b * (beam.b - pivot))
+      == @denominator * six_times_the_moment(beam, pivot)
+  }
+}
+
+// A support is flagged exactly when the loads would tip the beam off it, over the other one.
+pub spec fn Reactions.flag_tipping(self, beam: Beam) -> Bool {
+  @pulls_down(:a) == (six_times_the_moment(beam, beam.b) > 0)
+    and @pulls_down(:b) == (six_times_the_moment(beam, beam.a) < 0)
+}
+
 // Each reaction is found by taking moments about the other support.
 pub fn Reactions.of(beam: Beam) -> Reactions {
   claim never panics
   claim result.denominator == 6 * beam.span()
-
-  // The reactions balance the loads in force.
-  claim 2 * (result.a + result.b) == result.denominator * twice_the_weight(beam)
-
-  // They balance them in moment too, about any point on the beam or off it.
-  claim every pivot: Int {
-    6 * (result.a * (beam.a - pivot) + result.b * (beam.b - pivot))
-      == result.denominator * six_times_the_moment(beam, pivot)
-  }
+  claim result.balance_forces(beam)
+  claim result.balance_moments(beam)
 
   // The moments about the two supports differ by the weight times the span.
   proof moving_the_pivot(beam, beam.a)
@@ -39,11 +50,7 @@ pub fn Reactions.at(self, support: Support) -> Fraction {
 
 pub fn Reactions.pulls_down(self, support: Support) -> Bool { @at(support).numerator < 0 }
 
-// A support is flagged exactly when the loads would tip the beam off it, over the other one.
-pub proof fn flags_a_beam_that_would_tip(beam: Beam) {
-  claim Reactions.of(beam).pulls_down(:a) == (six_times_the_moment(beam, beam.b) > 0)
-  claim Reactions.of(beam).pulls_down(:b) == (six_times_the_moment(beam, beam.a) < 0)
-}
+pub proof fn flags_a_beam_that_would_tip(beam: Beam) { claim Reactions.of(beam).flag_tipping(beam) }
 
 // The loads' clockwise moment, in sixths of a newton centimeter.
 fn load_moment(beam: Beam, pivot: Position) -> Int {

@@ -64,15 +64,17 @@ pub spec fn Stretch.is_true_at(self, beam: Beam, x: Int) -> Bool {
     and (x == @end() or effect_at(beam, :shear_after, x).is_worth(shear, @denominator))
 }
 
+// The stretches cover the beam without gaps or overlaps. No support, point load or corner is inside
+// one, and their formulas are those of this beam's loads and reactions.
+pub spec fn are_stretches_of(stretches: [Stretch], beam: Beam) -> Bool {
+  are_joined(stretches)
+    and stretches[stretches.size - 1].to == beam.length
+    and (every stretch in stretches { is_unbroken(beam, stretch.from, stretch.to) })
+    and every stretch in stretches { stretch.is_true_to(beam) }
+}
+
 pub fn stretches_of(beam: Beam) -> List<Stretch> {
-  // They cover the beam without gaps or overlaps.
-  claim are_joined(result) and result[result.size - 1].to == beam.length
-
-  // No support, point load or corner is inside one, where a single formula couldn't be right.
-  claim every stretch in result { is_unbroken(beam, stretch.from, stretch.to) }
-
-  // Their formulas are those of this beam's loads and reactions.
-  claim every stretch in result { stretch.is_true_to(beam) }
+  claim are_stretches_of(result, beam)
 
   var found = List<Stretch>()
   var from: Position = 0

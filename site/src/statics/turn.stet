@@ -30,12 +30,18 @@ spec fn has_all_before(turns: [Turn], stretches: [Stretch], end: Int) -> Bool {
   }
 }
 
+// Every turn that's listed is real, and every real one is listed. They go from left to right, so
+// none is listed twice.
+pub spec fn are_turns_of(turns: [Turn], stretches: [Stretch]) -> Bool {
+  stretches.size > 0
+    and (every turn in turns { is_true(stretches, turn) })
+    and has_all_before(turns, stretches, stretches[stretches.size - 1].end())
+    and every i in 1..turns.size { turns[i - 1].to <= turns[i].from }
+}
+
 pub fn turns_of(stretches: [Stretch]) -> List<Turn> {
   proved require are_joined(stretches)
-
-  // Every turn that's listed is real, and every real one is listed.
-  claim every turn in result { is_true(stretches, turn) }
-  claim has_all_before(result, stretches, stretches[stretches.size - 1].end())
+  claim are_turns_of(result, stretches)
 
   zones = zones_of(stretches)
   var turns = List<Turn>()
@@ -51,6 +57,8 @@ pub fn turns_of(stretches: [Stretch]) -> List<Turn> {
 
     invariant every x in last_bent_at + 1..reach(zones, i) { bend_at(stretches, x) == :straight }
     invariant has_all_before(turns, stretches, reach(zones, i))
+    invariant every turn in turns { is_true(stretches, turn) and turn.to <= last_bent_at }
+    invariant every j in 1..turns.size { turns[j - 1].to <= turns[j].from }
 
     if zone.bend == :straight { continue }
     if last_bend != :straight and last_bend != zone.bend {
