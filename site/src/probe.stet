@@ -8,7 +8,7 @@ var wanted: Int? = none
 
 // The beam may have been shortened since the place was chosen.
 pub live position = @wanted.map(cm => cm.clamp(0, bench.beam.length))
-pub live cut = @position.map(cm => Cut.through(bench.analysis.stretches, cm))
+pub live cut = @position.map(cm => Cut.through(bench.analysis, cm))
 
 // A break between stretches draws the cut to it, since it needn't be at a round position.
 pub fn point_at(frame: Frame, x: F64) {
