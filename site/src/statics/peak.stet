@@ -1,8 +1,10 @@
 // Finds the greatest bending moment from the formulas, and every place where it's reached.
-import ./crest { crest_of }
-import ./cubic { Cubic, Microns }
+import ./crest { crest_of, is_top, top_of }
+import ./cubic { Microns }
 import ./fraction { Fraction }
-import ./stretch { Stretch }
+import ./stretch { Stretch, are_joined }
+
+part lemmas/peak
 
 pub data Reading { at: Microns, moment: Fraction }
 
@@ -28,16 +30,67 @@ spec fn is_read_from(stretch: Stretch, reading: Reading) -> Bool {
     and reading.moment.denominator == stretch.denominator
 }
 
-spec fn is_a_peak(stretches: [Stretch], at: Microns, moment: Fraction) -> Bool {
-  (any stretch in stretches { is_read_from(stretch, Reading { at, moment }) })
-    and every stretch in stretches { stays_within(stretch, moment) }
+// The stretch has just this moment at x.
+spec fn gives(stretch: Stretch, x: Int, moment: Fraction) -> Bool {
+  opaque
+  stretch.start() <= x <= stretch.end()
+    and stretch.moment.value(x) * moment.denominator == moment.numerator * stretch.denominator
 }
 
-// Each peak begins at a place that really has its moment, and nowhere has a greater one.
+// The moment at x, sagging or arching, is at least `limit`.
+spec fn reaches(stretch: Stretch, x: Int, limit: Fraction) -> Bool {
+  opaque
+  size(stretch.moment.value(x)) * limit.denominator >= limit.numerator * stretch.denominator
+}
+
+spec fn is_greatest(stretches: [Stretch], limit: Fraction) -> Bool {
+  limit.numerator >= 0
+    and (every stretch in stretches { stays_within(stretch, limit) })
+    and any stretch in stretches {
+      any x in stretch.start()..=stretch.end() { reaches(stretch, x, limit) }
+    }
+}
+
+// The peak's moment is as large as `limit`, and the formulas give it from one end to the other.
+spec fn is_true(peak: Peak, stretches: [Stretch], limit: Fraction) -> Bool {
+  peak.from <= peak.to
+    and size(peak.moment.numerator) == limit.numerator
+    and peak.moment.denominator == limit.denominator
+    and every x in peak.from..=peak.to {
+      any stretch in stretches { gives(stretch, x, peak.moment) }
+    }
+}
+
+spec fn is_listed(peaks: [Peak], x: Int) -> Bool {
+  any peak in peaks { peak.from <= x <= peak.to }
+}
+
+spec fn has_every_tie(peaks: [Peak], stretch: Stretch, limit: Fraction) -> Bool {
+  every x in stretch.start()..=stretch.end() {
+    if reaches(stretch, x, limit) { is_listed(peaks, x) }
+  }
+}
+
+// They go from left to right, and none is listed twice or in pieces.
+spec fn are_apart(peaks: [Peak]) -> Bool {
+  every i in 1..peaks.size {
+    peaks[i - 1].to <= peaks[i].from
+      and (peaks[i - 1].to + 1 < peaks[i].from or peaks[i - 1].moment != peaks[i].moment)
+  }
+}
+
+spec fn are_peaks_at(peaks: [Peak], stretches: [Stretch], limit: Fraction) -> Bool {
+  if limit.numerator == 0 { return peaks.size == 0 }
+  are_apart(peaks)
+    and (every peak in peaks { is_true(peak, stretches, limit) })
+    and every stretch in stretches { has_every_tie(peaks, stretch, limit) }
+}
+
+// The peaks are just the places that have the greatest moment. An unbent beam has none.
 pub spec fn are_peaks_of(peaks: [Peak], stretches: [Stretch]) -> Bool {
-  (every peak in peaks { is_a_peak(stretches, peak.from, peak.moment) })
-    and (peaks.size > 0
-      or every stretch in stretches { stays_within(stretch, Fraction { numerator: 0 }) })
+  any limit: Fraction {
+    is_greatest(stretches, limit) and are_peaks_at(peaks, stretches, limit)
+  }
 }
 
 fn greatest(stretches: [Stretch]) -> Reading {
@@ -74,53 +127,117 @@ fn greatest_in(stretch: Stretch) -> Reading {
   reading
 }
 
-// Lists the places that share the greatest moment, from the left. An unbent beam has none.
 pub fn peaks_of(stretches: [Stretch]) -> List<Peak> {
+  proved require are_joined(stretches)
   claim are_peaks_of(result, stretches)
 
   top = greatest(stretches)
-  limit = top.moment
+  limit = top.moment.abs()
+  proof found_the_greatest(stretches, top, limit)
+  peaks: List<Peak> = if limit.numerator == 0 { [] } else { peaks_at(stretches, limit) }
+  prove are_peaks_at(peaks, stretches, limit)
+  peaks
+}
+
+fn peaks_at(stretches: [Stretch], limit: Fraction) -> List<Peak> {
+  proved require are_joined(stretches) and limit.numerator > 0
+  proved require every stretch in stretches { stays_within(stretch, limit) }
+  claim are_peaks_at(result, stretches, limit)
+
   var peaks = List<Peak>()
-  if limit.numerator == 0 { return peaks }
-
   for i, stretch in stretches {
-    invariant peaks.size > 0 or every j in 0..i { not is_read_from(stretches[j], top) }
+    invariant are_true_up_to(
+      peaks,
+      stretches,
+      limit,
+      if i == 0 { 0 } else { stretches[i - 1].end() },
+    )
+    invariant every j in 0..i { has_every_tie(peaks, stretches[j], limit) }
 
-    places = [stretch.start(), crest_of(stretch), stretch.end()]
-    for k, at in places {
-      invariant every peak in peaks { is_a_peak(stretches, peak.from, peak.moment) }
-      invariant peaks.size > 0
-        or not is_read_from(stretch, top)
-        or every j in 0..k { places[j] != top.at }
-
-      moment = stretch.moment_at(at)
-      if limit.is_larger_than(moment) { continue }
-      prove every other in stretches { stays_within(other, moment) } by {
-        raise_limit(other, limit, moment)
+    ties = ties_in(stretch, limit)
+    spec earlier = peaks
+    for k, tie in ties {
+      invariant are_true_up_to(
+        peaks,
+        stretches,
+        limit,
+        if k == 0 { stretch.start() } else { ties[k - 1].to },
+      )
+      invariant every x: Microns {
+        if is_listed(earlier, x) or is_listed(ties[..k], x) { is_listed(peaks, x) }
       }
 
-      if edit peaks.last() is some(last) and (last.to == at or stretch.shear() == Cubic {}) {
-        last.to = at
-      } else {
-        peaks.push(Peak { from: at, to: at, moment })
-      }
+      add(edit peaks, tie, proof_only(stretches), proof_only(limit))
     }
+
+    prove every j in 0..i { has_every_tie(peaks, stretches[j], limit) } by {
+      listing_more(earlier, peaks, stretches[j], limit)
+    }
+
+    proof listing_more(ties, peaks, stretch, limit)
   }
 
   peaks
 }
 
-proof fn same_denominator(stretch: Stretch, limit: Fraction) {
-  require limit.denominator == stretch.denominator
-  require every x in stretch.start()..=stretch.end() {
-    size(stretch.moment.value(x)) <= size(limit.numerator)
+// A tie that carries on from the last peak becomes part of it.
+fn add(
+  edit peaks: List<Peak>,
+  tie: Peak,
+  stretches: ProofOnly<[Stretch]>,
+  limit: ProofOnly<Fraction>,
+) {
+  proved require are_true_up_to(peaks, stretches, limit, tie.from)
+    and is_true(tie, stretches, limit)
+  claim are_true_up_to(peaks, stretches, limit, tie.to)
+  claim every x: Microns {
+    if is_listed(old peaks, x) or tie.from <= x <= tie.to { is_listed(peaks, x) }
   }
 
-  claim stays_within(stretch, limit)
+  if edit peaks.last() is some(last) and tie.from <= last.to + 1 and tie.moment == last.moment {
+    last.to = tie.to
+  } else {
+    peaks.push(tie)
+  }
 }
 
-proof fn raise_limit(stretch: Stretch, low: Fraction, high: Fraction) {
-  require stays_within(stretch, low)
-  require size(low.numerator) * high.denominator <= size(high.numerator) * low.denominator
-  claim stays_within(stretch, high)
+// Only a stretch's ends and its top can tie. The ties may touch, as those three can.
+fn ties_in(stretch: Stretch, limit: Fraction) -> List<Peak> {
+  proved require limit.numerator > 0 and stays_within(stretch, limit)
+  claim every tie in result { is_tie_in(stretch, tie, limit) }
+  claim every k in 1..result.size { result[k - 1].to <= result[k].from }
+  claim has_every_tie(result, stretch, limit)
+
+  (first, last) = top_of(stretch)
+  places = [(stretch.start(), stretch.start()), (first, last), (stretch.end(), stretch.end())]
+  var ties = List<Peak>()
+  for k, (from, to) in places {
+    invariant every tie in ties {
+      is_tie_in(stretch, tie, limit) and k > 0 and tie.to <= places[k - 1].1
+    }
+
+    invariant every j in 1..ties.size { ties[j - 1].to <= ties[j].from }
+    invariant every j in 0..k { has_place(ties, stretch, places[j].0, places[j].1, limit) }
+
+    if tie_at(stretch, from, to, limit) is some(tie) { ties.push(tie) }
+  }
+
+  proof nowhere_else_ties(ties, stretch, first, last, limit)
+  ties
+}
+
+fn tie_at(stretch: Stretch, from: Microns, to: Microns, limit: Fraction) -> Peak? {
+  proved require limit.numerator > 0 and stays_within(stretch, limit)
+  proved require stretch.start() <= from <= to <= stretch.end()
+  proved require every x in from..=to { stretch.moment.value(x) == stretch.moment.value(from) }
+  claim if result is some(tie) {
+    tie.from == from and tie.to == to and is_tie_in(stretch, tie, limit)
+  } else {
+    not reaches(stretch, from, limit)
+  }
+
+  moment = stretch.moment_at(from)
+  if limit.is_larger_than(moment) { return none }
+  numerator = if moment.numerator < 0 { -limit.numerator } else { limit.numerator }
+  Peak { from, to, moment: Fraction { ..limit, numerator } }
 }

@@ -1,5 +1,5 @@
 import ../editing/examples { corner, load }
-import ./beam { Beam }
+import ./beam { Beam, PointLoad }
 import ./model
 import ./samples { AnyBeam, is_close }
 import ./stretch { stretches_of }
@@ -32,6 +32,21 @@ test "every place that ties is a peak, whichever way it bends" {
 test "a level top is one peak, even across stretches" {
   beam = Beam { length: 600, a: 0, b: 600, loads: [load(200, 5), load(300, 0), load(400, 5)] }
   expect peaks(beam) == [(2_000_000, 4_000_000, "10.000000")]
+}
+
+// The 1 N load moves the crest half a micrometer, so that it's as near to the join as to 4,999,999.
+test "a crest that's half a micrometer from a join is listed once" {
+  beam = Beam {
+    length: 1000,
+    a: 0,
+    b: 1000,
+    loads: [PointLoad { at: 25, force: 1 }],
+    corners: [corner(0, 50), corner(500, 50), corner(1000, 50)],
+  }
+
+  expect peaks(beam) == [(4_999_999, 5_000_000, "625.000125")]
+  mirrored = Beam { ..beam, loads: [PointLoad { at: 975, force: 1 }] }
+  expect peaks(mirrored) == [(5_000_000, 5_000_001, "625.000125")]
 }
 
 test "a beam that's only loaded over its supports has no peak" {
@@ -67,4 +82,11 @@ test "the plain model reaches each peak, and never passes it" (sample: AnyBeam) 
 
   limit = greatest(stretches).moment.abs().to_float() / 1e12
   for cm in 0..beam.length by 25 { expect model.moment(beam, F64(cm)).abs() <= limit + 1e-3 }
+}
+
+test "a symmetric beam's peaks are symmetric, to the micrometer" (sample: AnyBeam) {
+  beam = sample.symmetric()
+  end = beam.length * 10_000
+  found = peaks(beam)
+  expect found == found.reversed().map(((from, to, moment)) => (end - to, end - from, moment))
 }

@@ -27,6 +27,23 @@ pub fn AnyBeam.beam(self) -> Beam {
   }
 }
 
+// A beam whose right half is the image of its left, so that each peak off its middle has a twin.
+pub fn AnyBeam.symmetric(self) -> Beam {
+  beam = @beam()
+  end = beam.length
+  a = beam.a / 2
+  loads = beam.loads.first_items(max_loads / 2)
+  corners =
+    beam.corners.first_items(max_corners / 2).map(each => Corner { ..each, at: each.at / 2 })
+  Beam {
+    length: end,
+    a,
+    b: end - a,
+    loads: loads + loads.map(each => PointLoad { ..each, at: end - each.at }),
+    corners: corners + corners.reversed().map(each => Corner { ..each, at: end - each.at }),
+  }
+}
+
 fn arrange(length: Int, supports: (Int, Int), loads: [PointLoad], corners: [Corner]) -> Beam {
   a = min(min(supports.0, supports.1), length - min_span)
   outline = corners.first_items(if corners.size == 1 { 0 } else { max_corners })
