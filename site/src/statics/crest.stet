@@ -1,7 +1,10 @@
 // Along one stretch the moment rises and then falls, though either part may be empty. The point
 // between the two is the crest. If it's inside the stretch, the shear passes through zero there.
-import ./cubic { Cubic, Microns }
+import ./cubic { Cubic, Microns, microns_per_cm }
+import ./fraction { Fraction }
 import ./stretch { Stretch }
+
+part lemmas/crest
 
 pub spec fn rises(stretch: Stretch, from: Int, to: Int) -> Bool {
   every x in from..=to {
@@ -72,81 +75,29 @@ pub spec fn is_top(stretch: Stretch, first: Int, last: Int) -> Bool {
     }
 }
 
+// The most that the moment can be, even between micrometers. Where the shear passes through zero,
+// the true crest is within a micrometer of `crest`, and is under the tangent there.
+pub fn ceiling_at(stretch: Stretch, crest: Microns) -> Fraction {
+  claim result.numerator == ceiling(stretch, crest) and result.denominator == stretch.denominator
+
+  (moment, shear) = (stretch.moment_at(crest), stretch.shear())
+  if shear.at(stretch.start()) <= 0 or shear.at(stretch.end()) >= 0 { return moment }
+  Fraction { ..moment, numerator: moment.numerator + shear.at(crest).abs() / microns_per_cm }
+}
+
+pub spec fn ceiling(stretch: Stretch, crest: Int) -> Int {
+  is_rounded = tilt(stretch, stretch.start()) > 0 and tilt(stretch, stretch.end()) < 0
+  stretch.moment.value(crest) + if is_rounded { tilt(stretch, crest).abs() } else { 0 }
+}
+
+// How much the tangent at x rises in a micrometer.
+spec fn tilt(stretch: Stretch, x: Int) -> Int {
+  claim result * microns_per_cm == stretch.moment.gradient(x)
+
+  (formula, k) = (stretch.moment, microns_per_cm)
+  formula.linear * k * k + 2 * formula.square * k * x + 3 * formula.cube * x * x
+}
+
 spec fn step(stretch: Stretch, x: Int) -> Int {
   stretch.moment.value(x + 1) - stretch.moment.value(x)
-}
-
-proof fn steps_shrink(stretch: Stretch, x: Int, y: Int) {
-  require stretch.start() <= x <= y < stretch.end()
-  claim step(stretch, y) <= step(stretch, x)
-
-  // Two steps differ by the distance between them times a sum of two curvatures.
-  mul_nonnegative(y - x, -stretch.moment.curvature(x) - stretch.moment.curvature(y + 1))
-}
-
-proof fn rises_up_to(stretch: Stretch, top: Int) {
-  require stretch.start() <= top <= stretch.end()
-  require top == stretch.start() or step(stretch, top - 1) > 0
-  claim rises(stretch, stretch.start(), top)
-
-  prove every x in stretch.start()..=top {
-    every y in x..=top { stretch.moment.value(x) <= stretch.moment.value(y) }
-  } by {
-    if y > x { steps_shrink(stretch, y - 1, top - 1) }
-  }
-}
-
-proof fn falls_from(stretch: Stretch, top: Int) {
-  require stretch.start() <= top <= stretch.end()
-  require top == stretch.end() or step(stretch, top) <= 0
-  claim falls(stretch, top, stretch.end())
-
-  prove every x in top..=stretch.end() {
-    every y in x..=stretch.end() { stretch.moment.value(x) >= stretch.moment.value(y) }
-  } by {
-    if y > x { steps_shrink(stretch, top, y - 1) }
-  }
-}
-
-// A formula that's the same at three micrometers in a row is level all the way along.
-proof fn level_at_three(stretch: Stretch, x: Int) {
-  require stretch.start() <= x <= stretch.end() - 2
-  claim if step(stretch, x) == 0 and step(stretch, x + 1) == 0 {
-    stretch.moment.linear == 0 and stretch.moment.square == 0 and stretch.moment.cube == 0
-  } by {
-    prove stretch.moment.curvature(x + 1) == 0
-    prove stretch.moment.curvature(x) <= 0 and stretch.moment.curvature(x + 2) <= 0
-    prove stretch.moment.cube == 0
-  }
-}
-
-proof fn top_ends_at(stretch: Stretch, first: Int, last: Int) {
-  spec formula = stretch.moment
-
-  require stretch.start() <= first <= last <= stretch.end()
-  require every x in first..=last { formula.value(x) == formula.value(first) }
-  require first == stretch.start() or step(stretch, first - 1) > 0
-  require last == stretch.end() or step(stretch, last) < 0
-
-  claim is_top(stretch, first, last)
-
-  (start, end) = (stretch.start(), stretch.end())
-  rises_up_to(stretch, first)
-  falls_from(stretch, last)
-  prove every x in start..first {
-    formula.value(x) < formula.value(first)
-      and (x == start or formula.value(start) < formula.value(x))
-  } by {
-    steps_shrink(stretch, start, first - 1)
-    prove formula.value(x) <= formula.value(first - 1)
-    prove x == start or formula.value(start + 1) <= formula.value(x)
-  }
-
-  prove every x in last + 1..=end {
-    formula.value(x) < formula.value(last) and (x == end or formula.value(end) < formula.value(x))
-  } by {
-    steps_shrink(stretch, last, end - 1)
-    prove formula.value(x) <= formula.value(last + 1)
-    prove x == end or formula.value(end - 1) <= formula.value(x)
-  }
 }

@@ -42,6 +42,13 @@ pub spec fn Cubic.value(self, x: Int) -> Int {
   @constant * k * k * k + @linear * k * k * x + @square * k * x * x + @cube * x * x * x
 }
 
+// The value at `x / parts` micrometers, times the cube of `parts`.
+pub spec fn Cubic.finer_value(self, x: Int, parts: Int) -> Int {
+  opaque
+  k = microns_per_cm * parts
+  @constant * k * k * k + @linear * k * k * x + @square * k * x * x + @cube * x * x * x
+}
+
 // The derivative for each centimeter, which is in trillionths too.
 pub spec fn Cubic.gradient(self, x: Int) -> Int {
   k = microns_per_cm

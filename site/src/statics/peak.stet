@@ -1,7 +1,8 @@
 // Finds the greatest bending moment from the formulas, and every place where it's reached.
-import ./crest { crest_of, is_top, top_of }
+import ./crest { between_micrometers, ceiling, ceiling_at, crest_of, is_top, top_of }
 import ./cubic { Microns }
 import ./fraction { Fraction }
+import ./ratio { Ratio }
 import ./stretch { Stretch, are_joined }
 
 part lemmas/peak
@@ -30,17 +31,41 @@ spec fn is_read_from(stretch: Stretch, reading: Reading) -> Bool {
     and reading.moment.denominator == stretch.denominator
 }
 
-// The stretch has just this moment at x.
+// The stretch has just this moment at x, or else x stands for a crest that may have it.
 spec fn gives(stretch: Stretch, x: Int, moment: Fraction) -> Bool {
   opaque
   stretch.start() <= x <= stretch.end()
-    and stretch.moment.value(x) * moment.denominator == moment.numerator * stretch.denominator
+    and (stretch.moment.value(x) * moment.denominator == moment.numerator * stretch.denominator
+      or may_give(stretch, x, moment))
+}
+
+// A crest between two micrometers is a little higher than either, and it isn't worked out exactly.
+// So it counts as a tie if its ceiling reaches the moment.
+spec fn may_give(stretch: Stretch, x: Int, moment: Fraction) -> Bool {
+  crest = crest_of(stretch)
+  moment.numerator > 0
+    and stretch.moment.value(x) == stretch.moment.value(crest)
+    and ceiling(stretch, crest) * moment.denominator >= moment.numerator * stretch.denominator
 }
 
 // The moment at x, sagging or arching, is at least `limit`.
 spec fn reaches(stretch: Stretch, x: Int, limit: Fraction) -> Bool {
   opaque
   size(stretch.moment.value(x)) * limit.denominator >= limit.numerator * stretch.denominator
+}
+
+// It's that large at some fraction of the way from x to the next micrometer.
+spec fn reaches_just_after(stretch: Stretch, x: Int, limit: Fraction) -> Bool {
+  opaque
+  any way: Ratio { reaches_partway(stretch, x, way, limit) }
+}
+
+spec fn reaches_partway(stretch: Stretch, x: Int, way: Ratio, limit: Fraction) -> Bool {
+  opaque
+  (share, parts) = (way.numerator, way.denominator)
+  0 < share < parts
+    and size(stretch.moment.finer_value(x * parts + share, parts)) * limit.denominator
+      >= limit.numerator * stretch.denominator * (parts * parts * parts)
 }
 
 spec fn is_greatest(stretches: [Stretch], limit: Fraction) -> Bool {
@@ -67,7 +92,10 @@ spec fn is_listed(peaks: [Peak], x: Int) -> Bool {
 
 spec fn has_every_tie(peaks: [Peak], stretch: Stretch, limit: Fraction) -> Bool {
   every x in stretch.start()..=stretch.end() {
-    if reaches(stretch, x, limit) { is_listed(peaks, x) }
+    (if reaches(stretch, x, limit) { is_listed(peaks, x) })
+      and if x < stretch.end() and reaches_just_after(stretch, x, limit) {
+        is_listed(peaks, x) or is_listed(peaks, x + 1)
+      }
   }
 }
 
@@ -194,11 +222,16 @@ fn add(
     if is_listed(old peaks, x) or tie.from <= x <= tie.to { is_listed(peaks, x) }
   }
 
+  spec before = peaks
   if edit peaks.last() is some(last) and tie.from <= last.to + 1 and tie.moment == last.moment {
     last.to = tie.to
   } else {
     peaks.push(tie)
   }
+
+  // No peak has shrunk, and the last one takes in the tie.
+  prove every i, peak in before { peaks[i].from == peak.from and peak.to <= peaks[i].to }
+  prove peaks[peaks.size - 1].from <= tie.from and peaks[peaks.size - 1].to == tie.to
 }
 
 // Only a stretch's ends and its top can tie. The ties may touch, as those three can.
@@ -219,25 +252,39 @@ fn ties_in(stretch: Stretch, limit: Fraction) -> List<Peak> {
     invariant every j in 1..ties.size { ties[j - 1].to <= ties[j].from }
     invariant every j in 0..k { has_place(ties, stretch, places[j].0, places[j].1, limit) }
 
-    if tie_at(stretch, from, to, limit) is some(tie) { ties.push(tie) }
+    if tie_at(stretch, from, to, limit, is_crest: from == first) is some(tie) { ties.push(tie) }
   }
 
   proof nowhere_else_ties(ties, stretch, first, last, limit)
   ties
 }
 
-fn tie_at(stretch: Stretch, from: Microns, to: Microns, limit: Fraction) -> Peak? {
+fn tie_at(
+  stretch: Stretch,
+  from: Microns,
+  to: Microns,
+  limit: Fraction,
+  is_crest: Bool = false,
+) -> Peak? {
+  proved require is_crest == (from == crest_of(stretch))
   proved require limit.numerator > 0 and stays_within(stretch, limit)
   proved require stretch.start() <= from <= to <= stretch.end()
   proved require every x in from..=to { stretch.moment.value(x) == stretch.moment.value(from) }
   claim if result is some(tie) {
     tie.from == from and tie.to == to and is_tie_in(stretch, tie, limit)
   } else {
-    not reaches(stretch, from, limit)
+    not counts_as_tie(stretch, from, limit)
   }
 
   moment = stretch.moment_at(from)
-  if limit.is_larger_than(moment) { return none }
-  numerator = if moment.numerator < 0 { -limit.numerator } else { limit.numerator }
-  Peak { from, to, moment: Fraction { ..limit, numerator } }
+  if not limit.is_larger_than(moment) {
+    numerator = if moment.numerator < 0 { -limit.numerator } else { limit.numerator }
+    return Peak { from, to, moment: Fraction { ..limit, numerator } }
+  }
+
+  // A crest can tie although the micrometers on both sides of it fall short.
+  if not is_crest { return none }
+  most = ceiling_at(stretch, from)
+  if most.numerator < 0 or limit.is_larger_than(most) { return none }
+  Peak { from, to, moment: limit }
 }

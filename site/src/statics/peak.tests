@@ -1,5 +1,5 @@
 import ../editing/examples { corner, load }
-import ./beam { Beam, PointLoad }
+import ./beam { Beam, Corner, PointLoad }
 import ./model
 import ./samples { AnyBeam, is_close }
 import ./stretch { stretches_of }
@@ -27,6 +27,63 @@ test "every place that ties is a peak, whichever way it bends" {
     (3_000_000, 3_000_000, "10.000000"),
     (5_000_000, 5_000_000, "-10.000000"),
   ]
+}
+
+// A carries 12 kN, so the shear is zero at 2/3 m, where the moment is 12²/36. At B, it's −4 × 1.
+test "a crest that's between two micrometers ties with a support" {
+  beam = Beam {
+    length: 300,
+    a: 0,
+    b: 200,
+    loads: [load(100, 1), load(300, 4)],
+    corners: [corner(0, 18), corner(100, 18)],
+  }
+
+  expect peaks(beam) == [(666_667, 666_667, "4.000000"), (2_000_000, 2_000_000, "-4.000000")]
+}
+
+// This is that beam again, with its crest at n/d meters and a moment of 100n² N·m at both places.
+test "a crest ties wherever it falls, and one newton either way breaks the tie" {
+  for d in 3..=15 {
+    for n in d / 2 + 1..d {
+      tip = 100 * n * n
+      for extra in -1..=1 {
+        beam = Beam {
+          length: 300,
+          a: 0,
+          b: 200,
+          loads: [
+            PointLoad { at: 100, force: 400 * n * d + tip - 300 * d * d },
+            PointLoad { at: 300, force: tip + extra },
+          ],
+          corners: [0, 100].map(at => Corner { at, intensity: 2 * d * d }),
+        }
+
+        // The extra newton takes half a newton from A, which moves the crest a little.
+        crest = (1_000_000 * (400 * n * d - extra) + 200 * d * d) / (400 * d * d)
+        expected: List<Int> = match extra {
+          -1 => [crest]
+          0 => [crest, 2_000_000]
+          else => [2_000_000]
+        }
+
+        expect peaks(beam).map(peak => peak.0) == expected
+      }
+    }
+  }
+}
+
+// The push at 2 m leaves no moment there, so each triangle acts as on a beam of its own.
+test "two triangles with the same wL² tie" {
+  beam = Beam {
+    length: 600,
+    a: 0,
+    b: 600,
+    loads: [load(200, -10)],
+    corners: [corner(0, 0), corner(200, 12), corner(200, 0), corner(600, 3)],
+  }
+
+  expect peaks(beam) == [(1_154_701, 1_154_701, "3.079201"), (4_309_401, 4_309_401, "3.079201")]
 }
 
 test "a level top is one peak, even across stretches" {

@@ -37,15 +37,19 @@ spec fn is_tie_in(stretch: Stretch, tie: Peak, limit: Fraction) -> Bool {
     and every x in tie.from..=tie.to { gives(stretch, x, tie.moment) }
 }
 
+spec fn counts_as_tie(stretch: Stretch, x: Int, limit: Fraction) -> Bool {
+  reaches(stretch, x, limit) or (x == crest_of(stretch) and may_give(stretch, x, limit))
+}
+
 // If the place ties, it's in the list.
 spec fn has_place(ties: [Peak], stretch: Stretch, from: Int, to: Int, limit: Fraction) -> Bool {
-  not reaches(stretch, from, limit) or any tie in ties { tie.from == from and tie.to == to }
+  not counts_as_tie(stretch, from, limit) or any tie in ties { tie.from == from and tie.to == to }
 }
 
 proof fn nowhere_else_ties(ties: [Peak], stretch: Stretch, first: Int, last: Int, limit: Fraction) {
   require limit.numerator > 0, stays_within(stretch, limit), is_top(stretch, first, last)
   require has_place(ties, stretch, stretch.start(), stretch.start(), limit)
-  require has_place(ties, stretch, first, last, limit)
+  require first == crest_of(stretch), has_place(ties, stretch, first, last, limit)
   require has_place(ties, stretch, stretch.end(), stretch.end(), limit)
   claim has_every_tie(ties, stretch, limit)
 
@@ -57,6 +61,61 @@ proof fn nowhere_else_ties(ties: [Peak], stretch: Stretch, first: Int, last: Int
     a_tie_is_unbeaten(stretch, x, stretch.end(), limit)
     prove x == stretch.start() or first <= x <= last or x == stretch.end()
   }
+
+  prove every x in stretch.start()..stretch.end() {
+    every way: Ratio {
+      if reaches_partway(stretch, x, way, limit) { is_listed(ties, x) or is_listed(ties, x + 1) }
+    }
+  } by {
+    a_tie_between_micrometers(stretch, first, last, x, way, limit)
+  }
+}
+
+proof fn a_tie_between_micrometers(
+  stretch: Stretch,
+  first: Int,
+  last: Int,
+  x: Int,
+  way: Ratio,
+  limit: Fraction,
+) {
+  require limit.numerator > 0, is_top(stretch, first, last), first == crest_of(stretch)
+  require stretch.start() <= x < stretch.end(), reaches_partway(stretch, x, way, limit)
+  claim reaches(stretch, x, limit)
+    or reaches(stretch, x + 1, limit)
+    or (first - 1 <= x <= last and may_give(stretch, first, limit))
+
+  unfold reaches_partway(stretch, x, way, limit)
+  (share, parts) = (way.numerator, way.denominator)
+  between_micrometers(stretch, first, last, x, share, parts)
+  fine = stretch.moment.finer_value(x * parts + share, parts)
+  (here, next) = (stretch.moment.value(x), stretch.moment.value(x + 1))
+  bound = if fine < 0 {
+    -min(here, next)
+  } else if x + 1 < first {
+    next
+  } else if x > last {
+    here
+  } else {
+    ceiling(stretch, first)
+  }
+
+  a_bound_reaches(
+    size(fine),
+    bound,
+    parts * parts * parts,
+    limit.numerator * stretch.denominator,
+    limit.denominator,
+  )
+}
+
+proof fn a_bound_reaches(fine: Int, bound: Int, scale: Int, numerator: Int, denominator: Int) {
+  require scale > 0, numerator > 0, denominator > 0
+  require fine <= bound * scale, fine * denominator >= numerator * scale
+  claim bound > 0 and bound * denominator >= numerator
+
+  mul_monotonic(fine, bound * scale, denominator)
+  scaling_keeps_order(bound * denominator, numerator, scale)
 }
 
 proof fn a_tie_is_unbeaten(stretch: Stretch, x: Int, rival: Int, limit: Fraction) {
