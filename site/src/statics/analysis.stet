@@ -41,6 +41,10 @@ pub type Analysis {
 pub fn Analysis.of(beam: Beam) -> Analysis {
   claim result.beam == beam
 
+  // Every beam gets an answer. Nothing overflows, and every search ends.
+  claim never panics
+  claim terminates
+
   proof flags_a_beam_that_would_tip(beam)
   stretches = stretches_of(beam)
   Analysis {

@@ -2,7 +2,7 @@
 // between the two is the crest. If it's inside the stretch, the shear passes through zero there.
 import ./cubic { Cubic, Microns, microns_per_cm }
 import ./fraction { Fraction }
-import ./stretch { Stretch }
+import ./stretch { Stretch, most_numerator }
 
 part lemmas/crest
 
@@ -20,6 +20,8 @@ pub spec fn falls(stretch: Stretch, from: Int, to: Int) -> Bool {
 
 // Finds the first micrometer at which the formula stops rising, by halving.
 pub fn crest_of(stretch: Stretch) -> Microns {
+  claim never panics
+  claim terminates
   claim stretch.start() <= result <= stretch.end()
   claim rises(stretch, stretch.start(), result) and falls(stretch, result, stretch.end())
   claim result == stretch.start() or step(stretch, result - 1) > 0
@@ -78,11 +80,13 @@ pub spec fn is_top(stretch: Stretch, first: Int, last: Int) -> Bool {
 // The most that the moment can be, even between micrometers. Where the shear passes through zero,
 // the true crest is within a micrometer of `crest`, and is under the tangent there.
 pub fn ceiling_at(stretch: Stretch, crest: Microns) -> Fraction {
+  claim result.numerator.abs() <= most_numerator + most_numerator / microns_per_cm
   claim result.numerator == ceiling(stretch, crest) and result.denominator == stretch.denominator
 
   (moment, shear) = (stretch.moment_at(crest), stretch.shear())
   if shear.at(stretch.start()) <= 0 or shear.at(stretch.end()) >= 0 { return moment }
-  Fraction { ..moment, numerator: moment.numerator + shear.at(crest).abs() / microns_per_cm }
+  rise = stretch.shear_at(crest).numerator.abs() / microns_per_cm
+  Fraction { ..moment, numerator: moment.numerator + rise }
 }
 
 pub spec fn ceiling(stretch: Stretch, crest: Int) -> Int {

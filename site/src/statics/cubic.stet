@@ -29,6 +29,13 @@ pub fn Cubic.slope(self) -> Cubic {
   Cubic { constant: @linear, linear: 2 * @square, square: 3 * @cube }
 }
 
+pub spec fn Cubic.is_within(self, most: Cubic) -> Bool {
+  -most.constant <= @constant <= most.constant
+    and -most.linear <= @linear <= most.linear
+    and -most.square <= @square <= most.square
+    and -most.cube <= @cube <= most.cube
+}
+
 // The value in trillionths, of which there's a whole number at every micrometer.
 pub fn Cubic.at(self, x: Microns) -> i128 {
   claim result == @value(x)

@@ -15,6 +15,7 @@ spec fn is_effect(value: Fraction, beam: Beam, effect: Effect, x: Int) -> Bool {
 
 pub fn Cut.through(analysis: Analysis, cm: Position) -> Cut {
   require cm <= analysis.beam.length
+  claim never panics
 
   // It reads what the loads and the reactions give, even at a jump or at an end of the beam.
   claim result.at == cm * microns_per_cm

@@ -1,7 +1,7 @@
 // The shape into which a beam of even stiffness bends. It's only for a picture, so it uses floats.
 import ./beam { Beam }
 import ./cubic { Microns, microns_per_cm }
-import ./stretch { Stretch }
+import ./stretch { Stretch, are_joined }
 
 const pieces_per_beam = 100
 
@@ -10,8 +10,19 @@ pub data Node { at: Microns, rise: F64 }
 
 pub data Deflection { nodes: List<Node> }
 
+// The nodes go from the left end to `end`, and no two are at the same place.
+spec fn run_up_to(nodes: [Node], end: Int) -> Bool {
+  nodes.size > 0
+    and nodes[0].at == 0
+    and nodes[nodes.size - 1].at == end
+    and every i in 1..nodes.size { nodes[i - 1].at < nodes[i].at }
+}
+
 // Bends the beam as if its left end were clamped, and then tilts it to rest on its supports.
 pub fn Deflection.of(beam: Beam, stretches: [Stretch]) -> Deflection {
+  proved require are_joined(stretches) and stretches[stretches.size - 1].to == beam.length
+  claim never panics
+
   clamped = from_clamped_end(beam, stretches)
   (a, b) = (beam.a * microns_per_cm, beam.b * microns_per_cm)
   lift = clamped.rise_at(a)
@@ -26,11 +37,22 @@ pub fn Deflection.of(beam: Beam, stretches: [Stretch]) -> Deflection {
 
 // Integrates the moment twice, by Simpson's rule.
 fn from_clamped_end(beam: Beam, stretches: [Stretch]) -> Deflection {
+  proved require are_joined(stretches)
+  claim never panics
+  claim run_up_to(result.nodes, stretches[stretches.size - 1].end())
+
   var nodes: List<Node> = [Node { at: 0, rise: 0.0 }]
   var slope = 0.0, rise = 0.0
-  for stretch in stretches {
+  for i, stretch in stretches {
+    invariant run_up_to(nodes, if i == 0 { 0 } else { stretches[i - 1].end() })
+
     pieces = ((stretch.to - stretch.from) * pieces_per_beam).ceil_div(beam.length)
-    for piece in 1..=pieces {
+    for piece in 1..pieces + 1 {
+      invariant run_up_to(
+        nodes,
+        stretch.start() + (stretch.end() - stretch.start()) * (piece - 1) / pieces,
+      )
+
       from = nodes[nodes.size - 1].at
       to = stretch.start() + (stretch.end() - stretch.start()) * piece / pieces
       meters = F64(to - from) / 1e6

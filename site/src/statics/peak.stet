@@ -3,7 +3,7 @@ import ./crest { between_micrometers, ceiling, ceiling_at, crest_of, is_top, top
 import ./cubic { Microns }
 import ./fraction { Fraction }
 import ./ratio { Ratio }
-import ./stretch { Stretch, are_joined }
+import ./stretch { Stretch, are_joined, most_denominator, most_numerator }
 
 part lemmas/peak
 
@@ -123,6 +123,8 @@ pub spec fn are_peaks_of(peaks: [Peak], stretches: [Stretch]) -> Bool {
 
 fn greatest(stretches: [Stretch]) -> Reading {
   require stretches.size > 0
+  claim never panics
+  claim can_be_compared(result.moment)
 
   // The beam really has this moment there, and has no greater one anywhere.
   claim any stretch in stretches { is_read_from(stretch, result) }
@@ -131,6 +133,7 @@ fn greatest(stretches: [Stretch]) -> Reading {
   var best = greatest_in(stretches[0])
   for i, stretch in stretches {
     invariant every j in 0..i { stays_within(stretches[j], best.moment) }
+    invariant can_be_compared(best.moment)
 
     rival = greatest_in(stretch)
     if rival.moment.is_larger_than(best.moment) {
@@ -146,6 +149,7 @@ fn greatest(stretches: [Stretch]) -> Reading {
 // A stretch sags most at its crest, and arches most at one of its ends.
 fn greatest_in(stretch: Stretch) -> Reading {
   claim is_read_from(stretch, result) and stays_within(stretch, result.moment)
+  claim can_be_compared(result.moment)
 
   var at = crest_of(stretch)
   if stretch.moment.at(stretch.start()).abs() > stretch.moment.at(at).abs() { at = stretch.start() }
@@ -157,6 +161,7 @@ fn greatest_in(stretch: Stretch) -> Reading {
 
 pub fn peaks_of(stretches: [Stretch]) -> List<Peak> {
   proved require are_joined(stretches)
+  claim never panics
   claim are_peaks_of(result, stretches)
 
   top = greatest(stretches)
@@ -170,6 +175,8 @@ pub fn peaks_of(stretches: [Stretch]) -> List<Peak> {
 fn peaks_at(stretches: [Stretch], limit: Fraction) -> List<Peak> {
   proved require are_joined(stretches) and limit.numerator > 0
   proved require every stretch in stretches { stays_within(stretch, limit) }
+  proved require can_be_compared(limit)
+  claim never panics
   claim are_peaks_at(result, stretches, limit)
 
   var peaks = List<Peak>()
@@ -237,6 +244,8 @@ fn add(
 // Only a stretch's ends and its top can tie. The ties may touch, as those three can.
 fn ties_in(stretch: Stretch, limit: Fraction) -> List<Peak> {
   proved require limit.numerator > 0 and stays_within(stretch, limit)
+  proved require can_be_compared(limit)
+  claim never panics
   claim every tie in result { is_tie_in(stretch, tie, limit) }
   claim every k in 1..result.size { result[k - 1].to <= result[k].from }
   claim has_every_tie(result, stretch, limit)
@@ -270,6 +279,8 @@ fn tie_at(
   proved require limit.numerator > 0 and stays_within(stretch, limit)
   proved require stretch.start() <= from <= to <= stretch.end()
   proved require every x in from..=to { stretch.moment.value(x) == stretch.moment.value(from) }
+  proved require can_be_compared(limit)
+  claim never panics
   claim if result is some(tie) {
     tie.from == from and tie.to == to and is_tie_in(stretch, tie, limit)
   } else {

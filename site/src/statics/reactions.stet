@@ -30,6 +30,7 @@ pub spec fn Reactions.flag_tipping(self, beam: Beam) -> Bool {
 pub fn Reactions.of(beam: Beam) -> Reactions {
   claim never panics
   claim result.denominator == 6 * beam.span()
+  claim max(result.a.abs(), result.b.abs()) <= 16 * most_moment
   claim result.balance_forces(beam)
   claim result.balance_moments(beam)
 
@@ -95,7 +96,7 @@ pub fn ramp_moment(ramp: Ramp, pivot: Position) -> Int {
 }
 
 // The claims measure the loads in their own way, and don't share the code's triangles.
-spec fn twice_the_weight(beam: Beam) -> Int {
+pub spec fn twice_the_weight(beam: Beam) -> Int {
   beam.loads.sum(load => 2 * load.force) + beam.ramps().sum(ramp => twice_the_area(ramp))
 }
 
@@ -103,7 +104,7 @@ pub spec fn twice_the_area(ramp: Ramp) -> Int {
   (ramp.right.at - ramp.left.at) * (ramp.left.intensity + ramp.right.intensity)
 }
 
-spec fn six_times_the_moment(beam: Beam, pivot: Int) -> Int {
+pub spec fn six_times_the_moment(beam: Beam, pivot: Int) -> Int {
   beam.loads.sum(load => 6 * load.force * (load.at - pivot))
     + beam.ramps().sum(ramp => simpson_moment(ramp, pivot))
 }

@@ -3,7 +3,9 @@
 import ./beam { Beam, PointLoad, Ramp }
 import ./cubic { microns_per_cm }
 import ./ratio { Ratio, adding }
-import ./reactions { Reactions, simpson_moment, twice_the_area }
+import ./reactions {
+  Reactions, simpson_moment, six_times_the_moment, twice_the_area, twice_the_weight,
+}
 
 part lemmas/section
 

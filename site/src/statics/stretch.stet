@@ -1,12 +1,23 @@
 // Cuts a beam into stretches, on each of which one formula gives the bending moment.
-import ./beam { Beam, PointLoad, Position, Ramp, Support }
+import ./beam { Beam, PointLoad, Position, Ramp, Support, max_length }
 import ./cubic { Cubic, Microns, microns_per_cm }
 import ./fraction { Fraction }
-import ./reactions { Reactions, ramp_moment, ramp_weight }
+import ./reactions { Reactions, most_moment, ramp_moment, ramp_weight }
 import ./ratio { Ratio, adding, scaling }
 import ./section { Effect, effect_at, of_a_newton, of_ramp, of_ramps, over_one_denominator }
 
 part lemmas/stretch
+
+// Loose limits on any stretch's numbers. They show that comparing two moments fits in an i128.
+const most_terms = Cubic {
+  constant: 2_400_000_000_000_000_000,
+  linear: 1_200_000_000_000_000,
+  square: 12_000_000_000,
+  cube: 1_000_000,
+}
+
+pub const most_denominator = 6 * max_length * max_length
+pub const most_numerator: i128 = 5_000_000_000_000_000_000_000_000_000_000
 
 // The sagging moment, in newton centimeters, is `moment` divided by `denominator`.
 pub type Stretch {
@@ -16,6 +27,7 @@ pub type Stretch {
   pub readonly denominator: Int,
 }
   claim @from < @to and @denominator > 0
+  claim @denominator <= most_denominator and @moment.is_within(most_terms)
   // The spread load only presses down, so the moment never curves upward.
   claim @moment.curvature(@from * microns_per_cm) <= 0
   claim @moment.curvature(@to * microns_per_cm) <= 0
@@ -32,12 +44,14 @@ pub fn Stretch.shear(self) -> Cubic {
 
 // These are in trillionths of a newton, and of a newton centimeter.
 pub fn Stretch.shear_at(self, x: Microns) -> Fraction {
+  claim -most_numerator <= result.numerator <= most_numerator
   claim result.numerator == @moment.gradient(x) and result.denominator == @denominator
 
   Fraction { numerator: @shear().at(x), denominator: @denominator }
 }
 
 pub fn Stretch.moment_at(self, x: Microns) -> Fraction {
+  claim -most_numerator <= result.numerator <= most_numerator
   claim result.numerator == @moment.value(x) and result.denominator == @denominator
 
   Fraction { numerator: @moment.at(x), denominator: @denominator }
@@ -74,6 +88,8 @@ pub spec fn are_stretches_of(stretches: [Stretch], beam: Beam) -> Bool {
 }
 
 pub fn stretches_of(beam: Beam) -> List<Stretch> {
+  claim never panics
+  claim terminates
   claim are_stretches_of(result, beam)
 
   var found = List<Stretch>()
@@ -119,6 +135,7 @@ fn next_break(beam: Beam, from: Position) -> Position {
 // This is the method of sections: the moment at a cut is that of everything to its left.
 fn Stretch.between(beam: Beam, from: Position, to: Position) -> Stretch {
   proved require from < to and is_unbroken(beam, from, to)
+  claim never panics
   claim result.from == from and result.to == to and result.is_true_to(beam)
 
   passed = moment_of_passed(beam, from)
@@ -143,7 +160,9 @@ fn Stretch.between(beam: Beam, from: Position, to: Position) -> Stretch {
 
 // The moment at x of all that lies wholly at or before `from`, times six spans.
 fn moment_of_passed(beam: Beam, from: Position) -> Cubic {
+  claim never panics
   claim result.square == 0 and result.cube == 0
+  claim is_within_moments(result, 47)
   claim is_of_passed(result, beam, from, beam.loads, beam.ramps())
 
   reactions = Reactions.of(beam)
@@ -152,6 +171,7 @@ fn moment_of_passed(beam: Beam, from: Position) -> Cubic {
   if beam.b <= from { moment = moment.plus(lever(reactions.b, beam.b)) }
   for i, load in beam.loads {
     invariant is_of_passed(moment, beam, from, beam.loads[..i], [])
+    invariant is_within_moments(moment, 32 + i)
 
     if load.at <= from {
       moment = moment.plus(lever(-6 * beam.span() * load.force, load.at))
@@ -161,6 +181,7 @@ fn moment_of_passed(beam: Beam, from: Position) -> Cubic {
   ramps = beam.ramps()
   for i, ramp in ramps {
     invariant is_of_passed(moment, beam, from, beam.loads, ramps[..i])
+    invariant is_within_moments(moment, 38 + i)
 
     if ramp.right.at <= from { moment = moment.plus(moment_beyond(ramp).times(beam.span())) }
   }
@@ -180,6 +201,12 @@ fn moment_beyond(ramp: Ramp) -> Cubic {
 // -(w u²/2 + r u³/6h). This is that times 6h, multiplied out with u = x - start.
 fn moment_under(ramp: Ramp) -> Cubic {
   claim is_under(result, ramp)
+  claim result.is_within(Cubic {
+    constant: 16_000_000_000_000,
+    linear: 18_000_000_000,
+    square: 6_000_000,
+    cube: 500,
+  })
 
   // It curves by just the height of the outline, all the way along.
   claim every x: Position {

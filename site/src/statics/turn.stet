@@ -41,6 +41,7 @@ pub spec fn are_turns_of(turns: [Turn], stretches: [Stretch]) -> Bool {
 
 pub fn turns_of(stretches: [Stretch]) -> List<Turn> {
   proved require are_joined(stretches)
+  claim never panics
   claim are_turns_of(result, stretches)
 
   zones = zones_of(stretches)

@@ -41,6 +41,8 @@ pub spec fn reach(zones: [Zone], count: Int) -> Int {
 
 pub fn zones_of(stretches: [Stretch]) -> List<Zone> {
   proved require are_joined(stretches)
+  claim never panics
+  claim terminates
   claim describe(result, stretches, stretches[stretches.size - 1].end())
 
   var zones = List<Zone>()

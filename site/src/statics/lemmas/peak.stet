@@ -1,5 +1,9 @@
 part of peak
 
+spec fn can_be_compared(moment: Fraction) -> Bool {
+  -most_numerator <= moment.numerator <= most_numerator and moment.denominator <= most_denominator
+}
+
 proof fn same_denominator(stretch: Stretch, limit: Fraction) {
   require limit.denominator == stretch.denominator
   require every x in stretch.start()..=stretch.end() {

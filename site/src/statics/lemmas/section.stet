@@ -56,13 +56,30 @@ proof fn right_end_is_free(beam: Beam, effect: Effect) {
     reactions.a * of_a_newton(effect, beam.a, end) + reactions.b * of_a_newton(effect, beam.b, end)
   loads = beam.loads.sum(load => load.force * of_a_newton(effect, load.at, end))
   spread = of_whole_ramps(effect, beam.ramps(), beam.length)
-
-  // This is where the reactions' balance comes in.
-  prove supports == beam.span() * (6 * loads + spread) by { cases effect }
+  supports_balance(beam, reactions, effect)
+  multiply_both_sides(of_all_loads(effect, beam), 6 * loads + spread, beam.span())
   over_one_denominator(supports, loads, of_ramps(effect, beam.ramps(), end), spread, beam.span(), 1)
   prove effect_at(beam, effect, end).is_worth(0, 6 * beam.span()) by {
     unfold effect_at(beam, effect, end)
   }
+}
+
+spec fn of_all_loads(effect: Effect, beam: Beam) -> Int {
+  of_totals(effect, twice_the_weight(beam), six_times_the_moment(beam, beam.length))
+}
+
+proof fn supports_balance(beam: Beam, reactions: Reactions, effect: Effect) {
+  require reactions.balance_forces(beam), reactions.balance_moments(beam)
+  require reactions.denominator == 6 * beam.span(), effect != :shear_before
+
+  spec end = beam.length * microns_per_cm
+  claim reactions.a * of_a_newton(effect, beam.a, end)
+      + reactions.b * of_a_newton(effect, beam.b, end)
+    == beam.span() * of_all_loads(effect, beam)
+
+  prove of_a_newton(:moment, beam.a, end) == trillion * (beam.length - beam.a)
+  prove of_a_newton(:moment, beam.b, end) == trillion * (beam.length - beam.b)
+  cases effect
 }
 
 proof fn past_the_loads(effect: Effect, loads: [PointLoad], cm: Int) {

@@ -55,6 +55,12 @@ spec fn is_of_passed(
         - b * beam.b
 }
 
+// Each reaction counts for 16 times `most_moment`, and each load or ramp for one.
+spec fn is_within_moments(line: Cubic, count: Int) -> Bool {
+  most = count * most_moment
+  -most <= line.linear <= most and -most * max_length <= line.constant <= most * max_length
+}
+
 // This only repeats what `moment_under` builds. `ramp_overhead` shows that it's right.
 spec fn is_under(formula: Cubic, ramp: Ramp) -> Bool {
   start = ramp.left.at
