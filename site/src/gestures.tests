@@ -34,6 +34,13 @@ pub fn load_labels(tab: BrowserTab) -> List<Text> { tab.texts(css(".beam-figure 
 
 pub const opening_reactions: List<Text> = ["32.29 kN up", "49.46 kN up"]
 
+// These beams are worked out in the tests of the peaks and the turns.
+pub const tied_crest = "/?beam=300.0.200x100.1000.300.4000x0.180.100.180"
+pub const straight_turn = "/?beam=600.0.600x100.2000.200.-1000.400.1000.500.-2000x"
+
+// This has 10 kN at 4 m left of A, and B is 2 m right of A.
+pub const lifting_b = "/?beam=600.400.600x0.10000x"
+
 pub fn enter(tab: BrowserTab, field: Str, text: Str) {
   tab.type(field, text)
   tab.press("enter")

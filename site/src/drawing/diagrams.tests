@@ -1,4 +1,5 @@
 import test_tabs { BrowserTab, css, open_tab }
+import ../gestures { lifting_b, straight_turn, tied_crest }
 
 with test_tabs
 
@@ -15,6 +16,37 @@ test "the marks stand under the right places on the beam" {
   expect places(tab, "#shear .zero") == [429.0]
   expect places(tab, "#moment .turn") == [167.0, 729.0]
   expect places(tab, "#moment .bend-sagging") == [448.0]
+}
+
+test "each place that ties is marked, on its own side of the axis" {
+  tab = open_tab(tied_crest)
+  expect places(tab, "#moment .peak") == [222.0, 667.0]
+  expect tab.texts(css("#moment .strong")) == ["greatest 4", "greatest −4"]
+  on_axis = tab.bounding_box(css("#moment .turn"))
+  above = tab.bounding_boxes(css("#moment .peak"))
+    .map(box => on_axis.y + on_axis.height / 2.0 - box.y - box.height / 2.0)
+  expect above[0] > 40.0 and (above[0] + above[1]).abs() < 0.1
+}
+
+// How much of the beam a mark runs along, in thousandths. Its round ends aren't counted.
+fn extent(tab: BrowserTab, selector: Str) -> F64 {
+  mark = tab.bounding_box(css(selector))
+  ((mark.width - mark.height) / tab.bounding_box(css(".beam")).width * 1000.0).round()
+}
+
+test "a level peak and a straight turn are marked all the way along" {
+  tab = open_tab("/?beam=600.0.600x200.5000.400.5000x")
+  expect places(tab, "#moment .peak") == [500.0] and extent(tab, "#moment .peak") == 333.0
+  tab.visit(straight_turn)
+  expect places(tab, "#moment .turn") == [500.0] and extent(tab, "#moment .turn") == 333.0
+}
+
+test "when B pulls down, both figures flag it and not A" {
+  tab = open_tab(lifting_b)
+  expect tab.texts(css(".trestle.pulls text")) == ["B"]
+  expect tab.texts(css(".reaction.pulls text")) == ["pulls down", "20 kN"]
+  expect places(tab, ".reaction.pulls polygon") == [1000.0]
+  expect places(tab, "#shape .pulls") == [1000.0]
 }
 
 test "the diagrams give their values at each break" {

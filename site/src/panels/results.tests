@@ -1,0 +1,37 @@
+import test_tabs { css, open_tab }
+import ../gestures { lifting_b, straight_turn, tied_crest }
+
+with test_tabs
+
+test "each place that ties is listed with its own bend" {
+  tab = open_tab(tied_crest)
+  expect tab.texts(css("#greatest p")) == ["4 kN·m", "sagging at 0.667 m", "arching at 2 m"]
+}
+
+test "a crest that's half a micrometer from a join is one place" {
+  tab = open_tab("/?beam=1000.0.1000x25.1x0.500.500.500.1000.500")
+  expect tab.texts(css("#greatest p")) == ["625 kN·m", "sagging at 5 m"]
+}
+
+test "a turn with a straight length in it is given from end to end" {
+  tab = open_tab(straight_turn)
+  expect tab.texts(css("#turns p")) == ["sagging to arching at 2 to 4 m"]
+}
+
+test "B is flagged by name when it has to pull down" {
+  tab = open_tab(lifting_b)
+  expect tab.texts(css("#reactions dd")) == ["30 kN up", "20 kN down"]
+  expect tab.texts(css("#reactions .pulls dt")) == ["B"]
+  expect tab.texts(css("#reactions .alert"))
+    == ["Support B has to pull down. Unless it's anchored, the beam tips off it."]
+}
+
+// A load of 1 N is right over B, and then a centimeter beyond it.
+test "the slightest pull is flagged, and a reaction of nothing isn't" {
+  tab = open_tab("/?beam=2000.0.1999x1999.1x")
+  expect tab.texts(css("#reactions dd")) == ["0 kN", "0.001 kN up"]
+  expect tab.count(css(".pulls, #reactions .danger")) == 0
+  tab.visit("/?beam=2000.0.1999x2000.1x")
+  expect tab.texts(css("#reactions dd")) == ["0.000001 kN down", "0.001 kN up"]
+  expect tab.count(css("#reactions .danger")) == 1
+}
