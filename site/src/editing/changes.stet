@@ -1,4 +1,5 @@
-// Adding to a beam, taking from it, and changing its length.
+// Adding to a beam, taking from it, and changing its length. Making a Beam that can't stand would
+// panic, so the claims show that none of these does.
 import ../statics/beam {
   Beam, Corner, PointLoad, max_corners, max_length, max_loads, min_length, min_span,
 }
@@ -7,6 +8,8 @@ import ./parts { Part, position_step }
 
 // The new load goes where there's most room, so that it doesn't hide another.
 pub fn with_load(beam: Beam) -> Beam {
+  claim never panics
+
   if beam.loads.size == max_loads { return beam }
   stretches = stretches_of(beam)
   widest = stretches.max_by(stretch => stretch.to - stretch.from) else panic("a beam has a stretch")
@@ -16,6 +19,8 @@ pub fn with_load(beam: Beam) -> Beam {
 
 // Starts a spread load, or else gives the one that's there another corner.
 pub fn with_more_outline(beam: Beam) -> Beam {
+  claim never panics
+
   if beam.ramps().find_max_by(ramp => ramp.width()) is some(widest) { return split(beam, widest) }
   inset = round_down(beam.length / 4)
   Beam { ..beam, corners: [inset, beam.length - inset].map(at => Corner { at, intensity: 50 }) }
@@ -23,6 +28,9 @@ pub fn with_more_outline(beam: Beam) -> Beam {
 
 // Puts a corner in the middle of a ramp.
 pub fn split(beam: Beam, ramp: Size) -> Beam {
+  require ramp < beam.corners.size - 1
+  claim never panics
+
   if beam.corners.size == max_corners { return beam }
   (left, right) = (beam.corners[ramp], beam.corners[ramp + 1])
   middle = Corner {
@@ -37,6 +45,9 @@ pub fn split(beam: Beam, ramp: Size) -> Beam {
 
 // A support can't be removed. One corner is no outline, so the last two go together.
 pub fn without(beam: Beam, part: Part) -> Beam {
+  require part == :spread or part.is_on(beam)
+  claim never panics
+
   var loads = beam.loads, corners = beam.corners
   if part is :load(i) { loads.remove(i) }
   if part is :corner(i) { corners.remove(i) }
@@ -46,6 +57,8 @@ pub fn without(beam: Beam, part: Part) -> Beam {
 
 // Whatever would be left off the end of a shorter beam moves to its new end.
 pub fn with_length(beam: Beam, wanted: Int) -> Beam {
+  claim never panics
+
   length = wanted.clamp(min_length, max_length)
   Beam {
     length,

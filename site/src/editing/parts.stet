@@ -57,6 +57,9 @@ pub fn Part.room(self, beam: Beam) -> (Int, Int) {
 }
 
 pub fn moved(beam: Beam, part: Part, wanted: Int) -> Beam {
+  require part.is_on(beam)
+  claim never panics
+
   (least, most) = part.room(beam)
   at = wanted.clamp(least, most)
   var a = beam.a, b = beam.b, loads = beam.loads, corners = beam.corners
@@ -73,6 +76,9 @@ pub fn moved(beam: Beam, part: Part, wanted: Int) -> Beam {
 }
 
 pub fn resized(beam: Beam, part: Part, wanted: Int) -> Beam {
+  require part == :spread or part.is_on(beam)
+  claim never panics
+
   var loads = beam.loads, corners = beam.corners
   if part is :load(i) { loads[i].force = wanted.clamp(-max_force, max_force) }
   if part is :corner(i) { corners[i].intensity = wanted.clamp(0, max_intensity) }

@@ -9,11 +9,14 @@ pub fn is_close(found: F64, expected: F64, within: F64 = 1e-6) -> Bool {
 }
 
 pub type Small = Int where 0 <= it <= 6
+pub type Length = Int where min_length <= it <= max_length
 
-// Round numbers make things coincide, cancel and tie. Wild ones reach the limits.
+// Round numbers make things coincide, cancel and tie. Wild ones reach the limits, and short ones
+// are wild ones that are squeezed onto a beam of any length.
 pub type AnyBeam =
   | round(a: Small, b: Small, loads: List<(Small, Small)>, corners: List<(Small, Small)>)
   | wild(a: Position, b: Position, loads: List<PointLoad>, corners: List<Corner>)
+  | short(length: Length, a: Position, b: Position, loads: List<PointLoad>, corners: List<Corner>)
 
 pub fn AnyBeam.beam(self) -> Beam {
   match self {
@@ -24,6 +27,12 @@ pub fn AnyBeam.beam(self) -> Beam {
       corners.map(((at, size)) => corner(at * 100, size)),
     )
     :wild(a, b, loads, corners) => arrange(max_length, (a, b), loads, corners)
+    :short(length, a, b, loads, corners) => arrange(
+      length,
+      (a * length / max_length, b * length / max_length),
+      loads.map(each => PointLoad { ..each, at: each.at * length / max_length }),
+      corners.map(each => Corner { ..each, at: each.at * length / max_length }),
+    )
   }
 }
 
