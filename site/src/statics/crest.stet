@@ -57,8 +57,13 @@ pub fn top_of(stretch: Stretch) -> (Microns, Microns) {
   }
 
   last = if stretch.moment.at(crest + 1) == stretch.moment.at(crest) { crest + 1 } else { crest }
-  proof if crest + 2 <= stretch.end() { level_at_three(stretch, crest) }
-  proof top_ends_at(stretch, crest, last)
+
+  // A third micrometer can't be as high, or the stretch would be level.
+  proof {
+    if crest + 2 <= stretch.end() { level_at_three(stretch, crest) }
+    top_ends_at(stretch, crest, last)
+  }
+
   (crest, last)
 }
 

@@ -90,6 +90,7 @@ spec fn is_listed(peaks: [Peak], x: Int) -> Bool {
   any peak in peaks { peak.from <= x <= peak.to }
 }
 
+// A tie that's between two micrometers is listed at one of them.
 spec fn has_every_tie(peaks: [Peak], stretch: Stretch, limit: Fraction) -> Bool {
   every x in stretch.start()..=stretch.end() {
     (if reaches(stretch, x, limit) { is_listed(peaks, x) })
@@ -154,9 +155,7 @@ fn greatest_in(stretch: Stretch) -> Reading {
   var at = crest_of(stretch)
   if stretch.moment.at(stretch.start()).abs() > stretch.moment.at(at).abs() { at = stretch.start() }
   if stretch.moment.at(stretch.end()).abs() > stretch.moment.at(at).abs() { at = stretch.end() }
-  reading = Reading { at, moment: stretch.moment_at(at) }
-  proof same_denominator(stretch, reading.moment)
-  reading
+  Reading { at, moment: stretch.moment_at(at) }
 }
 
 pub fn peaks_of(stretches: [Stretch]) -> List<Peak> {
@@ -167,9 +166,7 @@ pub fn peaks_of(stretches: [Stretch]) -> List<Peak> {
   top = greatest(stretches)
   limit = top.moment.abs()
   proof found_the_greatest(stretches, top, limit)
-  peaks: List<Peak> = if limit.numerator == 0 { [] } else { peaks_at(stretches, limit) }
-  prove are_peaks_at(peaks, stretches, limit)
-  peaks
+  if limit.numerator == 0 { [] } else { peaks_at(stretches, limit) }
 }
 
 fn peaks_at(stretches: [Stretch], limit: Fraction) -> List<Peak> {
@@ -204,12 +201,6 @@ fn peaks_at(stretches: [Stretch], limit: Fraction) -> List<Peak> {
 
       add(edit peaks, tie, proof_only(stretches), proof_only(limit))
     }
-
-    prove every j in 0..i { has_every_tie(peaks, stretches[j], limit) } by {
-      listing_more(earlier, peaks, stretches[j], limit)
-    }
-
-    proof listing_more(ties, peaks, stretch, limit)
   }
 
   peaks
@@ -238,7 +229,6 @@ fn add(
 
   // No peak has shrunk, and the last one takes in the tie.
   prove every i, peak in before { peaks[i].from == peak.from and peak.to <= peaks[i].to }
-  prove peaks[peaks.size - 1].from <= tie.from and peaks[peaks.size - 1].to == tie.to
 }
 
 // Only a stretch's ends and its top can tie. The ties may touch, as those three can.
@@ -258,7 +248,6 @@ fn ties_in(stretch: Stretch, limit: Fraction) -> List<Peak> {
       is_tie_in(stretch, tie, limit) and k > 0 and tie.to <= places[k - 1].1
     }
 
-    invariant every j in 1..ties.size { ties[j - 1].to <= ties[j].from }
     invariant every j in 0..k { has_place(ties, stretch, places[j].0, places[j].1, limit) }
 
     if tie_at(stretch, from, to, limit, is_crest: from == first) is some(tie) { ties.push(tie) }

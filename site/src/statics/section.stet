@@ -37,6 +37,7 @@ pub proof fn ends_are_free(beam: Beam) {
   claim effect_at(beam, :shear_after, end).is_worth(0, 1)
   claim effect_at(beam, :moment, end).is_worth(0, 1)
 
+  // No force is left of the left end. They're all left of the right end, and they balance.
   left_end_is_free(beam, :shear_before)
   left_end_is_free(beam, :moment)
   right_end_is_free(beam, :shear_after)

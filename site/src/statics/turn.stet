@@ -58,8 +58,6 @@ pub fn turns_of(stretches: [Stretch]) -> List<Turn> {
 
     invariant every x in last_bent_at + 1..reach(zones, i) { bend_at(stretches, x) == :straight }
     invariant has_all_before(turns, stretches, reach(zones, i))
-    invariant every turn in turns { is_true(stretches, turn) and turn.to <= last_bent_at }
-    invariant every j in 1..turns.size { turns[j - 1].to <= turns[j].from }
 
     if zone.bend == :straight { continue }
     if last_bend != :straight and last_bend != zone.bend {

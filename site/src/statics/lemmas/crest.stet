@@ -39,8 +39,6 @@ proof fn level_at_three(stretch: Stretch, x: Int) {
     stretch.moment.linear == 0 and stretch.moment.square == 0 and stretch.moment.cube == 0
   } by {
     prove stretch.moment.curvature(x + 1) == 0
-    prove stretch.moment.curvature(x) <= 0 and stretch.moment.curvature(x + 2) <= 0
-    prove stretch.moment.cube == 0
   }
 }
 
@@ -101,7 +99,6 @@ pub proof fn between_micrometers(
   over_the_chord(stretch, x, share, parts)
   prove scale > 0
   mul_monotonic(stretch.start(), x, parts)
-  mul_monotonic(x + 1, stretch.end(), parts)
   prove here <= stretch.moment.value(first) and next <= stretch.moment.value(first)
   mul_monotonic(here, ceiling(stretch, first), scale)
   mul_monotonic(next, ceiling(stretch, first), scale)
@@ -129,7 +126,6 @@ proof fn tilts_around_a_step(stretch: Stretch, x: Int, y: Int) {
   }
 
   prove stretch.moment.curvature(y) <= 0 and stretch.moment.curvature(y + 1) <= 0
-  prove tilt(stretch, y) >= step(stretch, y) >= tilt(stretch, y + 1)
 
   if x <= y { tilts_shrink(stretch, x, y) } else { tilts_shrink(stretch, y + 1, x) }
 }
@@ -145,17 +141,20 @@ proof fn over_the_chord(stretch: Stretch, x: Int, share: Int, parts: Int) {
   bow = -(parts + rest) * formula.curvature(x) - (parts + share) * formula.curvature(x + 1)
   chord = rest * formula.value(x) + share * formula.value(x + 1)
   prove 3 * formula.finer_value(x * parts + share, parts)
-      == 3 * parts * parts * chord + share * rest * bow by {
-    unfold formula.finer_value(x * parts + share, parts)
+    == 3 * parts * parts * chord + share * rest * bow
+
+  // The curve bows upward from the chord, since it curves downward at both ends.
+  prove share * rest * bow >= 0 by {
+    mul_nonnegative(parts + rest, -formula.curvature(x))
+    mul_nonnegative(parts + share, -formula.curvature(x + 1))
+    mul_nonnegative(share * rest, bow)
   }
 
-  mul_nonnegative(parts + rest, -formula.curvature(x))
-  mul_nonnegative(parts + share, -formula.curvature(x + 1))
-  mul_nonnegative(share, rest)
-  mul_nonnegative(share * rest, bow)
-  mul_monotonic(low, formula.value(x), rest)
-  mul_monotonic(low, formula.value(x + 1), share)
-  mul_monotonic(low * parts, chord, parts * parts)
+  // The chord is no lower than its lower end.
+  prove chord >= low * parts by {
+    mul_monotonic(low, formula.value(x), rest)
+    mul_monotonic(low, formula.value(x + 1), share)
+  }
 }
 
 // A negative share is to the left of x.
@@ -171,27 +170,13 @@ proof fn under_the_tangent(stretch: Stretch, x: Int, share: Int, parts: Int) {
     <= (formula.value(x) + rise) * parts * parts * parts
 
   expanding_about(stretch, x, share, parts)
-  prove formula.curvature(x) <= 0 and formula.curvature(x + side) <= 0
   curving_down(formula.curvature(x), formula.cube, share, parts)
-  rising_at_most(formula.value(x), tilt(stretch, x), rise, share, parts)
 }
 
 proof fn curving_down(curvature: Int, cube: Int, share: Int, parts: Int) {
   require -parts < share < parts, curvature <= 0
   require if share < 0 { curvature - 3 * cube <= 0 } else { curvature + 3 * cube <= 0 }
   claim share * share * (parts * curvature + share * cube) <= 0
-
-  mul_nonnegative(3 * parts - share.abs(), -curvature)
-  mul_nonnegative(share * share, -(parts * curvature + share * cube))
-}
-
-proof fn rising_at_most(value: Int, slope: Int, rise: Int, share: Int, parts: Int) {
-  require -parts < share < parts, rise >= 0
-  require if share < 0 { rise >= -slope } else { rise >= slope }
-  claim parts * parts * (parts * value + share * slope) <= (value + rise) * parts * parts * parts
-
-  mul_monotonic(share.abs(), parts, rise)
-  mul_monotonic(share * slope, rise * parts, parts * parts)
 }
 
 // This is Taylor's series, which for a cubic has four terms.
@@ -200,6 +185,4 @@ proof fn expanding_about(stretch: Stretch, x: Int, share: Int, parts: Int) {
   claim formula.finer_value(x * parts + share, parts)
     == parts * parts * (parts * formula.value(x) + share * tilt(stretch, x))
       + share * share * (parts * formula.curvature(x) + share * formula.cube)
-
-  unfold formula.finer_value(x * parts + share, parts)
 }

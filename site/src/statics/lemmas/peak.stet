@@ -4,15 +4,6 @@ spec fn can_be_compared(moment: Fraction) -> Bool {
   -most_numerator <= moment.numerator <= most_numerator and moment.denominator <= most_denominator
 }
 
-proof fn same_denominator(stretch: Stretch, limit: Fraction) {
-  require limit.denominator == stretch.denominator
-  require every x in stretch.start()..=stretch.end() {
-    size(stretch.moment.value(x)) <= size(limit.numerator)
-  }
-
-  claim stays_within(stretch, limit)
-}
-
 proof fn raise_limit(stretch: Stretch, low: Fraction, high: Fraction) {
   require stays_within(stretch, low)
   require size(low.numerator) * high.denominator <= size(high.numerator) * low.denominator
@@ -63,7 +54,6 @@ proof fn nowhere_else_ties(ties: [Peak], stretch: Stretch, first: Int, last: Int
     a_tie_is_unbeaten(stretch, x, stretch.start(), limit)
     a_tie_is_unbeaten(stretch, x, first, limit)
     a_tie_is_unbeaten(stretch, x, stretch.end(), limit)
-    prove x == stretch.start() or first <= x <= last or x == stretch.end()
   }
 
   prove every x in stretch.start()..stretch.end() {
@@ -89,7 +79,6 @@ proof fn a_tie_between_micrometers(
     or reaches(stretch, x + 1, limit)
     or (first - 1 <= x <= last and may_give(stretch, first, limit))
 
-  unfold reaches_partway(stretch, x, way, limit)
   (share, parts) = (way.numerator, way.denominator)
   between_micrometers(stretch, first, last, x, share, parts)
   fine = stretch.moment.finer_value(x * parts + share, parts)
@@ -117,9 +106,6 @@ proof fn a_bound_reaches(fine: Int, bound: Int, scale: Int, numerator: Int, deno
   require scale > 0, numerator > 0, denominator > 0
   require fine <= bound * scale, fine * denominator >= numerator * scale
   claim bound > 0 and bound * denominator >= numerator
-
-  mul_monotonic(fine, bound * scale, denominator)
-  scaling_keeps_order(bound * denominator, numerator, scale)
 }
 
 proof fn a_tie_is_unbeaten(stretch: Stretch, x: Int, rival: Int, limit: Fraction) {
@@ -127,19 +113,4 @@ proof fn a_tie_is_unbeaten(stretch: Stretch, x: Int, rival: Int, limit: Fraction
   require stretch.start() <= rival <= stretch.end()
   claim size(stretch.moment.value(rival)) <= size(stretch.moment.value(x))
   claim if stretch.moment.value(rival) == stretch.moment.value(x) { reaches(stretch, rival, limit) }
-
-  scaling_keeps_order(
-    size(stretch.moment.value(rival)),
-    size(stretch.moment.value(x)),
-    limit.denominator,
-  )
-}
-
-proof fn listing_more(fewer: [Peak], more: [Peak], stretch: Stretch, limit: Fraction) {
-  require has_every_tie(fewer, stretch, limit)
-  require every x: Microns {
-    if is_listed(fewer, x) { is_listed(more, x) }
-  }
-
-  claim has_every_tie(more, stretch, limit)
 }

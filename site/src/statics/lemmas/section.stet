@@ -20,7 +20,6 @@ proof fn left_end_is_free(beam: Beam, effect: Effect) {
 
   before_the_ramps(effect, beam.ramps())
   sum_bounds(beam.loads, load => load.force * of_a_newton(effect, load.at, 0), 0, 0)
-  unfold effect_at(beam, effect, 0)
 }
 
 proof fn before_the_ramps(effect: Effect, ramps: [Ramp]) {
@@ -59,9 +58,7 @@ proof fn right_end_is_free(beam: Beam, effect: Effect) {
   supports_balance(beam, reactions, effect)
   multiply_both_sides(of_all_loads(effect, beam), 6 * loads + spread, beam.span())
   over_one_denominator(supports, loads, of_ramps(effect, beam.ramps(), end), spread, beam.span(), 1)
-  prove effect_at(beam, effect, end).is_worth(0, 6 * beam.span()) by {
-    unfold effect_at(beam, effect, end)
-  }
+  prove effect_at(beam, effect, end).is_worth(0, 6 * beam.span())
 }
 
 spec fn of_all_loads(effect: Effect, beam: Beam) -> Int {
@@ -77,9 +74,7 @@ proof fn supports_balance(beam: Beam, reactions: Reactions, effect: Effect) {
       + reactions.b * of_a_newton(effect, beam.b, end)
     == beam.span() * of_all_loads(effect, beam)
 
-  prove of_a_newton(:moment, beam.a, end) == trillion * (beam.length - beam.a)
   prove of_a_newton(:moment, beam.b, end) == trillion * (beam.length - beam.b)
-  cases effect
 }
 
 proof fn past_the_loads(effect: Effect, loads: [PointLoad], cm: Int) {

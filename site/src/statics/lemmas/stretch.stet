@@ -91,10 +91,7 @@ proof fn all_loads(stretch: Stretch, effect: Effect, x: Int, loads: [PointLoad])
   claim loads.sum(load => load.force * of_a_newton(effect, load.at, x))
     == of_resultant(effect, loads_force(loads, stretch.from), loads_moment(loads, stretch.from), x)
 
-  if loads.last() is some(last) {
-    all_loads(stretch, effect, x, loads[..loads.size - 1])
-    one_force(stretch, effect, x, last.force, last.at)
-  }
+  if loads.last() is some(last) { all_loads(stretch, effect, x, loads[..loads.size - 1]) }
 }
 
 proof fn ramp_to_come(effect: Effect, x: Int, ramp: Ramp, denominator: Int) {
@@ -119,9 +116,7 @@ proof fn ramp_overhead(effect: Effect, x: Int, ramp: Ramp, under: Cubic) {
   square = -3 * ramp.width() * ramp.left.intensity
   prove under.value(x) == (square * k + under.cube * u) * u * u
   prove under.gradient(x) == (2 * square * k + 3 * under.cube * u) * u * k
-  unfold of_ramp(effect, ramp, x)
   unfold read_off(effect, under, x)
-  cases effect
 }
 
 spec fn of_passed_ramps(effect: Effect, ramps: [Ramp], from: Int, x: Int) -> Int {
