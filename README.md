@@ -32,32 +32,50 @@ up to 100 kN either way, and one spread load with up to ten corners, which press
 
 The reactions and the formulas are worked out in whole numbers and fractions, with no rounding.
 
-**These are proved,** for every beam within the limits above.
+**These are proved,** for every beam within the limits above. The page reads its answers from an
+`Analysis` and a `Cut`, and the claims are about those, and the beam that they're made from.
 
 - The reactions balance the loads exactly, in force and in moment about any point.
 - A support counts as pulling down exactly when the loads would tip the beam off it.
 - The stretches run from one end of the beam to the other, without gaps or overlaps. None has a
   support, a point load or a corner inside it.
-- The greatest moment is one that the formulas really give, at the place where it's said to begin, and
-  they give no greater one at any micrometer of the beam. There's no peak only if they give zero at
-  every one.
+- At every micrometer, a stretch's formulas give exactly the shear and the moment of the loads and
+  reactions to the left. So does a cut, on both sides of a jump. Nothing is left over at either end.
+- The greatest moment is one that the formulas really give at a listed place, and they give no greater
+  one at any micrometer of the beam. There's no peak just when they give zero at every one.
+- Every place that ties for it is listed. If that's between two micrometers, one of them is. The peaks
+  go from left to right, and none is listed twice or in pieces.
+- A listed peak has the greatest moment, bending the way that it says, from where it begins to where
+  it ends. The one exception is a rounded crest, as below.
 - Every turn between sagging and arching that's listed is one that the formulas make, and every one
-  that they make is listed, to the micrometer. A moment that only touches zero doesn't turn.
+  that they make is listed, in order and to the micrometer. A moment that only touches zero doesn't
+  turn. Each length that counts as sagging or arching does so all the way along.
+- Working out a beam always ends with an answer. Nothing in it, or in a cut, overflows.
+- Moving, resizing, adding or removing a part, or changing the length, gives a beam within the limits.
 
-The proofs are about calls that return. That no sum overflows, which would stop with an error and not
-give a wrong answer, is only tested.
+**The proofs stop here.**
+
+- statics/section.stet says what the shear and the moment mean. It and the reactions' claims take it
+  as known that Simpson's rule is exact for a load whose outline is straight.
+- A crest that's between two micrometers is read at one of them, which is a hair too low. So it counts
+  as a tie if it falls short by no more than its tangent rises in a micrometer. That misses no tie, but
+  could list a crest that's lower by up to 10⁻¹⁰ kN·m, a figure that was worked out by hand.
+- A bend that comes and goes between two micrometers makes no turn.
+- No claim says what's written or drawn.
 
 **These are only tested.**
 
-- That each stretch's formulas are the right ones, which the last two proofs take as given. They're
-  compared with textbook cases and, on generated beams, with a separate model that cuts from the
-  other side.
-- That every place which ties for the greatest moment is listed, and where a level peak ends.
-- How numbers and formulas are written. A formula in decimals is within 0.004 of the exact one.
+- That section.stet agrees with the textbooks. The formulas are compared with their cases and, on
+  generated beams, with a separate model that cuts from the other side.
+- How numbers, formulas and the table of the balance are written, and that writing them doesn't
+  overflow. A formula in decimals is within 0.004 of the exact one.
 - That the curves follow the formulas. Each is a Bézier curve of its polynomial, and isn't sampled.
 - The bent shape, which is worked out in floats and takes the stiffness to be even.
-- All that the page shows and does, including the flag, the marks, dragging, typing, undo, links and
-  puzzles.
+- All that the page shows and does, including the flag, the marks, where a drag or an entry puts a
+  part, undo, links and puzzles.
+
+**These are checked as it runs.** A link is refused if its beam isn't within the limits. Moving a part
+that isn't there, or cutting beyond the beam's end, would stop with an error.
 
 ## The code
 
@@ -65,7 +83,7 @@ It's in site/src.
 
 | | |
 |-|-|
-| statics/ | The beam, its statics, and all the claims |
+| statics/ | The beam, its statics and their claims, which analysis.stet gathers. The longer proofs are in lemmas/ |
 | editing/ | What each drag, key or entry does to a beam, and the links, examples and puzzles |
 | words/ | Numbers and formulas as text |
 | bench.stet, probe.stet, address.stet | The state: the beam and its history, the cut, and the address |
