@@ -35,3 +35,12 @@ test "the slightest pull is flagged, and a reaction of nothing isn't" {
   expect tab.texts(css("#reactions dd")) == ["0.000001 kN down", "0.001 kN up"]
   expect tab.count(css("#reactions .danger")) == 1
 }
+
+// A carries 7.5 kN, so the crest is at 5/6 m, and is 7.5²/18. The second beam's is 1 × 5²/8.
+test "a greatest moment of 3.125 kN·m is rounded up, wherever its crest falls" {
+  tab = open_tab("/?beam=300.0.300xx0.90.100.90")
+  expect tab.texts(css("#greatest p")) == ["3.13 kN·m", "sagging at 0.833 m"]
+  expect tab.texts(css("#moment .strong")) == ["greatest 3.13"]
+  tab.visit("/?beam=500.0.500xx0.10.500.10")
+  expect tab.texts(css("#greatest p")) == ["3.13 kN·m", "sagging at 2.5 m"]
+}
