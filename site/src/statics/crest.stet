@@ -6,6 +6,10 @@ import ./stretch { Stretch, most_numerator }
 
 part lemmas/crest
 
+// A crest that's between two micrometers is read at one of them, and so is too low by up to this
+// many trillionths of a newton centimeter. That's 2.5 × 10⁻¹¹ kN·m.
+pub const most_shortfall = 2_500_000
+
 pub spec fn rises(stretch: Stretch, from: Int, to: Int) -> Bool {
   every x in from..=to {
     every y in x..=to { stretch.moment.value(x) <= stretch.moment.value(y) }

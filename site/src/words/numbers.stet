@@ -1,5 +1,6 @@
 // Writes exact quantities in meters and kilonewtons. This is the only place where they're rounded
 // for reading.
+import ../statics/crest { most_shortfall }
 import ../statics/fraction { Fraction }
 
 const usual_places = 2
@@ -49,7 +50,13 @@ pub fn turning(newton_cm: Fraction) -> Text { quantity(newton_cm, 5) }
 
 // These take the trillionths that a stretch's formulas give.
 pub fn shear(value: Fraction) -> Text { quantity(value, 12 + 3) }
-pub fn moment(value: Fraction) -> Text { quantity(value, 12 + 5) }
+
+// A crest may have been read a hair too low, which mustn't turn an exact 3.125 into 3.12. Every
+// moment is given that hair, so that a cut and a peak of the same size are written alike.
+pub fn moment(value: Fraction) -> Text {
+  hair = value.numerator.sign() * most_shortfall * value.denominator
+  quantity(Fraction { ..value, numerator: value.numerator + hair }, 12 + 5)
+}
 
 expect meters(250) == "2.5" and meters(1000) == "10" and meters(5) == "0.05"
 expect force(-500) == "−0.5"
