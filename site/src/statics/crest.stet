@@ -2,7 +2,7 @@
 // between the two is the crest. If it's inside the stretch, the shear passes through zero there.
 import ./cubic { Cubic, Microns, microns_per_cm }
 import ./fraction { Fraction }
-import ./stretch { Stretch, most_numerator }
+import ./stretch { Stretch, most_curvature, most_numerator }
 
 part lemmas/crest
 
@@ -101,6 +101,16 @@ pub fn ceiling_at(stretch: Stretch, crest: Microns) -> Fraction {
 pub spec fn ceiling(stretch: Stretch, crest: Int) -> Int {
   is_rounded = tilt(stretch, stretch.start()) > 0 and tilt(stretch, stretch.end()) < 0
   stretch.moment.value(crest) + if is_rounded { tilt(stretch, crest).abs() } else { 0 }
+}
+
+pub proof fn the_ceiling_is_close(stretch: Stretch, first: Int, last: Int) {
+  require is_top(stretch, first, last)
+  claim ceiling(stretch, first)
+    <= stretch.moment.value(first) + most_shortfall * stretch.denominator
+
+  // The moment doesn't rise on either side of the top, so its tangent only can by the curvature.
+  if first > stretch.start() { tilts_are_near_a_step(stretch, first - 1) }
+  if first < stretch.end() { tilts_are_near_a_step(stretch, first) }
 }
 
 // How much the tangent at x rises in a micrometer.

@@ -1,5 +1,8 @@
 // Finds the greatest bending moment from the formulas, and every place where it's reached.
-import ./crest { between_micrometers, ceiling, ceiling_at, crest_of, is_top, top_of }
+import ./crest {
+  between_micrometers, ceiling, ceiling_at, crest_of, is_top, most_shortfall, the_ceiling_is_close,
+  top_of,
+}
 import ./cubic { Microns }
 import ./fraction { Fraction }
 import ./ratio { Ratio }
@@ -120,6 +123,43 @@ pub spec fn are_peaks_of(peaks: [Peak], stretches: [Stretch]) -> Bool {
   any limit: Fraction {
     is_greatest(stretches, limit) and are_peaks_at(peaks, stretches, limit)
   }
+}
+
+// Counting a crest as a tie by its ceiling never lists a place whose moment is noticeably lower.
+pub proof fn a_listed_crest_is_close(stretch: Stretch, x: Int, moment: Fraction) {
+  require may_give(stretch, x, moment)
+  claim (stretch.moment.value(x) + most_shortfall * stretch.denominator) * moment.denominator
+    >= moment.numerator * stretch.denominator
+
+  (first, last) = top_of(stretch)
+  the_ceiling_is_close(stretch, first, last)
+}
+
+// Reading only at micrometers never hides a moment that's noticeably greater.
+pub proof fn nothing_greater_hides(
+  stretch: Stretch,
+  limit: Fraction,
+  x: Int,
+  share: Int,
+  parts: Int,
+) {
+  require stays_within(stretch, limit), stretch.start() <= x < stretch.end(), 0 < share < parts
+  claim size(stretch.moment.finer_value(x * parts + share, parts)) * limit.denominator
+    <= (size(limit.numerator) + most_shortfall * limit.denominator) * stretch.denominator
+      * (parts * parts * parts)
+
+  (first, last) = top_of(stretch)
+  the_ceiling_is_close(stretch, first, last)
+  between_micrometers(stretch, first, last, x, share, parts)
+  fine = stretch.moment.finer_value(x * parts + share, parts)
+  lowest = min(stretch.moment.value(x), stretch.moment.value(x + 1))
+  a_bound_stays_within(
+    size(fine),
+    if fine < 0 { -lowest } else { ceiling(stretch, first) },
+    parts * parts * parts,
+    (size(limit.numerator) + most_shortfall * limit.denominator) * stretch.denominator,
+    limit.denominator,
+  )
 }
 
 fn greatest(stretches: [Stretch]) -> Reading {

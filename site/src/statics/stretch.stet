@@ -1,5 +1,5 @@
 // Cuts a beam into stretches, on each of which one formula gives the bending moment.
-import ./beam { Beam, PointLoad, Position, Ramp, Support, max_length }
+import ./beam { Beam, PointLoad, Position, Ramp, Support, max_intensity, max_length }
 import ./cubic { Cubic, Microns, microns_per_cm }
 import ./fraction { Fraction }
 import ./reactions { Reactions, most_moment, ramp_moment, ramp_weight }
@@ -19,6 +19,8 @@ const most_terms = Cubic {
 pub const most_denominator = 6 * max_length * max_length
 pub const most_numerator: i128 = 5_000_000_000_000_000_000_000_000_000_000
 
+pub const most_curvature = max_intensity * microns_per_cm / 2
+
 // The sagging moment, in newton centimeters, is `moment` divided by `denominator`.
 pub type Stretch {
   pub readonly from: Position,
@@ -31,6 +33,9 @@ pub type Stretch {
   // The spread load only presses down, so the moment never curves upward.
   claim @moment.curvature(@from * microns_per_cm) <= 0
   claim @moment.curvature(@to * microns_per_cm) <= 0
+  // Nor does it curve more sharply than it would under the heaviest one.
+  claim @moment.curvature(@from * microns_per_cm) >= -most_curvature * @denominator
+  claim @moment.curvature(@to * microns_per_cm) >= -most_curvature * @denominator
 
 pub fn Stretch.start(self) -> Microns { @from * microns_per_cm }
 pub fn Stretch.end(self) -> Microns { @to * microns_per_cm }
@@ -153,6 +158,8 @@ fn Stretch.between(beam: Beam, from: Position, to: Position) -> Stretch {
   prove height_times_width(overhead, from) >= 0 and height_times_width(overhead, to) >= 0
   proof mul_nonnegative(-under.curvature(from * microns_per_cm), beam.span())
   proof mul_nonnegative(-under.curvature(to * microns_per_cm), beam.span())
+  proof no_sharper_than_the_heaviest(overhead, from, beam.span())
+  proof no_sharper_than_the_heaviest(overhead, to, beam.span())
   covered = Stretch { from, to, moment, denominator: denominator * overhead.width() }
   proof true_under_a_ramp(beam, covered, passed, overhead, under)
   covered

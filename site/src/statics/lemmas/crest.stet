@@ -130,6 +130,15 @@ proof fn tilts_around_a_step(stretch: Stretch, x: Int, y: Int) {
   if x <= y { tilts_shrink(stretch, x, y) } else { tilts_shrink(stretch, y + 1, x) }
 }
 
+proof fn tilts_are_near_a_step(stretch: Stretch, x: Int) {
+  require stretch.start() <= x < stretch.end()
+  claim tilt(stretch, x) <= step(stretch, x) + most_curvature * stretch.denominator
+  claim tilt(stretch, x + 1) >= step(stretch, x) - most_curvature * stretch.denominator
+
+  prove stretch.moment.curvature(x) >= -most_curvature * stretch.denominator
+  prove stretch.moment.curvature(x + 1) >= -most_curvature * stretch.denominator
+}
+
 proof fn over_the_chord(stretch: Stretch, x: Int, share: Int, parts: Int) {
   require stretch.start() <= x < stretch.end(), 0 < share < parts
 

@@ -108,6 +108,11 @@ proof fn a_bound_reaches(fine: Int, bound: Int, scale: Int, numerator: Int, deno
   claim bound > 0 and bound * denominator >= numerator
 }
 
+proof fn a_bound_stays_within(fine: Int, bound: Int, scale: Int, numerator: Int, denominator: Int) {
+  require scale > 0, denominator > 0, fine <= bound * scale, bound * denominator <= numerator
+  claim fine * denominator <= numerator * scale
+}
+
 proof fn a_tie_is_unbeaten(stretch: Stretch, x: Int, rival: Int, limit: Fraction) {
   require limit.numerator > 0, stays_within(stretch, limit), reaches(stretch, x, limit)
   require stretch.start() <= rival <= stretch.end()

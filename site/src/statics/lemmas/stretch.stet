@@ -318,3 +318,10 @@ proof fn true_under_a_ramp(beam: Beam, stretch: Stretch, passed: Cubic, ramp: Ra
 
   three_effects(beam, stretch)
 }
+
+proof fn no_sharper_than_the_heaviest(ramp: Ramp, x: Int, span: Int) {
+  require ramp.left.at <= x <= ramp.right.at, span > 0
+  claim height_times_width(ramp, x) * span <= max_intensity * ramp.width() * span
+
+  mul_monotonic(height_times_width(ramp, x), max_intensity * ramp.width(), span)
+}
