@@ -56,9 +56,32 @@ pub fn Part.room(self, beam: Beam) -> (Int, Int) {
   }
 }
 
+// Nothing has come or gone, and every other part is as it was.
+spec fn differ_only_in(part: Part, before: Beam, after: Beam) -> Bool {
+  after.length == before.length
+    and (part == :support(:a) or after.a == before.a)
+    and (part == :support(:b) or after.b == before.b)
+    and after.loads.size == before.loads.size
+    and after.corners.size == before.corners.size
+    and (every i, load in before.loads { part == :load(i) or after.loads[i] == load })
+    and every i, corner in before.corners {
+      part == :spread or part == :corner(i) or after.corners[i] == corner
+    }
+}
+
 pub fn moved(beam: Beam, part: Part, wanted: Int) -> Beam {
   require part.is_on(beam)
   claim never panics
+  claim differ_only_in(part, beam, result)
+
+  // A load keeps its size as it moves, and the whole spread load keeps its shape.
+  claim every i, load in beam.loads { result.loads[i].force == load.force }
+  claim every i, corner in beam.corners {
+    result.corners[i].intensity == corner.intensity
+      and if part == :spread {
+        result.corners[i].at - result.corners[0].at == corner.at - beam.corners[0].at
+      }
+  }
 
   (least, most) = part.room(beam)
   at = wanted.clamp(least, most)
@@ -78,6 +101,11 @@ pub fn moved(beam: Beam, part: Part, wanted: Int) -> Beam {
 pub fn resized(beam: Beam, part: Part, wanted: Int) -> Beam {
   require part == :spread or part.is_on(beam)
   claim never panics
+  claim differ_only_in(part, beam, result)
+
+  // A load keeps its place as it's resized.
+  claim every i, load in beam.loads { result.loads[i].at == load.at }
+  claim every i, corner in beam.corners { result.corners[i].at == corner.at }
 
   var loads = beam.loads, corners = beam.corners
   if part is :load(i) { loads[i].force = wanted.clamp(-max_force, max_force) }

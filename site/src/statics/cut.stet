@@ -48,6 +48,12 @@ pub fn Cut.through(analysis: Analysis, cm: Position) -> Cut {
 }
 
 pub fn Cut.shears(self) -> List<Fraction> {
+  // A jump is never hidden, made up or given backward.
+  spec jumps = @shear_before.numerator * @shear_after.denominator
+    != @shear_after.numerator * @shear_before.denominator
+  claim result.size == if jumps { 2 } else { 1 }
+  claim result.first() == @shear_before and if jumps { result.last() == @shear_after }
+
   if @shear_before.equals(@shear_after) { [@shear_before] } else { [@shear_before, @shear_after] }
 }
 

@@ -46,6 +46,10 @@ pub fn Reactions.of(beam: Beam) -> Reactions {
 
 // The upward force at a support, in newtons.
 pub fn Reactions.at(self, support: Support) -> Fraction {
+  // The page reads the reactions through this, so it has to give the ones that balance.
+  claim if support == :a { result.numerator * @denominator == @a * result.denominator }
+  claim if support == :b { result.numerator * @denominator == @b * result.denominator }
+
   Fraction { numerator: if support == :a { @a } else { @b }, denominator: @denominator }
 }
 
