@@ -60,3 +60,14 @@ test "sagging turns the cut face counterclockwise, and arching turns it clockwis
   _ = cut_at(tab, 9.0)
   expect tab.bounding_box(css(".curl + path")).y > beam.y
 }
+
+test "the keys stop at a load, though the beam's middle isn't a round number" {
+  tab = open_tab("/?beam=450.0.450x200.9000x")
+  for _ in 0..4 { tab.press_in("Shear force diagram", "left") }
+  expect tab.texts(css("#shear .reading")) == ["V = 5 → −4 kN at 2 m"]
+}
+
+test "pointing right at a load cuts there, and not at its neighbor" {
+  tab = open_tab("/?beam=1000.0.1000x496.5000.500.10000x")
+  expect cut_at(tab, 5.0) == ["V = 2.52 → −7.48 kN at 5 m", "M = 37.4 kN·m at 5 m"]
+}
