@@ -101,8 +101,8 @@ view Diagram(plot: Plot, children: view()) {
     on.pointerdown={probe.point_at(frame, event.x)}
     on.pointermove={probe.point_at(frame, event.x)}
     on.pointercancel={probe.clear()}
-    on.keydown.left.prevent={probe.step(-1)}
-    on.keydown.right.prevent={probe.step(1)}
+    on.keydown.left.prevent={probe.step(:left)}
+    on.keydown.right.prevent={probe.step(:right)}
     // A press doesn't take the focus, or tapping one diagram after the other would clear the cut.
     on.mousedown.prevent={}
     on.blur={probe.clear()}
