@@ -6,11 +6,15 @@ import ./frame { Frame }
 
 pub type Direction = left | right
 
-// A break draws the cut to it, since it needn't be at a round position.
+fn breaks(analysis: Analysis) -> List<Int> {
+  [0] + analysis.stretches.map(stretch => Int(stretch.to))
+}
+
+// The nearest break draws the cut to it, since it needn't be at a round position.
 pub fn under_pointer(analysis: Analysis, frame: Frame, x: F64) -> Int {
-  near = analysis.stretches.first_where(stretch => (frame.x(stretch.to) - x).abs() < 4.0)
-  steps = (frame.cm(x) / F64(position_step)).round().to_int_clamped(0, frame.length)
-  if near is some(stretch) { Int(stretch.to) } else { steps * position_step }
+  nearest = breaks(analysis).min_by(cm => (frame.x(cm) - x).abs())
+  if nearest is some(cm) and (frame.x(cm) - x).abs() < 4.0 { return cm }
+  (frame.cm(x) / F64(position_step)).round().to_int_clamped(0, frame.length) * position_step
 }
 
 pub fn next(analysis: Analysis, cm: Position, direction: Direction) -> Int {
@@ -18,8 +22,21 @@ pub fn next(analysis: Analysis, cm: Position, direction: Direction) -> Int {
   spec low = if direction == :left { result } else { cm }
   spec high = if direction == :left { cm } else { result }
   claim low < high
+  claim result % position_step == 0 or any stretch in analysis.stretches { stretch.to == result }
   claim every passed in low + 1..high { passed % position_step != 0 }
   claim every stretch in analysis.stretches { not (low < stretch.to < high) }
 
-  if direction == :left { cm - position_step } else { cm + position_step }
+  step = if direction == :left { -1 } else { 1 }
+  stops = breaks(analysis)
+  var place = cm + step
+  while place % position_step != 0 and not stops.has(place) {
+    invariant if direction == :left { place < cm } else { cm < place }
+    invariant every passed in min(cm, place) + 1..max(cm, place) {
+      passed % position_step != 0 and not stops.has(passed)
+    }
+
+    place += step
+  }
+
+  place
 }
