@@ -52,3 +52,19 @@ test "loads can be added until the beam is full" {
   for _ in 0..8 { tab.click("Add a corner") }
   expect tab.is_disabled("Add a point load") and tab.is_disabled("Add a corner")
 }
+
+test "a number that's left half entered counts when a finger cuts the beam" {
+  tab = open_tab("/")
+  tab.type("Load 1 force", "90")
+  tab.tap("Bending moment diagram")
+  expect tab.value("Load 1 force") == "90"
+  expect tab.texts(css("#moment .reading")) == ["M = 84.49 kN·m at 5 m"]
+}
+
+test "Ctrl+Z in a field that has been entered takes back the load, and not just its text" {
+  tab = open_tab("/")
+  enter(tab, "Load 1 force", "90")
+  tab.press("ctrl+z")
+  expect tab.value("Load 1 force") == "15"
+  expect reactions(tab) == opening_reactions
+}
