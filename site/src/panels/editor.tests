@@ -1,5 +1,7 @@
-import test_tabs { css, open_tab }
-import ../gestures { drag, enter, opening_reactions, reactions, support_y }
+import test_tabs { BrowserTab, css, open_tab }
+import ../gestures {
+  drag, enter, figure, load_labels, opening_reactions, reactions, support_y, x_at,
+}
 
 with test_tabs
 
@@ -67,4 +69,49 @@ test "Ctrl+Z in a field that has been entered takes back the load, and not just 
   tab.press("ctrl+z")
   expect tab.value("Load 1 force") == "15"
   expect reactions(tab) == opening_reactions
+}
+
+// The first load, as its field gives it and as the figure does.
+fn first_load(tab: BrowserTab) -> List<Text> {
+  ["{tab.value("Load 1 force")} kN", load_labels(tab)[0]]
+}
+
+test "a click or a tap on any figure enters what was typed" {
+  tab = open_tab("/")
+  for target in [figure, "#shear svg", "#moment svg", "#shape svg"] {
+    tab.type("Load 1 force", "1")
+    tab.click(css(target))
+    expect first_load(tab) == ["1 kN", "1 kN"]
+    tab.type("Load 1 force", "2")
+    tab.tap(css(target))
+    expect first_load(tab) == ["2 kN", "2 kN"]
+  }
+}
+
+test "a finger's drag enters what was typed, and carries on" {
+  tab = open_tab("/")
+  tab.type("Load 1 force", "2.25")
+  tab.finger_down(css(figure), x_at(tab, 8.0), support_y)
+  tab.finger_move(css(figure), x_at(tab, 9.0), support_y)
+  expect reactions(tab) == ["28.69 kN up", "40.31 kN up"]
+}
+
+test "a field and the beam agree through any run of undoing and redoing in it" {
+  tab = open_tab("/")
+  for typed in ["2", "3"] { enter(tab, "Load 1 force", typed) }
+
+  // The first press only takes back this typing, which hasn't reached the beam.
+  tab.type("Load 1 force", "4")
+  for force in [3, 2, 15, 15] {
+    tab.press("ctrl+z")
+    expect first_load(tab) == ["{force} kN", "{force} kN"]
+  }
+
+  for force in [2, 3, 3] {
+    tab.press("ctrl+shift+z")
+    expect first_load(tab) == ["{force} kN", "{force} kN"]
+  }
+
+  tab.press_in("Beam length", "ctrl+z")
+  expect first_load(tab) == ["2 kN", "2 kN"]
 }
