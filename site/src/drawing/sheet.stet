@@ -1,4 +1,5 @@
 // The stack of figures.
+import browser
 import page
 import ../bench
 import ../probe
@@ -10,6 +11,14 @@ import ./scene { Scene }
 
 const narrowest = 240.0
 
+// A mouse's press enters the number that's being typed, but a finger's leaves the focus in its
+// field. This has to run before a part is picked up, since an entry ends a drag.
+fn leave_fields_on_a_press(figures: HTMLElement) {
+  figures.on_pointerdown(_ => {
+    if document.active_element?.as<HTMLInputElement>() is some(field) { field.blur() }
+  }, capture: true)
+}
+
 pub view Sheet() {
   var width = 896.0
   live frame = Frame { width: @width, length: bench.beam.length }
@@ -20,7 +29,7 @@ pub view Sheet() {
     })
   }
 
-  <div id="figures">
+  <div id="figures" on.mount={leave_fields_on_a_press(element)}>
     <BeamFigure scene={Scene { frame: @frame, scales: bench.scales }}/>
     <div on.pointerleave={if not event.touch { probe.clear() }}>
       <ShearDiagram frame={@frame}/>
