@@ -1,8 +1,7 @@
 import site
-import widgets/shortcuts { Command }
 import widgets/toasts { ToastList }
 import widgets/tooltips { Tooltips }
-import ./bench
+import ./commands
 import ./drawing/sheet { Sheet }
 import ./panels/balance { Balance }
 import ./panels/editor { Editor }
@@ -14,29 +13,8 @@ import ./panels/toolbar { Toolbar }
 
 const config = site.Config { base: "./" }
 
-type Shortcut = undo | redo | cancel
-
-const commands: List<Command<Shortcut>> = [
-  Command { id: :undo, label: "Undo", keys: "mod+z" },
-  Command { id: :redo, label: "Redo", keys: "mod+shift+z" },
-  Command { id: :cancel, label: "Cancel a drag", keys: "escape" },
-]
-
-fn run(shortcut: Shortcut) {
-  match shortcut {
-    :undo => bench.step_back()
-    :redo => bench.step_forward()
-    :cancel => bench.put_back()
-  }
-}
-
 view Page() {
-  var listener = shortcuts.Listener()
-
-  <div
-    class="page"
-    on.keydown={if @listener.press(event, commands) is some(shortcut) { run(shortcut) }}
-  >
+  <div class="page" on.keydown={commands.press(event)}>
     <header>
       <hgroup>
         <h1>"Beam Force Diagrams"</h1>

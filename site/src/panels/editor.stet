@@ -2,6 +2,7 @@
 import icons { Icon }
 import widgets/toasts
 import ../bench
+import ../commands
 import ../editing/changes
 import ../editing/entry { Entry }
 import ../editing/parts { Part }
@@ -68,6 +69,13 @@ view Field(entry: Entry) {
     if outcome.remark is some(remark) { toasts.show(remark, kind: :warning) }
   }
 
+  // Once a number is entered, undoing is the page's job. The browser would change only the text.
+  fn press(key: KeyEvent, shown: Str) {
+    if shown == entry.written(bench.beam) {
+      commands.press(KeyEvent { ..key, in_text_field: false })
+    }
+  }
+
   // A phone's keypad for decimals has no minus sign.
   keypad = if entry is :amount(:load(_)) { "text" } else { "decimal" }
 
@@ -78,6 +86,7 @@ view Field(entry: Entry) {
       autocomplete="off"
       value={entry.written(bench.beam)}
       on.change={enter(value)}
+      on.keydown={press(event, value)}
     />
     <small>{entry.unit()}</small>
   </span>
