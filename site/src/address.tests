@@ -26,3 +26,10 @@ test "a damaged link says so, and opens the usual beam" {
   expect reactions(tab) == opening_reactions
   expect tab.has_text(css(".toast"), "couldn't be read")
 }
+
+test "a reload right after a change keeps it" {
+  tab = open_tab("/")
+  enter(tab, "Support B position", "9.5")
+  tab.reload()
+  expect reactions(tab) == ["41.57 kN up", "40.18 kN up"]
+}
