@@ -15,11 +15,25 @@ task warn_of_a_damaged_link {
   }
 }
 
+// Browsers limit how often an address may change, and a drag or a held key would pass that limit.
+// So a drag is written when it ends, and a long run of changes when it pauses.
+const pause = 200ms
+const longest_run = 5
+
+var changes_since_a_pause = 0
+
 task follow_the_beam {
+  run while bench.held_part is none
   restart on bench.beam
 
-  // Browsers limit how often an address may change, and a drag would pass that limit.
-  await sleep(200ms)
+  @changes_since_a_pause += 1
+  if @changes_since_a_pause <= longest_run { write_beam() }
+  await sleep(pause)
+  @changes_since_a_pause = 0
+  write_beam()
+}
+
+fn write_beam() {
   if bench.beam != (linked_beam() else examples.opening) {
     router.replace("?beam={link.encode(bench.beam)}")
   }
