@@ -12,6 +12,22 @@ Chromium.
     stet test           # runs the tests, some of them in Chromium
     stet release        # writes the site to site/dist
 
+## Questions for the owner
+
+1. **Is a micrometer fine enough for "every place" that the bend turns?** A bend that comes and goes
+   between two micrometers makes no turn. `?beam=2000.0.2000x1000.-9975.1999.1x0.500.10.500` sags for
+   its first 0.02 µm, and the page says that it turns nowhere. Listing that takes exact roots.
+2. **May a crest that's lower by up to 2.5 × 10⁻¹¹ kN·m count as a tie?** It does, so that no true tie
+   is missed. `?beam=1911.0.1910x8.-964.1909.30.1911.9162x0.500.8.500` lists one at 0.061 m. Telling
+   them apart takes square roots in big numbers.
+3. **May adding a corner change the load?** The new corner is rounded down to 0.01 m and 0.1 kN/m. On
+   `?beam=600.0.600xx0.0.600.125` that takes A from 12.5 to 12.43 kN. The page could say so instead, or
+   put the corner off center, where the outline passes through round numbers.
+4. **Should shortening a beam warn that it moves parts?** Whatever is beyond the new end goes to that
+   end without a word, and only Undo brings it back. The page could warn, or refuse the length.
+5. **Should a reload keep the puzzle and the undo history?** It keeps just the beam. So a beam that an
+   example or a puzzle has replaced is gone after a reload. Opening one could be a step for Back instead.
+
 ## Using it
 
 - **Drag** a support, an arrow, a corner or the whole spread load. An arrow that's pulled through the
@@ -19,9 +35,11 @@ Chromium.
 - **Point at a diagram** to cut the beam there, and see the shear and the moment inside it.
 - **Type** a problem from a book into the fields, and compare your working with the two tables.
 - **Use the keys** on the part that has the focus: the arrows (Shift takes ten steps), Home, End and
-  Delete. Ctrl+Z undoes, and Ctrl+Shift+Z redoes.
+  Delete. On a diagram, the arrows move the cut to each 0.1 m and each part. Ctrl+Z undoes, and
+  Ctrl+Shift+Z redoes. In a field whose number is half typed, they only change the typing.
 - **Examples** has the classic beams, and **Puzzles** has five goals to reach by feel.
-- The address holds the beam, so a reload keeps it and a link shares it. It doesn't hold the puzzle.
+- The address holds the beam, so a reload keeps it and a link shares it. A drag gets there when it
+  ends, and a key that's held down 0.2 s after it stops.
 
 Sagging is positive, and the shear is the sum of the upward forces left of a cut. The beam itself
 weighs nothing. It's 1 to 20 m long, and A stays at least 0.1 m left of B. It takes six point loads of
@@ -42,25 +60,25 @@ The reactions and the formulas are worked out in whole numbers and fractions, wi
 - At every micrometer, a stretch's formulas give exactly the shear and the moment of the loads and
   reactions to the left. So does a cut, on both sides of a jump. Nothing is left over at either end.
 - The greatest moment is one that the formulas really give at a listed place, and they give no greater
-  one at any micrometer of the beam. There's no peak just when they give zero at every one.
+  one at any micrometer of the beam. There's no peak just when they give zero at every one. Between
+  micrometers, they never pass it by more than a hair, which is 2.5 × 10⁻¹¹ kN·m.
 - Every place that ties for it is listed. If that's between two micrometers, one of them is. The peaks
   go from left to right, and none is listed twice or in pieces.
 - A listed peak has the greatest moment, bending the way that it says, from where it begins to where
-  it ends. The one exception is a rounded crest, as below.
+  it ends. The one exception is a rounded crest, which may be lower by that hair.
 - Every turn between sagging and arching that's listed is one that the formulas make, and every one
   that they make is listed, in order and to the micrometer. A moment that only touches zero doesn't
   turn. Each length that counts as sagging or arching does so all the way along.
-- Working out a beam always ends with an answer. Nothing in it, or in a cut, overflows.
+- Working out a beam always ends with an answer. Nothing in it, or in making a cut, overflows.
 - Moving, resizing, adding or removing a part, or changing the length, gives a beam within the limits.
+  Moving a part changes nothing but its place, and resizing one changes nothing but its size.
+- The cut's next stop for an arrow key is the nearest 0.1 m or end of a stretch in that direction.
 
 **The proofs stop here.**
 
 - statics/section.stet says what the shear and the moment mean. It and the reactions' claims take it
   as known that Simpson's rule is exact for a load whose outline is straight.
-- A crest that's between two micrometers is read at one of them, which is a hair too low. So it counts
-  as a tie if it falls short by no more than its tangent rises in a micrometer. That misses no tie, but
-  could list a crest that's lower by up to 10⁻¹⁰ kN·m, a figure that was worked out by hand.
-- A bend that comes and goes between two micrometers makes no turn.
+- Crests and turns are only found to the micrometer, as questions 1 and 2 say.
 - No claim says what's written or drawn.
 
 **These are only tested.**
@@ -68,11 +86,12 @@ The reactions and the formulas are worked out in whole numbers and fractions, wi
 - That section.stet agrees with the textbooks. The formulas are compared with their cases and, on
   generated beams, with a separate model that cuts from the other side.
 - How numbers, formulas and the table of the balance are written, and that writing them doesn't
-  overflow. A formula in decimals is within 0.004 of the exact one.
+  overflow. A formula in decimals is within 0.004 of the exact one. Halves are rounded away from
+  zero, and so is a moment that's within a hair of a half.
 - That the curves follow the formulas. Each is a Bézier curve of its polynomial, and isn't sampled.
 - The bent shape, which is worked out in floats and takes the stiffness to be even.
 - All that the page shows and does, including the flag, the marks, where a drag or an entry puts a
-  part, undo, links and puzzles.
+  part, where the pointer cuts, undo, links and puzzles.
 
 **These are checked as it runs.** A link is refused if its beam isn't within the limits. Moving a part
 that isn't there, or cutting beyond the beam's end, would stop with an error.
@@ -87,6 +106,7 @@ It's in site/src.
 | editing/ | What each drag, key or entry does to a beam, and the links, examples and puzzles |
 | words/ | Numbers and formulas as text |
 | bench.stet, probe.stet, address.stet | The state: the beam and its history, the cut, and the address |
+| commands.stet | The keys that work all over the page |
 | drawing/, panels/ | The figures with their geometry, and the rest of the page |
 
 It uses Stet's look, icons, data table, undo, menus, toasts, tooltips and shortcuts. It leaves
