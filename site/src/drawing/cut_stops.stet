@@ -30,6 +30,7 @@ pub fn next(analysis: Analysis, cm: Position, direction: Direction) -> Int {
   stops = breaks(analysis)
   var place = cm + step
   while place % position_step != 0 and not stops.has(place) {
+    // It has gone the right way, and has passed no stop so far.
     invariant if direction == :left { place < cm } else { cm < place }
     invariant every passed in min(cm, place) + 1..max(cm, place) {
       passed % position_step != 0 and not stops.has(passed)

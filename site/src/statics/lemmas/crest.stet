@@ -97,8 +97,6 @@ pub proof fn between_micrometers(
 
   at = x * parts + share
   over_the_chord(stretch, x, share, parts)
-  prove scale > 0
-  mul_monotonic(stretch.start(), x, parts)
   prove here <= stretch.moment.value(first) and next <= stretch.moment.value(first)
   mul_monotonic(here, ceiling(stretch, first), scale)
   mul_monotonic(next, ceiling(stretch, first), scale)
@@ -134,9 +132,6 @@ proof fn tilts_are_near_a_step(stretch: Stretch, x: Int) {
   require stretch.start() <= x < stretch.end()
   claim tilt(stretch, x) <= step(stretch, x) + most_curvature * stretch.denominator
   claim tilt(stretch, x + 1) >= step(stretch, x) - most_curvature * stretch.denominator
-
-  prove stretch.moment.curvature(x) >= -most_curvature * stretch.denominator
-  prove stretch.moment.curvature(x + 1) >= -most_curvature * stretch.denominator
 }
 
 proof fn over_the_chord(stretch: Stretch, x: Int, share: Int, parts: Int) {
@@ -153,17 +148,10 @@ proof fn over_the_chord(stretch: Stretch, x: Int, share: Int, parts: Int) {
     == 3 * parts * parts * chord + share * rest * bow
 
   // The curve bows upward from the chord, since it curves downward at both ends.
-  prove share * rest * bow >= 0 by {
-    mul_nonnegative(parts + rest, -formula.curvature(x))
-    mul_nonnegative(parts + share, -formula.curvature(x + 1))
-    mul_nonnegative(share * rest, bow)
-  }
+  prove share * rest * bow >= 0 by { mul_nonnegative(share * rest, bow) }
 
   // The chord is no lower than its lower end.
-  prove chord >= low * parts by {
-    mul_monotonic(low, formula.value(x), rest)
-    mul_monotonic(low, formula.value(x + 1), share)
-  }
+  prove chord >= low * parts
 }
 
 // A negative share is to the left of x.

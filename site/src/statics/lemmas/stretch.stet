@@ -214,7 +214,6 @@ proof fn all_forces(
     beam.span(),
     width,
   )
-  unfold effect_at(beam, effect, x)
 }
 
 proof fn open_section(beam: Beam, stretch: Stretch, effect: Effect, x: Int) {
@@ -322,6 +321,4 @@ proof fn true_under_a_ramp(beam: Beam, stretch: Stretch, passed: Cubic, ramp: Ra
 proof fn no_sharper_than_the_heaviest(ramp: Ramp, x: Int, span: Int) {
   require ramp.left.at <= x <= ramp.right.at, span > 0
   claim height_times_width(ramp, x) * span <= max_intensity * ramp.width() * span
-
-  mul_monotonic(height_times_width(ramp, x), max_intensity * ramp.width(), span)
 }
