@@ -39,3 +39,21 @@ test "random use doesn't break the page" {
   set_time_limit(2m)
   open_tab("/").run_random_steps(60)
 }
+
+test "a click lands on its button, though the entry that it ends redraws the figures" {
+  tab = open_tab("/")
+  tab.click("Stretches")
+  tab.type("Support A position", "0")
+  tab.click("Exact fractions")
+  expect tab.attribute("Exact fractions", "aria-pressed") == "true"
+}
+
+// With 20 kN in the middle, this beam has three peaks where it had two.
+const near_a_tie = "/?beam=600.100.500x0.10000.300.19000.600.10000x"
+
+test "a click lands on its button, though the entry that it ends lengthens the results" {
+  tab = open_tab(near_a_tie)
+  tab.type("Load 2 force", "20")
+  tab.click("Add a point load")
+  expect tab.count("Load 4") == 1
+}
