@@ -1,4 +1,4 @@
-import test_tabs { BrowserTab, css, open_tab }
+import test_tabs { BrowserTab, css, open_tab, wait }
 
 with test_tabs
 
@@ -56,4 +56,30 @@ test "a click lands on its button, though the entry that it ends lengthens the r
   tab.type("Load 2 force", "20")
   tab.click("Add a point load")
   expect tab.count("Load 4") == 1
+}
+
+test "an entry moves no button until the press that ended it is over, on any screen" {
+  set_time_limit(2m)
+  for width in [1280, 800, 360] {
+    tab = open_tab(near_a_tie)
+    tab.resize(width, 700)
+    for (force, button) in [("20", "Decimals"), ("0", "Exact fractions"), ("-90", "Decimals")] {
+      tab.type("Load 2 force", force)
+      tab.hover(button)
+      before = tab.bounding_boxes(css("main button")).map(box => box.y + box.height / 2.0)
+      tab.pointer_down()
+      wait(600ms)
+      for i, box in tab.bounding_boxes(css("main button")) {
+        expect (box.y + box.height / 2.0 - before[i]).abs() < 2.0
+      }
+
+      // Afterward, the results have all the room that they need.
+      tab.pointer_up()
+      wait(100ms)
+      (panel, last) = (tab.bounding_box("Results"), tab.bounding_box(css("#turns")))
+      expect last.y + last.height + 15.0 < panel.y + panel.height
+    }
+
+    tab.close()
+  }
 }
