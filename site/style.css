@@ -38,6 +38,9 @@ aside { grid-row: span 2 }
 .sheet { padding: 0 }
 .working .panel { --gap: 0.5rem; --row-background: var(--paper); --background: var(--paper) }
 
+/* Their pieces move as the beam changes, and the browser mustn't scroll to follow one. */
+.figure, table { overflow-anchor: none }
+
 .bend-sagging { color: var(--sagging) }
 .bend-arching { color: var(--arching) }
 .bend-straight { color: var(--steel) }

@@ -76,7 +76,7 @@ test "an entry moves no button until the press that ended it is over, on any scr
       // Afterward, the results have all the room that they need.
       tab.pointer_up()
       wait(100ms)
-      (panel, last) = (tab.bounding_box("Results"), tab.bounding_box(css("#turns")))
+      (panel, last) = (tab.bounding_box(css(".results")), tab.bounding_box(css("#turns")))
       expect last.y + last.height + 15.0 < panel.y + panel.height
     }
 

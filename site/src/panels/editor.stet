@@ -7,6 +7,7 @@ import ../editing/changes
 import ../editing/entry { Entry }
 import ../editing/parts { Part }
 import ../statics/beam { Support, max_corners, max_loads }
+import ./results
 
 pub view Editor() {
   beam = bench.beam
@@ -65,6 +66,7 @@ view PartRow(part: Part) {
 view Field(entry: Entry) {
   fn enter(typed: Str) {
     outcome = entry.enter(bench.beam, typed)
+    results.hold_height_through_a_press()
     bench.change(outcome.beam)
     if outcome.remark is some(remark) { toasts.show(remark, kind: :warning) }
   }

@@ -1,5 +1,5 @@
 /* The least height fits most results, so that the fields below seldom move. */
-.results { display: grid; gap: 0.75rem; min-height: 23rem; font-variant-numeric: tabular-nums }
+.results { display: grid; gap: 0.75rem; min-height: 23rem; overflow-y: clip; font-variant-numeric: tabular-nums }
 .results > div + div { padding-top: 0.75rem; border-top: 1px solid var(--rule) }
 h2 { margin-bottom: 0.25rem }
 

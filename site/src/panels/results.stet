@@ -1,12 +1,32 @@
 // The answers that a student would underline.
 import icons { Icon }
+import page
 import ../bench
 import ../statics/beam { Support }
 import ../statics/zone { Bend }
 import ../words/numbers
 
+var held_height: F64? = none
+
+// Pressing a button enters the number that's being typed. If the results then grew or shrank, the
+// button would move away before it was released.
+pub action hold_height_through_a_press() {
+  skip if running
+
+  @held_height = page.rect("#results")?.height
+  while @held_height is not none {
+    _ = await Window.next_frame()
+    if page.rect(":is(button, label, input):active") is none { @held_height = none }
+  }
+}
+
 pub view Results() {
-  <section class="panel results" aria-label="Results">
+  <section
+    id="results"
+    class="panel results"
+    aria-label="Results"
+    style.height={if @held_height is some(height) { "{height}px" } else { "auto" }}
+  >
     <GreatestMoment/>
     <Reactions/>
     <Turns/>
