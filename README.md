@@ -12,22 +12,6 @@ Chromium.
     stet test           # runs the tests, some of them in Chromium
     stet release        # writes the site to site/dist
 
-## Questions for the owner
-
-1. **Is a micrometer fine enough for "every place" that the bend turns?** A bend that comes and goes
-   between two micrometers makes no turn. `?beam=2000.0.2000x1000.-9975.1999.1x0.500.10.500` sags for
-   its first 0.02 µm, and the page says that it turns nowhere. Listing that takes exact roots.
-2. **May a crest that's lower by up to 2.5 × 10⁻¹¹ kN·m count as a tie?** It does, so that no true tie
-   is missed. `?beam=1911.0.1910x8.-964.1909.30.1911.9162x0.500.8.500` lists one at 0.061 m. Telling
-   them apart takes square roots in big numbers.
-3. **May adding a corner change the load?** The new corner is rounded down to 0.01 m and 0.1 kN/m. On
-   `?beam=600.0.600xx0.0.600.125` that takes A from 12.5 to 12.43 kN. The page could say so instead, or
-   put the corner off center, where the outline passes through round numbers.
-4. **Should shortening a beam warn that it moves parts?** Whatever is beyond the new end goes to that
-   end without a word, and only Undo brings it back. The page could warn, or refuse the length.
-5. **Should a reload keep the puzzle and the undo history?** It keeps just the beam. So a beam that an
-   example or a puzzle has replaced is gone after a reload. Opening one could be a step for Back instead.
-
 ## Using it
 
 - **Drag** a support, an arrow, a corner or the whole spread load. An arrow that's pulled through the
@@ -41,10 +25,17 @@ Chromium.
 - The address holds the beam, so a reload keeps it and a link shares it. A drag gets there when it
   ends, and a key that's held down 0.2 s after it stops.
 
+## Limits
+
 Sagging is positive, and the shear is the sum of the upward forces left of a cut. The beam itself
 weighs nothing. It's 1 to 20 m long, and A stays at least 0.1 m left of B. It takes six point loads of
 up to 100 kN either way, and one spread load with up to ten corners, which presses down by up to
 50 kN/m. Positions are kept to 0.01 m, forces to 0.001 kN and intensities to 0.1 kN/m.
+
+- Turns are found to the micrometer. A bend that comes and goes between two micrometers makes none.
+- A crest that's lower by up to 2.5 × 10⁻¹¹ kN·m may be listed as a tie, though the greatest moment is
+  exactly that of a listed place. A moment that's within that hair of a half is rounded up.
+- A reload keeps only the beam, without the puzzle or the undo history.
 
 ## The rules that it keeps
 
@@ -78,7 +69,7 @@ The reactions and the formulas are worked out in whole numbers and fractions, wi
 
 - statics/section.stet says what the shear and the moment mean. It and the reactions' claims take it
   as known that Simpson's rule is exact for a load whose outline is straight.
-- Crests and turns are only found to the micrometer, as questions 1 and 2 say.
+- Crests and turns are only found to the micrometer, as the limits above say.
 - No claim says what's written or drawn.
 
 **These are only tested.**
