@@ -33,3 +33,28 @@ test "a new corner that has no exact place warns that the load has changed" {
   tab.click("Undo")
   expect reactions(tab)[0] == "0.7 kN up"
 }
+
+// The exact formulas, without the repeats that come of cutting a stretch in two.
+fn formulas(tab: BrowserTab) -> Set<Text> { Set.of(tab.texts(css(".formula"))) }
+
+type Way = button | click | tap
+
+test "each way of adding a corner warns just when a formula changes" {
+  set_time_limit(2m)
+  tab = open_tab("/")
+  for outline in ["0.40.599.40", "50.125.530.5", "0.0.600.7", "0.1.599.3", "100.1.600.0"] {
+    for way in Way.all {
+      tab.visit("/?beam=600.0.600xx{outline}")
+      tab.click("Exact fractions")
+      before = formulas(tab)
+      match way {
+        :button => tab.click("Add a corner")
+        :click => tab.click(css(".bud"))
+        :tap => tab.tap(css(".bud"))
+      }
+
+      expect tab.count("Corner 3") == 1
+      expect warnings(tab).size == if formulas(tab) == before { 0 } else { 1 }
+    }
+  }
+}

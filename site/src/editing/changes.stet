@@ -1,7 +1,7 @@
 // Adding to a beam, taking from it, and changing its length. Making a Beam that can't stand would
 // panic, so the claims show that none of these does.
 import ../statics/beam {
-  Beam, Corner, PointLoad, max_corners, max_length, max_loads, min_length, min_span,
+  Beam, Corner, PointLoad, Ramp, max_corners, max_length, max_loads, min_length, min_span,
 }
 import ../statics/stretch { stretches_of }
 import ./parts { Part, position_step }
@@ -26,10 +26,31 @@ pub fn with_more_outline(beam: Beam) -> Beam {
   Beam { ..beam, corners: [inset, beam.length - inset].map(at => Corner { at, intensity: 50 }) }
 }
 
+// The corner is strictly between the ramp's ends, and the slope is the same on both sides of it.
+spec fn is_inside(corner: Corner, ramp: Ramp) -> Bool {
+  ramp.left.at < corner.at < ramp.right.at
+    and (corner.intensity - ramp.left.intensity) * (ramp.right.at - corner.at)
+      == (ramp.right.intensity - corner.intensity) * (corner.at - ramp.left.at)
+}
+
+spec fn is_as_central(corner: Corner, other: Corner, ramp: Ramp) -> Bool {
+  ends = ramp.left.at + ramp.right.at
+  (off, other_off) = ((2 * corner.at - ends).abs(), (2 * other.at - ends).abs())
+  off < other_off or (off == other_off and corner.at <= other.at)
+}
+
 // Puts a corner in the middle of a ramp.
 pub fn split(beam: Beam, ramp: Size) -> Beam {
   require ramp < beam.corners.size - 1
   claim never panics
+
+  // If any corner would fit exactly, the new one does, and none that does is nearer the middle.
+  spec piece = beam.ramps()[ramp]
+  claim every other: Corner {
+    if beam.corners.size < max_corners and is_inside(other, piece) {
+      is_inside(result.corners[ramp + 1], piece) and is_as_central(result.corners[ramp + 1], other, piece)
+    }
+  }
 
   if beam.corners.size == max_corners { return beam }
   (left, right) = (beam.corners[ramp], beam.corners[ramp + 1])
