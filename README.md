@@ -16,6 +16,11 @@ Chromium.
 
 - **Drag** a support, an arrow, a corner or the whole spread load. An arrow that's pulled through the
   beam pushes up, and a plus on the outline pulls out into a new corner. Escape cancels a drag.
+- **Add a corner** by clicking a plus, or by Add, which takes the widest piece of the outline. It goes
+  to the place nearest the piece's middle where the outline passes through a whole 0.01 m and a whole
+  0.1 kN/m, or the left one of two. If there's none, it goes in the middle and is rounded down, with a
+  warning if that changes the load. A plus is drawn where its corner will go, and gives no warning
+  once it has been pulled anywhere else.
 - **Point at a diagram** to cut the beam there, and see the shear and the moment inside it.
 - **Type** a problem from a book into the fields, and compare your working with the two tables.
 - **Use the keys** on the part that has the focus: the arrows (Shift takes ten steps), Home, End and
@@ -63,7 +68,10 @@ The reactions and the formulas are worked out in whole numbers and fractions, wi
 - Working out a beam always ends with an answer. Nothing in it, or in making a cut, overflows.
 - Moving, resizing, adding or removing a part, or changing the length, gives a beam within the limits.
   Moving a part changes nothing but its place, and resizing one changes nothing but its size.
-- The cut's next stop for an arrow key is the nearest 0.1 m or end of a stretch in that direction.
+- Adding a corner comes with a warning exactly when the spread load differs at some micrometer. It
+  changes no other part. If the piece has an exact place, the corner takes the one that's nearest the
+  middle, and the left one on a tie.
+ for an arrow key is the nearest 0.1 m or end of a stretch in that direction.
 
 **The proofs stop here.**
 
@@ -82,7 +90,8 @@ The reactions and the formulas are worked out in whole numbers and fractions, wi
 - That the curves follow the formulas. Each is a Bézier curve of its polynomial, and isn't sampled.
 - The bent shape, which is worked out in floats and takes the stiffness to be even.
 - All that the page shows and does, including the flag, the marks, where a drag or an entry puts a
-  part, where the pointer cuts, undo, links and puzzles.
+  part, where the pointer cuts, undo, links and puzzles. So is which piece gets a new corner, where
+  one that isn't exact goes, and that a warning reaches the screen.
 
 **These are checked as it runs.** A link is refused if its beam isn't within the limits. Moving a part
 that isn't there, or cutting beyond the beam's end, would stop with an error.

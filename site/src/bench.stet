@@ -1,9 +1,11 @@
 // The beam that's on the page, and the only ways to change it.
 import extra/undo { History }
+import widgets/toasts
 import ./address
 import ./drawing/frame { Point }
 import ./drawing/scales { Scales }
 import ./drawing/scene { Scene }
+import ./editing/changes { Outcome }
 import ./editing/drag { Drag }
 import ./editing/examples
 import ./editing/parts { Part }
@@ -13,8 +15,9 @@ import ./statics/stretch { stretches_of }
 
 const settling_ms = 260.0
 
-// `before` differs from the drag's own start if the press made the part that it holds.
-data Hold { drag: Drag, pointer: Int, before: Beam }
+// `before` differs from the drag's own start if the press made the part that it holds. The remark
+// is about making it, and is only given if the part is let go without having been pulled anywhere.
+data Hold { drag: Drag, pointer: Int, before: Beam, remark: Text? }
 
 pub var beam = address.linked_beam() else examples.opening
 var hold: Hold? = none
@@ -68,17 +71,27 @@ pub fn step_forward() {
   @history.redo(edit @beam)
 }
 
+pub fn apply(outcome: Outcome) {
+  change(outcome.beam)
+  warn(outcome.remark)
+}
+
+fn warn(remark: Text?) {
+  if remark is some(text) { toasts.show(text, kind: :warning) }
+}
+
 // Only one part is held at a time, so a second finger does nothing.
-pub fn pick_up(part: Part, start: Beam, scene: Scene, event: PointerEvent) {
+pub fn pick_up(part: Part, start: Beam, scene: Scene, event: PointerEvent, remark: Text? = none) {
   if @hold is not none or event.button != 0 { return }
   drag = Drag { part, start, scene, pressed_at: Point { x: event.client_x, y: event.client_y } }
-  @hold = Hold { drag, pointer: event.id, before: @beam }
+  @hold = Hold { drag, pointer: event.id, before: @beam, remark }
   @beam = start
 }
 
 pub fn follow(event: PointerEvent) {
   if edit @hold is some(held) and held.pointer == event.id {
     @beam = held.drag.follow(Point { x: event.client_x, y: event.client_y })
+    if @beam != held.drag.start { held.remark = none }
   }
 }
 
@@ -90,6 +103,7 @@ pub fn let_go() {
   if held.before != @beam {
     @history.record(held.before)
     settle_from(@scales)
+    warn(held.remark)
   }
 
   @hold = none

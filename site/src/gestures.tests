@@ -31,7 +31,11 @@ pub fn drag(tab: BrowserTab, from: (F64, F64), to: (F64, F64)) {
 
 pub fn reactions(tab: BrowserTab) -> List<Text> { tab.texts(css("#reactions dd")) }
 pub fn load_labels(tab: BrowserTab) -> List<Text> { tab.texts(css(".beam-figure .label")) }
-pub fn warnings(tab: BrowserTab) -> List<Text> { tab.texts(css(".toast[data-kind=warning]")) }
+
+// What each warning says, without the cross that dismisses it.
+pub fn warnings(tab: BrowserTab) -> List<Text> {
+  tab.texts(css(".toast[data-kind=warning]")).map(text => text.replace(" ×", ""))
+}
 
 pub const opening_reactions: List<Text> = ["32.29 kN up", "49.46 kN up"]
 

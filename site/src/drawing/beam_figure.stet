@@ -106,12 +106,15 @@ view SpreadLoad(scene: Scene) {
 view Buds(scene: Scene) {
   for i, ramp in bench.beam.ramps() key i {
     (left, right) = (scene.corner(ramp.left), scene.corner(ramp.right))
-    middle = (left + right) / 2.0
     if right.x - left.x < 56.0 { continue }
+    center = scene.corner(changes.new_corner(ramp))
     <g
       class="bud"
-      transform="translate({middle.x} {middle.y})"
-      on.pointerdown={bench.pick_up(:corner(i + 1), changes.split(bench.beam, i), scene, event)}
+      transform="translate({center.x} {center.y})"
+      on.pointerdown={
+        outcome = changes.split(bench.beam, i)
+        bench.pick_up(:corner(i + 1), outcome.beam, scene, event, remark: outcome.remark)
+      }
     >
       <circle class="reach" r="13"/>
       <circle r="6"/>

@@ -1,5 +1,5 @@
 import test_tabs { BrowserTab, css, open_tab }
-import ../gestures { reactions, warnings }
+import ../gestures { drag, point, pull, reactions, warnings }
 
 with test_tabs
 
@@ -57,4 +57,33 @@ test "each way of adding a corner warns just when a formula changes" {
       expect warnings(tab).size == if formulas(tab) == before { 0 } else { 1 }
     }
   }
+}
+
+fn center(tab: BrowserTab, selector: Str) -> List<F64> {
+  box = tab.bounding_box(css(selector))
+  [box.x + box.width / 2.0, box.y + box.height / 2.0].map(pixels => (pixels * 10.0).round())
+}
+
+test "a plus is drawn where its corner will go" {
+  tab = open_tab("/")
+  for address in ["/?beam=600.0.600xx0.0.599.0", "/?beam=600.0.600xx0.0.600.111", no_exact_place] {
+    tab.visit(address)
+    plus = center(tab, ".bud")
+    tab.click(css(".bud"))
+    expect center(tab, "[aria-label='Corner 2']") == plus
+  }
+}
+
+test "a plus that's pulled or canceled gives no warning, but a shaky click does" {
+  tab = open_tab("/?beam=1000.0.1000xx0.0.1000.7")
+  plus = (5.0, 130.0)
+  drag(tab, plus, (5.0, 100.0))
+  expect second_corner(tab) == "5 kN/m at 5 m"
+  tab.click("Undo")
+  pull(tab, plus, plus)
+  tab.press("escape")
+  tab.pointer_up()
+  expect tab.count("Corner 3") == 0 and warnings(tab).is_empty()
+  drag(tab, plus, (5.04, 133.0))
+  expect second_corner(tab) == "0.3 kN/m at 5 m" and warnings(tab).size == 1
 }

@@ -3,8 +3,14 @@
 import ../statics/beam {
   Beam, Corner, PointLoad, Ramp, max_corners, max_length, max_loads, min_length, min_span,
 }
+import ../statics/cubic { microns_per_cm }
 import ../statics/stretch { stretches_of }
 import ./parts { Part, position_step }
+
+part lemmas/changes
+
+// There's a remark whenever a change didn't do just what was asked.
+pub data Outcome { beam: Beam, remark: Text? = none }
 
 // The new load goes where there's most room, so that it doesn't hide another.
 pub fn with_load(beam: Beam) -> Beam {
@@ -18,12 +24,37 @@ pub fn with_load(beam: Beam) -> Beam {
 }
 
 // Starts a spread load, or else gives the one that's there another corner.
-pub fn with_more_outline(beam: Beam) -> Beam {
+pub fn with_more_outline(beam: Beam) -> Outcome {
   claim never panics
+  claim if beam.corners.size > 0 {
+    (result.remark is none) == have_same_spread(beam, result.beam)
+  }
 
   if beam.ramps().find_max_by(ramp => ramp.width()) is some(widest) { return split(beam, widest) }
   inset = round_down(beam.length / 4)
-  Beam { ..beam, corners: [inset, beam.length - inset].map(at => Corner { at, intensity: 50 }) }
+  corners = [inset, beam.length - inset].map(at => Corner { at, intensity: 50 })
+  Outcome { beam: Beam { ..beam, corners } }
+}
+
+// The two spread loads begin and end together, and press equally hard at every micrometer.
+spec fn have_same_spread(before: Beam, after: Beam) -> Bool {
+  before.corners.first() == after.corners.first()
+    and before.corners.last() == after.corners.last()
+    and every one in before.ramps() {
+      every other in after.ramps() { agree(one, other) }
+    }
+}
+
+spec fn agree(one: Ramp, other: Ramp) -> Bool {
+  (from, to) = (max(one.left.at, other.left.at), min(one.right.at, other.right.at))
+  every x in from * microns_per_cm..to * microns_per_cm {
+    pressure_times_width(one, x) * other.width() == pressure_times_width(other, x) * one.width()
+  }
+}
+
+spec fn pressure_times_width(ramp: Ramp, x: Int) -> Int {
+  ramp.left.intensity * (ramp.right.at * microns_per_cm - x)
+    + ramp.right.intensity * (x - ramp.left.at * microns_per_cm)
 }
 
 // The corner is strictly between the ramp's ends, and the slope is the same on both sides of it.
@@ -39,29 +70,71 @@ spec fn is_as_central(corner: Corner, other: Corner, ramp: Ramp) -> Bool {
   off < other_off or (off == other_off and corner.at <= other.at)
 }
 
-// Puts a corner in the middle of a ramp.
-pub fn split(beam: Beam, ramp: Size) -> Beam {
-  require ramp < beam.corners.size - 1
-  claim never panics
+// Whether the outline has a whole intensity, this many centimeters along a ramp.
+fn is_exact(ramp: Ramp, run: Int) -> Bool {
+  require 0 < run < ramp.width()
 
-  // If any corner would fit exactly, the new one does, and none that does is nearer the middle.
-  spec piece = beam.ramps()[ramp]
+  (ramp.right.intensity - ramp.left.intensity) * run % ramp.width() == 0
+}
+
+// A new corner goes as near the ramp's middle as it can without being rounded. If there's no such
+// place, it goes in the middle and is rounded down.
+pub fn new_corner(ramp: Ramp) -> Corner {
+  require ramp.width() >= 0
+  claim ramp.left.at <= result.at <= ramp.right.at
+
+  // If any corner would fit exactly, this one does, and none that does is nearer the middle.
   claim every other: Corner {
-    if beam.corners.size < max_corners and is_inside(other, piece) {
-      is_inside(result.corners[ramp + 1], piece) and is_as_central(result.corners[ramp + 1], other, piece)
+    if is_inside(other, ramp) {
+      is_inside(result, ramp) and is_as_central(result, other, ramp)
     }
   }
 
-  if beam.corners.size == max_corners { return beam }
-  (left, right) = (beam.corners[ramp], beam.corners[ramp + 1])
-  middle = Corner {
-    at: (left.at + right.at) / 2,
-    intensity: (left.intensity + right.intensity) / 2,
+  prove every other: Corner { has_a_twin(other, ramp) } by { mirroring(other, ramp) }
+  (left, right) = (ramp.left, ramp.right)
+  (width, rise) = (ramp.width(), right.intensity - left.intensity)
+
+  // Each exact place in the right half has a twin in the left, which wins the tie.
+  for run in reverse 1..=width / 2 {
+    invariant every other: Corner {
+      if is_inside(other, ramp) { min(other.at - left.at, right.at - other.at) <= run }
+    }
+
+    if is_exact(ramp, run) {
+      return Corner { at: left.at + run, intensity: left.intensity + rise * run / width }
+    }
   }
 
+  Corner { at: (left.at + right.at) / 2, intensity: (left.intensity + right.intensity) / 2 }
+}
+
+// Gives a ramp its new corner.
+pub fn split(beam: Beam, ramp: Size) -> Outcome {
+  require ramp < beam.corners.size - 1
+  claim never panics
+  claim (result.remark is none) == have_same_spread(beam, result.beam)
+  claim result.beam == Beam { ..beam, corners: result.beam.corners }
+  claim if beam.corners.size < max_corners {
+    result.beam.corners
+      == beam.corners[..ramp + 1] + [new_corner(beam.ramps()[ramp])] + beam.corners[ramp + 1..]
+  }
+
+  if beam.corners.size == max_corners { return Outcome { beam } }
+  (left, right) = (beam.corners[ramp], beam.corners[ramp + 1])
+  added = new_corner(Ramp { left, right })
   var corners = beam.corners
-  corners.insert(ramp + 1, middle)
-  Beam { ..beam, corners }
+  corners.insert(ramp + 1, added)
+
+  changed = Beam { ..beam, corners }
+  is_in_line = (added.intensity - left.intensity) * (right.at - left.at)
+    == (right.intensity - left.intensity) * (added.at - left.at)
+  proof splitting(beam, changed, ramp, added)
+  if is_in_line { return Outcome { beam: changed } }
+  title = Part.corner(ramp + 1).title()
+  Outcome {
+    beam: changed,
+    remark: "{title} had to be rounded, so the spread load has changed. Undo puts it back.",
+  }
 }
 
 // A support can't be removed. One corner is no outline, so the last two go together.

@@ -28,7 +28,26 @@ test "a point load can push up, but the spread load can't" {
 }
 
 test "a new corner is on the widest ramp" {
-  expect with_more_outline(sample).corners[1] == corner(200, 4)
+  expect with_more_outline(sample).beam.corners[1] == corner(200, 4)
+}
+
+// The new corner of a ramp that starts at 1 m with 1 kN/m, and whether there's a warning.
+fn added_to(width: Int, rise: Int) -> (Int, Int, Bool) {
+  corners: List<Corner> = [corner(100, 1), Corner { at: 100 + width, intensity: 10 + rise }]
+  outcome = with_more_outline(Beam { ..sample, corners })
+  (outcome.beam.corners[1].at, outcome.beam.corners[1].intensity, outcome.remark is not none)
+}
+
+// A step has no load to change, and a ramp of 0.01 m has no place between its ends.
+test added_to {
+  0, 7  => (100, 13, false)
+  1, 0  => (100, 10, false)
+  1, 1  => (100, 10, false)
+  1, -1 => (100, 9, true)
+  1, 2  => (100, 11, true)
+  2, 1  => (101, 10, true)
+  5, 0  => (102, 10, false)
+  9, -6 => (103, 8, false)
 }
 
 test "the last two corners go together" {
@@ -55,7 +74,7 @@ test "no run of changes breaks a beam" (start: AnyBeam, steps: List<(Small, Smal
       :resize(amount) => resized(beam, part, amount)
       :remove => without(beam, part)
       :add_load => with_load(beam)
-      :add_outline => with_more_outline(beam)
+      :add_outline => with_more_outline(beam).beam
       :cut(length) => with_length(beam, length)
     }
   }

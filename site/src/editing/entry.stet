@@ -1,7 +1,7 @@
 // The numbers that can be typed in, and what typing one does.
 import ../statics/beam { Beam }
 import ../words/numbers
-import ./changes { with_length }
+import ./changes { Outcome, with_length }
 import ./parts { Part, moved, resized }
 
 pub type Entry = length | position(Part) | amount(Part)
@@ -36,8 +36,6 @@ pub fn Entry.written(self, beam: Beam) -> Text {
 }
 
 // There's a remark whenever the beam didn't get just the number that was typed.
-pub data Outcome { beam: Beam, remark: Text? = none }
-
 pub fn Entry.enter(self, beam: Beam, typed: Str) -> Outcome {
   number = read_number(typed)
     else return Outcome { beam, remark: "{@label()} needs a number, such as 2.5." }

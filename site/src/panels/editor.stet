@@ -1,6 +1,5 @@
 // Fields for copying a problem from a book, and buttons to add and remove loads.
 import icons { Icon }
-import widgets/toasts
 import ../bench
 import ../commands
 import ../editing/changes
@@ -37,7 +36,7 @@ pub view Editor() {
         <Add
           aria-label={if beam.corners.is_empty() { "Add a spread load" } else { "Add a corner" }}
           disabled={beam.corners.size == max_corners}
-          on.click={bench.change(changes.with_more_outline(bench.beam))}
+          on.click={bench.apply(changes.with_more_outline(bench.beam))}
         />
       </header>
       for i in 0..beam.corners.size { <PartRow part={:corner(i)}/> }
@@ -65,10 +64,8 @@ view PartRow(part: Part) {
 
 view Field(entry: Entry) {
   fn enter(typed: Str) {
-    outcome = entry.enter(bench.beam, typed)
     results.hold_height_through_a_press()
-    bench.change(outcome.beam)
-    if outcome.remark is some(remark) { toasts.show(remark, kind: :warning) }
+    bench.apply(entry.enter(bench.beam, typed))
   }
 
   // Once a number is entered, undoing is the page's job. The browser would change only the text.
