@@ -1,6 +1,6 @@
 import test_tabs { BrowserTab, css, open_tab }
 import ../gestures {
-  drag, enter, figure, load_labels, opening_reactions, reactions, support_y, x_at,
+  drag, enter, figure, load_labels, opening_reactions, reactions, support_y, warnings, x_at,
 }
 
 with test_tabs
@@ -114,4 +114,33 @@ test "a field and the beam agree through any run of undoing and redoing in it" {
 
   tab.press_in("Beam length", "ctrl+z")
   expect first_load(tab) == ["2 kN", "2 kN"]
+}
+
+test "shortening the beam says that it moved a load" {
+  tab = open_tab("/?beam=1000.0.600x300.10000.900.20000x")
+  enter(tab, "Beam length", "8")
+  expect tab.texts(css("#greatest p"))[0] == "40 kN·m"
+  expect warnings(tab) == ["Shortening the beam moved Load 2. Undo puts it back."]
+}
+
+test "one warning names all that a length moved, and one Undo puts it all back" {
+  tab = open_tab("/")
+  enter(tab, "Beam length", "3")
+  moved = "Support B, Load 2, Corner 2, Corner 3 and Corner 4"
+  expect warnings(tab) == ["Shortening the beam moved {moved}. Undo puts them back."]
+  tab.click("Dismiss")
+  tab.click("Undo")
+  expect tab.address() == "/?beam=1000.150.800x300.15000.1000.10000x0.40.400.40.650.110.850.110"
+  enter(tab, "Beam length", "12")
+  expect tab.value("Beam length") == "12" and warnings(tab).is_empty()
+}
+
+test "a length that's limited says so in the same warning" {
+  tab = open_tab("/?beam=1000.500.900xx")
+  enter(tab, "Beam length", "0.5")
+  expect tab.address() == "/?beam=100.90.100xx"
+  expect warnings(tab) == [
+    "Beam length is 1 m, which is as near as it can go. "
+      + "Shortening the beam moved Support A and Support B. Undo puts them back.",
+  ]
 }
