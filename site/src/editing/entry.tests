@@ -1,0 +1,34 @@
+import ../statics/beam { Position }
+import ../statics/samples { AnyBeam }
+
+// Each part's name and place, read straight from the beam.
+fn places_on(beam: Beam) -> List<(Text, Int)> {
+  var found: List<(Text, Int)> = [("Support A", beam.a), ("Support B", beam.b)]
+  for i, load in beam.loads { found.push(("Load {i + 1}", load.at)) }
+  for i, corner in beam.corners { found.push(("Corner {i + 1}", corner.at)) }
+  found
+}
+
+// "Corner 10" doesn't name Corner 1.
+fn names(remark: Str, name: Str) -> Bool {
+  [" ", ",", "."].any(after => remark.contains("{name}{after}"))
+}
+
+test "a length's warning names just the parts that moved, and any length that wasn't typed" (
+  sample: AnyBeam,
+  cm: Position,
+  is_too_fine: Bool,
+) {
+  before = sample.beam()
+  typed = "{cm / 100}.{(cm % 100).zero_pad(2)}{if is_too_fine { "4" } else { "" }}"
+  outcome = Entry.length.enter(before, typed)
+  remark = outcome.remark else ""
+  after = places_on(outcome.beam)
+  for i, (name, at) in places_on(before) { expect names(remark, name) == (after[i].1 != at) }
+
+  is_as_typed = cm >= 100 and not is_too_fine
+  is_unmoved = after == places_on(before)
+  expect remark.contains("Beam length is") == not is_as_typed
+  expect remark.contains("Undo puts") == not is_unmoved
+  expect (outcome.remark is none) == (is_as_typed and is_unmoved)
+}
