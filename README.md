@@ -23,6 +23,8 @@ Chromium.
   once it has been pulled anywhere else.
 - **Point at a diagram** to cut the beam there, and see the shear and the moment inside it.
 - **Type** a problem from a book into the fields, and compare your working with the two tables.
+  A shorter length moves whatever no longer fits, and one warning names each part that moved. A
+  warning stays for 5 s, and a long one for longer.
 - **Use the keys** on the part that has the focus: the arrows (Shift takes ten steps), Home, End and
   Delete. On a diagram, the arrows move the cut to each 0.1 m and each part. Ctrl+Z undoes, and
   Ctrl+Shift+Z redoes. In a field whose number is half typed, they only change the typing.
@@ -71,7 +73,9 @@ The reactions and the formulas are worked out in whole numbers and fractions, wi
 - Adding a corner comes with a warning exactly when the spread load differs at some micrometer. It
   changes no other part. If the piece has an exact place, the corner takes the one that's nearest the
   middle, and the left one on a tie.
- for an arrow key is the nearest 0.1 m or end of a stretch in that direction.
+- If a typed length moves a support, a load or a corner, it comes with a warning whose text has that
+  part's name in it. A length never removes or resizes a part.
+- The cut's next stop for an arrow key is the nearest 0.1 m or end of a stretch in that direction.
 
 **The proofs stop here.**
 
@@ -87,6 +91,7 @@ The reactions and the formulas are worked out in whole numbers and fractions, wi
 - How numbers, formulas and the table of the balance are written, and that writing them doesn't
   overflow. A formula in decimals is within 0.004 of the exact one. Halves are rounded away from
   zero, and so is a moment that's within a hair of a half.
+- That a length's warning names no other part, and says when the length was rounded or limited.
 - That the curves follow the formulas. Each is a Bézier curve of its polynomial, and isn't sampled.
 - The bent shape, which is worked out in floats and takes the stiffness to be even.
 - All that the page shows and does, including the flag, the marks, where a drag or an entry puts a

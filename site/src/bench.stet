@@ -76,8 +76,10 @@ pub fn apply(outcome: Outcome) {
   warn(outcome.remark)
 }
 
+// A long list of parts takes longer to read.
 fn warn(remark: Text?) {
-  if remark is some(text) { toasts.show(text, kind: :warning) }
+  text = remark else return
+  toasts.show(text, kind: :warning, duration: max(5s, 50ms * text.size))
 }
 
 // Only one part is held at a time, so a second finger does nothing.

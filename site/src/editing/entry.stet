@@ -2,7 +2,7 @@
 import ../statics/beam { Beam }
 import ../words/numbers
 import ./changes { Outcome, with_length }
-import ./parts { Part, moved, resized }
+import ./parts { Part, displaced, is_displaced, moved, resized }
 
 pub type Entry = length | position(Part) | amount(Part)
 
@@ -35,8 +35,15 @@ pub fn Entry.written(self, beam: Beam) -> Text {
   numbers.decimal(count, @places())
 }
 
-// There's a remark whenever the beam didn't get just the number that was typed.
+// There's a remark whenever the beam didn't get just the number that was typed, or a length moved
+// any of its parts.
 pub fn Entry.enter(self, beam: Beam, typed: Str) -> Outcome {
+  claim every part: Part {
+    if self == :length and is_displaced(part, beam, result.beam) {
+      result.remark is some(remark) and remark.contains(part.title())
+    }
+  }
+
   number = read_number(typed)
     else return Outcome { beam, remark: "{@label()} needs a number, such as 2.5." }
   count = (number * F64(Int(10).pow(@places()))).round().to_int_clamped(-1_000_000, 1_000_000)
@@ -47,11 +54,24 @@ pub fn Entry.enter(self, beam: Beam, typed: Str) -> Outcome {
   }
 
   kept = @written(changed)
-  if read_number(kept) == number { return Outcome { beam: changed } }
-  Outcome {
-    beam: changed,
-    remark: "{@label()} is {kept} {@unit()}, which is as near as it can go.",
+  var sentences = List<Text>()
+  if read_number(kept) != number {
+    sentences.push("{@label()} is {kept} {@unit()}, which is as near as it can go.")
   }
+
+  if self == :length and report(displaced(beam, changed)) is some(moves) { sentences.push(moves) }
+  Outcome { beam: changed, remark: if sentences.is_empty() { none } else { sentences.join(" ") } }
+}
+
+fn report(pushed: [Part]) -> Text? {
+  titles = pushed.map(part => part.title())
+  last = try titles.last()
+  if titles.size == 1 {
+    return "Shortening the beam moved {last}. Undo puts it back."
+  }
+
+  others = titles[..titles.size - 1].join(", ")
+  "Shortening the beam moved {others} and {last}. Undo puts them back."
 }
 
 // The page writes a true minus sign, and many people type a decimal comma.

@@ -1,5 +1,6 @@
 import ../statics/beam { Position }
 import ../statics/samples { AnyBeam }
+import ./examples
 
 // Each part's name and place, read straight from the beam.
 fn places_on(beam: Beam) -> List<(Text, Int)> {
@@ -31,4 +32,17 @@ test "a length's warning names just the parts that moved, and any length that wa
   expect remark.contains("Beam length is") == not is_as_typed
   expect remark.contains("Undo puts") == not is_unmoved
   expect (outcome.remark is none) == (is_as_typed and is_unmoved)
+}
+
+test "a full beam's warning names all eighteen of its parts" {
+  full = Beam {
+    length: 2000,
+    a: 1000,
+    b: 2000,
+    loads: List.filled(6, examples.load(1500, 1)),
+    corners: List.filled(10, examples.corner(1500, 1)),
+  }
+
+  remark = Entry.length.enter(full, "1").remark else ""
+  expect places_on(full).count(((name, _)) => names(remark, name)) == 18
 }

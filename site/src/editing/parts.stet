@@ -56,6 +56,26 @@ pub fn Part.room(self, beam: Beam) -> (Int, Int) {
   }
 }
 
+// The supports, loads and corners that are on both beams, but not in the same place.
+pub fn displaced(before: Beam, after: Beam) -> List<Part> {
+  claim every part: Part { result.has(part) == is_displaced(part, before, after) }
+
+  all = [Part.support(:a), :support(:b)]
+    + List.filled_by(before.loads.size, i => Part.load(i))
+    + List.filled_by(before.corners.size, i => Part.corner(i))
+  all.filter(part => part.is_on(after) and part.position(after) != part.position(before))
+}
+
+pub spec fn is_displaced(part: Part, before: Beam, after: Beam) -> Bool {
+  match part {
+    :support(:a) => before.a != after.a
+    :support(:b) => before.b != after.b
+    :load(i) => i < min(before.loads.size, after.loads.size) and before.loads[i].at != after.loads[i].at
+    :corner(i) => i < min(before.corners.size, after.corners.size) and before.corners[i].at != after.corners[i].at
+    :spread => false
+  }
+}
+
 // Nothing has come or gone, and every other part is as it was.
 spec fn differ_only_in(part: Part, before: Beam, after: Beam) -> Bool {
   after.length == before.length

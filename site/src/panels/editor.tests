@@ -12,7 +12,8 @@ test "a problem from a book can be typed in" {
   enter(tab, "Support A position", "0")
   enter(tab, "Corner 1 intensity", "0")
   enter(tab, "Corner 2 intensity", " 12,0 ")
-  expect tab.value("Support B position") == "6" and tab.count(css(".toast")) == 0
+  expect tab.value("Support B position") == "6"
+  expect warnings(tab) == ["Shortening the beam moved Support B and Corner 2. Undo puts them back."]
   expect reactions(tab) == ["12 kN up", "24 kN up"]
   expect tab.texts(css("#greatest p")) == ["27.71 kN·m", "sagging at 3.464 m"]
 }
