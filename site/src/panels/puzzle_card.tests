@@ -1,5 +1,5 @@
-import test_tabs { css, open_tab }
-import ../gestures { enter, reactions }
+import test_tabs { BrowserTab, css, open_tab }
+import ../gestures { enter, opening_reactions, reactions }
 
 with test_tabs
 
@@ -26,4 +26,39 @@ test "a spoiled puzzle can be started over, and an example ends it" {
   tab.click("Examples")
   tab.click("A bare beam")
   expect tab.count(css(".puzzle")) == 0
+}
+
+fn choose(tab: BrowserTab, menu: Str, item: Str) {
+  tab.click(menu)
+  tab.click(item)
+}
+
+fn card(tab: BrowserTab) -> Text? { tab.texts(css(".puzzle h2")).first() }
+
+fn shows_the_plank(tab: BrowserTab) -> Bool {
+  reactions(tab) == ["8 kN up", "12 kN up"]
+    and card(tab) == "Walk the plank · 1 of 5"
+    and tab.has_text(css(".puzzle"), "Slide the point load")
+}
+
+test "Undo and Redo go through the puzzles with their cards" {
+  tab = open_tab("/")
+  choose(tab, "Puzzles", "Walk the plank")
+  tab.click("Next puzzle")
+  tab.click("Undo")
+  expect shows_the_plank(tab)
+  tab.click("Undo")
+  expect reactions(tab) == opening_reactions and card(tab) is none
+  tab.click("Redo")
+  expect shows_the_plank(tab)
+}
+
+test "undoing an example brings back the puzzle that it ended" {
+  tab = open_tab("/")
+  choose(tab, "Puzzles", "Walk the plank")
+  choose(tab, "Examples", "One point load")
+  tab.click("Undo")
+  expect shows_the_plank(tab)
+  tab.click("Redo")
+  expect reactions(tab) == ["12 kN up", "6 kN up"] and card(tab) is none
 }
