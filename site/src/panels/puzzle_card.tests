@@ -62,3 +62,57 @@ test "undoing an example brings back the puzzle that it ended" {
   tab.click("Redo")
   expect reactions(tab) == ["12 kN up", "6 kN up"] and card(tab) is none
 }
+
+// "Fair shares" starts from the same beam as the triangle, so only the card tells them apart.
+type Move = plank | fair_shares | triangle | nudge | pull | start_over | leave | undo | redo
+
+fn make(tab: BrowserTab, move: Move) {
+  match move {
+    :plank => choose(tab, "Puzzles", "Walk the plank")
+    :fair_shares => choose(tab, "Puzzles", "Fair shares")
+    :triangle => choose(tab, "Examples", "A triangular load")
+    :nudge => tab.press_in("Support B", "left")
+    :pull => tab.drag("Support A", css(".beam"))
+    :start_over => if card(tab) is not none { tab.click("Start over") }
+    :leave => if card(tab) is not none { tab.click("Leave the puzzles") }
+    :undo => if tab.is_enabled("Undo") { tab.click("Undo") }
+    :redo => if tab.is_enabled("Redo") { tab.click("Redo") }
+  }
+}
+
+data Seen { working: List<Text>, card: Text? }
+
+fn seen(tab: BrowserTab) -> Seen {
+  Seen { working: tab.texts(css("tbody tr")), card: card(tab) }
+}
+
+// The model is a list of the beams so far, each with the card that it last had.
+fn expect_each_card_back(moves: [Move]) {
+  tab = open_tab("/")
+  var steps: List<Seen> = [seen(tab)], at = 0
+  for move in moves + moves.map(_ => Move.undo) + moves.map(_ => Move.redo) {
+    make(tab, move)
+    now = seen(tab)
+    if move is :undo | :redo {
+      at = if move == :undo { max(at - 1, 0) } else { min(at + 1, steps.size - 1) }
+      expect now == steps[at]
+    } else if now.working == steps[at].working {
+      steps[at] = now
+    } else {
+      at += 1
+      steps = steps[..at] + [now]
+    }
+  }
+}
+
+type Moves = List<Move> where it.size <= 8
+
+test "each beam comes back with the card that it last had" (moves: Moves) {
+  set_time_limit(2m)
+  expect_each_card_back(moves)
+}
+
+test "that holds where a card comes or goes without the beam changing" {
+  set_time_limit(2m)
+  expect_each_card_back([:triangle, :fair_shares, :pull, :start_over, :nudge, :undo, :leave, :redo])
+}
