@@ -28,7 +28,9 @@ Chromium.
 - **Use the keys** on the part that has the focus: the arrows (Shift takes ten steps), Home, End and
   Delete. On a diagram, the arrows move the cut to each 0.1 m and each part. Ctrl+Z undoes, and
   Ctrl+Shift+Z redoes. In a field whose number is half typed, they only change the typing.
-- **Examples** has the classic beams, and **Puzzles** has five goals to reach by feel.
+- **Examples** has the classic beams, and **Puzzles** has five goals to reach by feel. Undo and Redo
+  bring each beam back with the puzzle's card that it last had. A card that comes or goes while the
+  beam stays the same isn't a step to undo.
 - The address holds the beam, so a reload keeps it and a link shares it. A drag gets there when it
   ends, and a key that's held down 0.2 s after it stops.
 

@@ -1,4 +1,4 @@
-// The beam that's on the page, and the only ways to change it.
+// The beam and the puzzle that are on the page, and the only ways to change them.
 import extra/undo { History }
 import widgets/toasts
 import ./address
@@ -7,28 +7,34 @@ import ./drawing/scales { Scales }
 import ./drawing/scene { Scene }
 import ./editing/changes { Outcome }
 import ./editing/drag { Drag }
-import ./editing/examples
+import ./editing/examples { Example }
 import ./editing/parts { Part }
+import ./editing/puzzles { Puzzle }
 import ./statics/analysis { Analysis }
 import ./statics/beam { Beam }
 import ./statics/stretch { stretches_of }
 
 const settling_ms = 260.0
 
+// Undo and Redo bring these back together. Only a change to the beam makes a step.
+data Problem { beam: Beam, puzzle: Puzzle? = none }
+
 // `before` differs from the drag's own start if the press made the part that it holds. The remark
 // is about making it, and is only given if the part is let go without having been pulled anywhere.
-data Hold { drag: Drag, pointer: Int, before: Beam, remark: Text? }
+data Hold { drag: Drag, pointer: Int, before: Problem, remark: Text? }
 
-pub var beam = address.linked_beam() else examples.opening
+var problem = Problem { beam: address.linked_beam() else examples.opening }
 var hold: Hold? = none
-var history = History<Beam>.new()
+var history = History<Problem>.new()
 
 // The scales that the last drag ended with, and the share of them that's still in use.
 var fading: (Scales, F64)? = none
 
+pub live beam = @problem.beam
+pub live puzzle = @problem.puzzle
 pub live analysis = Analysis.of(@beam)
 pub live held_part = @hold?.drag.part
-pub live stretches_before_drag = @hold.map(held => stretches_of(held.before))
+pub live stretches_before_drag = @hold.map(held => stretches_of(held.before.beam))
 pub live can_undo = @history.can_undo()
 pub live can_redo = @history.can_redo()
 
@@ -57,18 +63,30 @@ action settle_from(earlier: Scales) {
 // These three end any drag first. Otherwise its next move would wipe out what they did.
 pub fn change(changed: Beam) {
   let_go()
-  if changed != @beam { @history.record(@beam) }
-  @beam = changed
+  if changed != @beam { @history.record(@problem) }
+  @problem.beam = changed
 }
 
 pub fn step_back() {
   let_go()
-  @history.undo(edit @beam)
+  @history.undo(edit @problem)
 }
 
 pub fn step_forward() {
   let_go()
-  @history.redo(edit @beam)
+  @history.redo(edit @problem)
+}
+
+pub fn begin_puzzle(chosen: Puzzle) {
+  change(chosen.start())
+  @problem.puzzle = chosen
+}
+
+pub fn leave_puzzle() { @problem.puzzle = none }
+
+pub fn open_example(example: Example) {
+  change(example.beam())
+  leave_puzzle()
 }
 
 pub fn apply(outcome: Outcome) {
@@ -86,13 +104,13 @@ fn warn(remark: Text?) {
 pub fn pick_up(part: Part, start: Beam, scene: Scene, event: PointerEvent, remark: Text? = none) {
   if @hold is not none or event.button != 0 { return }
   drag = Drag { part, start, scene, pressed_at: Point { x: event.client_x, y: event.client_y } }
-  @hold = Hold { drag, pointer: event.id, before: @beam, remark }
-  @beam = start
+  @hold = Hold { drag, pointer: event.id, before: @problem, remark }
+  @problem.beam = start
 }
 
 pub fn follow(event: PointerEvent) {
   if edit @hold is some(held) and held.pointer == event.id {
-    @beam = held.drag.follow(Point { x: event.client_x, y: event.client_y })
+    @problem.beam = held.drag.follow(Point { x: event.client_x, y: event.client_y })
     if @beam != held.drag.start { held.remark = none }
   }
 }
@@ -102,7 +120,7 @@ pub fn is_held_by(event: PointerEvent) -> Bool { @hold?.pointer == event.id }
 // A whole drag is one step to undo.
 pub fn let_go() {
   held = @hold else return
-  if held.before != @beam {
+  if held.before.beam != @beam {
     @history.record(held.before)
     settle_from(@scales)
     warn(held.remark)
@@ -112,7 +130,7 @@ pub fn let_go() {
 }
 
 pub fn put_back() {
-  if @hold is some(held) { @beam = held.before }
+  if @hold is some(held) { @problem.beam = held.before.beam }
   let_go()
 }
 

@@ -1,20 +1,11 @@
-// The puzzle that's being tried, and the card that says how it's going.
+// The card that says how a puzzle is going.
 import icons { Icon }
 import ../bench
 import ../editing/puzzles { Puzzle }
 
-var current: Puzzle? = none
-
-pub fn begin(puzzle: Puzzle) {
-  bench.change(puzzle.start())
-  @current = puzzle
-}
-
-pub fn leave() { @current = none }
-
 // All three messages take up room at once, so that the beam doesn't move under a drag.
 pub view PuzzleCard() {
-  puzzle = @current else return
+  puzzle = bench.puzzle else return
   card = puzzle.card()
   verdict = puzzle.judge(bench.analysis)
 
@@ -31,11 +22,13 @@ pub view PuzzleCard() {
       </div>
     </div>
     <div class="row">
-      <button class="ghost" on.click={begin(puzzle)}>"Start over"</button>
+      <button class="ghost" on.click={bench.begin_puzzle(puzzle)}>"Start over"</button>
       if Puzzle.all.get(Int(puzzle) + 1) is some(next) {
-        <button class.primary={verdict == :solved} on.click={begin(next)}>"Next puzzle"</button>
+        <button class.primary={verdict == :solved} on.click={bench.begin_puzzle(next)}>
+          "Next puzzle"
+        </button>
       }
-      <button class="ghost icon" aria-label="Leave the puzzles" on.click={leave()}>
+      <button class="ghost icon" aria-label="Leave the puzzles" on.click={bench.leave_puzzle()}>
         <Icon name={icons.x}/>
       </button>
     </div>

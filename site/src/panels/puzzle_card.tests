@@ -1,3 +1,4 @@
+import random
 import test_tabs { BrowserTab, css, open_tab }
 import ../gestures { enter, opening_reactions, reactions }
 
@@ -63,6 +64,16 @@ test "undoing an example brings back the puzzle that it ended" {
   expect reactions(tab) == ["12 kN up", "6 kN up"] and card(tab) is none
 }
 
+test "the keys still redo after Undo has taken away the card that had the focus" {
+  tab = open_tab("/")
+  choose(tab, "Puzzles", "Walk the plank")
+  tab.click("Next puzzle")
+  for _ in 0..2 { tab.press("ctrl+z") }
+  expect card(tab) is none
+  tab.press("ctrl+shift+z")
+  expect shows_the_plank(tab)
+}
+
 // "Fair shares" starts from the same beam as the triangle, so only the card tells them apart.
 type Move = plank | fair_shares | triangle | nudge | pull | start_over | leave | undo | redo
 
@@ -105,11 +116,11 @@ fn expect_each_card_back(moves: [Move]) {
   }
 }
 
-type Moves = List<Move> where it.size <= 8
-
-test "each beam comes back with the card that it last had" (moves: Moves) {
+// A few long walks are much quicker than hundreds of short ones that each open the page.
+test "each beam comes back with the card that it last had" {
   set_time_limit(2m)
-  expect_each_card_back(moves)
+  var dice = random.new(each(1, 2, 3, 4))
+  expect_each_card_back(List.filled_by(40, _ => Move.all[dice.below(Move.all.size)]))
 }
 
 test "that holds where a card comes or goes without the beam changing" {

@@ -5,25 +5,19 @@ import ../address
 import ../bench
 import ../editing/examples { Example }
 import ../editing/puzzles { Puzzle }
-import ./puzzle_card
-
-fn open_example(example: Example) {
-  puzzle_card.leave()
-  bench.change(example.beam())
-}
 
 pub view Toolbar() {
   <div class="row toolbar">
     <Menu>
       view label() { "Examples" <Icon name={icons.chevron_down}/> }
       for example in Example.all {
-        <MenuItem on.click={open_example(example)}>{example.title}</MenuItem>
+        <MenuItem on.click={bench.open_example(example)}>{example.title}</MenuItem>
       }
     </Menu>
     <Menu class="primary">
       view label() { "Puzzles" <Icon name={icons.chevron_down}/> }
       for puzzle in Puzzle.all {
-        <MenuItem on.click={puzzle_card.begin(puzzle)}>{puzzle.card().title}</MenuItem>
+        <MenuItem on.click={bench.begin_puzzle(puzzle)}>{puzzle.card().title}</MenuItem>
       }
     </Menu>
     <button
