@@ -87,3 +87,22 @@ test "a plus that's pulled or canceled gives no warning, but a shaky click does"
   drag(tab, plus, (5.04, 133.0))
   expect second_corner(tab) == "0.3 kN/m at 5 m" and warnings(tab).size == 1
 }
+
+fn label_touches(tab: BrowserTab, text: Str, selector: Str) -> Bool {
+  label = tab.bounding_box(css(".beam-figure .label", text: text))
+  tab.bounding_boxes(css(selector)).any(box => box.overlaps(label))
+}
+
+const hard_to_read = "/?beam=1000.100.800x500.-100000.200.40000x200.0.700.200"
+
+test "the longest upward arrow's label is clear of the ruler" {
+  tab = open_tab(hard_to_read)
+  tab.resize(each(1366, 390), 800)
+  expect not label_touches(tab, "100 kN", ".ruler")
+}
+
+test "a corner's label is clear of the arrow that stands on it" {
+  tab = open_tab(hard_to_read)
+  tab.resize(each(1366, 390), 800)
+  expect not label_touches(tab, "0 kN/m", "[aria-label='Load 2']")
+}
