@@ -1,5 +1,5 @@
 import test_tabs { BrowserTab, css, open_tab }
-import ../gestures { drag, point, pull, reactions, warnings }
+import ../gestures { drag, enter, pull, reactions, warnings }
 
 with test_tabs
 
@@ -105,4 +105,21 @@ test "a corner's label is clear of the arrow that stands on it" {
   tab = open_tab(hard_to_read)
   tab.resize(each(1366, 390), 800)
   expect not label_touches(tab, "0 kN/m", "[aria-label='Load 2']")
+}
+
+test "a load and a corner at one place both have a clear label, whatever their sizes" {
+  set_time_limit(2m)
+  cm = each(0, 500, 1000)
+  corners = if cm == 1000 { "0.0.1000.0" } else { "{cm}.0.1000.0" }
+  tab = open_tab("/?beam=1000.100.800x{cm}.0x{corners}")
+  tab.resize(each(1366, 390), 800)
+  for force in ["100", "40", "12.345", "0", "-29.5", "-100"] {
+    enter(tab, "Load 1 force", force)
+    for intensity in ["0.1", "4", "8.5", "12.5", "50"] {
+      enter(tab, "Corner {if cm == 1000 { 2 } else { 1 }} intensity", intensity)
+      texts: List<Text> = ["{force.replace("-", "")} kN", "{intensity} kN/m"]
+      for text in texts { expect not label_touches(tab, text, ".ruler, .load, .knob") }
+      expect not label_touches(tab, texts[1], ".beam-figure .strong")
+    }
+  }
 }
