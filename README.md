@@ -44,6 +44,8 @@ up to 100 kN either way, and one spread load with up to ten corners, which press
 - Turns are found to the micrometer. A bend that comes and goes between two micrometers makes none.
 - A crest that's lower by up to 2.5 × 10⁻¹¹ kN·m may be listed as a tie, though the greatest moment is
   exactly that of a listed place. A moment that's within that hair of a half is rounded up.
+- A corner's label steps aside from an arrow, but where parts are too crowded for that, it may still
+  overlap one. A label that would cover another is left out.
 - A reload keeps only the beam, without the puzzle or the undo history.
 
 ## The rules that it keeps

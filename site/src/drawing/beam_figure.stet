@@ -2,12 +2,13 @@
 import ../bench
 import ../editing/changes
 import ../probe
-import ../statics/beam { Beam, PointLoad, Support, max_corners }
+import ../statics/beam { PointLoad, Support, max_corners }
 import ../words/numbers
 import ./cut_marks { CutOnBeam }
 import ./frame { Frame, Point }
 import ./handle { Handle }
-import ./labels { Label, Labels }
+import ./labels { Labels }
+import ./load_labels
 import ./scene { Scene, arrow, beam_bottom, beam_top, height, ruler_y }
 
 pub view BeamFigure(scene: Scene) {
@@ -52,26 +53,10 @@ pub view BeamFigure(scene: Scene) {
         <g class="corner"><Knob center={scene.corner(corner)}/></g>
       </Handle>
     }
-    <Labels wanted={load_labels(scene, bench.beam)} width={frame.width}/>
+    <Labels wanted={load_labels.for_beam(scene, bench.beam)} width={frame.width}/>
     <HeldPosition frame={frame}/>
     <CutOnBeam frame={frame}/>
   </svg>
-}
-
-fn load_labels(scene: Scene, beam: Beam) -> List<Label> {
-  above = Point { x: 0.0, y: -18.0 }
-  forces = beam.loads.map(load => Label {
-    text: "{numbers.force(load.force.abs())} kN",
-    center: scene.arrow_tail(load) + if load.force < 0 { -above } else { above },
-    is_strong: true,
-  })
-
-  intensities = beam.corners.map(corner => Label {
-    text: "{numbers.intensity(corner.intensity)} kN/m",
-    center: scene.corner(corner) + above,
-  })
-
-  forces + intensities
 }
 
 view Ruler(frame: Frame) {

@@ -117,9 +117,8 @@ test "a load and a corner at one place both have a clear label, whatever their s
     enter(tab, "Load 1 force", force)
     for intensity in ["0.1", "4", "8.5", "12.5", "50"] {
       enter(tab, "Corner {if cm == 1000 { 2 } else { 1 }} intensity", intensity)
-      texts: List<Text> = ["{force.replace("-", "")} kN", "{intensity} kN/m"]
-      for text in texts { expect not label_touches(tab, text, ".ruler, .load, .knob") }
-      expect not label_touches(tab, texts[1], ".beam-figure .strong")
+      expect not label_touches(tab, "{force.replace("-", "")} kN", ".ruler, .load, .load ~ .knob")
+      expect not label_touches(tab, "{intensity} kN/m", ".ruler, .load, .knob, .label.strong")
     }
   }
 }

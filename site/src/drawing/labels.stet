@@ -1,27 +1,73 @@
 // Numbers that are written on a figure, where there may not be room for them all.
 import ./frame { Point }
 
-pub data Label { text: Text, center: Point, is_strong: Bool = false }
+// A rectangle, which reaches equally far on each side of its center.
+pub data Area { center: Point, reach: Point }
+
+fn Area.touches(self, other: Area) -> Bool {
+  (gap, reach) = (@center - other.center, @reach + other.reach)
+  gap.x.abs() < reach.x and gap.y.abs() < reach.y
+}
+
+pub data Label {
+  text: Text,
+  center: Point,
+  is_strong: Bool = false,
+  // It steps aside from these if there's room, to the nearer side or else the one that it prefers.
+  avoids: List<Area> = [],
+  prefers_right: Bool = false,
+}
 
 const line_height = 15.0
 
 fn Label.half_width(self) -> F64 { F64(@text.char_count()) * 3.7 + 3.0 }
 
-fn Label.touches(self, other: Label) -> Bool {
-  gap = @center - other.center
-  gap.x.abs() < @half_width() + other.half_width() and gap.y.abs() < line_height
+pub fn Label.area(self) -> Area {
+  Area { center: @center, reach: Point { x: @half_width(), y: line_height / 2.0 } }
 }
 
-// Moves each label in from the edges, and leaves out any that would cover an earlier one.
+// Moves the label in from the figure's edges.
+pub fn Label.within(self, width: F64) -> Label {
+  @at(@center.x.clamp(@half_width(), width - @half_width()))
+}
+
+fn Label.at(self, x: F64) -> Label { Label { ..self, center: Point { ..@center, x } } }
+
+fn Label.covers(self, others: [Label?]) -> Bool {
+  others.any(slot => slot is some(other) and other.area().touches(@area()))
+}
+
+fn Label.obstacles(self) -> List<Area> { @avoids.filter(area => area.touches(@area())) }
+
+// The places just beside whatever is in the label's way, with the best first.
+fn Label.sidesteps(self) -> List<Label> {
+  sides = if @prefers_right { [1.0, -1.0] } else { [-1.0, 1.0] }
+  shifts = @obstacles().flat_map(
+    area => sides.map(
+      side => area.center.x - @center.x + side * (area.reach.x + @half_width() + 1.0)
+    )
+  )
+
+  shifts.sorted_by(shift => shift.abs()).map(shift => @at(@center.x + shift))
+}
+
+// Leaves out any label that would cover an earlier one. Labels only step aside after that, so that
+// one never takes another's place.
 fn arranged(wanted: [Label], width: F64) -> List<Label> {
-  var placed = List<Label>()
-  for label in wanted {
-    x = label.center.x.clamp(label.half_width(), width - label.half_width())
-    moved = Label { ..label, center: Point { ..label.center, x } }
-    if not placed.any(other => other.touches(moved)) { placed.push(moved) }
+  inside = wanted.map(label => label.within(width))
+  var placed = List<Label?>()
+  for label in inside {
+    placed.push(if label.covers(placed) { none } else { label })
   }
 
-  placed
+  for i, label in inside {
+    as_it_was = placed[i].take()
+    steps = label.sidesteps().map(step => step.within(width))
+    free = steps.filter(step => step.obstacles().is_empty() and not step.covers(placed))
+    placed[i] = free.first() else as_it_was
+  }
+
+  placed.filter_map(label => label)
 }
 
 pub view Labels(wanted: List<Label>, width: F64) {
@@ -39,4 +85,15 @@ test "a label gives way to an earlier one, even after it's moved in from the edg
   })
 
   expect arranged(wanted, 200.0).map(label => label.text) == ["first", "third"]
+}
+
+test "a label steps aside to where there's room, and otherwise stays" {
+  center = Point { x: 100.0, y: 0.0 }
+  post = Area { center, reach: Point { x: 9.0, y: 50.0 } }
+  label = Label { text: "0123456789", center, avoids: [post] }
+  other = Label { text: "other", center }.at(30.0)
+  expect arranged([label], 200.0) == [label.at(50.0)]
+  expect arranged([Label { ..label, prefers_right: true }], 200.0)[0].center.x == 150.0
+  expect arranged([label, other], 200.0) == [label.at(150.0), other]
+  expect arranged([label, other], 180.0) == [label, other]
 }

@@ -4,10 +4,12 @@ import ../statics/beam { Beam, Corner, PointLoad, Support }
 import ./frame { Frame, Point }
 import ./scales { Scales }
 
-pub const height = 292.0
+pub const height = 304.0
 pub const beam_top = 132.0
 pub const beam_bottom = 146.0
-pub const ruler_y = 268.0
+
+// This leaves room for the longest upward arrow, and the label below it.
+pub const ruler_y = 280.0
 
 // Even a tiny force needs room for its arrowhead.
 const shortest_arrow = 22.0

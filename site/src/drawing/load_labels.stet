@@ -1,0 +1,38 @@
+// The numbers that are written beside the loads.
+import ../statics/beam { Beam }
+import ../words/numbers
+import ./frame { Point }
+import ./labels { Area, Label }
+import ./scene { Scene }
+
+const above = Point { x: 0.0, y: -18.0 }
+
+// This takes in an arrow's head and its knob.
+const arrow_margin = 10.0
+
+pub fn for_beam(scene: Scene, beam: Beam) -> List<Label> {
+  forces = beam.loads.map(load => Label {
+    text: "{numbers.force(load.force.abs())} kN",
+    center: scene.arrow_tail(load) + if load.force < 0 { -above } else { above },
+    is_strong: true,
+  })
+
+  avoids = beam.loads.map(load => around_arrow(scene.arrow_tail(load), scene.arrow_tip(load)))
+    + forces.map(label => label.within(scene.frame.width).area())
+  intensities = List.filled_by(beam.corners.size, i => Label {
+    text: "{numbers.intensity(beam.corners[i].intensity)} kN/m",
+    center: scene.corner(beam.corners[i]) + above,
+    avoids,
+    // There's more room on the side where the outline is lower.
+    prefers_right: (beam.corners.get(i + 1)?.intensity else 0) < (beam.corners.get(i - 1)?.intensity else 0),
+  })
+
+  forces + intensities
+}
+
+fn around_arrow(tail: Point, tip: Point) -> Area {
+  Area {
+    center: (tail + tip) / 2.0,
+    reach: Point { x: arrow_margin, y: (tail.y - tip.y).abs() / 2.0 + arrow_margin },
+  }
+}
