@@ -83,3 +83,15 @@ test "an entry moves no button until the press that ended it is over, on any scr
     tab.close()
   }
 }
+
+test "a click lands on its button, though the entry that it ends puts a warning over it" {
+  tab = open_tab("/")
+  tab.resize(1366, 768)
+  tab.type("Beam length", "3")
+  tab.hover("Remove Corner 1")
+  tab.pointer_down()
+  wait(600ms)
+  expect tab.bounding_box(css(".toast")).overlaps(tab.bounding_box("Remove Corner 1"))
+  tab.pointer_up()
+  expect tab.count("Corner 3") == 1 and tab.count("Corner 4") == 0
+}
