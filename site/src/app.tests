@@ -95,3 +95,23 @@ test "a click lands on its button, though the entry that it ends puts a warning 
   tab.pointer_up()
   expect tab.count("Corner 3") == 1 and tab.count("Corner 4") == 0
 }
+
+test "a warning takes only the presses that begin on it, on any screen" {
+  set_time_limit(2m)
+  (field, typed) = each(("Beam length", "3"), ("Load 1 force", "999"))
+  tab = open_tab("/")
+  width = each(1280, 800, 360)
+  tab.resize(width, 700)
+
+  // This leaves the button where the warnings appear.
+  button = tab.bounding_box("Add a point load")
+  tab.resize(width, (button.y + 55.0).to_int_clamped(0, 4000))
+  tab.type(field, typed)
+  for _ in 0..2 {
+    tab.point_at(css("html"), button.x + 4.0, button.y + button.height / 2.0)
+    tab.pointer_down()
+    wait(600ms)
+    tab.pointer_up()
+    expect tab.count("Load 3") == 1 and tab.count("Load 4") == 0
+  }
+}
