@@ -41,6 +41,9 @@ aside { grid-row: span 2 }
 /* Their pieces move as the beam changes, and the browser mustn't scroll to follow one. */
 .figure, table { overflow-anchor: none }
 
+/* Pressing a button enters the number that's being typed, whose warning mustn't take the release. */
+.page:has(main :active) #toasts { pointer-events: none }
+
 .bend-sagging { color: var(--sagging) }
 .bend-arching { color: var(--arching) }
 .bend-straight { color: var(--steel) }

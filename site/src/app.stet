@@ -29,6 +29,6 @@ view Page() {
       <div class="working"><Formulas/><Balance/></div>
     </main>
     <Tooltips/>
-    <ToastList/>
+    <ToastList id="toasts"/>
   </div>
 }
