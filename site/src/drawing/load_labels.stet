@@ -24,7 +24,8 @@ pub fn for_beam(scene: Scene, beam: Beam) -> List<Label> {
     center: scene.corner(beam.corners[i]) + above,
     avoids,
     // There's more room on the side where the outline is lower.
-    prefers_right: (beam.corners.get(i + 1)?.intensity else 0) < (beam.corners.get(i - 1)?.intensity else 0),
+    prefers_right: (beam.corners.get(i + 1)?.intensity else 0)
+      < (beam.corners.get(i - 1)?.intensity else 0),
   })
 
   forces + intensities

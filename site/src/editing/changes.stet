@@ -155,7 +155,8 @@ pub fn with_length(beam: Beam, wanted: Int) -> Beam {
 
   // No load or corner is lost or resized, so there are only moves to warn of.
   claim result.loads.map(load => load.force) == beam.loads.map(load => load.force)
-  claim result.corners.map(corner => corner.intensity) == beam.corners.map(corner => corner.intensity)
+  claim result.corners.map(corner => corner.intensity)
+    == beam.corners.map(corner => corner.intensity)
 
   length = wanted.clamp(min_length, max_length)
   Beam {

@@ -70,8 +70,10 @@ pub spec fn is_displaced(part: Part, before: Beam, after: Beam) -> Bool {
   match part {
     :support(:a) => before.a != after.a
     :support(:b) => before.b != after.b
-    :load(i) => i < min(before.loads.size, after.loads.size) and before.loads[i].at != after.loads[i].at
-    :corner(i) => i < min(before.corners.size, after.corners.size) and before.corners[i].at != after.corners[i].at
+    :load(i) =>
+      i < min(before.loads.size, after.loads.size) and before.loads[i].at != after.loads[i].at
+    :corner(i) => i < min(before.corners.size, after.corners.size)
+      and before.corners[i].at != after.corners[i].at
     :spread => false
   }
 }

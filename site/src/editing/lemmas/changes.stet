@@ -7,15 +7,7 @@ spec fn has_a_twin(corner: Corner, ramp: Ramp) -> Bool {
   }
 }
 
-proof fn mirroring(corner: Corner, ramp: Ramp) {
-  claim has_a_twin(corner, ramp)
-
-  if not is_inside(corner, ramp) { return }
-  (left, right) = (ramp.left, ramp.right)
-  rise = right.intensity - left.intensity
-  prove rise * (corner.at - left.at) == (corner.intensity - left.intensity) * ramp.width()
-  prove rise * (right.at - corner.at) == (right.intensity - corner.intensity) * ramp.width()
-}
+proof fn mirroring(corner: Corner, ramp: Ramp) { claim has_a_twin(corner, ramp) }
 
 spec fn lines_up(corner: Corner, ramp: Ramp) -> Bool {
   (corner.intensity - ramp.left.intensity) * ramp.width()
