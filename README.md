@@ -86,7 +86,7 @@ The reactions and the formulas are worked out in whole numbers and fractions, wi
 - statics/section.stet says what the shear and the moment mean. It and the reactions' claims take it
   as known that Simpson's rule is exact for a load whose outline is straight.
 - Crests and turns are only found to the micrometer, as the limits above say.
-- No claim says what's written or drawn.
+- Apart from the names in a length's warning, no claim says what's written or drawn.
 
 **These are only tested.**
 
@@ -96,6 +96,7 @@ The reactions and the formulas are worked out in whole numbers and fractions, wi
   overflow. A formula in decimals is within 0.004 of the exact one. Halves are rounded away from
   zero, and so is a moment that's within a hair of a half.
 - That a length's warning names no other part, and says when the length was rounded or limited.
+  So is that it names Corner 1 in its own right, since the claim would find that in "Corner 10".
 - That the curves follow the formulas. Each is a Bézier curve of its polynomial, and isn't sampled.
 - The bent shape, which is worked out in floats and takes the stiffness to be even.
 - All that the page shows and does, including the flag, the marks, where a drag or an entry puts a

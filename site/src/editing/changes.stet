@@ -30,6 +30,10 @@ pub fn with_more_outline(beam: Beam) -> Outcome {
     (result.remark is none) == have_same_spread(beam, result.beam)
   }
 
+  claim if beam.corners.size > 0 {
+    any ramp in 0..beam.corners.size - 1 { result == split(beam, ramp) }
+  }
+
   if beam.ramps().find_max_by(ramp => ramp.width()) is some(widest) { return split(beam, widest) }
   inset = round_down(beam.length / 4)
   corners = [inset, beam.length - inset].map(at => Corner { at, intensity: 50 })
