@@ -1,8 +1,8 @@
 # Beam Force Diagrams
 
-A page for getting a feel for beams. Drag two supports, point loads and the corners of a spread load
-along a beam that may overhang. The reactions, the shear and moment diagrams, the bent shape and a
-formula for each stretch all follow as you go.
+A page for getting a feel for beams. Drag two supports, point loads, couples and the corners of a
+spread load along a beam that may overhang, or build it into a wall. The reactions, the shear and
+moment diagrams, the bent shape and a formula for each stretch all follow as you go.
 
 It's written in Stet, whose pages are experimental. It has no server, and has only been tried in
 Chromium.
@@ -16,21 +16,29 @@ Chromium.
 
 - **Drag** a support, an arrow, a corner or the whole spread load. An arrow that's pulled through the
   beam pushes up, and a plus on the outline pulls out into a new corner. Escape cancels a drag.
+- **Hold the beam** by a pin and a roller, or by a wall at either end. A wall replaces A and B, and
+  gives a force and a moment. It's flagged if it pulls down, and the balance takes moments about it.
+  Going back puts A and B at the two ends. Choosing never changes the length or a load.
+- **A couple** is handled as a point load is. Its knob goes up for counterclockwise and down for
+  clockwise, in steps of 0.5 kN·m. A new one is 10 kN·m, and goes where a new load would: in the
+  middle of the widest stretch, rounded down to 0.1 m.
 - **Add a corner** by clicking a plus, or by Add, which takes the widest piece of the outline. It goes
   to the place nearest the piece's middle where the outline passes through a whole 0.01 m and a whole
   0.1 kN/m, or the left one of two. If there's none, it goes in the middle and is rounded down, with a
   warning if that changes the load. A plus is drawn where its corner will go, and gives no warning
   once it has been pulled anywhere else.
-- **Point at a diagram** to cut the beam there, and see the shear and the moment inside it.
+- **Point at a diagram** to cut the beam there, and see the shear and the moment inside it. Where
+  either jumps, it's given for both sides. At an end, the moment is only the one within the beam.
 - **Type** a problem from a book into the fields, and compare your working with the two tables.
-  A shorter length moves whatever no longer fits, and one warning names each part that moved. A
-  warning stays for 5 s, and a long one for longer.
+  A shorter length moves whatever no longer fits, and one warning names each part that moved. That
+  includes a wall at the right, which a longer length moves too. A warning stays for 5 s, and a long
+  one for longer. One that offers Undo goes as soon as its change is undone.
 - **Use the keys** on the part that has the focus: the arrows (Shift takes ten steps), Home, End and
   Delete. On a diagram, the arrows move the cut to each 0.1 m and each part. Ctrl+Z undoes, and
   Ctrl+Shift+Z redoes. In a field whose number is half typed, they only change the typing.
 - **Examples** has the classic beams, and **Puzzles** has five goals to reach by feel. Undo and Redo
   bring each beam back with the puzzle's card that it last had. A card that comes or goes while the
-  beam stays the same isn't a step to undo.
+  beam stays the same isn't a step to undo. A wall or any couple alters a puzzle, so it can't solve one.
 - The address holds the beam, so a reload keeps it and a link shares it. A drag gets there when it
   ends, and a key that's held down 0.2 s after it stops.
 
@@ -39,8 +47,13 @@ Chromium.
 Sagging is positive, and the shear is the sum of the upward forces left of a cut. The beam itself
 weighs nothing. It's 1 to 20 m long, and A stays at least 0.1 m left of B. It takes six point loads of
 up to 100 kN either way, and one spread load with up to ten corners, which presses down by up to
-50 kN/m. Positions are kept to 0.01 m, forces to 0.001 kN and intensities to 0.1 kN/m.
+50 kN/m. It also takes four couples of up to 500 kN·m either way, where counterclockwise is positive.
+Positions are kept to 0.01 m, forces to 0.001 kN, couples to 0.001 kN·m and intensities to 0.1 kN/m.
 
+- Couples at one place act as their sum, and the moment drops by that from left to right. At an end,
+  only the side within the beam counts, so a wall's moment may exceed the greatest moment.
+- Both sides of a jump count for the greatest moment. A peak there is "just left of" or "just right
+  of" the place, unless it's level. A jump between sagging and arching is a turn.
 - Turns are found to the micrometer. A bend that comes and goes between two micrometers makes none.
 - A crest that's lower by up to 2.5 × 10⁻¹¹ kN·m may be listed as a tie, though the greatest moment is
   exactly that of a listed place. A moment that's within that hair of a half is rounded up.
