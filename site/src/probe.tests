@@ -71,3 +71,13 @@ test "pointing right at a load cuts there, and not at its neighbor" {
   tab = open_tab("/?beam=1000.0.1000x496.5000.500.10000x")
   expect cut_at(tab, 5.0) == ["V = 2.52 → −7.48 kN at 5 m", "M = 37.4 kN·m at 5 m"]
 }
+
+test "the moment is given on both sides of a couple, but only within the beam at an end" {
+  tab = open_tab("/?beam=1000.0.1000xxx200.20000.500.4000.500.-4000")
+  expect cut_at(tab, 2.0) == ["V = 2 kN at 2 m", "M = 4 → −16 kN·m at 2 m"]
+  expect tab.count(css("#moment .dot")) == 2 and tab.count(css(".free-body .bend-sagging")) == 1
+  expect cut_at(tab, 5.0) == ["V = 2 kN at 5 m", "M = −10 kN·m at 5 m"]
+  tab.visit("/?beam=1000.0.1000xxx0.-3000.1000.13000")
+  expect cut_at(tab, 0.0) == ["V = 0 → 1 kN at 0 m", "M = 3 kN·m at 0 m"]
+  expect cut_at(tab, 10.0) == ["V = 1 → 0 kN at 10 m", "M = 13 kN·m at 10 m"]
+}

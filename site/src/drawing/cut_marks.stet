@@ -8,7 +8,7 @@ import ./plot { Plot, Quantity }
 import ./scene { arrow, beam_bottom, beam_top, ruler_y }
 
 fn values_at(cut: Cut, quantity: Quantity) -> List<Fraction> {
-  if quantity == :shear { cut.shears() } else { [cut.moment] }
+  if quantity == :shear { cut.shears() } else { cut.moments() }
 }
 
 pub fn reading(cut: Cut, quantity: Quantity) -> Text {
@@ -32,7 +32,7 @@ pub view CutOnBeam(frame: Frame) {
   cut = probe.cut else return
   x = frame.fine_x(cut.at)
   middle = (beam_top + beam_bottom) / 2.0
-  bend = Bend.under(cut.moment)
+  bend = Bend.under(cut.moment_before)
   down = F64(cut.shear_before.numerator.sign())
 
   <g class="free-body">

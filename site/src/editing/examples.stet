@@ -1,9 +1,13 @@
 // Beams to start from. Positions are in centimeters.
-import ../statics/beam { Beam, Corner, PointLoad }
+import ../statics/beam { Beam, Corner, Couple, PointLoad }
 
 pub fn load(at: Int, kilonewtons: Int) -> PointLoad { PointLoad { at, force: kilonewtons * 1000 } }
 
 pub fn corner(at: Int, per_meter: Int) -> Corner { Corner { at, intensity: per_meter * 10 } }
+
+pub fn couple(at: Int, kilonewton_meters: Int) -> Couple {
+  Couple { at, torque: kilonewton_meters * 1000 }
+}
 
 pub const opening = Beam {
   length: 1000,

@@ -1,21 +1,26 @@
 // A beam as a piece of an address, such as "800.0.600x800.5000x". Its three lists of numbers are
-// the length and the supports, the point loads, and the corners.
-import ../statics/beam { Beam, Corner, Force, Intensity, PointLoad, Position, can_stand }
+// the length and the supports, the point loads, and the corners. Any couples make a fourth.
+import ../statics/beam {
+  Beam, Corner, Couple, Force, Intensity, PointLoad, Position, Torque, can_stand,
+}
 
 pub fn encode(beam: Beam) -> Text {
   loads = beam.loads.map(load => "{load.at}.{load.force}").join(".")
   corners = beam.corners.map(corner => "{corner.at}.{corner.intensity}").join(".")
-  "{beam.length}.{beam.a}.{beam.b}x{loads}x{corners}"
+  couples = beam.couples.map(couple => "{couple.at}.{couple.torque}").join(".")
+  text = "{beam.length}.{beam.a}.{beam.b}x{loads}x{corners}"
+  if couples.is_empty() { text } else { "{text}x{couples}" }
 }
 
 pub fn decode(text: Str) -> Beam? {
   lists = text.split('x').list()
-  [frame, forces, outline] = lists else return none
+  [frame, forces, outline, ..] = lists else return none
+  if lists.size > 4 or lists.get(3) == "" { return none }
   sizes = try read_numbers(frame)
   [first, second, third] = sizes else return none
   (length, a, b) = (try Position.of(first), try Position.of(second), try Position.of(third))
 
-  var loads = List<PointLoad>(), corners = List<Corner>()
+  var loads = List<PointLoad>(), corners = List<Corner>(), couples = List<Couple>()
   for (at, force) in try read_pairs(forces) {
     loads.push(PointLoad { at, force: try Force.of(force) })
   }
@@ -24,7 +29,12 @@ pub fn decode(text: Str) -> Beam? {
     corners.push(Corner { at, intensity: try Intensity.of(height) })
   }
 
-  if can_stand(length, a, b, loads, corners) { Beam { length, a, b, loads, corners } } else { none }
+  for (at, torque) in try read_pairs(lists.get(3) else "") {
+    couples.push(Couple { at, torque: try Torque.of(torque) })
+  }
+
+  if not can_stand(length, a, b, loads, corners, couples) { return none }
+  Beam { length, a, b, loads, corners, couples }
 }
 
 fn read_pairs(text: Str) -> List<(Position, Int)>? {

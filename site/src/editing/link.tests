@@ -13,3 +13,14 @@ test "a link that's damaged, or whose beam couldn't stand, is refused" {
   for text in damaged { expect decode(text) is none }
   for text in impossible { expect decode(text) is none }
 }
+
+test "only a beam with couples has a fourth list" {
+  expect encode(Beam { length: 600, a: 0, b: 500 }) == "600.0.500xx"
+  couples: List<Couple> = [Couple { at: 200, torque: -12_000 }]
+  expect encode(Beam { length: 600, a: 0, b: 500, couples }) == "600.0.500xxx200.-12000"
+}
+
+test "couples that are damaged or beyond the limits are refused" {
+  couples = each("", "1", "1.1x", "1.1x1.1", "601.1", "1.500001", "1.1.1.1.1.1.1.1.1.1")
+  expect decode("600.0.600xxx{couples}") is none
+}

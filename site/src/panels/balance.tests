@@ -27,3 +27,9 @@ test "a piece of the outline that weighs nothing has no line" {
     "Total 0 0",
   ]
 }
+
+test "a couple has a line of its own, with no force" {
+  tab = open_tab("/?beam=600.0.600xxx200.12000")
+  expect tab.texts(css("#balance tbody tr"))
+    == ["Couple 1 0 2 12", "Support A 2 0 0", "Support B −2 6 −12", "Total 0 0"]
+}

@@ -6,7 +6,9 @@ pub const max_length = 2000
 pub const min_span = 10
 pub const max_force = 100_000
 pub const max_intensity = 500
+pub const max_torque = 500_000
 pub const max_loads = 6
+pub const max_couples = 4
 pub const max_corners = 10
 
 // Centimeters from the beam's left end.
@@ -18,12 +20,19 @@ pub type Force = Int where -max_force <= it <= max_force
 // Newtons on each centimeter, which are also tenths of a kN/m. A spread load only presses down.
 pub type Intensity = Int where 0 <= it <= max_intensity
 
+// Newton meters, counted counterclockwise.
+pub type Torque = Int where -max_torque <= it <= max_torque
+
+pub const cm_per_meter = 100
+
 pub table Support | letter: Str {
   a               | "A"
   b               | "B"
 }
 
 pub data PointLoad { at: Position, force: Force }
+
+pub data Couple { at: Position, torque: Torque }
 
 // A corner of the spread load's outline. Two at the same position make a step.
 pub data Corner { at: Position, intensity: Intensity }
@@ -37,7 +46,8 @@ pub data Beam {
   b: Position,
   loads: List<PointLoad> = [],
   corners: List<Corner> = [],
-} where can_stand(length, a, b, loads, corners)
+  couples: List<Couple> = [],
+} where can_stand(length, a, b, loads, corners, couples)
 
 // The supports are apart, everything is on the beam, and the outline never doubles back.
 pub fn can_stand(
@@ -46,6 +56,7 @@ pub fn can_stand(
   b: Position,
   loads: [PointLoad],
   corners: [Corner],
+  couples: [Couple],
 ) -> Bool {
   min_length <= length
     and a + min_span <= b <= length
@@ -55,6 +66,8 @@ pub fn can_stand(
     and corners.size != 1
     and corners.all(corner => corner.at <= length)
     and corners.is_sorted_by(corner => corner.at)
+    and couples.size <= max_couples
+    and couples.all(couple => couple.at <= length)
 }
 
 pub fn Beam.span(self) -> Int { @b - @a }

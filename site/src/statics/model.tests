@@ -21,17 +21,30 @@ fn loads_beyond(beam: Beam, x: F64) -> List<(F64, F64)> {
   found
 }
 
+// The couples right of x, in counterclockwise newton centimeters.
+fn couples_beyond(beam: Beam, x: F64) -> F64 {
+  beam.couples.filter(couple => F64(couple.at) > x).sum(couple => F64(couple.torque) * 100.0)
+}
+
 fn forces_beyond(beam: Beam, x: F64) -> List<(F64, F64)> {
   (a, b) = (F64(beam.a), F64(beam.b))
   loads = loads_beyond(beam, -1.0)
-  at_b = loads.sum(((at, force)) => force * (at - a)) / (b - a)
+  at_b = (loads.sum(((at, force)) => force * (at - a)) - couples_beyond(beam, -1.0)) / (b - a)
   at_a = loads.sum(((_, force)) => force) - at_b
   loads_beyond(beam, x) + [(a, -at_a), (b, -at_b)].filter(((at, _)) => at > x)
 }
 
-// These take centimeters, and give newtons and newton centimeters.
+// These take centimeters, and give newtons and newton centimeters. At a jump, they give its right.
 pub fn shear(beam: Beam, x: F64) -> F64 { forces_beyond(beam, x).sum(((_, force)) => force) }
 
 pub fn moment(beam: Beam, x: F64) -> F64 {
-  forces_beyond(beam, x).sum(((at, force)) => force * (x - at))
+  forces_beyond(beam, x).sum(((at, force)) => force * (x - at)) + couples_beyond(beam, x)
+}
+
+// The moments just left and just right of x, leaving out a side that's off the beam.
+pub fn sides(beam: Beam, x: F64) -> List<F64> {
+  right = moment(beam, x)
+  here = beam.couples.filter(couple => F64(couple.at) == x)
+  left = right + here.sum(couple => F64(couple.torque) * 100.0)
+  if x == 0.0 { [right] } else if x == F64(beam.length) { [left] } else { [left, right] }
 }

@@ -129,16 +129,16 @@ test "the plain model reaches each peak, and never passes it" (sample: AnyBeam) 
   stretches = stretches_of(beam)
   for peak in peaks_of(stretches) {
     for at in [peak.from, (peak.from + peak.to) / 2, peak.to] {
-      expect is_close(
-        peak.moment.to_float() / 1e12,
-        model.moment(beam, F64(at) / 1e4),
-        within: 1e-3,
-      )
+      moment = peak.moment.to_float() / 1e12
+      expect model.sides(beam, F64(at) / 1e4).any(side => is_close(moment, side, within: 1e-3))
     }
   }
 
   limit = greatest(stretches).moment.abs().to_float() / 1e12
   for cm in 0..beam.length by 25 { expect model.moment(beam, F64(cm)).abs() <= limit + 1e-3 }
+  for each in beam.couples {
+    expect model.sides(beam, F64(each.at)).all(side => side.abs() <= limit + 1e-3)
+  }
 }
 
 test "a symmetric beam's peaks are symmetric, to the micrometer" (sample: AnyBeam) {

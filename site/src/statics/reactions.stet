@@ -1,5 +1,5 @@
 // The forces with which the supports hold the beam.
-import ./beam { Beam, PointLoad, Position, Ramp, Support, max_intensity, max_length }
+import ./beam { Beam, PointLoad, Position, Ramp, Support, cm_per_meter, max_intensity, max_length }
 import ./fraction { Fraction }
 
 // No one load or ramp has a greater moment about a place on the beam, in sixths of a N·cm.
@@ -83,6 +83,7 @@ fn load_moment(beam: Beam, pivot: Position) -> Int {
 
   beam.loads.sum(load => 6 * load.force * (load.at - pivot))
     + beam.ramps().sum(ramp => ramp_moment(ramp, pivot))
+    - 6 * cm_per_meter * beam.couples.sum(couple => couple.torque)
 }
 
 // A ramp's weight, in sixths of a newton.
@@ -108,9 +109,11 @@ pub spec fn twice_the_area(ramp: Ramp) -> Int {
   (ramp.right.at - ramp.left.at) * (ramp.left.intensity + ramp.right.intensity)
 }
 
+// It's counted clockwise. A couple has the same moment about every point.
 pub spec fn six_times_the_moment(beam: Beam, pivot: Int) -> Int {
   beam.loads.sum(load => 6 * load.force * (load.at - pivot))
     + beam.ramps().sum(ramp => simpson_moment(ramp, pivot))
+    - 600 * beam.couples.sum(couple => couple.torque)
 }
 
 // Simpson's rule is exact here, since intensity times lever arm is a quadratic.

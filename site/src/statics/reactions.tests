@@ -1,4 +1,4 @@
-import ../editing/examples { corner, load }
+import ../editing/examples { corner, couple, load }
 
 fn kilonewtons(beam: Beam) -> (F64, F64) {
   found = Reactions.of(beam)
@@ -29,4 +29,9 @@ test "a support that carries exactly nothing isn't flagged" {
   beam = Beam { length: 900, a: 0, b: 600, corners: [corner(0, 0), corner(900, 7)] }
   expect kilonewtons(beam) == (0.0, 31.5)
   expect not Reactions.of(beam).pulls_down(:a)
+}
+
+test "a couple is held by equal and opposite forces, wherever it stands" {
+  beam = Beam { length: 800, a: 100, b: 700, couples: [couple(each(0, 100, 200, 800), 12)] }
+  expect kilonewtons(beam) == (2.0, -2.0) and Reactions.of(beam).pulls_down(:b)
 }

@@ -1,7 +1,8 @@
 // Beams for the tests, written by hand or generated.
-import ../editing/examples { corner, load }
+import ../editing/examples { corner, couple, load }
 import ./beam {
-  Beam, Corner, PointLoad, Position, max_corners, max_length, max_loads, min_length, min_span,
+  Beam, Corner, Couple, PointLoad, Position, max_corners, max_couples, max_length, max_loads,
+  min_length, min_span,
 }
 
 pub fn is_close(found: F64, expected: F64, within: F64 = 1e-6) -> Bool {
@@ -13,12 +14,12 @@ pub type Length = Int where min_length <= it <= max_length
 
 // Round numbers make things coincide, cancel and tie. Wild ones reach the limits, and short ones
 // are wild ones that are squeezed onto a beam of any length.
-pub type AnyBeam =
+pub type AnyLayout =
   | round(a: Small, b: Small, loads: List<(Small, Small)>, corners: List<(Small, Small)>)
   | wild(a: Position, b: Position, loads: List<PointLoad>, corners: List<Corner>)
   | short(length: Length, a: Position, b: Position, loads: List<PointLoad>, corners: List<Corner>)
 
-pub fn AnyBeam.beam(self) -> Beam {
+fn AnyLayout.beam(self) -> Beam {
   match self {
     :round(a, b, loads, corners) => arrange(
       600,
@@ -36,6 +37,19 @@ pub fn AnyBeam.beam(self) -> Beam {
   }
 }
 
+// The couples are optional, so that plenty of beams have none.
+pub data AnyBeam { layout: AnyLayout, couples: List<Couple>? }
+
+pub fn AnyBeam.beam(self) -> Beam {
+  beam = @layout.beam()
+  couples = (@couples else []).first_items(max_couples).map(each => match @layout {
+    :round(..) => couple(each.at % 7 * 100, each.torque % 7)
+    else => Couple { ..each, at: each.at * beam.length / max_length }
+  })
+
+  Beam { ..beam, couples }
+}
+
 // A beam whose right half is the image of its left, so that each peak off its middle has a twin.
 pub fn AnyBeam.symmetric(self) -> Beam {
   beam = @beam()
@@ -44,12 +58,14 @@ pub fn AnyBeam.symmetric(self) -> Beam {
   loads = beam.loads.first_items(max_loads / 2)
   corners =
     beam.corners.first_items(max_corners / 2).map(each => Corner { ..each, at: each.at / 2 })
+  couples = beam.couples.first_items(max_couples / 2)
   Beam {
     length: end,
     a,
     b: end - a,
     loads: loads + loads.map(each => PointLoad { ..each, at: end - each.at }),
     corners: corners + corners.reversed().map(each => Corner { ..each, at: end - each.at }),
+    couples: couples + couples.map(each => Couple { at: end - each.at, torque: -each.torque }),
   }
 }
 

@@ -1,6 +1,6 @@
 // What the shear and the moment are at a section, in terms of the forces to its left. The claims
 // hold the formulas to this, so it knows nothing of stretches or polynomials.
-import ./beam { Beam, PointLoad, Ramp }
+import ./beam { Beam, Couple, PointLoad, Ramp }
 import ./cubic { microns_per_cm }
 import ./ratio { Ratio, adding }
 import ./reactions {
@@ -11,8 +11,11 @@ part lemmas/section
 
 const trillion = 1_000_000_000_000
 
-// The shear jumps under a point load or a support, so each side of a section has its own.
-pub spec type Effect = shear_before | shear_after | moment
+// The shear jumps under a force and the moment at a couple, so each side of a section has its own.
+pub spec type Effect = shear_before | shear_after | moment_before | moment_after
+
+pub spec fn Effect.is_moment(self) -> Bool { self is :moment_before | :moment_after }
+pub spec fn Effect.is_before(self) -> Bool { self is :shear_before | :moment_before }
 
 // The effect, x micrometers along, in trillionths of a newton or of a newton centimeter.
 pub spec fn effect_at(beam: Beam, effect: Effect, x: Int) -> Ratio {
@@ -25,6 +28,7 @@ pub spec fn effect_at(beam: Beam, effect: Effect, x: Int) -> Ratio {
   }
 
   loads = beam.loads.sum(load => load.force * of_a_newton(effect, load.at, x))
+    + of_couples(effect, beam.couples, x)
   supports.minus(Ratio { numerator: loads }.plus(of_ramps(effect, beam.ramps(), x)))
 }
 
@@ -33,15 +37,15 @@ pub spec fn effect_at(beam: Beam, effect: Effect, x: Int) -> Ratio {
 pub proof fn ends_are_free(beam: Beam) {
   spec end = beam.length * microns_per_cm
   claim effect_at(beam, :shear_before, 0).is_worth(0, 1)
-  claim effect_at(beam, :moment, 0).is_worth(0, 1)
+  claim effect_at(beam, :moment_before, 0).is_worth(0, 1)
   claim effect_at(beam, :shear_after, end).is_worth(0, 1)
-  claim effect_at(beam, :moment, end).is_worth(0, 1)
+  claim effect_at(beam, :moment_after, end).is_worth(0, 1)
 
   // No force is left of the left end. They're all left of the right end, and they balance.
   left_end_is_free(beam, :shear_before)
-  left_end_is_free(beam, :moment)
+  left_end_is_free(beam, :moment_before)
   right_end_is_free(beam, :shear_after)
-  right_end_is_free(beam, :moment)
+  right_end_is_free(beam, :moment_after)
 }
 
 // A force only counts if it's left of the section.
@@ -50,8 +54,23 @@ pub spec fn of_a_newton(effect: Effect, cm: Int, x: Int) -> Int {
   match effect {
     :shear_before => if arm > 0 { trillion } else { 0 }
     :shear_after => if arm >= 0 { trillion } else { 0 }
-    :moment => max(arm, 0) * (trillion / microns_per_cm)
+    :moment_before | :moment_after => max(arm, 0) * (trillion / microns_per_cm)
   }
+}
+
+// A counterclockwise couple that's left of the section arches the beam, as a downward force does.
+// It has no force, so it makes no shear.
+pub spec fn of_a_newton_cm(effect: Effect, cm: Int, x: Int) -> Int {
+  arm = x - cm * microns_per_cm
+  match effect {
+    :shear_before | :shear_after => 0
+    :moment_before => if arm > 0 { trillion } else { 0 }
+    :moment_after => if arm >= 0 { trillion } else { 0 }
+  }
+}
+
+pub spec fn of_couples(effect: Effect, couples: [Couple], x: Int) -> Int {
+  couples.sum(couple => 100 * couple.torque * of_a_newton_cm(effect, couple.at, x))
 }
 
 pub spec fn of_ramps(effect: Effect, ramps: [Ramp], x: Int) -> Ratio {
@@ -71,7 +90,7 @@ pub spec fn of_ramp(effect: Effect, ramp: Ramp, x: Int) -> Ratio {
   // These are the trapezoid's two heights, times the ramp's width.
   left = ramp.left.intensity * width
   right = ramp.left.intensity * (width - base) + ramp.right.intensity * base
-  if effect != :moment {
+  if not effect.is_moment() {
     return Ratio {
       numerator: base * (left + right) * (trillion / microns_per_cm),
       denominator: 2 * width,

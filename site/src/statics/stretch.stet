@@ -1,5 +1,5 @@
 // Cuts a beam into stretches, on each of which one formula gives the bending moment.
-import ./beam { Beam, PointLoad, Position, Ramp, Support, max_intensity, max_length }
+import ./beam { Beam, PointLoad, Position, Ramp, Support, cm_per_meter, max_intensity, max_length }
 import ./cubic { Cubic, Microns, microns_per_cm }
 import ./fraction { Fraction }
 import ./reactions { Reactions, most_moment, ramp_moment, ramp_weight }
@@ -75,16 +75,17 @@ pub spec fn Stretch.is_true_to(self, beam: Beam) -> Bool {
   every x in @start()..=@end() { @is_true_at(beam, x) }
 }
 
-// At either end, the shear is the one on the stretch's own side.
+// At either end, the shear and the moment are those on the stretch's own side.
 pub spec fn Stretch.is_true_at(self, beam: Beam, x: Int) -> Bool {
-  shear = @moment.gradient(x)
-  effect_at(beam, :moment, x).is_worth(@moment.value(x), @denominator)
+  (shear, moment) = (@moment.gradient(x), @moment.value(x))
+  (x == @start() or effect_at(beam, :moment_before, x).is_worth(moment, @denominator))
+    and (x == @end() or effect_at(beam, :moment_after, x).is_worth(moment, @denominator))
     and (x == @start() or effect_at(beam, :shear_before, x).is_worth(shear, @denominator))
     and (x == @end() or effect_at(beam, :shear_after, x).is_worth(shear, @denominator))
 }
 
-// The stretches cover the beam without gaps or overlaps. No support, point load or corner is inside
-// one, and their formulas are those of this beam's loads and reactions.
+// The stretches cover the beam without gaps or overlaps. No support, point load, couple or corner
+// is inside one, and their formulas are those of this beam's loads and reactions.
 pub spec fn are_stretches_of(stretches: [Stretch], beam: Beam) -> Bool {
   are_joined(stretches)
     and stretches[stretches.size - 1].to == beam.length
@@ -119,6 +120,7 @@ spec fn is_unbroken(beam: Beam, from: Int, to: Int) -> Bool {
     and not (from < beam.b < to)
     and every load in beam.loads { not (from < load.at < to) }
     and every corner in beam.corners { not (from < corner.at < to) }
+    and every couple in beam.couples { not (from < couple.at < to) }
 }
 
 fn next_break(beam: Beam, from: Position) -> Position {
@@ -132,6 +134,10 @@ fn next_break(beam: Beam, from: Position) -> Position {
 
   for corner in beam.corners {
     if from < corner.at < to { to = corner.at }
+  }
+
+  for couple in beam.couples {
+    if from < couple.at < to { to = couple.at }
   }
 
   to
@@ -169,7 +175,7 @@ fn Stretch.between(beam: Beam, from: Position, to: Position) -> Stretch {
 fn moment_of_passed(beam: Beam, from: Position) -> Cubic {
   claim never panics
   claim result.square == 0 and result.cube == 0
-  claim is_within_moments(result, 47)
+  claim is_within_moments(result, 48)
   claim is_of_passed(result, beam, from, beam.loads, beam.ramps())
 
   reactions = Reactions.of(beam)
@@ -193,7 +199,8 @@ fn moment_of_passed(beam: Beam, from: Position) -> Cubic {
     if ramp.right.at <= from { moment = moment.plus(moment_beyond(ramp).times(beam.span())) }
   }
 
-  moment
+  torque = beam.couples.sum(couple => if couple.at <= from { Int(couple.torque) } else { 0 })
+  moment.plus(Cubic { constant: -6 * beam.span() * cm_per_meter * torque })
 }
 
 // The moment at x of an upward force to its left.

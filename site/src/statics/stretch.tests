@@ -1,4 +1,4 @@
-import ../editing/examples { corner, load }
+import ../editing/examples { corner, couple, load }
 import ./model
 import ./samples { AnyBeam, is_close }
 
@@ -33,12 +33,28 @@ test "the formulas agree with a plain model that cuts from the other side" (samp
   }
 }
 
-test "the moment never jumps, and is exactly zero at both ends" (sample: AnyBeam) {
-  var reached = Fraction { numerator: 0 }
-  for stretch in stretches_of(sample.beam()) {
+// The moment that's left after passing the couples at a place.
+fn past_couples(moment: Fraction, beam: Beam, cm: Int) -> Fraction {
+  torque = beam.couples.filter(each => each.at == cm).sum(each => each.torque)
+  drop = i128(torque) * 100_000_000_000_000 * moment.denominator
+  Fraction { ..moment, numerator: moment.numerator - drop }
+}
+
+test "the moment drops by just the couples at each place, and is exactly zero beyond both ends" (
+  sample: AnyBeam,
+) {
+  beam = sample.beam()
+  var reached = past_couples(Fraction { numerator: 0 }, beam, 0)
+  for stretch in stretches_of(beam) {
     expect stretch.moment_at(stretch.start()).equals(reached)
-    reached = stretch.moment_at(stretch.end())
+    reached = past_couples(stretch.moment_at(stretch.end()), beam, stretch.to)
   }
 
   expect reached.numerator == 0
+}
+
+test "a stretch ends at each couple, even where they cancel" {
+  couples: List<beam.Couple> = [couple(200, 5), couple(200, -5), couple(433, 0), couple(600, 1)]
+  stretches = stretches_of(Beam { length: 600, a: 0, b: 600, couples })
+  expect stretches.map(stretch => stretch.to) == [200, 433, 600]
 }

@@ -1,7 +1,7 @@
-// Sets out every force on the beam, so that a student can see the reactions balance the loads.
+// Sets out every force and couple, so that a student can see the reactions balance the loads.
 import fields
 import ../editing/parts { Part }
-import ../statics/beam { Beam, Support }
+import ../statics/beam { Beam, Support, cm_per_meter }
 import ../statics/fraction { Fraction }
 import ../statics/reactions { Reactions, ramp_moment, ramp_weight }
 import ./numbers
@@ -15,7 +15,10 @@ data Entry { name: Text, force: Int, at: Text, moment: Int }
 // The last line is the total of the others. It's added up here, and not just written as zero.
 pub fn lines(beam: Beam, reactions: Reactions) -> List<Line> {
   denominator = reactions.denominator
-  var entries = point_loads(beam, denominator) + ramps(beam) + supports(beam, reactions)
+  var entries = point_loads(beam, denominator)
+    + ramps(beam)
+    + couples(beam, denominator)
+    + supports(beam, reactions)
   entries.push(Entry {
     name: "Total",
     force: entries.sum(entry => entry.force),
@@ -41,6 +44,15 @@ fn point_loads(beam: Beam, denominator: Int) -> List<Entry> {
     beam.loads.size,
     i => acting_at(beam, :load(i), -beam.loads[i].force * denominator),
   )
+}
+
+fn couples(beam: Beam, denominator: Int) -> List<Entry> {
+  List.filled_by(beam.couples.size, i => Entry {
+    name: "Couple {i + 1}",
+    force: 0,
+    at: numbers.meters(beam.couples[i].at),
+    moment: beam.couples[i].torque * cm_per_meter * denominator,
+  })
 }
 
 fn supports(beam: Beam, reactions: Reactions) -> List<Entry> {

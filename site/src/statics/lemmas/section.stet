@@ -15,7 +15,7 @@ pub proof fn over_one_denominator(
 }
 
 proof fn left_end_is_free(beam: Beam, effect: Effect) {
-  require effect != :shear_after
+  require effect.is_before()
   claim effect_at(beam, effect, 0).is_worth(0, 1)
 
   before_the_ramps(effect, beam.ramps())
@@ -31,7 +31,7 @@ proof fn before_the_ramps(effect: Effect, ramps: [Ramp]) {
 // Six times the effect of loads that are all left of the section, given as the reactions' claims
 // measure them.
 spec fn of_totals(effect: Effect, twice_the_weight: Int, six_times_the_moment: Int) -> Int {
-  trillion * if effect == :moment { -six_times_the_moment } else { 3 * twice_the_weight }
+  trillion * if effect.is_moment() { -six_times_the_moment } else { 3 * twice_the_weight }
 }
 
 spec fn of_whole_ramps(effect: Effect, ramps: [Ramp], cm: Int) -> Int {
@@ -43,7 +43,7 @@ spec fn of_whole_ramps(effect: Effect, ramps: [Ramp], cm: Int) -> Int {
 }
 
 proof fn right_end_is_free(beam: Beam, effect: Effect) {
-  require effect != :shear_before
+  require not effect.is_before()
 
   spec end = beam.length * microns_per_cm
   claim effect_at(beam, effect, end).is_worth(0, 1)
@@ -67,18 +67,18 @@ spec fn of_all_loads(effect: Effect, beam: Beam) -> Int {
 
 proof fn supports_balance(beam: Beam, reactions: Reactions, effect: Effect) {
   require reactions.balance_forces(beam), reactions.balance_moments(beam)
-  require reactions.denominator == 6 * beam.span(), effect != :shear_before
+  require reactions.denominator == 6 * beam.span(), not effect.is_before()
 
   spec end = beam.length * microns_per_cm
   claim reactions.a * of_a_newton(effect, beam.a, end)
       + reactions.b * of_a_newton(effect, beam.b, end)
     == beam.span() * of_all_loads(effect, beam)
 
-  prove of_a_newton(:moment, beam.b, end) == trillion * (beam.length - beam.b)
+  prove of_a_newton(:moment_after, beam.b, end) == trillion * (beam.length - beam.b)
 }
 
 proof fn past_the_loads(effect: Effect, loads: [PointLoad], cm: Int) {
-  require effect != :shear_before, every load in loads { load.at <= cm }
+  require not effect.is_before(), every load in loads { load.at <= cm }
   claim 6 * loads.sum(load => load.force * of_a_newton(effect, load.at, cm * microns_per_cm))
     == of_totals(
       effect,

@@ -4,13 +4,13 @@ part of stretch
 
 spec fn read_off(effect: Effect, formula: Cubic, x: Int) -> Int {
   opaque
-  if effect == :moment { formula.value(x) } else { formula.gradient(x) }
+  if effect.is_moment() { formula.value(x) } else { formula.gradient(x) }
 }
 
 // The effect of forces that are all passed, from their total and their moment about the left end.
 spec fn of_resultant(effect: Effect, force: Int, moment: Int, x: Int) -> Int {
   k = microns_per_cm
-  if effect == :moment { k * k * (force * x - k * moment) } else { k * k * k * force }
+  if effect.is_moment() { k * k * (force * x - k * moment) } else { k * k * k * force }
 }
 
 spec fn if_passed(at: Int, from: Int, amount: Int) -> Int {
@@ -71,11 +71,9 @@ spec fn is_under(formula: Cubic, ramp: Ramp) -> Bool {
     and formula.constant == (square - formula.cube * start) * start * start
 }
 
-// The section is in the stretch. If it's at an end, the effect isn't the neighbor's shear.
+// The section is in the stretch. If it's at an end, the effect isn't on the neighbor's side.
 spec fn Stretch.holds(self, effect: Effect, x: Int) -> Bool {
-  @start() <= x <= @end()
-    and (effect != :shear_before or x > @start())
-    and (effect != :shear_after or x < @end())
+  if effect.is_before() { @start() < x <= @end() } else { @start() <= x < @end() }
 }
 
 proof fn one_force(stretch: Stretch, effect: Effect, x: Int, force: Int, at: Int) {
@@ -234,7 +232,7 @@ spec fn Stretch.gives(self, beam: Beam, effect: Effect, x: Int) -> Bool {
     or effect_at(beam, effect, x).is_worth(read_off(effect, @moment, x), @denominator)
 }
 
-proof fn three_effects(beam: Beam, stretch: Stretch) {
+proof fn four_effects(beam: Beam, stretch: Stretch) {
   require every effect: Effect {
     every x: Microns { stretch.gives(beam, effect, x) }
   }
@@ -242,7 +240,7 @@ proof fn three_effects(beam: Beam, stretch: Stretch) {
   claim stretch.is_true_to(beam)
 
   prove every x in stretch.start()..=stretch.end() { stretch.is_true_at(beam, x) } by {
-    prove stretch.gives(beam, :moment, x)
+    prove stretch.gives(beam, :moment_before, x) and stretch.gives(beam, :moment_after, x)
     prove stretch.gives(beam, :shear_before, x) and stretch.gives(beam, :shear_after, x)
   }
 }
@@ -263,7 +261,7 @@ proof fn true_in_the_open(beam: Beam, stretch: Stretch) {
     open_section(beam, stretch, effect, x)
   }
 
-  three_effects(beam, stretch)
+  four_effects(beam, stretch)
 }
 
 spec fn is_mix(mix: Cubic, first: Cubic, m: Int, second: Cubic, n: Int) -> Bool {
@@ -315,7 +313,7 @@ proof fn true_under_a_ramp(beam: Beam, stretch: Stretch, passed: Cubic, ramp: Ra
     }
   }
 
-  three_effects(beam, stretch)
+  four_effects(beam, stretch)
 }
 
 proof fn no_sharper_than_the_heaviest(ramp: Ramp, x: Int, span: Int) {
