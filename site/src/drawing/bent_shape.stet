@@ -36,8 +36,8 @@ pub view BentShape(frame: Frame) {
         />
       }
       for i, zone in bench.analysis.zones key i { <Length frame={frame} zone={zone}/> }
-      for turn in bench.analysis.turns key turn.from {
-        center = point_between(frame, turn.from, turn.to)
+      for i, turn in bench.analysis.turns key i {
+        center = point_between(frame, turn.start(), turn.end())
         <circle class="turn" cx={center.x} cy={center.y} r="5"/>
       }
     </svg>
@@ -46,12 +46,12 @@ pub view BentShape(frame: Frame) {
 
 // A length that has room is named.
 view Length(frame: Frame, zone: Zone) {
-  nodes = bench.analysis.deflection.between(zone.from, zone.to)
-  middle = point_between(frame, zone.from, zone.to)
+  nodes = bench.analysis.deflection.between(zone.start(), zone.end())
+  middle = point_between(frame, zone.start(), zone.end())
 
   <g class="bend-{zone.bend.name}">
     <polyline points={nodes.map(node => point(frame, node).pair()).join(" ")}/>
-    if frame.fine_x(zone.to) - frame.fine_x(zone.from) > 90.0 and zone.bend != :straight {
+    if frame.fine_x(zone.end()) - frame.fine_x(zone.start()) > 90.0 and zone.bend != :straight {
       <text class="label" x={middle.x} y={middle.y - 15.0}>{zone.bend.name}</text>
     }
   </g>

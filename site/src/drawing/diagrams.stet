@@ -42,7 +42,7 @@ pub view MomentDiagram(frame: Frame) {
         if zone.bend == :straight { continue }
         <path
           class="area bend-{zone.bend.name}"
-          d={plot.path(bench.analysis.stretches, zone.from, zone.to)}
+          d={plot.path(bench.analysis.stretches, zone.start(), zone.end())}
         />
       }
       <MomentMarks plot={plot}/>
@@ -56,8 +56,8 @@ view MomentMarks(plot: Plot) {
     top = plot.point(crest.at, crest.moment)
     <line class="tie" x1={top.x} x2={top.x} y1="0" y2={top.y}/>
   }
-  for turn in bench.analysis.turns key turn.from {
-    (from, to) = (plot.on_axis(turn.from), plot.on_axis(turn.to))
+  for i, turn in bench.analysis.turns key i {
+    (from, to) = (plot.on_axis(turn.start()), plot.on_axis(turn.end()))
     <rect
       class="turn"
       x={from.x - 5.0}
@@ -67,7 +67,7 @@ view MomentMarks(plot: Plot) {
       rx="5"
     />
   }
-  for peak in bench.analysis.peaks key peak.from {
+  for i, peak in bench.analysis.peaks key i {
     (from, to) = (plot.point(peak.from, peak.moment), plot.point(peak.to, peak.moment))
     <rect
       class="peak"

@@ -105,3 +105,22 @@ test "each arrow points the way that its force acts" {
   expect heights(tab, ".reaction:not(.pulls) polygon", "points")[tip] > 0.0
   expect places(tab, ".reaction polygon") == [0.0, 333.0] and places(tab, ".load") == [1000.0]
 }
+
+test "a jump is an upright line, and each peak is marked on its own side of it" {
+  tab = open_tab("/?beam=600.0.600xxx300.12000")
+  expect places(tab, "#moment .peak") == [500.0, 500.0] and places(tab, "#moment .turn") == [500.0]
+  expect places(tab, "#moment .area") == [250.0, 750.0]
+  (sagging, arching) =
+    (tab.bounding_box(css("#moment .bend-sagging")), tab.bounding_box(css("#moment .bend-arching")))
+  marks = tab.bounding_boxes(css("#moment .peak")).map(box => box.y + box.height / 2.0)
+  expect (marks[0] - sagging.y).abs() < 2.0 and (marks[1] - arching.y - arching.height).abs() < 2.0
+  expect tab.texts(css("#moment .strong")) == ["greatest 6", "greatest −6"]
+  expect places(tab, "#moment .strong")[0] < 500.0 < places(tab, "#moment .strong")[1]
+
+  // This jumps from 19 to 25 at 1 m, without leaving the sagging side.
+  tab.visit("/?beam=600.0.600xx0.80.600.80x100.-6000")
+  path = tab.attribute(css("#moment .area"), "d") else ""
+  xs = path.words().list().filter_map(pair => pair.cut(',').0.to_float())
+  drawn = heights(tab, "#moment .area", "d")
+  expect xs[4] == xs[5] and (drawn[5] / drawn[4] - 25.0 / 19.0).abs() < 0.01
+}

@@ -3,6 +3,7 @@
 import ../statics/analysis { Analysis }
 import ../statics/cubic { Microns }
 import ../statics/fraction { Fraction }
+import ../statics/peak { Side }
 import ../statics/stretch { Stretch }
 import ../words/numbers
 import ./frame { Point }
@@ -17,15 +18,23 @@ pub fn for_shear(plot: Plot, analysis: Analysis) -> List<Label> {
 pub fn for_moment(plot: Plot, analysis: Analysis) -> List<Label> {
   peaks = analysis.peaks.map(peak => Label {
     text: "greatest {numbers.moment(peak.moment)}",
-    center: beside(plot, (peak.from + peak.to) / 2, peak.moment, 16.0),
+    center: beside(plot, (peak.from + peak.to) / 2, peak.moment, 16.0)
+      + Point { x: toward(peak.side(analysis.stretches)), y: 0.0 },
     is_strong: true,
   })
 
   turns = analysis.turns.map(
-    turn => crossing(plot, turn.from, turn.to, is_rising: turn.becomes == :sagging)
+    turn => crossing(plot, turn.start(), turn.end(), is_rising: turn.becomes == :sagging)
   )
   crests = analysis.crests.filter_map(crest => value_label(plot, crest.at, crest.moment))
   peaks + turns + crests + end_values(plot, analysis.stretches)
+}
+
+// How far a peak's label leans toward its own side of a jump.
+table toward(side: Side?) -> F64 {
+  none         => 0.0
+  some(:left)  => -30.0
+  some(:right) => 30.0
 }
 
 // A level stretch has one number. Where the curve jumps, each side's value is moved toward its own

@@ -3,6 +3,7 @@ import icons { Icon }
 import page
 import ../bench
 import ../statics/beam { Support }
+import ../statics/peak { Peak }
 import ../statics/zone { Bend }
 import ../words/numbers
 
@@ -41,10 +42,16 @@ view GreatestMoment() {
     } else {
       <p class="muted">"Nothing bends this beam yet."</p>
     }
-    for peak in bench.analysis.peaks key peak.from {
-      <p><BendWord bend={Bend.under(peak.moment)}/>" at {numbers.places(peak.from, peak.to)}"</p>
+    for i, peak in bench.analysis.peaks key i {
+      <p><BendWord bend={Bend.under(peak.moment)}/>" {whereabouts(peak)}"</p>
     }
   </div>
+}
+
+fn whereabouts(peak: Peak) -> Text {
+  place = numbers.places(peak.from, peak.to)
+  side = peak.side(bench.analysis.stretches) else return "at {place}"
+  "just {side.name} of {place}"
 }
 
 view Reactions() {
@@ -90,12 +97,12 @@ view Turns() {
   <div id="turns">
     <h2>"Where the bend turns"<small>" (contraflexure)"</small></h2>
     if bench.analysis.turns.is_empty() { <p class="muted">"Nowhere on this beam."</p> }
-    for turn in bench.analysis.turns key turn.from {
+    for i, turn in bench.analysis.turns key i {
       <p>
         <BendWord bend={if turn.becomes == :sagging { :arching } else { :sagging }}/>
         " to "
         <BendWord bend={turn.becomes}/>
-        " at {numbers.places(turn.from, turn.to)}"
+        " at {numbers.places(turn.start(), turn.end())}"
       </p>
     }
   </div>

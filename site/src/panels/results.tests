@@ -1,5 +1,5 @@
-import test_tabs { css, open_tab }
-import ../gestures { lifting_b, straight_turn, tied_crest }
+import test_tabs { BrowserTab, css, open_tab }
+import ../gestures { lifting_b, reactions, straight_turn, tied_crest }
 
 with test_tabs
 
@@ -43,4 +43,41 @@ test "a greatest moment of 3.125 kN·m is rounded up, wherever its crest falls" 
   expect tab.texts(css("#moment .strong")) == ["greatest 3.13"]
   tab.visit("/?beam=500.0.500xx0.10.500.10")
   expect tab.texts(css("#greatest p")) == ["3.13 kN·m", "sagging at 2.5 m"]
+}
+
+fn greatest(tab: BrowserTab) -> List<Text> { tab.texts(css("#greatest p")) }
+fn turns(tab: BrowserTab) -> List<Text> { tab.texts(css("#turns p")) }
+
+test "a peak at a jump says which side it's on, and both are listed if they tie" {
+  tab = open_tab("/?beam=600.0.600xxx200.12000")
+  expect reactions(tab) == ["2 kN up", "2 kN down"]
+  expect tab.texts(css("#reactions .pulls dt")) == ["B"]
+  expect tab.texts(css("#formulas tbody tr")) == ["0 to 2 m 2 2x", "2 to 6 m 2 2x − 12"]
+  expect greatest(tab) == ["8 kN·m", "arching just right of 2 m"]
+  expect turns(tab) == ["sagging to arching at 2 m"]
+  tab.visit("/?beam=600.0.600xxx300.12000")
+  expect greatest(tab) == ["6 kN·m", "sagging just left of 3 m", "arching just right of 3 m"]
+}
+
+test "opposite couples make a level peak between them, or nothing if they're at one place" {
+  tab = open_tab("/?beam=600.0.600xxx200.-10000.400.10000")
+  expect reactions(tab) == ["0 kN", "0 kN"] and turns(tab) == ["Nowhere on this beam."]
+  expect greatest(tab) == ["10 kN·m", "sagging at 2 to 4 m"]
+  tab.visit("/?beam=600.0.600xxx0.-10000.600.10000")
+  expect greatest(tab) == ["10 kN·m", "sagging at 0 to 6 m"]
+  tab.visit("/?beam=600.0.600xxx200.-10000.200.10000")
+  expect greatest(tab) == ["Nothing bends this beam yet."]
+}
+
+test "level peaks that meet at a jump are each given from end to end" {
+  tab = open_tab("/?beam=600.0.600xxx100.-10000.300.20000.500.-10000")
+  expect greatest(tab) == ["10 kN·m", "sagging at 1 to 3 m", "arching at 3 to 5 m"]
+  expect turns(tab) == ["sagging to arching at 3 m"]
+}
+
+test "a jump that doesn't cross zero is no turn" {
+  tab = open_tab("/?beam=600.0.600xx0.80.600.80x100.-6000")
+  expect reactions(tab) == ["23 kN up", "25 kN up"] and turns(tab) == ["Nowhere on this beam."]
+  expect greatest(tab) == ["39.06 kN·m", "sagging at 2.875 m"]
+  expect tab.texts(css("#moment .label")) == ["greatest 39.06", "19", "25"]
 }

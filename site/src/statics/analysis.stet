@@ -28,7 +28,7 @@ pub type Analysis {
   claim are_stretches_of(@stretches, @beam)
   claim are_peaks_of(@peaks, @stretches)
   claim are_turns_of(@turns, @stretches)
-  claim describe(@zones, @stretches, @beam.length * microns_per_cm)
+  claim describe(@zones, @stretches, 2 * @beam.length * microns_per_cm)
   claim every crest in @crests {
     any stretch in @stretches { is_inner_crest(stretch, crest) }
   }

@@ -10,6 +10,10 @@ pub fn Fraction.equals(self, other: Fraction) -> Bool {
   @numerator * other.denominator == other.numerator * @denominator
 }
 
+pub fn Fraction.is_above(self, other: Fraction) -> Bool {
+  @numerator * other.denominator > other.numerator * @denominator
+}
+
 // Compares sizes, whatever the signs.
 pub fn Fraction.is_larger_than(self, other: Fraction) -> Bool {
   @numerator.abs() * other.denominator > other.numerator.abs() * @denominator

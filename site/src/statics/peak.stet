@@ -3,7 +3,7 @@ import ./crest {
   between_micrometers, ceiling, ceiling_at, crest_of, is_top, most_shortfall, the_ceiling_is_close,
   top_of,
 }
-import ./cubic { Microns }
+import ./cubic { Microns, microns_per_cm }
 import ./fraction { Fraction }
 import ./ratio { Ratio }
 import ./stretch { Stretch, are_joined, most_denominator, most_numerator }
@@ -327,4 +327,46 @@ fn tie_at(
   most = ceiling_at(stretch, from)
   if most.numerator < 0 or limit.is_larger_than(most) { return none }
   Peak { from, to, moment: limit }
+}
+
+pub type Side = left | right
+
+// The peak is one place, and the moment jumps there from one of these stretches to the other.
+spec fn is_at_jump(peak: Peak, before: Stretch, after: Stretch) -> Bool {
+  peak.to - peak.from < microns_per_cm
+    and peak.from <= after.start() <= peak.to
+    and drop_between(before, after) != 0
+}
+
+// This has the sign of the moment's drop from left to right.
+spec fn drop_between(before: Stretch, after: Stretch) -> Int {
+  before.moment.value(after.start()) * after.denominator
+    - after.moment.value(after.start()) * before.denominator
+}
+
+// A sagging peak is on the higher side of its jump, and an arching one is on the lower.
+spec fn is_on_side(peak: Peak, side: Side, before: Stretch, after: Stretch) -> Bool {
+  lead = if side == :left { drop_between(before, after) } else { -drop_between(before, after) }
+  is_at_jump(peak, before, after) and if peak.moment.numerator > 0 { lead > 0 } else { lead < 0 }
+}
+
+// Only a peak at a jump inside the beam has a side. A level one is a centimeter long at least.
+pub fn Peak.side(self, stretches: [Stretch]) -> Side? {
+  claim never panics
+  claim if result is some(side) {
+    any i in 1..stretches.size { is_on_side(self, side, stretches[i - 1], stretches[i]) }
+  } else {
+    every i in 1..stretches.size { not is_at_jump(self, stretches[i - 1], stretches[i]) }
+  }
+
+  if @to - @from >= microns_per_cm { return none }
+  for i in 1..stretches.size {
+    x = stretches[i].start()
+    if x < @from or @to < x { continue }
+    (left, right) = (stretches[i - 1].moment_at(x), stretches[i].moment_at(x))
+    if left.equals(right) { continue }
+    return if left.is_above(right) == (@moment.numerator > 0) { :left } else { :right }
+  }
+
+  none
 }

@@ -147,3 +147,20 @@ test "a symmetric beam's peaks are symmetric, to the micrometer" (sample: AnyBea
   found = peaks(beam)
   expect found == found.reversed().map(((from, to, moment)) => (end - to, end - from, moment))
 }
+
+test "the plain model has each peak on the side that it's given, and only a jump has sides" (
+  sample: AnyBeam,
+) {
+  beam = sample.beam()
+  stretches = stretches_of(beam)
+  for peak in peaks_of(stretches).filter(peak => peak.from == peak.to) {
+    moment = peak.moment.to_float() / 1e12
+    has_it =
+      model.sides(beam, F64(peak.from) / 1e4).map(side => is_close(moment, side, within: 1e-3))
+    expect peak.side(stretches) == match has_it {
+      [true, false] => some(Side.left)
+      [false, true] => some(Side.right)
+      else => none
+    }
+  }
+}

@@ -1,13 +1,16 @@
 // Finds the points of contraflexure, where sagging turns to arching or back.
 import ./cubic { Microns }
 import ./stretch { Stretch, are_joined }
-import ./zone { Bend, bend_at, reach, zones_of }
+import ./zone { Bend, Spot, bend_at, micrometer_at, reach, zones_of }
 
-// The old bend holds up to `from`, and the new one begins at `to`. They're a micrometer or two
-// apart, unless the beam runs straight for a while in between.
-pub data Turn { from: Microns, to: Microns, becomes: Bend }
+// The old bend holds up to `from`, and the new one begins at `to`. They're two micrometers apart
+// at most, unless the beam runs straight for a while in between.
+pub data Turn { from: Spot, to: Spot, becomes: Bend }
 
-// The beam bends opposite ways at these two places, and doesn't bend at all between them.
+pub fn Turn.start(self) -> Microns { micrometer_at(@from) }
+pub fn Turn.end(self) -> Microns { micrometer_at(@to) }
+
+// The beam bends opposite ways at these two spots, and doesn't bend at all between them.
 spec fn is_turn(stretches: [Stretch], from: Int, to: Int) -> Bool {
   from < to
     and bend_at(stretches, from) != bend_at(stretches, to)
@@ -35,7 +38,7 @@ spec fn has_all_before(turns: [Turn], stretches: [Stretch], end: Int) -> Bool {
 pub spec fn are_turns_of(turns: [Turn], stretches: [Stretch]) -> Bool {
   stretches.size > 0
     and (every turn in turns { is_true(stretches, turn) })
-    and has_all_before(turns, stretches, stretches[stretches.size - 1].end())
+    and has_all_before(turns, stretches, 2 * stretches[stretches.size - 1].end())
     and every i in 1..turns.size { turns[i - 1].to <= turns[i].from }
 }
 
