@@ -39,7 +39,7 @@ pub view BeamFigure(scene: Scene) {
       rx="2"
     />
     if bench.beam.corners.size < max_corners { <Buds scene={scene}/> }
-    for support in Support.all {
+    for support in bench.beam.supports() {
       <Reaction scene={scene} support={support}/>
       <Handle part={:support(support)} scene={scene}>
         <Trestle x={frame.x(bench.beam.position_of(support))} support={support}/>
@@ -137,7 +137,7 @@ view Trestle(x: F64, support: Support) {
     }
     <path d="M-23,33 H23 M-16,33 l-5,5 M-7,33 l-5,5 M2,33 l-5,5 M11,33 l-5,5 M20,33 l-5,5"/>
     <text y={if support == :a { 23 } else { 18 }}>
-      {support.letter}
+      {support.label}
     </text>
   </g>
 }

@@ -1,6 +1,5 @@
 // The beam as it bends, colored as the moment diagram is.
 import ../bench
-import ../statics/beam { Support }
 import ../statics/deflection { Node }
 import ../statics/zone { Zone }
 import ./frame { Frame, Point }
@@ -28,7 +27,7 @@ pub view BentShape(frame: Frame) {
     <figcaption><h2>"Bent shape"</h2><small>"Much exaggerated"</small></figcaption>
     <svg class="figure" viewBox="0 0 {frame.width} {height}" role="img" aria-label="The bent beam">
       <line class="level" x1={frame.left()} x2={frame.right()} y1={level} y2={level}/>
-      for support in Support.all {
+      for support in bench.beam.supports() {
         <path
           class="prop"
           class.pulls={bench.analysis.reactions.pulls_down(support)}

@@ -81,9 +81,11 @@ pub fn Scene.rain(self, beam: Beam) -> List<Point> {
 pub fn Scene.reaction_label_x(self, beam: Beam, support: Support) -> F64 {
   half = 40.0
   between = @frame.x((beam.a + beam.b) / 2).clamp(2.0 * half, @frame.width - 2.0 * half)
-  match support {
-    :a => @frame.x(beam.a).clamp(half, between - half)
-    :b => @frame.x(beam.b).clamp(between + half, @frame.width - half)
+  x = @frame.x(beam.position_of(support))
+  if support == :a {
+    x.clamp(half, between - half)
+  } else {
+    x.clamp(between + half, @frame.width - half)
   }
 }
 

@@ -1,7 +1,7 @@
 // Adding to a beam, taking from it, and changing its length. Making a Beam that can't stand would
 // panic, so the claims show that none of these does.
 import ../statics/beam {
-  Beam, Corner, PointLoad, Ramp, max_corners, max_length, max_loads, min_length, min_span,
+  Beam, Corner, Couple, PointLoad, Ramp, max_corners, max_length, max_loads, min_length, min_span,
 }
 import ../statics/cubic { microns_per_cm }
 import ../statics/stretch { stretches_of }
@@ -153,22 +153,27 @@ pub fn without(beam: Beam, part: Part) -> Beam {
   Beam { ..beam, loads, corners }
 }
 
-// Whatever would be left off the end of a shorter beam moves to its new end.
+// Whatever would be left off the end of a shorter beam moves to its new end. A wall stays at its
+// end of the beam.
 pub fn with_length(beam: Beam, wanted: Int) -> Beam {
   claim never panics
 
-  // No load or corner is lost or resized, so there are only moves to warn of.
+  // No load, couple or corner is lost or resized, so there are only moves to warn of.
   claim result.loads.map(load => load.force) == beam.loads.map(load => load.force)
   claim result.corners.map(corner => corner.intensity)
     == beam.corners.map(corner => corner.intensity)
+  claim result.couples.map(couple => couple.torque) == beam.couples.map(couple => couple.torque)
+  claim result.holding == beam.holding
 
   length = wanted.clamp(min_length, max_length)
   Beam {
     length,
+    holding: beam.holding,
     a: min(beam.a, length - min_span),
-    b: min(beam.b, length),
+    b: if beam.has_wall() { length } else { min(beam.b, length) },
     loads: beam.loads.map(load => PointLoad { ..load, at: min(load.at, length) }),
     corners: beam.corners.map(corner => Corner { ..corner, at: min(corner.at, length) }),
+    couples: beam.couples.map(couple => Couple { ..couple, at: min(couple.at, length) }),
   }
 }
 

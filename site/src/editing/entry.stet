@@ -59,19 +59,18 @@ pub fn Entry.enter(self, beam: Beam, typed: Str) -> Outcome {
     sentences.push("{@label()} is {kept} {@unit()}, which is as near as it can go.")
   }
 
-  if self == :length and report(displaced(beam, changed)) is some(moves) { sentences.push(moves) }
+  if self == :length and report(beam, changed) is some(moves) { sentences.push(moves) }
   Outcome { beam: changed, remark: if sentences.is_empty() { none } else { sentences.join(" ") } }
 }
 
-fn report(pushed: [Part]) -> Text? {
-  titles = pushed.map(part => part.title())
+fn report(before: Beam, after: Beam) -> Text? {
+  change = if after.length < before.length { "Shortening" } else { "Lengthening" }
+  titles = displaced(before, after).map(part => part.title())
   last = try titles.last()
-  if titles.size == 1 {
-    return "Shortening the beam moved {last}. Undo puts it back."
-  }
+  if titles.size == 1 { return "{change} the beam moved {last}. Undo puts it back." }
 
   others = titles[..titles.size - 1].join(", ")
-  "Shortening the beam moved {others} and {last}. Undo puts them back."
+  "{change} the beam moved {others} and {last}. Undo puts them back."
 }
 
 // The page writes a true minus sign, and many people type a decimal comma.

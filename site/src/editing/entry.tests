@@ -4,7 +4,12 @@ import ./examples
 
 // Each part's name and place, read straight from the beam.
 fn places_on(beam: Beam) -> List<(Text, Int)> {
-  var found: List<(Text, Int)> = [("Support A", beam.a), ("Support B", beam.b)]
+  var found: List<(Text, Int)> = match beam.holding {
+    :pin_and_roller => [("Support A", beam.a), ("Support B", beam.b)]
+    :wall_at_left => [("the wall", 0)]
+    :wall_at_right => [("the wall", beam.length)]
+  }
+
   for i, load in beam.loads { found.push(("Load {i + 1}", load.at)) }
   for i, corner in beam.corners { found.push(("Corner {i + 1}", corner.at)) }
   found
@@ -26,6 +31,7 @@ test "a length's warning names just the parts that moved, and any length that wa
   remark = outcome.remark else ""
   after = places_on(outcome.beam)
   for i, (name, at) in places_on(before) { expect names(remark, name) == (after[i].1 != at) }
+  expect not remark.contains(if before.has_wall() { "Support" } else { "wall" })
 
   is_as_typed = cm >= 100 and not is_too_fine
   is_unmoved = after == places_on(before)

@@ -24,3 +24,11 @@ test "couples that are damaged or beyond the limits are refused" {
   couples = each("", "1", "1.1x", "1.1x1.1", "601.1", "1.500001", "1.1.1.1.1.1.1.1.1.1")
   expect decode("600.0.600xxx{couples}") is none
 }
+
+test "a wall stands in place of the supports" {
+  beam = Beam { length: 300, holding: :wall_at_left, a: 0, b: 300 }
+  expect encode(beam) == "300.Lxx" and encode(Beam { ..beam, holding: :wall_at_right }) == "300.Rxx"
+  for frame in ["L", "300.L.300", "300.0.R", "300.W", "99.L", "300.0.200.300"] {
+    expect decode("{frame}xx") is none
+  }
+}

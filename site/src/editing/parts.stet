@@ -6,7 +6,8 @@ pub type Part = support(Support) | load(Size) | corner(Size) | spread
 
 pub fn Part.title(self) -> Text {
   match self {
-    :support(support) => "Support {support.letter}"
+    :support(:wall) => "the wall"  // It has no handle or field, and is only named in a sentence.
+    :support(support) => "Support {support.label}"
     :load(i) => "Load {i + 1}"
     :corner(i) => "Corner {i + 1}"
     :spread => "Spread load"
@@ -15,7 +16,7 @@ pub fn Part.title(self) -> Text {
 
 pub fn Part.is_on(self, beam: Beam) -> Bool {
   match self {
-    :support(_) => true
+    :support(support) => (support == :wall) == beam.has_wall()
     :load(i) => i < beam.loads.size
     :corner(i) => i < beam.corners.size
     :spread => beam.corners.size > 0
@@ -50,6 +51,7 @@ pub fn Part.room(self, beam: Beam) -> (Int, Int) {
   match self {
     :support(:a) => (0, beam.b - min_span)
     :support(:b) => (beam.a + min_span, beam.length)
+    :support(:wall) => (@position(beam), @position(beam))
     :load(_) => (0, beam.length)
     :corner(i) => (corners.get(i - 1)?.at else 0, corners.get(i + 1)?.at else beam.length)
     :spread => (0, beam.length - (corners[corners.size - 1].at - corners[0].at))
@@ -60,7 +62,7 @@ pub fn Part.room(self, beam: Beam) -> (Int, Int) {
 pub fn displaced(before: Beam, after: Beam) -> List<Part> {
   claim every part: Part { result.has(part) == is_displaced(part, before, after) }
 
-  all = [Part.support(:a), :support(:b)]
+  all = before.supports().map(support => Part.support(support))
     + List.filled_by(before.loads.size, i => Part.load(i))
     + List.filled_by(before.corners.size, i => Part.corner(i))
   all.filter(part => part.is_on(after) and part.position(after) != part.position(before))
@@ -68,8 +70,11 @@ pub fn displaced(before: Beam, after: Beam) -> List<Part> {
 
 pub spec fn is_displaced(part: Part, before: Beam, after: Beam) -> Bool {
   match part {
-    :support(:a) => before.a != after.a
-    :support(:b) => before.b != after.b
+    :support(:a) => not before.has_wall() and not after.has_wall() and before.a != after.a
+    :support(:b) => not before.has_wall() and not after.has_wall() and before.b != after.b
+    :support(:wall) => before.has_wall()
+      and after.has_wall()
+      and before.position_of(:wall) != after.position_of(:wall)
     :load(i) =>
       i < min(before.loads.size, after.loads.size) and before.loads[i].at != after.loads[i].at
     :corner(i) => i < min(before.corners.size, after.corners.size)
@@ -81,6 +86,7 @@ pub spec fn is_displaced(part: Part, before: Beam, after: Beam) -> Bool {
 // Nothing has come or gone, and every other part is as it was.
 spec fn differ_only_in(part: Part, before: Beam, after: Beam) -> Bool {
   after.length == before.length
+    and after.holding == before.holding
     and (part == :support(:a) or after.a == before.a)
     and (part == :support(:b) or after.b == before.b)
     and after.loads.size == before.loads.size
@@ -111,6 +117,7 @@ pub fn moved(beam: Beam, part: Part, wanted: Int) -> Beam {
   match part {
     :support(:a) => a = at
     :support(:b) => b = at
+    :support(:wall) => {}
     :load(i) => loads[i].at = at
     :corner(i) => corners[i].at = at
     :spread =>

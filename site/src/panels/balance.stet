@@ -9,7 +9,12 @@ pub view Balance() {
     data_table.column("name", "Force", sortable: false),
     data_table.column("force", "Upward, kN", sortable: false, numeric: true),
     data_table.column("at", "Acts at, m", sortable: false, numeric: true),
-    data_table.column("moment", "Moment about A, kN·m", sortable: false, numeric: true),
+    data_table.column(
+      "moment",
+      "Moment about {ledger.pivot_name(bench.beam)}, kN·m",
+      sortable: false,
+      numeric: true,
+    ),
   ]
   live table = data_table.table(@lines, line => line.name, @columns)
 

@@ -33,3 +33,28 @@ test "a couple has a line of its own, with no force" {
   expect tab.texts(css("#balance tbody tr"))
     == ["Couple 1 0 2 12", "Support A 2 0 0", "Support B −2 6 −12", "Total 0 0"]
 }
+
+test "with a wall, the moments are taken about it, and it has two lines" {
+  tab = open_tab("/?beam=400.Lx400.-5000xx0.7000.200.-30000")
+  expect tab.texts(css("#balance th")).last() == "Moment about the wall, kN·m"
+  expect tab.texts(css("#balance tbody tr")) == [
+    "Load 1 5 4 20",
+    "Couple 1 0 0 7",
+    "Couple 2 0 2 −30",
+    "Wall's force −5 0 0",
+    "Wall's moment 0 0 3",
+    "Total 0 0",
+  ]
+
+  tab.visit("/?beam=300.Rx100.10000x0.40.300.40")
+  expect tab.texts(css("#balance tbody tr")) == [
+    "Load 1 −10 1 20",
+    "Spread, 0 to 3 m −12 1.5 18",
+    "Wall's force 22 3 0",
+    "Wall's moment 0 3 −38",
+    "Total 0 0",
+  ]
+
+  tab.visit("/")
+  expect tab.texts(css("#balance th")).last() == "Moment about A, kN·m"
+}

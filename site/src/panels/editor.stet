@@ -14,8 +14,8 @@ pub view Editor() {
   <section class="panel editor" aria-label="Exact values">
     <div class="frame">
       <label>"Length"<Field entry={:length}/></label>
-      for support in Support.all {
-        <label>"Support {support.letter}"<Field entry={:position(:support(support))}/></label>
+      for support in beam.supports() {
+        <label>"Support {support.label}"<Field entry={:position(:support(support))}/></label>
       }
     </div>
     <div class="group" tabindex="-1">

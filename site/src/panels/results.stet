@@ -2,7 +2,6 @@
 import icons { Icon }
 import page
 import ../bench
-import ../statics/beam { Support }
 import ../statics/peak { Peak }
 import ../statics/zone { Bend }
 import ../words/numbers
@@ -60,10 +59,10 @@ view Reactions() {
   <div id="reactions">
     <h2>"Reactions"</h2>
     <dl>
-      for support in Support.all {
+      for support in bench.beam.supports() {
         force = reactions.at(support)
         <div class.pulls={reactions.pulls_down(support)}>
-          <dt>{support.letter}</dt>
+          <dt>{support.label}</dt>
           <dd>
             {numbers.reaction(force.abs())}
             <small>
@@ -75,17 +74,17 @@ view Reactions() {
       }
     </dl>
     <div role="status">
-      if not Support.all.any(support => reactions.pulls_down(support)) {
+      if not bench.beam.supports().any(support => reactions.pulls_down(support)) {
         <p class="alert success">
           <Icon name={icons.check}/>
           "Neither support has to pull down, so the beam can just rest on them."
         </p>
       }
-      for support in Support.all {
+      for support in bench.beam.supports() {
         if reactions.pulls_down(support) {
           <p class="alert danger">
             <Icon name={icons.triangle_alert}/>
-            "Support {support.letter} has to pull down. Unless it's anchored, the beam tips off it."
+            "Support {support.label} has to pull down. Unless it's anchored, the beam tips off it."
           </p>
         }
       }

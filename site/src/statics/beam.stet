@@ -1,5 +1,5 @@
-// A beam on two supports, and the loads on it. Everything is a whole number of centimeters or
-// newtons, so the statics can be worked out without rounding.
+// A beam on two supports or in a wall, and the loads on it. Everything is a whole number of
+// centimeters or newtons, so the statics can be worked out without rounding.
 
 pub const min_length = 100
 pub const max_length = 2000
@@ -25,9 +25,16 @@ pub type Torque = Int where -max_torque <= it <= max_torque
 
 pub const cm_per_meter = 100
 
-pub table Support | letter: Str {
+pub table Support | label: Str {
   a               | "A"
   b               | "B"
+  wall            | "Wall"
+}
+
+pub table Holding | title: Str {
+  pin_and_roller  | "Pin and roller"
+  wall_at_left    | "Wall at left"
+  wall_at_right   | "Wall at right"
 }
 
 pub data PointLoad { at: Position, force: Force }
@@ -40,18 +47,21 @@ pub data Corner { at: Position, intensity: Intensity }
 // The part of the spread load between two neighboring corners, where it varies in a straight line.
 pub data Ramp { left: Corner, right: Corner }
 
+// With a wall, A and B hold nothing. `a` and `b` are then the two ends, where they'd come back.
 pub data Beam {
   length: Position,
+  holding: Holding = :pin_and_roller,
   a: Position,
   b: Position,
   loads: List<PointLoad> = [],
   corners: List<Corner> = [],
   couples: List<Couple> = [],
-} where can_stand(length, a, b, loads, corners, couples)
+} where can_stand(length, holding, a, b, loads, corners, couples)
 
 // The supports are apart, everything is on the beam, and the outline never doubles back.
 pub fn can_stand(
   length: Position,
+  holding: Holding,
   a: Position,
   b: Position,
   loads: [PointLoad],
@@ -60,6 +70,7 @@ pub fn can_stand(
 ) -> Bool {
   min_length <= length
     and a + min_span <= b <= length
+    and (holding == :pin_and_roller or (a == 0 and b == length))
     and loads.size <= max_loads
     and loads.all(load => load.at <= length)
     and corners.size <= max_corners
@@ -72,8 +83,18 @@ pub fn can_stand(
 
 pub fn Beam.span(self) -> Int { @b - @a }
 
+pub fn Beam.has_wall(self) -> Bool { @holding != :pin_and_roller }
+
+pub fn Beam.supports(self) -> List<Support> {
+  if @has_wall() { [:wall] } else { [:a, :b] }
+}
+
 pub fn Beam.position_of(self, support: Support) -> Position {
-  if support == :a { @a } else { @b }
+  match support {
+    :a => @a
+    :b => @b
+    :wall => if @holding == :wall_at_right { @length } else { 0 }
+  }
 }
 
 pub fn Beam.ramps(self) -> List<Ramp> {

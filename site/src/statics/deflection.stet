@@ -18,28 +18,35 @@ spec fn run_up_to(nodes: [Node], end: Int) -> Bool {
     and every i in 1..nodes.size { nodes[i - 1].at < nodes[i].at }
 }
 
-// Bends the beam as if its left end were clamped, and then tilts it to rest on its supports.
+// Bends the beam as if its left end were clamped, and then tilts it to rest on its supports, or to
+// leave a wall at the right level.
 pub fn Deflection.of(beam: Beam, stretches: [Stretch]) -> Deflection {
   proved require are_joined(stretches) and stretches[stretches.size - 1].to == beam.length
   claim never panics
 
-  clamped = from_clamped_end(beam, stretches)
+  (clamped, last_slope) = from_clamped_end(beam, stretches)
   (a, b) = (beam.a * microns_per_cm, beam.b * microns_per_cm)
-  lift = clamped.rise_at(a)
-  tilt = (clamped.rise_at(b) - lift) / F64(b - a)
+  (anchor, tilt) = match beam.holding {
+    :pin_and_roller => (a, (clamped.rise_at(b) - clamped.rise_at(a)) / F64(b - a))
+    :wall_at_left => return clamped
+    :wall_at_right => (beam.length * microns_per_cm, last_slope / 1e6)
+  }
+
+  lift = clamped.rise_at(anchor)
   Deflection {
     nodes: clamped.nodes.map(node => Node {
       ..node,
-      rise: node.rise - lift - tilt * F64(node.at - a),
+      rise: node.rise - lift - tilt * F64(node.at - anchor),
     }),
   }
 }
 
-// Integrates the moment twice, by Simpson's rule.
-fn from_clamped_end(beam: Beam, stretches: [Stretch]) -> Deflection {
+// Integrates the moment twice, by Simpson's rule. It also gives the right end's rise for each
+// meter.
+fn from_clamped_end(beam: Beam, stretches: [Stretch]) -> (Deflection, F64) {
   proved require are_joined(stretches)
   claim never panics
-  claim run_up_to(result.nodes, stretches[stretches.size - 1].end())
+  claim run_up_to(result.0.nodes, stretches[stretches.size - 1].end())
 
   var nodes: List<Node> = [Node { at: 0, rise: 0.0 }]
   var slope = 0.0, rise = 0.0
@@ -63,7 +70,7 @@ fn from_clamped_end(beam: Beam, stretches: [Stretch]) -> Deflection {
     }
   }
 
-  Deflection { nodes }
+  (Deflection { nodes }, slope)
 }
 
 pub fn Deflection.rise_at(self, x: Microns) -> F64 {

@@ -21,14 +21,30 @@ fn loads_beyond(beam: Beam, x: F64) -> List<(F64, F64)> {
   found
 }
 
-// The couples right of x, in counterclockwise newton centimeters.
+// The couples as positions and counterclockwise newton centimeters. A wall at the right adds the
+// one that stops the beam turning about it. One at the left is never right of a cut.
+fn couples_on(beam: Beam) -> List<(F64, F64)> {
+  applied = beam.couples.map(couple => (F64(couple.at), F64(couple.torque) * 100.0))
+  if beam.holding != :wall_at_right { return applied }
+  end = F64(beam.length)
+  turning = loads_beyond(beam, -1.0).sum(((at, force)) => force * (end - at))
+    + applied.sum(((_, torque)) => torque)
+  applied + [(end, -turning)]
+}
+
 fn couples_beyond(beam: Beam, x: F64) -> F64 {
-  beam.couples.filter(couple => F64(couple.at) > x).sum(couple => F64(couple.torque) * 100.0)
+  couples_on(beam).filter(((at, _)) => at > x).sum(((_, torque)) => torque)
 }
 
 fn forces_beyond(beam: Beam, x: F64) -> List<(F64, F64)> {
   (a, b) = (F64(beam.a), F64(beam.b))
   loads = loads_beyond(beam, -1.0)
+  if beam.holding == :wall_at_left { return loads_beyond(beam, x) }
+  if beam.holding == :wall_at_right {
+    wall = (F64(beam.length), -loads.sum(((_, force)) => force))
+    return loads_beyond(beam, x) + [wall].filter(((at, _)) => at > x)
+  }
+
   at_b = (loads.sum(((at, force)) => force * (at - a)) - couples_beyond(beam, -1.0)) / (b - a)
   at_a = loads.sum(((_, force)) => force) - at_b
   loads_beyond(beam, x) + [(a, -at_a), (b, -at_b)].filter(((at, _)) => at > x)
@@ -44,7 +60,6 @@ pub fn moment(beam: Beam, x: F64) -> F64 {
 // The moments just left and just right of x, leaving out a side that's off the beam.
 pub fn sides(beam: Beam, x: F64) -> List<F64> {
   right = moment(beam, x)
-  here = beam.couples.filter(couple => F64(couple.at) == x)
-  left = right + here.sum(couple => F64(couple.torque) * 100.0)
+  left = right + couples_on(beam).filter(((at, _)) => at == x).sum(((_, torque)) => torque)
   if x == 0.0 { [right] } else if x == F64(beam.length) { [left] } else { [left, right] }
 }

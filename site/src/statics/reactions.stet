@@ -1,47 +1,70 @@
-// The forces with which the supports hold the beam.
+// The forces with which the supports hold the beam, and a wall's moment.
 import ./beam { Beam, PointLoad, Position, Ramp, Support, cm_per_meter, max_intensity, max_length }
 import ./fraction { Fraction }
 
 // No one load or ramp has a greater moment about a place on the beam, in sixths of a N·cm.
 pub const most_moment = 6 * max_intensity * max_length * max_length
 
-// The upward force at each support, in newtons times `denominator`.
-pub data Reactions { a: Int, b: Int, denominator: Int } where denominator > 0
+// The upward force at each support in newtons, and the wall's counterclockwise moment in newton
+// centimeters. They're all times `denominator`.
+pub data Reactions { a: Int = 0, b: Int = 0, wall: Int = 0, wall_moment: Int = 0, denominator: Int }
+  where denominator > 0
+
+// A support that isn't there gives nothing.
+pub spec fn Reactions.come_from_supports(self, beam: Beam) -> Bool {
+  if beam.holding == :pin_and_roller {
+    @wall == 0 and @wall_moment == 0
+  } else {
+    @a == 0 and @b == 0
+  }
+}
 
 pub spec fn Reactions.balance_forces(self, beam: Beam) -> Bool {
-  2 * (@a + @b) == @denominator * twice_the_weight(beam)
+  2 * (@a + @b + @wall) == @denominator * twice_the_weight(beam)
 }
 
 // That's about any point on the beam or off it.
 pub spec fn Reactions.balance_moments(self, beam: Beam) -> Bool {
+  wall_at = if beam.holding == :wall_at_left { 0 } else { beam.length }
   every pivot: Int {
-    6 * (@a * (beam.a - pivot) + @b * (beam.b - pivot))
+    6 * (@a * (beam.a - pivot) + @b * (beam.b - pivot) + @wall * (wall_at - pivot) + @wall_moment)
       == @denominator * six_times_the_moment(beam, pivot)
   }
 }
 
-// A support is flagged exactly when the loads would tip the beam off it, over the other one.
-pub spec fn Reactions.flag_tipping(self, beam: Beam) -> Bool {
-  @pulls_down(:a) == (six_times_the_moment(beam, beam.b) > 0)
-    and @pulls_down(:b) == (six_times_the_moment(beam, beam.a) < 0)
+// A support is flagged exactly when the loads would tip the beam off it, over the other one. A
+// wall is flagged exactly when the loads would lift the beam.
+pub spec fn Reactions.flag_pulling(self, beam: Beam) -> Bool {
+  is_resting = beam.holding == :pin_and_roller
+  @pulls_down(:a) == (is_resting and six_times_the_moment(beam, beam.b) > 0)
+    and @pulls_down(:b) == (is_resting and six_times_the_moment(beam, beam.a) < 0)
+    and @pulls_down(:wall) == (not is_resting and twice_the_weight(beam) < 0)
 }
 
-// Each reaction is found by taking moments about the other support.
+// Each of two reactions is found by taking moments about the other support. A wall takes the loads'
+// whole weight, and their whole moment about it.
 pub fn Reactions.of(beam: Beam) -> Reactions {
   claim never panics
   claim result.denominator == 6 * beam.span()
-  claim max(result.a.abs(), result.b.abs()) <= 16 * most_moment
+  claim max(max(result.a.abs(), result.b.abs()), result.wall.abs()) <= 16 * most_moment
+  claim result.wall_moment.abs() <= 16 * most_moment * max_length
+  claim result.come_from_supports(beam)
   claim result.balance_forces(beam)
   claim result.balance_moments(beam)
 
   // The moments about the two supports differ by the weight times the span.
   proof moving_the_pivot(beam, beam.a)
   proof moving_the_pivot(beam, beam.b)
-  Reactions {
-    a: -load_moment(beam, beam.b),
-    b: load_moment(beam, beam.a),
-    denominator: 6 * beam.span(),
+  denominator = 6 * beam.span()
+  if beam.has_wall() {
+    return Reactions {
+      wall: load_weight(beam) * beam.span(),
+      wall_moment: load_moment(beam, beam.position_of(:wall)) * beam.span(),
+      denominator,
+    }
   }
+
+  Reactions { a: -load_moment(beam, beam.b), b: load_moment(beam, beam.a), denominator }
 }
 
 // The upward force at a support, in newtons.
@@ -49,13 +72,38 @@ pub fn Reactions.at(self, support: Support) -> Fraction {
   // The page reads the reactions through this, so it has to give the ones that balance.
   claim if support == :a { result.numerator * @denominator == @a * result.denominator }
   claim if support == :b { result.numerator * @denominator == @b * result.denominator }
+  claim if support == :wall {
+    result.numerator * @denominator == @wall * result.denominator
+  }
 
-  Fraction { numerator: if support == :a { @a } else { @b }, denominator: @denominator }
+  numerator = match support {
+    :a => @a
+    :b => @b
+    :wall => @wall
+  }
+
+  Fraction { numerator, denominator: @denominator }
+}
+
+// The wall's counterclockwise moment, in newton centimeters.
+pub fn Reactions.moment(self) -> Fraction {
+  claim result.numerator * @denominator == @wall_moment * result.denominator
+
+  Fraction { numerator: @wall_moment, denominator: @denominator }
 }
 
 pub fn Reactions.pulls_down(self, support: Support) -> Bool { @at(support).numerator < 0 }
 
-pub proof fn flags_a_beam_that_would_tip(beam: Beam) { claim Reactions.of(beam).flag_tipping(beam) }
+pub proof fn flags_a_support_that_pulls(beam: Beam) { claim Reactions.of(beam).flag_pulling(beam) }
+
+// The loads' weight, in sixths of a newton.
+fn load_weight(beam: Beam) -> Int {
+  claim result == 3 * twice_the_weight(beam)
+  claim never panics
+  claim result.abs() * max_length <= 16 * most_moment
+
+  beam.loads.sum(load => 6 * load.force) + beam.ramps().sum(ramp => ramp_weight(ramp))
+}
 
 // The loads' clockwise moment, in sixths of a newton centimeter.
 fn load_moment(beam: Beam, pivot: Position) -> Int {

@@ -35,3 +35,10 @@ test "a couple is held by equal and opposite forces, wherever it stands" {
   beam = Beam { length: 800, a: 100, b: 700, couples: [couple(each(0, 100, 200, 800), 12)] }
   expect kilonewtons(beam) == (2.0, -2.0) and Reactions.of(beam).pulls_down(:b)
 }
+
+test "a wall takes the whole weight, and turns against the loads" {
+  beam = Beam { length: 300, holding: :wall_at_left, a: 0, b: 300, loads: [load(200, 10)] }
+  (left, right) = (Reactions.of(beam), Reactions.of(Beam { ..beam, holding: :wall_at_right }))
+  expect (left.at(:wall).to_float(), left.moment().to_float()) == (10_000.0, 2_000_000.0)
+  expect (right.at(:wall).to_float(), right.moment().to_float()) == (10_000.0, -1_000_000.0)
+}

@@ -1,8 +1,8 @@
 // Beams for the tests, written by hand or generated.
 import ../editing/examples { corner, couple, load }
 import ./beam {
-  Beam, Corner, Couple, PointLoad, Position, max_corners, max_couples, max_length, max_loads,
-  min_length, min_span,
+  Beam, Corner, Couple, Holding, PointLoad, Position, max_corners, max_couples, max_length,
+  max_loads, min_length, min_span,
 }
 
 pub fn is_close(found: F64, expected: F64, within: F64 = 1e-6) -> Bool {
@@ -38,7 +38,7 @@ fn AnyLayout.beam(self) -> Beam {
 }
 
 // The couples are optional, so that plenty of beams have none.
-pub data AnyBeam { layout: AnyLayout, couples: List<Couple>? }
+pub data AnyBeam { layout: AnyLayout, holding: Holding, couples: List<Couple>? }
 
 pub fn AnyBeam.beam(self) -> Beam {
   beam = @layout.beam()
@@ -47,7 +47,8 @@ pub fn AnyBeam.beam(self) -> Beam {
     else => Couple { ..each, at: each.at * beam.length / max_length }
   })
 
-  Beam { ..beam, couples }
+  if @holding == :pin_and_roller { return Beam { ..beam, couples } }
+  Beam { ..beam, holding: @holding, a: 0, b: beam.length, couples }
 }
 
 // A beam whose right half is the image of its left, so that each peak off its middle has a twin.

@@ -22,8 +22,7 @@ pub spec fn effect_at(beam: Beam, effect: Effect, x: Int) -> Ratio {
   opaque
   reactions = Reactions.of(beam)
   supports = Ratio {
-    numerator: reactions.a * of_a_newton(effect, beam.a, x)
-      + reactions.b * of_a_newton(effect, beam.b, x),
+    numerator: of_reactions(effect, beam, reactions, x),
     denominator: reactions.denominator,
   }
 
@@ -32,8 +31,16 @@ pub spec fn effect_at(beam: Beam, effect: Effect, x: Int) -> Ratio {
   supports.minus(Ratio { numerator: loads }.plus(of_ramps(effect, beam.ramps(), x)))
 }
 
-// Nothing holds a beam's ends, so no shear or moment is left over beyond either. A wrong sign or
-// unit in this file would show here.
+// This is times the reactions' denominator. The wall's moment acts as a couple does.
+pub spec fn of_reactions(effect: Effect, beam: Beam, reactions: Reactions, x: Int) -> Int {
+  reactions.a * of_a_newton(effect, beam.a, x)
+    + reactions.b * of_a_newton(effect, beam.b, x)
+    + reactions.wall * of_a_newton(effect, beam.position_of(:wall), x)
+    - reactions.wall_moment * of_a_newton_cm(effect, beam.position_of(:wall), x)
+}
+
+// Once the reactions are counted, no shear or moment is left over beyond either end. A wrong sign
+// or unit in this file would show here.
 pub proof fn ends_are_free(beam: Beam) {
   spec end = beam.length * microns_per_cm
   claim effect_at(beam, :shear_before, 0).is_worth(0, 1)

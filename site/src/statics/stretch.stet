@@ -182,6 +182,10 @@ fn moment_of_passed(beam: Beam, from: Position) -> Cubic {
   var moment = Cubic {}
   if beam.a <= from { moment = moment.plus(lever(reactions.a, beam.a)) }
   if beam.b <= from { moment = moment.plus(lever(reactions.b, beam.b)) }
+  if beam.holding == :wall_at_left {
+    moment = moment.plus(Cubic { constant: -reactions.wall_moment, linear: reactions.wall })
+  }
+
   for i, load in beam.loads {
     invariant is_of_passed(moment, beam, from, beam.loads[..i], [])
     invariant is_within_moments(moment, 32 + i)

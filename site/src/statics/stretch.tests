@@ -33,10 +33,12 @@ test "the formulas agree with a plain model that cuts from the other side" (samp
   }
 }
 
-// The moment that's left after passing the couples at a place.
+// The moment that's left after passing the couples at a place, and any wall there.
 fn past_couples(moment: Fraction, beam: Beam, cm: Int) -> Fraction {
   torque = beam.couples.filter(each => each.at == cm).sum(each => each.torque)
-  drop = i128(torque) * 100_000_000_000_000 * moment.denominator
+  reactions = Reactions.of(beam)
+  wall = if cm == beam.position_of(:wall) { reactions.wall_moment / beam.span() } else { 0 }
+  drop = i128(600 * torque + wall) * 1_000_000_000_000 * (moment.denominator / 6)
   Fraction { ..moment, numerator: moment.numerator - drop }
 }
 
@@ -44,7 +46,7 @@ test "the moment drops by just the couples at each place, and is exactly zero be
   sample: AnyBeam,
 ) {
   beam = sample.beam()
-  var reached = past_couples(Fraction { numerator: 0 }, beam, 0)
+  var reached = past_couples(Fraction { numerator: 0, denominator: 6 }, beam, 0)
   for stretch in stretches_of(beam) {
     expect stretch.moment_at(stretch.start()).equals(reached)
     reached = past_couples(stretch.moment_at(stretch.end()), beam, stretch.to)

@@ -1,7 +1,7 @@
 // Sets out every force and couple, so that a student can see the reactions balance the loads.
 import fields
 import ../editing/parts { Part }
-import ../statics/beam { Beam, Support, cm_per_meter }
+import ../statics/beam { Beam, Position, cm_per_meter }
 import ../statics/fraction { Fraction }
 import ../statics/reactions { Reactions, ramp_moment, ramp_weight }
 import ./numbers
@@ -9,7 +9,15 @@ import ./numbers
 pub data Line { name: Text, force: Text, at: Text, moment: Text }
 pub Line is fields.Fields
 
-// An upward force and its counterclockwise moment about A, both times the reactions' denominator.
+pub fn pivot_name(beam: Beam) -> Text {
+  if beam.has_wall() { "the wall" } else { "A" }
+}
+
+fn pivot(beam: Beam) -> Position {
+  beam.position_of(if beam.has_wall() { :wall } else { :a })
+}
+
+// An upward force and its counterclockwise moment, both times the reactions' denominator.
 data Entry { name: Text, force: Int, at: Text, moment: Int }
 
 // The last line is the total of the others. It's added up here, and not just written as zero.
@@ -36,7 +44,7 @@ pub fn lines(beam: Beam, reactions: Reactions) -> List<Line> {
 
 fn acting_at(beam: Beam, part: Part, force: Int) -> Entry {
   at = part.position(beam)
-  Entry { name: part.title(), force, at: numbers.meters(at), moment: force * (at - beam.a) }
+  Entry { name: part.title(), force, at: numbers.meters(at), moment: force * (at - pivot(beam)) }
 }
 
 fn point_loads(beam: Beam, denominator: Int) -> List<Entry> {
@@ -56,9 +64,14 @@ fn couples(beam: Beam, denominator: Int) -> List<Entry> {
 }
 
 fn supports(beam: Beam, reactions: Reactions) -> List<Entry> {
-  Support.all.map(
-    support => acting_at(beam, :support(support), Int(reactions.at(support).numerator))
-  )
+  forces = beam.supports()
+    .map(support => acting_at(beam, :support(support), Int(reactions.at(support).numerator)))
+
+  if not beam.has_wall() { return forces }
+  [
+    Entry { ..forces[0], name: "Wall's force" },
+    Entry { ..forces[0], name: "Wall's moment", force: 0, moment: reactions.wall_moment },
+  ]
 }
 
 // Each ramp of the spread load acts as one force at its centroid.
@@ -71,6 +84,6 @@ fn ramps(beam: Beam) -> List<Entry> {
       2,
       3,
     ),
-    moment: -ramp_moment(ramp, beam.a) * beam.span(),
+    moment: -ramp_moment(ramp, pivot(beam)) * beam.span(),
   })
 }
