@@ -26,6 +26,9 @@ test "the examples give the textbook's peaks, and opening one can be undone" {
   expect open_example(tab, "A diving board") == ["40 kN·m", "arching at 2 m"]
   tab.click("Undo")
   expect tab.texts(css("#moment .strong")) == ["greatest 30"]
+  expect open_example(tab, "A couple") == ["8 kN·m", "arching just right of 2 m"]
+  wait(300ms)
+  expect tab.address() == "/?beam=600.0.600xxx200.12000"
 }
 
 test "the page and its tables fit a phone" {

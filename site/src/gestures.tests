@@ -46,6 +46,12 @@ pub const straight_turn = "/?beam=600.0.600x100.2000.200.-1000.400.1000.500.-200
 // This has 10 kN at 4 m left of A, and B is 2 m right of A.
 pub const lifting_b = "/?beam=600.400.600x0.10000x"
 
+// A 20 m beam with the most of everything. The point loads and the couples are all at `cm`.
+pub fn heaviest_cantilever(wall: Str, cm: Int) -> Text {
+  (loads, couples) = (List.filled(6, "{cm}.100000"), List.filled(4, "{cm}.-500000"))
+  "/?beam=2000.{wall}x{loads.join(".")}x0.500.2000.500x{couples.join(".")}"
+}
+
 pub fn enter(tab: BrowserTab, field: Str, text: Str) {
   tab.type(field, text)
   tab.press("enter")

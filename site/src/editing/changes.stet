@@ -1,7 +1,8 @@
 // Adding to a beam, taking from it, and changing its length. Making a Beam that can't stand would
 // panic, so the claims show that none of these does.
 import ../statics/beam {
-  Beam, Corner, Couple, PointLoad, Ramp, max_corners, max_length, max_loads, min_length, min_span,
+  Beam, Corner, Couple, Holding, PointLoad, Ramp, max_corners, max_length, max_loads, min_length,
+  min_span,
 }
 import ../statics/cubic { microns_per_cm }
 import ../statics/stretch { stretches_of }
@@ -175,6 +176,21 @@ pub fn with_length(beam: Beam, wanted: Int) -> Beam {
     corners: beam.corners.map(corner => Corner { ..corner, at: min(corner.at, length) }),
     couples: beam.couples.map(couple => Couple { ..couple, at: min(couple.at, length) }),
   }
+}
+
+// A and B come back from a wall at the two ends. Choosing what already holds the beam does nothing.
+pub fn held_by(beam: Beam, holding: Holding) -> Beam {
+  claim never panics
+  claim result.holding == holding and result.length == beam.length
+  claim result.loads == beam.loads and result.corners == beam.corners
+  claim result.couples == beam.couples
+  claim if holding == beam.holding {
+    result == beam
+  } else {
+    result.a == 0 and result.b == beam.length
+  }
+
+  if holding == beam.holding { beam } else { Beam { ..beam, holding, a: 0, b: beam.length } }
 }
 
 fn round_down(cm: Int) -> Int { cm - cm % position_step }

@@ -26,6 +26,8 @@ pub table Example | title: Str {
   triangle        | "A triangular load"
   four_point      | "Four-point bending"
   diving_board    | "A diving board"
+  cantilever      | "A cantilever"
+  couple          | "A couple"
   snowdrift       | "Snow against a wall"
   empty           | "A bare beam"
 }
@@ -38,6 +40,15 @@ pub fn Example.beam(self) -> Beam {
     :triangle => Beam { ..bare, corners: [corner(0, 0), corner(600, 12)] }
     :four_point => Beam { ..bare, loads: [load(200, 15), load(400, 15)] }
     :diving_board => Beam { ..bare, b: 200, loads: [load(600, 10)] }
+    :cantilever => Beam {
+      length: 300,
+      holding: :wall_at_left,
+      a: 0,
+      b: 300,
+      loads: [load(300, 10)],
+      corners: [corner(0, 4), corner(300, 4)],
+    }
+    :couple => Beam { ..bare, couples: [couple(200, 12)] }
     :snowdrift => Beam {
       ..bare,
       b: 480,

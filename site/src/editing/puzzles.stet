@@ -62,6 +62,8 @@ pub fn Puzzle.start(self) -> Beam {
 pub type Verdict = unsolved | solved | altered
 
 pub fn Puzzle.judge(self, analysis: Analysis) -> Verdict {
+  claim if analysis.beam.has_wall() or analysis.beam.couples.size > 0 { result == :altered }
+
   if not @allows(analysis.beam) { return :altered }
   if @is_met_by(analysis) { :solved } else { :unsolved }
 }
@@ -69,6 +71,7 @@ pub fn Puzzle.judge(self, analysis: Analysis) -> Verdict {
 // A puzzle lets either the point loads slide or the supports, and nothing else may change.
 fn Puzzle.allows(self, beam: Beam) -> Bool {
   start = @start()
+  if beam.has_wall() or not beam.couples.is_empty() { return false }
   if beam.length != start.length or beam.corners != start.corners { return false }
   if self is not :plank | :serpent { return beam.loads == start.loads }
   (beam.a, beam.b) == (start.a, start.b)

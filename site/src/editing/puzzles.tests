@@ -1,3 +1,6 @@
+import ./changes { held_by }
+import ./examples { couple }
+
 fn with_supports(puzzle: Puzzle, a: Int, b: Int) -> Verdict {
   puzzle.judge(Analysis.of(Beam { ..puzzle.start(), a, b }))
 }
@@ -33,4 +36,11 @@ test "lightening a load or moving the wrong part doesn't count" {
   expect with_loads(:plank, [(600, 6)]) == :altered
   expect with_supports(:plank, 50, 260) == :altered
   expect Puzzle.lift.judge(Analysis.of(Beam { length: 1000, a: 0, b: 1000 })) == :altered
+}
+
+test "a wall or a couple alters any puzzle, even a couple of nothing" (puzzle: Puzzle) {
+  start = puzzle.start()
+  walled = held_by(start, each(:wall_at_left, :wall_at_right))
+  expect puzzle.judge(Analysis.of(walled)) == :altered
+  expect puzzle.judge(Analysis.of(Beam { ..start, couples: [couple(100, 0)] })) == :altered
 }

@@ -1,5 +1,8 @@
 .editor { display: grid; gap: 0.75rem; font-variant-numeric: tabular-nums }
 
+.segmented { display: flex }
+.segmented button { flex: auto; padding-inline: 0.25rem }
+
 .frame { display: grid; grid-template-columns: repeat(3, minmax(0, 1fr)); gap: 0.5rem }
 .frame label { margin: 0; font-weight: 650 }
 

@@ -5,16 +5,28 @@ import ../commands
 import ../editing/changes
 import ../editing/entry { Entry }
 import ../editing/parts { Part }
-import ../statics/beam { Support, max_corners, max_loads }
+import ../statics/beam { Holding, max_corners, max_loads }
 import ./results
 
 pub view Editor() {
   beam = bench.beam
 
   <section class="panel editor" aria-label="Exact values">
+    <div class="segmented" role="group" aria-label="What holds the beam">
+      for holding in Holding.all {
+        <button
+          class="small"
+          aria-pressed={beam.holding == holding}
+          on.click={bench.change(changes.held_by(bench.beam, holding))}
+        >
+          {holding.title}
+        </button>
+      }
+    </div>
     <div class="frame">
       <label>"Length"<Field entry={:length}/></label>
       for support in beam.supports() {
+        if support == :wall { continue }
         <label>"Support {support.label}"<Field entry={:position(:support(support))}/></label>
       }
     </div>

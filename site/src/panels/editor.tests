@@ -1,4 +1,4 @@
-import test_tabs { BrowserTab, css, open_tab }
+import test_tabs { BrowserTab, css, open_tab, wait }
 import ../gestures {
   drag, enter, figure, load_labels, opening_reactions, reactions, support_y, warnings, x_at,
 }
@@ -144,4 +144,35 @@ test "a length that's limited says so in the same warning" {
     "Beam length is 1 m, which is as near as it can go. "
       + "Shortening the beam moved Support A and Support B. Undo puts them back.",
   ]
+}
+
+test "a wall replaces A and B, which come back at the ends, and each choice can be undone" {
+  tab = open_tab("/")
+  tab.click("Pin and roller")
+  expect tab.is_disabled("Undo") and reactions(tab) == opening_reactions
+  tab.click("Wall at left")
+  expect reactions(tab) == ["81.75 kN up", "444.08 kN·m counterclockwise"]
+  expect tab.attribute("Wall at left", "aria-pressed") == "true"
+  expect tab.count("Support A position") == 0 and tab.count("Support B position") == 0
+  tab.click("Pin and roller")
+  expect tab.value("Support A position") == "0" and tab.value("Support B position") == "10"
+  for _ in 0..2 { tab.click("Undo") }
+  expect tab.address() == "/?beam=1000.150.800x300.15000.1000.10000x0.40.400.40.650.110.850.110"
+  tab.click("Redo")
+  wait(300ms)
+  tab.reload()
+  expect reactions(tab) == ["81.75 kN up", "444.08 kN·m counterclockwise"]
+}
+
+test "a support's field can be in use when a wall takes its place" {
+  tab = open_tab("/")
+  tab.type("Support A position", "2")
+  tab.tap("Wall at right")
+  tab.click("Pin and roller")
+  enter(tab, "Support B position", "9")
+  for _ in 0..2 { tab.press("ctrl+z") }
+  expect reactions(tab) == ["81.75 kN up", "373.42 kN·m clockwise"]
+    and tab.count(css(".toast")) == 0
+  tab.click("Undo")
+  expect tab.value("Support A position") == "2"
 }

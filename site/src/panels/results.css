@@ -9,5 +9,7 @@ h2 { margin-bottom: 0.25rem }
 dl { display: grid; grid-template-columns: 1fr 1fr; gap: 0.5rem }
 dl div { display: flex; align-items: baseline; gap: 0.4rem; font-size: 1.15rem; font-weight: 700 }
 dt { font: inherit; color: var(--reaction) }
+.of-wall { grid-template-columns: 1fr; gap: 0.125rem }
+.of-wall dt { flex: 0 0 3.75rem; font-size: 0.875rem }
 .pulls dt, .pulls dd { color: var(--pull) }
 .alert { margin-top: 0.5rem }

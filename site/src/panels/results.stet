@@ -2,6 +2,7 @@
 import icons { Icon }
 import page
 import ../bench
+import ../statics/fraction { Fraction }
 import ../statics/peak { Peak }
 import ../statics/zone { Bend }
 import ../words/numbers
@@ -55,14 +56,19 @@ fn whereabouts(peak: Peak) -> Text {
 
 view Reactions() {
   reactions = bench.analysis.reactions
+  has_wall = bench.beam.has_wall()
 
   <div id="reactions">
-    <h2>"Reactions"</h2>
-    <dl>
+    <h2>
+      "Reactions" if has_wall { <small>" at the wall"</small> }
+    </h2>
+    <dl class.of-wall={has_wall}>
       for support in bench.beam.supports() {
         force = reactions.at(support)
         <div class.pulls={reactions.pulls_down(support)}>
-          <dt>{support.label}</dt>
+          <dt>
+            {if has_wall { "Force" } else { support.label }}
+          </dt>
           <dd>
             {numbers.reaction(force.abs())}
             <small>
@@ -72,23 +78,42 @@ view Reactions() {
           </dd>
         </div>
       }
+      if has_wall { <WallMoment moment={reactions.moment()}/> }
     </dl>
     <div role="status">
       if not bench.beam.supports().any(support => reactions.pulls_down(support)) {
         <p class="alert success">
           <Icon name={icons.check}/>
-          "Neither support has to pull down, so the beam can just rest on them."
+          if has_wall {
+            "The wall doesn't have to pull down."
+          } else {
+            "Neither support has to pull down, so the beam can just rest on them."
+          }
         </p>
       }
       for support in bench.beam.supports() {
         if reactions.pulls_down(support) {
           <p class="alert danger">
             <Icon name={icons.triangle_alert}/>
-            "Support {support.label} has to pull down. Unless it's anchored, the beam tips off it."
+            if has_wall {
+              "The wall has to pull down."
+            } else {
+              "Support {support.label} has to pull down. Unless it's anchored, the beam tips off it."
+            }
           </p>
         }
       }
     </div>
+  </div>
+}
+
+view WallMoment(moment: Fraction) {
+  <div>
+    <dt>"Moment"</dt>
+    <dd>
+      {numbers.turning(moment.abs())}
+      <small>" kN·m{numbers.way_of_turning(moment.numerator)}"</small>
+    </dd>
   </div>
 }
 

@@ -1,5 +1,5 @@
 import test_tabs { BrowserTab, css, open_tab }
-import ../gestures { lifting_b, reactions, straight_turn, tied_crest }
+import ../gestures { heaviest_cantilever, lifting_b, reactions, straight_turn, tied_crest }
 
 with test_tabs
 
@@ -80,4 +80,43 @@ test "a jump that doesn't cross zero is no turn" {
   expect reactions(tab) == ["23 kN up", "25 kN up"] and turns(tab) == ["Nowhere on this beam."]
   expect greatest(tab) == ["39.06 kN·m", "sagging at 2.875 m"]
   expect tab.texts(css("#moment .label")) == ["greatest 39.06", "19", "25"]
+}
+
+test "a cantilever gives the textbook's answers, with the wall at either end" {
+  tab = open_tab("/")
+  tab.click("Examples")
+  tab.click("A cantilever")
+  expect reactions(tab) == ["22 kN up", "48 kN·m counterclockwise"]
+  expect tab.texts(css("#reactions .alert")) == ["The wall doesn't have to pull down."]
+  expect tab.texts(css(".formula")) == ["−4x + 22", "−2x² + 22x − 48"]
+  expect greatest(tab) == ["48 kN·m", "arching at 0 m"] and turns(tab) == ["Nowhere on this beam."]
+  tab.click("Wall at right")
+  expect reactions(tab) == ["22 kN up", "18 kN·m clockwise"]
+  expect tab.texts(css(".formula")) == ["−4x", "−2x²"]
+  expect greatest(tab) == ["18 kN·m", "arching at 3 m"]
+}
+
+test "a wall that pulls down is flagged, with no talk of tipping" {
+  tab = open_tab("/?beam=400.Lx400.-5000xx0.7000.200.-30000")
+  expect reactions(tab) == ["5 kN down", "3 kN·m counterclockwise"]
+  expect tab.texts(css("#reactions .pulls dd")) == ["5 kN down"]
+  expect tab.texts(css("#reactions .alert")) == ["The wall has to pull down."]
+  expect tab.texts(css("#formulas tbody tr")) == ["0 to 2 m −5 −5x − 10", "2 to 4 m −5 −5x + 20"]
+  expect greatest(tab) == ["20 kN·m", "arching just left of 2 m"]
+  expect turns(tab) == ["arching to sagging at 2 m"]
+}
+
+test "a wall's zero has no direction, and a couple on the wall bends nothing" {
+  tab = open_tab("/?beam=400.Rxx")
+  expect reactions(tab) == ["0 kN", "0 kN·m"] and tab.count(css("#reactions .danger")) == 0
+  tab.visit("/?beam=400.Rxxx400.1")
+  expect reactions(tab) == ["0 kN", "0.001 kN·m clockwise"]
+  expect greatest(tab) == ["Nothing bends this beam yet."]
+}
+
+test "the heaviest cantilever is worked out exactly" {
+  tab = open_tab(heaviest_cantilever("L", 2000))
+  expect reactions(tab) == ["1600 kN up", "24000 kN·m counterclockwise"]
+  expect tab.texts(css(".formula")) == ["−50x + 1600", "−25x² + 1600x − 24000"]
+  expect greatest(tab) == ["24000 kN·m", "arching at 0 m"]
 }

@@ -48,6 +48,12 @@ pub fn intensity(newtons_per_cm: Int) -> Text { decimal(newtons_per_cm, 1) }
 pub fn reaction(newtons: Fraction) -> Text { quantity(newtons, 3) }
 pub fn turning(newton_cm: Fraction) -> Text { quantity(newton_cm, 5) }
 
+// This follows a moment's size. A zero has no direction.
+pub fn way_of_turning(counterclockwise: i128) -> Text {
+  if counterclockwise == 0 { return "" }
+  if counterclockwise > 0 { " counterclockwise" } else { " clockwise" }
+}
+
 // These take the trillionths that a stretch's formulas give.
 pub fn shear(value: Fraction) -> Text { quantity(value, 12 + 3) }
 
