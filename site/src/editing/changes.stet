@@ -1,8 +1,8 @@
 // Adding to a beam, taking from it, and changing its length. Making a Beam that can't stand would
 // panic, so the claims show that none of these does.
 import ../statics/beam {
-  Beam, Corner, Couple, Holding, PointLoad, Ramp, max_corners, max_length, max_loads, min_length,
-  min_span,
+  Beam, Corner, Couple, Holding, PointLoad, Ramp, max_corners, max_couples, max_length, max_loads,
+  min_length, min_span,
 }
 import ../statics/cubic { microns_per_cm }
 import ../statics/stretch { stretches_of }
@@ -13,15 +13,25 @@ part lemmas/changes
 // There's a remark whenever a change didn't do just what was asked.
 pub data Outcome { beam: Beam, remark: Text? = none }
 
-// The new load goes where there's most room, so that it doesn't hide another.
 pub fn with_load(beam: Beam) -> Beam {
   claim never panics
 
   if beam.loads.size == max_loads { return beam }
+  Beam { ..beam, loads: beam.loads + [PointLoad { at: roomiest_place(beam), force: 10_000 }] }
+}
+
+pub fn with_couple(beam: Beam) -> Beam {
+  claim never panics
+
+  if beam.couples.size == max_couples { return beam }
+  Beam { ..beam, couples: beam.couples + [Couple { at: roomiest_place(beam), torque: 10_000 }] }
+}
+
+// A new load or couple goes where there's most room, so that it doesn't hide another.
+fn roomiest_place(beam: Beam) -> Int {
   stretches = stretches_of(beam)
   widest = stretches.max_by(stretch => stretch.to - stretch.from) else panic("a beam has a stretch")
-  at = round_down((widest.from + widest.to) / 2)
-  Beam { ..beam, loads: beam.loads + [PointLoad { at, force: 10_000 }] }
+  round_down((widest.from + widest.to) / 2)
 }
 
 // Starts a spread load, or else gives the one that's there another corner.
@@ -147,11 +157,12 @@ pub fn without(beam: Beam, part: Part) -> Beam {
   require part == :spread or part.is_on(beam)
   claim never panics
 
-  var loads = beam.loads, corners = beam.corners
+  var loads = beam.loads, corners = beam.corners, couples = beam.couples
   if part is :load(i) { loads.remove(i) }
+  if part is :couple(i) { couples.remove(i) }
   if part is :corner(i) { corners.remove(i) }
   if part == :spread or corners.size == 1 { corners.clear() }
-  Beam { ..beam, loads, corners }
+  Beam { ..beam, loads, corners, couples }
 }
 
 // Whatever would be left off the end of a shorter beam moves to its new end. A wall stays at its

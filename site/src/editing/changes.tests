@@ -61,20 +61,30 @@ test "a shorter beam keeps everything on it" {
     == Beam { length: 100, a: 90, b: 100, loads: [load(100, 5)], corners }
 }
 
-type Step = move(Int) | resize(Int) | remove | add_load | add_outline | cut(Int) | hold(Holding)
+type Step =
+  | move(Int)
+  | resize(Int)
+  | remove
+  | add_load
+  | add_couple
+  | add_outline
+  | cut(Int)
+  | hold(Holding)
 
 // Making a Beam that can't stand would panic.
 test "no run of changes breaks a beam" (start: AnyBeam, steps: List<(Small, Small, Step)>) {
   var beam = start.beam()
   for (kind, i, step) in steps {
-    part = [Part.support(:a), :support(:b), :support(:wall), :spread, :load(i)].get(kind)
-      else Part.corner(i)
+    part = [Part.support(:a), :support(:b), :support(:wall), :spread, :load(i), :couple(i)].get(
+      kind
+    ) else Part.corner(i)
     if not part.is_on(beam) { continue }
     beam = match step {
       :move(to) => moved(beam, part, to)
       :resize(amount) => resized(beam, part, amount)
       :remove => without(beam, part)
       :add_load => with_load(beam)
+      :add_couple => with_couple(beam)
       :add_outline => with_more_outline(beam).beam
       :cut(length) => with_length(beam, length)
       :hold(holding) => held_by(beam, holding)

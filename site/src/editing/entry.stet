@@ -6,30 +6,44 @@ import ./parts { Part, displaced, is_displaced, moved, resized }
 
 pub type Entry = length | position(Part) | amount(Part)
 
+table Measure | unit: Str | places: Int {
+  force       | "kN"      | 3
+  moment      | "kN·m"    | 3
+  intensity   | "kN/m"    | 1
+}
+
+fn measure_of(part: Part) -> Measure {
+  match part {
+    :load(_) => :force
+    :couple(_) => :moment
+    else => :intensity
+  }
+}
+
 pub fn Entry.label(self) -> Text {
   match self {
     :length => "Beam length"
     :position(part) => "{part.title()} position"
-    :amount(part) => "{part.title()} {if part is :load(_) { "force" } else { "intensity" }}"
+    :amount(part) => "{part.title()} {measure_of(part).name}"
   }
 }
 
 pub fn Entry.unit(self) -> Text {
   :amount(part) = self else return "m"
-  if part is :load(_) { "kN" } else { "kN/m" }
+  measure_of(part).unit
 }
 
 // How many decimal places of that unit the beam keeps.
 fn Entry.places(self) -> Int {
   :amount(part) = self else return 2
-  if part is :load(_) { 3 } else { 1 }
+  measure_of(part).places
 }
 
 pub fn Entry.written(self, beam: Beam) -> Text {
   count = match self {
     :length => Int(beam.length)
     :position(part) => part.position(beam)
-    :amount(part) => part.amount(beam) else panic("only loads and corners have an amount")
+    :amount(part) => part.amount(beam) else panic("only loads, couples and corners have an amount")
   }
 
   numbers.decimal(count, @places())

@@ -11,6 +11,7 @@ fn places_on(beam: Beam) -> List<(Text, Int)> {
   }
 
   for i, load in beam.loads { found.push(("Load {i + 1}", load.at)) }
+  for i, couple in beam.couples { found.push(("Couple {i + 1}", couple.at)) }
   for i, corner in beam.corners { found.push(("Corner {i + 1}", corner.at)) }
   found
 }
@@ -40,15 +41,16 @@ test "a length's warning names just the parts that moved, and any length that wa
   expect (outcome.remark is none) == (is_as_typed and is_unmoved)
 }
 
-test "a full beam's warning names all eighteen of its parts" {
+test "a full beam's warning names all twenty-two of its parts" {
   full = Beam {
     length: 2000,
     a: 1000,
     b: 2000,
     loads: List.filled(6, examples.load(1500, 1)),
     corners: List.filled(10, examples.corner(1500, 1)),
+    couples: List.filled(4, examples.couple(1500, 1)),
   }
 
   remark = Entry.length.enter(full, "1").remark else ""
-  expect places_on(full).count(((name, _)) => names(remark, name)) == 18
+  expect places_on(full).count(((name, _)) => names(remark, name)) == 22
 }

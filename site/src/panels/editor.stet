@@ -5,7 +5,7 @@ import ../commands
 import ../editing/changes
 import ../editing/entry { Entry }
 import ../editing/parts { Part }
-import ../statics/beam { Holding, max_corners, max_loads }
+import ../statics/beam { Holding, max_corners, max_couples, max_loads }
 import ./results
 
 pub view Editor() {
@@ -54,6 +54,18 @@ pub view Editor() {
       for i in 0..beam.corners.size { <PartRow part={:corner(i)}/> }
       if beam.corners.is_empty() { <p class="muted">"There isn't one."</p> }
     </div>
+    <div class="group" tabindex="-1">
+      <header>
+        <h2>"Couples"<small>" (plus is counterclockwise)"</small></h2>
+        <Add
+          aria-label="Add a couple"
+          disabled={beam.couples.size == max_couples}
+          on.click={bench.change(changes.with_couple(bench.beam))}
+        />
+      </header>
+      for i in 0..beam.couples.size { <PartRow part={:couple(i)}/> }
+      if beam.couples.is_empty() { <p class="muted">"There are none."</p> }
+    </div>
   </section>
 }
 
@@ -88,7 +100,7 @@ view Field(entry: Entry) {
   }
 
   // A phone's keypad for decimals has no minus sign.
-  keypad = if entry is :amount(:load(_)) { "text" } else { "decimal" }
+  keypad = if entry is :amount(:load(_) | :couple(_)) { "text" } else { "decimal" }
 
   <span class="input">
     <input

@@ -176,3 +176,33 @@ test "a support's field can be in use when a wall takes its place" {
   tab.click("Undo")
   expect tab.value("Support A position") == "2"
 }
+
+test "a couple is added where a load would be, and can be typed and removed" {
+  tab = open_tab("/?beam=600.0.600xx")
+  expect tab.is_visible("Couples (plus is counterclockwise)")
+  tab.click("Add a couple")
+  expect tab.value("Couple 1 moment") == "10" and tab.value("Couple 1 position") == "3"
+  enter(tab, "Couple 1 moment", "−12,006")
+  enter(tab, "Couple 1 position", "2.01")
+  expect tab.address() == "/?beam=600.0.600xxx201.-12006" and warnings(tab).is_empty()
+  enter(tab, "Couple 1 moment", "600")
+  expect warnings(tab) == ["Couple 1 moment is 500 kN·m, which is as near as it can go."]
+  for _ in 0..3 { tab.click("Add a couple") }
+  expect tab.value("Couple 2 position") == "4" and tab.is_disabled("Add a couple")
+  tab.click("Remove Couple 1")
+  expect reactions(tab) == ["5 kN up", "5 kN down"] and tab.is_enabled("Add a couple")
+}
+
+test "a wall at the right moves with any length, and the warning names it" {
+  tab = open_tab("/?beam=500.Rx0.10000xx400.5000")
+  expect reactions(tab)[1] == "55 kN·m clockwise"
+  enter(tab, "Beam length", "6")
+  longer = "Lengthening the beam moved the wall. Undo puts it back."
+  expect reactions(tab)[1] == "65 kN·m clockwise" and warnings(tab) == [longer]
+  enter(tab, "Beam length", "3")
+  shorter = "Shortening the beam moved the wall and Couple 1. Undo puts them back."
+  expect reactions(tab)[1] == "35 kN·m clockwise" and warnings(tab) == [shorter, longer]
+  expect tab.texts(css("#greatest p")) == ["30 kN·m", "arching at 3 m"]
+  tab.click("Undo")
+  expect tab.address() == "/?beam=600.Rx0.10000xx400.5000"
+}

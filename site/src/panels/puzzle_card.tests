@@ -127,3 +127,13 @@ test "that holds where a card comes or goes without the beam changing" {
   set_time_limit(2m)
   expect_each_card_back([:triangle, :fair_shares, :pull, :start_over, :nudge, :undo, :leave, :redo])
 }
+
+test "a couple that leaves A with nothing to carry doesn't solve the plank" {
+  tab = open_tab("/")
+  choose(tab, "Puzzles", "Walk the plank")
+  tab.click("Add a couple")
+  enter(tab, "Couple 1 moment", "-28")
+  enter(tab, "Couple 1 position", "3")
+  expect reactions(tab) == ["0 kN", "20 kN up"]
+  expect tab.has_text(css(".puzzle"), "changes more than this puzzle allows")
+}

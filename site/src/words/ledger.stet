@@ -56,7 +56,7 @@ fn point_loads(beam: Beam, denominator: Int) -> List<Entry> {
 
 fn couples(beam: Beam, denominator: Int) -> List<Entry> {
   List.filled_by(beam.couples.size, i => Entry {
-    name: "Couple {i + 1}",
+    name: Part.couple(i).title(),
     force: 0,
     at: numbers.meters(beam.couples[i].at),
     moment: beam.couples[i].torque * cm_per_meter * denominator,
