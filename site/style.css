@@ -10,6 +10,7 @@
   --ink: light-dark(#232a36, #e6e9ef);
   --steel: light-dark(#566275, #8894a8);
   --spread: light-dark(#96700a, #e3bb4f);
+  --couple: light-dark(#0b7285, #5fd0e0);
   --reaction: light-dark(#16794c, #56cf94);
   --pull: light-dark(#c81e3a, #ff7a8a);
   --shear: light-dark(#7445c7, #b79bf5);

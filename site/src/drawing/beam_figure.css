@@ -11,6 +11,10 @@
 .load { fill: var(--ink) }
 .load.idle { opacity: 0.2 }
 
+.couple { color: var(--couple) }
+.couple.idle { opacity: 0.45 }
+.stalk { stroke: currentColor; stroke-width: 1.5; stroke-dasharray: 2 3 }
+
 .trestle path, .trestle .body { fill: none; stroke: currentColor; stroke-width: 1.6; stroke-linejoin: round }
 .trestle .body { fill: color-mix(in srgb, currentColor 14%, var(--paper)) }
 
@@ -23,6 +27,7 @@
 
 /* These are wider than what they stand for, so that a finger can find them. */
 .shaft { stroke: transparent; stroke-width: 20 }
+.ring { fill: none; stroke: transparent; stroke-width: 18 }
 .reach { fill: currentColor; fill-opacity: 0; transition: fill-opacity 120ms }
 :global(.handle:hover) .reach, :global(.held) .reach { fill-opacity: 0.14 }
 :global(.handle:hover) .spread, :global(.held) .spread { fill-opacity: 0.45 }

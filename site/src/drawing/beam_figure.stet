@@ -2,14 +2,15 @@
 import ../bench
 import ../editing/changes
 import ../probe
-import ../statics/beam { PointLoad, Support, max_corners }
+import ../statics/beam { Couple, PointLoad, Support, max_corners }
 import ../words/numbers
+import ./curl { Curl }
 import ./cut_marks { CutOnBeam }
 import ./frame { Frame, Point }
 import ./handle { Handle }
 import ./labels { Labels }
 import ./load_labels
-import ./scene { Scene, arrow, beam_bottom, beam_top, height, ruler_y }
+import ./scene { Scene, arrow, beam_bottom, beam_top, couple_radius, height, ruler_y }
 
 pub view BeamFigure(scene: Scene) {
   frame = scene.frame
@@ -44,6 +45,9 @@ pub view BeamFigure(scene: Scene) {
       <Handle part={:support(support)} scene={scene}>
         <Trestle x={frame.x(bench.beam.position_of(support))} support={support}/>
       </Handle>
+    }
+    for i, couple in bench.beam.couples key i {
+      <Handle part={:couple(i)} scene={scene}><CoupleArrow scene={scene} couple={couple}/></Handle>
     }
     for i, load in bench.beam.loads key i {
       <Handle part={:load(i)} scene={scene}><LoadArrow scene={scene} load={load}/></Handle>
@@ -119,6 +123,27 @@ view LoadArrow(scene: Scene, load: PointLoad) {
   <line class="shaft" x1={tail.x} y1={tail.y} x2={tip.x} y2={tip.y}/>
   <polygon class="load" class.idle={load.force == 0} points={arrow(tail, tip.y, 3.6)}/>
   <Knob center={tail}/>
+}
+
+// The arrow passes its knob's side of the beam. A couple of nothing has no way to turn.
+view CoupleArrow(scene: Scene, couple: Couple) {
+  (center, knob) = (scene.couple_center(couple), scene.couple_knob(couple))
+  way = if couple.torque < 0 { -1.0 } else { 1.0 }
+  root = center.y - way * couple_radius
+
+  <g class="couple" class.idle={couple.torque == 0}>
+    <circle class="ring" cx={center.x} cy={center.y} r={couple_radius}/>
+    <line class="shaft" x1={knob.x} y1={knob.y} x2={knob.x} y2={root}/>
+    <line class="stalk" x1={knob.x} y1={knob.y} x2={knob.x} y2={root}/>
+    <Curl
+      center={center}
+      radius={couple_radius}
+      from={-50.0 * way}
+      to={240.0 * way}
+      has_head={couple.torque != 0}
+    />
+    <Knob center={knob}/>
+  </g>
 }
 
 // A is drawn as a pin and B as a roller, as they are in a textbook.

@@ -122,3 +122,17 @@ test "a load and a corner at one place both have a clear label, whatever their s
     }
   }
 }
+
+test "a load and a couple at one place both have a clear label" {
+  set_time_limit(2m)
+  tab = open_tab("/")
+  tab.resize(each(1366, 390), 800)
+  for cm in [0, 500, 1000] {
+    for (force, torque) in [(15, 15), (25, 5), (5, 25), (-15, -15), (-100, -500)] {
+      tab.visit("/?beam=1000.200.800x{cm}.{force * 1000}xx{cm}.{torque * 1000}")
+      expect not label_touches(tab, "{torque.abs()} kN·m", ".ruler, .load, .knob, .arc")
+      labels = tab.bounding_boxes(css(".beam-figure .label"))
+      expect labels.size == 2 and not labels[0].overlaps(labels[1])
+    }
+  }
+}

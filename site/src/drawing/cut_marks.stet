@@ -5,7 +5,7 @@ import ../statics/fraction { Fraction }
 import ../statics/zone { Bend }
 import ./frame { Frame, Point }
 import ./plot { Plot, Quantity }
-import ./scene { arrow, beam_bottom, beam_top, ruler_y }
+import ./scene { arrow, beam_middle, ruler_y }
 
 fn values_at(cut: Cut, quantity: Quantity) -> List<Fraction> {
   if quantity == :shear { cut.shears() } else { cut.moments() }
@@ -31,14 +31,13 @@ pub view CutOnPlot(plot: Plot, height: F64) {
 pub view CutOnBeam(frame: Frame) {
   cut = probe.cut else return
   x = frame.fine_x(cut.at)
-  middle = (beam_top + beam_bottom) / 2.0
   bend = Bend.under(cut.moment_before)
   down = F64(cut.shear_before.numerator.sign())
 
   <g class="free-body">
     <rect x={x} y="0" width={frame.width - x} height={ruler_y - 6.0} rx="12"/>
     <line class="cut" x1={x} x2={x} y1="12" y2={ruler_y}/>
-    <g transform="translate({x} {middle})">
+    <g transform="translate({x} {beam_middle})">
       if down != 0.0 {
         <g class="shear">
           <polygon points={arrow(Point { x: 10.0, y: -20.0 * down }, 20.0 * down, 3.0)}/>

@@ -52,5 +52,9 @@ fn description(part: Part, beam: Beam) -> Text {
   place = "{numbers.meters(part.position(beam))} m"
   amount = part.amount(beam) else return place
   if part is :corner(_) { return "{numbers.intensity(amount)} kN/m at {place}" }
+  if part is :couple(_) {
+    return "{numbers.torque(amount.abs())} kN·m{numbers.way_of_turning(amount)} at {place}"
+  }
+
   "{numbers.force(amount.abs())} kN {if amount < 0 { "up" } else { "down" }} at {place}"
 }

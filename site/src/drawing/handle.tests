@@ -1,5 +1,5 @@
 import test_tabs { BrowserTab, open_tab }
-import ../gestures { load_labels, reactions }
+import ../gestures { drag, load_labels, reactions, way_of }
 
 with test_tabs
 
@@ -40,4 +40,40 @@ test "a beam with everything deleted keeps its supports, and says that nothing b
   for name in ["Support A", "Load 2", "Load 1", "Spread load"] { tab.press_in(name, "delete") }
   expect reactions(tab) == ["0 kN", "0 kN"]
   expect tab.is_visible("Nothing bends this beam yet.") and tab.is_visible("Nowhere on this beam.")
+}
+
+const one_couple = "/?beam=1000.0.1000xxx300.15000"
+
+test "the keys move a couple, resize it through zero and remove it" {
+  tab = open_tab(one_couple)
+  tab.press_in("Couple 1", "right")
+  tab.press("up")
+  expect says(tab, "Couple 1") == "15.5 kN·m counterclockwise at 3.1 m"
+  expect load_labels(tab) == ["15.5 kN·m"] and way_of(tab, ".couple") == "counterclockwise"
+  for key in ["shift+down", "shift+down", "shift+down", "down"] { tab.press(key) }
+  expect says(tab, "Couple 1") == "0 kN·m at 3.1 m" and way_of(tab, ".couple") == "neither"
+  for key in ["down", "end"] { tab.press(key) }
+  expect says(tab, "Couple 1") == "0.5 kN·m clockwise at 10 m"
+  expect load_labels(tab) == ["0.5 kN·m"] and way_of(tab, ".couple") == "clockwise"
+  tab.press("delete")
+  expect tab.count("Couple 1") == 0 and reactions(tab) == ["0 kN", "0 kN"]
+}
+
+// Its knob starts at a height of 69, and 82 pixels are 30 kN·m.
+test "a couple slides without changing size, and is resized through the beam" {
+  tab = open_tab(one_couple)
+  drag(tab, (3.0, 69.0), (4.3, 89.0))
+  expect says(tab, "Couple 1") == "15 kN·m counterclockwise at 4.3 m"
+  drag(tab, (4.3, 69.0), (4.3, 202.0))
+  expect says(tab, "Couple 1") == "12.5 kN·m clockwise at 4.3 m"
+  expect reactions(tab) == ["1.25 kN down", "1.25 kN up"]
+  tab.click("Undo")
+  expect says(tab, "Couple 1") == "15 kN·m counterclockwise at 4.3 m"
+}
+
+test "a couple whose knob is under a load's can be picked up by its curve" {
+  tab = open_tab("/?beam=1000.0.1000x300.15000xx300.15000")
+  drag(tab, (3.25, 139.0), (6.25, 139.0))
+  expect says(tab, "Couple 1") == "15 kN·m counterclockwise at 6 m"
+  expect says(tab, "Load 1") == "15 kN down at 3 m"
 }

@@ -3,7 +3,7 @@ import ../statics/beam { Beam }
 import ../words/numbers
 import ./frame { Point }
 import ./labels { Area, Label }
-import ./scene { Scene }
+import ./scene { Scene, couple_radius }
 
 const above = Point { x: 0.0, y: -18.0 }
 
@@ -17,8 +17,20 @@ pub fn for_beam(scene: Scene, beam: Beam) -> List<Label> {
     is_strong: true,
   })
 
-  avoids = beam.loads.map(load => around_arrow(scene.arrow_tail(load), scene.arrow_tip(load)))
-    + forces.map(label => label.within(scene.frame.width).area())
+  var avoids = arrows(scene, beam) + forces.map(label => label.within(scene.frame.width).area())
+  var torques = List<Label>()
+  for couple in beam.couples {
+    label = Label {
+      text: "{numbers.torque(couple.torque.abs())} kN·m",
+      center: scene.couple_knob(couple) + if couple.torque < 0 { -above } else { above },
+      is_strong: true,
+      avoids,
+    }
+
+    avoids.push(label.within(scene.frame.width).area())
+    torques.push(label)
+  }
+
   intensities = List.filled_by(beam.corners.size, i => Label {
     text: "{numbers.intensity(beam.corners[i].intensity)} kN/m",
     center: scene.corner(beam.corners[i]) + above,
@@ -28,7 +40,17 @@ pub fn for_beam(scene: Scene, beam: Beam) -> List<Label> {
       < (beam.corners.get(i - 1)?.intensity else 0),
   })
 
-  forces + intensities
+  forces + torques + intensities
+}
+
+// The room that the point loads and the couples take up.
+pub fn arrows(scene: Scene, beam: Beam) -> List<Area> {
+  ring = Point { x: couple_radius + 4.0, y: couple_radius + 4.0 }
+  beam.loads.map(load => around_arrow(scene.arrow_tail(load), scene.arrow_tip(load)))
+    + beam.couples.map(
+      couple => around_arrow(scene.couple_knob(couple), scene.couple_center(couple))
+    )
+    + beam.couples.map(couple => Area { center: scene.couple_center(couple), reach: ring })
 }
 
 fn around_arrow(tail: Point, tip: Point) -> Area {

@@ -1,12 +1,14 @@
 // Where things go in the picture of the beam.
 import ../editing/parts { Part }
-import ../statics/beam { Beam, Corner, PointLoad, Support }
+import ../statics/beam { Beam, Corner, Couple, PointLoad, Support }
 import ./frame { Frame, Point }
 import ./scales { Scales }
 
 pub const height = 304.0
 pub const beam_top = 132.0
 pub const beam_bottom = 146.0
+pub const beam_middle = (beam_top + beam_bottom) / 2.0
+pub const couple_radius = 20.0
 
 // This leaves room for the longest upward arrow, and the label below it.
 pub const ruler_y = 280.0
@@ -24,9 +26,21 @@ pub fn Scene.arrow_tip(self, load: PointLoad) -> Point {
 }
 
 pub fn Scene.arrow_tail(self, load: PointLoad) -> Point {
-  tip = @arrow_tip(load)
-  length = shortest_arrow + F64(load.force.abs()) / @scales.force * arrow_growth
-  Point { ..tip, y: if load.force < 0 { tip.y + length } else { tip.y - length } }
+  Point { x: @frame.x(load.at), y: knob_y(load.force, @scales.force) }
+}
+
+pub fn Scene.couple_center(self, couple: Couple) -> Point {
+  Point { x: @frame.x(couple.at), y: beam_middle }
+}
+
+// A couple's knob is above the beam if it's counterclockwise, and goes further out as it grows.
+pub fn Scene.couple_knob(self, couple: Couple) -> Point {
+  Point { x: @frame.x(couple.at), y: knob_y(couple.torque, @scales.torque) }
+}
+
+fn knob_y(amount: Int, scale: F64) -> F64 {
+  length = shortest_arrow + F64(amount.abs()) / scale * arrow_growth
+  if amount < 0 { beam_bottom + length } else { beam_top - length }
 }
 
 pub fn Scene.corner(self, corner: Corner) -> Point {
@@ -40,12 +54,13 @@ pub fn Scene.corner(self, corner: Corner) -> Point {
 pub fn Scene.handle(self, beam: Beam, part: Part) -> Point {
   match part {
     :load(i) => @arrow_tail(beam.loads[i])
+    :couple(i) => @couple_knob(beam.couples[i])
     :corner(i) => @corner(beam.corners[i])
     else => Point { x: @frame.x(part.position(beam)), y: beam_top }
   }
 }
 
-// The force or intensity that puts a part's handle at this height, as far as the picture has room.
+// The amount that puts a part's handle at this height, as far as the picture has room.
 pub fn Scene.amount_at(self, part: Part, y: F64) -> F64 {
   if part is :corner(_) {
     return ((beam_top - y) / outline_height).clamp(0.0, 1.0) * @scales.intensity
@@ -53,7 +68,7 @@ pub fn Scene.amount_at(self, part: Part, y: F64) -> F64 {
 
   down = ((beam_top - y - shortest_arrow) / arrow_growth).clamp(0.0, 1.0)
   up = ((y - beam_bottom - shortest_arrow) / arrow_growth).clamp(0.0, 1.0)
-  (down - up) * @scales.force
+  (down - up) * if part is :couple(_) { @scales.torque } else { @scales.force }
 }
 
 pub fn Scene.outline(self, corners: [Corner]) -> Text {

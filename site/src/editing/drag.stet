@@ -48,7 +48,7 @@ fn Drag.reach_underneath(edit self) {
 // How many pixels the pointer has to go before the part follows. A hand that slides a load sideways
 // drifts more the further it goes, and that shouldn't change the load's size.
 fn slack_for(part: Part, travel: Point) -> Point {
-  drift = if part is :load(_) { min(travel.x.abs() * 0.2, 30.0) } else { 0.0 }
+  drift = if part is :load(_) | :couple(_) { min(travel.x.abs() * 0.2, 30.0) } else { 0.0 }
   Point { x: 3.0, y: 9.0 + drift }
 }
 

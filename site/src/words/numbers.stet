@@ -44,6 +44,7 @@ pub fn places(from: Int, to: Int) -> Text {
 }
 
 pub fn force(newtons: Int) -> Text { decimal(newtons, 3) }
+pub fn torque(newton_meters: Int) -> Text { decimal(newton_meters, 3) }
 pub fn intensity(newtons_per_cm: Int) -> Text { decimal(newtons_per_cm, 1) }
 pub fn reaction(newtons: Fraction) -> Text { quantity(newtons, 3) }
 pub fn turning(newton_cm: Fraction) -> Text { quantity(newton_cm, 5) }
