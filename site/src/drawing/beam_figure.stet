@@ -10,7 +10,11 @@ import ./frame { Frame, Point }
 import ./handle { Handle }
 import ./labels { Labels }
 import ./load_labels
-import ./scene { Scene, arrow, beam_bottom, beam_top, couple_radius, height, ruler_y }
+import ./scene {
+  Scene, arrow, beam_bottom, beam_top, couple_radius, height, reaction_bottom, reaction_top,
+  ruler_y,
+}
+import ./wall { Wall, WallReactions }
 
 pub view BeamFigure(scene: Scene) {
   frame = scene.frame
@@ -41,6 +45,11 @@ pub view BeamFigure(scene: Scene) {
     />
     if bench.beam.corners.size < max_corners { <Buds scene={scene}/> }
     for support in bench.beam.supports() {
+      if support == :wall {
+        <Wall frame={frame}/>
+        continue
+      }
+
       <Reaction scene={scene} support={support}/>
       <Handle part={:support(support)} scene={scene}>
         <Trestle x={frame.x(bench.beam.position_of(support))} support={support}/>
@@ -58,6 +67,7 @@ pub view BeamFigure(scene: Scene) {
       </Handle>
     }
     <Labels wanted={load_labels.for_beam(scene, bench.beam)} width={frame.width}/>
+    if bench.beam.has_wall() { <WallReactions scene={scene}/> }
     <HeldPosition frame={frame}/>
     <CutOnBeam frame={frame}/>
   </svg>
@@ -172,7 +182,7 @@ view Reaction(scene: Scene, support: Support) {
   pulls = bench.analysis.reactions.pulls_down(support)
   x = scene.frame.x(bench.beam.position_of(support))
   label_x = scene.reaction_label_x(bench.beam, support)
-  (top, bottom) = (beam_bottom + 43.0, beam_bottom + 79.0)
+  (top, bottom) = (reaction_top, reaction_bottom)
 
   <g class="reaction" class.pulls={pulls}>
     if pulls {

@@ -1,5 +1,5 @@
-import test_tabs { BrowserTab, css, open_tab }
-import ../gestures { drag, enter, pull, reactions, warnings }
+import test_tabs { BoundingBox, BrowserTab, css, open_tab }
+import ../gestures { drag, enter, figure, heaviest_cantilever, pull, reactions, warnings, way_of }
 
 with test_tabs
 
@@ -134,5 +134,60 @@ test "a load and a couple at one place both have a clear label" {
       labels = tab.bounding_boxes(css(".beam-figure .label"))
       expect labels.size == 2 and not labels[0].overlaps(labels[1])
     }
+  }
+}
+
+fn wall_labels(tab: BrowserTab) -> List<Text> {
+  tab.texts(css(".wall-force text, .wall-moment text"))
+}
+
+// Whether the tip of the wall's force is higher up the figure than its tail.
+fn wall_pushes_up(tab: BrowserTab) -> Bool {
+  points = (tab.attribute(css(".wall-force polygon"), "points") else "").words().list()
+  depths = points.filter_map(pair => pair.cut(',').1?.to_float())
+  depths[3] < depths[0]
+}
+
+test "a wall is drawn in place of A and B, with arrows the way that it acts" {
+  tab = open_tab("/?beam=300.Lx300.10000x0.40.300.40")
+  expect tab.count(css(".trestle, .pulls")) == 0 and wall_labels(tab) == ["22 kN", "48 kN·m"]
+  expect wall_pushes_up(tab) and way_of(tab, ".wall-moment") == "counterclockwise"
+  expect tab.bounding_box(css(".wall")).x < tab.bounding_box(css(".beam")).x
+  tab.click("Wall at right")
+  expect wall_labels(tab) == ["22 kN", "18 kN·m"] and way_of(tab, ".wall-moment") == "clockwise"
+  beam = tab.bounding_box(css(".beam"))
+  expect (tab.bounding_box(css(".wall rect")).x - beam.x - beam.width).abs() < 0.5
+
+  tab.visit("/?beam=300.Lx300.-10000x")
+  expect wall_labels(tab) == ["10 kN, pulls down", "30 kN·m"] and not wall_pushes_up(tab)
+  expect way_of(tab, ".wall-moment") == "clockwise"
+  expect tab.count(css(".wall.pulls, #shape .pulls")) == 2
+  tab.visit("/?beam=300.Lxx")
+  expect wall_labels(tab) == ["0 kN", "0 kN·m"]
+  expect tab.count(css(".wall-force polygon, .wall-moment path")) == 0
+}
+
+fn is_within(inner: BoundingBox, outer: BoundingBox) -> Bool {
+  outer.x <= inner.x
+    and inner.x + inner.width <= outer.x + outer.width
+    and outer.y <= inner.y
+    and inner.y + inner.height <= outer.y + outer.height
+}
+
+test "a wall and its labels are whole and clear of the heaviest loads, at either end" {
+  set_time_limit(2m)
+  tab = open_tab("/")
+  tab.resize(each(1366, 390), 800)
+  heaviest = ["L", "R"].flat_map(wall => [0, 2000].map(cm => heaviest_cantilever(wall, cm)))
+  from_below = ["L", "R"].map(wall => "/?beam=2000.{wall}x150.-1000.1850.-1000xx0.-9000.2000.-9000")
+  for address in heaviest + from_below {
+    tab.visit(address)
+    whole = tab.bounding_box(css(figure))
+    labels = tab.bounding_boxes(css(".wall-force text, .wall-moment text"))
+    drawn = tab.bounding_boxes(css(".wall, .wall-force polygon, .wall-moment .arc"))
+    others = tab.bounding_boxes(css(".load, .knob, .stalk, .arc, .head, .beam-figure > .label"))
+    expect labels.size == 2 and not labels[0].overlaps(labels[1])
+    expect (labels + drawn).all(box => is_within(box, whole))
+    for label in labels { expect not (drawn + others).any(box => box.overlaps(label)) }
   }
 }

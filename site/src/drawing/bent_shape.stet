@@ -1,5 +1,6 @@
 // The beam as it bends, colored as the moment diagram is.
 import ../bench
+import ../statics/beam { Holding }
 import ../statics/deflection { Node }
 import ../statics/zone { Zone }
 import ./frame { Frame, Point }
@@ -20,6 +21,15 @@ fn point_between(frame: Frame, from: Int, to: Int) -> Point {
   point(frame, Node { at, rise: bench.analysis.deflection.rise_at(at) })
 }
 
+// The outline of a support that holds the beam at this point.
+fn prop(x: F64, y: F64, holding: Holding) -> Text {
+  match holding {
+    :pin_and_roller => "M{x},{y + 3.0} l8,13 h-16 z"
+    :wall_at_left => "M{x},{y - 13.0} h-9 v26 h9 z"
+    :wall_at_right => "M{x},{y - 13.0} h9 v26 h-9 z"
+  }
+}
+
 pub view BentShape(frame: Frame) {
   level = point(frame, Node { at: 0, rise: 0.0 }).y
 
@@ -31,7 +41,7 @@ pub view BentShape(frame: Frame) {
         <path
           class="prop"
           class.pulls={bench.analysis.reactions.pulls_down(support)}
-          d="M{frame.x(bench.beam.position_of(support))},{level + 3.0} l8,13 h-16 z"
+          d={prop(frame.x(bench.beam.position_of(support)), level, bench.beam.holding)}
         />
       }
       for i, zone in bench.analysis.zones key i { <Length frame={frame} zone={zone}/> }

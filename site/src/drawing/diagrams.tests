@@ -124,3 +124,15 @@ test "a jump is an upright line, and each peak is marked on its own side of it" 
   drawn = heights(tab, "#moment .area", "d")
   expect xs[4] == xs[5] and (drawn[5] / drawn[4] - 25.0 / 19.0).abs() < 0.01
 }
+
+test "the bent shape leaves a wall level, and is lowest at the free end" {
+  tab = open_tab("/?beam=300.Lx300.10000x0.40.300.40")
+  for wall in ["Wall at left", "Wall at right"] {
+    tab.click(wall)
+    drawn = heights(tab, "#shape .bend-arching polyline", "points")
+    from_wall = if wall == "Wall at left" { drawn } else { drawn.reversed() }
+    drops = from_wall.map(rise => from_wall[0] - rise)
+    expect drops.is_sorted() and drops[1] < 0.03 and drops[drops.size - 1] > 35.0
+    expect (places(tab, "#shape .prop")[0] < 0.0) == (wall == "Wall at left")
+  }
+}

@@ -51,9 +51,22 @@ fn Label.sidesteps(self) -> List<Label> {
   shifts.sorted_by(shift => shift.abs()).map(shift => @at(@center.x + shift))
 }
 
+// Moves the label off its center to one side, and on that way until it's clear. If it never is, it
+// only goes as far as that side.
+pub fn Label.beside(self, side: F64, width: F64) -> Label {
+  first = @at(@center.x + side * (@half_width() + 4.0))
+  var label = copy first
+  while label.within(width) == label {
+    if label.obstacles().is_empty() { return label }
+    label.center.x += side * 4.0
+  }
+
+  first
+}
+
 // Leaves out any label that would cover an earlier one. Labels only step aside after that, so that
 // one never takes another's place.
-fn arranged(wanted: [Label], width: F64) -> List<Label> {
+pub fn arranged(wanted: [Label], width: F64) -> List<Label> {
   inside = wanted.map(label => label.within(width))
   var placed = List<Label?>()
   for label in inside {

@@ -2,7 +2,7 @@
 import ../statics/beam { Beam }
 import ../words/numbers
 import ./frame { Point }
-import ./labels { Area, Label }
+import ./labels { Area, Label, arranged }
 import ./scene { Scene, couple_radius }
 
 const above = Point { x: 0.0, y: -18.0 }
@@ -43,8 +43,13 @@ pub fn for_beam(scene: Scene, beam: Beam) -> List<Label> {
   forces + torques + intensities
 }
 
-// The room that the point loads and the couples take up.
-pub fn arrows(scene: Scene, beam: Beam) -> List<Area> {
+// The room that the point loads, the couples and all the labels take up.
+pub fn room_taken(scene: Scene, beam: Beam) -> List<Area> {
+  arrows(scene, beam)
+    + arranged(for_beam(scene, beam), scene.frame.width).map(label => label.area())
+}
+
+fn arrows(scene: Scene, beam: Beam) -> List<Area> {
   ring = Point { x: couple_radius + 4.0, y: couple_radius + 4.0 }
   beam.loads.map(load => around_arrow(scene.arrow_tail(load), scene.arrow_tip(load)))
     + beam.couples.map(

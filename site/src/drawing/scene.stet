@@ -10,6 +10,10 @@ pub const beam_bottom = 146.0
 pub const beam_middle = (beam_top + beam_bottom) / 2.0
 pub const couple_radius = 20.0
 
+// A reaction's arrow runs between these.
+pub const reaction_top = beam_bottom + 43.0
+pub const reaction_bottom = beam_bottom + 79.0
+
 // This leaves room for the longest upward arrow, and the label below it.
 pub const ruler_y = 280.0
 

@@ -1,0 +1,78 @@
+// A wall, with the force and the moment that it gives.
+import ../bench
+import ../statics/beam { Beam }
+import ../words/numbers
+import ./curl { Curl }
+import ./frame { Frame, Point }
+import ./labels { Label, Labels }
+import ./load_labels
+import ./scene { Scene, arrow, beam_middle, reaction_bottom, reaction_top }
+
+const thickness = 18.0
+const half_height = 38.0
+
+// This goes around any couple that stands at the wall.
+const moment_radius = 35.0
+
+pub view Wall(frame: Frame) {
+  x = frame.x(bench.beam.position_of(:wall))
+
+  <g
+    class="wall"
+    class.pulls={bench.analysis.reactions.pulls_down(:wall)}
+    transform="translate({x} {beam_middle}) scale({inward(bench.beam)} 1)"
+  >
+    <rect x={-thickness} y={-half_height} width={thickness} height={2.0 * half_height}/>
+    for i in 0..7 {
+      <path d="M0,{9.0 * F64(i) - 36.0} l{-thickness},{thickness}"/>
+    }
+    <path class="face" d="M0,{-half_height} V{half_height}"/>
+  </g>
+}
+
+pub view WallReactions(scene: Scene) {
+  (beam, reactions) = (bench.beam, bench.analysis.reactions)
+  (force, moment) = (reactions.at(:wall), reactions.moment())
+  pulls = reactions.pulls_down(:wall)
+  face = Point { x: scene.frame.x(beam.position_of(:wall)), y: beam_middle }
+  core = face.x - inward(beam) * thickness / 2.0
+
+  <g class="wall-force" class.pulls={pulls}>
+    if pulls {
+      <polygon points={arrow(Point { x: core, y: reaction_top }, reaction_bottom, 3.2)}/>
+    } else if force.numerator > 0 {
+      <polygon points={arrow(Point { x: core, y: reaction_bottom }, reaction_top, 3.2)}/>
+    }
+    <Words
+      scene={scene}
+      text="{numbers.reaction(force.abs())} kN{if pulls { ", pulls down" } else { "" }}"
+      y={reaction_bottom - 14.0}
+    />
+  </g>
+  <g class="wall-moment">
+    if moment.numerator != 0 {
+      facing = inward(beam).acos().to_degrees()
+      sweep = 58.0 * F64(moment.numerator.sign())
+      <Curl center={face} radius={moment_radius} from={facing - sweep} to={facing + sweep}/>
+    }
+    <Words scene={scene} text="{numbers.turning(moment.abs())} kN·m" y={reaction_top - 3.0}/>
+  </g>
+}
+
+// They're beside the wall and under the beam, and step along it to get clear of the loads.
+view Words(scene: Scene, text: Text, y: F64) {
+  (beam, frame) = (bench.beam, scene.frame)
+  label = Label {
+    text,
+    center: Point { x: frame.x(beam.position_of(:wall)), y },
+    is_strong: true,
+    avoids: load_labels.room_taken(scene, beam),
+  }
+
+  <Labels wanted={[label.beside(inward(beam), frame.width)]} width={frame.width}/>
+}
+
+// The direction from the wall along the beam.
+fn inward(beam: Beam) -> F64 {
+  if beam.holding == :wall_at_left { 1.0 } else { -1.0 }
+}
