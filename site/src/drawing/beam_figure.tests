@@ -131,6 +131,7 @@ test "a load and a couple at one place both have a clear label" {
     for (force, torque) in [(15, 15), (25, 5), (5, 25), (-15, -15), (-100, -500)] {
       tab.visit("/?beam=1000.200.800x{cm}.{force * 1000}xx{cm}.{torque * 1000}")
       expect not label_touches(tab, "{torque.abs()} kN·m", ".ruler, .load, .knob, .arc")
+      expect not label_touches(tab, "{force.abs()} kN", ".couple .knob")
       labels = tab.bounding_boxes(css(".beam-figure .label"))
       expect labels.size == 2 and not labels[0].overlaps(labels[1])
     }
@@ -189,5 +190,19 @@ test "a wall and its labels are whole and clear of the heaviest loads, at either
     expect labels.size == 2 and not labels[0].overlaps(labels[1])
     expect (labels + drawn).all(box => is_within(box, whole))
     for label in labels { expect not (drawn + others).any(box => box.overlaps(label)) }
+  }
+}
+
+test "a clockwise couple at a support leaves its own label and the reaction's readable" {
+  set_time_limit(2m)
+  tab = open_tab("/")
+  tab.resize(each(1366, 390), 800)
+  for cm in [0, 600] {
+    for torque in [2, 12, 20, 25, 29] {
+      tab.visit("/?beam=600.0.600xxx{cm}.{-torque * 1000}")
+      expect not label_touches(tab, "{torque} kN·m", ".trestle .body, .reaction > *, .knob, .ruler")
+      knob = tab.bounding_box(css(".knob"))
+      expect not tab.bounding_boxes(css(".reaction text")).any(box => box.overlaps(knob))
+    }
   }
 }

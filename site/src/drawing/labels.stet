@@ -27,7 +27,7 @@ pub fn Label.area(self) -> Area {
 }
 
 // Moves the label in from the figure's edges.
-pub fn Label.within(self, width: F64) -> Label {
+fn Label.within(self, width: F64) -> Label {
   @at(@center.x.clamp(@half_width(), width - @half_width()))
 }
 
@@ -49,6 +49,12 @@ fn Label.sidesteps(self) -> List<Label> {
   )
 
   shifts.sorted_by(shift => shift.abs()).map(shift => @at(@center.x + shift))
+}
+
+// Steps aside from these too if there's room, but is never left out for them.
+pub fn Label.giving_way(self, others: [Area], width: F64) -> Label {
+  stepped = arranged([Label { ..self, avoids: @avoids + others }], width)[0]
+  Label { ..self, center: stepped.center }
 }
 
 // Moves the label off its center to one side, and on that way until it's clear. If it never is, it

@@ -3,7 +3,7 @@ import ../statics/beam { Beam }
 import ../words/numbers
 import ./frame { Point }
 import ./labels { Area, Label, arranged }
-import ./scene { Scene, couple_radius }
+import ./scene { Scene, beam_bottom, couple_radius, reaction_bottom }
 
 const above = Point { x: 0.0, y: -18.0 }
 
@@ -11,23 +11,26 @@ const above = Point { x: 0.0, y: -18.0 }
 const arrow_margin = 10.0
 
 pub fn for_beam(scene: Scene, beam: Beam) -> List<Label> {
-  forces = beam.loads.map(load => Label {
-    text: "{numbers.force(load.force.abs())} kN",
-    center: scene.arrow_tail(load) + if load.force < 0 { -above } else { above },
-    is_strong: true,
-  })
+  width = scene.frame.width
+  forces = beam.loads.map(
+    load => Label {
+      text: "{numbers.force(load.force.abs())} kN",
+      center: scene.arrow_tail(load) + if load.force < 0 { -above } else { above },
+      is_strong: true,
+    }.giving_way(around_couples(scene, beam), width)
+  )
 
-  var avoids = arrows(scene, beam) + forces.map(label => label.within(scene.frame.width).area())
+  var avoids = arrows(scene, beam) + forces.map(label => label.area())
   var torques = List<Label>()
   for couple in beam.couples {
     label = Label {
       text: "{numbers.torque(couple.torque.abs())} kN·m",
       center: scene.couple_knob(couple) + if couple.torque < 0 { -above } else { above },
       is_strong: true,
-      avoids,
-    }
+      avoids: copy avoids,
+    }.giving_way(around_supports(scene, beam), width)
 
-    avoids.push(label.within(scene.frame.width).area())
+    avoids.push(label.area())
     torques.push(label)
   }
 
@@ -50,12 +53,33 @@ pub fn room_taken(scene: Scene, beam: Beam) -> List<Area> {
 }
 
 fn arrows(scene: Scene, beam: Beam) -> List<Area> {
-  ring = Point { x: couple_radius + 4.0, y: couple_radius + 4.0 }
   beam.loads.map(load => around_arrow(scene.arrow_tail(load), scene.arrow_tip(load)))
-    + beam.couples.map(
-      couple => around_arrow(scene.couple_knob(couple), scene.couple_center(couple))
-    )
-    + beam.couples.map(couple => Area { center: scene.couple_center(couple), reach: ring })
+    + around_couples(scene, beam)
+}
+
+fn around_couples(scene: Scene, beam: Beam) -> List<Area> {
+  reach = Point { x: couple_radius + 4.0, y: couple_radius + 4.0 }
+  beam.couples.flat_map(couple => [
+    around_arrow(scene.couple_knob(couple), scene.couple_center(couple)),
+    Area { center: scene.couple_center(couple), reach },
+  ])
+}
+
+// A and B with their arrows, and the words below them. A wall's words make way by themselves.
+fn around_supports(scene: Scene, beam: Beam) -> List<Area> {
+  beam.supports().filter(support => support != :wall).flat_map(support => [
+    Area {
+      center: Point {
+        x: scene.frame.x(beam.position_of(support)),
+        y: (beam_bottom + reaction_bottom) / 2.0,
+      },
+      reach: Point { x: 24.0, y: (reaction_bottom - beam_bottom) / 2.0 },
+    },
+    Area {
+      center: Point { x: scene.reaction_label_x(beam, support), y: reaction_bottom + 18.0 },
+      reach: Point { x: 34.0, y: 16.0 },
+    },
+  ])
 }
 
 fn around_arrow(tail: Point, tip: Point) -> Area {

@@ -97,10 +97,17 @@ pub fn Scene.rain(self, beam: Beam) -> List<Point> {
 }
 
 // A reaction's words are under its support, unless they'd run into the other's or off the edge.
+// They make way for a couple's knob, toward the beam's middle.
 pub fn Scene.reaction_label_x(self, beam: Beam, support: Support) -> F64 {
   half = 40.0
   between = @frame.x((beam.a + beam.b) / 2).clamp(2.0 * half, @frame.width - 2.0 * half)
-  x = @frame.x(beam.position_of(support))
+  var x = @frame.x(beam.position_of(support))
+  knobs = beam.couples.map(couple => @couple_knob(couple))
+  if knobs.first_where(knob => knob.y > reaction_bottom and (knob.x - x).abs() < half)
+      is some(knob) {
+    x = knob.x + (half + 4.0) * if knob.x < @frame.width / 2.0 { 1.0 } else { -1.0 }
+  }
+
   if support == :a {
     x.clamp(half, between - half)
   } else {
