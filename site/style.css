@@ -45,6 +45,9 @@ aside { grid-row: span 2 }
 /* Pressing a button enters the number that's being typed, whose warning mustn't take the release. */
 .page:has(main :active) #toasts { pointer-events: none }
 
+/* warnings.stet says why a toast may have a blank button, which needs no key to reach it either. */
+#toasts :is(button:empty, kbd) { display: none }
+
 .bend-sagging { color: var(--sagging) }
 .bend-arching { color: var(--arching) }
 .bend-straight { color: var(--steel) }

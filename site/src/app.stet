@@ -10,6 +10,7 @@ import ./panels/guide { Guide }
 import ./panels/puzzle_card { PuzzleCard }
 import ./panels/results { Results }
 import ./panels/toolbar { Toolbar }
+import ./warnings { Offers }
 
 const config = site.Config { base: "./" }
 
@@ -30,5 +31,6 @@ view Page() {
     </main>
     <Tooltips/>
     <ToastList id="toasts"/>
+    <Offers/>
   </div>
 }

@@ -1,6 +1,5 @@
 // The beam and the puzzle that are on the page, and the only ways to change them.
 import extra/undo { History }
-import widgets/toasts
 import ./address
 import ./drawing/frame { Point }
 import ./drawing/scales { Scales }
@@ -13,19 +12,23 @@ import ./editing/puzzles { Puzzle }
 import ./statics/analysis { Analysis }
 import ./statics/beam { Beam }
 import ./statics/stretch { stretches_of }
+import ./warnings
 
 const settling_ms = 260.0
 
-// Undo and Redo bring these back together. Only a change to the beam makes a step.
-data Problem { beam: Beam, puzzle: Puzzle? = none }
+// Undo and Redo bring these back together. Only a change to the beam makes a step, and each
+// step has a higher number than any before it.
+data Problem { beam: Beam, puzzle: Puzzle? = none, step: Int = 0 }
 
-// `before` differs from the drag's own start if the press made the part that it holds. The remark
-// is about making it, and is only given if the part is let go without having been pulled anywhere.
-data Hold { drag: Drag, pointer: Int, before: Problem, remark: Text? }
+// `before` differs from the drag's own start if the press made the part that it holds. `making`
+// is how that went, and its remark is only given if the part is let go without having been pulled
+// anywhere.
+data Hold { drag: Drag, pointer: Int, before: Problem, making: Outcome? }
 
 var problem = Problem { beam: address.linked_beam() else examples.opening }
 var hold: Hold? = none
 var history = History<Problem>.new()
+var steps_taken = 0
 
 // The scales that the last drag ended with, and the share of them that's still in use.
 var fading: (Scales, F64)? = none
@@ -63,13 +66,14 @@ action settle_from(earlier: Scales) {
 // These three end any drag first. Otherwise its next move would wipe out what they did.
 pub fn change(changed: Beam) {
   let_go()
-  if changed != @beam { @history.record(@problem) }
+  if changed != @beam { record(@problem) }
   @problem.beam = changed
 }
 
 pub fn step_back() {
   let_go()
   @history.undo(edit @problem)
+  warnings.withdraw_after(@problem.step)
 }
 
 pub fn step_forward() {
@@ -91,27 +95,33 @@ pub fn open_example(example: Example) {
 
 pub fn apply(outcome: Outcome) {
   change(outcome.beam)
-  warn(outcome.remark)
+  warnings.give(outcome, @problem.step)
 }
 
-// A long list of parts takes longer to read.
-fn warn(remark: Text?) {
-  text = remark else return
-  toasts.show(text, kind: :warning, duration: max(5s, 50ms * text.size))
+fn record(before: Problem) {
+  @history.record(before)
+  @steps_taken += 1
+  @problem.step = @steps_taken
 }
 
 // Only one part is held at a time, so a second finger does nothing.
-pub fn pick_up(part: Part, start: Beam, scene: Scene, event: PointerEvent, remark: Text? = none) {
+pub fn pick_up(
+  part: Part,
+  start: Beam,
+  scene: Scene,
+  event: PointerEvent,
+  making: Outcome? = none,
+) {
   if @hold is not none or event.button != 0 { return }
   drag = Drag { part, start, scene, pressed_at: Point { x: event.client_x, y: event.client_y } }
-  @hold = Hold { drag, pointer: event.id, before: @problem, remark }
+  @hold = Hold { drag, pointer: event.id, before: @problem, making }
   @problem.beam = start
 }
 
 pub fn follow(event: PointerEvent) {
   if edit @hold is some(held) and held.pointer == event.id {
     @problem.beam = held.drag.follow(Point { x: event.client_x, y: event.client_y })
-    if @beam != held.drag.start { held.remark = none }
+    if @beam != held.drag.start { held.making = none }
   }
 }
 
@@ -121,9 +131,9 @@ pub fn is_held_by(event: PointerEvent) -> Bool { @hold?.pointer == event.id }
 pub fn let_go() {
   held = @hold else return
   if held.before.beam != @beam {
-    @history.record(held.before)
+    record(held.before)
     settle_from(@scales)
-    warn(held.remark)
+    if held.making is some(outcome) { warnings.give(outcome, @problem.step) }
   }
 
   @hold = none

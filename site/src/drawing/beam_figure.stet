@@ -112,7 +112,7 @@ view Buds(scene: Scene) {
       transform="translate({center.x} {center.y})"
       on.pointerdown={
         outcome = changes.split(bench.beam, i)
-        bench.pick_up(:corner(i + 1), outcome.beam, scene, event, remark: outcome.remark)
+        bench.pick_up(:corner(i + 1), outcome.beam, scene, event, making: outcome)
       }
     >
       <circle class="reach" r="13"/>

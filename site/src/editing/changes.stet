@@ -10,8 +10,9 @@ import ./parts { Part, position_step }
 
 part lemmas/changes
 
-// There's a remark whenever a change didn't do just what was asked.
-pub data Outcome { beam: Beam, remark: Text? = none }
+// There's a remark whenever a change didn't do just what was asked. It may say that Undo would
+// help.
+pub data Outcome { beam: Beam, remark: Text? = none, offers_undo: Bool = false }
 
 pub fn with_load(beam: Beam) -> Beam {
   claim never panics
@@ -149,6 +150,7 @@ pub fn split(beam: Beam, ramp: Size) -> Outcome {
   Outcome {
     beam: changed,
     remark: "{title} had to be rounded, so the spread load has changed. Undo puts it back.",
+    offers_undo: true,
   }
 }
 

@@ -73,8 +73,13 @@ pub fn Entry.enter(self, beam: Beam, typed: Str) -> Outcome {
     sentences.push("{@label()} is {kept} {@unit()}, which is as near as it can go.")
   }
 
-  if self == :length and report(beam, changed) is some(moves) { sentences.push(moves) }
-  Outcome { beam: changed, remark: if sentences.is_empty() { none } else { sentences.join(" ") } }
+  moves = if self == :length { report(beam, changed) } else { none }
+  if moves is some(sentence) { sentences.push(sentence) }
+  Outcome {
+    beam: changed,
+    remark: if sentences.is_empty() { none } else { sentences.join(" ") },
+    offers_undo: moves is not none,
+  }
 }
 
 fn report(before: Beam, after: Beam) -> Text? {

@@ -38,6 +38,7 @@ test "a length's warning names just the parts that moved, and any length that wa
   is_unmoved = after == places_on(before)
   expect remark.contains("Beam length is") == not is_as_typed
   expect remark.contains("Undo puts") == not is_unmoved
+  expect outcome.offers_undo == not is_unmoved
   expect (outcome.remark is none) == (is_as_typed and is_unmoved)
 }
 

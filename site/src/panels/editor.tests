@@ -204,5 +204,5 @@ test "a wall at the right moves with any length, and the warning names it" {
   expect reactions(tab)[1] == "35 kN·m clockwise" and warnings(tab) == [shorter, longer]
   expect tab.texts(css("#greatest p")) == ["30 kN·m", "arching at 3 m"]
   tab.click("Undo")
-  expect tab.address() == "/?beam=600.Rx0.10000xx400.5000"
+  expect tab.address() == "/?beam=600.Rx0.10000xx400.5000" and warnings(tab) == [longer]
 }
