@@ -1,0 +1,12 @@
+import test_tabs { css, open_tab }
+
+test "the guide tells of walls and couples, and that the moment can peak at either" with test_tabs {
+  tab = open_tab("/")
+  for words in [
+    "A wall gives a moment",
+    "The moment jumps at a couple",
+    "or else at a couple or a wall",
+  ] {
+    expect tab.has_text(css("[aria-label=Guide]"), words)
+  }
+}
