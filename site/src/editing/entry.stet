@@ -83,6 +83,10 @@ pub fn Entry.enter(self, beam: Beam, typed: Str) -> Outcome {
 }
 
 fn report(before: Beam, after: Beam) -> Text? {
+  claim every part: Part {
+    if is_displaced(part, before, after) { result is some(text) and text.contains(part.title()) }
+  }
+
   change = if after.length < before.length { "Shortening" } else { "Lengthening" }
   titles = displaced(before, after).map(part => part.title())
   last = try titles.last()

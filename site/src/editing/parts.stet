@@ -70,6 +70,17 @@ pub fn displaced(before: Beam, after: Beam) -> List<Part> {
     + List.filled_by(before.loads.size, i => Part.load(i))
     + List.filled_by(before.couples.size, i => Part.couple(i))
     + List.filled_by(before.corners.size, i => Part.corner(i))
+  prove every part: Part {
+    if is_displaced(part, before, after) { all.has(part) }
+  } by {
+    if part is :load(i) { prove all[before.supports().size + i] == part }
+    if part is :couple(i) {
+      prove all[before.supports().size + before.loads.size + i] == part
+    }
+
+    if part is :corner(i) { prove all[all.size - before.corners.size + i] == part }
+  }
+
   all.filter(part => part.is_on(after) and part.position(after) != part.position(before))
 }
 

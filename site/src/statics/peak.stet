@@ -89,16 +89,24 @@ spec fn is_true(peak: Peak, stretches: [Stretch], limit: Fraction) -> Bool {
     }
 }
 
-spec fn is_listed(peaks: [Peak], x: Int) -> Bool {
-  any peak in peaks { peak.from <= x <= peak.to }
+// The two sides of a jump can only tie by bending opposite ways, so one doesn't stand for the
+// other.
+spec fn is_listed(peaks: [Peak], x: Int, sags: Bool) -> Bool {
+  any peak in peaks {
+    peak.from <= x <= peak.to and (peak.moment.numerator > 0) == sags
+  }
+}
+
+spec fn is_listed_either_way(peaks: [Peak], x: Int) -> Bool {
+  is_listed(peaks, x, true) or is_listed(peaks, x, false)
 }
 
 // A tie that's between two micrometers is listed at one of them.
 spec fn has_every_tie(peaks: [Peak], stretch: Stretch, limit: Fraction) -> Bool {
   every x in stretch.start()..=stretch.end() {
-    (if reaches(stretch, x, limit) { is_listed(peaks, x) })
+    (if reaches(stretch, x, limit) { is_listed(peaks, x, stretch.moment.value(x) > 0) })
       and if x < stretch.end() and reaches_just_after(stretch, x, limit) {
-        is_listed(peaks, x) or is_listed(peaks, x + 1)
+        is_listed_either_way(peaks, x) or is_listed_either_way(peaks, x + 1)
       }
   }
 }
@@ -111,9 +119,25 @@ spec fn are_apart(peaks: [Peak]) -> Bool {
   }
 }
 
+// Two peaks only share a place as the two sides of a join, and then the left side comes first.
+spec fn are_left_first(peaks: [Peak], stretches: [Stretch]) -> Bool {
+  every i in 1..peaks.size {
+    peaks[i - 1].to < peaks[i].from
+      or are_sides(stretches, peaks[i].from, peaks[i - 1].moment, peaks[i].moment)
+  }
+}
+
+spec fn are_sides(stretches: [Stretch], x: Int, left: Fraction, right: Fraction) -> Bool {
+  opaque
+  any i in 1..stretches.size {
+    gives(stretches[i - 1], x, left) and gives(stretches[i], x, right)
+  }
+}
+
 spec fn are_peaks_at(peaks: [Peak], stretches: [Stretch], limit: Fraction) -> Bool {
   if limit.numerator == 0 { return peaks.size == 0 }
   are_apart(peaks)
+    and are_left_first(peaks, stretches)
     and (every peak in peaks { is_true(peak, stretches, limit) })
     and every stretch in stretches { has_every_tie(peaks, stretch, limit) }
 }
@@ -225,6 +249,8 @@ fn peaks_at(stretches: [Stretch], limit: Fraction) -> List<Peak> {
       if i == 0 { 0 } else { stretches[i - 1].end() },
     )
     invariant every j in 0..i { has_every_tie(peaks, stretches[j], limit) }
+    invariant are_left_first(peaks, stretches)
+    invariant if peaks.last() is some(last) { i > 0 and ends_in(last, stretches[i - 1]) }
 
     ties = ties_in(stretch, limit)
     spec earlier = peaks
@@ -236,7 +262,26 @@ fn peaks_at(stretches: [Stretch], limit: Fraction) -> List<Peak> {
         if k == 0 { stretch.start() } else { ties[k - 1].to },
       )
       invariant every x: Microns {
-        if is_listed(earlier, x) or is_listed(ties[..k], x) { is_listed(peaks, x) }
+        every sags: Bool {
+          if is_listed(earlier, x, sags) or is_listed(ties[..k], x, sags) {
+            is_listed(peaks, x, sags)
+          }
+        }
+      }
+
+      invariant are_left_first(peaks, stretches)
+      invariant if k == 0 {
+        peaks == earlier
+      } else {
+        peaks.last() is some(last)
+          and last.to == ties[k - 1].to
+          and last.moment == ties[k - 1].moment
+      }
+
+      prove if k == 0 and peaks.last() is some(last) and last.to == tie.from {
+        gives(stretches[i - 1], tie.from, last.moment)
+          and gives(stretches[i], tie.from, tie.moment)
+          and are_sides(stretches, tie.from, last.moment, tie.moment)
       }
 
       add(edit peaks, tie, proof_only(stretches), proof_only(limit))
@@ -255,9 +300,22 @@ fn add(
 ) {
   proved require are_true_up_to(peaks, stretches, limit, tie.from)
     and is_true(tie, stretches, limit)
-  claim are_true_up_to(peaks, stretches, limit, tie.to)
+  proved require are_left_first(peaks, stretches)
+  proved require if peaks.last() is some(last)
+      and last.to == tie.from
+      and last.moment != tie.moment {
+    are_sides(stretches, tie.from, last.moment, tie.moment)
+  }
+
+  claim are_true_up_to(peaks, stretches, limit, tie.to) and are_left_first(peaks, stretches)
+  claim peaks.last() is some(last) and last.to == tie.to and last.moment == tie.moment
   claim every x: Microns {
-    if is_listed(old peaks, x) or tie.from <= x <= tie.to { is_listed(peaks, x) }
+    every sags: Bool {
+      if is_listed(old peaks, x, sags)
+          or (tie.from <= x <= tie.to and (tie.moment.numerator > 0) == sags) {
+        is_listed(peaks, x, sags)
+      }
+    }
   }
 
   spec before = peaks
@@ -268,7 +326,9 @@ fn add(
   }
 
   // No peak has shrunk, and the last one takes in the tie.
-  prove every i, peak in before { peaks[i].from == peak.from and peak.to <= peaks[i].to }
+  prove every i, peak in before {
+    peaks[i].from == peak.from and peak.to <= peaks[i].to and peaks[i].moment == peak.moment
+  }
 }
 
 // Only a stretch's ends and its top can tie. The ties may touch, as those three can.
@@ -278,6 +338,10 @@ fn ties_in(stretch: Stretch, limit: Fraction) -> List<Peak> {
   claim never panics
   claim every tie in result { is_tie_in(stretch, tie, limit) }
   claim every k in 1..result.size { result[k - 1].to <= result[k].from }
+  claim every k in 1..result.size {
+    result[k - 1].to < result[k].from or result[k - 1].moment == result[k].moment
+  }
+
   claim has_every_tie(result, stretch, limit)
 
   (first, last) = top_of(stretch)
@@ -286,6 +350,11 @@ fn ties_in(stretch: Stretch, limit: Fraction) -> List<Peak> {
   for k, (from, to) in places {
     invariant every tie in ties {
       is_tie_in(stretch, tie, limit) and k > 0 and tie.to <= places[k - 1].1
+    }
+
+    invariant every tie in ties {
+      (tie.moment.numerator > 0) == sags_at(stretch, tie.to, limit)
+        and (tie.moment.numerator > 0) == sags_at(stretch, tie.from, limit)
     }
 
     invariant every j in 0..k { has_place(ties, stretch, places[j].0, places[j].1, limit) }
@@ -311,7 +380,7 @@ fn tie_at(
   proved require can_be_compared(limit)
   claim never panics
   claim if result is some(tie) {
-    tie.from == from and tie.to == to and is_tie_in(stretch, tie, limit)
+    is_tie_at(tie, stretch, from, to, limit) and is_tie_in(stretch, tie, limit)
   } else {
     not counts_as_tie(stretch, from, limit)
   }

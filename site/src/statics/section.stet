@@ -26,8 +26,7 @@ pub spec fn effect_at(beam: Beam, effect: Effect, x: Int) -> Ratio {
     denominator: reactions.denominator,
   }
 
-  loads = beam.loads.sum(load => load.force * of_a_newton(effect, load.at, x))
-    + of_couples(effect, beam.couples, x)
+  loads = of_loads(effect, beam.loads, x) + of_couples(effect, beam.couples, x)
   supports.minus(Ratio { numerator: loads }.plus(of_ramps(effect, beam.ramps(), x)))
 }
 
@@ -55,6 +54,55 @@ pub proof fn ends_are_free(beam: Beam) {
   right_end_is_free(beam, :moment_after)
 }
 
+// The counterclockwise couples at a section, in newton centimeters.
+pub spec fn couples_at(couples: [Couple], x: Int) -> Int {
+  couples.sum(couple => if couple.at * microns_per_cm == x { 100 * couple.torque } else { 0 })
+}
+
+// The downward point loads at a section, in newtons.
+pub spec fn loads_at(loads: [PointLoad], x: Int) -> Int {
+  loads.sum(load => if load.at * microns_per_cm == x { Int(load.force) } else { 0 })
+}
+
+// Inside the beam, the moment drops by just the couples at a section, so it jumps nowhere else.
+pub proof fn couples_make_the_moment_jump(beam: Beam, x: Int) {
+  require 0 < x < beam.length * microns_per_cm
+  claim effect_at(beam, :moment_before, x)
+    .minus(effect_at(beam, :moment_after, x))
+    .is_worth(trillion * couples_at(beam.couples, x), 1)
+
+  across_the_loads(beam.loads, x)
+  across_the_couples(beam.couples, x)
+  dropping(beam, :moment_before, :moment_after, x, 0, trillion * couples_at(beam.couples, x))
+}
+
+// The shear drops by just the point loads at a section, less any support's force. So no couple
+// makes it jump.
+pub proof fn forces_make_the_shear_jump(beam: Beam, x: Int) {
+  require 0 < x < beam.length * microns_per_cm
+
+  spec reactions = Reactions.of(beam)
+  spec held = (if beam.a * microns_per_cm == x { reactions.a } else { 0 })
+    + (if beam.b * microns_per_cm == x { reactions.b } else { 0 })
+  claim effect_at(beam, :shear_before, x)
+    .minus(effect_at(beam, :shear_after, x))
+    .is_worth(
+      trillion * loads_at(beam.loads, x) * reactions.denominator - trillion * held,
+      reactions.denominator,
+    )
+
+  across_the_loads(beam.loads, x)
+  across_the_couples(beam.couples, x)
+  dropping(
+    beam,
+    :shear_before,
+    :shear_after,
+    x,
+    trillion * held,
+    trillion * loads_at(beam.loads, x),
+  )
+}
+
 // A force only counts if it's left of the section.
 pub spec fn of_a_newton(effect: Effect, cm: Int, x: Int) -> Int {
   arm = x - cm * microns_per_cm
@@ -74,6 +122,10 @@ pub spec fn of_a_newton_cm(effect: Effect, cm: Int, x: Int) -> Int {
     :moment_before => if arm > 0 { trillion } else { 0 }
     :moment_after => if arm >= 0 { trillion } else { 0 }
   }
+}
+
+pub spec fn of_loads(effect: Effect, loads: [PointLoad], x: Int) -> Int {
+  loads.sum(load => load.force * of_a_newton(effect, load.at, x))
 }
 
 pub spec fn of_couples(effect: Effect, couples: [Couple], x: Int) -> Int {

@@ -1,23 +1,28 @@
 // Cuts a beam into stretches, on each of which one formula gives the bending moment.
-import ./beam { Beam, PointLoad, Position, Ramp, Support, cm_per_meter, max_intensity, max_length }
+import ./beam {
+  Beam, Couple, PointLoad, Position, Ramp, Support, cm_per_meter, max_intensity, max_length,
+}
 import ./cubic { Cubic, Microns, microns_per_cm }
 import ./fraction { Fraction }
 import ./reactions { Reactions, most_moment, ramp_moment, ramp_weight }
 import ./ratio { Ratio, adding, scaling }
-import ./section { Effect, effect_at, of_a_newton, of_ramp, of_ramps, over_one_denominator }
+import ./section {
+  Effect, effect_at, of_a_newton, of_a_newton_cm, of_couples, of_loads, of_ramp, of_ramps,
+  of_reactions, over_one_denominator,
+}
 
 part lemmas/stretch
 
 // Loose limits on any stretch's numbers. They show that comparing two moments fits in an i128.
 const most_terms = Cubic {
-  constant: 2_400_000_000_000_000_000,
-  linear: 1_200_000_000_000_000,
+  constant: 2_500_000_000_000_000_000,
+  linear: 1_300_000_000_000_000,
   square: 12_000_000_000,
   cube: 1_000_000,
 }
 
 pub const most_denominator = 6 * max_length * max_length
-pub const most_numerator: i128 = 5_000_000_000_000_000_000_000_000_000_000
+pub const most_numerator: i128 = 5_200_000_000_000_000_000_000_000_000_000
 
 pub const most_curvature = max_intensity * microns_per_cm / 2
 
@@ -116,7 +121,8 @@ pub fn stretches_of(beam: Beam) -> List<Stretch> {
 }
 
 spec fn is_unbroken(beam: Beam, from: Int, to: Int) -> Bool {
-  not (from < beam.a < to)
+  to <= beam.length
+    and not (from < beam.a < to)
     and not (from < beam.b < to)
     and every load in beam.loads { not (from < load.at < to) }
     and every corner in beam.corners { not (from < corner.at < to) }
@@ -125,7 +131,7 @@ spec fn is_unbroken(beam: Beam, from: Int, to: Int) -> Bool {
 
 fn next_break(beam: Beam, from: Position) -> Position {
   proved require from < beam.length
-  claim from < result <= beam.length and is_unbroken(beam, from, result)
+  claim from < result and is_unbroken(beam, from, result)
 
   var to = if from < beam.a { beam.a } else if from < beam.b { beam.b } else { beam.length }
   for load in beam.loads {
@@ -175,8 +181,8 @@ fn Stretch.between(beam: Beam, from: Position, to: Position) -> Stretch {
 fn moment_of_passed(beam: Beam, from: Position) -> Cubic {
   claim never panics
   claim result.square == 0 and result.cube == 0
-  claim is_within_moments(result, 48)
-  claim is_of_passed(result, beam, from, beam.loads, beam.ramps())
+  claim is_within_moments(result, 51)
+  claim is_of_passed(result, beam, from, beam.loads, beam.ramps(), beam.couples)
 
   reactions = Reactions.of(beam)
   var moment = Cubic {}
@@ -187,7 +193,7 @@ fn moment_of_passed(beam: Beam, from: Position) -> Cubic {
   }
 
   for i, load in beam.loads {
-    invariant is_of_passed(moment, beam, from, beam.loads[..i], [])
+    invariant is_of_passed(moment, beam, from, beam.loads[..i], [], [])
     invariant is_within_moments(moment, 32 + i)
 
     if load.at <= from {
@@ -197,14 +203,22 @@ fn moment_of_passed(beam: Beam, from: Position) -> Cubic {
 
   ramps = beam.ramps()
   for i, ramp in ramps {
-    invariant is_of_passed(moment, beam, from, beam.loads, ramps[..i])
+    invariant is_of_passed(moment, beam, from, beam.loads, ramps[..i], [])
     invariant is_within_moments(moment, 38 + i)
 
     if ramp.right.at <= from { moment = moment.plus(moment_beyond(ramp).times(beam.span())) }
   }
 
-  torque = beam.couples.sum(couple => if couple.at <= from { Int(couple.torque) } else { 0 })
-  moment.plus(Cubic { constant: -6 * beam.span() * cm_per_meter * torque })
+  for i, couple in beam.couples {
+    invariant is_of_passed(moment, beam, from, beam.loads, ramps, beam.couples[..i])
+    invariant is_within_moments(moment, 47 + i)
+
+    if couple.at <= from {
+      moment.constant -= 6 * beam.span() * cm_per_meter * couple.torque
+    }
+  }
+
+  moment
 }
 
 // The moment at x of an upward force to its left.

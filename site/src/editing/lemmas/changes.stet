@@ -25,5 +25,8 @@ proof fn splitting(before: Beam, after: Beam, ramp: Size, added: Corner) {
   require after.corners == before.corners[..ramp + 1] + [added] + before.corners[ramp + 1..]
   claim have_same_spread(before, after) == lines_up(added, before.ramps()[ramp])
 
-  halves(before.ramps()[ramp], added)
+  whole = before.ramps()[ramp]
+  prove after.ramps()[ramp] == Ramp { ..whole, right: added }
+  prove after.ramps()[ramp + 1] == Ramp { ..whole, left: added }
+  halves(whole, added)
 }

@@ -38,7 +38,22 @@ spec fn counts_as_tie(stretch: Stretch, x: Int, limit: Fraction) -> Bool {
 
 // If the place ties, it's in the list.
 spec fn has_place(ties: [Peak], stretch: Stretch, from: Int, to: Int, limit: Fraction) -> Bool {
-  not counts_as_tie(stretch, from, limit) or any tie in ties { tie.from == from and tie.to == to }
+  not counts_as_tie(stretch, from, limit)
+    or any tie in ties { is_tie_at(tie, stretch, from, to, limit) }
+}
+
+spec fn is_tie_at(tie: Peak, stretch: Stretch, from: Int, to: Int, limit: Fraction) -> Bool {
+  tie.from == from and tie.to == to and (tie.moment.numerator > 0) == sags_at(stretch, from, limit)
+}
+
+// Whether a tie at x sags. One that's only a tie by its crest's ceiling does.
+spec fn sags_at(stretch: Stretch, x: Int, limit: Fraction) -> Bool {
+  stretch.moment.value(x) > 0 or not reaches(stretch, x, limit)
+}
+
+// If the peak gets as far as the stretch's end, it's the stretch that gives it there.
+spec fn ends_in(peak: Peak, stretch: Stretch) -> Bool {
+  peak.to < stretch.end() or gives(stretch, peak.to, peak.moment)
 }
 
 proof fn nowhere_else_ties(ties: [Peak], stretch: Stretch, first: Int, last: Int, limit: Fraction) {
@@ -49,7 +64,7 @@ proof fn nowhere_else_ties(ties: [Peak], stretch: Stretch, first: Int, last: Int
   claim has_every_tie(ties, stretch, limit)
 
   prove every x in stretch.start()..=stretch.end() {
-    if reaches(stretch, x, limit) { is_listed(ties, x) }
+    if reaches(stretch, x, limit) { is_listed(ties, x, stretch.moment.value(x) > 0) }
   } by {
     a_tie_is_unbeaten(stretch, x, stretch.start(), limit)
     a_tie_is_unbeaten(stretch, x, first, limit)
@@ -58,7 +73,9 @@ proof fn nowhere_else_ties(ties: [Peak], stretch: Stretch, first: Int, last: Int
 
   prove every x in stretch.start()..stretch.end() {
     every way: Ratio {
-      if reaches_partway(stretch, x, way, limit) { is_listed(ties, x) or is_listed(ties, x + 1) }
+      if reaches_partway(stretch, x, way, limit) {
+        is_listed_either_way(ties, x) or is_listed_either_way(ties, x + 1)
+      }
     }
   } by {
     a_tie_between_micrometers(stretch, first, last, x, way, limit)

@@ -20,6 +20,12 @@ proof fn left_end_is_free(beam: Beam, effect: Effect) {
 
   before_the_ramps(effect, beam.ramps())
   sum_bounds(beam.loads, load => load.force * of_a_newton(effect, load.at, 0), 0, 0)
+  sum_bounds(
+    beam.couples,
+    couple => 100 * couple.torque * of_a_newton_cm(effect, couple.at, 0),
+    0,
+    0,
+  )
 }
 
 proof fn before_the_ramps(effect: Effect, ramps: [Ramp]) {
@@ -49,11 +55,11 @@ proof fn right_end_is_free(beam: Beam, effect: Effect) {
   claim effect_at(beam, effect, end).is_worth(0, 1)
 
   past_the_loads(effect, beam.loads, beam.length)
+  past_the_couples(effect, beam.couples, beam.length)
   past_the_ramps(effect, beam.ramps(), beam.length)
   reactions = Reactions.of(beam)
-  supports =
-    reactions.a * of_a_newton(effect, beam.a, end) + reactions.b * of_a_newton(effect, beam.b, end)
-  loads = beam.loads.sum(load => load.force * of_a_newton(effect, load.at, end))
+  supports = of_reactions(effect, beam, reactions, end)
+  loads = of_loads(effect, beam.loads, end) + of_couples(effect, beam.couples, end)
   spread = of_whole_ramps(effect, beam.ramps(), beam.length)
   supports_balance(beam, reactions, effect)
   multiply_both_sides(of_all_loads(effect, beam), 6 * loads + spread, beam.span())
@@ -67,26 +73,33 @@ spec fn of_all_loads(effect: Effect, beam: Beam) -> Int {
 
 proof fn supports_balance(beam: Beam, reactions: Reactions, effect: Effect) {
   require reactions.balance_forces(beam), reactions.balance_moments(beam)
+  require reactions.come_from_supports(beam)
   require reactions.denominator == 6 * beam.span(), not effect.is_before()
 
   spec end = beam.length * microns_per_cm
-  claim reactions.a * of_a_newton(effect, beam.a, end)
-      + reactions.b * of_a_newton(effect, beam.b, end)
-    == beam.span() * of_all_loads(effect, beam)
+  claim of_reactions(effect, beam, reactions, end) == beam.span() * of_all_loads(effect, beam)
 
   prove of_a_newton(:moment_after, beam.b, end) == trillion * (beam.length - beam.b)
+  cases beam.holding
 }
 
 proof fn past_the_loads(effect: Effect, loads: [PointLoad], cm: Int) {
   require not effect.is_before(), every load in loads { load.at <= cm }
-  claim 6 * loads.sum(load => load.force * of_a_newton(effect, load.at, cm * microns_per_cm))
-    == of_totals(
-      effect,
-      loads.sum(load => 2 * load.force),
-      loads.sum(load => 6 * load.force * (load.at - cm)),
-    )
+  claim 6 * of_loads(effect, loads, cm * microns_per_cm) == of_totals(
+    effect,
+    loads.sum(load => 2 * load.force),
+    loads.sum(load => 6 * load.force * (load.at - cm)),
+  )
 
   if loads.size > 0 { past_the_loads(effect, loads[..loads.size - 1], cm) }
+}
+
+proof fn past_the_couples(effect: Effect, couples: [Couple], cm: Int) {
+  require not effect.is_before(), every couple in couples { couple.at <= cm }
+  claim 6 * of_couples(effect, couples, cm * microns_per_cm)
+    == of_totals(effect, 0, -600 * couples.sum(couple => couple.torque))
+
+  if couples.size > 0 { past_the_couples(effect, couples[..couples.size - 1], cm) }
 }
 
 proof fn past_the_ramps(effect: Effect, ramps: [Ramp], cm: Int) {
@@ -117,4 +130,72 @@ proof fn past_a_ramp(effect: Effect, ramp: Ramp, cm: Int) {
 
   unfold of_ramp(effect, ramp, cm * microns_per_cm)
   cases effect
+}
+
+proof fn across_the_loads(loads: [PointLoad], x: Int) {
+  claim of_loads(:moment_after, loads, x) == of_loads(:moment_before, loads, x)
+  claim of_loads(:shear_after, loads, x)
+    == of_loads(:shear_before, loads, x) + trillion * loads_at(loads, x)
+
+  if loads.size > 0 { across_the_loads(loads[..loads.size - 1], x) }
+}
+
+proof fn across_the_couples(couples: [Couple], x: Int) {
+  claim of_couples(:shear_after, couples, x) == of_couples(:shear_before, couples, x)
+  claim of_couples(:moment_after, couples, x)
+    == of_couples(:moment_before, couples, x) + trillion * couples_at(couples, x)
+
+  if couples.size > 0 { across_the_couples(couples[..couples.size - 1], x) }
+}
+
+proof fn across_the_ramps(before: Effect, after: Effect, ramps: [Ramp], x: Int) {
+  require before.is_moment() == after.is_moment()
+  claim of_ramps(before, ramps, x) == of_ramps(after, ramps, x)
+
+  if ramps.last() is some(last) {
+    across_the_ramps(before, after, ramps[..ramps.size - 1], x)
+    prove of_ramp(before, last, x) == of_ramp(after, last, x)
+  }
+}
+
+// Across the section, the supports' effect grows by `held` and the loads' by `pressed`.
+proof fn dropping(beam: Beam, before: Effect, after: Effect, x: Int, held: Int, pressed: Int) {
+  spec reactions = Reactions.of(beam)
+
+  require before.is_moment() == after.is_moment()
+  require of_reactions(after, beam, reactions, x) == of_reactions(before, beam, reactions, x) + held
+  require of_loads(after, beam.loads, x) + of_couples(after, beam.couples, x)
+    == of_loads(before, beam.loads, x) + of_couples(before, beam.couples, x) + pressed
+
+  claim effect_at(beam, before, x)
+    .minus(effect_at(beam, after, x))
+    .is_worth(pressed * reactions.denominator - held, reactions.denominator)
+
+  across_the_ramps(before, after, beam.ramps(), x)
+  differing(
+    of_reactions(before, beam, reactions, x),
+    of_loads(before, beam.loads, x) + of_couples(before, beam.couples, x),
+    of_ramps(before, beam.ramps(), x),
+    held,
+    pressed,
+    reactions.denominator,
+  )
+}
+
+proof fn differing(
+  supports: Int,
+  loads: Int,
+  ramps: Ratio,
+  held: Int,
+  pressed: Int,
+  denominator: Int,
+) {
+  require denominator > 0
+
+  spec before =
+    Ratio { numerator: supports, denominator }.minus(Ratio { numerator: loads }.plus(ramps))
+  spec after = Ratio { numerator: supports + held, denominator }.minus(
+    Ratio { numerator: loads + pressed }.plus(ramps)
+  )
+  claim before.minus(after).is_worth(pressed * denominator - held, denominator)
 }

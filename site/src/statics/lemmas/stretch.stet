@@ -25,6 +25,24 @@ spec fn loads_moment(loads: [PointLoad], from: Int) -> Int {
   loads.sum(load => if_passed(load.at, from, load.force * load.at))
 }
 
+spec fn couples_moment(couples: [Couple], from: Int) -> Int {
+  couples.sum(couple => if_passed(couple.at, from, 100 * couple.torque))
+}
+
+// These two are times the reactions' denominator. A wall at the left is always passed, and one at
+// the right never is.
+spec fn supports_force(beam: Beam, reactions: Reactions, from: Int) -> Int {
+  if_passed(beam.a, from, reactions.a)
+    + if_passed(beam.b, from, reactions.b)
+    + if beam.holding == :wall_at_left { reactions.wall } else { 0 }
+}
+
+spec fn supports_moment(beam: Beam, reactions: Reactions, from: Int) -> Int {
+  if_passed(beam.a, from, reactions.a) * beam.a
+    + if_passed(beam.b, from, reactions.b) * beam.b
+    + if beam.holding == :wall_at_left { reactions.wall_moment } else { 0 }
+}
+
 // These two are in sixths.
 spec fn ramps_force(ramps: [Ramp], from: Int) -> Int {
   ramps.sum(ramp => if_passed(ramp.right.at, from, ramp_weight(ramp)))
@@ -34,28 +52,27 @@ spec fn ramps_moment(ramps: [Ramp], from: Int) -> Int {
   ramps.sum(ramp => if_passed(ramp.right.at, from, ramp_moment(ramp, 0)))
 }
 
-// The line is six spans times the moment of the supports, loads and ramps that are passed at
-// `from`.
+// The line is six spans times the moment of the supports, loads, ramps and couples that are
+// passed at `from`.
 spec fn is_of_passed(
   line: Cubic,
   beam: Beam,
   from: Int,
   loads: [PointLoad],
   ramps: [Ramp],
+  couples: [Couple],
 ) -> Bool {
-  a = if_passed(beam.a, from, Reactions.of(beam).a)
-  b = if_passed(beam.b, from, Reactions.of(beam).b)
+  reactions = Reactions.of(beam)
+  force = 6 * loads_force(loads, from) + ramps_force(ramps, from)
+  moment =
+    6 * loads_moment(loads, from) + ramps_moment(ramps, from) - 6 * couples_moment(couples, from)
   line.square == 0
     and line.cube == 0
-    and line.linear
-      == a + b - beam.span() * (6 * loads_force(loads, from) + ramps_force(ramps, from))
-    and line.constant
-      == beam.span() * (6 * loads_moment(loads, from) + ramps_moment(ramps, from))
-        - a * beam.a
-        - b * beam.b
+    and line.linear == supports_force(beam, reactions, from) - beam.span() * force
+    and line.constant == beam.span() * moment - supports_moment(beam, reactions, from)
 }
 
-// Each reaction counts for 16 times `most_moment`, and each load or ramp for one.
+// Each reaction counts for 16 times `most_moment`, and each load, ramp or couple for one.
 spec fn is_within_moments(line: Cubic, count: Int) -> Bool {
   most = count * most_moment
   -most <= line.linear <= most and -most * max_length <= line.constant <= most * max_length
@@ -86,10 +103,34 @@ proof fn one_force(stretch: Stretch, effect: Effect, x: Int, force: Int, at: Int
 proof fn all_loads(stretch: Stretch, effect: Effect, x: Int, loads: [PointLoad]) {
   require stretch.holds(effect, x)
   require every load in loads { not (stretch.from < load.at < stretch.to) }
-  claim loads.sum(load => load.force * of_a_newton(effect, load.at, x))
+  claim of_loads(effect, loads, x)
     == of_resultant(effect, loads_force(loads, stretch.from), loads_moment(loads, stretch.from), x)
 
   if loads.last() is some(last) { all_loads(stretch, effect, x, loads[..loads.size - 1]) }
+}
+
+proof fn all_couples(stretch: Stretch, effect: Effect, x: Int, couples: [Couple]) {
+  require stretch.holds(effect, x)
+  require every couple in couples { not (stretch.from < couple.at < stretch.to) }
+  claim of_couples(effect, couples, x)
+    == of_resultant(effect, 0, -couples_moment(couples, stretch.from), x)
+
+  if couples.size > 0 { all_couples(stretch, effect, x, couples[..couples.size - 1]) }
+}
+
+proof fn all_supports(beam: Beam, stretch: Stretch, effect: Effect, x: Int, reactions: Reactions) {
+  require stretch.holds(effect, x), is_unbroken(beam, stretch.from, stretch.to)
+  require reactions.come_from_supports(beam)
+  claim of_reactions(effect, beam, reactions, x) == of_resultant(
+    effect,
+    supports_force(beam, reactions, stretch.from),
+    supports_moment(beam, reactions, stretch.from),
+    x,
+  )
+
+  one_force(stretch, effect, x, reactions.a, beam.a)
+  one_force(stretch, effect, x, reactions.b, beam.b)
+  cases beam.holding
 }
 
 proof fn ramp_to_come(effect: Effect, x: Int, ramp: Ramp, denominator: Int) {
@@ -176,6 +217,54 @@ proof fn all_ramps(
   }
 }
 
+proof fn all_passed(beam: Beam, stretch: Stretch, effect: Effect, x: Int, passed: Cubic) {
+  require stretch.holds(effect, x), is_unbroken(beam, stretch.from, stretch.to)
+  require is_of_passed(passed, beam, stretch.from, beam.loads, beam.ramps(), beam.couples)
+
+  spec reactions = Reactions.of(beam)
+  spec loads = of_loads(effect, beam.loads, x) + of_couples(effect, beam.couples, x)
+  claim read_off(effect, passed, x)
+    == of_reactions(effect, beam, reactions, x)
+      - beam.span() * (6 * loads + of_passed_ramps(effect, beam.ramps(), stretch.from, x))
+
+  all_supports(beam, stretch, effect, x, reactions)
+  all_loads(stretch, effect, x, beam.loads)
+  all_couples(stretch, effect, x, beam.couples)
+  from = stretch.from
+  force = 6 * loads_force(beam.loads, from) + ramps_force(beam.ramps(), from)
+  moment = 6 * loads_moment(beam.loads, from)
+    + ramps_moment(beam.ramps(), from)
+    - 6 * couples_moment(beam.couples, from)
+  prove 6 * loads + of_passed_ramps(effect, beam.ramps(), from, x)
+    == of_resultant(effect, force, moment, x)
+  reading_a_line(
+    effect,
+    x,
+    passed,
+    supports_force(beam, reactions, from),
+    supports_moment(beam, reactions, from),
+    beam.span(),
+    force,
+    moment,
+  )
+}
+
+proof fn reading_a_line(
+  effect: Effect,
+  x: Int,
+  line: Cubic,
+  held: Int,
+  held_moment: Int,
+  span: Int,
+  force: Int,
+  moment: Int,
+) {
+  require line.square == 0, line.cube == 0
+  require line.linear == held - span * force, line.constant == span * moment - held_moment
+  claim read_off(effect, line, x)
+    == of_resultant(effect, held, held_moment, x) - span * of_resultant(effect, force, moment, x)
+}
+
 proof fn all_forces(
   beam: Beam,
   stretch: Stretch,
@@ -186,7 +275,7 @@ proof fn all_forces(
   width: Int,
 ) {
   require stretch.holds(effect, x), is_unbroken(beam, stretch.from, stretch.to)
-  require is_of_passed(passed, beam, stretch.from, beam.loads, beam.ramps())
+  require is_of_passed(passed, beam, stretch.from, beam.loads, beam.ramps(), beam.couples)
 
   spec spread = of_passed_ramps(effect, beam.ramps(), stretch.from, x) * width + share
 
@@ -195,18 +284,10 @@ proof fn all_forces(
   claim effect_at(beam, effect, x)
     .is_worth(read_off(effect, passed, x) * width - share * beam.span(), 6 * beam.span() * width)
 
-  reactions = Reactions.of(beam)
-  one_force(stretch, effect, x, reactions.a, beam.a)
-  one_force(stretch, effect, x, reactions.b, beam.b)
-  all_loads(stretch, effect, x, beam.loads)
-  supports =
-    reactions.a * of_a_newton(effect, beam.a, x) + reactions.b * of_a_newton(effect, beam.b, x)
-  loads = beam.loads.sum(load => load.force * of_a_newton(effect, load.at, x))
-  prove read_off(effect, passed, x)
-    == supports - beam.span() * (6 * loads + of_passed_ramps(effect, beam.ramps(), stretch.from, x))
+  all_passed(beam, stretch, effect, x, passed)
   over_one_denominator(
-    supports,
-    loads,
+    of_reactions(effect, beam, Reactions.of(beam), x),
+    of_loads(effect, beam.loads, x) + of_couples(effect, beam.couples, x),
     of_ramps(effect, beam.ramps(), x),
     spread,
     beam.span(),
@@ -217,7 +298,7 @@ proof fn all_forces(
 proof fn open_section(beam: Beam, stretch: Stretch, effect: Effect, x: Int) {
   require is_unbroken(beam, stretch.from, stretch.to)
   require every ramp in beam.ramps() { stretch.is_clear_of(ramp) }
-  require is_of_passed(stretch.moment, beam, stretch.from, beam.loads, beam.ramps())
+  require is_of_passed(stretch.moment, beam, stretch.from, beam.loads, beam.ramps(), beam.couples)
   require stretch.denominator == 6 * beam.span()
   claim stretch.gives(beam, effect, x)
 
@@ -251,7 +332,7 @@ proof fn true_in_the_open(beam: Beam, stretch: Stretch) {
     not (ramp.left.at <= stretch.from and stretch.to <= ramp.right.at)
   }
 
-  require is_of_passed(stretch.moment, beam, stretch.from, beam.loads, beam.ramps())
+  require is_of_passed(stretch.moment, beam, stretch.from, beam.loads, beam.ramps(), beam.couples)
   require stretch.denominator == 6 * beam.span()
   claim stretch.is_true_to(beam)
 
@@ -294,7 +375,8 @@ proof fn only_one_overhead(beam: Beam, stretch: Stretch, overhead: Int) {
 proof fn true_under_a_ramp(beam: Beam, stretch: Stretch, passed: Cubic, ramp: Ramp, under: Cubic) {
   require is_unbroken(beam, stretch.from, stretch.to)
   require beam.ramps().has(ramp), ramp.left.at <= stretch.from, stretch.to <= ramp.right.at
-  require is_of_passed(passed, beam, stretch.from, beam.loads, beam.ramps()), is_under(under, ramp)
+  require is_of_passed(passed, beam, stretch.from, beam.loads, beam.ramps(), beam.couples),
+    is_under(under, ramp)
   require is_mix(stretch.moment, passed, ramp.width(), under, beam.span())
   require stretch.denominator == 6 * beam.span() * ramp.width()
   claim stretch.is_true_to(beam)
