@@ -286,6 +286,15 @@ fn peaks_at(stretches: [Stretch], limit: Fraction) -> List<Peak> {
 
       add(edit peaks, tie, proof_only(stretches), proof_only(limit))
     }
+
+    // Whatever was listed before still is, and so are this stretch's ties.
+    prove every j in 0..=i { has_every_tie(peaks, stretches[j], limit) } by {
+      if j < i {
+        still_listed(earlier, peaks, stretches[j], limit)
+      } else {
+        still_listed(ties, peaks, stretch, limit)
+      }
+    }
   }
 
   peaks

@@ -71,8 +71,6 @@ pub proof fn couples_make_the_moment_jump(beam: Beam, x: Int) {
     .minus(effect_at(beam, :moment_after, x))
     .is_worth(trillion * couples_at(beam.couples, x), 1)
 
-  across_the_loads(beam.loads, x)
-  across_the_couples(beam.couples, x)
   dropping(beam, :moment_before, :moment_after, x, 0, trillion * couples_at(beam.couples, x))
 }
 
@@ -92,7 +90,6 @@ pub proof fn forces_make_the_shear_jump(beam: Beam, x: Int) {
     )
 
   across_the_loads(beam.loads, x)
-  across_the_couples(beam.couples, x)
   dropping(
     beam,
     :shear_before,

@@ -25,6 +25,17 @@ spec fn are_true_up_to(peaks: [Peak], stretches: [Stretch], limit: Fraction, end
   are_apart(peaks) and every peak in peaks { is_true(peak, stretches, limit) and peak.to <= end }
 }
 
+proof fn still_listed(before: [Peak], after: [Peak], stretch: Stretch, limit: Fraction) {
+  require has_every_tie(before, stretch, limit)
+  require every x: Microns {
+    every sags: Bool {
+      if is_listed(before, x, sags) { is_listed(after, x, sags) }
+    }
+  }
+
+  claim has_every_tie(after, stretch, limit)
+}
+
 spec fn is_tie_in(stretch: Stretch, tie: Peak, limit: Fraction) -> Bool {
   stretch.start() <= tie.from <= tie.to <= stretch.end()
     and size(tie.moment.numerator) == limit.numerator

@@ -80,7 +80,6 @@ proof fn supports_balance(beam: Beam, reactions: Reactions, effect: Effect) {
   claim of_reactions(effect, beam, reactions, end) == beam.span() * of_all_loads(effect, beam)
 
   prove of_a_newton(:moment_after, beam.b, end) == trillion * (beam.length - beam.b)
-  cases beam.holding
 }
 
 proof fn past_the_loads(effect: Effect, loads: [PointLoad], cm: Int) {
@@ -140,22 +139,11 @@ proof fn across_the_loads(loads: [PointLoad], x: Int) {
   if loads.size > 0 { across_the_loads(loads[..loads.size - 1], x) }
 }
 
-proof fn across_the_couples(couples: [Couple], x: Int) {
-  claim of_couples(:shear_after, couples, x) == of_couples(:shear_before, couples, x)
-  claim of_couples(:moment_after, couples, x)
-    == of_couples(:moment_before, couples, x) + trillion * couples_at(couples, x)
-
-  if couples.size > 0 { across_the_couples(couples[..couples.size - 1], x) }
-}
-
 proof fn across_the_ramps(before: Effect, after: Effect, ramps: [Ramp], x: Int) {
   require before.is_moment() == after.is_moment()
   claim of_ramps(before, ramps, x) == of_ramps(after, ramps, x)
 
-  if ramps.last() is some(last) {
-    across_the_ramps(before, after, ramps[..ramps.size - 1], x)
-    prove of_ramp(before, last, x) == of_ramp(after, last, x)
-  }
+  if ramps.last() is some(last) { across_the_ramps(before, after, ramps[..ramps.size - 1], x) }
 }
 
 // Across the section, the supports' effect grows by `held` and the loads' by `pressed`.

@@ -93,13 +93,6 @@ spec fn Stretch.holds(self, effect: Effect, x: Int) -> Bool {
   if effect.is_before() { @start() < x <= @end() } else { @start() <= x < @end() }
 }
 
-proof fn one_force(stretch: Stretch, effect: Effect, x: Int, force: Int, at: Int) {
-  require stretch.holds(effect, x), not (stretch.from < at < stretch.to)
-
-  spec passed = if_passed(at, stretch.from, force)
-  claim force * of_a_newton(effect, at, x) == of_resultant(effect, passed, passed * at, x)
-}
-
 proof fn all_loads(stretch: Stretch, effect: Effect, x: Int, loads: [PointLoad]) {
   require stretch.holds(effect, x)
   require every load in loads { not (stretch.from < load.at < stretch.to) }
@@ -127,10 +120,6 @@ proof fn all_supports(beam: Beam, stretch: Stretch, effect: Effect, x: Int, reac
     supports_moment(beam, reactions, stretch.from),
     x,
   )
-
-  one_force(stretch, effect, x, reactions.a, beam.a)
-  one_force(stretch, effect, x, reactions.b, beam.b)
-  cases beam.holding
 }
 
 proof fn ramp_to_come(effect: Effect, x: Int, ramp: Ramp, denominator: Int) {
@@ -155,7 +144,6 @@ proof fn ramp_overhead(effect: Effect, x: Int, ramp: Ramp, under: Cubic) {
   square = -3 * ramp.width() * ramp.left.intensity
   prove under.value(x) == (square * k + under.cube * u) * u * u
   prove under.gradient(x) == (2 * square * k + 3 * under.cube * u) * u * k
-  unfold read_off(effect, under, x)
 }
 
 spec fn of_passed_ramps(effect: Effect, ramps: [Ramp], from: Int, x: Int) -> Int {
