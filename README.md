@@ -14,8 +14,9 @@ Chromium.
 
 ## Using it
 
-- **Drag** a support, an arrow, a corner or the whole spread load. An arrow that's pulled through the
-  beam pushes up, and a plus on the outline pulls out into a new corner. Escape cancels a drag.
+- **Drag** a support, an arrow, a couple, a corner or the whole spread load. An arrow that's pulled
+  through the beam pushes up, and a plus on the outline pulls out into a new corner. Escape cancels a
+  drag.
 - **Hold the beam** by a pin and a roller, or by a wall at either end. A wall replaces A and B, and
   gives a force and a moment. It's flagged if it pulls down, and the balance takes moments about it.
   Going back puts A and B at the two ends. Choosing never changes the length or a load.
@@ -57,8 +58,8 @@ Positions are kept to 0.01 m, forces to 0.001 kN, couples to 0.001 kN·m and int
 - Turns are found to the micrometer. A bend that comes and goes between two micrometers makes none.
 - A crest that's lower by up to 2.5 × 10⁻¹¹ kN·m may be listed as a tie, though the greatest moment is
   exactly that of a listed place. A moment that's within that hair of a half is rounded up.
-- A corner's label steps aside from an arrow, but where parts are too crowded for that, it may still
-  overlap one. A label that would cover another is left out.
+- Labels step aside from arrows and couples, but where parts are too crowded for that, one may still
+  overlap them. A label that would cover another is left out, though never a wall's.
 - A reload keeps only the beam, without the puzzle or the undo history.
 
 ## The rules that it keeps
@@ -68,30 +69,42 @@ The reactions and the formulas are worked out in whole numbers and fractions, wi
 **These are proved,** for every beam within the limits above. The page reads its answers from an
 `Analysis` and a `Cut`, and the claims are about those, and the beam that they're made from.
 
-- The reactions balance the loads exactly, in force and in moment about any point.
-- A support counts as pulling down exactly when the loads would tip the beam off it.
+- The reactions, with a wall's moment, balance the loads and the couples exactly, in force and in
+  moment about any point. A support that isn't there gives nothing.
+- A or B counts as pulling down exactly when the loads and couples would tip the beam off it. A wall
+  does exactly when the loads add up to a lift.
 - The stretches run from one end of the beam to the other, without gaps or overlaps. None has a
-  support, a point load or a corner inside it.
-- At every micrometer, a stretch's formulas give exactly the shear and the moment of the loads and
-  reactions to the left. So does a cut, on both sides of a jump. Nothing is left over at either end.
+  support, a point load, a couple or a corner inside it.
+- At every micrometer, a stretch's formulas give exactly the shear and the moment of the loads,
+  couples and reactions to the left. So does a cut, on both sides of a jump, but at an end it only
+  gives the moment within the beam. Nothing is left over beyond either end.
+- Inside the beam, the moment drops by exactly the sum of the couples at a place, so it jumps nowhere
+  else. The shear there jumps by exactly the forces at that place, so no couple makes it jump.
 - The greatest moment is one that the formulas really give at a listed place, and they give no greater
-  one at any micrometer of the beam. There's no peak just when they give zero at every one. Between
-  micrometers, they never pass it by more than a hair, which is 2.5 × 10⁻¹¹ kN·m.
+  one at any micrometer of the beam, on either side of a jump. There's no peak just when they give zero
+  at every one. Between micrometers, they never pass it by more than a hair, which is 2.5 × 10⁻¹¹ kN·m.
 - Every place that ties for it is listed. If that's between two micrometers, one of them is. The peaks
-  go from left to right, and none is listed twice or in pieces.
+  go from left to right, and none is listed twice or in pieces. If both sides of a jump tie, both are
+  listed, with the left first.
+- A peak has a side exactly when it's one place inside the beam, and the moment jumps there. That's
+  the higher side if it sags, and the lower if it arches.
 - A listed peak has the greatest moment, bending the way that it says, from where it begins to where
   it ends. The one exception is a rounded crest, which may be lower by that hair.
 - Every turn between sagging and arching that's listed is one that the formulas make, and every one
-  that they make is listed, in order and to the micrometer. A moment that only touches zero doesn't
-  turn. Each length that counts as sagging or arching does so all the way along.
+  that they make is listed, in order and to the micrometer. That includes a jump from one to the
+  other. A moment that only touches zero doesn't turn. Each length that counts as sagging or arching
+  does so all the way along.
 - Working out a beam always ends with an answer. Nothing in it, or in making a cut, overflows.
 - Moving, resizing, adding or removing a part, or changing the length, gives a beam within the limits.
   Moving a part changes nothing but its place, and resizing one changes nothing but its size.
+- Choosing what holds the beam changes neither its length nor any load or couple. Going back from a
+  wall puts A and B at the two ends.
+- A beam with a wall or a couple counts as altering any puzzle.
 - Adding a corner comes with a warning exactly when the spread load differs at some micrometer. It
   changes no other part. If the piece has an exact place, the corner takes the one that's nearest the
   middle, and the left one on a tie.
-- If a typed length moves a support, a load or a corner, it comes with a warning whose text has that
-  part's name in it. A length never removes or resizes a part.
+- If a typed length moves a support, a wall, a load, a couple or a corner, it comes with a warning
+  whose text has that part's name in it. A length never removes or resizes a part.
 - The cut's next stop for an arrow key is the nearest 0.1 m or end of a stretch in that direction.
 
 **The proofs stop here.**
@@ -114,7 +127,8 @@ The reactions and the formulas are worked out in whole numbers and fractions, wi
 - The bent shape, which is worked out in floats and takes the stiffness to be even.
 - All that the page shows and does, including the flag, the marks, where a drag or an entry puts a
   part, where the pointer cuts, undo, links and puzzles. So is which piece gets a new corner, where
-  one that isn't exact goes, and that a warning reaches the screen.
+  one that isn't exact goes, where a new couple goes, and that a warning reaches the screen and goes
+  when it's undone.
 
 **These are checked as it runs.** A link is refused if its beam isn't within the limits. Moving a part
 that isn't there, or cutting beyond the beam's end, would stop with an error.
@@ -129,6 +143,7 @@ It's in site/src.
 | editing/ | What each drag, key or entry does to a beam, and the links, examples and puzzles |
 | words/ | Numbers and formulas as text |
 | bench.stet, probe.stet, address.stet | The state: the beam and its history, the cut, and the address |
+| warnings.stet | The warnings about a change, and taking one away when it's undone |
 | commands.stet | The keys that work all over the page |
 | drawing/, panels/ | The figures with their geometry, and the rest of the page |
 
