@@ -206,3 +206,10 @@ test "a wall at the right moves with any length, and the warning names it" {
   tab.click("Undo")
   expect tab.address() == "/?beam=600.Rx0.10000xx400.5000" and warnings(tab) == [longer]
 }
+
+test "a couple's longest numbers fit their fields" {
+  tab = open_tab("/?beam=2000.Lxxx1888.-488888")
+  tab.resize(each(1366, 390), 800)
+  expect not tab.overflows_horizontally("Couple 1 moment")
+  expect not tab.overflows_horizontally("Couple 1 position")
+}
