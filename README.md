@@ -20,6 +20,13 @@ Chromium.
 - **Hold the beam** by a pin and a roller, or by a wall at either end. A wall replaces A and B, and
   gives a force and a moment. It's flagged if it pulls down, and the balance takes moments about it.
   Going back puts A and B at the two ends. Choosing never changes the length or a load.
+- **A light support** is amber in both figures and in the results, and has "light" under its force.
+  A or B is light when the exact size of its force is at most a twentieth of the other's. If both are
+  zero, neither is, and a wall never is. An amber note takes the green one's place, and says that it
+  carries almost nothing, or nothing if that's exact.
+- **A support that pulls down is always flagged,** in red, with "pulls down" and a red note. Lightness
+  never hides that, since even a slight pull tips a beam that isn't anchored. So the amber note comes
+  after any red one, and a light support that pulls down stays red, with both words under its force.
 - **A couple** is handled as a point load is. Its knob goes up for counterclockwise and down for
   clockwise, in steps of 0.5 kN·m. A new one is 10 kN·m, and goes where a new load would: in the
   middle of the widest stretch, rounded down to 0.1 m.
