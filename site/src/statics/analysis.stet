@@ -4,7 +4,7 @@ import ./crest { crest_of, falls, rises }
 import ./cubic { microns_per_cm }
 import ./deflection { Deflection }
 import ./peak { Peak, Reading, are_peaks_of, peaks_of }
-import ./reactions { Reactions, flags_a_support_that_pulls }
+import ./reactions { Reactions, flags_a_support_that_pulls, marks_a_light_support }
 import ./stretch { Stretch, are_stretches_of, stretches_of }
 import ./turn { Turn, are_turns_of, turns_of }
 import ./zone { Zone, describe, zones_of }
@@ -23,6 +23,7 @@ pub type Analysis {
   // The page only reads its answers from here, so these are the rules that it keeps.
   claim @reactions.balance_forces(@beam) and @reactions.balance_moments(@beam)
   claim @reactions.come_from_supports(@beam) and @reactions.flag_pulling(@beam)
+  claim @reactions.mark_lightness(@beam)
   // The formulas are held to these same reactions.
   claim @reactions == Reactions.of(@beam)
   claim are_stretches_of(@stretches, @beam)
@@ -46,6 +47,7 @@ pub fn Analysis.of(beam: Beam) -> Analysis {
   claim terminates
 
   proof flags_a_support_that_pulls(beam)
+  proof marks_a_light_support(beam)
   stretches = stretches_of(beam)
   Analysis {
     beam,

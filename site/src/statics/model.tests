@@ -36,6 +36,14 @@ fn couples_beyond(beam: Beam, x: F64) -> F64 {
   couples_on(beam).filter(((at, _)) => at > x).sum(((_, torque)) => torque)
 }
 
+// The upward forces at A and B, for a beam that has no wall.
+pub fn reactions(beam: Beam) -> (F64, F64) {
+  (a, b) = (F64(beam.a), F64(beam.b))
+  loads = loads_beyond(beam, -1.0)
+  at_b = (loads.sum(((at, force)) => force * (at - a)) - couples_beyond(beam, -1.0)) / (b - a)
+  (loads.sum(((_, force)) => force) - at_b, at_b)
+}
+
 fn forces_beyond(beam: Beam, x: F64) -> List<(F64, F64)> {
   (a, b) = (F64(beam.a), F64(beam.b))
   loads = loads_beyond(beam, -1.0)
@@ -45,8 +53,7 @@ fn forces_beyond(beam: Beam, x: F64) -> List<(F64, F64)> {
     return loads_beyond(beam, x) + [wall].filter(((at, _)) => at > x)
   }
 
-  at_b = (loads.sum(((at, force)) => force * (at - a)) - couples_beyond(beam, -1.0)) / (b - a)
-  at_a = loads.sum(((_, force)) => force) - at_b
+  (at_a, at_b) = reactions(beam)
   loads_beyond(beam, x) + [(a, -at_a), (b, -at_b)].filter(((at, _)) => at > x)
 }
 

@@ -5,6 +5,9 @@ import ./fraction { Fraction }
 // No one load or ramp has a greater moment about a place on the beam, in sixths of a N·cm.
 pub const most_moment = 6 * max_intensity * max_length * max_length
 
+// A light support carries at most one part in this many of what the other does.
+const light_ratio = 20
+
 // The upward force at each support in newtons, and the wall's counterclockwise moment in newton
 // centimeters. They're all times `denominator`.
 pub data Reactions { a: Int = 0, b: Int = 0, wall: Int = 0, wall_moment: Int = 0, denominator: Int }
@@ -39,6 +42,16 @@ pub spec fn Reactions.flag_pulling(self, beam: Beam) -> Bool {
   @pulls_down(:a) == (is_resting and six_times_the_moment(beam, beam.b) > 0)
     and @pulls_down(:b) == (is_resting and six_times_the_moment(beam, beam.a) < 0)
     and @pulls_down(:wall) == (not is_resting and twice_the_weight(beam) < 0)
+}
+
+// Each support's force is in proportion to the loads' moment about the other one.
+pub spec fn Reactions.mark_lightness(self, beam: Beam) -> Bool {
+  is_resting = beam.holding == :pin_and_roller
+  on_a = six_times_the_moment(beam, beam.b).abs()
+  on_b = six_times_the_moment(beam, beam.a).abs()
+  @is_light(:a) == (is_resting and on_b > 0 and 20 * on_a <= on_b)
+    and @is_light(:b) == (is_resting and on_a > 0 and 20 * on_b <= on_a)
+    and not @is_light(:wall)
 }
 
 // Each of two reactions is found by taking moments about the other support. A wall takes the loads'
@@ -95,6 +108,27 @@ pub fn Reactions.moment(self) -> Fraction {
 pub fn Reactions.pulls_down(self, support: Support) -> Bool { @at(support).numerator < 0 }
 
 pub proof fn flags_a_support_that_pulls(beam: Beam) { claim Reactions.of(beam).flag_pulling(beam) }
+
+// This goes by size alone, so a light support may also pull down.
+pub fn Reactions.is_light(self, support: Support) -> Bool {
+  claim never panics
+
+  // A support never runs out of work unnoticed, while the other holds the beam.
+  claim if support == :a and @a == 0 and @b != 0 { result }
+  claim if support == :b and @b == 0 and @a != 0 { result }
+
+  (own, other) = match support {
+    :a => (i128(@a), i128(@b))
+    :b => (i128(@b), i128(@a))
+    :wall => return false
+  }
+
+  other != 0 and light_ratio * own.abs() <= other.abs()
+}
+
+claim every reactions: Reactions { not (reactions.is_light(:a) and reactions.is_light(:b)) }
+
+pub proof fn marks_a_light_support(beam: Beam) { claim Reactions.of(beam).mark_lightness(beam) }
 
 // The loads' weight, in sixths of a newton.
 fn load_weight(beam: Beam) -> Int {
