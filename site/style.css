@@ -12,6 +12,7 @@
   --spread: light-dark(#96700a, #e3bb4f);
   --couple: light-dark(#0b7285, #5fd0e0);
   --reaction: light-dark(#16794c, #56cf94);
+  --light-support: light-dark(#a86500, #ffbf2e);
   --pull: light-dark(#c81e3a, #ff7a8a);
   --shear: light-dark(#7445c7, #b79bf5);
   --sagging: light-dark(#1d62c9, #6fb0ff);

@@ -45,6 +45,7 @@ pub fn way_of(tab: BrowserTab, selector: Str) -> Text {
 }
 
 pub fn reactions(tab: BrowserTab) -> List<Text> { tab.texts(css("#reactions dd")) }
+pub fn notes(tab: BrowserTab) -> List<Text> { tab.texts(css("#reactions .alert")) }
 pub fn load_labels(tab: BrowserTab) -> List<Text> { tab.texts(css(".beam-figure .label")) }
 
 // What each warning says, without the cross that dismisses it.

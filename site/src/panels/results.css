@@ -11,5 +11,6 @@ dl div { display: flex; align-items: baseline; gap: 0.4rem; font-size: 1.15rem; 
 dt { font: inherit; color: var(--reaction) }
 .of-wall { grid-template-columns: 1fr; gap: 0.125rem }
 .of-wall dt { flex: 0 0 3.75rem; font-size: 0.875rem }
+.is-light dt { color: var(--light-support) }
 .pulls dt, .pulls dd { color: var(--pull) }
 .alert { margin-top: 0.5rem }

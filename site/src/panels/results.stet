@@ -57,6 +57,7 @@ fn whereabouts(peak: Peak) -> Text {
 view Reactions() {
   reactions = bench.analysis.reactions
   has_wall = bench.beam.has_wall()
+  light = bench.beam.supports().first_where(support => reactions.is_light(support))
 
   <div id="reactions">
     <h2>
@@ -65,7 +66,7 @@ view Reactions() {
     <dl class.of-wall={has_wall}>
       for support in bench.beam.supports() {
         force = reactions.at(support)
-        <div class.pulls={reactions.pulls_down(support)}>
+        <div class.pulls={reactions.pulls_down(support)} class.is-light={light == support}>
           <dt>
             {if has_wall { "Force" } else { support.label }}
           </dt>
@@ -81,7 +82,7 @@ view Reactions() {
       if has_wall { <WallMoment moment={reactions.moment()}/> }
     </dl>
     <div role="status">
-      if not bench.beam.supports().any(support => reactions.pulls_down(support)) {
+      if light is none and not bench.beam.supports().any(support => reactions.pulls_down(support)) {
         <p class="alert success">
           <Icon name={icons.check}/>
           if has_wall {
@@ -102,6 +103,13 @@ view Reactions() {
             }
           </p>
         }
+      }
+      if light is some(support) {
+        amount = if reactions.at(support).numerator == 0 { "nothing" } else { "almost nothing" }
+        <p class="alert warning">
+          <Icon name={icons.feather}/>
+          "Support {support.label} carries {amount}."
+        </p>
       }
     </div>
   </div>

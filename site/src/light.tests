@@ -1,0 +1,113 @@
+// A support that carries almost nothing, as the whole page shows it.
+import test_tabs { BrowserTab, css, open_tab, wait }
+import ./gestures { enter, notes, opening_reactions, point, reactions }
+
+with test_tabs
+
+const resting = "Neither support has to pull down, so the beam can just rest on them."
+const a_is_light = "Support A carries almost nothing."
+const b_is_light = "Support B carries almost nothing."
+
+// The letters of the supports that are shown as light.
+fn light(tab: BrowserTab) -> Text {
+  letters = tab.texts(css("#reactions .is-light dt"))
+  expect tab.count(css("#reactions .warning")) == letters.size
+  letters.join("")
+}
+
+fn open_from(menu: Str, item: Str) -> BrowserTab {
+  tab = open_tab("/")
+  tab.click(menu)
+  tab.click(item)
+  tab
+}
+
+test "the plank's A is light from 5.09 m, and one Undo takes that back" {
+  tab = open_from("Puzzles", "Walk the plank")
+  enter(tab, "Load 1 position", "5.08")
+  expect reactions(tab) == ["0.96 kN up", "19.04 kN up"]
+  expect light(tab) == "" and tab.texts(css("#reactions .success")) == [resting]
+  enter(tab, "Load 1 position", "5.09")
+  expect reactions(tab) == ["0.94 kN up", "19.06 kN up"]
+  expect light(tab) == "A" and notes(tab) == [a_is_light]
+  tab.click("Undo")
+  expect light(tab) == "" and notes(tab) == [resting]
+}
+
+// Points at the shaft of a load that's this many meters along a 6 m beam.
+fn point_above(tab: BrowserTab, meters: F64) { point(tab, meters * 10.0 / 6.0, 117.0) }
+
+test "lightness follows a drag, and a support that carries nothing still solves the plank" {
+  tab = open_from("Puzzles", "Walk the plank")
+  point_above(tab, 2.0)
+  tab.pointer_down()
+  point_above(tab, 5.4)
+  expect reactions(tab) == ["0.23 kN up", "19.77 kN up"]
+  expect light(tab) == "A" and notes(tab) == [a_is_light]
+  point_above(tab, 5.0)
+  expect light(tab) == "" and notes(tab) == [resting]
+  point_above(tab, 5.5)
+  tab.pointer_up()
+  expect reactions(tab) == ["0 kN", "20 kN up"] and tab.has_text(css(".puzzle"), "Solved.")
+  expect light(tab) == "A" and notes(tab) == ["Support A carries nothing."]
+}
+
+test "exactly a twentieth is light, at either end" {
+  tab = open_tab("/?beam=630.0.630x30.21000x")
+  expect reactions(tab) == ["20 kN up", "1 kN up"]
+  expect light(tab) == "B" and notes(tab) == [b_is_light]
+  enter(tab, "Load 1 position", "0.31")
+  expect light(tab) == "" and notes(tab) == [resting]
+  enter(tab, "Load 1 position", "6")
+  expect light(tab) == "A" and notes(tab) == [a_is_light]
+}
+
+test "lightness goes by the exact forces, and not the rounded ones" {
+  tab = open_tab("/?beam=600.0.600x0.100000.600.5000x")
+  expect reactions(tab) == ["100 kN up", "5 kN up"] and light(tab) == "B"
+  enter(tab, "Load 2 force", "5.001")
+  expect reactions(tab) == ["100 kN up", "5 kN up"] and light(tab) == ""
+  enter(tab, "Load 2 force", "0.001")
+  expect light(tab) == "B" and notes(tab) == [b_is_light]
+  tab.click("Remove Load 2")
+  expect light(tab) == "B" and notes(tab) == ["Support B carries nothing."]
+}
+
+test "a couple can make a support light, and a reload shows the same" {
+  tab = open_from("Examples", "An even load")
+  tab.click("Add a couple")
+  enter(tab, "Couple 1 moment", "138")
+  expect reactions(tab) == ["47 kN up", "1 kN up"] and light(tab) == "B"
+  wait(300ms)
+  tab.reload()
+  expect reactions(tab) == ["47 kN up", "1 kN up"]
+  expect light(tab) == "B" and notes(tab) == [b_is_light]
+}
+
+test "nothing is light on a bare beam, on the opening beam or at a wall" {
+  tab = open_from("Examples", "A bare beam")
+  expect light(tab) == "" and notes(tab) == [resting]
+  tab.click("Undo")
+  expect reactions(tab) == opening_reactions and light(tab) == "" and notes(tab) == [resting]
+  tab.visit("/?beam=300.Lxxx300.10000")
+  expect reactions(tab) == ["0 kN", "10 kN·m clockwise"]
+  expect light(tab) == "" and notes(tab) == ["The wall doesn't have to pull down."]
+}
+
+fn tips_off(letter: Str) -> Text {
+  "Support {letter} has to pull down. Unless it's anchored, the beam tips off it."
+}
+
+test "a light support that pulls down is still flagged" {
+  tab = open_from("Puzzles", "Walk the plank")
+  enter(tab, "Load 1 position", "5.6")
+  expect reactions(tab) == ["0.23 kN down", "20.23 kN up"]
+  expect light(tab) == "A" and notes(tab) == [tips_off("A"), a_is_light]
+}
+
+test "a light support doesn't hide that the other one pulls down" {
+  tab = open_tab("/?beam=600.0.600x600.-20000x")
+  expect light(tab) == "A" and notes(tab) == [tips_off("B"), "Support A carries nothing."]
+  tab.visit("/?beam=600.0.600x10.-20000x")
+  expect light(tab) == "B" and notes(tab) == [tips_off("A"), tips_off("B"), b_is_light]
+}
