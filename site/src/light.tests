@@ -1,6 +1,6 @@
 // A support that carries almost nothing, as the whole page shows it.
 import test_tabs { BrowserTab, css, open_tab, wait }
-import ./gestures { enter, notes, opening_reactions, point, reactions }
+import ./gestures { enter, figure, is_within, notes, opening_reactions, point, reactions }
 
 with test_tabs
 
@@ -8,10 +8,27 @@ const resting = "Neither support has to pull down, so the beam can just rest on 
 const a_is_light = "Support A carries almost nothing."
 const b_is_light = "Support B carries almost nothing."
 
-// The letters of the supports that are shown as light.
+// The letter of the light support, if any. The figures have to agree with the results.
 fn light(tab: BrowserTab) -> Text {
   letters = tab.texts(css("#reactions .is-light dt"))
-  expect tab.count(css("#reactions .warning")) == letters.size
+  expect tab.texts(css(".trestle.is-light text")) == letters
+  for sign in [
+    css("#reactions .warning"),
+    css(".reaction text", text: "light"),
+    css("#shape .is-light"),
+  ] {
+    expect tab.count(sign) == letters.size
+  }
+
+  for i, letter in tab.texts(css(".trestle text")) {
+    for drawn in [
+      ".reaction:nth-child({i + 1} of .reaction)",
+      "#shape .prop:nth-of-type({i + 1})",
+    ] {
+      expect tab.count(css("{drawn}.is-light")) == if letters.has(letter) { 1 } else { 0 }
+    }
+  }
+
   letters.join("")
 }
 
@@ -103,6 +120,7 @@ test "a light support that pulls down is still flagged" {
   enter(tab, "Load 1 position", "5.6")
   expect reactions(tab) == ["0.23 kN down", "20.23 kN up"]
   expect light(tab) == "A" and notes(tab) == [tips_off("A"), a_is_light]
+  expect tab.texts(css(".reaction.pulls text")) == ["pulls down", "0.23 kN", "light"]
 }
 
 test "a light support doesn't hide that the other one pulls down" {
@@ -110,4 +128,24 @@ test "a light support doesn't hide that the other one pulls down" {
   expect light(tab) == "A" and notes(tab) == [tips_off("B"), "Support A carries nothing."]
   tab.visit("/?beam=600.0.600x10.-20000x")
   expect light(tab) == "B" and notes(tab) == [tips_off("A"), tips_off("B"), b_is_light]
+}
+
+// A light support's words are inside the figure, and nothing else lies on them.
+fn has_clear_words(tab: BrowserTab) -> Bool {
+  words = tab.bounding_boxes(css(".reaction.is-light text"))
+  others = tab.bounding_boxes(
+    css(".ruler, .load, .knob, .reaction:not(.is-light) text, .beam-figure .label")
+  )
+
+  whole = tab.bounding_box(css(figure))
+  words.size >= 2
+    and words.all(box => is_within(box, whole) and not others.any(other => other.overlaps(box)))
+}
+
+test "the word is under the force, and both are whole on any screen" {
+  tab = open_tab("/?beam=600.0.600xx0.80.600.80x300.138000")
+  tab.resize(each(1366, 390), 800)
+  expect tab.texts(css(".reaction.is-light text")) == ["1 kN", "light"] and has_clear_words(tab)
+  words = tab.bounding_boxes(css(".reaction.is-light text"))
+  expect words[0].y + words[0].height <= words[1].y
 }

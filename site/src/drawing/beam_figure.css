@@ -19,6 +19,9 @@
 .trestle .body { fill: color-mix(in srgb, currentColor 14%, var(--paper)) }
 
 .trestle, .reaction { color: var(--reaction); fill: currentColor; font-weight: 700 }
+
+/* A light support that pulls down keeps the red of its flag. */
+.is-light { color: var(--light-support) }
 .pulls { color: var(--pull) }
 
 .beam-figure { touch-action: none }

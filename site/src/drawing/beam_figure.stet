@@ -161,6 +161,7 @@ view Trestle(x: F64, support: Support) {
   <g
     class="trestle"
     class.pulls={bench.analysis.reactions.pulls_down(support)}
+    class.is-light={bench.analysis.reactions.is_light(support)}
     transform="translate({x} {beam_bottom})"
   >
     <circle class="reach" cy="20" r="26"/>
@@ -180,11 +181,12 @@ view Trestle(x: F64, support: Support) {
 view Reaction(scene: Scene, support: Support) {
   force = bench.analysis.reactions.at(support)
   pulls = bench.analysis.reactions.pulls_down(support)
+  is_light = bench.analysis.reactions.is_light(support)
   x = scene.frame.x(bench.beam.position_of(support))
   label_x = scene.reaction_label_x(bench.beam, support)
   (top, bottom) = (reaction_top, reaction_bottom)
 
-  <g class="reaction" class.pulls={pulls}>
+  <g class="reaction" class.pulls={pulls} class.is-light={is_light}>
     if pulls {
       <polygon points={arrow(Point { x, y: top }, bottom, 3.2)}/>
       <text x={label_x} y={bottom + 27.0}>"pulls down"</text>
@@ -192,5 +194,6 @@ view Reaction(scene: Scene, support: Support) {
       <polygon points={arrow(Point { x, y: bottom }, top, 3.2)}/>
     }
     <text x={label_x} y={bottom + 12.0}>"{numbers.reaction(force.abs())} kN"</text>
+    if is_light { <text x={label_x} y={bottom + if pulls { 42.0 } else { 27.0 }}>"light"</text> }
   </g>
 }

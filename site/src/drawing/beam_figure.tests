@@ -1,5 +1,5 @@
-import test_tabs { BoundingBox, BrowserTab, css, open_tab }
-import ../gestures { drag, enter, figure, heaviest_cantilever, pull, reactions, warnings, way_of }
+import test_tabs { BrowserTab, css, open_tab }
+import ../gestures { drag, enter, figure, heaviest_cantilever, is_within, pull, reactions, warnings, way_of }
 
 with test_tabs
 
@@ -166,13 +166,6 @@ test "a wall is drawn in place of A and B, with arrows the way that it acts" {
   tab.visit("/?beam=300.Lxx")
   expect wall_labels(tab) == ["0 kN", "0 kN·m"]
   expect tab.count(css(".wall-force polygon, .wall-moment path")) == 0
-}
-
-fn is_within(inner: BoundingBox, outer: BoundingBox) -> Bool {
-  outer.x <= inner.x
-    and inner.x + inner.width <= outer.x + outer.width
-    and outer.y <= inner.y
-    and inner.y + inner.height <= outer.y + outer.height
 }
 
 test "a wall and its labels are whole and clear of the heaviest loads, at either end" {

@@ -41,6 +41,7 @@ pub view BentShape(frame: Frame) {
         <path
           class="prop"
           class.pulls={bench.analysis.reactions.pulls_down(support)}
+          class.is-light={bench.analysis.reactions.is_light(support)}
           d={prop(frame.x(bench.beam.position_of(support)), level, bench.beam.holding)}
         />
       }
