@@ -149,3 +149,21 @@ test "the word is under the force, and both are whole on any screen" {
   words = tab.bounding_boxes(css(".reaction.is-light text"))
   expect words[0].y + words[0].height <= words[1].y
 }
+
+test "a light support's words are clear of an upward load that makes it light" {
+  set_time_limit(2m)
+  tab = open_tab("/")
+  tab.resize(each(1366, 390), 800)
+  for cm in [0, 15, 590, 600] {
+    for (newtons, intensity) in [(12_345, 41), (18_000, 60), (23_500, 80), (29_500, 95)] {
+      tab.visit("/?beam=600.0.600x{cm}.{-newtons}x0.{intensity}.600.{intensity}")
+      expect has_clear_words(tab)
+    }
+  }
+}
+
+test "a couple's label is clear of all three lines under a light support that pulls down" {
+  tab = open_tab("/?beam=600.0.600xx0.270.600.270x0.-500000")
+  tab.resize(each(1366, 390), 800)
+  expect tab.count(css(".reaction.is-light text")) == 3 and has_clear_words(tab)
+}

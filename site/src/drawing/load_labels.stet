@@ -1,5 +1,6 @@
 // The numbers that are written beside the loads.
-import ../statics/beam { Beam }
+import ../statics/beam { Beam, Support }
+import ../statics/reactions { Reactions }
 import ../words/numbers
 import ./frame { Point }
 import ./labels { Area, Label, arranged }
@@ -75,11 +76,18 @@ fn around_supports(scene: Scene, beam: Beam) -> List<Area> {
       },
       reach: Point { x: 24.0, y: (reaction_bottom - beam_bottom) / 2.0 },
     },
-    Area {
-      center: Point { x: scene.reaction_label_x(beam, support), y: reaction_bottom + 18.0 },
-      reach: Point { x: 34.0, y: 16.0 },
-    },
+    around_words(scene, beam, support),
   ])
+}
+
+// There's room for two lines, and a light support that pulls down has a third.
+fn around_words(scene: Scene, beam: Beam, support: Support) -> Area {
+  reactions = Reactions.of(beam)
+  reach = if reactions.is_light(support) and reactions.pulls_down(support) { 23.5 } else { 16.0 }
+  Area {
+    center: Point { x: scene.reaction_label_x(beam, support), y: reaction_bottom + 2.0 + reach },
+    reach: Point { x: 34.0, y: reach },
+  }
 }
 
 fn around_arrow(tail: Point, tip: Point) -> Area {

@@ -1,6 +1,7 @@
 // Where things go in the picture of the beam.
 import ../editing/parts { Part }
 import ../statics/beam { Beam, Corner, Couple, PointLoad, Support }
+import ../statics/reactions { Reactions }
 import ./frame { Frame, Point }
 import ./scales { Scales }
 
@@ -13,6 +14,9 @@ pub const couple_radius = 20.0
 // A reaction's arrow runs between these.
 pub const reaction_top = beam_bottom + 43.0
 pub const reaction_bottom = beam_bottom + 79.0
+
+// A reaction's words need this much room on each side of their middle.
+const words_reach = 40.0
 
 // This leaves room for the longest upward arrow, and the label below it.
 pub const ruler_y = 280.0
@@ -99,7 +103,7 @@ pub fn Scene.rain(self, beam: Beam) -> List<Point> {
 // A reaction's words are under its support, unless they'd run into the other's or off the edge.
 // They make way for a couple's knob, toward the beam's middle.
 pub fn Scene.reaction_label_x(self, beam: Beam, support: Support) -> F64 {
-  half = 40.0
+  half = words_reach
   between = @frame.x((beam.a + beam.b) / 2).clamp(2.0 * half, @frame.width - 2.0 * half)
   var x = @frame.x(beam.position_of(support))
   knobs = beam.couples.map(couple => @couple_knob(couple))
@@ -108,11 +112,26 @@ pub fn Scene.reaction_label_x(self, beam: Beam, support: Support) -> F64 {
     x = knob.x + (half + 4.0) * if knob.x < @frame.width / 2.0 { 1.0 } else { -1.0 }
   }
 
-  if support == :a {
-    x.clamp(half, between - half)
-  } else {
-    x.clamp(between + half, @frame.width - half)
-  }
+  (least, most) =
+    if support == :a { (half, between - half) } else { (between + half, @frame.width - half) }
+  x = x.clamp(least, most)
+  if Reactions.of(beam).is_light(support) { @clear_of_knobs(beam, x, least, most) } else { x }
+}
+
+// An upward load at a support is a likely way to make it light, and mustn't hide the word for that.
+// This is the nearest place that's clear of the knobs and their labels, or x if there's none.
+fn Scene.clear_of_knobs(self, beam: Beam, x: F64, least: F64, most: F64) -> F64 {
+  gap = 72.0
+  tails = beam.loads.map(load => @arrow_tail(load)).filter(tail => tail.y > reaction_bottom - 22.0)
+  knobs = beam.couples.map(couple => @couple_knob(couple)).filter(knob => knob.y > reaction_bottom)
+  places = [x] + tails.flat_map(tail => [tail.x - gap - 1.0, tail.x + gap + 1.0])
+  clear = places.filter(
+    place => least <= place <= most
+      and tails.all(tail => (tail.x - place).abs() >= gap)
+      and knobs.all(knob => (knob.x - place).abs() >= words_reach)
+  )
+
+  clear.min_by(place => (place - x).abs()) else x
 }
 
 // The outline of an upright arrow.
