@@ -16,6 +16,10 @@ pub view Guide() {
       </li>
       <li>"A wall gives a moment as well as a force, so the beam leaves it level."</li>
       <li>
+        <b class="amber">"Amber"</b>
+        " marks a light support, which carries at most a twentieth of what the other does."
+      </li>
+      <li>
         <b class="bend-sagging">"Sagging"</b>
         " stretches the beam's underside. "
         <b class="bend-arching">"Arching"</b>

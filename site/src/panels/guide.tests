@@ -10,3 +10,9 @@ test "the guide tells of walls and couples, and that the moment can peak at eith
     expect tab.has_text(css("[aria-label=Guide]"), words)
   }
 }
+
+test "the guide says what amber means" with test_tabs {
+  expect open_tab("/")
+    .texts(css("[aria-label=Guide] li"))
+    .has("Amber marks a light support, which carries at most a twentieth of what the other does.")
+}
