@@ -12,6 +12,12 @@ Chromium.
     stet test           # runs the tests, some of them in Chromium
     stet release        # writes the site to site/dist
 
+## An open question
+
+Should a support that's light and pulls down be red or amber? The ticket for light supports asks for
+amber and just one note, but SPEC.md has every support that pulls down flagged. For now the red flag
+stays, and lightness is told beside it. To see this, put the load of "Walk the plank" at 5.6 m.
+
 ## Using it
 
 - **Drag** a support, an arrow, a couple, a corner or the whole spread load. An arrow that's pulled
@@ -66,7 +72,8 @@ Positions are kept to 0.01 m, forces to 0.001 kN, couples to 0.001 kN·m and int
 - A crest that's lower by up to 2.5 × 10⁻¹¹ kN·m may be listed as a tie, though the greatest moment is
   exactly that of a listed place. A moment that's within that hair of a half is rounded up.
 - Labels step aside from arrows and couples, but where parts are too crowded for that, one may still
-  overlap them. A label that would cover another is left out, though never a wall's.
+  overlap them. A light support's words step aside from upward loads too. A label that would cover
+  another is left out, though never a wall's.
 - A reload keeps only the beam, without the puzzle or the undo history.
 
 ## The rules that it keeps
@@ -80,6 +87,8 @@ The reactions and the formulas are worked out in whole numbers and fractions, wi
   moment about any point. A support that isn't there gives nothing.
 - A or B counts as pulling down exactly when the loads and couples would tip the beam off it. A wall
   does exactly when the loads add up to a lift.
+- A or B counts as light exactly when the size of its force is at most a twentieth of the other's, and
+  the other's isn't zero. So it depends only on the beam. They're never both light, and a wall never is.
 - The stretches run from one end of the beam to the other, without gaps or overlaps. None has a
   support, a point load, a couple or a corner inside it.
 - At every micrometer, a stretch's formulas give exactly the shear and the moment of the loads,
@@ -136,6 +145,8 @@ The reactions and the formulas are worked out in whole numbers and fractions, wi
   part, where the pointer cuts, undo, links and puzzles. So is which piece gets a new corner, where
   one that isn't exact goes, where a new couple goes, and that a warning reaches the screen and goes
   when it's undone.
+- That the figures and the results show the same support as light, and still flag one that pulls
+  down. The colors themselves were only checked by eye.
 
 **These are checked as it runs.** A link is refused if its beam isn't within the limits. Moving a part
 that isn't there, or cutting beyond the beam's end, would stop with an error.
