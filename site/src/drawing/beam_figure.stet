@@ -194,6 +194,10 @@ view Reaction(scene: Scene, support: Support) {
       <polygon points={arrow(Point { x, y: bottom }, top, 3.2)}/>
     }
     <text x={label_x} y={bottom + 12.0}>"{numbers.reaction(force.abs())} kN"</text>
-    if is_light { <text x={label_x} y={bottom + if pulls { 42.0 } else { 27.0 }}>"light"</text> }
+    if is_light {
+      <text x={label_x} y={bottom + if pulls { 42.0 } else { 27.0 }}>
+        "light"
+      </text>
+    }
   </g>
 }

@@ -1,5 +1,7 @@
 import test_tabs { BrowserTab, css, open_tab }
-import ../gestures { drag, enter, figure, heaviest_cantilever, is_within, pull, reactions, warnings, way_of }
+import ../gestures {
+  drag, enter, figure, heaviest_cantilever, is_within, pull, reactions, warnings, way_of,
+}
 
 with test_tabs
 

@@ -112,8 +112,12 @@ pub fn Scene.reaction_label_x(self, beam: Beam, support: Support) -> F64 {
     x = knob.x + (half + 4.0) * if knob.x < @frame.width / 2.0 { 1.0 } else { -1.0 }
   }
 
-  (least, most) =
-    if support == :a { (half, between - half) } else { (between + half, @frame.width - half) }
+  (least, most) = if support == :a {
+    (half, between - half)
+  } else {
+    (between + half, @frame.width - half)
+  }
+
   x = x.clamp(least, most)
   if Reactions.of(beam).is_light(support) { @clear_of_knobs(beam, x, least, most) } else { x }
 }
