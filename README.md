@@ -80,73 +80,86 @@ Positions are kept to 0.01 m, forces to 0.001 kN, couples to 0.001 kN·m and int
 
 The reactions and the formulas are worked out in whole numbers and fractions, with no rounding.
 
-**These are proved,** for every beam within the limits above. The page reads its answers from an
-`Analysis` and a `Cut`, and the claims are about those, and the beam that they're made from.
+**These are proved,** for every beam within the limits above. The proofs cover the answers that are
+worked out, which the page reads from an `Analysis` and a `Cut`. How it shows them is only tested.
 
-- The reactions, with a wall's moment, balance the loads and the couples exactly, in force and in
-  moment about any point. A support that isn't there gives nothing.
+The reactions:
+
+- They balance the loads and the couples exactly, in force and in moment about any point. That counts
+  a wall's moment. A support that isn't there gives nothing.
 - A or B counts as pulling down exactly when the loads and couples would tip the beam off it. A wall
   does exactly when the loads add up to a lift.
 - A or B counts as light exactly when the size of its force is at most a twentieth of the other's, and
   the other's isn't zero. So it depends only on the beam. They're never both light, and a wall never is.
+
+The shear and the moment:
+
 - The stretches run from one end of the beam to the other, without gaps or overlaps. None has a
   support, a point load, a couple or a corner inside it.
 - At every micrometer, a stretch's formulas give exactly the shear and the moment of the loads,
   couples and reactions to the left. So does a cut, on both sides of a jump, but at an end it only
-  gives the moment within the beam. Nothing is left over beyond either end.
+  gives the moment within the beam. No shear or moment is left over beyond either end.
 - Inside the beam, the moment drops by exactly the sum of the couples at a place, so it jumps nowhere
   else. The shear there jumps by exactly the forces at that place, so no couple makes it jump.
-- The greatest moment is one that the formulas really give at a listed place, and they give no greater
-  one at any micrometer of the beam, on either side of a jump. There's no peak just when they give zero
-  at every one. Between micrometers, they never pass it by more than a hair, which is 2.5 × 10⁻¹¹ kN·m.
-- Every place that ties for it is listed. If that's between two micrometers, one of them is. The peaks
-  go from left to right, and none is listed twice or in pieces. If both sides of a jump tie, both are
-  listed, with the left first.
-- A peak has a side exactly when it's one place inside the beam, and the moment jumps there. That's
-  the higher side if it sags, and the lower if it arches.
-- A listed peak has the greatest moment, bending the way that it says, from where it begins to where
-  it ends. The one exception is a rounded crest, which may be lower by that hair.
-- Every turn between sagging and arching that's listed is one that the formulas make, and every one
-  that they make is listed, in order and to the micrometer. That includes a jump from one to the
-  other. A moment that only touches zero doesn't turn. Each length that counts as sagging or arching
-  does so all the way along.
+- An arrow key's next stop for the cut is the nearest 0.1 m or end of a stretch in that direction.
 - Working out a beam always ends with an answer. Nothing in it, or in making a cut, overflows.
+
+The peaks, which are the places that have the greatest moment, and the turns:
+
+- The formulas give the greatest moment at a listed peak, and no greater one at any micrometer, on
+  either side of a jump. There's no peak just when the moment is zero at every micrometer.
+- Each peak has that moment all along it, and sags or arches as it says.
+- Every place that ties is listed once, in one piece, from left to right. If both sides of a jump tie,
+  both are listed, with the left first.
+- A peak is "just left of" or "just right of" a place exactly when it's a single point inside the beam,
+  and the moment jumps there. It's on the higher side if it sags, and on the lower if it arches.
+- The listed turns are exactly the places where sagging turns to arching or back, in order. A jump from
+  one to the other is a turn, and a moment that only touches zero isn't. Each length that counts as
+  sagging or arching does so all the way along.
+
+Changing the beam:
+
 - Moving, resizing, adding or removing a part, or changing the length, gives a beam within the limits.
-  Moving a part changes nothing but its place, and resizing one changes nothing but its size.
+- Moving a part changes nothing but its place, and resizing one changes nothing but its size.
 - Choosing what holds the beam changes neither its length nor any load or couple. Going back from a
   wall puts A and B at the two ends.
+- Adding a corner, by Add or a click on a plus, gives a warning exactly when it changes the spread
+  load. It changes no other part. If the piece has places that need no rounding, the corner takes the
+  one nearest the middle, or the left one of two.
+- If a typed length moves a support, a wall, a load, a couple or a corner, its warning has that part's
+  name in it. Every point load, couple and corner is kept, with its size. But moving a corner squeezes
+  the spread load, so a shorter length can change that load's shape and weight.
 - A beam with a wall or a couple counts as altering any puzzle.
-- Adding a corner comes with a warning exactly when the spread load differs at some micrometer. It
-  changes no other part. If the piece has an exact place, the corner takes the one that's nearest the
-  middle, and the left one on a tie.
-- If a typed length moves a support, a wall, a load, a couple or a corner, it comes with a warning
-  whose text has that part's name in it. A length never removes or resizes a part.
-- The cut's next stop for an arrow key is the nearest 0.1 m or end of a stretch in that direction.
 
 **The proofs stop here.**
 
-- statics/section.stet says what the shear and the moment mean. It and the reactions' claims take it
-  as known that Simpson's rule is exact for a load whose outline is straight.
-- Crests and turns are only found to the micrometer, as the limits above say.
-- Apart from the names in a length's warning, no claim says what's written or drawn.
+- They take two things as given: what the shear and the moment mean, as statics/section.stet defines
+  them, and that Simpson's rule is exact for a load whose outline is straight.
+- Peaks and turns are found to the micrometer. A crest, which is the top of a curve in the moment
+  diagram, may fall between two micrometers. It's then read at one of them, so the true greatest
+  moment may be higher by a hair, which is at most 2.5 × 10⁻¹¹ kN·m. A crest that's lower than the
+  greatest moment by up to that hair may be listed as a tie.
 
 **These are only tested.**
 
-- That section.stet agrees with the textbooks. The formulas are compared with their cases and, on
+- That section.stet agrees with the textbooks. The formulas are compared with textbook cases and, on
   generated beams, with a separate model that cuts from the other side.
-- How numbers, formulas and the table of the balance are written, and that writing them doesn't
-  overflow. A formula in decimals is within 0.004 of the exact one. Halves are rounded away from
-  zero, and so is a moment that's within a hair of a half.
-- That a length's warning names no other part, and says when the length was rounded or limited.
-  So is that it names Corner 1 in its own right, since the claim would find that in "Corner 10".
+- That a change does what was asked. That covers which part a press picks up, the place and the size
+  that it ends up with, which piece gets a new corner, and that adding or removing a load leaves the
+  rest alone. It also covers where a new load, a new couple or a rounded corner goes.
+- The forces, moments and totals in the table of the balance, which works out its own.
+- How numbers and formulas are written, and that writing them doesn't overflow. A formula in decimals
+  is within 0.004 of the exact one. Halves are rounded away from zero, and so is a moment that's within
+  a hair of a half.
+- That a warning reaches the screen, and goes when its change is undone. A length's warning names only
+  the parts that moved, says when the length was rounded or limited, and doesn't let "Corner 10" stand
+  for "Corner 1".
 - That the curves follow the formulas. Each is a Bézier curve of its polynomial, and isn't sampled.
 - The bent shape, which is worked out in floats and takes the stiffness to be even.
-- All that the page shows and does, including the flag, the marks, where a drag or an entry puts a
-  part, where the pointer cuts, undo, links and puzzles. So is which piece gets a new corner, where
-  one that isn't exact goes, where a new couple goes, and that a warning reaches the screen and goes
-  when it's undone.
 - That the figures and the results show the same support as light, and still flag one that pulls
-  down. The colors themselves were only checked by eye.
+  down. No test checks the colors.
+- All else that the page shows and does, including the marks, where the pointer cuts, undo, links and
+  whether a puzzle is solved.
 
 **These are checked as it runs.** A link is refused if its beam isn't within the limits. Moving a part
 that isn't there, or cutting beyond the beam's end, would stop with an error.
