@@ -66,3 +66,46 @@ These are gaps that README.md names, or choices that may be deliberate.
    twice as steep. The warning only says that Support B and Corner 2 moved.
 5. **On the narrowest phones, the fields cut their numbers short.** At 320 pixels, a position of 2.25
    reads "2…" and a couple of −125.5 reads "−1…". They fit at 360.
+
+## 2027-01-08, a second look, at da88371
+
+No new bug was found. The code hasn't changed since the review above, so its three bugs are still open.
+
+**What was tried,** on the built page in Chromium, where that review didn't look:
+
+- The drawing itself. On 600 generated beams, the shear and moment curves and the bent shape were
+  within 0.3 pixels of a separate model. Half had sagging drawn downward.
+- Whether anything goes stale. After each of 80 runs of ten random edits, the figures, results, fields
+  and tables were the same as on a fresh load of that beam.
+- All five puzzles, solved by typing. The verdicts and lessons were right.
+- Drags that are interrupted by a second finger, a canceled touch, a turn of the phone, Escape or Delete.
+- Undo of the part whose field has the focus, of 131 steps in a row, and of five warnings at once.
+  Also Ctrl+Z with Caps Lock and a Russian layout, Back from another page, and Copy a link while a
+  number is half typed.
+- Exact fractions in windows from 360 to 2560 pixels wide, high contrast, the cut by keys and by
+  finger, and the labels of 24 ordinary beams on a phone.
+
+### For the owner to decide
+
+The first two follow from README.md's rule that a label that would cover another is left out.
+
+1. **The shear diagram can leave out its greatest value, and show a smaller one there.** On
+   `?beam=1000.0.1000x950.20000x0.200.1000.200`, at 1366 or 390 pixels, the shear runs from −109 to
+   −119 kN in the last 0.5 m. The only number under that stretch is "−109", so a student would take
+   that for the greatest shear. B's force of 119 kN is shown correctly.
+2. **A load can have no number, even in a wide window.** On `?beam=1000.0.1000x500.10000.530.12000x`,
+   at 1366 pixels, the only label is "10 kN", though the arrow beside it is 12 kN and there's room to
+   its right.
+3. **Small forces are rounded so far that they seem not to balance.** On `?beam=100.0.100x50.10x`, a
+   load of 0.01 kN rests on two reactions of "0.01 kN", and the balance adds −0.01, 0.01 and 0.01 to
+   make 0. Each is really 0.005 kN, as the formulas say. Forces can be typed to 0.001 kN.
+4. **"Undo puts them back" stays up after a later change,** which Undo then takes back in its place.
+   On `?beam=600.0.600x200.10000.400.5000x0.80.600.80`, type a length of 3, click Load 1, press ↑ and
+   undo. The beam is still 3 m long.
+5. **A puzzle can count as altered when its loads are the same.** In "Lift the pile", a click on the
+   plus leaves the load as it was, but gives "That changes more than this puzzle allows." So does
+   removing Load 1 of "The serpent", and adding it again with the same size and place.
+6. **A corner that's made from a plus doesn't take the keys.** On `?beam=600.0.600xx0.80.600.80`, click
+   the plus. Then → and Delete do nothing.
+7. **A wall's arrow is drawn through the label of an upward load at the wall.** On
+   `?beam=300.Lx0.-10000.300.25000x`, it crosses the digits of "10 kN", even at 1366 pixels.
