@@ -4,9 +4,9 @@ import ../gestures { lifting_b, straight_turn, tied_crest }
 with test_tabs
 
 // How far along the drawn beam the middle of each match is, in thousandths of its length.
-fn places(tab: BrowserTab, selector: Str) -> List<F64> {
+fn places(tab: BrowserTab, selector: Str, text: Str? = none) -> List<F64> {
   beam = tab.bounding_box(css(".beam"))
-  tab.bounding_boxes(css(selector))
+  tab.bounding_boxes(css(selector, text))
     .map(box => ((box.x + box.width / 2.0 - beam.x) / beam.width * 1000.0).round())
 }
 
@@ -135,4 +135,12 @@ test "the bent shape leaves a wall level, and is lowest at the free end" {
     expect drops.is_sorted() and drops[1] < 0.03 and drops[drops.size - 1] > 35.0
     expect (places(tab, "#shape .prop")[0] < 0.0) == (wall == "Wall at left")
   }
+}
+
+test "the lowest shear has its number, though another is close by" {
+  tab = open_tab("/?beam=1000.0.1000x950.20000x0.200.1000.200")
+  tab.resize(each(1366, 390), 800)
+  expect tab.texts(css("#shear .label")).has("−119")
+  expect places(tab, "#shear .label", text: "101") == [0.0]
+  expect places(tab, "#shear .label", text: "−119") == [1000.0]
 }
