@@ -4,7 +4,7 @@ import ./frame { Point }
 // A rectangle, which reaches equally far on each side of its center.
 pub data Area { center: Point, reach: Point }
 
-fn Area.touches(self, other: Area) -> Bool {
+pub fn Area.touches(self, other: Area) -> Bool {
   (gap, reach) = (@center - other.center, @reach + other.reach)
   gap.x.abs() < reach.x and gap.y.abs() < reach.y
 }
