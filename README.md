@@ -41,6 +41,8 @@ stays, and lightness is told beside it. To see this, put the load of "Walk the p
   0.1 kN/m, or the left one of two. If there's none, it goes in the middle and is rounded down, with a
   warning if that changes the load. A plus is drawn where its corner will go, and gives no warning
   once it has been pulled anywhere else.
+- **The shear diagram** always has the numbers of its highest positive and its lowest negative value,
+  each at a place that has that value. Its other labels give way to them.
 - **Point at a diagram** to cut the beam there, and see the shear and the moment inside it. Where
   either jumps, it's given for both sides. At an end, the moment is only the one within the beam.
 - **Type** a problem from a book into the fields, and compare your working with the two tables.
@@ -155,6 +157,7 @@ Changing the beam:
   the parts that moved, says when the length was rounded or limited, and doesn't let "Corner 10" stand
   for "Corner 1".
 - That the curves follow the formulas. Each is a Bézier curve of its polynomial, and isn't sampled.
+- That the shear diagram shows its highest and lowest values, on generated beams at any width.
 - The bent shape, which is worked out in floats and takes the stiffness to be even.
 - That the figures and the results show the same support as light, and still flag one that pulls
   down. No test checks the colors.

@@ -4,9 +4,9 @@ import ../gestures { lifting_b, straight_turn, tied_crest }
 with test_tabs
 
 // How far along the drawn beam the middle of each match is, in thousandths of its length.
-fn places(tab: BrowserTab, selector: Str, text: Str? = none) -> List<F64> {
+fn places(tab: BrowserTab, selector: Str) -> List<F64> {
   beam = tab.bounding_box(css(".beam"))
-  tab.bounding_boxes(css(selector, text))
+  tab.bounding_boxes(css(selector))
     .map(box => ((box.x + box.width / 2.0 - beam.x) / beam.width * 1000.0).round())
 }
 
@@ -141,6 +141,9 @@ test "the lowest shear has its number, though another is close by" {
   tab = open_tab("/?beam=1000.0.1000x950.20000x0.200.1000.200")
   tab.resize(each(1366, 390), 800)
   expect tab.texts(css("#shear .label")).has("−119")
-  expect places(tab, "#shear .label", text: "101") == [0.0]
-  expect places(tab, "#shear .label", text: "−119") == [1000.0]
+  beam = tab.bounding_box(css(".beam"))
+  for (text, end) in [("101", beam.x), ("−119", beam.x + beam.width)] {
+    label = tab.bounding_box(css("#shear .label", text: text))
+    expect label.x < end < label.x + label.width
+  }
 }

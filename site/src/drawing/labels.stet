@@ -13,6 +13,8 @@ pub data Label {
   text: Text,
   center: Point,
   is_strong: Bool = false,
+  // It's never left out, so whoever makes two of these has to keep them apart.
+  is_essential: Bool = false,
   // It steps aside from these if there's room, to the nearer side or else the one that it prefers.
   avoids: List<Area> = [],
   prefers_right: Bool = false,
@@ -70,13 +72,13 @@ pub fn Label.beside(self, side: F64, width: F64) -> Label {
   first
 }
 
-// Leaves out any label that would cover an earlier one. Labels only step aside after that, so that
-// one never takes another's place.
+// Leaves out any label that would cover an essential or an earlier one. Labels only step aside
+// after that, so that one never takes another's place.
 pub fn arranged(wanted: [Label], width: F64) -> List<Label> {
   inside = wanted.map(label => label.within(width))
-  var placed = List<Label?>()
-  for label in inside {
-    placed.push(if label.covers(placed) { none } else { label })
+  var placed: List<Label?> = inside.map(label => if label.is_essential { label } else { none })
+  for i, label in inside {
+    if not label.covers(placed) { placed[i] = label }
   }
 
   for i, label in inside {

@@ -10,9 +10,26 @@ import ./frame { Point }
 import ./labels { Label }
 import ./plot { Plot }
 
+// A value on the curve. Its number is written `shift` pixels to the right of it.
+data Mark { at: Microns, value: Fraction, shift: F64 = 0.0 }
+
+// The shear never rises along a stretch, so its highest and lowest values are among those at the
+// ends. They're on opposite sides of the axis, where neither can cover the other.
 pub fn for_shear(plot: Plot, analysis: Analysis) -> List<Label> {
   zeros = analysis.crests.map(crest => crossing(plot, crest.at, crest.at, is_rising: false))
-  zeros + end_values(plot, analysis.stretches)
+  marks = end_values(plot, analysis.stretches)
+  highest = marks.filter(mark => mark.value.numerator > 0).max_by(mark => mark.value.to_float())
+  lowest = marks.filter(mark => mark.value.numerator < 0).min_by(mark => mark.value.to_float())
+  values = marks.filter_map(mark => {
+    if mark != highest and mark != lowest {
+      value_label(plot, mark)
+    } else {
+      value_label(plot, Mark { ..mark, shift: 0.0 })
+        .map(label => Label { ..label, is_essential: true })
+    }
+  })
+
+  zeros + values
 }
 
 pub fn for_moment(plot: Plot, analysis: Analysis) -> List<Label> {
@@ -26,8 +43,9 @@ pub fn for_moment(plot: Plot, analysis: Analysis) -> List<Label> {
   turns = analysis.turns.map(
     turn => crossing(plot, turn.start(), turn.end(), is_rising: turn.becomes == :sagging)
   )
-  crests = analysis.crests.filter_map(crest => value_label(plot, crest.at, crest.moment))
-  peaks + turns + crests + end_values(plot, analysis.stretches)
+  crests = analysis.crests.map(crest => Mark { at: crest.at, value: crest.moment })
+  marks = crests + end_values(plot, analysis.stretches)
+  peaks + turns + marks.filter_map(mark => value_label(plot, mark))
 }
 
 // How far a peak's label leans toward its own side of a jump.
@@ -39,27 +57,27 @@ table toward(side: Side?) -> F64 {
 
 // A level stretch has one number. Where the curve jumps, each side's value is moved toward its own
 // stretch.
-fn end_values(plot: Plot, stretches: [Stretch]) -> List<Label> {
+fn end_values(plot: Plot, stretches: [Stretch]) -> List<Mark> {
   starts = stretches.map(stretch => plot.quantity.at(stretch, stretch.start()))
   ends = stretches.map(stretch => plot.quantity.at(stretch, stretch.end()))
-  var labels = List<Label?>()
+  var marks = List<Mark>()
   for i, stretch in stretches {
     if plot.is_level(stretch) {
-      labels.insert(0, value_label(plot, (stretch.start() + stretch.end()) / 2, starts[i]))
+      marks.insert(0, Mark { at: (stretch.start() + stretch.end()) / 2, value: starts[i] })
       continue
     }
 
     if i == 0 or not ends[i - 1].equals(starts[i]) {
-      labels.push(value_label(plot, stretch.start(), starts[i], shift: 19.0))
+      marks.push(Mark { at: stretch.start(), value: starts[i], shift: 19.0 })
     }
 
     is_joined = starts.get(i + 1) is some(next) and next.equals(ends[i])
     if is_joined and plot.is_level(stretches[i + 1]) { continue }
     shift = if is_joined { off_the_slope(plot, stretch, stretches[i + 1]) } else { -21.0 }
-    labels.push(value_label(plot, stretch.end(), ends[i], shift))
+    marks.push(Mark { at: stretch.end(), value: ends[i], shift })
   }
 
-  labels.filter_map(label => label)
+  marks
 }
 
 // How far to move the number at a join sideways, so that a steep curve doesn't run through it.
@@ -72,11 +90,11 @@ fn off_the_slope(plot: Plot, before: Stretch, after: Stretch) -> F64 {
   (steepness * if is_above { 40.0 } else { -40.0 }).clamp(-18.0, 18.0)
 }
 
-fn value_label(plot: Plot, x: Microns, value: Fraction, shift: F64 = 0.0) -> Label? {
-  if value.numerator == 0 { return none }
+fn value_label(plot: Plot, mark: Mark) -> Label? {
+  if mark.value.numerator == 0 { return none }
   Label {
-    text: plot.quantity.write(value),
-    center: beside(plot, x, value, 12.0) + Point { x: shift, y: 0.0 },
+    text: plot.quantity.write(mark.value),
+    center: beside(plot, mark.at, mark.value, 12.0) + Point { x: mark.shift, y: 0.0 },
   }
 }
 
