@@ -29,6 +29,39 @@ pub fn drag(tab: BrowserTab, from: (F64, F64), to: (F64, F64)) {
   tab.pointer_up()
 }
 
+pub fn says(tab: BrowserTab, name: Str) -> Text? { tab.attribute(name, "aria-valuetext") }
+
+// The middle of a part's knob, or of a support's letter, in the figure's own pixels.
+pub fn grip_of(tab: BrowserTab, name: Str) -> (F64, F64) {
+  whole = tab.bounding_box(css(figure))
+  box = tab.bounding_box(css(".handle[aria-label='{name}'] :is(.knob, text)"))
+  (box.x + box.width / 2.0 - whole.x, box.y + box.height / 2.0 - whole.y)
+}
+
+pub type Pointer = mouse | finger
+
+pub fn Pointer.press(self, tab: BrowserTab, at: (F64, F64)) {
+  if self == :finger { return tab.finger_down(css(figure), at.0, at.1) }
+  tab.point_at(css(figure), at.0, at.1)
+  tab.pointer_down()
+}
+
+pub fn Pointer.move_to(self, tab: BrowserTab, to: (F64, F64)) {
+  if self == :finger { return tab.finger_move(css(figure), to.0, to.1) }
+  tab.point_at(css(figure), to.0, to.1)
+}
+
+pub fn Pointer.release(self, tab: BrowserTab) {
+  if self == :finger { tab.finger_up() } else { tab.pointer_up() }
+}
+
+// Drags from a point by a share of the beam's length, and some pixels upward.
+pub fn Pointer.slide(self, tab: BrowserTab, from: (F64, F64), share: F64, up: F64 = 0.0) {
+  @press(tab, from)
+  @move_to(tab, (from.0 + share * tab.bounding_box(css(".beam")).width, from.1 - up))
+  @release(tab)
+}
+
 // Which way a curved arrow turns, from where its head's tip is and the way that it points. It also
 // checks that the arc sweeps that way.
 pub fn way_of(tab: BrowserTab, selector: Str) -> Text {

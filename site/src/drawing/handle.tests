@@ -1,9 +1,7 @@
-import test_tabs { BrowserTab, open_tab }
-import ../gestures { drag, load_labels, reactions, way_of }
+import test_tabs { open_tab }
+import ../gestures { drag, load_labels, reactions, says, way_of }
 
 with test_tabs
-
-fn says(tab: BrowserTab, name: Str) -> Text? { tab.attribute(name, "aria-valuetext") }
 
 test "the arrow keys move and resize a part, and Shift takes ten steps" {
   tab = open_tab("/")
