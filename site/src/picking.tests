@@ -1,6 +1,10 @@
 // Which part a press takes, where parts are close together.
-import test_tabs { open_tab }
+import test_tabs { css, open_tab }
 import ./gestures { Pointer, grip_of, reactions, says }
+import ./editing/link
+import ./editing/parts { Part }
+import ./statics/beam { Beam }
+import ./statics/samples { Crowd }
 
 with test_tabs
 
@@ -25,4 +29,33 @@ test "a finger on A's letter takes A, though B is close by" {
   Pointer.finger.slide(tab, grip_of(tab, "Support A"), 0.05)
   expect says(tab, "Support A") == "0.5 m" and says(tab, "Support B") == "0.7 m"
   expect reactions(tab) == ["46.5 kN down", "47.5 kN up"]
+}
+
+// The parts that have a letter or a knob, in the order that they're drawn.
+fn parts_of(beam: Beam) -> List<Part> {
+  beam.supports().filter(support => support != :wall).map(support => Part.support(support))
+    + List.filled_by(beam.couples.size, i => Part.couple(i))
+    + List.filled_by(beam.loads.size, i => Part.load(i))
+    + List.filled_by(beam.corners.size, i => Part.corner(i))
+}
+
+// Whether a part whose middle is at `center` is drawn over a point.
+fn hides(part: Part, center: (F64, F64), point: (F64, F64)) -> Bool {
+  (point.0 - center.0).hypot(point.1 - center.1) < if part is :support(_) { 13.5 } else { 8.5 }
+}
+
+test "a press on any knob or letter that's in view takes that part" (
+  crowd: Crowd,
+  pointer: Pointer,
+) {
+  set_time_limit(2m)
+  tab = open_tab("/?beam={link.encode(crowd.beam())}")
+  tab.resize(if pointer == :finger { 390 } else { 1366 }, 800)
+  grips = parts_of(crowd.beam()).map(part => (part, grip_of(tab, part.title())))
+  for i, (part, middle) in grips {
+    if grips[i + 1..].any(((other, center)) => hides(other, center, middle)) { continue }
+    pointer.press(tab, middle)
+    expect tab.attribute(css(".held"), "aria-label") == part.title()
+    pointer.release(tab)
+  }
 }

@@ -70,6 +70,37 @@ pub fn AnyBeam.symmetric(self) -> Beam {
   }
 }
 
+// Places on a 6 m beam, which are bunched at its ends and its middle.
+const spots = [0, 10, 30, 50, 80, 120, 250, 280, 300, 310, 330, 360, 480, 530, 570, 590, 600]
+
+pub type Spot = Int where 0 <= it < spots.size
+
+// These sizes put a knob at every height that it can have.
+pub type Amount = Int where -29 <= it <= 29
+
+// A beam whose parts are likely to be in each other's way when they're drawn.
+pub data Crowd {
+  wall: Holding?,
+  supports: (Spot, Spot),
+  loads: List<(Spot, Amount)>,
+  couples: List<(Spot, Amount)>,
+  corners: List<(Spot, Amount)>,
+}
+
+pub fn Crowd.beam(self) -> Beam {
+  beam = arrange(
+    600,
+    (spots[@supports.0], spots[@supports.1]),
+    @loads.map(((at, size)) => load(spots[at], size)),
+    @corners.map(((at, size)) => corner(spots[at], size.abs())),
+  )
+
+  couples = @couples.first_items(max_couples).map(((at, size)) => couple(spots[at], size))
+  holding = @wall else :pin_and_roller
+  if holding == :pin_and_roller { return Beam { ..beam, couples } }
+  Beam { ..beam, holding, a: 0, b: beam.length, couples }
+}
+
 fn arrange(length: Int, supports: (Int, Int), loads: [PointLoad], corners: [Corner]) -> Beam {
   a = min(min(supports.0, supports.1), length - min_span)
   outline = corners.first_items(if corners.size == 1 { 0 } else { max_corners })
