@@ -23,6 +23,10 @@ stays, and lightness is told beside it. To see this, put the load of "Walk the p
 - **Drag** a support, an arrow, a couple, a corner or the whole spread load. An arrow that's pulled
   through the beam pushes up, and a plus on the outline pulls out into a new corner. Escape cancels a
   drag.
+- **A press** on a knob or a support's letter that's in view takes that part. Anywhere else it takes
+  the nearest part that's in reach, or else the spread load's shading. Of parts that are drawn on top
+  of each other it takes the top one, but if that's B or a corner that can't go left, a pull to the
+  left takes the one underneath.
 - **Hold the beam** by a pin and a roller, or by a wall at either end. A wall replaces A and B, and
   gives a force and a moment. It's flagged if it pulls down, and the balance takes moments about it.
   Going back puts A and B at the two ends. Choosing never changes the length or a load.

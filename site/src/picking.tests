@@ -1,10 +1,10 @@
 // Which part a press takes, where parts are close together.
-import test_tabs { css, open_tab }
-import ./gestures { Pointer, grip_of, reactions, says }
+import test_tabs { css, open_tab, wait }
+import ./gestures { Pointer, figure, grip_of, reactions, says }
 import ./editing/link
 import ./editing/parts { Part }
 import ./statics/beam { Beam }
-import ./statics/samples { Crowd }
+import ./statics/samples { some_crowds }
 
 with test_tabs
 
@@ -44,18 +44,48 @@ fn hides(part: Part, center: (F64, F64), point: (F64, F64)) -> Bool {
   (point.0 - center.0).hypot(point.1 - center.1) < if part is :support(_) { 13.5 } else { 8.5 }
 }
 
-test "a press on any knob or letter that's in view takes that part" (
-  crowd: Crowd,
-  pointer: Pointer,
-) {
+test "a press on any knob or letter that's in view takes that part" {
   set_time_limit(2m)
-  tab = open_tab("/?beam={link.encode(crowd.beam())}")
+  pointer = each(Pointer.mouse, Pointer.finger)
+  tab = open_tab("/")
   tab.resize(if pointer == :finger { 390 } else { 1366 }, 800)
-  grips = parts_of(crowd.beam()).map(part => (part, grip_of(tab, part.title())))
-  for i, (part, middle) in grips {
-    if grips[i + 1..].any(((other, center)) => hides(other, center, middle)) { continue }
-    pointer.press(tab, middle)
-    expect tab.attribute(css(".held"), "aria-label") == part.title()
-    pointer.release(tab)
+  for beam in some_crowds(8) {
+    tab.visit("/?beam={link.encode(beam)}")
+    grips = parts_of(beam).map(part => (part, grip_of(tab, part.title())))
+    for i, (part, middle) in grips {
+      if grips[i + 1..].any(((other, center)) => hides(other, center, middle)) { continue }
+      pointer.press(tab, middle)
+      expect tab.attribute(css(".held"), "aria-label") == part.title()
+      pointer.release(tab)
+    }
   }
+}
+
+test "a press takes the knob that it landed on, though the entry that it ends moves that knob" {
+  tab = open_tab("/?beam=600.0.600x300.25000x")
+  tab.type("Load 1 force", "2")
+  each(Pointer.mouse, Pointer.finger).slide(tab, grip_of(tab, "Load 1"), -1.0 / 6.0)
+  expect says(tab, "Load 1") == "2 kN down at 2 m"
+}
+
+test "the part that lights up under the mouse is the one that a press would take" {
+  tab = open_tab(load_at_a_corner)
+  for name in ["Load 1", "Corner 1", "Support B"] {
+    (x, y) = grip_of(tab, name)
+    tab.point_at(css(figure), x, y)
+    expect tab.attribute(css(".hovered"), "aria-label") == name
+  }
+
+  tab.hover("Examples")
+  expect tab.count(css(".hovered")) == 0
+}
+
+test "a press takes what has come under a resting mouse, and not what has left" {
+  tab = open_tab("/?beam=600.0.600x300.10000.200.10000x")
+  (x, y) = grip_of(tab, "Load 1")
+  tab.point_at(css(figure), x, y)
+  for name in ["Load 1", "Load 2"] { tab.press_in(name, "shift+right") }
+  wait(100ms)
+  tab.pointer_down()
+  expect tab.attribute(css(".held"), "aria-label") == "Load 2"
 }

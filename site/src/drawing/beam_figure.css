@@ -28,12 +28,12 @@
 .beam-figure :global(.handle) { cursor: grab; outline: none }
 .dragging, .dragging :global(.handle) { cursor: grabbing }
 
-/* These are wider than what they stand for, so that a finger can find them. */
+/* These are wider than what they stand for, and show the hand where targets.stet lets a part be taken. */
 .shaft { stroke: transparent; stroke-width: 20 }
 .ring { fill: none; stroke: transparent; stroke-width: 18 }
 .reach { fill: currentColor; fill-opacity: 0; transition: fill-opacity 120ms }
-:global(.handle:hover) .reach, :global(.held) .reach { fill-opacity: 0.14 }
-:global(.handle:hover) .spread, :global(.held) .spread { fill-opacity: 0.45 }
+:global(.hovered) .reach, :global(.held) .reach { fill-opacity: 0.14 }
+:global(.hovered) .spread, :global(.held) .spread { fill-opacity: 0.45 }
 
 :global(.handle:focus) .reach { fill-opacity: 0.14 }
 :global(.handle:focus-visible) :is(.reach, .spread) { stroke: var(--ring); stroke-width: 2.5 }
@@ -43,5 +43,4 @@
 
 .bud { cursor: copy }
 .bud :not(.reach) { fill: var(--paper); stroke: currentColor; stroke-width: 1.1 }
-.bud:hover .reach { fill-opacity: 0.14 }
 .dragging .bud { opacity: 0 }

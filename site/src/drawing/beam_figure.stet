@@ -1,8 +1,7 @@
 // The picture of the beam, with its loads and its reactions.
 import ../bench
-import ../editing/changes
 import ../probe
-import ../statics/beam { Couple, PointLoad, Support, max_corners }
+import ../statics/beam { Couple, PointLoad, Support }
 import ../words/numbers
 import ./curl { Curl }
 import ./cut_marks { CutOnBeam }
@@ -10,13 +9,22 @@ import ./frame { Frame, Point }
 import ./handle { Handle }
 import ./labels { Labels }
 import ./load_labels
+import ./pointing
 import ./scene {
   Scene, arrow, beam_bottom, beam_top, couple_radius, height, reaction_bottom, reaction_top,
-  ruler_y,
+  ruler_y, knob_reach, letter_y, plus_reach, support_reach,
 }
+import ./targets { Target }
 import ./wall { Wall, WallReactions }
 
 pub view BeamFigure(scene: Scene) {
+  task aim_as_things_move {
+    restart on scene, bench.beam
+
+    _ = await Window.next_frame()
+    pointing.aim(scene)
+  }
+
   frame = scene.frame
 
   <svg
@@ -26,14 +34,23 @@ pub view BeamFigure(scene: Scene) {
     aria-label="The beam"
     class.dragging={bench.held_part is not none}
     // Having both of these makes the figure follow the pointer beyond its edges.
-    on.pointerdown={probe.clear()}
-    on.pointermove={bench.follow(event)}
+    on.pointerdown={
+      probe.clear()
+      pointing.pick_up(scene, event)
+    }
+    on.pointermove={
+      bench.follow(event)
+      pointing.move(scene, event)
+    }
+    // A finger has this just before its press, in place of a move.
+    on.pointerover={pointing.move(scene, event)}
+    on.pointerleave={pointing.leave()}
     on.pointerup={if bench.is_held_by(event) { bench.let_go() }}
     on.pointercancel={if bench.is_held_by(event) { bench.put_back() }}
   >
     <Ruler frame={frame}/>
     if not bench.beam.corners.is_empty() {
-      <Handle part={:spread} scene={scene}><SpreadLoad scene={scene}/></Handle>
+      <Handle part={:spread}><SpreadLoad scene={scene}/></Handle>
     }
     <rect
       class="beam"
@@ -43,7 +60,7 @@ pub view BeamFigure(scene: Scene) {
       height={beam_bottom - beam_top}
       rx="2"
     />
-    if bench.beam.corners.size < max_corners { <Buds scene={scene}/> }
+    <Buds scene={scene}/>
     for support in bench.beam.supports() {
       if support == :wall {
         <Wall frame={frame}/>
@@ -51,18 +68,18 @@ pub view BeamFigure(scene: Scene) {
       }
 
       <Reaction scene={scene} support={support}/>
-      <Handle part={:support(support)} scene={scene}>
+      <Handle part={:support(support)}>
         <Trestle x={frame.x(bench.beam.position_of(support))} support={support}/>
       </Handle>
     }
     for i, couple in bench.beam.couples key i {
-      <Handle part={:couple(i)} scene={scene}><CoupleArrow scene={scene} couple={couple}/></Handle>
+      <Handle part={:couple(i)}><CoupleArrow scene={scene} couple={couple}/></Handle>
     }
     for i, load in bench.beam.loads key i {
-      <Handle part={:load(i)} scene={scene}><LoadArrow scene={scene} load={load}/></Handle>
+      <Handle part={:load(i)}><LoadArrow scene={scene} load={load}/></Handle>
     }
     for i, corner in bench.beam.corners key i {
-      <Handle part={:corner(i)} scene={scene}>
+      <Handle part={:corner(i)}>
         <g class="corner"><Knob center={scene.corner(corner)}/></g>
       </Handle>
     }
@@ -101,21 +118,14 @@ view SpreadLoad(scene: Scene) {
   }
 }
 
-// Each long enough edge of the outline has a plus, which can be pulled out into a new corner.
 view Buds(scene: Scene) {
-  for i, ramp in bench.beam.ramps() key i {
-    (left, right) = (scene.corner(ramp.left), scene.corner(ramp.right))
-    if right.x - left.x < 56.0 { continue }
-    center = scene.corner(changes.new_corner(ramp))
+  for (ramp, center) in scene.pluses(bench.beam) key ramp {
     <g
       class="bud"
+      class.hovered={pointing.hovered == Target.plus(ramp)}
       transform="translate({center.x} {center.y})"
-      on.pointerdown={
-        outcome = changes.split(bench.beam, i)
-        bench.pick_up(:corner(i + 1), outcome.beam, scene, event, making: outcome)
-      }
     >
-      <circle class="reach" r="13"/>
+      <circle class="reach" r={plus_reach}/>
       <circle r="6"/>
       <path d="M-3,0 H3 M0,-3 V3"/>
     </g>
@@ -123,7 +133,7 @@ view Buds(scene: Scene) {
 }
 
 view Knob(center: Point) {
-  <circle class="reach" cx={center.x} cy={center.y} r="15"/>
+  <circle class="reach" cx={center.x} cy={center.y} r={knob_reach}/>
   <circle class="knob" cx={center.x} cy={center.y} r="6.5"/>
 }
 
@@ -164,7 +174,7 @@ view Trestle(x: F64, support: Support) {
     class.is-light={bench.analysis.reactions.is_light(support)}
     transform="translate({x} {beam_bottom})"
   >
-    <circle class="reach" cy="20" r="26"/>
+    <circle class="reach" cy={letter_y - beam_bottom} r={support_reach}/>
     if support == :a {
       <path class="body" d="M0,1 L18,33 H-18 Z"/>
     } else {

@@ -8,6 +8,13 @@ pub Point is vector
 // The point as it's written in an SVG path.
 pub fn Point.pair(self) -> Text { "{@x.to_fixed(2)},{@y.to_fixed(2)}" }
 
+pub fn Point.distance_to(self, other: Point) -> F64 { (@x - other.x).hypot(@y - other.y) }
+
+// The distance to the line that runs straight up or down from `start` to a height.
+pub fn Point.distance_to_upright(self, start: Point, end_y: F64) -> F64 {
+  @distance_to(Point { ..start, y: @y.clamp(min(start.y, end_y), max(start.y, end_y)) })
+}
+
 // `width` is in pixels, and `length` in centimeters.
 pub data Frame { width: F64, length: Int }
 

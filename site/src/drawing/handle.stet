@@ -1,12 +1,13 @@
-// Makes a piece of the picture into something that can be picked up, or moved with the keys.
+// Makes a piece of the picture into a part that lights up under the pointer, and takes the keys.
 import ../bench
 import ../editing/changes
 import ../editing/parts { Part, moved, position_step, resized }
 import ../statics/beam { Beam }
 import ../words/numbers
-import ./scene { Scene }
+import ./pointing
+import ./targets { Target }
 
-pub view Handle(part: Part, scene: Scene, children: view()) {
+pub view Handle(part: Part, children: view()) {
   if not part.is_on(bench.beam) { return }
 
   (least, most) = part.room(bench.beam)
@@ -14,6 +15,7 @@ pub view Handle(part: Part, scene: Scene, children: view()) {
   <g
     class="handle"
     class.held={bench.held_part == part}
+    class.hovered={pointing.hovered == Target.part(part)}
     tabindex="0"
     role="slider"
     aria-label={part.title()}
@@ -21,7 +23,6 @@ pub view Handle(part: Part, scene: Scene, children: view()) {
     aria-valuemax={most}
     aria-valuenow={part.position(bench.beam)}
     aria-valuetext={description(part, bench.beam)}
-    on.pointerdown={bench.pick_up(part, bench.beam, scene, event)}
     on.keydown={
       changed = after_key(bench.beam, part, event) else return
       event.prevent_default()

@@ -1,10 +1,8 @@
 import ../statics/model
-import ../statics/samples { AnyBeam, is_close }
+import ../statics/samples { AnyBeam, Width, is_close }
 import ./frame { Frame }
 import ./labels { arranged }
 import ./plot { Axis }
-
-type Width = Int where 240 <= it <= 1100
 
 fn value_of(label: Label) -> F64? { label.text.replace("−", "-").replace("≈", "").to_float() }
 

@@ -1,6 +1,7 @@
 // Where things go in the picture of the beam.
+import ../editing/changes
 import ../editing/parts { Part }
-import ../statics/beam { Beam, Corner, Couple, PointLoad, Support }
+import ../statics/beam { Beam, Corner, Couple, PointLoad, Support, max_corners }
 import ../statics/reactions { Reactions }
 import ./frame { Frame, Point }
 import ./scales { Scales }
@@ -10,6 +11,14 @@ pub const beam_top = 132.0
 pub const beam_bottom = 146.0
 pub const beam_middle = (beam_top + beam_bottom) / 2.0
 pub const couple_radius = 20.0
+
+// A and B have their letters at about this height.
+pub const letter_y = beam_bottom + 20.0
+
+// A part can be taken from this far away, so that a finger can find it.
+pub const knob_reach = 15.0
+pub const plus_reach = 13.0
+pub const support_reach = 26.0
 
 // A reaction's arrow runs between these.
 pub const reaction_top = beam_bottom + 43.0
@@ -56,6 +65,18 @@ pub fn Scene.corner(self, corner: Corner) -> Point {
     x: @frame.x(corner.at),
     y: beam_top - F64(corner.intensity) / @scales.intensity * outline_height,
   }
+}
+
+// Each long enough ramp has a plus, which can be pulled out into a new corner.
+pub fn Scene.pluses(self, beam: Beam) -> List<(Size, Point)> {
+  var found = List<(Size, Point)>()
+  if beam.corners.size == max_corners { return found }
+  for i, ramp in beam.ramps() {
+    if @frame.x(ramp.right.at) - @frame.x(ramp.left.at) < 56.0 { continue }
+    found.push((i, @corner(changes.new_corner(ramp))))
+  }
+
+  found
 }
 
 // The point that follows the pointer when a part is dragged.

@@ -5,5 +5,5 @@
 .wall path { stroke: currentColor; stroke-width: 1.1 }
 .wall .face { stroke-width: 2.5 }
 
-/* The loads that lie under them can still be picked up. */
+/* The loads that lie under them still show the hand. */
 .wall-force, .wall-moment { pointer-events: none }

@@ -1,4 +1,5 @@
 // Beams for the tests, written by hand or generated.
+import random
 import ../editing/examples { corner, couple, load }
 import ./beam {
   Beam, Corner, Couple, Holding, PointLoad, Position, max_corners, max_couples, max_length,
@@ -70,6 +71,9 @@ pub fn AnyBeam.symmetric(self) -> Beam {
   }
 }
 
+// The widths that a figure can have, in pixels.
+pub type Width = Int where 240 <= it <= 1100
+
 // Places on a 6 m beam, which are bunched at its ends and its middle.
 const spots = [0, 10, 30, 50, 80, 120, 250, 280, 300, 310, 330, 360, 480, 530, 570, 590, 600]
 
@@ -99,6 +103,22 @@ pub fn Crowd.beam(self) -> Beam {
   holding = @wall else :pin_and_roller
   if holding == :pin_and_roller { return Beam { ..beam, couples } }
   Beam { ..beam, holding, a: 0, b: beam.length, couples }
+}
+
+// A browser is too slow for hundreds of crowds, so its tests take these. Every fourth has a wall.
+pub fn some_crowds(count: Int) -> List<Beam> {
+  var dice = random.new(1)
+  List.filled_by(count, i => Crowd {
+    wall: if i % 4 == 3 { Holding.all[1 + dice.below(2)] } else { none },
+    supports: (dice.below(spots.size), dice.below(spots.size)),
+    loads: some_parts(edit dice, max_loads),
+    couples: some_parts(edit dice, 2),
+    corners: some_parts(edit dice, 4),
+  }.beam())
+}
+
+fn some_parts(edit dice: random.Rng, most: Int) -> List<(Spot, Amount)> {
+  List.filled_by(dice.below(most + 1), _ => (dice.below(spots.size), dice.below(59) - 29))
 }
 
 fn arrange(length: Int, supports: (Int, Int), loads: [PointLoad], corners: [Corner]) -> Beam {

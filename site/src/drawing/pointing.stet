@@ -1,0 +1,39 @@
+// What the pointer is aimed at in the beam's figure, and picking that up.
+import ../bench
+import ../editing/changes
+import ./frame { Point }
+import ./scene { Scene }
+import ./targets { Target, target_at }
+
+// This is in the figure's own pixels.
+var pointer: Point? = none
+
+// A press first enters any number that's being typed, which may move the part that it landed on. So
+// it takes what was under the pointer when the figure was last on the screen.
+var aimed: Target? = none
+
+pub live hovered = if bench.held_part is none { @aimed } else { none }
+
+pub fn move(scene: Scene, event: PointerEvent) {
+  @pointer = Point { x: event.x, y: event.y } * (scene.frame.width / event.width)
+  aim(scene)
+}
+
+pub fn aim(scene: Scene) { @aimed = target_at(scene, bench.beam, @pointer else return) }
+
+pub fn leave() {
+  @pointer = none
+  @aimed = none
+}
+
+// A key may have removed the target since that last frame.
+pub fn pick_up(scene: Scene, event: PointerEvent) {
+  match @aimed {
+    some(:part(part)) if part.is_on(bench.beam) => bench.pick_up(part, bench.beam, scene, event)
+    some(:plus(ramp)) if ramp + 1 < bench.beam.corners.size => {
+      outcome = changes.split(bench.beam, ramp)
+      bench.pick_up(:corner(ramp + 1), outcome.beam, scene, event, making: outcome)
+    }
+    else => {}
+  }
+}
