@@ -1,6 +1,6 @@
 // Which part takes the keys after a drag.
-import test_tabs { open_tab, wait }
-import ./gestures { Pointer, grip_of, says }
+import test_tabs { css, open_tab, wait }
+import ./gestures { Pointer, figure, grip_of, says }
 
 with test_tabs
 
@@ -21,4 +21,29 @@ test "an arrow key moves A after it's pulled away from B" {
   expect says(tab, "Support A") == "1.9 m"
   tab.press("left")
   expect says(tab, "Support A") == "1.8 m" and says(tab, "Support B") == "3 m"
+}
+
+// Between them, these have every kind of part, on top of another, beside one and alone.
+const layouts = [
+  "600.290.300x300.10000.300.10000x300.60.300.60.600.60x300.10000",
+  "600.100.130x100.-20000x0.80.600.80x500.-5000",
+]
+
+test "whatever a drag or a click takes, that part has the focus afterward" {
+  set_time_limit(2m)
+  pointer = each(Pointer.mouse, Pointer.finger)
+  tab = open_tab("/?beam={each(layouts[0], layouts[1])}")
+  tab.resize(390, 800)
+  whole = tab.bounding_box(css(figure))
+  for box in tab.bounding_boxes(css(".knob, .trestle text, .bud, .spread")) {
+    (x, y) = (box.x + box.width / 2.0 - whole.x, box.y + box.height / 2.0 - whole.y)
+    for travel in [0.0, -20.0] {
+      pointer.press(tab, (x, y))
+      if travel != 0.0 { pointer.move_to(tab, (x + travel, y)) }
+      taken = tab.attribute(css(".held"), "aria-label") else panic("a part is held")
+      pointer.release(tab)
+      expect tab.is_focused(taken)
+      tab.press("ctrl+z")
+    }
+  }
 }
