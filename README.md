@@ -55,7 +55,8 @@ stays, and lightness is told beside it. To see this, put the load of "Walk the p
   one for longer. One that offers Undo goes as soon as its change is undone.
 - **Use the keys** on the part that has the focus: the arrows (Shift takes ten steps), Home, End and
   Delete. On a diagram, the arrows move the cut to each 0.1 m and each part. Ctrl+Z undoes, and
-  Ctrl+Shift+Z redoes. In a field whose number is half typed, they only change the typing.
+  Ctrl+Shift+Z redoes. In a field whose number is half typed, they only change the typing. A part
+  that's pressed or dragged gets the focus, even one from under its neighbor or from a plus.
 - **Examples** has the classic beams, and **Puzzles** has five goals to reach by feel. Undo and Redo
   bring each beam back with the puzzle's card that it last had. A card that comes or goes while the
   beam stays the same isn't a step to undo. A wall or any couple alters a puzzle, so it can't solve one.

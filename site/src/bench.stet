@@ -9,6 +9,7 @@ import ./editing/drag { Drag }
 import ./editing/examples { Example }
 import ./editing/parts { Part }
 import ./editing/puzzles { Puzzle }
+import ./focus
 import ./statics/analysis { Analysis }
 import ./statics/beam { Beam }
 import ./statics/stretch { stretches_of }
@@ -72,7 +73,9 @@ pub fn change(changed: Beam) {
 
 pub fn step_back() {
   let_go()
+  corners = @beam.corners.size
   @history.undo(edit @problem)
+  if @beam.corners.size < corners { focus.take_from_any_corner() }
   warnings.withdraw_after(@problem.step)
 }
 
@@ -116,12 +119,14 @@ pub fn pick_up(
   drag = Drag { part, start, scene, pressed_at: Point { x: event.client_x, y: event.client_y } }
   @hold = Hold { drag, pointer: event.id, before: @problem, making }
   @problem.beam = start
+  focus.give_to(part)
 }
 
 pub fn follow(event: PointerEvent) {
   if edit @hold is some(held) and held.pointer == event.id {
     @problem.beam = held.drag.follow(Point { x: event.client_x, y: event.client_y })
     if @beam != held.drag.start { held.making = none }
+    focus.give_to(held.drag.part)
   }
 }
 
@@ -140,7 +145,9 @@ pub fn let_go() {
 }
 
 pub fn put_back() {
-  if @hold is some(held) { @problem.beam = held.before.beam }
+  held = @hold else return
+  if held.before.beam.corners.size < @beam.corners.size { focus.take_from_any_corner() }
+  @problem.beam = held.before.beam
   let_go()
 }
 

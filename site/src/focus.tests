@@ -1,6 +1,6 @@
 // Which part takes the keys after a drag.
 import test_tabs { css, open_tab, wait }
-import ./gestures { Pointer, figure, grip_of, says }
+import ./gestures { Pointer, drag, figure, grip_of, pull, says }
 
 with test_tabs
 
@@ -46,4 +46,23 @@ test "whatever a drag or a click takes, that part has the focus afterward" {
       tab.press("ctrl+z")
     }
   }
+}
+
+test "a new corner that's taken back doesn't leave the keys on its neighbor" {
+  tab = open_tab("/?beam=1000.0.1000xx0.0.1000.0")
+  pull(tab, (5.0, 130.0), (5.0, 100.0))
+  expect tab.is_focused("Corner 2")
+  tab.press(each("escape", "ctrl+z"))
+  tab.pointer_up()
+  tab.press("delete")
+  expect says(tab, "Corner 2") == "0 kN/m at 10 m"
+}
+
+test "a press on an empty part of the figure takes the keys from a part" {
+  tab = open_tab("/?beam=1000.0.1000x500.10000x")
+  tab.click("Load 1")
+  expect tab.is_focused("Load 1")
+  drag(tab, (2.0, 50.0), (2.0, 50.0))
+  tab.press("delete")
+  expect tab.count("Load 1") == 1
 }

@@ -45,6 +45,8 @@ pub view BeamFigure(scene: Scene) {
     // A finger has this just before its press, in place of a move.
     on.pointerover={pointing.move(scene, event)}
     on.pointerleave={pointing.leave()}
+    // The browser would move the focus to whatever is on top.
+    on.mousedown.prevent={}
     on.pointerup={if bench.is_held_by(event) { bench.let_go() }}
     on.pointercancel={if bench.is_held_by(event) { bench.put_back() }}
   >

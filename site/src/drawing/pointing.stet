@@ -1,6 +1,7 @@
 // What the pointer is aimed at in the beam's figure, and picking that up.
 import ../bench
 import ../editing/changes
+import ../focus
 import ./frame { Point }
 import ./scene { Scene }
 import ./targets { Target, target_at }
@@ -34,6 +35,6 @@ pub fn pick_up(scene: Scene, event: PointerEvent) {
       outcome = changes.split(bench.beam, ramp)
       bench.pick_up(:corner(ramp + 1), outcome.beam, scene, event, making: outcome)
     }
-    else => {}
+    else => if bench.held_part is none { focus.clear() }
   }
 }
