@@ -1,0 +1,36 @@
+// The words and numbers in the figure of the beam, where they're in each other's way.
+import test_tabs { BoundingBox, BrowserTab, css, open_tab }
+import ./gestures { Pointer, figure, grip_of, is_within, load_labels }
+
+with test_tabs
+
+const drawn = ".beam, .load, .knob, .stalk, .arc, .head, .trestle path, .wall, .ruler"
+const reaction_arrows = ".reaction polygon, .wall-force polygon"
+
+// Whether each match is whole, with nothing that crosses it.
+fn are_readable(tab: BrowserTab, target: Str) -> Bool {
+  whole = tab.bounding_box(css(figure))
+  all = tab.bounding_boxes(css("{figure} :is(text, {drawn}, {reaction_arrows})"))
+  tab.bounding_boxes(target)
+    .all(box => is_within(box, whole) and all.count(other => other.overlaps(box)) == 1)
+}
+
+fn label(text: Str) -> Text { css("{figure} > .label", text: text) }
+
+fn middle(box: BoundingBox) -> F64 { box.x + box.width / 2.0 }
+
+test "two loads that are close together each have a number, on their own side" {
+  tab = open_tab("/?beam=1000.0.1000x500.10000.530.12000x")
+  tab.resize(each(1366, 390), 800)
+  expect load_labels(tab) == ["10 kN", "12 kN"] and are_readable(tab, css("{figure} > .label"))
+  between = tab.bounding_boxes(css(".load")).sum(middle) / 2.0
+  expect middle(tab.bounding_box(label("10 kN"))) < between
+  expect middle(tab.bounding_box(label("12 kN"))) > between
+}
+
+test "equal loads at one place share a label with their count, until one is dragged away" {
+  tab = open_tab("/?beam=600.0.600x300.10000.300.10000x")
+  expect load_labels(tab) == ["2 × 10 kN"]
+  Pointer.mouse.slide(tab, grip_of(tab, "Load 2"), -1.0 / 6.0)
+  expect load_labels(tab) == ["10 kN", "10 kN"]
+}
