@@ -1,6 +1,9 @@
 // The words and numbers in the figure of the beam, where they're in each other's way.
 import test_tabs { BoundingBox, BrowserTab, css, open_tab }
+import ./editing/link
 import ./gestures { Pointer, figure, grip_of, is_within, load_labels }
+import ./statics/beam { Beam }
+import ./statics/samples { some_crowds }
 
 with test_tabs
 
@@ -33,4 +36,27 @@ test "equal loads at one place share a label with their count, until one is drag
   expect load_labels(tab) == ["2 × 10 kN"]
   Pointer.mouse.slide(tab, grip_of(tab, "Load 2"), -1.0 / 6.0)
   expect load_labels(tab) == ["10 kN", "10 kN"]
+}
+
+// The size of each load that the labels tell of, with a shared label's as often as it counts.
+fn forces_told(tab: BrowserTab) -> List<Text> {
+  tab.texts(css("{figure} > .label")).filter(text => text.ends_with("kN")).flat_map(text => {
+    (first, rest) = text.cut_text(" × ")
+    List.filled(first.to_int() else 1, Text(rest else first))
+  })
+}
+
+fn forces_on(beam: Beam) -> List<Text> { beam.loads.map(load => "{load.force.abs() / 1000} kN") }
+
+test "every load and couple of a crowded beam is told by a label that can be read" {
+  set_time_limit(2m)
+  tab = open_tab("/")
+  tab.resize(each(1366, 390), 800)
+  for beam in some_crowds(20) {
+    tab.visit("/?beam={link.encode(beam)}")
+    expect forces_told(tab).sorted() == forces_on(beam).sorted()
+    labels = css("{figure} > .label.strong")
+    expect tab.texts(labels).count(text => text.ends_with("kN·m")) == beam.couples.size
+    expect tab.count(labels) == 0 or are_readable(tab, labels)
+  }
 }
