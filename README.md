@@ -45,6 +45,9 @@ stays, and lightness is told beside it. To see this, put the load of "Walk the p
   0.1 kN/m, or the left one of two. If there's none, it goes in the middle and is rounded down, with a
   warning if that changes the load. A plus is drawn where its corner will go, and gives no warning
   once it has been pulled anywhere else.
+- **A point load's or a couple's label** steps aside from whatever is in its way. If it isn't then
+  plain whose it is, a thin line leads to its knob. Equal loads at one place share a label with their
+  count, as in "2 × 10 kN".
 - **The shear diagram** always has the numbers of its highest positive and its lowest negative value,
   each at a place that has that value. Its other labels give way to them.
 - **Point at a diagram** to cut the beam there, and see the shear and the moment inside it. Where

@@ -66,6 +66,7 @@ figcaption > :is(small, label) { font-size: 0.8125rem; font-weight: 400; color: 
 
 /* A rim of paper keeps a number readable where it crosses a line. */
 .figure .label { paint-order: stroke; stroke: var(--paper); stroke-width: 3.5px; stroke-linejoin: round }
+.figure .leader { stroke: currentColor; opacity: 0.55; pointer-events: none }
 .figure .label.strong { font-size: 13px; font-weight: 700 }
 
 @media (width < 60rem) {

@@ -60,3 +60,18 @@ test "every load and couple of a crowded beam is told by a label that can be rea
     expect tab.count(labels) == 0 or are_readable(tab, labels)
   }
 }
+
+test "only loads that are equal and at one place are counted together" {
+  tab = open_tab("/?beam=600.0.600x300.10000.300.-10000.300.12000.300.10000.310.10000.300.10000x")
+  expect load_labels(tab) == ["3 × 10 kN", "10 kN", "12 kN", "10 kN"]
+}
+
+test "a label that's hemmed in by its neighbors has a line to its knob" {
+  tab = open_tab("/?beam=1000.0.1000x480.25000.500.5000.520.26000x")
+  tab.resize(390, 800)
+  expect load_labels(tab) == ["25 kN", "5 kN", "26 kN"] and are_readable(tab, label("5 kN"))
+  line = tab.bounding_box(css(".leader"))
+  knob = tab.bounding_box(css("[aria-label='Load 2'] .reach"))
+  expect line.x < knob.x + knob.width and knob.x < line.x + line.width
+  expect line.y < knob.y + knob.height and knob.y < line.y + line.height
+}

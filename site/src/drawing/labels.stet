@@ -9,6 +9,39 @@ pub fn Area.touches(self, other: Area) -> Bool {
   gap.x.abs() < reach.x and gap.y.abs() < reach.y
 }
 
+pub fn Area.is_clear_of(self, others: [Area]) -> Bool { not others.any(other => @touches(other)) }
+
+pub fn Area.between(corner: Point, opposite: Point) -> Area {
+  half = (corner - opposite) / 2.0
+  Area { center: opposite + half, reach: Point { x: half.x.abs(), y: half.y.abs() } }
+}
+
+pub fn Area.nearest_to(self, point: Point) -> Point {
+  (low, high) = (@center - @reach, @center + @reach)
+  Point { x: point.x.clamp(low.x, high.x), y: point.y.clamp(low.y, high.y) }
+}
+
+// Where the area could go between two heights: the nearest clear place to its left and to its right,
+// in rows that are 6 pixels apart.
+pub fn Area.clear_places(self, taken: [Area], top: F64, bottom: F64, width: F64) -> List<Area> {
+  var rows = List.filled_by(41, i => @center.y + 6.0 * F64(i - 20))
+    .map(y => y.clamp(top + @reach.y, bottom - @reach.y))
+  rows.dedup()
+  rows.flat_map(y => {
+    start = Area { ..self, center: Point { ..@center, y } }
+    [-1.0, 1.0].map(side => start.slid_clear(taken, side))
+  }).filter(place => place.reach.x <= place.center.x <= width - place.reach.x)
+}
+
+fn Area.slid_clear(self, taken: [Area], side: F64) -> Area {
+  var area = self
+  while taken.first_where(other => area.touches(other)) is some(other) {
+    area.center.x = other.center.x + side * (other.reach.x + @reach.x + 1.0)
+  }
+
+  area
+}
+
 pub data Label {
   text: Text,
   center: Point,
@@ -18,6 +51,8 @@ pub data Label {
   // It steps aside from these if there's room, to the nearer side or else the one that it prefers.
   avoids: List<Area> = [],
   prefers_right: Bool = false,
+  // A thin line leads to this knob.
+  points_to: Point? = none,
 }
 
 const line_height = 15.0
@@ -29,7 +64,7 @@ pub fn Label.area(self) -> Area {
 }
 
 // Moves the label in from the figure's edges.
-fn Label.within(self, width: F64) -> Label {
+pub fn Label.within(self, width: F64) -> Label {
   @at(@center.x.clamp(@half_width(), width - @half_width()))
 }
 
@@ -51,12 +86,6 @@ fn Label.sidesteps(self) -> List<Label> {
   )
 
   shifts.sorted_by(shift => shift.abs()).map(shift => @at(@center.x + shift))
-}
-
-// Steps aside from these too if there's room, but is never left out for them.
-pub fn Label.giving_way(self, others: [Area], width: F64) -> Label {
-  stepped = arranged([Label { ..self, avoids: @avoids + others }], width)[0]
-  Label { ..self, center: stepped.center }
 }
 
 // Moves the label off its center to one side, and on that way until it's clear. If it never is, it
@@ -92,7 +121,15 @@ pub fn arranged(wanted: [Label], width: F64) -> List<Label> {
 }
 
 pub view Labels(wanted: List<Label>, width: F64) {
-  for i, label in arranged(wanted, width) key i {
+  shown = arranged(wanted, width)
+
+  for i, label in shown key i {
+    knob = label.points_to else continue
+    from = label.area().nearest_to(knob)
+    rim = knob + (from - knob) * (8.0 / from.distance_to(knob))
+    <path class="leader" d="M{from.pair()} L{rim.pair()}"/>
+  }
+  for i, label in shown key i {
     <text class="label" class.strong={label.is_strong} x={label.center.x} y={label.center.y}>
       {label.text}
     </text>

@@ -12,6 +12,12 @@ pub const beam_bottom = 146.0
 pub const beam_middle = (beam_top + beam_bottom) / 2.0
 pub const couple_radius = 20.0
 
+pub const wall_thickness = 18.0
+pub const wall_half_height = 38.0
+
+// This goes around any couple that stands at the wall.
+pub const wall_moment_radius = 35.0
+
 // A and B have their letters at about this height.
 pub const letter_y = beam_bottom + 20.0
 
@@ -29,6 +35,7 @@ const words_reach = 40.0
 
 // This leaves room for the longest upward arrow, and the label below it.
 pub const ruler_y = 280.0
+pub const lowest_text = ruler_y - 4.0
 
 // Even a tiny force needs room for its arrowhead.
 const shortest_arrow = 22.0

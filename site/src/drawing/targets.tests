@@ -1,12 +1,5 @@
 import ../editing/link
-import ../statics/analysis { Analysis }
-import ../statics/samples { Crowd, Width }
-import ./frame { Frame }
-import ./scales { Scales }
-
-fn scene_for(beam: Beam, width: F64) -> Scene {
-  Scene { frame: Frame { width, length: beam.length }, scales: Scales.fitting(Analysis.of(beam)) }
-}
+import ../statics/samples { Crowd, Width, scene_for }
 
 type Offset = Int where -5 <= it <= 5
 

@@ -6,13 +6,7 @@ import ./curl { Curl }
 import ./frame { Frame, Point }
 import ./labels { Label, Labels }
 import ./load_labels
-import ./scene { Scene, arrow, beam_middle, reaction_bottom, reaction_top }
-
-const thickness = 18.0
-const half_height = 38.0
-
-// This goes around any couple that stands at the wall.
-const moment_radius = 35.0
+import ./scene { Scene, arrow, beam_middle, reaction_bottom, reaction_top, wall_half_height, wall_moment_radius, wall_thickness }
 
 pub view Wall(frame: Frame) {
   x = frame.x(bench.beam.position_of(:wall))
@@ -22,11 +16,11 @@ pub view Wall(frame: Frame) {
     class.pulls={bench.analysis.reactions.pulls_down(:wall)}
     transform="translate({x} {beam_middle}) scale({inward(bench.beam)} 1)"
   >
-    <rect x={-thickness} y={-half_height} width={thickness} height={2.0 * half_height}/>
+    <rect x={-wall_thickness} y={-wall_half_height} width={wall_thickness} height={2.0 * wall_half_height}/>
     for i in 0..7 {
-      <path d="M0,{9.0 * F64(i) - 36.0} l{-thickness},{thickness}"/>
+      <path d="M0,{9.0 * F64(i) - 36.0} l{-wall_thickness},{wall_thickness}"/>
     }
-    <path class="face" d="M0,{-half_height} V{half_height}"/>
+    <path class="face" d="M0,{-wall_half_height} V{wall_half_height}"/>
   </g>
 }
 
@@ -35,7 +29,7 @@ pub view WallReactions(scene: Scene) {
   (force, moment) = (reactions.at(:wall), reactions.moment())
   pulls = reactions.pulls_down(:wall)
   face = Point { x: scene.frame.x(beam.position_of(:wall)), y: beam_middle }
-  core = face.x - inward(beam) * thickness / 2.0
+  core = face.x - inward(beam) * wall_thickness / 2.0
 
   <g class="wall-force" class.pulls={pulls}>
     if pulls {
@@ -53,7 +47,7 @@ pub view WallReactions(scene: Scene) {
     if moment.numerator != 0 {
       facing = inward(beam).acos().to_degrees()
       sweep = 58.0 * F64(moment.numerator.sign())
-      <Curl center={face} radius={moment_radius} from={facing - sweep} to={facing + sweep}/>
+      <Curl center={face} radius={wall_moment_radius} from={facing - sweep} to={facing + sweep}/>
     }
     <Words scene={scene} text="{numbers.turning(moment.abs())} kN·m" y={reaction_top - 3.0}/>
   </g>
@@ -73,6 +67,6 @@ view Words(scene: Scene, text: Text, y: F64) {
 }
 
 // The direction from the wall along the beam.
-fn inward(beam: Beam) -> F64 {
+pub fn inward(beam: Beam) -> F64 {
   if beam.holding == :wall_at_left { 1.0 } else { -1.0 }
 }

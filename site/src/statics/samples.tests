@@ -1,6 +1,10 @@
 // Beams for the tests, written by hand or generated.
 import random
+import ../drawing/frame { Frame }
+import ../drawing/scales { Scales }
+import ../drawing/scene { Scene }
 import ../editing/examples { corner, couple, load }
+import ./analysis { Analysis }
 import ./beam {
   Beam, Corner, Couple, Holding, PointLoad, Position, max_corners, max_couples, max_length,
   max_loads, min_length, min_span,
@@ -73,6 +77,10 @@ pub fn AnyBeam.symmetric(self) -> Beam {
 
 // The widths that a figure can have, in pixels.
 pub type Width = Int where 240 <= it <= 1100
+
+pub fn scene_for(beam: Beam, width: F64) -> Scene {
+  Scene { frame: Frame { width, length: beam.length }, scales: Scales.fitting(Analysis.of(beam)) }
+}
 
 // Places on a 6 m beam, which are bunched at its ends and its middle.
 const spots = [0, 10, 30, 50, 80, 120, 250, 280, 300, 310, 330, 360, 480, 530, 570, 590, 600]
