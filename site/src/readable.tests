@@ -75,3 +75,33 @@ test "a label that's hemmed in by its neighbors has a line to its knob" {
   expect line.x < knob.x + knob.width and knob.x < line.x + line.width
   expect line.y < knob.y + knob.height and knob.y < line.y + line.height
 }
+
+// What can be read of A and of B, without the letter that says whose it is.
+fn words(tab: BrowserTab) -> List<List<Text>> {
+  expect are_readable(tab, css(".reaction text"))
+  [1, 2].map(
+    n => tab.texts(css(".reaction:nth-child({n} of .reaction) text"))
+      .filter(text => not text.ends_with(":"))
+  )
+}
+
+test "an upward load at a support hides neither its force nor its flag" {
+  tab = open_tab("/?beam=600.100.500x100.-50000.300.20000x")
+  tab.resize(each(1366, 390), 800)
+  expect words(tab) == [["pulls down", "40 kN"], ["10 kN"]] and are_readable(tab, label("50 kN"))
+  tab.visit("/?beam=630.0.630x30.-21000x")
+  expect words(tab) == [["pulls down", "20 kN"], ["pulls down", "1 kN", "light"]]
+  expect are_readable(tab, label("21 kN")) and tab.texts(css(".trestle.pulls text")) == ["A", "B"]
+}
+
+test "on a phone, neither an upward load nor a couple hides a light support's words" {
+  (address, text) = each(
+    ("/?beam=600.100.500x100.-25000x100.125.500.125", "25 kN"),
+    ("/?beam=600.0.200x100.25000xx0.-25000", "25 kN·m"),
+  )
+
+  tab = open_tab(address)
+  tab.resize(390, 800)
+  expect words(tab) == [["0 kN", "light"], ["25 kN"]] and are_readable(tab, label(text))
+  expect tab.count(css(".reaction.is-light:not(.pulls) text", text: "light")) == 1
+}
