@@ -1,7 +1,7 @@
 // The words and numbers in the figure of the beam, where they're in each other's way.
 import test_tabs { BoundingBox, BrowserTab, css, open_tab }
 import ./editing/link
-import ./gestures { Pointer, figure, grip_of, is_within, load_labels }
+import ./gestures { Pointer, figure, grip_of, is_within, load_labels, reactions }
 import ./statics/beam { Beam }
 import ./statics/samples { some_crowds }
 
@@ -104,4 +104,37 @@ test "on a phone, neither an upward load nor a couple hides a light support's wo
   tab.resize(390, 800)
   expect words(tab) == [["0 kN", "light"], ["25 kN"]] and are_readable(tab, label(text))
   expect tab.count(css(".reaction.is-light:not(.pulls) text", text: "light")) == 1
+}
+
+// Each of these has long upward arrows, which leave no gap as wide as a support's words on a phone.
+fn fence(supports: Str) -> Text {
+  loads = [0, 120, 240, 360, 480, 600].map(cm => "{cm}.-100000").join(".")
+  "600.{supports}x{loads}xx60.-500000.180.-500000.420.-500000.540.-500000"
+}
+
+// The results give each force with its direction, and name any light support.
+fn words_due(tab: BrowserTab) -> List<Text> {
+  var due = List.filled(tab.count(css("#reactions .is-light dt")), Text("light"))
+  for result in reactions(tab) {
+    [amount, unit, ..] = result.words().list() else panic("a result has a unit")
+    due.push("{amount} {unit}")
+    if result.ends_with("down") { due.push("pulls down") }
+  }
+
+  due
+}
+
+test "every support's force and flags can be read, however crowded the beam is" {
+  set_time_limit(2m)
+  tab = open_tab("/")
+  tab.resize(each(1366, 390, 320), 800)
+  all = css(".reaction text, .wall-force text, .wall-moment text")
+  fences = ["0.600", "0.10", "0.400", "L", "R"].map(fence)
+  for address in fences + some_crowds(15).map(link.encode) {
+    tab.visit("/?beam={address}")
+    shown = tab.texts(all).filter(text => not text.ends_with(":"))
+    expect shown.flat_map(text => text.split_text(", ").list().map(word => Text(word))).sorted()
+      == words_due(tab).sorted()
+    expect are_readable(tab, all)
+  }
 }
