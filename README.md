@@ -37,6 +37,9 @@ stays, and lightness is told beside it. To see this, put the load of "Walk the p
 - **A support that pulls down is always flagged,** in red, with "pulls down" and a red note. Lightness
   never hides that, since even a slight pull tips a beam that isn't anchored. So the amber note comes
   after any red one, and a light support that pulls down stays red, with both words under its force.
+- **A support's words,** which are its force, "pulls down" and "light", are always clear of arrows,
+  knobs and labels. They're under it, or else in a clear place nearby. If they've moved, or A and B are
+  close together, they begin with its letter, as in "A: 40 kN". A wall's words keep clear too.
 - **A couple** is handled as a point load is. Its knob goes up for counterclockwise and down for
   clockwise, in steps of 0.5 kN·m. A new one is 10 kN·m, and goes where a new load would: in the
   middle of the widest stretch, rounded down to 0.1 m.
@@ -81,9 +84,11 @@ Positions are kept to 0.01 m, forces to 0.001 kN, couples to 0.001 kN·m and int
 - Turns are found to the micrometer. A bend that comes and goes between two micrometers makes none.
 - A crest that's lower by up to 2.5 × 10⁻¹¹ kN·m may be listed as a tie, though the greatest moment is
   exactly that of a listed place. A moment that's within that hair of a half is rounded up.
-- Labels step aside from arrows and couples, but where parts are too crowded for that, one may still
-  overlap them. A light support's words step aside from upward loads too. A label that would cover
-  another is left out, though never a wall's.
+- In a crowded figure the supports' words come first, then the labels of point loads and couples, and
+  then the corners'. If the words have no other room, they go on one line above the ruler, and shrink
+  to fit it. A load's or a couple's label may then be across the beam, and is only left out if it has
+  no clear place at all. A corner's label may overlap an arrow, and is left out if it would cover
+  another label. So is a number on a diagram, apart from the highest and the lowest shear.
 - A reload keeps only the beam, without the puzzle or the undo history.
 
 ## The rules that it keeps

@@ -165,5 +165,6 @@ test "a light support's words are clear of an upward load that makes it light" {
 test "a couple's label is clear of all three lines under a light support that pulls down" {
   tab = open_tab("/?beam=600.0.600xx0.270.600.270x0.-500000")
   tab.resize(each(1366, 390), 800)
-  expect tab.count(css(".reaction.is-light text")) == 3 and has_clear_words(tab)
+  expect tab.texts(css(".reaction.is-light text")) == ["pulls down", "A:", "2.33 kN", "light"]
+  expect has_clear_words(tab)
 }

@@ -138,3 +138,13 @@ test "every support's force and flags can be read, however crowded the beam is" 
     expect are_readable(tab, all)
   }
 }
+
+test "words that have left their place, or whose supports are close, say whose they are" {
+  tab = open_tab("/?beam=600.100.500x100.-50000.300.20000x")
+  tab.resize(390, 800)
+  expect tab.texts(css(".reaction text")) == ["pulls down", "A:", "40 kN", "10 kN"]
+  flag = tab.bounding_box(css(".reaction text", text: "pulls down"))
+  expect (middle(flag) - middle(tab.bounding_box(css(".trestle.pulls")))).abs() < 50.0
+  tab.visit("/?beam=600.290.300x100.10000x")
+  expect tab.texts(css(".reaction text")) == ["A:", "200 kN", "pulls down", "B:", "190 kN"]
+}

@@ -14,6 +14,7 @@ import ./scene {
   Scene, arrow, beam_bottom, beam_top, couple_radius, height, reaction_bottom, reaction_top,
   ruler_y, knob_reach, letter_y, plus_reach, support_reach,
 }
+import ./support_words { Words, Written }
 import ./targets { Target }
 import ./wall { Wall, WallReactions }
 
@@ -26,6 +27,8 @@ pub view BeamFigure(scene: Scene) {
   }
 
   frame = scene.frame
+  words = support_words.for_beam(scene, bench.beam)
+  labels = load_labels.for_beam(scene, bench.beam, words.map(each => each.area()))
 
   <svg
     class="figure beam-figure"
@@ -63,13 +66,13 @@ pub view BeamFigure(scene: Scene) {
       rx="2"
     />
     <Buds scene={scene}/>
-    for support in bench.beam.supports() {
+    for i, support in bench.beam.supports() key support {
       if support == :wall {
         <Wall frame={frame}/>
         continue
       }
 
-      <Reaction scene={scene} support={support}/>
+      <Reaction scene={scene} words={words[i]}/>
       <Handle part={:support(support)}>
         <Trestle x={frame.x(bench.beam.position_of(support))} support={support}/>
       </Handle>
@@ -85,8 +88,10 @@ pub view BeamFigure(scene: Scene) {
         <g class="corner"><Knob center={scene.corner(corner)}/></g>
       </Handle>
     }
-    <Labels wanted={load_labels.for_beam(scene, bench.beam)} width={frame.width}/>
-    if bench.beam.has_wall() { <WallReactions scene={scene}/> }
+    <Labels wanted={labels} width={frame.width}/>
+    if bench.beam.has_wall() {
+      <WallReactions scene={scene} force_words={words[0]} moment_words={words[1]}/>
+    }
     <HeldPosition frame={frame}/>
     <CutOnBeam frame={frame}/>
   </svg>
@@ -190,26 +195,20 @@ view Trestle(x: F64, support: Support) {
   </g>
 }
 
-view Reaction(scene: Scene, support: Support) {
+view Reaction(scene: Scene, words: Words) {
+  support = words.support
   force = bench.analysis.reactions.at(support)
   pulls = bench.analysis.reactions.pulls_down(support)
   is_light = bench.analysis.reactions.is_light(support)
   x = scene.frame.x(bench.beam.position_of(support))
-  label_x = scene.reaction_label_x(bench.beam, support)
   (top, bottom) = (reaction_top, reaction_bottom)
 
   <g class="reaction" class.pulls={pulls} class.is-light={is_light}>
     if pulls {
       <polygon points={arrow(Point { x, y: top }, bottom, 3.2)}/>
-      <text x={label_x} y={bottom + 27.0}>"pulls down"</text>
     } else if force.numerator > 0 {
       <polygon points={arrow(Point { x, y: bottom }, top, 3.2)}/>
     }
-    <text x={label_x} y={bottom + 12.0}>"{numbers.reaction(force.abs())} kN"</text>
-    if is_light {
-      <text x={label_x} y={bottom + if pulls { 42.0 } else { 27.0 }}>
-        "light"
-      </text>
-    }
+    <Written words={words}/>
   </g>
 }

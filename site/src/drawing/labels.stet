@@ -16,21 +16,32 @@ pub fn Area.between(corner: Point, opposite: Point) -> Area {
   Area { center: opposite + half, reach: Point { x: half.x.abs(), y: half.y.abs() } }
 }
 
+// A line misses the area if the box around it does, or if all four corners are on one side of it.
+pub fn Area.is_crossed_by(self, from: Point, to: Point) -> Bool {
+  (along, off) = (to - from, @center - from)
+  @touches(Area.between(from, to))
+    and (along.x * off.y - along.y * off.x).abs()
+      < @reach.x * along.y.abs() + @reach.y * along.x.abs()
+}
+
 pub fn Area.nearest_to(self, point: Point) -> Point {
   (low, high) = (@center - @reach, @center + @reach)
   Point { x: point.x.clamp(low.x, high.x), y: point.y.clamp(low.y, high.y) }
 }
 
-// Where the area could go between two heights: the nearest clear place to its left and to its right,
-// in rows that are 6 pixels apart.
+// Where the area could go between two heights: the nearest clear place to its left and to its
+// right, in rows that are 6 pixels apart.
 pub fn Area.clear_places(self, taken: [Area], top: F64, bottom: F64, width: F64) -> List<Area> {
-  var rows = List.filled_by(41, i => @center.y + 6.0 * F64(i - 20))
+  var rows = List
+    .filled_by(91, i => @center.y + 6.0 * F64(i - 45))
     .map(y => y.clamp(top + @reach.y, bottom - @reach.y))
   rows.dedup()
-  rows.flat_map(y => {
-    start = Area { ..self, center: Point { ..@center, y } }
-    [-1.0, 1.0].map(side => start.slid_clear(taken, side))
-  }).filter(place => place.reach.x <= place.center.x <= width - place.reach.x)
+  rows
+    .flat_map(y => {
+      start = Area { ..self, center: Point { ..@center, y } }
+      [-1.0, 1.0].map(side => start.slid_clear(taken, side))
+    })
+    .filter(place => place.reach.x <= place.center.x <= width - place.reach.x)
 }
 
 fn Area.slid_clear(self, taken: [Area], side: F64) -> Area {
@@ -55,7 +66,7 @@ pub data Label {
   points_to: Point? = none,
 }
 
-const line_height = 15.0
+pub const line_height = 15.0
 
 fn Label.half_width(self) -> F64 { F64(@text.char_count()) * 3.7 + 3.0 }
 
@@ -86,19 +97,6 @@ fn Label.sidesteps(self) -> List<Label> {
   )
 
   shifts.sorted_by(shift => shift.abs()).map(shift => @at(@center.x + shift))
-}
-
-// Moves the label off its center to one side, and on that way until it's clear. If it never is, it
-// only goes as far as that side.
-pub fn Label.beside(self, side: F64, width: F64) -> Label {
-  first = @at(@center.x + side * (@half_width() + 4.0))
-  var label = copy first
-  while label.within(width) == label {
-    if label.obstacles().is_empty() { return label }
-    label.center.x += side * 4.0
-  }
-
-  first
 }
 
 // Leaves out any label that would cover an essential or an earlier one. Labels only step aside
@@ -154,4 +152,11 @@ test "a label steps aside to where there's room, and otherwise stays" {
   expect arranged([Label { ..label, prefers_right: true }], 200.0)[0].center.x == 150.0
   expect arranged([label, other], 200.0) == [label.at(150.0), other]
   expect arranged([label, other], 180.0) == [label, other]
+}
+
+test "a line crosses an area only if it goes through it" {
+  area = Area { center: Point { x: 10.0, y: 0.0 }, reach: Point { x: 4.0, y: 2.0 } }
+  ends = [(20.0, 0.0), (20.0, 6.0), (20.0, 7.0), (5.0, 0.0), (0.0, 9.0)]
+  expect ends.map(((x, y)) => area.is_crossed_by(Point { x: 0.0, y: 0.0 }, Point { x, y }))
+    == [true, true, false, false, false]
 }

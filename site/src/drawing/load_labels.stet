@@ -1,11 +1,10 @@
 // The numbers that are written beside the loads.
-import ../statics/beam { Beam, Support }
-import ../statics/reactions { Reactions }
+import ../statics/beam { Beam }
 import ../words/numbers
 import ./frame { Point }
-import ./labels { Area, Label, arranged }
+import ./labels { Area, Label }
 import ./obstacles
-import ./scene { Scene, beam_bottom, beam_middle, beam_top, lowest_text, reaction_bottom }
+import ./scene { Scene, beam_bottom, beam_middle, beam_top, lowest_text }
 
 const above = Point { x: 0.0, y: -18.0 }
 
@@ -15,8 +14,9 @@ const longest_gap = 22.0
 // The label of a point load or a couple, in its usual place just beyond the knob.
 data Tag { label: Label, knob: Point }
 
-pub fn for_beam(scene: Scene, beam: Beam) -> List<Label> {
-  tagged = placed(scene, beam, around_words(scene, beam))
+// They keep out of `words`, which is the room that the supports' words take.
+pub fn for_beam(scene: Scene, beam: Beam, words: [Area]) -> List<Label> {
+  tagged = placed(scene, beam, words)
   avoids = obstacles.arrows(scene, beam) + tagged.map(label => label.area())
   intensities = List.filled_by(beam.corners.size, i => Label {
     text: "{numbers.intensity(beam.corners[i].intensity)} kN/m",
@@ -28,6 +28,11 @@ pub fn for_beam(scene: Scene, beam: Beam) -> List<Label> {
   })
 
   tagged + intensities
+}
+
+// Where the point loads' and the couples' labels would go if the supports had no words.
+pub fn wanted_places(scene: Scene, beam: Beam) -> List<Area> {
+  placed(scene, beam, []).map(label => label.area())
 }
 
 // Equal loads at one place look like one, so they share a label that gives their count.
@@ -65,7 +70,7 @@ fn placed(scene: Scene, beam: Beam, words: [Area]) -> List<Label> {
 
   for i, tag in wanted {
     if found[i] is not none { continue }
-    label = tag.stepped_aside(wanted, taken, scene.frame.width) else continue
+    label = tag.stepped_aside(wanted, taken, words, scene.frame.width) else continue
     taken.push(label.area())
     found[i] = label
   }
@@ -73,15 +78,12 @@ fn placed(scene: Scene, beam: Beam, words: [Area]) -> List<Label> {
   found.filter_map(label => label)
 }
 
-// The nearest clear place on the knob's side of the beam, and if possible one that needs no line.
-fn Tag.stepped_aside(self, all: [Tag], taken: [Area], width: F64) -> Label? {
-  (top, bottom) = if @knob.y < beam_middle {
-    (2.0, beam_top - 2.0)
-  } else {
-    (beam_bottom + 2.0, lowest_text)
-  }
-
-  places = @label.area().clear_places(taken, top, bottom, width)
+// The best clear place, and if possible one that needs no line. No line may cross a support's
+// words.
+fn Tag.stepped_aside(self, all: [Tag], taken: [Area], words: [Area], width: F64) -> Label? {
+  places = [(2.0, beam_top - 2.0), (beam_bottom + 2.0, lowest_text)]
+    .flat_map(((top, bottom)) => @label.area().clear_places(taken, top, bottom, width))
+    .filter(place => not words.any(area => @line_crosses(area, place)))
   best = try places.min_by(place => (not @is_plain_at(place, all), @awkwardness_of(place, all)))
   Label {
     ..@label,
@@ -90,14 +92,17 @@ fn Tag.stepped_aside(self, all: [Tag], taken: [Area], width: F64) -> Label? {
   }
 }
 
-fn Tag.way_to(self, place: Area) -> Area { Area.between(@knob, place.nearest_to(@knob)) }
+fn Tag.line_crosses(self, area: Area, place: Area) -> Bool {
+  area.is_crossed_by(@knob, place.nearest_to(@knob))
+}
 
-// This is in pixels. A line that passes another knob could be taken for that one's.
+// This is in pixels. A label could be taken for another's if its line passes that one's knob, or if
+// it's on the far side of the beam.
 fn Tag.awkwardness_of(self, place: Area, all: [Tag]) -> F64 {
-  way = @way_to(place)
-  passed =
-    all.count(other => way.touches(Area { center: other.knob, reach: Point { x: 5.0, y: 5.0 } }))
-  place.center.distance_to(@knob) + 20.0 * F64(passed)
+  reach = Point { x: 5.0, y: 5.0 }
+  passed = all.count(other => @line_crosses(Area { center: other.knob, reach }, place))
+  is_across = (place.center.y < beam_middle) != (@knob.y < beam_middle)
+  place.center.distance_to(@knob) + 20.0 * F64(passed) + if is_across { 60.0 } else { 0.0 }
 }
 
 // A label is plainly this arrow's if it's by the knob, and no other knob or arrow is nearer.
@@ -109,23 +114,4 @@ fn Tag.is_plain_at(self, place: Area, all: [Tag]) -> Bool {
         and at.distance_to_upright(@knob, beam_middle)
           <= at.distance_to_upright(other.knob, beam_middle)
     )
-}
-
-// The room that the point loads, the couples and all the labels take up.
-pub fn room_taken(scene: Scene, beam: Beam) -> List<Area> {
-  obstacles.arrows(scene, beam)
-    + arranged(for_beam(scene, beam), scene.frame.width).map(label => label.area())
-}
-
-// There's room for two lines, and a light support that pulls down has a third. A wall's words make
-// way by themselves.
-fn around_words(scene: Scene, beam: Beam) -> List<Area> {
-  reactions = Reactions.of(beam)
-  beam.supports().filter(support => support != :wall).map(support => {
-    reach = if reactions.is_light(support) and reactions.pulls_down(support) { 23.5 } else { 16.0 }
-    Area {
-      center: Point { x: scene.reaction_label_x(beam, support), y: reaction_bottom + 2.0 + reach },
-      reach: Point { x: 34.0, y: reach },
-    }
-  })
 }

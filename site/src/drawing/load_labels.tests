@@ -1,5 +1,7 @@
-import ../editing/examples { bare, load }
+import ../editing/examples { bare, couple, load }
 import ../statics/samples { Crowd, Width, scene_for }
+import ./labels { arranged }
+import ./support_words
 
 test "a crowd's labels keep off each other and the arrows, and each is by its own knob or leads there" (
   crowd: Crowd,
@@ -7,10 +9,13 @@ test "a crowd's labels keep off each other and the arrows, and each is by its ow
 ) {
   beam = crowd.beam()
   scene = scene_for(beam, F64(width))
-  shown = arranged(for_beam(scene, beam), F64(width))
+  words = support_words.for_beam(scene, beam).map(each => each.area())
+  shown = arranged(for_beam(scene, beam, words), F64(width))
   named = shown.filter(label => label.is_strong)
   for label in named {
-    expect label.area().is_clear_of(obstacles.all(scene, beam))
+    expect label.area().is_clear_of(obstacles.all(scene, beam) + words)
+    expect label.points_to is not some(knob)
+      or not words.any(area => area.is_crossed_by(knob, label.area().nearest_to(knob)))
     expect shown.count(other => other.area().touches(label.area())) == 1
   }
 
@@ -22,23 +27,31 @@ test "a crowd's labels keep off each other and the arrows, and each is by its ow
     knobs.push((if count == 1 { force } else { "{count} × {force}" }, scene.arrow_tail(one)))
   }
 
+  // A figure that's narrower than a phone's may have no clear place for a label.
+  if width < 372 { return }
   for (text, knob) in knobs {
-    expect width < 372
-      or named.any(
-        label => label.text == text
-          and if label.points_to is some(end) {
-            end == knob
-          } else {
-            knobs.all(
-              ((_, other)) => label.center.distance_to(knob) <= label.center.distance_to(other)
-            )
-          }
-      )
+    expect named.any(
+      label => label.text == text
+        and if label.points_to is some(end) {
+          end == knob
+        } else {
+          knobs.all(
+            ((_, other)) => label.center.distance_to(knob) <= label.center.distance_to(other)
+          )
+        }
+    )
   }
 }
 
 test "a label that the figure's edge pushes over the next knob has a line to its own" {
   beam = Beam { ..bare, loads: [load(0, 1), load(0, 1), load(10, 1)] }
   scene = scene_for(beam, 372.0)
-  expect for_beam(scene, beam)[0].points_to == scene.arrow_tail(beam.loads[0])
+  expect for_beam(scene, beam, [])[0].points_to == scene.arrow_tail(beam.loads[0])
+}
+
+test "a load that's shut in by both supports' words keeps its label" {
+  beam = Beam { ..bare, b: 10, loads: [load(0, -10)], couples: [couple(30, -25)] }
+  scene = scene_for(beam, 372.0)
+  words = support_words.for_beam(scene, beam).map(each => each.area())
+  expect for_beam(scene, beam, words).map(label => label.text) == ["10 kN", "25 kN·m"]
 }

@@ -3,10 +3,9 @@ import ../statics/beam { Beam, Support }
 import ./frame { Point }
 import ./labels { Area }
 import ./scene {
-  Scene, beam_bottom, beam_middle, couple_radius, reaction_bottom, reaction_top,
+  Scene, beam_bottom, beam_middle, couple_radius, inward, reaction_bottom, reaction_top,
   wall_half_height, wall_moment_radius, wall_thickness,
 }
-import ./wall { inward }
 
 // This takes in an arrow's head and its knob.
 const margin = Point { x: 10.0, y: 10.0 }
@@ -35,8 +34,10 @@ fn around_arrow(tail: Point, tip: Point) -> Area {
 fn around_support(scene: Scene, beam: Beam, support: Support) -> List<Area> {
   x = scene.frame.x(beam.position_of(support))
   if support != :wall {
-    trestle =
-      Area.between(Point { x: x - 24.0, y: beam_bottom }, Point { x: x + 24.0, y: reaction_top - 4.0 })
+    trestle = Area.between(
+      Point { x: x - 24.0, y: beam_bottom },
+      Point { x: x + 24.0, y: reaction_top - 4.0 },
+    )
     return [trestle, around_reaction(x)]
   }
 

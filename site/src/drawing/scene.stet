@@ -1,8 +1,7 @@
 // Where things go in the picture of the beam.
 import ../editing/changes
 import ../editing/parts { Part }
-import ../statics/beam { Beam, Corner, Couple, PointLoad, Support, max_corners }
-import ../statics/reactions { Reactions }
+import ../statics/beam { Beam, Corner, Couple, PointLoad, max_corners }
 import ./frame { Frame, Point }
 import ./scales { Scales }
 
@@ -29,9 +28,6 @@ pub const support_reach = 26.0
 // A reaction's arrow runs between these.
 pub const reaction_top = beam_bottom + 43.0
 pub const reaction_bottom = beam_bottom + 79.0
-
-// A reaction's words need this much room on each side of their middle.
-const words_reach = 40.0
 
 // This leaves room for the longest upward arrow, and the label below it.
 pub const ruler_y = 280.0
@@ -128,42 +124,9 @@ pub fn Scene.rain(self, beam: Beam) -> List<Point> {
   tails.filter(tail => tail.y < beam_top - 10.0)
 }
 
-// A reaction's words are under its support, unless they'd run into the other's or off the edge.
-// They make way for a couple's knob, toward the beam's middle.
-pub fn Scene.reaction_label_x(self, beam: Beam, support: Support) -> F64 {
-  half = words_reach
-  between = @frame.x((beam.a + beam.b) / 2).clamp(2.0 * half, @frame.width - 2.0 * half)
-  var x = @frame.x(beam.position_of(support))
-  knobs = beam.couples.map(couple => @couple_knob(couple))
-  if knobs.first_where(knob => knob.y > reaction_bottom and (knob.x - x).abs() < half)
-      is some(knob) {
-    x = knob.x + (half + 4.0) * if knob.x < @frame.width / 2.0 { 1.0 } else { -1.0 }
-  }
-
-  (least, most) = if support == :a {
-    (half, between - half)
-  } else {
-    (between + half, @frame.width - half)
-  }
-
-  x = x.clamp(least, most)
-  if Reactions.of(beam).is_light(support) { @clear_of_knobs(beam, x, least, most) } else { x }
-}
-
-// An upward load at a support is a likely way to make it light, and mustn't hide the word for that.
-// This is the nearest place that's clear of the knobs and their labels, or x if there's none.
-fn Scene.clear_of_knobs(self, beam: Beam, x: F64, least: F64, most: F64) -> F64 {
-  gap = 72.0
-  tails = beam.loads.map(load => @arrow_tail(load)).filter(tail => tail.y > reaction_bottom - 22.0)
-  knobs = beam.couples.map(couple => @couple_knob(couple)).filter(knob => knob.y > reaction_bottom)
-  places = [x] + tails.flat_map(tail => [tail.x - gap - 1.0, tail.x + gap + 1.0])
-  clear = places.filter(
-    place => least <= place <= most
-      and tails.all(tail => (tail.x - place).abs() >= gap)
-      and knobs.all(knob => (knob.x - place).abs() >= words_reach)
-  )
-
-  clear.min_by(place => (place - x).abs()) else x
+// The direction from a wall along the beam.
+pub fn inward(beam: Beam) -> F64 {
+  if beam.holding == :wall_at_left { 1.0 } else { -1.0 }
 }
 
 // The outline of an upright arrow.

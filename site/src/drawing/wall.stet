@@ -1,12 +1,12 @@
 // A wall, with the force and the moment that it gives.
 import ../bench
-import ../statics/beam { Beam }
-import ../words/numbers
 import ./curl { Curl }
 import ./frame { Frame, Point }
-import ./labels { Label, Labels }
-import ./load_labels
-import ./scene { Scene, arrow, beam_middle, reaction_bottom, reaction_top, wall_half_height, wall_moment_radius, wall_thickness }
+import ./scene {
+  Scene, arrow, beam_middle, inward, reaction_bottom, reaction_top, wall_half_height,
+  wall_moment_radius, wall_thickness,
+}
+import ./support_words { Words, Written }
 
 pub view Wall(frame: Frame) {
   x = frame.x(bench.beam.position_of(:wall))
@@ -16,7 +16,12 @@ pub view Wall(frame: Frame) {
     class.pulls={bench.analysis.reactions.pulls_down(:wall)}
     transform="translate({x} {beam_middle}) scale({inward(bench.beam)} 1)"
   >
-    <rect x={-wall_thickness} y={-wall_half_height} width={wall_thickness} height={2.0 * wall_half_height}/>
+    <rect
+      x={-wall_thickness}
+      y={-wall_half_height}
+      width={wall_thickness}
+      height={2.0 * wall_half_height}
+    />
     for i in 0..7 {
       <path d="M0,{9.0 * F64(i) - 36.0} l{-wall_thickness},{wall_thickness}"/>
     }
@@ -24,7 +29,7 @@ pub view Wall(frame: Frame) {
   </g>
 }
 
-pub view WallReactions(scene: Scene) {
+pub view WallReactions(scene: Scene, force_words: Words, moment_words: Words) {
   (beam, reactions) = (bench.beam, bench.analysis.reactions)
   (force, moment) = (reactions.at(:wall), reactions.moment())
   pulls = reactions.pulls_down(:wall)
@@ -37,11 +42,7 @@ pub view WallReactions(scene: Scene) {
     } else if force.numerator > 0 {
       <polygon points={arrow(Point { x: core, y: reaction_bottom }, reaction_top, 3.2)}/>
     }
-    <Words
-      scene={scene}
-      text="{numbers.reaction(force.abs())} kN{if pulls { ", pulls down" } else { "" }}"
-      y={reaction_bottom - 14.0}
-    />
+    <Written words={force_words}/>
   </g>
   <g class="wall-moment">
     if moment.numerator != 0 {
@@ -49,24 +50,6 @@ pub view WallReactions(scene: Scene) {
       sweep = 58.0 * F64(moment.numerator.sign())
       <Curl center={face} radius={wall_moment_radius} from={facing - sweep} to={facing + sweep}/>
     }
-    <Words scene={scene} text="{numbers.turning(moment.abs())} kN·m" y={reaction_top - 3.0}/>
+    <Written words={moment_words}/>
   </g>
-}
-
-// They're beside the wall and under the beam, and step along it to get clear of the loads.
-view Words(scene: Scene, text: Text, y: F64) {
-  (beam, frame) = (bench.beam, scene.frame)
-  label = Label {
-    text,
-    center: Point { x: frame.x(beam.position_of(:wall)), y },
-    is_strong: true,
-    avoids: load_labels.room_taken(scene, beam),
-  }
-
-  <Labels wanted={[label.beside(inward(beam), frame.width)]} width={frame.width}/>
-}
-
-// The direction from the wall along the beam.
-pub fn inward(beam: Beam) -> F64 {
-  if beam.holding == :wall_at_left { 1.0 } else { -1.0 }
 }

@@ -116,13 +116,16 @@ pub fn Crowd.beam(self) -> Beam {
 // A browser is too slow for hundreds of crowds, so its tests take these. Every fourth has a wall.
 pub fn some_crowds(count: Int) -> List<Beam> {
   var dice = random.new(1)
-  List.filled_by(count, i => Crowd {
-    wall: if i % 4 == 3 { Holding.all[1 + dice.below(2)] } else { none },
-    supports: (dice.below(spots.size), dice.below(spots.size)),
-    loads: some_parts(edit dice, max_loads),
-    couples: some_parts(edit dice, 2),
-    corners: some_parts(edit dice, 4),
-  }.beam())
+  List.filled_by(
+    count,
+    i => Crowd {
+      wall: if i % 4 == 3 { Holding.all[1 + dice.below(2)] } else { none },
+      supports: (dice.below(spots.size), dice.below(spots.size)),
+      loads: some_parts(edit dice, max_loads),
+      couples: some_parts(edit dice, 2),
+      corners: some_parts(edit dice, 4),
+    }.beam(),
+  )
 }
 
 fn some_parts(edit dice: random.Rng, most: Int) -> List<(Spot, Amount)> {
