@@ -89,3 +89,23 @@ test "a press takes what has come under a resting mouse, and not what has left" 
   tab.pointer_down()
   expect tab.attribute(css(".held"), "aria-label") == "Load 2"
 }
+
+test "a press takes what has scrolled under a resting mouse" {
+  tab = open_tab("/?beam=600.0.600x0.25000x")
+  ((x, y), (_, letter_y)) = (grip_of(tab, "Load 1"), grip_of(tab, "Support A"))
+  tab.point_at(css(figure), x, y)
+  tab.scroll_by(css(figure), 0.0, letter_y - y)
+  wait(300ms)
+  tab.pointer_down()
+  expect tab.attribute(css(".held"), "aria-label") == "Support A"
+}
+
+test "the mouse still takes a part after a finger has come and gone" {
+  tab = open_tab(load_at_a_corner)
+  (x, y) = grip_of(tab, "Load 1")
+  tab.point_at(css(figure), x, y)
+  Pointer.finger.press(tab, grip_of(tab, "Support A"))
+  tab.finger_up()
+  tab.pointer_down()
+  expect tab.attribute(css(".held"), "aria-label") == "Load 1"
+}

@@ -27,8 +27,11 @@ pub fn leave() {
   @aimed = none
 }
 
-// A key may have removed the target since that last frame.
 pub fn pick_up(scene: Scene, event: PointerEvent) {
+  // A finger that lifts leaves the figure, while a mouse may still be resting on it.
+  if @pointer is none { move(scene, event) }
+
+  // A key may have removed the target since the last frame.
   match @aimed {
     some(:part(part)) if part.is_on(bench.beam) => bench.pick_up(part, bench.beam, scene, event)
     some(:plus(ramp)) if ramp + 1 < bench.beam.corners.size => {
