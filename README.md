@@ -12,12 +12,6 @@ Chromium.
     stet test           # runs the tests, some of them in Chromium
     stet release        # writes the site to site/dist
 
-## An open question
-
-Should a support that's light and pulls down be red or amber? The ticket for light supports asks for
-amber and just one note, but SPEC.md has every support that pulls down flagged. For now the red flag
-stays, and lightness is told beside it. To see this, put the load of "Walk the plank" at 5.6 m.
-
 ## Using it
 
 - **Drag** a support, an arrow, a couple, a corner or the whole spread load. An arrow that's pulled
@@ -89,6 +83,11 @@ Positions are kept to 0.01 m, forces to 0.001 kN, couples to 0.001 kN·m and int
   to fit it. A load's or a couple's label may then be across the beam, and is only left out if it has
   no clear place at all. A corner's label may overlap an arrow, and is left out if it would cover
   another label. So is a number on a diagram, apart from the highest and the lowest shear.
+- A shorter length squeezes the spread load, and doesn't cut it off, so its weight can change.
+- Reactions are mostly rounded to 0.01 kN, so very small ones may seem not to balance their loads.
+- A warning that offers Undo stays up after a later change, which Undo then takes back first.
+- A new corner, or a load that's removed and put back, can alter a puzzle though the loading is the same.
+- On a phone that's under 360 pixels wide, a field may cut its number short.
 - A reload keeps only the beam, without the puzzle or the undo history.
 
 ## The rules that it keeps
@@ -171,6 +170,9 @@ Changing the beam:
   for "Corner 1".
 - That the curves follow the formulas. Each is a Bézier curve of its polynomial, and isn't sampled.
 - That the shear diagram shows its highest and lowest values, on generated beams at any width.
+- That the supports' words and the loads' labels are clear, and whose they are. Generated beams are
+  tested with an estimate of each text's width, and some are measured in Chromium.
+- That the part that was pressed or dragged has the focus.
 - The bent shape, which is worked out in floats and takes the stiffness to be even.
 - That the figures and the results show the same support as light, and still flag one that pulls
   down. No test checks the colors.
@@ -191,7 +193,7 @@ It's in site/src.
 | words/ | Numbers and formulas as text |
 | bench.stet, probe.stet, address.stet | The state: the beam and its history, the cut, and the address |
 | warnings.stet | The warnings about a change, and taking one away when it's undone |
-| commands.stet | The keys that work all over the page |
+| commands.stet, focus.stet | The keys that work all over the page, and which part takes the rest |
 | drawing/, panels/ | The figures with their geometry, and the rest of the page |
 
 It uses Stet's look, icons, data table, undo, menus, toasts, tooltips and shortcuts. It leaves
