@@ -11,8 +11,8 @@ import ./labels { Labels }
 import ./load_labels
 import ./pointing
 import ./scene {
-  Scene, arrow, beam_bottom, beam_top, couple_radius, height, reaction_bottom, reaction_top,
-  ruler_y, knob_reach, letter_y, plus_reach, support_reach,
+  Scene, arrow, beam_bottom, beam_top, couple_radius, height, knob_reach, letter_y, plus_reach,
+  reaction_bottom, reaction_top, ruler_y, support_reach,
 }
 import ./support_words { Words, Written }
 import ./targets { Target }
