@@ -1,5 +1,7 @@
 import test_tabs { BrowserTab, css, open_tab, wait }
-import ./gestures { enter, opening_reactions, point, pull, reactions, support_y }
+import ./testing/beams { opening_reactions, support_y }
+import ./testing/gestures { enter, point, pull }
+import ./testing/readers { reactions }
 
 with test_tabs
 

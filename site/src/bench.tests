@@ -1,8 +1,7 @@
 import test_tabs { css, open_tab, wait }
-import ./gestures {
-  drag, figure, first_load_y, load_labels, opening_reactions, point, pull, reactions, support_y,
-  x_at,
-}
+import ./testing/beams { first_load_y, opening_reactions, support_y }
+import ./testing/gestures { drag, point, pull, x_at }
+import ./testing/readers { figure, load_labels, reactions }
 
 with test_tabs
 

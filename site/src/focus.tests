@@ -1,6 +1,7 @@
 // Which part takes the keys after a drag.
 import test_tabs { css, open_tab, wait }
-import ./gestures { Pointer, drag, figure, grip_of, pull, says }
+import ./testing/gestures { Pointer, drag, grip_of, pull }
+import ./testing/readers { figure, says }
 
 with test_tabs
 

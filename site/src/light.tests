@@ -1,6 +1,8 @@
 // A support that carries almost nothing, as the whole page shows it.
 import test_tabs { BrowserTab, css, open_tab, wait }
-import ./gestures { enter, figure, is_within, notes, opening_reactions, point, reactions }
+import ./testing/beams { opening_reactions }
+import ./testing/gestures { enter, point }
+import ./testing/readers { figure, is_within, notes, reactions }
 
 with test_tabs
 

@@ -1,5 +1,5 @@
 import test_tabs { BrowserTab, css, open_tab }
-import ./gestures { point, x_at }
+import ./testing/gestures { point, x_at }
 
 with test_tabs
 

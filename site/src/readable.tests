@@ -1,9 +1,10 @@
 // The words and numbers in the figure of the beam, where they're in each other's way.
 import test_tabs { BoundingBox, BrowserTab, css, open_tab }
 import ./editing/link
-import ./gestures { Pointer, figure, grip_of, is_within, load_labels, reactions }
 import ./statics/beam { Beam }
 import ./statics/samples { some_crowds }
+import ./testing/gestures { Pointer, grip_of }
+import ./testing/readers { figure, is_within, load_labels, reactions }
 
 with test_tabs
 

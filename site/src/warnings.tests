@@ -1,5 +1,6 @@
 import test_tabs { css, open_tab, wait }
-import ./gestures { enter, warnings }
+import ./testing/gestures { enter }
+import ./testing/readers { warnings }
 
 with test_tabs
 

@@ -1,7 +1,7 @@
 import test_tabs { BrowserTab, css, open_tab }
-import ../gestures {
-  drag, enter, figure, heaviest_cantilever, is_within, pull, reactions, warnings, way_of,
-}
+import ../testing/beams { heaviest_cantilever }
+import ../testing/gestures { drag, enter, pull }
+import ../testing/readers { figure, is_within, reactions, warnings, way_of }
 
 with test_tabs
 

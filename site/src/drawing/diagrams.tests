@@ -1,5 +1,5 @@
 import test_tabs { BrowserTab, css, open_tab }
-import ../gestures { lifting_b, straight_turn, tied_crest }
+import ../testing/beams { lifting_b, straight_turn, tied_crest }
 
 with test_tabs
 

@@ -1,5 +1,6 @@
 import test_tabs { open_tab }
-import ../gestures { drag, load_labels, reactions, says, way_of }
+import ../testing/gestures { drag }
+import ../testing/readers { load_labels, reactions, says, way_of }
 
 with test_tabs
 

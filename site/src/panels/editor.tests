@@ -1,7 +1,7 @@
 import test_tabs { BrowserTab, css, open_tab, wait }
-import ../gestures {
-  drag, enter, figure, load_labels, opening_reactions, reactions, support_y, warnings, x_at,
-}
+import ../testing/beams { opening_reactions, support_y }
+import ../testing/gestures { drag, enter, x_at }
+import ../testing/readers { figure, load_labels, reactions, warnings }
 
 with test_tabs
 

@@ -1,6 +1,8 @@
 import random
 import test_tabs { BrowserTab, css, open_tab }
-import ../gestures { enter, opening_reactions, reactions }
+import ../testing/beams { opening_reactions }
+import ../testing/gestures { enter }
+import ../testing/readers { reactions }
 
 with test_tabs
 

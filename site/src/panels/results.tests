@@ -1,5 +1,6 @@
 import test_tabs { BrowserTab, css, open_tab }
-import ../gestures { heaviest_cantilever, lifting_b, reactions, straight_turn, tied_crest }
+import ../testing/beams { heaviest_cantilever, lifting_b, straight_turn, tied_crest }
+import ../testing/readers { reactions }
 
 with test_tabs
 
