@@ -1,9 +1,9 @@
 // Which part a press takes, where parts are close together.
 import test_tabs { css, open_tab, wait }
+import ./drawing/crowds { some_crowds }
 import ./editing/link
 import ./editing/parts { Part }
 import ./statics/beam { Beam }
-import ./statics/samples { some_crowds }
 import ./testing/gestures { Pointer, grip_of }
 import ./testing/readers { figure, reactions, says }
 

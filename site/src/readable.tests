@@ -1,8 +1,8 @@
 // The words and numbers in the figure of the beam, where they're in each other's way.
 import test_tabs { BoundingBox, BrowserTab, css, open_tab }
+import ./drawing/crowds { some_crowds }
 import ./editing/link
 import ./statics/beam { Beam }
-import ./statics/samples { some_crowds }
 import ./testing/gestures { Pointer, grip_of }
 import ./testing/readers { figure, is_within, load_labels, reactions }
 

@@ -1,5 +1,6 @@
 import ../statics/model
-import ../statics/samples { AnyBeam, Width, is_close }
+import ../statics/samples { AnyBeam, is_close }
+import ./crowds { Width }
 import ./frame { Frame }
 import ./labels { arranged }
 import ./plot { Axis }

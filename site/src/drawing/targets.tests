@@ -1,5 +1,5 @@
 import ../editing/link
-import ../statics/samples { Crowd, Width, scene_for }
+import ./crowds { Crowd, Width, scene_for }
 
 type Offset = Int where -5 <= it <= 5
 
