@@ -1,6 +1,6 @@
 import test_tabs { BrowserTab, css, open_tab, wait }
 import ./testing/beams { opening_reactions, support_y }
-import ./testing/gestures { enter, point, pull }
+import ./testing/gestures { enter, mouse }
 import ./testing/readers { reactions }
 
 with test_tabs
@@ -44,8 +44,8 @@ fn expect_address(tab: BrowserTab, beam: Str) {
 
 test "the address has each kind of change as soon as it's finished" {
   tab = open_tab("/?beam=1000.0.800x300.5000x")
-  pull(tab, (8.0, support_y), (1.0, support_y))
-  for meters in 2..=9 { point(tab, F64(meters), support_y) }
+  mouse.pull(tab, (8.0, support_y), (1.0, support_y))
+  for meters in 2..=9 { mouse.move_to(tab, (F64(meters), support_y)) }
   tab.pointer_up()
   expect_address(tab, "1000.0.900x300.5000x")
   for _ in 0..3 { tab.press_in("Load 1", "right") }

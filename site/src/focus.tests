@@ -1,14 +1,14 @@
 // Which part takes the keys after a drag.
 import test_tabs { css, open_tab, wait }
-import ./testing/gestures { Pointer, drag, grip_of, pull }
-import ./testing/readers { figure, says }
+import ./testing/gestures { finger, middle_of, mouse, pixels_per_meter }
+import ./testing/readers { says }
 
 with test_tabs
 
 test "Delete removes the corner that was pulled out from under its neighbor" {
   tab = open_tab("/?beam=600.0.600xx0.80.300.80.300.80.600.20")
   tab.resize(1366, 800)
-  each(Pointer.mouse, Pointer.finger).slide(tab, grip_of(tab, "Corner 3"), -1.0 / 6.0, up: 32.0)
+  each(mouse, finger).slide(tab, "Corner 3", -1.0, up: 32.0)
   expect says(tab, "Corner 2") == "13 kN/m at 2 m"
   tab.press("delete")
   wait(300ms)
@@ -18,7 +18,7 @@ test "Delete removes the corner that was pulled out from under its neighbor" {
 test "an arrow key moves A after it's pulled away from B" {
   tab = open_tab("/?beam=600.290.300x100.10000x")
   tab.resize(each(1366, 390), 800)
-  Pointer.mouse.slide(tab, grip_of(tab, each("Support A", "Support B")), -1.0 / 6.0)
+  mouse.slide(tab, each("Support A", "Support B"), -1.0)
   expect says(tab, "Support A") == "1.9 m"
   tab.press("left")
   expect says(tab, "Support A") == "1.8 m" and says(tab, "Support B") == "3 m"
@@ -32,13 +32,12 @@ const layouts = [
 
 test "whatever a drag or a click takes, that part has the focus afterward" {
   set_time_limit(2m)
-  pointer = each(Pointer.mouse, Pointer.finger)
+  pointer = each(mouse, finger)
   tab = open_tab("/?beam={each(layouts[0], layouts[1])}")
   tab.resize(390, 800)
-  whole = tab.bounding_box(css(figure))
-  for box in tab.bounding_boxes(css(".knob, .trestle text, .bud, .spread")) {
-    (x, y) = (box.x + box.width / 2.0 - whole.x, box.y + box.height / 2.0 - whole.y)
-    for travel in [0.0, -20.0] {
+  boxes = tab.bounding_boxes(css(".knob, .trestle text, .bud, .spread"))
+  for (x, y) in boxes.map(box => middle_of(tab, box)) {
+    for travel in [0.0, -20.0 / pixels_per_meter(tab)] {
       pointer.press(tab, (x, y))
       if travel != 0.0 { pointer.move_to(tab, (x + travel, y)) }
       taken = tab.attribute(css(".held"), "aria-label") else panic("a part is held")
@@ -51,7 +50,7 @@ test "whatever a drag or a click takes, that part has the focus afterward" {
 
 test "a new corner that's taken back doesn't leave the keys on its neighbor" {
   tab = open_tab("/?beam=1000.0.1000xx0.0.1000.0")
-  pull(tab, (5.0, 130.0), (5.0, 100.0))
+  mouse.pull(tab, (5.0, 130.0), (5.0, 100.0))
   expect tab.is_focused("Corner 2")
   tab.press(each("escape", "ctrl+z"))
   tab.pointer_up()
@@ -63,7 +62,7 @@ test "a press on an empty part of the figure takes the keys from a part" {
   tab = open_tab("/?beam=1000.0.1000x500.10000x")
   tab.click("Load 1")
   expect tab.is_focused("Load 1")
-  drag(tab, (2.0, 50.0), (2.0, 50.0))
+  mouse.drag(tab, (2.0, 50.0), (2.0, 50.0))
   tab.press("delete")
   expect tab.count("Load 1") == 1
 }

@@ -1,7 +1,7 @@
 // A support that carries almost nothing, as the whole page shows it.
 import test_tabs { BrowserTab, css, open_tab, wait }
 import ./testing/beams { opening_reactions }
-import ./testing/gestures { enter, point }
+import ./testing/gestures { enter, mouse }
 import ./testing/readers { figure, is_within, notes, reactions }
 
 with test_tabs
@@ -53,19 +53,15 @@ test "the plank's A is light from 5.09 m, and one Undo takes that back" {
   expect light(tab) == "" and notes(tab) == [resting]
 }
 
-// Points at the shaft of a load that's this many meters along a 6 m beam.
-fn point_above(tab: BrowserTab, meters: F64) { point(tab, meters * 10.0 / 6.0, 117.0) }
-
 test "lightness follows a drag, and a support that carries nothing still solves the plank" {
   tab = open_from("Puzzles", "Walk the plank")
-  point_above(tab, 2.0)
-  tab.pointer_down()
-  point_above(tab, 5.4)
+  shaft_y = 117.0
+  mouse.pull(tab, (2.0, shaft_y), (5.4, shaft_y))
   expect reactions(tab) == ["0.23 kN up", "19.77 kN up"]
   expect light(tab) == "A" and notes(tab) == [a_is_light]
-  point_above(tab, 5.0)
+  mouse.move_to(tab, (5.0, shaft_y))
   expect light(tab) == "" and notes(tab) == [resting]
-  point_above(tab, 5.5)
+  mouse.move_to(tab, (5.5, shaft_y))
   tab.pointer_up()
   expect reactions(tab) == ["0 kN", "20 kN up"] and tab.has_text(css(".puzzle"), "Solved.")
   expect light(tab) == "A" and notes(tab) == ["Support A carries nothing."]

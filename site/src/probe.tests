@@ -1,5 +1,5 @@
 import test_tabs { BrowserTab, css, open_tab }
-import ./testing/gestures { point, x_at }
+import ./testing/gestures { mouse, x_at }
 
 with test_tabs
 
@@ -13,7 +13,7 @@ test "pointing at a diagram reads both of them, and picks out the formulas that 
   expect cut_at(tab, 2.03) == ["V = 24.29 kN at 2 m", "M = 8.15 kN·m at 2 m"]
   expect tab.texts(css("#formulas .at-cut")) == ["1.5 to 3 m"]
   expect tab.count(css(".free-body .bend-sagging")) == 1
-  point(tab, 5.0, 20.0)
+  mouse.move_to(tab, (5.0, 20.0))
   expect tab.count(css(".reading, .free-body")) == 0
 }
 

@@ -3,7 +3,7 @@ import test_tabs { BoundingBox, BrowserTab, css, open_tab }
 import ./drawing/crowds { some_crowds }
 import ./editing/link
 import ./statics/beam { Beam }
-import ./testing/gestures { Pointer, grip_of }
+import ./testing/gestures { mouse }
 import ./testing/readers { figure, is_within, load_labels, reactions }
 
 with test_tabs
@@ -35,7 +35,7 @@ test "two loads that are close together each have a number, on their own side" {
 test "equal loads at one place share a label with their count, until one is dragged away" {
   tab = open_tab("/?beam=600.0.600x300.10000.300.10000x")
   expect load_labels(tab) == ["2 × 10 kN"]
-  Pointer.mouse.slide(tab, grip_of(tab, "Load 2"), -1.0 / 6.0)
+  mouse.slide(tab, "Load 2", -1.0)
   expect load_labels(tab) == ["10 kN", "10 kN"]
 }
 

@@ -1,6 +1,6 @@
 import test_tabs { BrowserTab, css, open_tab }
 import ../testing/beams { heaviest_cantilever }
-import ../testing/gestures { drag, enter, pull }
+import ../testing/gestures { enter, mouse }
 import ../testing/readers { figure, is_within, reactions, warnings, way_of }
 
 with test_tabs
@@ -79,14 +79,14 @@ test "a plus is drawn where its corner will go" {
 test "a plus that's pulled or canceled gives no warning, but a shaky click does" {
   tab = open_tab("/?beam=1000.0.1000xx0.0.1000.7")
   plus = (5.0, 130.0)
-  drag(tab, plus, (5.0, 100.0))
+  mouse.drag(tab, plus, (5.0, 100.0))
   expect second_corner(tab) == "5 kN/m at 5 m"
   tab.click("Undo")
-  pull(tab, plus, plus)
+  mouse.pull(tab, plus, plus)
   tab.press("escape")
   tab.pointer_up()
   expect tab.count("Corner 3") == 0 and warnings(tab).is_empty()
-  drag(tab, plus, (5.04, 133.0))
+  mouse.drag(tab, plus, (5.04, 133.0))
   expect second_corner(tab) == "0.3 kN/m at 5 m" and warnings(tab).size == 1
 }
 

@@ -1,5 +1,5 @@
 import test_tabs { open_tab }
-import ../testing/gestures { drag }
+import ../testing/gestures { mouse }
 import ../testing/readers { load_labels, reactions, says, way_of }
 
 with test_tabs
@@ -61,9 +61,9 @@ test "the keys move a couple, resize it through zero and remove it" {
 // Its knob starts at a height of 69, and 82 pixels are 30 kN·m.
 test "a couple slides without changing size, and is resized through the beam" {
   tab = open_tab(one_couple)
-  drag(tab, (3.0, 69.0), (4.3, 89.0))
+  mouse.drag(tab, (3.0, 69.0), (4.3, 89.0))
   expect says(tab, "Couple 1") == "15 kN·m counterclockwise at 4.3 m"
-  drag(tab, (4.3, 69.0), (4.3, 202.0))
+  mouse.drag(tab, (4.3, 69.0), (4.3, 202.0))
   expect says(tab, "Couple 1") == "12.5 kN·m clockwise at 4.3 m"
   expect reactions(tab) == ["1.25 kN down", "1.25 kN up"]
   tab.click("Undo")
@@ -72,7 +72,7 @@ test "a couple slides without changing size, and is resized through the beam" {
 
 test "a couple whose knob is under a load's can be picked up by its curve" {
   tab = open_tab("/?beam=1000.0.1000x300.15000xx300.15000")
-  drag(tab, (3.25, 139.0), (6.25, 139.0))
+  mouse.drag(tab, (3.25, 139.0), (6.25, 139.0))
   expect says(tab, "Couple 1") == "15 kN·m counterclockwise at 6 m"
   expect says(tab, "Load 1") == "15 kN down at 3 m"
 }

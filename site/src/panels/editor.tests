@@ -1,6 +1,6 @@
 import test_tabs { BrowserTab, css, open_tab, wait }
 import ../testing/beams { opening_reactions, support_y }
-import ../testing/gestures { drag, enter, x_at }
+import ../testing/gestures { enter, finger, mouse }
 import ../testing/readers { figure, load_labels, reactions, warnings }
 
 with test_tabs
@@ -39,7 +39,7 @@ test "a number that's out of reach stops at the limit, and the page says so" {
 test "a number that's left half entered is kept when a drag begins" {
   tab = open_tab("/")
   tab.type("Load 1 force", "2.25")
-  drag(tab, (8.0, support_y), (9.0, support_y))
+  mouse.drag(tab, (8.0, support_y), (9.0, support_y))
   expect tab.value("Load 1 force") == "2.25" and tab.value("Support B position") == "9"
   expect reactions(tab) == ["28.69 kN up", "40.31 kN up"]
 }
@@ -92,8 +92,7 @@ test "a click or a tap on any figure enters what was typed" {
 test "a finger's drag enters what was typed, and carries on" {
   tab = open_tab("/")
   tab.type("Load 1 force", "2.25")
-  tab.finger_down(css(figure), x_at(tab, 8.0), support_y)
-  tab.finger_move(css(figure), x_at(tab, 9.0), support_y)
+  finger.pull(tab, (8.0, support_y), (9.0, support_y))
   expect reactions(tab) == ["28.69 kN up", "40.31 kN up"]
 }
 
