@@ -1,32 +1,32 @@
-import test_tabs { BrowserTab, css, open_tab, wait }
+import test_tabs { css, open_tab, wait }
+import ./testing/gestures { choose }
+import ./testing/readers { greatest, reactions, turns }
 
 with test_tabs
 
 // The loads are 15, 10, 16, 18.75 and 22 kN, and their moment about A is 321.458 kN·m.
 test "the opening beam shows the answers that were worked out by hand" {
   tab = open_tab("/")
-  expect tab.texts(css("#reactions dd")) == ["32.29 kN up", "49.46 kN up"]
+  expect reactions(tab) == ["32.29 kN up", "49.46 kN up"]
   expect tab.texts(css(".reaction text")) == ["32.29 kN", "49.46 kN"]
-  expect tab.texts(css("#greatest p")) == ["33.93 kN·m", "sagging at 4.294 m"]
-  expect tab.texts(css("#turns p"))
-    == ["arching to sagging at 1.673 m", "sagging to arching at 7.288 m"]
-}
-
-fn open_example(tab: BrowserTab, title: Str) -> List<Text> {
-  tab.click("Examples")
-  tab.click(title)
-  tab.texts(css("#greatest p"))
+  expect greatest(tab) == ["33.93 kN·m", "sagging at 4.294 m"]
+  expect turns(tab) == ["arching to sagging at 1.673 m", "sagging to arching at 7.288 m"]
 }
 
 test "the examples give the textbook's peaks, and opening one can be undone" {
   tab = open_tab("/")
-  expect open_example(tab, "One point load") == ["24 kN·m", "sagging at 2 m"]
-  expect open_example(tab, "An even load") == ["36 kN·m", "sagging at 3 m"]
-  expect open_example(tab, "Four-point bending") == ["30 kN·m", "sagging at 2 to 4 m"]
-  expect open_example(tab, "A diving board") == ["40 kN·m", "arching at 2 m"]
+  choose(tab, "Examples", "One point load")
+  expect greatest(tab) == ["24 kN·m", "sagging at 2 m"]
+  choose(tab, "Examples", "An even load")
+  expect greatest(tab) == ["36 kN·m", "sagging at 3 m"]
+  choose(tab, "Examples", "Four-point bending")
+  expect greatest(tab) == ["30 kN·m", "sagging at 2 to 4 m"]
+  choose(tab, "Examples", "A diving board")
+  expect greatest(tab) == ["40 kN·m", "arching at 2 m"]
   tab.click("Undo")
   expect tab.texts(css("#moment .strong")) == ["greatest 30"]
-  expect open_example(tab, "A couple") == ["8 kN·m", "arching just right of 2 m"]
+  choose(tab, "Examples", "A couple")
+  expect greatest(tab) == ["8 kN·m", "arching just right of 2 m"]
   wait(300ms)
   expect tab.address() == "/?beam=600.0.600xxx200.12000"
 }

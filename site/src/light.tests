@@ -1,7 +1,7 @@
 // A support that carries almost nothing, as the whole page shows it.
 import test_tabs { BrowserTab, css, open_tab, wait }
 import ./testing/beams { opening_reactions }
-import ./testing/gestures { enter, mouse }
+import ./testing/gestures { choose, enter, mouse }
 import ./testing/readers { figure, is_within, notes, reactions }
 
 with test_tabs
@@ -34,15 +34,9 @@ fn light(tab: BrowserTab) -> Text {
   letters.join("")
 }
 
-fn open_from(menu: Str, item: Str) -> BrowserTab {
-  tab = open_tab("/")
-  tab.click(menu)
-  tab.click(item)
-  tab
-}
-
 test "the plank's A is light from 5.09 m, and one Undo takes that back" {
-  tab = open_from("Puzzles", "Walk the plank")
+  tab = open_tab("/")
+  choose(tab, "Puzzles", "Walk the plank")
   enter(tab, "Load 1 position", "5.08")
   expect reactions(tab) == ["0.96 kN up", "19.04 kN up"]
   expect light(tab) == "" and tab.texts(css("#reactions .success")) == [resting]
@@ -54,7 +48,8 @@ test "the plank's A is light from 5.09 m, and one Undo takes that back" {
 }
 
 test "lightness follows a drag, and a support that carries nothing still solves the plank" {
-  tab = open_from("Puzzles", "Walk the plank")
+  tab = open_tab("/")
+  choose(tab, "Puzzles", "Walk the plank")
   shaft_y = 117.0
   mouse.pull(tab, (2.0, shaft_y), (5.4, shaft_y))
   expect reactions(tab) == ["0.23 kN up", "19.77 kN up"]
@@ -89,7 +84,8 @@ test "lightness goes by the exact forces, and not the rounded ones" {
 }
 
 test "a couple can make a support light, and a reload shows the same" {
-  tab = open_from("Examples", "An even load")
+  tab = open_tab("/")
+  choose(tab, "Examples", "An even load")
   tab.click("Add a couple")
   enter(tab, "Couple 1 moment", "138")
   expect reactions(tab) == ["47 kN up", "1 kN up"] and light(tab) == "B"
@@ -100,7 +96,8 @@ test "a couple can make a support light, and a reload shows the same" {
 }
 
 test "nothing is light on a bare beam, on the opening beam or at a wall" {
-  tab = open_from("Examples", "A bare beam")
+  tab = open_tab("/")
+  choose(tab, "Examples", "A bare beam")
   expect light(tab) == "" and notes(tab) == [resting]
   tab.click("Undo")
   expect reactions(tab) == opening_reactions and light(tab) == "" and notes(tab) == [resting]
@@ -114,7 +111,8 @@ fn tips_off(letter: Str) -> Text {
 }
 
 test "a light support that pulls down is still flagged" {
-  tab = open_from("Puzzles", "Walk the plank")
+  tab = open_tab("/")
+  choose(tab, "Puzzles", "Walk the plank")
   enter(tab, "Load 1 position", "5.6")
   expect reactions(tab) == ["0.23 kN down", "20.23 kN up"]
   expect light(tab) == "A" and notes(tab) == [tips_off("A"), a_is_light]

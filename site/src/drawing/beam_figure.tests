@@ -1,19 +1,19 @@
 import test_tabs { BrowserTab, css, open_tab }
 import ../testing/beams { heaviest_cantilever }
 import ../testing/gestures { enter, mouse }
-import ../testing/readers { figure, is_within, reactions, warnings, way_of }
+import ../testing/readers {
+  direction_of, figure, greatest, is_within, reactions, says, warnings, way_of,
+}
 
 with test_tabs
-
-fn second_corner(tab: BrowserTab) -> Text? { tab.attribute("Corner 2", "aria-valuetext") }
 
 test "a new corner goes where it leaves the answers alone, by Add or by the plus" {
   tab = open_tab("/?beam=600.0.600xx0.0.600.125")
   for target in ["Add a corner", css(".bud")] {
     tab.click(target)
     expect reactions(tab) == ["12.5 kN up", "25 kN up"]
-    expect tab.texts(css("#greatest p")) == ["28.87 kN·m", "sagging at 3.464 m"]
-    expect second_corner(tab) == "6 kN/m at 2.88 m" and warnings(tab).is_empty()
+    expect greatest(tab) == ["28.87 kN·m", "sagging at 3.464 m"]
+    expect says(tab, "Corner 2") == "6 kN/m at 2.88 m" and warnings(tab).is_empty()
     tab.click("Undo")
   }
 }
@@ -21,7 +21,7 @@ test "a new corner goes where it leaves the answers alone, by Add or by the plus
 test "a new corner goes in the middle if that's exact" {
   tab = open_tab("/?beam=600.0.600xx0.0.600.120")
   tab.click("Add a corner")
-  expect second_corner(tab) == "6 kN/m at 3 m" and warnings(tab).is_empty()
+  expect says(tab, "Corner 2") == "6 kN/m at 3 m" and warnings(tab).is_empty()
 }
 
 const no_exact_place = "/?beam=600.0.600xx0.0.600.7"
@@ -29,7 +29,7 @@ const no_exact_place = "/?beam=600.0.600xx0.0.600.7"
 test "a new corner that has no exact place warns that the load has changed" {
   tab = open_tab(no_exact_place)
   tab.click("Add a corner")
-  expect second_corner(tab) == "0.3 kN/m at 3 m" and reactions(tab)[0] == "0.63 kN up"
+  expect says(tab, "Corner 2") == "0.3 kN/m at 3 m" and reactions(tab)[0] == "0.63 kN up"
   expect warnings(tab)
     == ["Corner 2 had to be rounded, so the spread load has changed. Undo puts it back."]
   tab.click("Undo")
@@ -80,14 +80,14 @@ test "a plus that's pulled or canceled gives no warning, but a shaky click does"
   tab = open_tab("/?beam=1000.0.1000xx0.0.1000.7")
   plus = (5.0, 130.0)
   mouse.drag(tab, plus, (5.0, 100.0))
-  expect second_corner(tab) == "5 kN/m at 5 m"
+  expect says(tab, "Corner 2") == "5 kN/m at 5 m"
   tab.click("Undo")
   mouse.pull(tab, plus, plus)
   tab.press("escape")
   tab.pointer_up()
   expect tab.count("Corner 3") == 0 and warnings(tab).is_empty()
   mouse.drag(tab, plus, (5.04, 133.0))
-  expect second_corner(tab) == "0.3 kN/m at 5 m" and warnings(tab).size == 1
+  expect says(tab, "Corner 2") == "0.3 kN/m at 5 m" and warnings(tab).size == 1
 }
 
 fn label_touches(tab: BrowserTab, text: Str, selector: Str) -> Bool {
@@ -144,17 +144,11 @@ fn wall_labels(tab: BrowserTab) -> List<Text> {
   tab.texts(css(".wall-force text, .wall-moment text"))
 }
 
-// Whether the tip of the wall's force is higher up the figure than its tail.
-fn wall_pushes_up(tab: BrowserTab) -> Bool {
-  points = (tab.attribute(css(".wall-force polygon"), "points") else "").words().list()
-  depths = points.filter_map(pair => pair.cut(',').1?.to_float())
-  depths[3] < depths[0]
-}
-
 test "a wall is drawn in place of A and B, with arrows the way that it acts" {
   tab = open_tab("/?beam=300.Lx300.10000x0.40.300.40")
   expect tab.count(css(".trestle, .pulls")) == 0 and wall_labels(tab) == ["22 kN", "48 kN·m"]
-  expect wall_pushes_up(tab) and way_of(tab, ".wall-moment") == "counterclockwise"
+  expect direction_of(tab, ".wall-force polygon") == "up"
+  expect way_of(tab, ".wall-moment") == "counterclockwise"
   expect tab.bounding_box(css(".wall")).x < tab.bounding_box(css(".beam")).x
   tab.click("Wall at right")
   expect wall_labels(tab) == ["22 kN", "18 kN·m"] and way_of(tab, ".wall-moment") == "clockwise"
@@ -162,7 +156,8 @@ test "a wall is drawn in place of A and B, with arrows the way that it acts" {
   expect (tab.bounding_box(css(".wall rect")).x - beam.x - beam.width).abs() < 0.5
 
   tab.visit("/?beam=300.Lx300.-10000x")
-  expect wall_labels(tab) == ["10 kN, pulls down", "30 kN·m"] and not wall_pushes_up(tab)
+  expect wall_labels(tab) == ["10 kN, pulls down", "30 kN·m"]
+  expect direction_of(tab, ".wall-force polygon") == "down"
   expect way_of(tab, ".wall-moment") == "clockwise"
   expect tab.count(css(".wall.pulls, #shape .pulls")) == 2
   tab.visit("/?beam=300.Lxx")

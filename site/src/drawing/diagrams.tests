@@ -1,5 +1,6 @@
 import test_tabs { BrowserTab, css, open_tab }
 import ../testing/beams { lifting_b, straight_turn, tied_crest }
+import ../testing/readers { direction_of, points_of }
 
 with test_tabs
 
@@ -73,11 +74,10 @@ test "the bent beam rests on its supports, and sags between its turns" {
   expect sag.y + sag.height > tab.bounding_boxes(css("#shape .prop"))[0].y + 15.0
 }
 
-// The heights of the points in an attribute of a shape, measured up from the first of them.
-fn heights(tab: BrowserTab, selector: Str, attribute: Str) -> List<F64> {
-  points = tab.attribute(css(selector), attribute) else panic("the shape has no points")
-  depths = points.words().list().filter_map(pair => pair.cut(',').1?.to_float())
-  depths.map(depth => depths[0] - depth)
+// The heights of a shape's points, measured up from the first of them.
+fn heights(tab: BrowserTab, selector: Str) -> List<F64> {
+  points = points_of(tab, selector)
+  points.map(point => points[0].y - point.y)
 }
 
 // This is a diving board, whose shear is −20 kN between its supports and 10 kN beyond them.
@@ -85,24 +85,23 @@ const board = "/?beam=600.0.200x600.10000x"
 
 test "the shear is drawn from end to end, to a scale that fills its figure" {
   tab = open_tab(board)
-  drawn = heights(tab, "#shear .area", "d")
+  drawn = heights(tab, "#shear .area")
   (first, last) = (drawn[1], drawn[drawn.size - 2])
   expect 28.0 < last <= 36.0 and (first + 2.0 * last).abs() < 0.05
   tab.visit("/")
   expect places(tab, "#shear .area") == [500.0]
 
   // Every fourth point ends a stretch, and the opening beam's last stretch has a shear of 10 kN.
-  ends = heights(tab, "#shear .area", "d").chunks(4).list().map(points => points[0])
+  ends = heights(tab, "#shear .area").chunks(4).list().map(points => points[0])
   kilonewtons = ends.map(end => (10.0 * end / ends[ends.size - 1]).to_fixed(0))
   expect kilonewtons == ["0", "-6", "20", "1", "-17", "-34", "10", "10"]
 }
 
 test "each arrow points the way that its force acts" {
   tab = open_tab(board)
-  tip = 3
-  expect heights(tab, ".load", "points")[tip] < 0.0
-  expect heights(tab, ".reaction.pulls polygon", "points")[tip] < 0.0
-  expect heights(tab, ".reaction:not(.pulls) polygon", "points")[tip] > 0.0
+  expect direction_of(tab, ".load") == "down"
+  expect direction_of(tab, ".reaction.pulls polygon") == "down"
+  expect direction_of(tab, ".reaction:not(.pulls) polygon") == "up"
   expect places(tab, ".reaction polygon") == [0.0, 333.0] and places(tab, ".load") == [1000.0]
 }
 
@@ -119,9 +118,8 @@ test "a jump is an upright line, and each peak is marked on its own side of it" 
 
   // This jumps from 19 to 25 at 1 m, without leaving the sagging side.
   tab.visit("/?beam=600.0.600xx0.80.600.80x100.-6000")
-  path = tab.attribute(css("#moment .area"), "d") else ""
-  xs = path.words().list().filter_map(pair => pair.cut(',').0.to_float())
-  drawn = heights(tab, "#moment .area", "d")
+  xs = points_of(tab, "#moment .area").map(point => point.x)
+  drawn = heights(tab, "#moment .area")
   expect xs[4] == xs[5] and (drawn[5] / drawn[4] - 25.0 / 19.0).abs() < 0.01
 }
 
@@ -129,7 +127,7 @@ test "the bent shape leaves a wall level, and is lowest at the free end" {
   tab = open_tab("/?beam=300.Lx300.10000x0.40.300.40")
   for wall in ["Wall at left", "Wall at right"] {
     tab.click(wall)
-    drawn = heights(tab, "#shape .bend-arching polyline", "points")
+    drawn = heights(tab, "#shape .bend-arching polyline")
     from_wall = if wall == "Wall at left" { drawn } else { drawn.reversed() }
     drops = from_wall.map(rise => from_wall[0] - rise)
     expect drops.is_sorted() and drops[1] < 0.03 and drops[drops.size - 1] > 35.0

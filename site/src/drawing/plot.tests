@@ -1,11 +1,7 @@
 import ../statics/model
 import ../statics/samples { AnyBeam, is_close }
 import ../statics/stretch { stretches_of }
-
-fn read_point(pair: Str) -> Point? {
-  (x, y) = pair.cut(',')
-  Point { x: try x.to_float(), y: try (try y).to_float() }
-}
+import ../testing/readers { points_in }
 
 test "each curve follows the plain model between its ends, and stays in the figure" (
   sample: AnyBeam,
@@ -15,7 +11,7 @@ test "each curve follows the plain model between its ends, and stays in the figu
   stretches = stretches_of(beam)
   frame = Frame { width: 896.0, length: beam.length }
   plot = Plot { quantity, frame, axis: Axis.around(quantity, stretches) }
-  points = plot.whole_path(stretches).words().list().filter_map(read_point)
+  points = points_in(plot.whole_path(stretches))
   expect points.size == 4 * stretches.size + 2
   for curve in points[1..points.size - 1].chunks(4) {
     // This is the point a quarter of the way along a Bézier curve.

@@ -1,7 +1,7 @@
 import test_tabs { BrowserTab, css, open_tab, wait }
 import ../testing/beams { opening_reactions, support_y }
 import ../testing/gestures { enter, finger, mouse }
-import ../testing/readers { figure, load_labels, reactions, warnings }
+import ../testing/readers { figure, greatest, load_labels, reactions, warnings }
 
 with test_tabs
 
@@ -15,7 +15,7 @@ test "a problem from a book can be typed in" {
   expect tab.value("Support B position") == "6"
   expect warnings(tab) == ["Shortening the beam moved Support B and Corner 2. Undo puts them back."]
   expect reactions(tab) == ["12 kN up", "24 kN up"]
-  expect tab.texts(css("#greatest p")) == ["27.71 kN·m", "sagging at 3.464 m"]
+  expect greatest(tab) == ["27.71 kN·m", "sagging at 3.464 m"]
 }
 
 test "what isn't a number is turned down, and the field goes back" {
@@ -119,7 +119,7 @@ test "a field and the beam agree through any run of undoing and redoing in it" {
 test "shortening the beam says that it moved a load" {
   tab = open_tab("/?beam=1000.0.600x300.10000.900.20000x")
   enter(tab, "Beam length", "8")
-  expect tab.texts(css("#greatest p"))[0] == "40 kN·m"
+  expect greatest(tab)[0] == "40 kN·m"
   expect warnings(tab) == ["Shortening the beam moved Load 2. Undo puts it back."]
 }
 
@@ -201,7 +201,7 @@ test "a wall at the right moves with any length, and the warning names it" {
   enter(tab, "Beam length", "3")
   shorter = "Shortening the beam moved the wall and Couple 1. Undo puts them back."
   expect reactions(tab)[1] == "35 kN·m clockwise" and warnings(tab) == [shorter, longer]
-  expect tab.texts(css("#greatest p")) == ["30 kN·m", "arching at 3 m"]
+  expect greatest(tab) == ["30 kN·m", "arching at 3 m"]
   tab.click("Undo")
   expect tab.address() == "/?beam=600.Rx0.10000xx400.5000" and warnings(tab) == [longer]
 }

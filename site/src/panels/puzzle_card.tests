@@ -1,15 +1,14 @@
 import random
 import test_tabs { BrowserTab, css, open_tab }
 import ../testing/beams { opening_reactions }
-import ../testing/gestures { enter }
+import ../testing/gestures { choose, enter }
 import ../testing/readers { reactions }
 
 with test_tabs
 
 test "a puzzle is judged as the beam changes, and leads to the next" {
   tab = open_tab("/")
-  tab.click("Puzzles")
-  tab.click("Walk the plank")
+  choose(tab, "Puzzles", "Walk the plank")
   expect tab.has_text(css(".puzzle"), "Slide the point load")
     and not tab.has_text(css(".puzzle"), "Solved.")
   enter(tab, "Load 1 position", "5.5")
@@ -20,20 +19,13 @@ test "a puzzle is judged as the beam changes, and leads to the next" {
 
 test "a spoiled puzzle can be started over, and an example ends it" {
   tab = open_tab("/")
-  tab.click("Puzzles")
-  tab.click("Lift the pile")
+  choose(tab, "Puzzles", "Lift the pile")
   tab.press_in("Spread load", "delete")
   expect tab.has_text(css(".puzzle"), "changes more than this puzzle allows")
   tab.click("Start over")
   expect reactions(tab) == ["20 kN up", "20 kN up"]
-  tab.click("Examples")
-  tab.click("A bare beam")
+  choose(tab, "Examples", "A bare beam")
   expect tab.count(css(".puzzle")) == 0
-}
-
-fn choose(tab: BrowserTab, menu: Str, item: Str) {
-  tab.click(menu)
-  tab.click(item)
 }
 
 fn card(tab: BrowserTab) -> Text? { tab.texts(css(".puzzle h2")).first() }

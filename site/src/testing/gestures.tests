@@ -76,3 +76,8 @@ pub fn enter(tab: BrowserTab, field: Str, text: Str) {
   tab.type(field, text)
   tab.press("enter")
 }
+
+pub fn choose(tab: BrowserTab, menu: Str, item: Str) {
+  tab.click(menu)
+  tab.click(item)
+}
