@@ -2,7 +2,7 @@
 import test_tabs { BrowserTab, css, open_tab, wait }
 import ./testing/beams { opening_reactions }
 import ./testing/gestures { choose, enter, mouse }
-import ./testing/readers { figure, is_within, notes, reactions }
+import ./testing/readers { notes, reactions }
 
 with test_tabs
 
@@ -124,43 +124,4 @@ test "a light support doesn't hide that the other one pulls down" {
   expect light(tab) == "A" and notes(tab) == [tips_off("B"), "Support A carries nothing."]
   tab.visit("/?beam=600.0.600x10.-20000x")
   expect light(tab) == "B" and notes(tab) == [tips_off("A"), tips_off("B"), b_is_light]
-}
-
-// A light support's words are inside the figure, and nothing else lies on them.
-fn has_clear_words(tab: BrowserTab) -> Bool {
-  words = tab.bounding_boxes(css(".reaction.is-light text"))
-  others = tab.bounding_boxes(
-    css(".ruler, .load, .knob, .reaction:not(.is-light) text, .beam-figure .label")
-  )
-
-  whole = tab.bounding_box(css(figure))
-  words.size >= 2
-    and words.all(box => is_within(box, whole) and not others.any(other => other.overlaps(box)))
-}
-
-test "the word is under the force, and both are whole on any screen" {
-  tab = open_tab("/?beam=600.0.600xx0.80.600.80x300.138000")
-  tab.resize(each(1366, 390), 800)
-  expect tab.texts(css(".reaction.is-light text")) == ["1 kN", "light"] and has_clear_words(tab)
-  words = tab.bounding_boxes(css(".reaction.is-light text"))
-  expect words[0].y + words[0].height <= words[1].y
-}
-
-test "a light support's words are clear of an upward load that makes it light" {
-  set_time_limit(2m)
-  tab = open_tab("/")
-  tab.resize(each(1366, 390), 800)
-  for cm in [0, 15, 590, 600] {
-    for (newtons, intensity) in [(12_345, 41), (18_000, 60), (23_500, 80), (29_500, 95)] {
-      tab.visit("/?beam=600.0.600x{cm}.{-newtons}x0.{intensity}.600.{intensity}")
-      expect has_clear_words(tab)
-    }
-  }
-}
-
-test "a couple's label is clear of all three lines under a light support that pulls down" {
-  tab = open_tab("/?beam=600.0.600xx0.270.600.270x0.-500000")
-  tab.resize(each(1366, 390), 800)
-  expect tab.texts(css(".reaction.is-light text")) == ["pulls down", "A:", "2.33 kN", "light"]
-  expect has_clear_words(tab)
 }

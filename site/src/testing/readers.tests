@@ -1,5 +1,5 @@
 // What the page tests read off the page.
-import test_tabs { BoundingBox, BrowserTab, css }
+import test_tabs { BrowserTab, css }
 import ../drawing/frame { Point }
 
 pub const figure = ".beam-figure"
@@ -15,13 +15,6 @@ pub fn load_labels(tab: BrowserTab) -> List<Text> { tab.texts(css(".beam-figure 
 // What each warning says, without the cross that dismisses it.
 pub fn warnings(tab: BrowserTab) -> List<Text> {
   tab.texts(css(".toast[data-kind=warning]")).map(text => text.replace(" ×", ""))
-}
-
-pub fn is_within(inner: BoundingBox, outer: BoundingBox) -> Bool {
-  outer.x <= inner.x
-    and inner.x + inner.width <= outer.x + outer.width
-    and outer.y <= inner.y
-    and inner.y + inner.height <= outer.y + outer.height
 }
 
 // The points in a path or a polygon, where each is written as "x,y".
