@@ -31,6 +31,16 @@ test "the examples give the textbook's peaks, and opening one can be undone" {
   expect tab.address() == "/?beam=600.0.600xxx200.12000"
 }
 
+// The snow weighs 9, 9 and 12.6 kN, and its moment about A is 118.56 kN·m.
+test "the snowdrift arches most over B" {
+  tab = open_tab("/")
+  tab.resize(1366, 800)
+  choose(tab, "Examples", "Snow against a wall")
+  expect reactions(tab) == ["5.9 kN up", "24.7 kN up"]
+  expect greatest(tab) == ["8.4 kN·m", "arching at 4.8 m"]
+  expect turns(tab) == ["sagging to arching at 3.889 m"]
+}
+
 test "the page and its tables fit a phone" {
   tab = open_tab("/")
   tab.resize(360, 740)

@@ -1,4 +1,4 @@
-// Which part takes the keys after a drag.
+// Which part takes the keys after a drag, a click or a Tab.
 import test_tabs { css, open_tab, wait }
 import ./testing/gestures { finger, middle_of, mouse, pixels_per_meter }
 import ./testing/readers { says }
@@ -65,4 +65,15 @@ test "a press on an empty part of the figure takes the keys from a part" {
   mouse.drag(tab, (2.0, 50.0), (2.0, 50.0))
   tab.press("delete")
   expect tab.count("Load 1") == 1
+}
+
+test "Tab goes through the parts in the order that they're drawn, and on to the shear diagram" {
+  tab = open_tab("/?beam=600.0.600x100.5000x300.40.600.40x200.4000")
+  tab.resize(1366, 800)
+  tab.focus("Copy a link")
+  parts = ["Spread load", "Support A", "Support B", "Couple 1", "Load 1", "Corner 1", "Corner 2"]
+  for name in parts[..] + ["Shear force diagram"] {
+    tab.press("tab")
+    expect tab.is_focused(name)
+  }
 }

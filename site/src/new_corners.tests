@@ -1,6 +1,6 @@
 // Adding a corner to the spread load, by Add or from a plus.
 import test_tabs { BrowserTab, css, open_tab }
-import ./testing/gestures { mouse }
+import ./testing/gestures { middle_of, mouse }
 import ./testing/readers { greatest, reactions, says, warnings }
 
 with test_tabs
@@ -72,6 +72,24 @@ test "a plus is drawn where its corner will go" {
     tab.click(css(".bud"))
     expect center(tab, "[aria-label='Corner 2']") == plus
   }
+}
+
+test "a piece of the outline that's too short on the screen has no plus" {
+  tab = open_tab("/?beam=1000.0.1000xx0.40.100.40.1000.40")
+  for (width, meters) in [(1366, "0.5, 5.5"), (390, "5.5")] {
+    tab.resize(width, 800)
+    pluses = tab.bounding_boxes(css(".bud")).map(box => middle_of(tab, box))
+    expect pluses.map(place => place.0.to_fixed(1)).join(", ") == meters
+  }
+}
+
+test "an outline that has all ten corners has no plus" {
+  nine = List.filled_by(9, meters => "{meters * 100}.40").join(".")
+  tab = open_tab("/?beam=1000.0.1000xx{nine}")
+  tab.resize(1366, 800)
+  expect tab.count(css(".bud")) == 8
+  tab.visit("/?beam=1000.0.1000xx{nine}.1000.40")
+  expect tab.count("Corner 10") == 1 and tab.count(css(".bud")) == 0
 }
 
 test "a plus that's pulled or canceled gives no warning, but a shaky click does" {

@@ -1,5 +1,5 @@
 import test_tabs { BrowserTab, css, open_tab }
-import ../testing/readers { direction_of, way_of }
+import ../testing/readers { direction_of, greatest, way_of }
 
 with test_tabs
 
@@ -26,4 +26,13 @@ test "a wall is drawn in place of A and B, with arrows the way that it acts" {
   tab.visit("/?beam=300.Lxx")
   expect wall_labels(tab) == ["0 kN", "0 kN·m"]
   expect tab.count(css(".wall-force polygon, .wall-moment path")) == 0
+}
+
+test "a support that carries nothing has its words, but no arrow" {
+  tab = open_tab("/?beam=600.0.600x600.10000x")
+  tab.resize(1366, 800)
+  (a, b) = (".reaction:nth-child(1 of .reaction)", ".reaction:nth-child(2 of .reaction)")
+  expect tab.texts(css("{a} text")) == ["0 kN", "light"] and tab.count(css("{a} polygon")) == 0
+  expect tab.texts(css("{b} text")) == ["10 kN"] and direction_of(tab, "{b} polygon") == "up"
+  expect greatest(tab) == ["Nothing bends this beam yet."]
 }

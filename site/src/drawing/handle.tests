@@ -41,6 +41,27 @@ test "a beam with everything deleted keeps its supports, and says that nothing b
   expect tab.is_visible("Nothing bends this beam yet.") and tab.is_visible("Nowhere on this beam.")
 }
 
+test "an arrow key with Ctrl changes nothing, and Backspace removes a load" {
+  tab = open_tab("/?beam=600.0.600x200.10000.400.5000x")
+  tab.resize(1366, 800)
+  mouse.click(tab, "Load 1")
+  tab.press("ctrl+right")
+  expect says(tab, "Load 1") == "10 kN down at 2 m" and tab.is_disabled("Undo")
+  tab.press("backspace")
+  expect tab.address() == "/?beam=600.0.600x400.5000x"
+  expect reactions(tab) == ["1.67 kN up", "3.33 kN up"]
+}
+
+test "a support has no size for the up key to change" {
+  tab = open_tab("/?beam=600.0.600x200.10000x")
+  tab.resize(1366, 800)
+  mouse.click(tab, "Support B")
+  expect tab.is_focused("Support B")
+  before = tab.screen()
+  tab.press("up")
+  expect tab.screen() == before and tab.is_disabled("Undo")
+}
+
 const one_couple = "/?beam=1000.0.1000xxx300.15000"
 
 test "the keys move a couple, resize it through zero and remove it" {

@@ -2,7 +2,7 @@ import random
 import test_tabs { BrowserTab, css, open_tab }
 import ../testing/beams { opening_reactions }
 import ../testing/gestures { choose, enter }
-import ../testing/readers { reactions }
+import ../testing/readers { reactions, turns }
 
 with test_tabs
 
@@ -15,6 +15,17 @@ test "a puzzle is judged as the beam changes, and leads to the next" {
   expect tab.has_text(css(".puzzle"), "Solved.") and reactions(tab) == ["0 kN", "20 kN up"]
   tab.click("Next puzzle")
   expect tab.texts(css(".puzzle h2")) == ["Fair shares · 2 of 5"]
+}
+
+test "the serpent is the last puzzle, and is solved when the forces take turns" {
+  tab = open_tab("/")
+  tab.resize(1366, 800)
+  choose(tab, "Puzzles", "The serpent")
+  for i, meters in ["1", "6", "4", "9"] { enter(tab, "Load {i + 1} position", meters) }
+  expect card(tab) == "The serpent · 5 of 5" and tab.has_text(css(".puzzle"), "Solved.")
+  expect tab.count("Next puzzle") == 0 and reactions(tab) == ["6 kN up", "6 kN down"]
+  expect turns(tab)
+    == ["sagging to arching at 2.5 m", "arching to sagging at 5 m", "sagging to arching at 7.5 m"]
 }
 
 test "a spoiled puzzle can be started over, and an example ends it" {

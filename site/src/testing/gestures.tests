@@ -55,6 +55,11 @@ pub fn Pointer.release(self, tab: BrowserTab) {
   if self == :finger { tab.finger_up() } else { tab.pointer_up() }
 }
 
+pub fn Pointer.click(self, tab: BrowserTab, name: Str) {
+  @press(tab, grip_of(tab, name))
+  @release(tab)
+}
+
 // This is a drag that hasn't been let go.
 pub fn Pointer.pull(self, tab: BrowserTab, from: Place, to: Place) {
   @press(tab, from)
