@@ -54,8 +54,10 @@ fn description(part: Part, beam: Beam) -> Text {
   amount = part.amount(beam) else return place
   if part is :corner(_) { return "{numbers.intensity(amount)} kN/m at {place}" }
   if part is :couple(_) {
-    return "{numbers.torque(amount.abs())} kN·m{numbers.way_of_turning(amount)} at {place}"
+    moment = numbers.moment_from_newton_meters(amount.abs())
+    return "{moment} kN·m{numbers.way_of_turning(amount)} at {place}"
   }
 
-  "{numbers.force(amount.abs())} kN {if amount < 0 { "up" } else { "down" }} at {place}"
+  force = numbers.force_from_whole_newtons(amount.abs())
+  "{force} kN {if amount < 0 { "up" } else { "down" }} at {place}"
 }

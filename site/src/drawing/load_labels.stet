@@ -41,12 +41,13 @@ fn tags(scene: Scene, beam: Beam) -> List<Tag> {
   for i, load in beam.loads {
     if beam.loads[..i].has(load) { continue }
     count = beam.loads.count(other => other == load)
-    text = "{if count > 1 { "{count} × " } else { "" }}{numbers.force(load.force.abs())} kN"
+    force = "{numbers.force_from_whole_newtons(load.force.abs())} kN"
+    text = if count > 1 { "{count} × {force}" } else { force }
     found.push(Tag.of(text, scene.arrow_tail(load), scene.frame.width))
   }
 
   for couple in beam.couples {
-    text = "{numbers.torque(couple.torque.abs())} kN·m"
+    text = "{numbers.moment_from_newton_meters(couple.torque.abs())} kN·m"
     found.push(Tag.of(text, scene.couple_knob(couple), scene.frame.width))
   }
 

@@ -25,7 +25,11 @@ pub fn Quantity.at(self, stretch: Stretch, x: Microns) -> Fraction {
 }
 
 pub fn Quantity.write(self, value: Fraction) -> Text {
-  if self == :shear { numbers.shear(value) } else { numbers.moment(value) }
+  if self == :shear {
+    numbers.force_from_trillionths(value)
+  } else {
+    numbers.moment_from_trillionths(value)
+  }
 }
 
 // The values that a diagram has room for, which always include zero.

@@ -34,7 +34,7 @@ pub fn for_shear(plot: Plot, analysis: Analysis) -> List<Label> {
 
 pub fn for_moment(plot: Plot, analysis: Analysis) -> List<Label> {
   peaks = analysis.peaks.map(peak => Label {
-    text: "greatest {numbers.moment(peak.moment)}",
+    text: "greatest {numbers.moment_from_trillionths(peak.moment)}",
     center: beside(plot, (peak.from + peak.to) / 2, peak.moment, 16.0)
       + Point { x: toward(peak.side(analysis.stretches)), y: 0.0 },
     is_strong: true,

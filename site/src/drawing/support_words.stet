@@ -69,8 +69,8 @@ pub fn for_beam(scene: Scene, beam: Beam) -> List<Words> {
 
 fn at_the_wall(scene: Scene, beam: Beam) -> (Words, Words) {
   reactions = Reactions.of(beam)
-  force = "{numbers.reaction(reactions.at(:wall).abs())} kN"
-  moment = "{numbers.turning(reactions.moment().abs())} kN·m"
+  force = "{numbers.force_from_newtons(reactions.at(:wall).abs())} kN"
+  moment = "{numbers.moment_from_newton_cm(reactions.moment().abs())} kN·m"
   flagged = if reactions.pulls_down(:wall) { "{force}, {flag}" } else { force }
   (
     beside_the_wall(scene, beam, flagged, reaction_bottom - 14.0),
@@ -91,7 +91,7 @@ fn under_both(scene: Scene, beam: Beam) -> (Words, Words) {
 
 fn under(scene: Scene, beam: Beam, support: Support) -> Words {
   reactions = Reactions.of(beam)
-  var lines: List<List<Text>> = [["{numbers.reaction(reactions.at(support).abs())} kN"]]
+  var lines: List<List<Text>> = [["{numbers.force_from_newtons(reactions.at(support).abs())} kN"]]
   if reactions.pulls_down(support) { lines.push([flag]) }
   if reactions.is_light(support) { lines.push(["light"]) }
   y = reaction_bottom + 4.5 + F64(lines.size) * line_height / 2.0

@@ -38,7 +38,9 @@ view GreatestMoment() {
   <div id="greatest">
     <h2>"Greatest moment"</h2>
     if bench.analysis.peaks.first() is some(first) {
-      <p class="headline">{numbers.moment(first.moment.abs())}<small>" kN·m"</small></p>
+      <p class="headline">
+        {numbers.moment_from_trillionths(first.moment.abs())}<small>" kN·m"</small>
+      </p>
     } else {
       <p class="muted">"Nothing bends this beam yet."</p>
     }
@@ -71,7 +73,7 @@ view Reactions() {
             {if has_wall { "Force" } else { support.label }}
           </dt>
           <dd>
-            {numbers.reaction(force.abs())}
+            {numbers.force_from_newtons(force.abs())}
             <small>
               " kN"
               if reactions.pulls_down(support) { " down" } else if force.numerator > 0 { " up" }
@@ -119,7 +121,7 @@ view WallMoment(moment: Fraction) {
   <div>
     <dt>"Moment"</dt>
     <dd>
-      {numbers.turning(moment.abs())}
+      {numbers.moment_from_newton_cm(moment.abs())}
       <small>" kN·m{numbers.way_of_turning(moment.numerator)}"</small>
     </dd>
   </div>

@@ -17,45 +17,46 @@ fn pivot(beam: Beam) -> Position {
   beam.position_of(if beam.has_wall() { :wall } else { :a })
 }
 
-// An upward force and its counterclockwise moment, both times the reactions' denominator.
-data Entry { name: Text, force: Int, at: Text, moment: Int }
+// One term of the balance: an upward force and its counterclockwise moment, both times the
+// reactions' denominator.
+data Term { name: Text, force: Int, at: Text, moment: Int }
 
 // The last line is the total of the others. It's added up here, and not just written as zero.
 pub fn lines(beam: Beam, reactions: Reactions) -> List<Line> {
   denominator = reactions.denominator
-  var entries = point_loads(beam, denominator)
+  var terms = point_loads(beam, denominator)
     + ramps(beam)
     + couples(beam, denominator)
     + supports(beam, reactions)
-  entries.push(Entry {
+  terms.push(Term {
     name: "Total",
-    force: entries.sum(entry => entry.force),
+    force: terms.sum(term => term.force),
     at: "",
-    moment: entries.sum(entry => entry.moment),
+    moment: terms.sum(term => term.moment),
   })
 
-  entries.map(entry => Line {
-    name: entry.name,
-    force: numbers.reaction(Fraction { numerator: entry.force, denominator }),
-    at: entry.at,
-    moment: numbers.turning(Fraction { numerator: entry.moment, denominator }),
+  terms.map(term => Line {
+    name: term.name,
+    force: numbers.force_from_newtons(Fraction { numerator: term.force, denominator }),
+    at: term.at,
+    moment: numbers.moment_from_newton_cm(Fraction { numerator: term.moment, denominator }),
   })
 }
 
-fn acting_at(beam: Beam, part: Part, force: Int) -> Entry {
+fn acting_at(beam: Beam, part: Part, force: Int) -> Term {
   at = part.position(beam)
-  Entry { name: part.title(), force, at: numbers.meters(at), moment: force * (at - pivot(beam)) }
+  Term { name: part.title(), force, at: numbers.meters(at), moment: force * (at - pivot(beam)) }
 }
 
-fn point_loads(beam: Beam, denominator: Int) -> List<Entry> {
+fn point_loads(beam: Beam, denominator: Int) -> List<Term> {
   List.filled_by(
     beam.loads.size,
     i => acting_at(beam, :load(i), -beam.loads[i].force * denominator),
   )
 }
 
-fn couples(beam: Beam, denominator: Int) -> List<Entry> {
-  List.filled_by(beam.couples.size, i => Entry {
+fn couples(beam: Beam, denominator: Int) -> List<Term> {
+  List.filled_by(beam.couples.size, i => Term {
     name: Part.couple(i).title(),
     force: 0,
     at: numbers.meters(beam.couples[i].at),
@@ -63,20 +64,20 @@ fn couples(beam: Beam, denominator: Int) -> List<Entry> {
   })
 }
 
-fn supports(beam: Beam, reactions: Reactions) -> List<Entry> {
+fn supports(beam: Beam, reactions: Reactions) -> List<Term> {
   forces = beam.supports()
     .map(support => acting_at(beam, :support(support), Int(reactions.at(support).numerator)))
 
   if not beam.has_wall() { return forces }
   [
-    Entry { ..forces[0], name: "Wall's force" },
-    Entry { ..forces[0], name: "Wall's moment", force: 0, moment: reactions.wall_moment },
+    Term { ..forces[0], name: "Wall's force" },
+    Term { ..forces[0], name: "Wall's moment", force: 0, moment: reactions.wall_moment },
   ]
 }
 
 // Each ramp of the spread load acts as one force at its centroid.
-fn ramps(beam: Beam) -> List<Entry> {
-  beam.ramps().filter(ramp => ramp_weight(ramp) > 0).map(ramp => Entry {
+fn ramps(beam: Beam) -> List<Term> {
+  beam.ramps().filter(ramp => ramp_weight(ramp) > 0).map(ramp => Term {
     name: "Spread, {numbers.meters(ramp.left.at)} to {numbers.meters(ramp.right.at)} m",
     force: -ramp_weight(ramp) * beam.span(),
     at: numbers.rounded(

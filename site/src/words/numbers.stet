@@ -43,11 +43,26 @@ pub fn places(from: Int, to: Int) -> Text {
   if to - from <= 2 { "{place((from + to) / 2)} m" } else { "{place(from)} to {place(to)} m" }
 }
 
-pub fn force(newtons: Int) -> Text { decimal(newtons, 3) }
-pub fn torque(newton_meters: Int) -> Text { decimal(newton_meters, 3) }
 pub fn intensity(newtons_per_cm: Int) -> Text { decimal(newtons_per_cm, 1) }
-pub fn reaction(newtons: Fraction) -> Text { quantity(newtons, 3) }
-pub fn turning(newton_cm: Fraction) -> Text { quantity(newton_cm, 5) }
+
+// Every force is written in kN, and every moment in kN·m. Each function is named for the unit that
+// it takes. These two take the sizes that a beam keeps, and write them in full.
+pub fn force_from_whole_newtons(newtons: Int) -> Text { decimal(newtons, 3) }
+pub fn moment_from_newton_meters(newton_meters: Int) -> Text { decimal(newton_meters, 3) }
+
+// These take what was worked out, such as a reaction, and round it.
+pub fn force_from_newtons(newtons: Fraction) -> Text { quantity(newtons, 3) }
+pub fn moment_from_newton_cm(newton_cm: Fraction) -> Text { quantity(newton_cm, 5) }
+
+// A stretch's formulas give trillionths of a newton, and of a newton centimeter.
+pub fn force_from_trillionths(value: Fraction) -> Text { quantity(value, 12 + 3) }
+
+// A crest may have been read a hair too low, which mustn't turn an exact 3.125 into 3.12. Every
+// moment is given that hair, so that a cut and a peak of the same size are written alike.
+pub fn moment_from_trillionths(value: Fraction) -> Text {
+  hair = value.numerator.sign() * most_shortfall * value.denominator
+  quantity(Fraction { ..value, numerator: value.numerator + hair }, 12 + 5)
+}
 
 // This follows a moment's size. A zero has no direction.
 pub fn way_of_turning(counterclockwise: i128) -> Text {
@@ -55,22 +70,12 @@ pub fn way_of_turning(counterclockwise: i128) -> Text {
   if counterclockwise > 0 { " counterclockwise" } else { " clockwise" }
 }
 
-// These take the trillionths that a stretch's formulas give.
-pub fn shear(value: Fraction) -> Text { quantity(value, 12 + 3) }
-
-// A crest may have been read a hair too low, which mustn't turn an exact 3.125 into 3.12. Every
-// moment is given that hair, so that a cut and a peak of the same size are written alike.
-pub fn moment(value: Fraction) -> Text {
-  hair = value.numerator.sign() * most_shortfall * value.denominator
-  quantity(Fraction { ..value, numerator: value.numerator + hair }, 12 + 5)
-}
-
 expect meters(250) == "2.5" and meters(1000) == "10" and meters(5) == "0.05"
-expect force(-500) == "−0.5"
-expect reaction(Fraction { numerator: 20_000, denominator: 3 }) == "6.67"
-expect reaction(Fraction { numerator: -1005 }) == "−1.01"
-expect reaction(Fraction { numerator: -1, denominator: 3 }) == "−0.0003"
-expect moment(Fraction { numerator: 0 }) == "0"
-expect moment(Fraction { numerator: -1, denominator: 24_000_000 }) == "≈0"
+expect force_from_whole_newtons(-500) == "−0.5"
+expect force_from_newtons(Fraction { numerator: 20_000, denominator: 3 }) == "6.67"
+expect force_from_newtons(Fraction { numerator: -1005 }) == "−1.01"
+expect force_from_newtons(Fraction { numerator: -1, denominator: 3 }) == "−0.0003"
+expect moment_from_trillionths(Fraction { numerator: 0 }) == "0"
+expect moment_from_trillionths(Fraction { numerator: -1, denominator: 24_000_000 }) == "≈0"
 expect places(1_999_999, 4_000_001) == "2 to 4 m"
 expect places(1_062_499, 1_062_501) == "1.063 m"

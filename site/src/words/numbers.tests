@@ -11,7 +11,8 @@ test "a greatest moment is written as the textbook's exact one would be rounded"
         corners = [0, loaded * 100].map(at => corner(at, intensity))
         peaks = Analysis.of(Beam { length: span * 100, a: 0, b: span * 100, corners }).peaks
         (above, below) = (intensity * (loaded * (2 * span - loaded)).pow(2), 8 * span * span)
-        expect moment(peaks[0].moment) == decimal((100 * above + below / 2) / below, 2)
+        expect moment_from_trillionths(peaks[0].moment)
+          == decimal((100 * above + below / 2) / below, 2)
       }
     }
   }
