@@ -6,7 +6,7 @@ import ./frame { Frame }
 
 pub type Direction = left | right
 
-fn breaks(analysis: Analysis) -> List<Int> {
+pub fn breaks(analysis: Analysis) -> List<Int> {
   [0] + analysis.stretches.map(stretch => Int(stretch.to))
 }
 

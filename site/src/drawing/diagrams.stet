@@ -3,6 +3,7 @@ import ../bench
 import ../probe
 import ../words/numbers
 import ./cut_marks { CutOnPlot, reading }
+import ./cut_stops
 import ./frame { Frame }
 import ./labels { Labels }
 import ./plot { Plot, Quantity, height }
@@ -107,7 +108,7 @@ view Diagram(plot: Plot, children: view()) {
     on.mousedown.prevent={}
     on.blur={probe.clear()}
   >
-    for i, cm in [0] + bench.analysis.stretches.map(stretch => Int(stretch.to)) key i {
+    for i, cm in cut_stops.breaks(bench.analysis) key i {
       <line class="guide" x1={frame.x(cm)} x2={frame.x(cm)} y1="4" y2={height}/>
     }
     <line class="axis" x1={frame.left()} x2={frame.right()} y1={plot.zero_y()} y2={plot.zero_y()}/>

@@ -30,46 +30,61 @@ pub view Editor() {
         <label>"Support {support.label}"<Field entry={:position(:support(support))}/></label>
       }
     </div>
-    <div class="group" tabindex="-1">
-      <header>
-        <h2>"Point loads"<small>" (minus is up)"</small></h2>
-        <Add
-          aria-label="Add a point load"
-          disabled={beam.loads.size == max_loads}
-          on.click={bench.change(changes.with_load(bench.beam))}
-        />
-      </header>
-      for i in 0..beam.loads.size { <PartRow part={:load(i)}/> }
-      if beam.loads.is_empty() { <p class="muted">"There are none."</p> }
-    </div>
-    <div class="group" tabindex="-1">
-      <header>
-        <h2>"Spread load"</h2>
-        <Add
-          aria-label={if beam.corners.is_empty() { "Add a spread load" } else { "Add a corner" }}
-          disabled={beam.corners.size == max_corners}
-          on.click={bench.apply(changes.with_more_outline(bench.beam))}
-        />
-      </header>
-      for i in 0..beam.corners.size { <PartRow part={:corner(i)}/> }
-      if beam.corners.is_empty() { <p class="muted">"There isn't one."</p> }
-    </div>
-    <div class="group" tabindex="-1">
-      <header>
-        <h2>"Couples"<small>" (plus is counterclockwise)"</small></h2>
-        <Add
-          aria-label="Add a couple"
-          disabled={beam.couples.size == max_couples}
-          on.click={bench.change(changes.with_couple(bench.beam))}
-        />
-      </header>
-      for i in 0..beam.couples.size { <PartRow part={:couple(i)}/> }
-      if beam.couples.is_empty() { <p class="muted">"There are none."</p> }
-    </div>
+    <Group
+      title="Point loads"
+      hint="minus is up"
+      parts={List.filled_by(beam.loads.size, i => Part.load(i))}
+      most={max_loads}
+      add_label="Add a point load"
+      on.add={bench.change(changes.with_load(bench.beam))}
+    />
+    <Group
+      title="Spread load"
+      parts={List.filled_by(beam.corners.size, i => Part.corner(i))}
+      most={max_corners}
+      if_empty="There isn't one."
+      add_label={if beam.corners.is_empty() { "Add a spread load" } else { "Add a corner" }}
+      on.add={bench.apply(changes.with_more_outline(bench.beam))}
+    />
+    <Group
+      title="Couples"
+      hint="plus is counterclockwise"
+      parts={List.filled_by(beam.couples.size, i => Part.couple(i))}
+      most={max_couples}
+      add_label="Add a couple"
+      on.add={bench.change(changes.with_couple(bench.beam))}
+    />
   </section>
 }
 
-view Add(...button) {<button class="small" ...><Icon name={icons.plus}/>"Add"</button>}
+// The parts of one kind. It takes the focus when the row that had it is removed.
+view Group(
+  title: Str,
+  parts: List<Part>,
+  most: Int,
+  add_label: Str,
+  hint: Str? = none,
+  if_empty: Str = "There are none.",
+  on.add,
+) {
+  <div class="group" tabindex="-1">
+    <header>
+      <h2>
+        {title} if hint is some(words) { <small>" ({words})"</small> }
+      </h2>
+      <button
+        class="small"
+        aria-label={add_label}
+        disabled={parts.size == most}
+        on.click={on.add()}
+      >
+        <Icon name={icons.plus}/>"Add"
+      </button>
+    </header>
+    for part in parts key part { <PartRow part={part}/> }
+    if parts.is_empty() { <p class="muted">{if_empty}</p> }
+  </div>
+}
 
 view PartRow(part: Part) {
   <div class="part">
