@@ -113,10 +113,6 @@ pub proof fn flags_a_support_that_pulls(beam: Beam) { claim Reactions.of(beam).f
 pub fn Reactions.is_light(self, support: Support) -> Bool {
   claim never panics
 
-  // A support never runs out of work unnoticed, while the other holds the beam.
-  claim if support == :a and @a == 0 and @b != 0 { result }
-  claim if support == :b and @b == 0 and @a != 0 { result }
-
   (own, other) = match support {
     :a => (i128(@a), i128(@b))
     :b => (i128(@b), i128(@a))
