@@ -35,7 +35,7 @@ test "whatever a drag or a click takes, that part has the focus afterward" {
   pointer = each(mouse, finger)
   tab = open_tab("/?beam={each(layouts[0], layouts[1])}")
   tab.resize(390, 800)
-  boxes = tab.bounding_boxes(css(".knob, .trestle text, .bud, .spread"))
+  boxes = tab.bounding_boxes(css(".knob, .trestle text, .plus, .spread"))
   for (x, y) in boxes.map(box => middle_of(tab, box)) {
     for travel in [0.0, -20.0 / pixels_per_meter(tab)] {
       pointer.press(tab, (x, y))

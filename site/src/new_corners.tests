@@ -7,7 +7,7 @@ with test_tabs
 
 test "a new corner goes where it leaves the answers alone, by Add or by the plus" {
   tab = open_tab("/?beam=600.0.600xx0.0.600.125")
-  for target in ["Add a corner", css(".bud")] {
+  for target in ["Add a corner", css(".plus")] {
     tab.click(target)
     expect reactions(tab) == ["12.5 kN up", "25 kN up"]
     expect greatest(tab) == ["28.87 kN·m", "sagging at 3.464 m"]
@@ -49,8 +49,8 @@ test "each way of adding a corner warns just when a formula changes" {
       before = formulas(tab)
       match way {
         :button => tab.click("Add a corner")
-        :click => tab.click(css(".bud"))
-        :tap => tab.tap(css(".bud"))
+        :click => tab.click(css(".plus"))
+        :tap => tab.tap(css(".plus"))
       }
 
       expect tab.count("Corner 3") == 1
@@ -68,8 +68,8 @@ test "a plus is drawn where its corner will go" {
   tab = open_tab("/")
   for address in ["/?beam=600.0.600xx0.0.599.0", "/?beam=600.0.600xx0.0.600.111", no_exact_place] {
     tab.visit(address)
-    plus = center(tab, ".bud")
-    tab.click(css(".bud"))
+    plus = center(tab, ".plus")
+    tab.click(css(".plus"))
     expect center(tab, "[aria-label='Corner 2']") == plus
   }
 }
@@ -78,7 +78,7 @@ test "a piece of the outline that's too short on the screen has no plus" {
   tab = open_tab("/?beam=1000.0.1000xx0.40.100.40.1000.40")
   for (width, meters) in [(1366, "0.5, 5.5"), (390, "5.5")] {
     tab.resize(width, 800)
-    pluses = tab.bounding_boxes(css(".bud")).map(box => middle_of(tab, box))
+    pluses = tab.bounding_boxes(css(".plus")).map(box => middle_of(tab, box))
     expect pluses.map(place => place.0.to_fixed(1)).join(", ") == meters
   }
 }
@@ -87,9 +87,9 @@ test "an outline that has all ten corners has no plus" {
   nine = List.filled_by(9, meters => "{meters * 100}.40").join(".")
   tab = open_tab("/?beam=1000.0.1000xx{nine}")
   tab.resize(1366, 800)
-  expect tab.count(css(".bud")) == 8
+  expect tab.count(css(".plus")) == 8
   tab.visit("/?beam=1000.0.1000xx{nine}.1000.40")
-  expect tab.count("Corner 10") == 1 and tab.count(css(".bud")) == 0
+  expect tab.count("Corner 10") == 1 and tab.count(css(".plus")) == 0
 }
 
 test "a plus that's pulled or canceled gives no warning, but a shaky click does" {

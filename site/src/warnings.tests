@@ -30,7 +30,7 @@ test "of two warnings with the same words, only the one that's undone goes" {
 
 test "a rounded corner's warning goes when it's undone, whether Add or the plus made it" {
   tab = open_tab("/?beam=600.0.600xx0.0.600.7")
-  for target in ["Add a corner", css(".bud")] {
+  for target in ["Add a corner", css(".plus")] {
     tab.click(target)
     expect warnings(tab).size == 1
     tab.click("Undo")

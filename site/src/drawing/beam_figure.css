@@ -39,8 +39,8 @@
 :global(.handle:focus-visible) :is(.reach, .spread) { stroke: var(--ring); stroke-width: 2.5 }
 
 .knob { fill: var(--paper); stroke: currentColor; stroke-width: 2.75 }
-.corner, .bud { color: var(--spread) }
+.corner, .plus { color: var(--spread) }
 
-.bud { cursor: copy }
-.bud :not(.reach) { fill: var(--paper); stroke: currentColor; stroke-width: 1.1 }
-.dragging .bud { opacity: 0 }
+.plus { cursor: copy }
+.plus :not(.reach) { fill: var(--paper); stroke: currentColor; stroke-width: 1.1 }
+.dragging .plus { opacity: 0 }

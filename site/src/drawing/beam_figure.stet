@@ -65,7 +65,7 @@ pub view BeamFigure(scene: Scene) {
       height={beam_bottom - beam_top}
       rx="2"
     />
-    <Buds scene={scene}/>
+    <Pluses scene={scene}/>
     for i, support in bench.beam.supports() key support {
       if support == :wall {
         <Wall frame={frame}/>
@@ -125,10 +125,10 @@ view SpreadLoad(scene: Scene) {
   }
 }
 
-view Buds(scene: Scene) {
+view Pluses(scene: Scene) {
   for (ramp, center) in scene.pluses(bench.beam) key ramp {
     <g
-      class="bud"
+      class="plus"
       class.hovered={pointing.hovered == Target.plus(ramp)}
       transform="translate({center.x} {center.y})"
     >
