@@ -1,3 +1,4 @@
+/* The sizes that a press or a label depends on are in shapes.stet. */
 .beam { fill: var(--steel) }
 
 .ruler { color: var(--muted-foreground) }
@@ -29,8 +30,8 @@
 .dragging, .dragging :global(.handle) { cursor: grabbing }
 
 /* These are wider than what they stand for, and show the hand where targets.stet lets a part be taken. */
-.shaft { stroke: transparent; stroke-width: 20 }
-.ring { fill: none; stroke: transparent; stroke-width: 18 }
+.shaft { stroke: transparent }
+.ring { fill: none; stroke: transparent }
 .reach { fill: currentColor; fill-opacity: 0; transition: fill-opacity 120ms }
 :global(.hovered) .reach, :global(.held) .reach { fill-opacity: 0.14 }
 :global(.hovered) .spread, :global(.held) .spread { fill-opacity: 0.45 }
@@ -38,9 +39,9 @@
 :global(.handle:focus) .reach { fill-opacity: 0.14 }
 :global(.handle:focus-visible) :is(.reach, .spread) { stroke: var(--ring); stroke-width: 2.5 }
 
-.knob { fill: var(--paper); stroke: currentColor; stroke-width: 2.75 }
+.knob { fill: var(--paper); stroke: currentColor }
 .corner, .plus { color: var(--spread) }
 
 .plus { cursor: copy }
-.plus :not(.reach) { fill: var(--paper); stroke: currentColor; stroke-width: 1.1 }
+.plus :not(.reach) { fill: var(--paper); stroke: currentColor }
 .dragging .plus { opacity: 0 }

@@ -10,10 +10,8 @@ import ./handle { Handle }
 import ./labels { Labels }
 import ./load_labels
 import ./pointing
-import ./scene {
-  Scene, arrow, beam_bottom, beam_top, couple_radius, height, knob_reach, letter_y, plus_reach,
-  reaction_bottom, reaction_top, ruler_y, support_reach,
-}
+import ./scene { Scene, beam_bottom, beam_top, height, reaction_bottom, reaction_top, ruler_y }
+import ./shapes { arrow, couple_radius, ground_edge, ground_y, hatch_length }
 import ./support_words { Words, Written }
 import ./targets { Target }
 import ./wall { Wall, WallReactions }
@@ -121,34 +119,58 @@ view HeldPosition(frame: Frame) {
 view SpreadLoad(scene: Scene) {
   <polygon class="spread" points={scene.outline(bench.beam.corners)}/>
   for i, tail in scene.rain(bench.beam) key i {
-    <polygon class="rain" points={arrow(tail, beam_top, 1.4)}/>
+    <polygon class="rain" points={arrow(tail, beam_top, shapes.rain_thickness)}/>
   }
 }
 
 view Pluses(scene: Scene) {
+  arm = shapes.plus_radius / 2.0
+
   for (ramp, center) in scene.pluses(bench.beam) key ramp {
     <g
       class="plus"
       class.hovered={pointing.hovered == Target.plus(ramp)}
       transform="translate({center.x} {center.y})"
     >
-      <circle class="reach" r={plus_reach}/>
-      <circle r="6"/>
-      <path d="M-3,0 H3 M0,-3 V3"/>
+      <circle class="reach" r={shapes.plus_reach}/>
+      <circle r={shapes.plus_radius} stroke-width={shapes.plus_stroke}/>
+      <path d="M{-arm},0 H{arm} M0,{-arm} V{arm}" stroke-width={shapes.plus_stroke}/>
     </g>
   }
 }
 
 view Knob(center: Point) {
-  <circle class="reach" cx={center.x} cy={center.y} r={knob_reach}/>
-  <circle class="knob" cx={center.x} cy={center.y} r="6.5"/>
+  <circle class="reach" cx={center.x} cy={center.y} r={shapes.knob_reach}/>
+  <circle
+    class="knob"
+    cx={center.x}
+    cy={center.y}
+    r={shapes.knob_radius}
+    stroke-width={shapes.knob_stroke}
+  />
+}
+
+// This can't be seen. It shows the hand where a press would take the line that it lies on.
+view Shaft(from: Point, to: Point) {
+  <line
+    class="shaft"
+    x1={from.x}
+    y1={from.y}
+    x2={to.x}
+    y2={to.y}
+    stroke-width={2.0 * shapes.line_reach}
+  />
 }
 
 view LoadArrow(scene: Scene, load: PointLoad) {
   (tail, tip) = (scene.arrow_tail(load), scene.arrow_tip(load))
 
-  <line class="shaft" x1={tail.x} y1={tail.y} x2={tip.x} y2={tip.y}/>
-  <polygon class="load" class.idle={load.force == 0} points={arrow(tail, tip.y, 3.6)}/>
+  <Shaft from={tail} to={tip}/>
+  <polygon
+    class="load"
+    class.idle={load.force == 0}
+    points={arrow(tail, tip.y, shapes.load_thickness)}
+  />
   <Knob center={tail}/>
 }
 
@@ -159,8 +181,14 @@ view CoupleArrow(scene: Scene, couple: Couple) {
   root = center.y - way * couple_radius
 
   <g class="couple" class.idle={couple.torque == 0}>
-    <circle class="ring" cx={center.x} cy={center.y} r={couple_radius}/>
-    <line class="shaft" x1={knob.x} y1={knob.y} x2={knob.x} y2={root}/>
+    <circle
+      class="ring"
+      cx={center.x}
+      cy={center.y}
+      r={couple_radius}
+      stroke-width={2.0 * (shapes.line_reach - 1.0)}
+    />
+    <Shaft from={knob} to={Point { ..knob, y: root }}/>
     <line class="stalk" x1={knob.x} y1={knob.y} x2={knob.x} y2={root}/>
     <Curl
       center={center}
@@ -175,21 +203,24 @@ view CoupleArrow(scene: Scene, couple: Couple) {
 
 // A is drawn as a pin and B as a roller, as they are in a textbook.
 view Trestle(x: F64, support: Support) {
+  foot = if support == :a { shapes.pin_foot } else { shapes.roller_foot }
+  hatching = [-16, -7, 2, 11, 20].map(top => "M{top},{ground_y} l{-hatch_length},{hatch_length}")
+
   <g
     class="trestle"
     class.pulls={bench.analysis.reactions.pulls_down(support)}
     class.is-light={bench.analysis.reactions.is_light(support)}
     transform="translate({x} {beam_bottom})"
   >
-    <circle class="reach" cy={letter_y - beam_bottom} r={support_reach}/>
-    if support == :a {
-      <path class="body" d="M0,1 L18,33 H-18 Z"/>
-    } else {
-      <path class="body" d="M0,1 L17,26 H-17 Z"/>
-      for wheel in [-10, 0, 10] { <circle class="body" cx={wheel} cy="29.5" r="3"/> }
+    <circle class="reach" cy={shapes.letter_y} r={shapes.letter_reach}/>
+    <path class="body" d="M0,{shapes.apex_y} L{foot.x},{foot.y} H{-foot.x} Z"/>
+    if support == :b {
+      for wheel in [-10, 0, 10] {
+        <circle class="body" cx={wheel} cy={(foot.y + ground_y) / 2.0} r="3"/>
+      }
     }
-    <path d="M-23,33 H23 M-16,33 l-5,5 M-7,33 l-5,5 M2,33 l-5,5 M11,33 l-5,5 M20,33 l-5,5"/>
-    <text y={if support == :a { 23 } else { 18 }}>
+    <path d="M{-ground_edge},{ground_y} H{ground_edge} {hatching.join(" ")}"/>
+    <text y={if support == :a { shapes.pin_letter_y } else { shapes.roller_letter_y }}>
       {support.label}
     </text>
   </g>
@@ -205,9 +236,9 @@ view Reaction(scene: Scene, words: Words) {
 
   <g class="reaction" class.pulls={pulls} class.is-light={is_light}>
     if pulls {
-      <polygon points={arrow(Point { x, y: top }, bottom, 3.2)}/>
+      <polygon points={arrow(Point { x, y: top }, bottom, shapes.reaction_thickness)}/>
     } else if force.numerator > 0 {
-      <polygon points={arrow(Point { x, y: bottom }, top, 3.2)}/>
+      <polygon points={arrow(Point { x, y: bottom }, top, shapes.reaction_thickness)}/>
     }
     <Written words={words}/>
   </g>

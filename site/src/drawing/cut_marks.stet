@@ -5,7 +5,8 @@ import ../statics/fraction { Fraction }
 import ../statics/zone { Bend }
 import ./frame { Frame, Point }
 import ./plot { Plot, Quantity }
-import ./scene { arrow, beam_middle, ruler_y }
+import ./scene { beam_middle, ruler_y }
+import ./shapes { arrow }
 
 fn values_at(cut: Cut, quantity: Quantity) -> List<Fraction> {
   if quantity == :shear { cut.shears() } else { cut.moments() }

@@ -1,5 +1,6 @@
 // Numbers that are written on a figure, where there may not be room for them all.
 import ./frame { Point }
+import ./shapes { knob_edge }
 
 // A rectangle, which reaches equally far on each side of its center.
 pub data Area { center: Point, reach: Point }
@@ -124,7 +125,7 @@ pub view Labels(wanted: List<Label>, width: F64) {
   for i, label in shown key i {
     knob = label.points_to else continue
     from = label.area().nearest_to(knob)
-    rim = knob + (from - knob) * (8.0 / from.distance_to(knob))
+    rim = knob + (from - knob) * (knob_edge / from.distance_to(knob))
     <path class="leader" d="M{from.pair()} L{rim.pair()}"/>
   }
   for i, label in shown key i {

@@ -5,11 +5,15 @@ import ./frame { Point }
 import ./labels { Area, Label }
 import ./obstacles
 import ./scene { Scene, beam_bottom, beam_middle, beam_top, lowest_text }
+import ./shapes { knob_edge, knob_radius }
 
-const above = Point { x: 0.0, y: -18.0 }
+const above = Point { x: 0.0, y: -(knob_edge + 10.0) }
 
 // A label that's further than this from its knob gets a line to it.
-const longest_gap = 22.0
+const longest_gap = knob_edge + 14.0
+
+// A line passes a knob if it crosses a square of this reach, which about fits inside the knob.
+const knob_core = (knob_radius / F64(2).sqrt()).ceil()
 
 // The label of a point load or a couple, in its usual place just beyond the knob.
 data Tag { label: Label, knob: Point }
@@ -100,7 +104,7 @@ fn Tag.line_crosses(self, area: Area, place: Area) -> Bool {
 // This is in pixels. A label could be taken for another's if its line passes that one's knob, or if
 // it's on the far side of the beam.
 fn Tag.awkwardness_of(self, place: Area, all: [Tag]) -> F64 {
-  reach = Point { x: 5.0, y: 5.0 }
+  reach = Point { x: knob_core, y: knob_core }
   passed = all.count(other => @line_crosses(Area { center: other.knob, reach }, place))
   is_across = (place.center.y < beam_middle) != (@knob.y < beam_middle)
   place.center.distance_to(@knob) + 20.0 * F64(passed) + if is_across { 60.0 } else { 0.0 }

@@ -2,13 +2,13 @@
 import ../statics/beam { Beam, Support }
 import ./frame { Point }
 import ./labels { Area }
-import ./scene {
-  Scene, beam_bottom, beam_middle, couple_radius, inward, reaction_bottom, reaction_top,
-  wall_half_height, wall_moment_radius, wall_thickness,
+import ./scene { Scene, beam_bottom, beam_middle, inward, reaction_bottom, reaction_top }
+import ./shapes {
+  couple_room, knob_room, reaction_room, trestle_room, wall_half_height, wall_moment_room,
+  wall_thickness,
 }
 
-// This takes in an arrow's head and its knob.
-const margin = Point { x: 10.0, y: 10.0 }
+const margin = Point { x: knob_room, y: knob_room }
 
 pub fn all(scene: Scene, beam: Beam) -> List<Area> {
   arrows(scene, beam)
@@ -18,7 +18,7 @@ pub fn all(scene: Scene, beam: Beam) -> List<Area> {
 
 // The point loads and the couples.
 pub fn arrows(scene: Scene, beam: Beam) -> List<Area> {
-  ring = Point { x: couple_radius + 4.0, y: couple_radius + 4.0 }
+  ring = Point { x: couple_room, y: couple_room }
   beam.loads.map(load => around_arrow(scene.arrow_tail(load), scene.arrow_tip(load)))
     + beam.couples.flat_map(couple => [
       around_arrow(scene.couple_knob(couple), scene.couple_center(couple)),
@@ -35,13 +35,13 @@ fn around_support(scene: Scene, beam: Beam, support: Support) -> List<Area> {
   x = scene.frame.x(beam.position_of(support))
   if support != :wall {
     trestle = Area.between(
-      Point { x: x - 24.0, y: beam_bottom },
-      Point { x: x + 24.0, y: reaction_top - 4.0 },
+      Point { x: x - trestle_room.x, y: beam_bottom },
+      Point { x: x + trestle_room.x, y: beam_bottom + trestle_room.y },
     )
     return [trestle, around_reaction(x)]
   }
 
-  (back, front) = (x - inward(beam) * wall_thickness, x + inward(beam) * (wall_moment_radius + 6.0))
+  (back, front) = (x - inward(beam) * wall_thickness, x + inward(beam) * wall_moment_room)
   wall = Area.between(
     Point { x: back, y: beam_middle - wall_half_height },
     Point { x: front, y: beam_middle + wall_half_height },
@@ -51,5 +51,8 @@ fn around_support(scene: Scene, beam: Beam, support: Support) -> List<Area> {
 }
 
 fn around_reaction(x: F64) -> Area {
-  Area.between(Point { x: x - 8.0, y: reaction_top }, Point { x: x + 8.0, y: reaction_bottom })
+  Area.between(
+    Point { x: x - reaction_room, y: reaction_top },
+    Point { x: x + reaction_room, y: reaction_bottom },
+  )
 }

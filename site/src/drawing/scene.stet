@@ -4,30 +4,16 @@ import ../editing/parts { Part }
 import ../statics/beam { Beam, Corner, Couple, PointLoad, max_corners }
 import ./frame { Frame, Point }
 import ./scales { Scales }
+import ./shapes
 
 pub const height = 304.0
 pub const beam_top = 132.0
 pub const beam_bottom = 146.0
 pub const beam_middle = (beam_top + beam_bottom) / 2.0
-pub const couple_radius = 20.0
-
-pub const wall_thickness = 18.0
-pub const wall_half_height = 38.0
-
-// This goes around any couple that stands at the wall.
-pub const wall_moment_radius = 35.0
-
-// A and B have their letters at about this height.
-pub const letter_y = beam_bottom + 20.0
-
-// A part can be taken from this far away, so that a finger can find it.
-pub const knob_reach = 15.0
-pub const plus_reach = 13.0
-pub const support_reach = 26.0
 
 // A reaction's arrow runs between these.
-pub const reaction_top = beam_bottom + 43.0
-pub const reaction_bottom = beam_bottom + 79.0
+pub const reaction_top = beam_bottom + shapes.trestle_room.y + 4.0
+pub const reaction_bottom = reaction_top + 36.0
 
 // This leaves room for the longest upward arrow, and the label below it.
 pub const ruler_y = 280.0
@@ -70,12 +56,15 @@ pub fn Scene.corner(self, corner: Corner) -> Point {
   }
 }
 
+// A plus needs this much of the outline, to be out of the reach of the corners on each side.
+const shortest_ramp = 2.0 * (shapes.knob_reach + shapes.plus_reach)
+
 // Each long enough ramp has a plus, which can be pulled out into a new corner.
 pub fn Scene.pluses(self, beam: Beam) -> List<(Size, Point)> {
   var found = List<(Size, Point)>()
   if beam.corners.size == max_corners { return found }
   for i, ramp in beam.ramps() {
-    if @frame.x(ramp.right.at) - @frame.x(ramp.left.at) < 56.0 { continue }
+    if @frame.x(ramp.right.at) - @frame.x(ramp.left.at) < shortest_ramp { continue }
     found.push((i, @corner(changes.new_corner(ramp))))
   }
 
@@ -127,20 +116,4 @@ pub fn Scene.rain(self, beam: Beam) -> List<Point> {
 // The direction from a wall along the beam.
 pub fn inward(beam: Beam) -> F64 {
   if beam.holding == :wall_at_left { 1.0 } else { -1.0 }
-}
-
-// The outline of an upright arrow.
-pub fn arrow(tail: Point, tip_y: F64, thickness: F64) -> Text {
-  neck_y = tip_y + thickness * if tail.y < tip_y { -4.0 } else { 4.0 }
-  (shaft, head) = (thickness / 2.0, thickness * 2.0)
-  around = [
-    (-shaft, tail.y),
-    (-shaft, neck_y),
-    (-head, neck_y),
-    (0.0, tip_y),
-    (head, neck_y),
-    (shaft, neck_y),
-    (shaft, tail.y),
-  ]
-  around.map(((dx, y)) => Point { x: tail.x + dx, y }.pair()).join(" ")
 }

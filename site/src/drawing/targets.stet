@@ -3,15 +3,16 @@
 import ../editing/parts { Part }
 import ../statics/beam { Beam, Support }
 import ./frame { Point }
-import ./scene { Scene, beam_top, couple_radius, knob_reach, letter_y, plus_reach, support_reach }
+import ./scene { Scene, beam_bottom, beam_top }
+import ./shapes { couple_radius }
 
 pub type Target = part(Part) | plus(ramp: Size)
 
-// Something to take hold of, and how far the pointer is from its middle. It's drawn out to `size`
+// Something to take hold of, and how far the pointer is from its middle. It's drawn out to `edge`
 // from there, and can be taken from as far as `reach`.
-data Grip { target: Target, distance: F64, size: F64, reach: F64, is_knob_or_letter: Bool = false }
+data Grip { target: Target, distance: F64, edge: F64, reach: F64, is_knob_or_letter: Bool = false }
 
-fn Grip.gap(self) -> F64 { max(@distance - @size, 0.0) }
+fn Grip.gap(self) -> F64 { max(@distance - @edge, 0.0) }
 
 // A knob or a letter that's under the pointer comes first, and then whatever is nearest. Of two
 // that tie, it's the one on top. The shading only takes what's left.
@@ -30,7 +31,12 @@ fn grips(scene: Scene, beam: Beam, point: Point) -> List<Grip> {
   var found = List<Grip>()
   for (ramp, center) in scene.pluses(beam) {
     distance = point.distance_to(center)
-    found.push(Grip { target: :plus(ramp), distance, size: 6.5, reach: plus_reach })
+    found.push(Grip {
+      target: :plus(ramp),
+      distance,
+      edge: shapes.plus_edge,
+      reach: shapes.plus_reach,
+    })
   }
 
   for support in beam.supports() {
@@ -39,10 +45,10 @@ fn grips(scene: Scene, beam: Beam, point: Point) -> List<Grip> {
       target: :part(:support(support)),
       distance: point.distance_to(Point {
         x: scene.frame.x(beam.position_of(support)),
-        y: letter_y,
+        y: beam_bottom + shapes.letter_y,
       }),
-      size: 9.0,
-      reach: support_reach,
+      edge: shapes.letter_edge,
+      reach: shapes.letter_reach,
       is_knob_or_letter: true,
     })
   }
@@ -69,11 +75,17 @@ fn grips(scene: Scene, beam: Beam, point: Point) -> List<Grip> {
 }
 
 fn knob(part: Part, distance: F64) -> Grip {
-  Grip { target: :part(part), distance, size: 8.0, reach: knob_reach, is_knob_or_letter: true }
+  Grip {
+    target: :part(part),
+    distance,
+    edge: shapes.knob_edge,
+    reach: shapes.knob_reach,
+    is_knob_or_letter: true,
+  }
 }
 
 fn line(part: Part, distance: F64) -> Grip {
-  Grip { target: :part(part), distance, size: 2.0, reach: 10.0 }
+  Grip { target: :part(part), distance, edge: shapes.line_edge, reach: shapes.line_reach }
 }
 
 // When B is drawn over A's letter, A can only be pressed where it sticks out.

@@ -2,10 +2,8 @@
 import ../bench
 import ./curl { Curl }
 import ./frame { Frame, Point }
-import ./scene {
-  Scene, arrow, beam_middle, inward, reaction_bottom, reaction_top, wall_half_height,
-  wall_moment_radius, wall_thickness,
-}
+import ./scene { Scene, beam_middle, inward, reaction_bottom, reaction_top }
+import ./shapes { arrow, reaction_thickness, wall_half_height, wall_moment_radius, wall_thickness }
 import ./support_words { Words, Written }
 
 pub view Wall(frame: Frame) {
@@ -38,9 +36,13 @@ pub view WallReactions(scene: Scene, force_words: Words, moment_words: Words) {
 
   <g class="wall-force" class.pulls={pulls}>
     if pulls {
-      <polygon points={arrow(Point { x: core, y: reaction_top }, reaction_bottom, 3.2)}/>
+      <polygon
+        points={arrow(Point { x: core, y: reaction_top }, reaction_bottom, reaction_thickness)}
+      />
     } else if force.numerator > 0 {
-      <polygon points={arrow(Point { x: core, y: reaction_bottom }, reaction_top, 3.2)}/>
+      <polygon
+        points={arrow(Point { x: core, y: reaction_bottom }, reaction_top, reaction_thickness)}
+      />
     }
     <Written words={force_words}/>
   </g>
