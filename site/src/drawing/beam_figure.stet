@@ -12,6 +12,7 @@ import ./load_labels
 import ./pointing
 import ./scene { Scene, beam_bottom, beam_top, height, reaction_bottom, reaction_top, ruler_y }
 import ./shapes { arrow, couple_radius, ground_edge, ground_y, hatch_length }
+import ./stack
 import ./support_words { Words, Written }
 import ./targets { Target }
 import ./wall { Wall, WallReactions }
@@ -63,28 +64,22 @@ pub view BeamFigure(scene: Scene) {
       height={beam_bottom - beam_top}
       rx="2"
     />
-    <Pluses scene={scene}/>
-    for i, support in bench.beam.supports() key support {
-      if support == :wall {
-        <Wall frame={frame}/>
-        continue
+    for piece in stack.pieces(scene, bench.beam) key Target.of(piece) {
+      match piece {
+        :plus(ramp, center) => <Plus ramp={ramp} center={center}/>
+        :support(:wall, _) => <Wall frame={frame}/>
+        :support(support, x) => {
+          <Reaction scene={scene} words={words[Int(support)]}/>
+          <Handle part={:support(support)}><Trestle x={x} support={support}/></Handle>
+        }
+        :couple(i, couple) => <Handle part={:couple(i)}>
+          <CoupleArrow scene={scene} couple={couple}/>
+        </Handle>
+        :load(i, load) => <Handle part={:load(i)}><LoadArrow scene={scene} load={load}/></Handle>
+        :corner(i, center) => <Handle part={:corner(i)}>
+          <g class="corner"><Knob center={center}/></g>
+        </Handle>
       }
-
-      <Reaction scene={scene} words={words[i]}/>
-      <Handle part={:support(support)}>
-        <Trestle x={frame.x(bench.beam.position_of(support))} support={support}/>
-      </Handle>
-    }
-    for i, couple in bench.beam.couples key i {
-      <Handle part={:couple(i)}><CoupleArrow scene={scene} couple={couple}/></Handle>
-    }
-    for i, load in bench.beam.loads key i {
-      <Handle part={:load(i)}><LoadArrow scene={scene} load={load}/></Handle>
-    }
-    for i, corner in bench.beam.corners key i {
-      <Handle part={:corner(i)}>
-        <g class="corner"><Knob center={scene.corner(corner)}/></g>
-      </Handle>
     }
     <Labels wanted={labels} width={frame.width}/>
     if bench.beam.has_wall() {
@@ -123,20 +118,18 @@ view SpreadLoad(scene: Scene) {
   }
 }
 
-view Pluses(scene: Scene) {
+view Plus(ramp: Size, center: Point) {
   arm = shapes.plus_radius / 2.0
 
-  for (ramp, center) in scene.pluses(bench.beam) key ramp {
-    <g
-      class="plus"
-      class.hovered={pointing.hovered == Target.plus(ramp)}
-      transform="translate({center.x} {center.y})"
-    >
-      <circle class="reach" r={shapes.plus_reach}/>
-      <circle r={shapes.plus_radius} stroke-width={shapes.plus_stroke}/>
-      <path d="M{-arm},0 H{arm} M0,{-arm} V{arm}" stroke-width={shapes.plus_stroke}/>
-    </g>
-  }
+  <g
+    class="plus"
+    class.hovered={pointing.hovered == Target.plus(ramp)}
+    transform="translate({center.x} {center.y})"
+  >
+    <circle class="reach" r={shapes.plus_reach}/>
+    <circle r={shapes.plus_radius} stroke-width={shapes.plus_stroke}/>
+    <path d="M{-arm},0 H{arm} M0,{-arm} V{arm}" stroke-width={shapes.plus_stroke}/>
+  </g>
 }
 
 view Knob(center: Point) {
@@ -178,7 +171,7 @@ view LoadArrow(scene: Scene, load: PointLoad) {
 view CoupleArrow(scene: Scene, couple: Couple) {
   (center, knob) = (scene.couple_center(couple), scene.couple_knob(couple))
   way = if couple.torque < 0 { -1.0 } else { 1.0 }
-  root = center.y - way * couple_radius
+  root = scene.stalk_root(couple)
 
   <g class="couple" class.idle={couple.torque == 0}>
     <circle
@@ -188,8 +181,8 @@ view CoupleArrow(scene: Scene, couple: Couple) {
       r={couple_radius}
       stroke-width={2.0 * (shapes.line_reach - 1.0)}
     />
-    <Shaft from={knob} to={Point { ..knob, y: root }}/>
-    <line class="stalk" x1={knob.x} y1={knob.y} x2={knob.x} y2={root}/>
+    <Shaft from={knob} to={root}/>
+    <line class="stalk" x1={knob.x} y1={knob.y} x2={root.x} y2={root.y}/>
     <Curl
       center={center}
       radius={couple_radius}

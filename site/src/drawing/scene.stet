@@ -44,6 +44,12 @@ pub fn Scene.couple_knob(self, couple: Couple) -> Point {
   Point { x: @frame.x(couple.at), y: knob_y(couple.torque, @scales.torque) }
 }
 
+// A stalk joins the knob to the couple's curve.
+pub fn Scene.stalk_root(self, couple: Couple) -> Point {
+  rise = if couple.torque < 0 { -shapes.couple_radius } else { shapes.couple_radius }
+  Point { x: @frame.x(couple.at), y: beam_middle - rise }
+}
+
 fn knob_y(amount: Int, scale: F64) -> F64 {
   length = shortest_arrow + F64(amount.abs()) / scale * arrow_growth
   if amount < 0 { beam_bottom + length } else { beam_top - length }

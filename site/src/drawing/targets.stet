@@ -4,9 +4,20 @@ import ../editing/parts { Part }
 import ../statics/beam { Beam, Support }
 import ./frame { Point }
 import ./scene { Scene, beam_bottom, beam_top }
-import ./shapes { couple_radius }
+import ./shapes
+import ./stack { Piece, b_hides_a }
 
 pub type Target = part(Part) | plus(ramp: Size)
+
+pub fn Target.of(piece: Piece) -> Target {
+  match piece {
+    :plus(ramp, _) => :plus(ramp)
+    :support(support, _) => :part(:support(support))
+    :couple(i, _) => :part(:couple(i))
+    :load(i, _) => :part(:load(i))
+    :corner(i, _) => :part(:corner(i))
+  }
+}
 
 // Something to take hold of, and how far the pointer is from its middle. It's drawn out to `edge`
 // from there, and can be taken from as far as `reach`.
@@ -17,7 +28,10 @@ fn Grip.gap(self) -> F64 { max(@distance - @edge, 0.0) }
 // A knob or a letter that's under the pointer comes first, and then whatever is nearest. Of two
 // that tie, it's the one on top. The shading only takes what's left.
 pub fn target_at(scene: Scene, beam: Beam, point: Point) -> Target? {
-  near = grips(scene, beam, point).filter(grip => grip.distance <= grip.reach).reversed()
+  near = stack.pieces(scene, beam)
+    .flat_map(piece => grips(scene, beam, piece, point))
+    .filter(grip => grip.distance <= grip.reach)
+    .reversed()
   if near.first_where(grip => grip.is_knob_or_letter and grip.gap() == 0.0) is some(grip) {
     return grip.target
   }
@@ -26,52 +40,46 @@ pub fn target_at(scene: Scene, beam: Beam, point: Point) -> Target? {
   if is_in_shading(scene, beam, point) { Target.part(:spread) } else { none }
 }
 
-// These are in the order that they're drawn.
-fn grips(scene: Scene, beam: Beam, point: Point) -> List<Grip> {
-  var found = List<Grip>()
-  for (ramp, center) in scene.pluses(beam) {
-    distance = point.distance_to(center)
-    found.push(Grip {
-      target: :plus(ramp),
-      distance,
-      edge: shapes.plus_edge,
-      reach: shapes.plus_reach,
-    })
+fn grips(scene: Scene, beam: Beam, piece: Piece, point: Point) -> List<Grip> {
+  match piece {
+    :plus(ramp, center) => [plus(ramp, point.distance_to(center))]
+    :support(:wall, _) => []
+    :support(:a, _) if b_hides_a(scene, beam, point) => []
+    :support(support, x) => {
+      middle = Point { x, y: beam_bottom + shapes.letter_y }
+      [letter(support, point.distance_to(middle))]
+    }
+    :couple(i, couple) => {
+      (center, end) = (scene.couple_center(couple), scene.couple_knob(couple))
+      [
+        line(:couple(i), (point.distance_to(center) - shapes.couple_radius).abs()),
+        line(:couple(i), point.distance_to_upright(end, scene.stalk_root(couple).y)),
+        knob(:couple(i), point.distance_to(end)),
+      ]
+    }
+    :load(i, load) => {
+      (tail, tip) = (scene.arrow_tail(load), scene.arrow_tip(load))
+      [
+        line(:load(i), point.distance_to_upright(tail, tip.y)),
+        knob(:load(i), point.distance_to(tail)),
+      ]
+    }
+    :corner(i, center) => [knob(:corner(i), point.distance_to(center))]
   }
+}
 
-  for support in beam.supports() {
-    if support == :wall or (support == :a and b_hides_a(scene, beam, point)) { continue }
-    found.push(Grip {
-      target: :part(:support(support)),
-      distance: point.distance_to(Point {
-        x: scene.frame.x(beam.position_of(support)),
-        y: beam_bottom + shapes.letter_y,
-      }),
-      edge: shapes.letter_edge,
-      reach: shapes.letter_reach,
-      is_knob_or_letter: true,
-    })
+fn plus(ramp: Size, distance: F64) -> Grip {
+  Grip { target: :plus(ramp), distance, edge: shapes.plus_edge, reach: shapes.plus_reach }
+}
+
+fn letter(support: Support, distance: F64) -> Grip {
+  Grip {
+    target: :part(:support(support)),
+    distance,
+    edge: shapes.letter_edge,
+    reach: shapes.letter_reach,
+    is_knob_or_letter: true,
   }
-
-  for i, couple in beam.couples {
-    (center, end) = (scene.couple_center(couple), scene.couple_knob(couple))
-    root = Point { ..center, y: center.y + couple_radius.copysign(end.y - center.y) }
-    found.push(line(:couple(i), (point.distance_to(center) - couple_radius).abs()))
-    found.push(line(:couple(i), point.distance_to_upright(end, root.y)))
-    found.push(knob(:couple(i), point.distance_to(end)))
-  }
-
-  for i, load in beam.loads {
-    tail = scene.arrow_tail(load)
-    found.push(line(:load(i), point.distance_to_upright(tail, scene.arrow_tip(load).y)))
-    found.push(knob(:load(i), point.distance_to(tail)))
-  }
-
-  for i, corner in beam.corners {
-    found.push(knob(:corner(i), point.distance_to(scene.corner(corner))))
-  }
-
-  found
 }
 
 fn knob(part: Part, distance: F64) -> Grip {
@@ -86,12 +94,6 @@ fn knob(part: Part, distance: F64) -> Grip {
 
 fn line(part: Part, distance: F64) -> Grip {
   Grip { target: :part(part), distance, edge: shapes.line_edge, reach: shapes.line_reach }
-}
-
-// When B is drawn over A's letter, A can only be pressed where it sticks out.
-fn b_hides_a(scene: Scene, beam: Beam, point: Point) -> Bool {
-  b = scene.frame.x(beam.b)
-  b - scene.frame.x(beam.a) < 12.0 and point.x > b - 15.0
 }
 
 // This takes in the outline, which is all that shows of a spread load of nothing.

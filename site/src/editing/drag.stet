@@ -2,6 +2,7 @@
 // up, so a part that has been stopped at a limit is still under the pointer when that comes back.
 import ../drawing/frame { Point }
 import ../drawing/scene { Scene }
+import ../drawing/stack { part_underneath }
 import ../statics/beam { Beam }
 import ./parts { Part, moved, position_step, resized }
 
@@ -28,21 +29,10 @@ pub fn Drag.follow(edit self, pointer: Point) -> Beam {
   if @is_resizing { resized(beam, @part, amount) } else { beam }
 }
 
-// A part that's pushed up against its left neighbor covers it. It can't go left itself, so a pull
-// that way is meant for the one underneath.
+// A part that covers its left neighbor can't go left itself, so a pull that way is meant for the
+// one at the bottom.
 fn Drag.reach_underneath(edit self) {
-  neighbor: Part = match @part {
-    :support(:b) => :support(:a)
-    :corner(i) if i > 0 => :corner(i - 1)
-    else => return
-  }
-
-  gap = @scene.handle(@start, @part) - @scene.handle(@start, neighbor)
-  is_blocked = @part.position(@start) == @part.room(@start).0
-  if is_blocked and gap.x < 16.0 and gap.y.abs() < 8.0 {
-    @part = neighbor
-    @reach_underneath()
-  }
+  while part_underneath(@scene, @start, @part) is some(neighbor) { @part = neighbor }
 }
 
 // How many pixels the pointer has to go before the part follows. A hand that slides a load sideways
