@@ -5,9 +5,9 @@ import ../words/numbers
 import ./cut_marks { CutOnPlot, reading }
 import ./cut_stops
 import ./frame { Frame }
-import ./labels { Labels }
+import ./lettering/labels { Labels }
+import ./lettering/plot_labels
 import ./plot { Plot, Quantity, height }
-import ./plot_labels
 
 pub view ShearDiagram(frame: Frame) {
   plot = Plot { quantity: :shear, frame, axis: bench.scales.shear }

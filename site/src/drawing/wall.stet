@@ -2,9 +2,9 @@
 import ../bench
 import ./curl { Curl }
 import ./frame { Frame, Point }
+import ./lettering/support_words { Words, Written }
 import ./scene { Scene, beam_middle, inward, reaction_bottom, reaction_top }
 import ./shapes { arrow, reaction_thickness, wall_half_height, wall_moment_radius, wall_thickness }
-import ./support_words { Words, Written }
 
 pub view Wall(frame: Frame) {
   x = frame.x(bench.beam.position_of(:wall))

@@ -1,6 +1,6 @@
 // Numbers that are written on a figure, where there may not be room for them all.
-import ./frame { Point }
-import ./shapes { knob_edge }
+import ../frame { Point }
+import ../shapes { knob_edge }
 
 // A rectangle, which reaches equally far on each side of its center.
 pub data Area { center: Point, reach: Point }

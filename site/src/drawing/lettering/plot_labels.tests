@@ -1,9 +1,9 @@
-import ../statics/model
-import ../statics/samples { AnyBeam, is_close }
-import ./crowds { Width }
-import ./frame { Frame }
+import ../../statics/model
+import ../../statics/samples { AnyBeam, is_close }
+import ../crowds { Width }
+import ../frame { Frame }
+import ../plot { Axis }
 import ./labels { arranged }
-import ./plot { Axis }
 
 fn value_of(label: Label) -> F64? { label.text.replace("−", "-").replace("≈", "").to_float() }
 

@@ -1,11 +1,11 @@
 // The words and numbers in the figure of the beam, where they're in each other's way.
 import test_tabs { BoundingBox, BrowserTab, css, open_tab }
-import ./drawing/crowds { some_crowds }
-import ./editing/link
-import ./statics/beam { Beam }
-import ./testing/beams { heaviest_cantilever }
-import ./testing/gestures { enter, mouse }
-import ./testing/readers { figure, load_labels, reactions }
+import ../../editing/link
+import ../../statics/beam { Beam }
+import ../../testing/beams { heaviest_cantilever }
+import ../../testing/gestures { enter, mouse }
+import ../../testing/readers { figure, load_labels, reactions }
+import ../crowds { some_crowds }
 
 with test_tabs
 

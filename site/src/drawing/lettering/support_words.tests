@@ -1,7 +1,7 @@
-import ../editing/examples { bare, couple, load }
-import ../statics/samples { AnyBeam }
-import ./crowds { Crowd, Width, scene_for }
-import ./scene { beam_bottom, ruler_y }
+import ../../editing/examples { bare, couple, load }
+import ../../statics/samples { AnyBeam }
+import ../crowds { Crowd, Width, scene_for }
+import ../scene { beam_bottom, ruler_y }
 
 fn expect_clear_words(beam: Beam, width: F64) {
   scene = scene_for(beam, width)

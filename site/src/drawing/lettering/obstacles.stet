@@ -1,12 +1,12 @@
 // The room that's taken by what's drawn in the beam's figure, which its words have to keep out of.
-import ../statics/beam { Beam, Support }
-import ./frame { Point }
-import ./labels { Area }
-import ./scene { Scene, beam_bottom, beam_middle, inward, reaction_bottom, reaction_top }
-import ./shapes {
+import ../../statics/beam { Beam, Support }
+import ../frame { Point }
+import ../scene { Scene, beam_bottom, beam_middle, inward, reaction_bottom, reaction_top }
+import ../shapes {
   couple_room, knob_room, reaction_room, trestle_room, wall_half_height, wall_moment_room,
   wall_thickness,
 }
+import ./labels { Area }
 
 const margin = Point { x: knob_room, y: knob_room }
 

@@ -1,11 +1,11 @@
 // The numbers that are written beside the loads.
-import ../statics/beam { Beam }
-import ../words/numbers
-import ./frame { Point }
+import ../../statics/beam { Beam }
+import ../../words/numbers
+import ../frame { Point }
+import ../scene { Scene, beam_bottom, beam_middle, beam_top, lowest_text }
+import ../shapes { knob_edge, knob_radius }
 import ./labels { Area, Label }
 import ./obstacles
-import ./scene { Scene, beam_bottom, beam_middle, beam_top, lowest_text }
-import ./shapes { knob_edge, knob_radius }
 
 const above = Point { x: 0.0, y: -(knob_edge + 10.0) }
 

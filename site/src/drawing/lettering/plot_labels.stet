@@ -1,14 +1,14 @@
 // Chooses the numbers to write on a diagram. The ones that matter most come first, since they win
 // where there's no room for all.
-import ../statics/analysis { Analysis }
-import ../statics/cubic { Microns }
-import ../statics/fraction { Fraction }
-import ../statics/peak { Side }
-import ../statics/stretch { Stretch }
-import ../words/numbers
-import ./frame { Point }
+import ../../statics/analysis { Analysis }
+import ../../statics/cubic { Microns }
+import ../../statics/fraction { Fraction }
+import ../../statics/peak { Side }
+import ../../statics/stretch { Stretch }
+import ../../words/numbers
+import ../frame { Point }
+import ../plot { Plot }
 import ./labels { Label }
-import ./plot { Plot }
 
 // A value on the curve. Its number is written `shift` pixels to the right of it.
 data Mark { at: Microns, value: Fraction, shift: F64 = 0.0 }

@@ -1,5 +1,5 @@
-import ../editing/examples { bare, couple, load }
-import ./crowds { Crowd, Width, scene_for }
+import ../../editing/examples { bare, couple, load }
+import ../crowds { Crowd, Width, scene_for }
 import ./labels { arranged }
 import ./support_words
 

@@ -1,13 +1,13 @@
 // What's written of the supports, and where. It comes before the loads' labels, and is never
 // left out or crossed by anything.
-import ../statics/beam { Beam, Support }
-import ../statics/reactions { Reactions }
-import ../words/numbers
-import ./frame { Point }
+import ../../statics/beam { Beam, Support }
+import ../../statics/reactions { Reactions }
+import ../../words/numbers
+import ../frame { Point }
+import ../scene { Scene, inward, lowest_text, reaction_bottom, reaction_top }
 import ./labels { Area, line_height }
 import ./load_labels
 import ./obstacles
-import ./scene { Scene, inward, lowest_text, reaction_bottom, reaction_top }
 
 const flag = "pulls down"
 
