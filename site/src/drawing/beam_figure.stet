@@ -7,9 +7,9 @@ import ./curl { Curl }
 import ./cut_marks { CutOnBeam }
 import ./frame { Frame, Point }
 import ./handle { Handle }
-import ./lettering/labels { Labels }
 import ./lettering/load_labels
 import ./lettering/support_words { Words, Written }
+import ./lettering/written { Labels }
 import ./pointing
 import ./scene { Scene, beam_bottom, beam_top, height, reaction_bottom, reaction_top, ruler_y }
 import ./shapes { arrow, couple_radius, ground_edge, ground_y, hatch_length }

@@ -5,8 +5,8 @@ import ../words/numbers
 import ./cut_marks { CutOnPlot, reading }
 import ./cut_stops
 import ./frame { Frame }
-import ./lettering/labels { Labels }
 import ./lettering/plot_labels
+import ./lettering/written { Labels }
 import ./plot { Plot, Quantity, height }
 
 pub view ShearDiagram(frame: Frame) {

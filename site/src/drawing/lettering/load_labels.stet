@@ -4,8 +4,10 @@ import ../../words/numbers
 import ../frame { Point }
 import ../scene { Scene, beam_bottom, beam_middle, beam_top, lowest_text }
 import ../shapes { knob_edge, knob_radius }
-import ./labels { Area, Label }
+import ./area { Area }
+import ./label { Label }
 import ./obstacles
+import ./stepping { clear_places }
 
 const above = Point { x: 0.0, y: -(knob_edge + 10.0) }
 
@@ -87,7 +89,7 @@ fn placed(scene: Scene, beam: Beam, words: [Area]) -> List<Label> {
 // words.
 fn Tag.stepped_aside(self, all: [Tag], taken: [Area], words: [Area], width: F64) -> Label? {
   places = [(2.0, beam_top - 2.0), (beam_bottom + 2.0, lowest_text)]
-    .flat_map(((top, bottom)) => @label.area().clear_places(taken, top, bottom, width))
+    .flat_map(((top, bottom)) => clear_places(@label.area(), taken, top, bottom, width))
     .filter(place => not words.any(area => @line_crosses(area, place)))
   best = try places.min_by(place => (not @is_plain_at(place, all), @awkwardness_of(place, all)))
   Label {

@@ -1,6 +1,6 @@
 import ../../editing/examples { bare, couple, load }
 import ../crowds { Crowd, Width, scene_for }
-import ./labels { arranged }
+import ./stepping { arranged }
 import ./support_words
 
 test "a crowd's labels keep off each other and the arrows, and each is by its own knob or leads there" (

@@ -6,7 +6,7 @@ import ../shapes {
   couple_room, knob_room, reaction_room, trestle_room, wall_half_height, wall_moment_room,
   wall_thickness,
 }
-import ./labels { Area }
+import ./area { Area }
 
 const margin = Point { x: knob_room, y: knob_room }
 

@@ -8,7 +8,7 @@ import ../../statics/stretch { Stretch }
 import ../../words/numbers
 import ../frame { Point }
 import ../plot { Plot }
-import ./labels { Label }
+import ./label { Label }
 
 // A value on the curve. Its number is written `shift` pixels to the right of it.
 data Mark { at: Microns, value: Fraction, shift: F64 = 0.0 }

@@ -3,7 +3,7 @@ import ../../statics/samples { AnyBeam, is_close }
 import ../crowds { Width }
 import ../frame { Frame }
 import ../plot { Axis }
-import ./labels { arranged }
+import ./stepping { arranged }
 
 fn value_of(label: Label) -> F64? { label.text.replace("−", "-").replace("≈", "").to_float() }
 

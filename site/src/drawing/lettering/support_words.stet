@@ -5,9 +5,11 @@ import ../../statics/reactions { Reactions }
 import ../../words/numbers
 import ../frame { Point }
 import ../scene { Scene, inward, lowest_text, reaction_bottom, reaction_top }
-import ./labels { Area, line_height }
+import ./area { Area }
 import ./load_labels
 import ./obstacles
+import ./stepping { clear_places }
+import ./text_sizes { line_height, phrase_width }
 
 const flag = "pulls down"
 
@@ -30,7 +32,7 @@ fn Words.written(self) -> List<List<Text>> {
   [name + @lines[0]] + @lines[1..]
 }
 
-fn Words.width_of(self, phrase: Str) -> F64 { (F64(phrase.char_count()) * 0.55 + 0.4) * @size }
+fn Words.width_of(self, phrase: Str) -> F64 { phrase_width(phrase, @size) }
 
 fn Words.width(self) -> F64 {
   @written().map(line => line.sum(phrase => @width_of(phrase))).max() else 0.0
@@ -120,7 +122,7 @@ fn Words.made_clear(self, scene: Scene, beam: Beam, taken: [Area], wanted: [Area
   if @area().is_clear_of(taken + wanted) { return self }
   named = Words { ..self, is_named: true }
   places = [taken + wanted, taken.list()].flat_map(
-    areas => named.area().clear_places(areas, reaction_top - 10.5, lowest_text, scene.frame.width)
+    areas => clear_places(named.area(), areas, reaction_top - 10.5, lowest_text, scene.frame.width)
   )
 
   best = try places.min_by(place => @awkwardness_of(place, scene, beam, wanted))

@@ -1,0 +1,30 @@
+// A number that's written on a figure.
+import ../frame { Point }
+import ./area { Area }
+import ./text_sizes { label_width, line_height }
+
+pub data Label {
+  text: Text,
+  center: Point,
+  is_strong: Bool = false,
+  // It's never left out, so whoever makes two of these has to keep them apart.
+  is_essential: Bool = false,
+  // It steps aside from these if there's room, to the nearer side or else the one that it prefers.
+  avoids: List<Area> = [],
+  prefers_right: Bool = false,
+  // A thin line leads to this knob.
+  points_to: Point? = none,
+}
+
+fn Label.half_width(self) -> F64 { label_width(@text) / 2.0 }
+
+pub fn Label.area(self) -> Area {
+  Area { center: @center, reach: Point { x: @half_width(), y: line_height / 2.0 } }
+}
+
+// Moves the label in from the figure's edges.
+pub fn Label.within(self, width: F64) -> Label {
+  @at(@center.x.clamp(@half_width(), width - @half_width()))
+}
+
+pub fn Label.at(self, x: F64) -> Label { Label { ..self, center: Point { ..@center, x } } }
