@@ -7,7 +7,7 @@ import ./curl { Curl }
 import ./cut_marks { CutOnBeam }
 import ./frame { Frame, Point }
 import ./handle { Handle }
-import ./lettering/load_labels
+import ./lettering/layout { Lettering }
 import ./lettering/support_words { Words, Written }
 import ./lettering/written { Labels }
 import ./pointing
@@ -26,8 +26,7 @@ pub view BeamFigure(scene: Scene) {
   }
 
   frame = scene.frame
-  words = support_words.for_beam(scene, bench.beam)
-  labels = load_labels.for_beam(scene, bench.beam, words.map(each => each.area()))
+  lettering = Lettering.of(scene, bench.analysis)
 
   <svg
     class="figure beam-figure"
@@ -69,7 +68,7 @@ pub view BeamFigure(scene: Scene) {
         :plus(ramp, center) => <Plus ramp={ramp} center={center}/>
         :support(:wall, _) => <Wall frame={frame}/>
         :support(support, x) => {
-          <Reaction scene={scene} words={words[Int(support)]}/>
+          <Reaction scene={scene} words={lettering.words[Int(support)]}/>
           <Handle part={:support(support)}><Trestle x={x} support={support}/></Handle>
         }
         :couple(i, couple) => <Handle part={:couple(i)}>
@@ -81,9 +80,13 @@ pub view BeamFigure(scene: Scene) {
         </Handle>
       }
     }
-    <Labels wanted={labels} width={frame.width}/>
+    <Labels labels={lettering.labels}/>
     if bench.beam.has_wall() {
-      <WallReactions scene={scene} force_words={words[0]} moment_words={words[1]}/>
+      <WallReactions
+        scene={scene}
+        force_words={lettering.words[0]}
+        moment_words={lettering.words[1]}
+      />
     }
     <HeldPosition frame={frame}/>
     <CutOnBeam frame={frame}/>

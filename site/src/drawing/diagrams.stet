@@ -23,7 +23,7 @@ pub view ShearDiagram(frame: Frame) {
         <line class="tie" x1={x} x2={x} y1={plot.zero_y()} y2={height}/>
         <circle class="zero shear" cx={x} cy={plot.zero_y()} r="3.5"/>
       }
-      <Labels wanted={plot_labels.for_shear(plot, bench.analysis)} width={frame.width}/>
+      <Labels labels={plot_labels.for_shear(plot, bench.analysis)}/>
     </Diagram>
   </figure>
 }
@@ -47,7 +47,7 @@ pub view MomentDiagram(frame: Frame) {
         />
       }
       <MomentMarks plot={plot}/>
-      <Labels wanted={plot_labels.for_moment(plot, bench.analysis)} width={frame.width}/>
+      <Labels labels={plot_labels.for_moment(plot, bench.analysis)}/>
     </Diagram>
   </figure>
 }

@@ -1,5 +1,6 @@
 // A number that's written on a figure.
 import ../frame { Point }
+import ../shapes { knob_edge }
 import ./area { Area }
 import ./text_sizes { label_width, line_height }
 
@@ -9,12 +10,12 @@ pub data Label {
   is_strong: Bool = false,
   // It's never left out, so whoever makes two of these has to keep them apart.
   is_essential: Bool = false,
-  // It steps aside from these if there's room, to the nearer side or else the one that it prefers.
-  avoids: List<Area> = [],
-  prefers_right: Bool = false,
   // A thin line leads to this knob.
   points_to: Point? = none,
 }
+
+// A label's usual place is this far from its knob.
+pub const above_knob = Point { x: 0.0, y: -(knob_edge + 10.0) }
 
 fn Label.half_width(self) -> F64 { label_width(@text) / 2.0 }
 

@@ -1,15 +1,12 @@
-// The numbers that are written beside the loads.
+// The numbers that are written beside the point loads and the couples.
 import ../../statics/beam { Beam }
 import ../../words/numbers
 import ../frame { Point }
 import ../scene { Scene, beam_bottom, beam_middle, beam_top, lowest_text }
 import ../shapes { knob_edge, knob_radius }
 import ./area { Area }
-import ./label { Label }
-import ./obstacles
+import ./label { Label, above_knob }
 import ./stepping { clear_places }
-
-const above = Point { x: 0.0, y: -(knob_edge + 10.0) }
 
 // A label that's further than this from its knob gets a line to it.
 const longest_gap = knob_edge + 14.0
@@ -20,25 +17,25 @@ const knob_core = (knob_radius / F64(2).sqrt()).ceil()
 // The label of a point load or a couple, in its usual place just beyond the knob.
 data Tag { label: Label, knob: Point }
 
-// They keep out of `words`, which is the room that the supports' words take.
-pub fn for_beam(scene: Scene, beam: Beam, words: [Area]) -> List<Label> {
-  tagged = placed(scene, beam, words)
-  avoids = obstacles.arrows(scene, beam) + tagged.map(label => label.area())
-  intensities = List.filled_by(beam.corners.size, i => Label {
-    text: "{numbers.intensity(beam.corners[i].intensity)} kN/m",
-    center: scene.corner(beam.corners[i]) + above,
-    avoids,
-    // There's more room on the side where the outline is lower.
-    prefers_right: (beam.corners.get(i + 1)?.intensity else 0)
-      < (beam.corners.get(i - 1)?.intensity else 0),
-  })
+// Those whose usual places are clear and plain stay there, and then the rest step aside. They all
+// keep off what's `drawn`, and off the supports' `words`.
+pub fn placed(scene: Scene, beam: Beam, drawn: [Area], words: [Area]) -> List<Label> {
+  wanted = tags(scene, beam)
+  var taken = drawn + words, found = List<Label?>()
+  for tag in wanted {
+    stays = tag.label.area().is_clear_of(taken) and tag.is_plain_at(tag.label.area(), wanted)
+    found.push(if stays { tag.label } else { none })
+    if stays { taken.push(tag.label.area()) }
+  }
 
-  tagged + intensities
-}
+  for i, tag in wanted {
+    if found[i] is not none { continue }
+    label = tag.stepped_aside(wanted, taken, words, scene.frame.width) else continue
+    taken.push(label.area())
+    found[i] = label
+  }
 
-// Where the point loads' and the couples' labels would go if the supports had no words.
-pub fn wanted_places(scene: Scene, beam: Beam) -> List<Area> {
-  placed(scene, beam, []).map(label => label.area())
+  found.filter_map(label => label)
 }
 
 // Equal loads at one place look like one, so they share a label that gives their count.
@@ -61,28 +58,8 @@ fn tags(scene: Scene, beam: Beam) -> List<Tag> {
 }
 
 fn Tag.of(text: Str, knob: Point, width: F64) -> Tag {
-  center = knob + if knob.y < beam_middle { above } else { -above }
+  center = knob + if knob.y < beam_middle { above_knob } else { -above_knob }
   Tag { label: Label { text, center, is_strong: true }.within(width), knob }
-}
-
-// Those whose usual places are clear and plain stay there, and then the rest step aside.
-fn placed(scene: Scene, beam: Beam, words: [Area]) -> List<Label> {
-  wanted = tags(scene, beam)
-  var taken = obstacles.all(scene, beam) + words, found = List<Label?>()
-  for tag in wanted {
-    stays = tag.label.area().is_clear_of(taken) and tag.is_plain_at(tag.label.area(), wanted)
-    found.push(if stays { tag.label } else { none })
-    if stays { taken.push(tag.label.area()) }
-  }
-
-  for i, tag in wanted {
-    if found[i] is not none { continue }
-    label = tag.stepped_aside(wanted, taken, words, scene.frame.width) else continue
-    taken.push(label.area())
-    found[i] = label
-  }
-
-  found.filter_map(label => label)
 }
 
 // The best clear place, and if possible one that needs no line. No line may cross a support's

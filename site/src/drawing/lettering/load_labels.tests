@@ -1,7 +1,8 @@
 import ../../editing/examples { bare, couple, load }
+import ../../statics/analysis { Analysis }
 import ../crowds { Crowd, Width, scene_for }
-import ./stepping { arranged }
-import ./support_words
+import ./layout { Lettering }
+import ./obstacles
 
 test "a crowd's labels keep off each other and the arrows, and each is by its own knob or leads there" (
   crowd: Crowd,
@@ -9,8 +10,8 @@ test "a crowd's labels keep off each other and the arrows, and each is by its ow
 ) {
   beam = crowd.beam()
   scene = scene_for(beam, F64(width))
-  words = support_words.for_beam(scene, beam).map(each => each.area())
-  shown = arranged(for_beam(scene, beam, words), F64(width))
+  lettering = Lettering.of(scene, Analysis.of(beam))
+  (words, shown) = (lettering.words.map(each => each.area()), lettering.labels)
   named = shown.filter(label => label.is_strong)
   for label in named {
     expect label.area().is_clear_of(obstacles.all(scene, beam) + words)
@@ -46,12 +47,13 @@ test "a crowd's labels keep off each other and the arrows, and each is by its ow
 test "a label that the figure's edge pushes over the next knob has a line to its own" {
   beam = Beam { ..bare, loads: [load(0, 1), load(0, 1), load(10, 1)] }
   scene = scene_for(beam, 372.0)
-  expect for_beam(scene, beam, [])[0].points_to == scene.arrow_tail(beam.loads[0])
+  labels = placed(scene, beam, obstacles.all(scene, beam), [])
+  expect labels[0].points_to == scene.arrow_tail(beam.loads[0])
 }
 
 test "a load that's shut in by both supports' words keeps its label" {
   beam = Beam { ..bare, b: 10, loads: [load(0, -10)], couples: [couple(30, -25)] }
   scene = scene_for(beam, 372.0)
-  words = support_words.for_beam(scene, beam).map(each => each.area())
-  expect for_beam(scene, beam, words).map(label => label.text) == ["10 kN", "25 kN·m"]
+  labels = Lettering.of(scene, Analysis.of(beam)).labels
+  expect labels.map(label => label.text) == ["10 kN", "25 kN·m"]
 }

@@ -9,6 +9,7 @@ import ../../words/numbers
 import ../frame { Point }
 import ../plot { Plot }
 import ./label { Label }
+import ./thinning { thinned }
 
 // A value on the curve. Its number is written `shift` pixels to the right of it.
 data Mark { at: Microns, value: Fraction, shift: F64 = 0.0 }
@@ -29,7 +30,7 @@ pub fn for_shear(plot: Plot, analysis: Analysis) -> List<Label> {
     }
   })
 
-  zeros + values
+  that_fit(plot, zeros + values)
 }
 
 pub fn for_moment(plot: Plot, analysis: Analysis) -> List<Label> {
@@ -45,7 +46,11 @@ pub fn for_moment(plot: Plot, analysis: Analysis) -> List<Label> {
   )
   crests = analysis.crests.map(crest => Mark { at: crest.at, value: crest.moment })
   marks = crests + end_values(plot, analysis.stretches)
-  peaks + turns + marks.filter_map(mark => value_label(plot, mark))
+  that_fit(plot, peaks + turns + marks.filter_map(mark => value_label(plot, mark)))
+}
+
+fn that_fit(plot: Plot, wanted: [Label]) -> List<Label> {
+  thinned(wanted, [], plot.frame.width).filter_map(label => label)
 }
 
 // How far a peak's label leans toward its own side of a jump.

@@ -3,7 +3,6 @@ import ../../statics/samples { AnyBeam, is_close }
 import ../crowds { Width }
 import ../frame { Frame }
 import ../plot { Axis }
-import ./stepping { arranged }
 
 fn value_of(label: Label) -> F64? { label.text.replace("−", "-").replace("≈", "").to_float() }
 
@@ -16,7 +15,7 @@ test "the highest and the lowest shear are written whole, each at a place that h
   analysis = Analysis.of(beam)
   frame = Frame { width: F64(width), length: beam.length }
   plot = Plot { quantity: :shear, frame, axis: Axis.around(:shear, analysis.stretches) }
-  shown = arranged(for_shear(plot, analysis), frame.width)
+  shown = for_shear(plot, analysis)
   readings = List.filled_by(beam.length, cm => cm).flat_map(cm => [
     (frame.x(cm), model.shear(beam, F64(cm)) / 1000.0),
     (frame.x(cm + 1), model.shear(beam, F64(cm + 1) - 1e-9) / 1000.0),

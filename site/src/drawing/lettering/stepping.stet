@@ -1,16 +1,31 @@
-// How a text gets out of the way.
+// The two ways in which a text steps aside. One that can say whose it is, by a line or a letter,
+// may go far, and chooses among its `clear_places`. A corner's label can't, so it stays by its
+// corner with one of its `sidesteps`.
 import ../frame { Point }
 import ./area { Area }
-import ./label { Label }
 
-// Where the area could go between two heights: the nearest clear place to its left and to its
-// right, in rows that are 6 pixels apart.
+const row_gap = 6.0
+
+// How far apart their centers are when two areas are side by side, with a pixel between them.
+fn spacing(area: Area, other: Area) -> F64 { other.reach.x + area.reach.x + 1.0 }
+
+// The places just beside each thing that's in the area's way, with the nearest first. Something
+// else may be there.
+pub fn sidesteps(area: Area, taken: [Area], prefers_right: Bool) -> List<Point> {
+  sides = if prefers_right { [1.0, -1.0] } else { [-1.0, 1.0] }
+  shifts = taken
+    .filter(other => other.touches(area))
+    .flat_map(
+      other => sides.map(side => other.center.x - area.center.x + side * spacing(area, other))
+    )
+
+  shifts.sorted_by(shift => shift.abs()).map(x => area.center + Point { x, y: 0.0 })
+}
+
+// Where the area could go between two heights: in each row, the nearest clear place to its left and
+// to its right.
 pub fn clear_places(area: Area, taken: [Area], top: F64, bottom: F64, width: F64) -> List<Area> {
-  var rows = List
-    .filled_by(91, i => area.center.y + 6.0 * F64(i - 45))
-    .map(y => y.clamp(top + area.reach.y, bottom - area.reach.y))
-  rows.dedup()
-  rows
+  rows(area, top, bottom)
     .flat_map(y => {
       start = Area { ..area, center: Point { ..area.center, y } }
       [-1.0, 1.0].map(side => slid_clear(start, taken, side))
@@ -18,68 +33,31 @@ pub fn clear_places(area: Area, taken: [Area], top: F64, bottom: F64, width: F64
     .filter(place => place.reach.x <= place.center.x <= width - place.reach.x)
 }
 
+// The rows are counted up and down from the area's own height, as far as both limits.
+fn rows(area: Area, top: F64, bottom: F64) -> List<F64> {
+  furthest = max(area.center.y - top, bottom - area.center.y)
+  each_way = (furthest / row_gap).ceil().to_int() else panic("a height is finite")
+  var heights = List
+    .filled_by(2 * each_way + 1, i => area.center.y + row_gap * F64(i - each_way))
+    .map(y => y.clamp(top + area.reach.y, bottom - area.reach.y))
+  heights.dedup()
+  heights
+}
+
 fn slid_clear(start: Area, taken: [Area], side: F64) -> Area {
   var area = start
   while taken.first_where(other => area.touches(other)) is some(other) {
-    area.center.x = other.center.x + side * (other.reach.x + area.reach.x + 1.0)
+    area.center.x = other.center.x + side * spacing(area, other)
   }
 
   area
 }
 
-fn covers(label: Label, others: [Label?]) -> Bool {
-  others.any(slot => slot is some(other) and other.area().touches(label.area()))
-}
-
-fn obstacles(label: Label) -> List<Area> { label.avoids.filter(area => area.touches(label.area())) }
-
-// The places just beside whatever is in the label's way, with the best first.
-fn sidesteps(label: Label) -> List<Label> {
-  sides = if label.prefers_right { [1.0, -1.0] } else { [-1.0, 1.0] }
-  shifts = obstacles(label).flat_map(
-    area => sides.map(
-      side => area.center.x - label.center.x + side * (area.reach.x + label.area().reach.x + 1.0)
-    )
-  )
-
-  shifts.sorted_by(shift => shift.abs()).map(shift => label.at(label.center.x + shift))
-}
-
-// Leaves out any label that would cover an essential or an earlier one. Labels only step aside
-// after that, so that one never takes another's place.
-pub fn arranged(wanted: [Label], width: F64) -> List<Label> {
-  inside = wanted.map(label => label.within(width))
-  var placed: List<Label?> = inside.map(label => if label.is_essential { label } else { none })
-  for i, label in inside {
-    if not covers(label, placed) { placed[i] = label }
+test "the rows reach both limits, even from a height that's outside them" {
+  area = Area {
+    center: Point { x: 50.0, y: each(1.0, 301.0, 601.0) },
+    reach: Point { x: 9.0, y: 2.0 },
   }
 
-  for i, label in inside {
-    as_it_was = placed[i].take()
-    steps = sidesteps(label).map(step => step.within(width))
-    free = steps.filter(step => obstacles(step).is_empty() and not covers(step, placed))
-    placed[i] = free.first() else as_it_was
-  }
-
-  placed.filter_map(label => label)
-}
-
-test "a label gives way to an earlier one, even after it's moved in from the edge" {
-  wanted = [("first", 30.0), ("second", -50.0), ("third", 90.0)].map(((text, x)) => Label {
-    text,
-    center: Point { x, y: 0.0 },
-  })
-
-  expect arranged(wanted, 200.0).map(label => label.text) == ["first", "third"]
-}
-
-test "a label steps aside to where there's room, and otherwise stays" {
-  center = Point { x: 100.0, y: 0.0 }
-  post = Area { center, reach: Point { x: 9.0, y: 50.0 } }
-  label = Label { text: "0123456789", center, avoids: [post] }
-  other = Label { text: "other", center }.at(30.0)
-  expect arranged([label], 200.0) == [label.at(50.0)]
-  expect arranged([Label { ..label, prefers_right: true }], 200.0)[0].center.x == 150.0
-  expect arranged([label, other], 200.0) == [label.at(150.0), other]
-  expect arranged([label, other], 180.0) == [label, other]
+  expect rows(area, 290.0, 310.0) == [292.0, 295.0, 301.0, 307.0, 308.0]
 }

@@ -6,8 +6,6 @@ import ../../words/numbers
 import ../frame { Point }
 import ../scene { Scene, inward, lowest_text, reaction_bottom, reaction_top }
 import ./area { Area }
-import ./load_labels
-import ./obstacles
 import ./stepping { clear_places }
 import ./text_sizes { line_height, phrase_width }
 
@@ -57,10 +55,10 @@ fn Words.phrases(self) -> List<(Text, Point)> {
   found.sorted_by(((phrase, _)) => phrase != flag)
 }
 
-// These are A's words and B's, or a wall's force and its moment.
-pub fn for_beam(scene: Scene, beam: Beam) -> List<Words> {
+// These are A's words and B's, or a wall's force and its moment. They keep off what's `taken`,
+// and off the places that are `wanted` for labels if they can.
+pub fn placed(scene: Scene, beam: Beam, taken: [Area], wanted: [Area]) -> List<Words> {
   (first, second) = if beam.has_wall() { at_the_wall(scene, beam) } else { under_both(scene, beam) }
-  (taken, wanted) = (obstacles.all(scene, beam), load_labels.wanted_places(scene, beam))
   if first.made_clear(scene, beam, taken + [second.area()], wanted) is some(one)
       and second.made_clear(scene, beam, taken + [one.area()], wanted) is some(other) {
     return [one, other]

@@ -1,11 +1,18 @@
 import ../../editing/examples { bare, couple, load }
+import ../../statics/analysis { Analysis }
 import ../../statics/samples { AnyBeam }
 import ../crowds { Crowd, Width, scene_for }
 import ../scene { beam_bottom, ruler_y }
+import ./layout { Lettering }
+import ./obstacles
+
+fn words_on(beam: Beam, width: F64) -> List<Words> {
+  Lettering.of(scene_for(beam, width), Analysis.of(beam)).words
+}
 
 fn expect_clear_words(beam: Beam, width: F64) {
   scene = scene_for(beam, width)
-  all = for_beam(scene, beam)
+  all = words_on(beam, width)
   (one, other) = (all[0].area(), all[1].area())
   expect not Area { ..one, reach: one.reach * 0.999 }.touches(other)
   for words in all {
@@ -53,5 +60,5 @@ test "words that have no other room go above the ruler, at any width" {
   )
 
   for width in 240..=1100 { expect_clear_words(beam, F64(width)) }
-  expect for_beam(scene_for(beam, 240.0), beam).all(words => words.center.y > 265.0)
+  expect words_on(beam, 240.0).all(words => words.center.y > 265.0)
 }
