@@ -8,10 +8,11 @@ import ./cut_marks { CutOnBeam }
 import ./frame { Frame, Point }
 import ./handle { Handle }
 import ./lettering/layout { Lettering }
-import ./lettering/support_words { Words, Written }
-import ./lettering/written { Labels }
+import ./lettering/words { Words }
+import ./lettering/written { Labels, Written }
 import ./pointing
-import ./scene { Scene, beam_bottom, beam_top, height, reaction_bottom, reaction_top, ruler_y }
+import ./reaction_arrow { ReactionArrow }
+import ./scene { Scene, beam_bottom, beam_top, height, ruler_y }
 import ./shapes { arrow, couple_radius, ground_edge, ground_y, hatch_length }
 import ./stack
 import ./targets { Target }
@@ -66,9 +67,9 @@ pub view BeamFigure(scene: Scene) {
     for piece in stack.pieces(scene, bench.beam) key Target.of(piece) {
       match piece {
         :plus(ramp, center) => <Plus ramp={ramp} center={center}/>
-        :support(:wall, _) => <Wall frame={frame}/>
+        :support(:wall, x) => <Wall x={x}/>
         :support(support, x) => {
-          <Reaction scene={scene} words={lettering.words[Int(support)]}/>
+          <Reaction scene={scene} support={support} words={lettering.words[:force(support)]}/>
           <Handle part={:support(support)}><Trestle x={x} support={support}/></Handle>
         }
         :couple(i, couple) => <Handle part={:couple(i)}>
@@ -81,13 +82,7 @@ pub view BeamFigure(scene: Scene) {
       }
     }
     <Labels labels={lettering.labels}/>
-    if bench.beam.has_wall() {
-      <WallReactions
-        scene={scene}
-        force_words={lettering.words[0]}
-        moment_words={lettering.words[1]}
-      />
-    }
+    if bench.beam.has_wall() { <WallReactions scene={scene} words={lettering.words}/> }
     <HeldPosition frame={frame}/>
     <CutOnBeam frame={frame}/>
   </svg>
@@ -222,20 +217,13 @@ view Trestle(x: F64, support: Support) {
   </g>
 }
 
-view Reaction(scene: Scene, words: Words) {
-  support = words.support
-  force = bench.analysis.reactions.at(support)
-  pulls = bench.analysis.reactions.pulls_down(support)
-  is_light = bench.analysis.reactions.is_light(support)
-  x = scene.frame.x(bench.beam.position_of(support))
-  (top, bottom) = (reaction_top, reaction_bottom)
-
-  <g class="reaction" class.pulls={pulls} class.is-light={is_light}>
-    if pulls {
-      <polygon points={arrow(Point { x, y: top }, bottom, shapes.reaction_thickness)}/>
-    } else if force.numerator > 0 {
-      <polygon points={arrow(Point { x, y: bottom }, top, shapes.reaction_thickness)}/>
-    }
+view Reaction(scene: Scene, support: Support, words: Words) {
+  <g
+    class="reaction"
+    class.pulls={bench.analysis.reactions.pulls_down(support)}
+    class.is-light={bench.analysis.reactions.is_light(support)}
+  >
+    <ReactionArrow scene={scene} support={support}/>
     <Written words={words}/>
   </g>
 }

@@ -1,7 +1,7 @@
 // Where things go in the picture of the beam.
 import ../editing/changes
 import ../editing/parts { Part }
-import ../statics/beam { Beam, Corner, Couple, PointLoad, max_corners }
+import ../statics/beam { Beam, Corner, Couple, PointLoad, Support, max_corners }
 import ./frame { Frame, Point }
 import ./scales { Scales }
 import ./shapes
@@ -25,6 +25,16 @@ const arrow_growth = 82.0
 const outline_height = 96.0
 
 pub data Scene { frame: Frame, scales: Scales }
+
+pub fn Scene.support_x(self, beam: Beam, support: Support) -> F64 {
+  @frame.x(beam.position_of(support))
+}
+
+// A reaction's arrow is under the middle of its support, which for a wall is beyond the beam's end.
+pub fn Scene.reaction_x(self, beam: Beam, support: Support) -> F64 {
+  behind = if support == :wall { inward(beam) * shapes.wall_thickness / 2.0 } else { 0.0 }
+  @support_x(beam, support) - behind
+}
 
 // A load pushes on the beam, so an upward one is drawn below it.
 pub fn Scene.arrow_tip(self, load: PointLoad) -> Point {

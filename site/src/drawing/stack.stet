@@ -17,7 +17,7 @@ pub type Piece =
 pub fn pieces(scene: Scene, beam: Beam) -> List<Piece> {
   var found = scene.pluses(beam).map(((ramp, center)) => Piece.plus(ramp, center))
   for support in beam.supports() {
-    found.push(:support(support, scene.frame.x(beam.position_of(support))))
+    found.push(:support(support, scene.support_x(beam, support)))
   }
 
   for i, couple in beam.couples { found.push(:couple(i, couple)) }

@@ -1,14 +1,15 @@
 // A wall, with the force and the moment that it gives.
 import ../bench
 import ./curl { Curl }
-import ./frame { Frame, Point }
-import ./lettering/support_words { Words, Written }
-import ./scene { Scene, beam_middle, inward, reaction_bottom, reaction_top }
-import ./shapes { arrow, reaction_thickness, wall_half_height, wall_moment_radius, wall_thickness }
+import ./frame { Point }
+import ./lettering/support_words { Subject }
+import ./lettering/words { Words }
+import ./lettering/written { Written }
+import ./reaction_arrow { ReactionArrow }
+import ./scene { Scene, beam_middle, inward }
+import ./shapes { wall_half_height, wall_moment_radius, wall_thickness }
 
-pub view Wall(frame: Frame) {
-  x = frame.x(bench.beam.position_of(:wall))
-
+pub view Wall(x: F64) {
   <g
     class="wall"
     class.pulls={bench.analysis.reactions.pulls_down(:wall)}
@@ -27,24 +28,14 @@ pub view Wall(frame: Frame) {
   </g>
 }
 
-pub view WallReactions(scene: Scene, force_words: Words, moment_words: Words) {
+pub view WallReactions(scene: Scene, words: Map<Subject, Words>) {
   (beam, reactions) = (bench.beam, bench.analysis.reactions)
-  (force, moment) = (reactions.at(:wall), reactions.moment())
-  pulls = reactions.pulls_down(:wall)
-  face = Point { x: scene.frame.x(beam.position_of(:wall)), y: beam_middle }
-  core = face.x - inward(beam) * wall_thickness / 2.0
+  moment = reactions.moment()
+  face = Point { x: scene.support_x(beam, :wall), y: beam_middle }
 
-  <g class="wall-force" class.pulls={pulls}>
-    if pulls {
-      <polygon
-        points={arrow(Point { x: core, y: reaction_top }, reaction_bottom, reaction_thickness)}
-      />
-    } else if force.numerator > 0 {
-      <polygon
-        points={arrow(Point { x: core, y: reaction_bottom }, reaction_top, reaction_thickness)}
-      />
-    }
-    <Written words={force_words}/>
+  <g class="wall-force" class.pulls={reactions.pulls_down(:wall)}>
+    <ReactionArrow scene={scene} support={:wall}/>
+    <Written words={words[:force(:wall)]} is_strong={true}/>
   </g>
   <g class="wall-moment">
     if moment.numerator != 0 {
@@ -52,6 +43,6 @@ pub view WallReactions(scene: Scene, force_words: Words, moment_words: Words) {
       sweep = 58.0 * F64(moment.numerator.sign())
       <Curl center={face} radius={wall_moment_radius} from={facing - sweep} to={facing + sweep}/>
     }
-    <Written words={moment_words}/>
+    <Written words={words[:wall_moment]} is_strong={true}/>
   </g>
 }

@@ -6,9 +6,10 @@ import ./corner_labels
 import ./label { Label }
 import ./load_labels
 import ./obstacles
-import ./support_words { Words }
+import ./support_words { Subject }
+import ./words { Words }
 
-pub data Lettering { words: List<Words>, labels: List<Label> }
+pub data Lettering { words: Map<Subject, Words>, labels: List<Label> }
 
 pub fn Lettering.of(scene: Scene, analysis: Analysis) -> Lettering {
   beam = analysis.beam
@@ -18,10 +19,10 @@ pub fn Lettering.of(scene: Scene, analysis: Analysis) -> Lettering {
   wanted = areas(load_labels.placed(scene, beam, drawn, []))
 
   // 2. The supports' words have first choice, but leave those places free if that costs little.
-  words = support_words.placed(scene, beam, drawn, wanted)
+  words = support_words.placed(scene, analysis, drawn, wanted)
 
   // 3. The loads' and the couples' labels take their real places, around the words.
-  of_loads = load_labels.placed(scene, beam, drawn, words.map(each => each.area()))
+  of_loads = load_labels.placed(scene, beam, drawn, words.map((_, each) => each.area()))
 
   // 4. The corners' labels get the room that's left.
   of_corners = corner_labels.placed(scene, beam, areas(of_loads))

@@ -11,7 +11,7 @@ test "a crowd's labels keep off each other and the arrows, and each is by its ow
   beam = crowd.beam()
   scene = scene_for(beam, F64(width))
   lettering = Lettering.of(scene, Analysis.of(beam))
-  (words, shown) = (lettering.words.map(each => each.area()), lettering.labels)
+  (words, shown) = (lettering.words.map((_, each) => each.area()), lettering.labels)
   named = shown.filter(label => label.is_strong)
   for label in named {
     expect label.area().is_clear_of(obstacles.all(scene, beam) + words)

@@ -13,7 +13,10 @@ const margin = Point { x: knob_room, y: knob_room }
 pub fn all(scene: Scene, beam: Beam) -> List<Area> {
   arrows(scene, beam)
     + beam.corners.map(corner => Area { center: scene.corner(corner), reach: margin })
-    + beam.supports().flat_map(support => around_support(scene, beam, support))
+    + beam.supports().flat_map(support => [
+      around_support(scene, beam, support),
+      around_reaction(scene.reaction_x(beam, support)),
+    ])
 }
 
 // The point loads and the couples.
@@ -31,23 +34,20 @@ fn around_arrow(tail: Point, tip: Point) -> Area {
   Area { ..line, reach: line.reach + margin }
 }
 
-fn around_support(scene: Scene, beam: Beam, support: Support) -> List<Area> {
-  x = scene.frame.x(beam.position_of(support))
-  if support != :wall {
-    trestle = Area.between(
+// A wall's room takes in the arrow of its moment.
+fn around_support(scene: Scene, beam: Beam, support: Support) -> Area {
+  x = scene.support_x(beam, support)
+  if support == :wall {
+    Area.between(
+      Point { x: x - inward(beam) * wall_thickness, y: beam_middle - wall_half_height },
+      Point { x: x + inward(beam) * wall_moment_room, y: beam_middle + wall_half_height },
+    )
+  } else {
+    Area.between(
       Point { x: x - trestle_room.x, y: beam_bottom },
       Point { x: x + trestle_room.x, y: beam_bottom + trestle_room.y },
     )
-    return [trestle, around_reaction(x)]
   }
-
-  (back, front) = (x - inward(beam) * wall_thickness, x + inward(beam) * wall_moment_room)
-  wall = Area.between(
-    Point { x: back, y: beam_middle - wall_half_height },
-    Point { x: front, y: beam_middle + wall_half_height },
-  )
-
-  [wall, around_reaction((x + back) / 2.0)]
 }
 
 fn around_reaction(x: F64) -> Area {

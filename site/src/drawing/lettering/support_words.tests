@@ -1,28 +1,29 @@
 import ../../editing/examples { bare, couple, load }
-import ../../statics/analysis { Analysis }
+import ../../statics/beam { Beam }
+import ../../statics/reactions { Reactions }
 import ../../statics/samples { AnyBeam }
 import ../crowds { Crowd, Width, scene_for }
 import ../scene { beam_bottom, ruler_y }
 import ./layout { Lettering }
 import ./obstacles
 
-fn words_on(beam: Beam, width: F64) -> List<Words> {
+fn words_on(beam: Beam, width: F64) -> Map<Subject, Words> {
   Lettering.of(scene_for(beam, width), Analysis.of(beam)).words
 }
 
 fn expect_clear_words(beam: Beam, width: F64) {
   scene = scene_for(beam, width)
   all = words_on(beam, width)
-  (one, other) = (all[0].area(), all[1].area())
+  [one, other] = all.map((_, words) => words.area()) else panic("there are always two")
   expect not Area { ..one, reach: one.reach * 0.999 }.touches(other)
-  for words in all {
+  for _, words in all {
     (low, high) = (words.center - words.area().reach, words.center + words.area().reach)
     expect -0.01 <= low.x and high.x <= width + 0.01 and beam_bottom < low.y and high.y < ruler_y
     expect words.area().is_clear_of(obstacles.all(scene, beam)) and words.size >= 8.0
   }
 
   for support in beam.supports() {
-    own = all.first_where(words => words.support == support) else panic("each support has words")
+    own = all[:force(support)]
     phrases = own.phrases().map(((phrase, _)) => phrase)
     expect phrases.any(phrase => phrase.ends_with("pulls down"))
       == Reactions.of(beam).pulls_down(support)
@@ -60,5 +61,5 @@ test "words that have no other room go above the ruler, at any width" {
   )
 
   for width in 240..=1100 { expect_clear_words(beam, F64(width)) }
-  expect words_on(beam, 240.0).all(words => words.center.y > 265.0)
+  expect words_on(beam, 240.0).all((_, words) => words.center.y > 265.0)
 }
