@@ -2,9 +2,10 @@
 import icons { Icon }
 import page
 import ../bench
-import ../statics/fraction { Fraction }
+import ../statics/beam { Support }
 import ../statics/peak { Peak }
 import ../statics/zone { Bend }
+import ../words/notes
 import ../words/numbers
 
 var held_height: F64? = none
@@ -57,73 +58,60 @@ fn whereabouts(peak: Peak) -> Text {
 }
 
 view Reactions() {
-  reactions = bench.analysis.reactions
-  has_wall = bench.beam.has_wall()
-  light = bench.beam.supports().first_where(support => reactions.is_light(support))
-
   <div id="reactions">
-    <h2>
-      "Reactions" if has_wall { <small>" at the wall"</small> }
-    </h2>
-    <dl class.of-wall={has_wall}>
-      for support in bench.beam.supports() {
-        force = reactions.at(support)
-        <div class.pulls={reactions.pulls_down(support)} class.is-light={light == support}>
-          <dt>
-            {if has_wall { "Force" } else { support.label }}
-          </dt>
-          <dd>
-            {numbers.force_from_newtons(force.abs())}
-            <small>
-              " kN"
-              if reactions.pulls_down(support) { " down" } else if force.numerator > 0 { " up" }
-            </small>
-          </dd>
-        </div>
-      }
-      if has_wall { <WallMoment moment={reactions.moment()}/> }
-    </dl>
-    <div role="status">
-      if light is none and not bench.beam.supports().any(support => reactions.pulls_down(support)) {
-        <p class="alert success">
-          <Icon name={icons.check}/>
-          if has_wall {
-            "The wall doesn't have to pull down."
-          } else {
-            "Neither support has to pull down, so the beam can just rest on them."
-          }
-        </p>
-      }
-      for support in bench.beam.supports() {
-        if reactions.pulls_down(support) {
-          <p class="alert danger">
-            <Icon name={icons.triangle_alert}/>
-            if has_wall {
-              "The wall has to pull down."
-            } else {
-              "Support {support.label} has to pull down. Unless it's anchored, the beam tips off it."
-            }
-          </p>
-        }
-      }
-      if light is some(support) {
-        amount = if reactions.at(support).numerator == 0 { "nothing" } else { "almost nothing" }
-        <p class="alert warning">
-          <Icon name={icons.feather}/>
-          "Support {support.label} carries {amount}."
-        </p>
-      }
-    </div>
+    if bench.beam.has_wall() { <AtTheWall/> } else { <AtBothSupports/> }
+    <Notes/>
   </div>
 }
 
-view WallMoment(moment: Fraction) {
-  <div>
-    <dt>"Moment"</dt>
+view AtBothSupports() {
+  <h2>"Reactions"</h2>
+  <dl>
+    for support in [Support.a, :b] { <Force title={support.label} support={support}/> }
+  </dl>
+}
+
+view AtTheWall() {
+  moment = bench.analysis.reactions.moment()
+
+  <h2>"Reactions"<small>" at the wall"</small></h2>
+  <dl class="of-wall">
+    <Force title="Force" support={:wall}/>
+    <div>
+      <dt>"Moment"</dt>
+      <dd>
+        {numbers.moment_from_newton_cm(moment.abs())}
+        <small>" kN·m{numbers.way_of_turning(moment.numerator)}"</small>
+      </dd>
+    </div>
+  </dl>
+}
+
+view Force(title: Str, support: Support) {
+  reactions = bench.analysis.reactions
+  force = reactions.at(support)
+
+  <div class.pulls={reactions.pulls_down(support)} class.is-light={reactions.is_light(support)}>
+    <dt>{title}</dt>
     <dd>
-      {numbers.moment_from_newton_cm(moment.abs())}
-      <small>" kN·m{numbers.way_of_turning(moment.numerator)}"</small>
+      {numbers.force_from_newtons(force.abs())}
+      <small>
+        " kN"
+        if reactions.pulls_down(support) { " down" } else if force.numerator > 0 { " up" }
+      </small>
     </dd>
+  </div>
+}
+
+view Notes() {
+  <div role="status">
+    for note in notes.about(bench.analysis) key note.text {
+      match note.kind {
+        :all_well => <p class="alert success"><Icon name={icons.check}/>{note.text}</p>
+        :pulls_down => <p class="alert danger"><Icon name={icons.triangle_alert}/>{note.text}</p>
+        :light => <p class="alert warning"><Icon name={icons.feather}/>{note.text}</p>
+      }
+    }
   </div>
 }
 
