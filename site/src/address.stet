@@ -3,6 +3,7 @@ import browser
 import router
 import widgets/toasts
 import ./bench
+import ./dragging
 import ./editing/examples
 import ./editing/link
 import ./statics/beam { Beam }
@@ -23,7 +24,7 @@ const longest_run = 5
 var changes_since_a_pause = 0
 
 task follow_the_beam {
-  run while bench.held_part is none
+  run while dragging.held_part is none
   restart on bench.beam
 
   @changes_since_a_pause += 1

@@ -1,6 +1,7 @@
 // The keys that work all over the page.
 import widgets/shortcuts { Command }
 import ./bench
+import ./dragging
 
 type Shortcut = undo | redo | cancel
 
@@ -17,6 +18,6 @@ pub fn press(key: KeyEvent) {
   match shortcut {
     :undo => bench.step_back()
     :redo => bench.step_forward()
-    :cancel => bench.put_back()
+    :cancel => dragging.put_back()
   }
 }

@@ -1,5 +1,6 @@
 // The picture of the beam, with its loads and its reactions.
 import ../bench
+import ../dragging
 import ../probe
 import ../statics/beam { Couple, PointLoad, Support }
 import ../words/numbers
@@ -34,14 +35,14 @@ pub view BeamFigure(scene: Scene) {
     viewBox="0 0 {frame.width} {height}"
     role="group"
     aria-label="The beam"
-    class.dragging={bench.held_part is not none}
+    class.dragging={dragging.held_part is not none}
     // Having both of these makes the figure follow the pointer beyond its edges.
     on.pointerdown={
       probe.clear()
       pointing.pick_up(scene, event)
     }
     on.pointermove={
-      bench.follow(event)
+      dragging.follow(event)
       pointing.move(scene, event)
     }
     // A finger has this just before its press, in place of a move.
@@ -49,8 +50,8 @@ pub view BeamFigure(scene: Scene) {
     on.pointerleave={pointing.leave()}
     // The browser would move the focus to whatever is on top.
     on.mousedown.prevent={}
-    on.pointerup={if bench.is_held_by(event) { bench.let_go() }}
-    on.pointercancel={if bench.is_held_by(event) { bench.put_back() }}
+    on.pointerup={if dragging.is_held_by(event) { dragging.let_go() }}
+    on.pointercancel={if dragging.is_held_by(event) { dragging.put_back() }}
   >
     <Ruler frame={frame}/>
     if not bench.beam.corners.is_empty() {
@@ -99,7 +100,7 @@ view Ruler(frame: Frame) {
 }
 
 view HeldPosition(frame: Frame) {
-  part = bench.held_part else return
+  part = dragging.held_part else return
   cm = part.position(bench.beam)
 
   <g class="held-position" transform="translate({frame.x(cm)} {ruler_y})">

@@ -1,5 +1,6 @@
 // The beam as it bends, colored as the moment diagram is.
 import ../bench
+import ../scaling
 import ../statics/beam { Holding }
 import ../statics/deflection { Node }
 import ../statics/zone { Zone }
@@ -12,7 +13,7 @@ const bottom = 62.0
 fn point(frame: Frame, node: Node) -> Point {
   Point {
     x: frame.fine_x(node.at),
-    y: top + (bottom - top) * bench.scales.rise.depth_of(node.rise),
+    y: top + (bottom - top) * scaling.scales.rise.depth_of(node.rise),
   }
 }
 

@@ -1,6 +1,8 @@
 // The shear force and bending moment diagrams.
 import ../bench
+import ../dragging
 import ../probe
+import ../scaling
 import ../words/numbers
 import ./cut_marks { CutOnPlot, reading }
 import ./cut_stops
@@ -10,7 +12,7 @@ import ./lettering/written { Labels }
 import ./plot { Plot, Quantity, height }
 
 pub view ShearDiagram(frame: Frame) {
-  plot = Plot { quantity: :shear, frame, axis: bench.scales.shear }
+  plot = Plot { quantity: :shear, frame, axis: scaling.scales.shear }
 
   <figure id="shear">
     <figcaption>
@@ -31,7 +33,7 @@ pub view ShearDiagram(frame: Frame) {
 pub view MomentDiagram(frame: Frame) {
   var is_flipped = false
 
-  plot = Plot { quantity: :moment, frame, axis: bench.scales.moment, is_flipped: @is_flipped }
+  plot = Plot { quantity: :moment, frame, axis: scaling.scales.moment, is_flipped: @is_flipped }
 
   <figure id="moment">
     <figcaption>
@@ -112,7 +114,7 @@ view Diagram(plot: Plot, children: view()) {
       <line class="guide" x1={frame.x(cm)} x2={frame.x(cm)} y1="4" y2={height}/>
     }
     <line class="axis" x1={frame.left()} x2={frame.right()} y1={plot.zero_y()} y2={plot.zero_y()}/>
-    if bench.stretches_before_drag is some(stretches) {
+    if dragging.stretches_before is some(stretches) {
       <path class="earlier" d={plot.whole_path(stretches)}/>
     }
     children()

@@ -1,5 +1,6 @@
 // Makes a piece of the picture into a part that lights up under the pointer, and takes the keys.
 import ../bench
+import ../dragging
 import ../editing/changes
 import ../editing/parts { Part, moved, position_step, resized }
 import ../statics/beam { Beam }
@@ -14,7 +15,7 @@ pub view Handle(part: Part, children: view()) {
 
   <g
     class="handle"
-    class.held={bench.held_part == part}
+    class.held={dragging.held_part == part}
     class.hovered={pointing.hovered == Target.part(part)}
     tabindex="0"
     role="slider"

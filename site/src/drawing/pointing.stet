@@ -1,6 +1,6 @@
 // What the pointer is aimed at in the beam's figure, and picking that up.
 import ../bench
-import ../editing/changes
+import ../dragging
 import ../focus
 import ./frame { Point }
 import ./scene { Scene }
@@ -13,7 +13,7 @@ var pointer: Point? = none
 // it takes what was under the pointer when the figure was last on the screen.
 var aimed: Target? = none
 
-pub live hovered = if bench.held_part is none { @aimed } else { none }
+pub live hovered = if dragging.held_part is none { @aimed } else { none }
 
 pub fn move(scene: Scene, event: PointerEvent) {
   @pointer = Point { x: event.x, y: event.y } * (scene.frame.width / event.width)
@@ -33,11 +33,8 @@ pub fn pick_up(scene: Scene, event: PointerEvent) {
 
   // A key may have removed the target since the last frame.
   match @aimed {
-    some(:part(part)) if part.is_on(bench.beam) => bench.pick_up(part, bench.beam, scene, event)
-    some(:plus(ramp)) if ramp + 1 < bench.beam.corners.size => {
-      outcome = changes.split(bench.beam, ramp)
-      bench.pick_up(:corner(ramp + 1), outcome.beam, scene, event, making: outcome)
-    }
-    else => if bench.held_part is none { focus.clear() }
+    some(:part(part)) if part.is_on(bench.beam) => dragging.pick_up(part, scene, event)
+    some(:plus(ramp)) if ramp + 1 < bench.beam.corners.size => dragging.pull_out(ramp, scene, event)
+    else => if dragging.held_part is none { focus.clear() }
   }
 }

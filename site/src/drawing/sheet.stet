@@ -3,6 +3,7 @@ import browser
 import page
 import ../bench
 import ../probe
+import ../scaling
 import ./beam_figure { BeamFigure }
 import ./bent_shape { BentShape }
 import ./diagrams { MomentDiagram, ShearDiagram }
@@ -30,7 +31,7 @@ pub view Sheet() {
   }
 
   <div id="figures" on.mount={leave_fields_on_a_press(element)}>
-    <BeamFigure scene={Scene { frame: @frame, scales: bench.scales }}/>
+    <BeamFigure scene={Scene { frame: @frame, scales: scaling.scales }}/>
     <div on.pointerleave={if not event.touch { probe.clear() }}>
       <ShearDiagram frame={@frame}/>
       <MomentDiagram frame={@frame}/>

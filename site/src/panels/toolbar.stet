@@ -5,6 +5,7 @@ import ../address
 import ../bench
 import ../editing/examples { Example }
 import ../editing/puzzles { Puzzle }
+import ../timeline
 
 pub view Toolbar() {
   <div class="row toolbar">
@@ -24,7 +25,7 @@ pub view Toolbar() {
       class="ghost icon"
       aria-label="Undo"
       data-tip="Undo"
-      disabled={not bench.can_undo}
+      disabled={not timeline.can_undo}
       on.click={bench.step_back()}
     >
       <Icon name={icons.undo_2}/>
@@ -33,7 +34,7 @@ pub view Toolbar() {
       class="ghost icon"
       aria-label="Redo"
       data-tip="Redo"
-      disabled={not bench.can_redo}
+      disabled={not timeline.can_redo}
       on.click={bench.step_forward()}
     >
       <Icon name={icons.redo_2}/>
