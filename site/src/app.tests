@@ -1,6 +1,6 @@
 import test_tabs { css, open_tab, wait }
-import ./testing/gestures { choose }
-import ./testing/readers { greatest, reactions, turns }
+import ./testing/gestures { choose, enter, mouse }
+import ./testing/readers { greatest, notes, reactions, turns, warnings }
 
 with test_tabs
 
@@ -11,6 +11,31 @@ test "the opening beam shows the answers that were worked out by hand" {
   expect tab.texts(css(".reaction text")) == ["32.29 kN", "49.46 kN"]
   expect greatest(tab) == ["33.93 kN·m", "sagging at 4.294 m"]
   expect turns(tab) == ["arching to sagging at 1.673 m", "sagging to arching at 7.288 m"]
+}
+
+test "README.md's worked example gives the answers that it shows" {
+  tab = open_tab("/")
+  choose(tab, "Examples", "A bare beam")
+  enter(tab, "Beam length", "8")
+  tab.click("Add a point load")
+  enter(tab, "Load 1 force", "6")
+  enter(tab, "Load 1 position", "8")
+  tab.click("Add a spread load")
+  for (corner, meters) in [("Corner 1", "0"), ("Corner 2", "6")] {
+    enter(tab, "{corner} intensity", "4")
+    enter(tab, "{corner} position", meters)
+  }
+
+  expect reactions(tab) == ["10 kN up", "20 kN up"] and warnings(tab).is_empty()
+  expect greatest(tab) == ["12.5 kN·m", "sagging at 2.5 m"]
+  expect turns(tab) == ["sagging to arching at 5 m"]
+  expect tab.texts(css("#formulas tbody tr"))
+    == ["0 to 6 m −4x + 10 −2x² + 10x", "6 to 8 m 6 6x − 48"]
+
+  mouse.slide(tab, "Support B", -2.0)
+  expect reactions(tab)[0] == "0 kN" and notes(tab) == ["Support A carries nothing."]
+  mouse.slide(tab, "Support B", -0.1)
+  expect tab.texts(css(".trestle.pulls text")) == ["A"]
 }
 
 test "the examples give the textbook's peaks, and opening one can be undone" {

@@ -2,10 +2,10 @@
 import test_tabs { BoundingBox, BrowserTab, css, open_tab }
 import ../../editing/link
 import ../../statics/beam { Beam }
+import ../crowds { some_crowds }
 import ../../testing/beams { heaviest_cantilever }
 import ../../testing/gestures { enter, mouse }
 import ../../testing/readers { figure, load_labels, reactions }
-import ../crowds { some_crowds }
 
 with test_tabs
 
