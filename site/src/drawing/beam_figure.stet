@@ -173,6 +173,7 @@ view CoupleArrow(scene: Scene, couple: Couple) {
   root = scene.stalk_root(couple)
 
   <g class="couple" class.idle={couple.torque == 0}>
+    // This shows the hand as a shaft does, though it stops a pixel short on each side.
     <circle
       class="ring"
       cx={center.x}

@@ -2,10 +2,10 @@
 import test_tabs { BoundingBox, BrowserTab, css, open_tab }
 import ../../editing/link
 import ../../statics/beam { Beam }
-import ../crowds { some_crowds }
 import ../../testing/beams { heaviest_cantilever }
 import ../../testing/gestures { enter, mouse }
 import ../../testing/readers { figure, load_labels, reactions }
+import ../crowds { some_crowds }
 
 with test_tabs
 
@@ -221,7 +221,7 @@ test "words that have left their place, or whose supports are close, say whose t
 
 const light_words = css(".reaction.is-light text")
 
-test "the word is under the force, and both are whole on any screen" {
+test "a light support's word is under its force, and both are whole on any screen" {
   tab = open_tab("/?beam=600.0.600xx0.80.600.80x300.138000")
   tab.resize(each(1366, 390), 800)
   expect tab.texts(light_words) == ["1 kN", "light"] and are_clear(tab, light_words)

@@ -4,6 +4,7 @@
 import ../frame { Point }
 import ./area { Area }
 
+// This is less than half a line, so that a text can find a gap between two others.
 const row_gap = 6.0
 
 // How far apart their centers are when two areas are side by side, with a pixel between them.
